@@ -1,0 +1,70 @@
+// A game, with all that it has printed, and what it printed last.
+type Session { game: Game, all: List<Text>, last: Text }
+
+fn Session.new() -> Session {
+  var page = Page {}
+  game = Game.new(edit page)
+  Session { game, all: page.paragraphs, last: page.paragraphs.join("\n") }
+}
+
+fn Session.say(edit self, line: Str) {
+  var page = Page {}
+  @game.play(line, edit page)
+  @last = page.paragraphs.join("\n")
+  @all.append(page.paragraphs)
+}
+
+fn Session.wait(edit self, minutes: Int) {
+  for _ in 0..minutes { @say("") }
+}
+
+// Keeps silent until the game prints this.
+fn Session.wait_for(edit self, text: Str) {
+  for _ in 0..100 {
+    if @last.contains(text) { return }
+    @say("")
+  }
+
+  panic("the game never printed that")
+}
+
+// Returns the first sentence of each paragraph that begins with the time.
+fn Session.news(self) -> List<Text> {
+  @all.filter(text => text.starts_with("7:")).map(text => "7:{text[2..6]}{text[6..].cut('.').0}")
+}
+
+test "the first evening's comings and goings" {
+  var session = Session.new()
+  session.wait_for("TUESDAY")
+  expect session.news() == [
+    "7:00. The Admiral arrives",
+    "7:03. The Admiral sweeps on",
+    "7:09. The Royal Architect arrives",
+    "7:10. The Admiral's shadow trudges up",
+    "7:12. The Royal Architect sweeps on",
+    "7:15. The Admiral's shadow limps indoors",
+    "7:18. The Chancellor arrives",
+    "7:19. The Royal Architect's shadow trudges up",
+    "7:21. The Chancellor sweeps on",
+    "7:24. The Royal Architect's shadow limps indoors",
+    "7:28. The Chancellor's shadow trudges up",
+    "7:33. The Chancellor's shadow limps indoors",
+    "7:00. The Royal Architect arrives",
+  ]
+}
+
+test "the clock runs by itself only while the step is empty" {
+  var session = Session.new()
+  session.wait(2)
+  expect session.last.contains("[7:02")
+  session.wait(1)
+  expect session.last.contains("The step is empty for 6 minutes.")
+  expect session.last.contains("[7:09")
+}
+
+test "the Astronomer Royal joins on the second evening, and the Chancellor stays last" {
+  var session = Session.new()
+  session.wait_for("TUESDAY")
+  expect session.game.guests.map(guest => guest.who)
+    == [:architect, :admiral, :astronomer, :chancellor]
+}

@@ -1,0 +1,32 @@
+// Reads the player's lines from standard input, and prints the game's answers.
+import cli
+import io
+import ./game { Game }
+import ./narrator
+import ./page { Page }
+
+// Hold hurried dignitaries in conversation for ten minutes, so that their shadows can catch up.
+data Options {}
+
+Options is cli.Cli
+
+fn show(edit page: Page) {
+  for line in page.lines() { Console.print(line) }
+  page = Page {}
+}
+
+fn main() -> u8 {
+  _ = cli.read<Options>("chancellor") catch e { return cli.report(e) }
+  var input = io.stdin(), page = Page {}
+  var game = Game.new(edit page)
+  loop {
+    show(edit page)
+    typed = input.read_line() catch e { return io.report(1, "chancellor: {e}") }
+    line = typed else break
+    game.play(line.utf8_lossy(), edit page)
+  }
+
+  page.write(narrator.leaving_early)
+  show(edit page)
+  0
+}

@@ -1,0 +1,21 @@
+// These tests run the real main on a simulated machine.
+import server/scenarios { becomes_true, run_command, start_command }
+
+test "each line is answered before the next is typed" with scenarios {
+  scenarios.run(main, autostart: false, () => {
+    process = start_command("")
+    expect becomes_true(1s, () => process.stdout().contains("[7:00"))
+    process.type_text("hello\n")
+    expect becomes_true(1s, () => process.stdout().contains("[7:01"))
+    process.close_input()
+    expect process.wait_for_exit(1s) == 0
+    expect process.stdout().ends_with("still climbing.\n")
+  })
+}
+
+test "a line that isn't UTF-8 takes its minute like any other" with scenarios {
+  scenarios.run(main, autostart: false, () => {
+    outcome = run_command("", input: [0xff, 0, '\n'])
+    expect outcome.exit_code == 0 and outcome.stdout.contains("[7:01")
+  })
+}

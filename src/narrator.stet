@@ -1,0 +1,50 @@
+// The words for comings and goings, and for everything else that nobody in the story says.
+import ./guest { Guest }
+import ./visit { Event }
+
+pub const introduction = `
+  KEEP THE CHANCELLOR TALKING
+
+  In this capital, shadows run ten minutes late. Ordinary people stand still now and then, and think
+  nothing of it. The great have never stood still in their lives, and have never met their own.
+
+  You keep the door of the White Palace: nine hundred rooms, four hundred steps and one stool. Every
+  evening the great sweep past you, and ten minutes later their shadows come limping after. You have
+  decided to do something about it.
+
+  Type what you say. Each line takes a minute. Hold someone in talk for ten.
+  `
+
+pub const leaving_early =
+  "You hang up the keys. Somewhere on the steps, a shadow is still climbing."
+
+const weekdays: List<Text> = [
+  "MONDAY", "TUESDAY", "WEDNESDAY", "THURSDAY", "FRIDAY", "SATURDAY", "SUNDAY",
+]
+
+// Each evening begins at seven.
+pub fn clock(minute: Size) -> Text { "{7 + minute / 60}:{(minute % 60).zero_pad(2)}" }
+
+pub fn evening_opens(evening: Int) -> Text {
+  "~ ~ ~ {weekdays[(evening - 1) % weekdays.size]} EVENING ~ ~ ~"
+}
+
+pub const evening_closes = "That is everyone. You bolt the door, and put the stool away."
+
+pub fn quiet_spell(minutes: Int) -> Text { "The step is empty for {minutes.with_noun("minute")}." }
+
+pub fn announce(event: Event, guest: Guest, minute: Size) -> Text {
+  title = guest.who.title
+  news = match event {
+    :owner_arrives => "The {title} arrives."
+    :owner_leaves => "The {title} sweeps on."
+    :shadow_arrives => "The {title}'s shadow trudges up."
+    :shadow_leaves => "The {title}'s shadow limps indoors."
+    :they_meet => "The {title}'s shadow slides into place."
+  }
+
+  "{clock(minute)}. {news}"
+}
+
+expect clock(0) == "7:00"
+expect clock(65) == "8:05"
