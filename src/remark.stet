@@ -1,0 +1,88 @@
+// Splits a typed line into words, and looks for phrases in it.
+import unicode
+
+type Words = List<Text>
+
+pub type Remark {
+  clauses: List<Words>,  // None is empty.
+  pub readonly is_question: Bool,
+}
+
+// Phrases that all mean the same thing.
+pub type Vocabulary { phrases: List<Words> }
+
+// The phrases are separated by commas. A plural in s needn't be listed.
+pub fn Vocabulary.new(phrases: Str) -> Vocabulary { Vocabulary { phrases: clauses_of(phrases) } }
+
+const question_openers = Vocabulary(`
+  what, whats, who, whos, why, how, when, where, which, is, are, was, were, did, do you, does, can,
+  could, will, would, have you, has
+  `)
+
+const negations = Vocabulary(`
+  not, never, nothing, nobody, hardly, isnt, arent, wasnt, dont, doesnt, didnt, wont, wouldnt, cant
+  `)
+
+// A negation reaches this many words ahead, as in "I don't think you are at all silly".
+const negation_reach = 6
+
+pub fn Remark.new(line: Str) -> Remark {
+  clauses = clauses_of(line)
+  opens_as_question = clauses.first() is some(first) and question_openers.is_at(first, 0)
+  Remark { clauses, is_question: line.has('?') or opens_as_question }
+}
+
+pub fn Remark.is_silence(self) -> Bool { @clauses.is_empty() and not @is_question }
+
+pub fn Remark.mentions(self, vocabulary: Vocabulary) -> Bool {
+  for clause in @clauses {
+    for at in 0..clause.size {
+      if vocabulary.is_at(clause, at) { return true }
+    }
+  }
+
+  false
+}
+
+// Like `mentions`, but "you are not silly" doesn't affirm "silly".
+pub fn Remark.affirms(self, vocabulary: Vocabulary) -> Bool {
+  for clause in @clauses {
+    for at in 0..clause.size {
+      if vocabulary.is_at(clause, at) and not is_negated(clause, at) { return true }
+    }
+  }
+
+  false
+}
+
+fn is_negated(clause: [Text], at: Size) -> Bool {
+  if at > 0 and clause[at - 1] == "no" { return true }
+  for before in max(at - negation_reach, 0)..at {
+    if negations.is_at(clause, before) { return true }
+  }
+
+  false
+}
+
+fn Vocabulary.is_at(self, words: [Text], at: Size) -> Bool {
+  @phrases.any(phrase => words[at..].first_items(phrase.size) == phrase)
+}
+
+// Words are in lower case, without apostrophes or a plural's s.
+fn clauses_of(text: Str) -> List<Words> {
+  plain = unicode.lower(text).replace("'", "").replace("’", "")
+  var clauses = List<Words>()
+  for clause in unicode.split_where(plain, c => c is ',' | '.' | ';' | ':' | '!' | '?') {
+    words = unicode
+      .split_where(clause, c => not unicode.is_letter(c) and not c.is_digit())
+      .filter(word => not word.is_empty())
+      .map(word => singular(word))
+    if not words.is_empty() { clauses.push(words) }
+  }
+
+  clauses
+}
+
+fn singular(word: Str) -> Text {
+  if word.size > 3 and not word.ends_with("ss") { word.trim_suffix("s") } else { word }
+}
