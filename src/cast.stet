@@ -1,8 +1,15 @@
-// Who comes to the palace.
+// Who comes to the palace. What each of them says is in scripts/.
 
-pub table Dignitary | title: Str         | first_evening: Int {
-  admiral           | "Admiral"          | 1
-  architect         | "Royal Architect"  | 1
-  astronomer        | "Astronomer Royal" | 2
-  chancellor        | "Chancellor"       | 1
+// The small talk that everyone can follow.
+pub type Topic = work | weather | court
+
+pub table Dignitary | title: Str         | he: Str | first_evening: Int | also_bored_by: Topic {
+  admiral           | "Admiral"          | "she"   | 1                  | :weather
+  architect         | "Royal Architect"  | "he"    | 1                  | :court
+  astronomer        | "Astronomer Royal" | "she"   | 2                  | :weather
+  chancellor        | "Chancellor"       | "he"    | 1                  | :court
+}
+
+pub fn Dignitary.is_bored_by(self, topic: Topic) -> Bool {
+  topic == :work or topic == @also_bored_by
 }

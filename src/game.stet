@@ -3,6 +3,7 @@ import ./cast { Dignitary }
 import ./guest { Guest }
 import ./narrator
 import ./page { Page }
+import ./remark { Remark }
 
 // This is a minute less than a shadow's delay, so each shadow finds you busy with the next guest.
 const minutes_between_guests = 9
@@ -21,7 +22,11 @@ pub fn Game.new(edit page: Page) -> Game {
   game
 }
 
-pub fn Game.play(edit self, _line: Str, edit page: Page) {
+pub fn Game.play(edit self, line: Str, edit page: Page) {
+  if @guests.find_where(guest => guest.visit(@minute).stage() == :owner_here) is some(place) {
+    page.write(@guests[place].tell_owner(Remark(line), @minute))
+  }
+
   @pass_minute(edit page)
   @wait_for_company(edit page)
   @prompt(edit page)
@@ -39,11 +44,11 @@ fn Game.open_evening(edit self, edit page: Page) {
   }
 
   for who in Dignitary.all {
-    if who.first_evening == @evening { @guests.push(Guest { who }) }
+    if who.first_evening == @evening { @guests.push(Guest(who)) }
   }
 
-  @guests.sort_by(guest => guest.who == :chancellor)
-  for place, edit guest in @guests { guest.arrives = place * minutes_between_guests }
+  @guests.sort_by(guest => guest.who() == :chancellor)
+  for place, edit guest in @guests { guest.expect_at(place * minutes_between_guests) }
   page.write(narrator.evening_opens(@evening))
   @announce_events(edit page)
 }

@@ -65,6 +65,34 @@ test "the clock runs by itself only while the step is empty" {
 test "the Astronomer Royal joins on the second evening, and the Chancellor stays last" {
   var session = Session.new()
   session.wait_for("TUESDAY")
-  expect session.game.guests.map(guest => guest.who)
+  expect session.game.guests.map(guest => guest.who())
     == [:architect, :admiral, :astronomer, :chancellor]
+}
+
+test "a dull topic costs a minute, and is remembered the next evening" {
+  var session = Session.new()
+  session.say("How is the navy?")
+  session.say("Hello")
+  expect session.last.contains("7:02. The Admiral sweeps on")
+
+  session.wait_for("TUESDAY")
+  session.wait_for("The Admiral arrives")
+  expect session.last.contains("Not the navy again")
+  session.say("Any new ships?")
+  expect session.last.contains("We have done the navy")
+  expect session.last.contains("The Admiral sweeps on")
+}
+
+test "nonsense gets a different hint each time" {
+  var session = Session.new()
+  for hint in ["hail my shadow", "feathers", "Something that floats"] {
+    session.say("xyzzy")
+    expect session.last.contains(hint)
+  }
+}
+
+test "a goodbye takes its minute, and ends the talk" {
+  var session = Session.new()
+  session.say("Good night, ma'am")
+  expect session.last.contains("7:01. The Admiral sweeps on")
 }

@@ -1,12 +1,36 @@
 // One dignitary and their shadow.
 import ./cast { Dignitary }
+import ./owner { Owner }
+import ./owner_hearing
+import ./owner_speech
+import ./remark { Remark }
 import ./visit { Visit }
 
-// `arrives` is the minute of this evening at which the owner is due.
-pub data Guest { who: Dignitary, arrives: Size = 0 }
+pub data Guest {
+  owner: Owner,
+  arrives: Size = 0,  // the minute of this evening at which the owner is due
+}
+
+pub fn Guest.new(who: Dignitary) -> Guest { Guest { owner: Owner(who) } }
+
+pub fn Guest.who(self) -> Dignitary { @owner.who }
+
+pub fn Guest.expect_at(edit self, minute: Size) {
+  @arrives = minute
+  @owner.begin_visit()
+}
 
 pub fn Guest.visit(self, minute: Size) -> Visit {
-  claim result.elapsed == minute - @arrives
+  claim result.elapsed == minute - @arrives and result.owner_stay == @owner.stay
 
-  Visit { elapsed: minute - @arrives, owner_stay: 3, shadow_stay: 5 }
+  Visit { elapsed: minute - @arrives, owner_stay: @owner.stay, shadow_stay: 5 }
+}
+
+// Returns the owner's answer.
+pub fn Guest.tell_owner(edit self, remark: Remark, minute: Size) -> Text {
+  require @visit(minute).stage() == :owner_here
+
+  move = owner_hearing.interpret(remark, @owner)
+  reply = @owner.respond(move, minute - @arrives)
+  owner_speech.answer(reply, @owner)
 }

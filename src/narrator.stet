@@ -1,5 +1,7 @@
 // The words for comings and goings, and for everything else that nobody in the story says.
 import ./guest { Guest }
+import ./owner_speech
+import ./script
 import ./visit { Event }
 
 pub const introduction = `
@@ -34,10 +36,10 @@ pub const evening_closes = "That is everyone. You bolt the door, and put the sto
 pub fn quiet_spell(minutes: Int) -> Text { "The step is empty for {minutes.with_noun("minute")}." }
 
 pub fn announce(event: Event, guest: Guest, minute: Size) -> Text {
-  title = guest.who.title
+  title = guest.who().title
   news = match event {
-    :owner_arrives => "The {title} arrives."
-    :owner_leaves => "The {title} sweeps on."
+    :owner_arrives => "The {title} arrives. {owner_speech.arrival(guest.owner)}"
+    :owner_leaves => "The {title} sweeps on. {script.of(guest.who()).manner.exit}"
     :shadow_arrives => "The {title}'s shadow trudges up."
     :shadow_leaves => "The {title}'s shadow limps indoors."
     :they_meet => "The {title}'s shadow slides into place."

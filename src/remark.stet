@@ -84,5 +84,6 @@ fn clauses_of(text: Str) -> List<Words> {
 }
 
 fn singular(word: Str) -> Text {
-  if word.size > 3 and not word.ends_with("ss") { word.trim_suffix("s") } else { word }
+  if word.size <= 3 or word.ends_with("ss") or word == "news" { return word }
+  word.trim_suffix("s")
 }

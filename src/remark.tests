@@ -31,3 +31,5 @@ test "whatever is affirmed is mentioned" (line: Text, phrases: Text) {
   vocabulary = Vocabulary(phrases)
   expect remark.mentions(vocabulary) or not remark.affirms(vocabulary)
 }
+
+expect not Remark("any new ships").mentions(Vocabulary("news"))

@@ -1,0 +1,81 @@
+// The rules of talking to a dignitary: what each kind of remark does to their patience and memory.
+import ./cast { Dignitary, Topic }
+import ./visit { Stay }
+
+// What a remark amounts to.
+pub type Move = greeting | small_talk(Topic) | mention_of_shadow | farewell | silence | unclear
+
+pub type Reply =
+  | greets
+  | chats(Topic)
+  | is_bored(Topic)
+  | is_bored_again(Topic)
+  | disowns_shadow
+  | takes_leave
+  | waits
+  | is_puzzled(times_before: Size)
+
+pub type Owner {
+  pub readonly who: Dignitary,
+
+  // They remember these from one evening to the next.
+  pub readonly visits: Size = 0,
+  pub readonly bored_with: List<Topic> = [],
+  times_puzzled: Size = 0,
+
+  // How many minutes they mean to stay tonight, counted from their arrival.
+  pub readonly stay: Stay = 3,
+}
+
+pub fn Owner.new(who: Dignitary) -> Owner { Owner { who } }
+
+pub fn Owner.begin_visit(edit self) {
+  claim @bored_with == old @bored_with
+
+  @visits += 1
+  @stay = 3
+}
+
+// `elapsed` is how many minutes they had been at the door when the remark began.
+pub fn Owner.respond(edit self, move: Move, elapsed: Size) -> Reply {
+  require elapsed < @stay
+
+  // They hear the remark out, and forget nothing that has bored them.
+  claim @stay > elapsed
+  claim every topic in old @bored_with { @bored_with.has(topic) }
+  claim if result is :is_bored(topic) { @bored_with.has(topic) }
+
+  reply = @react(move)
+  @stay = if reply == :takes_leave {
+    elapsed + 1
+  } else {
+    max(@stay + minutes_won(reply), elapsed + 1)
+  }
+
+  reply
+}
+
+// What a reply adds to their stay. The remark still takes its minute.
+table minutes_won(reply: Reply) -> Int {
+  :is_bored(_)       => -1
+  :is_bored_again(_) => -2
+  :greets or :chats(_) or :disowns_shadow or :takes_leave or :waits or :is_puzzled(_) => 0
+}
+
+fn Owner.react(edit self, move: Move) -> Reply {
+  match move {
+    :greeting => :greets
+    :small_talk(topic) => @hear_small_talk(topic)
+    :mention_of_shadow => :disowns_shadow
+    :farewell => :takes_leave
+    :silence => :waits
+    :unclear => :is_puzzled(replace(edit @times_puzzled, @times_puzzled + 1))
+  }
+}
+
+fn Owner.hear_small_talk(edit self, topic: Topic) -> Reply {
+  if not @who.is_bored_by(topic) { return :chats(topic) }
+  if @bored_with.has(topic) { return :is_bored_again(topic) }
+  @bored_with.push(topic)
+  :is_bored(topic)
+}

@@ -1,0 +1,21 @@
+// Words that mean the same to everybody.
+import ./remark { Vocabulary }
+
+pub const greetings = Vocabulary(`
+  hello, hi, hey, ahoy, greetings, welcome, evening, good day, how are you, how do you do,
+  how was your day
+  `)
+
+pub const farewells = Vocabulary("goodbye, good bye, bye, farewell, goodnight, good night, see you")
+
+pub const weather = Vocabulary(`
+  weather, rain, raining, rainy, wind, windy, cold, chilly, warm, snow, fog, foggy, cloud, cloudy,
+  storm, sunny, forecast
+  `)
+
+pub const court = Vocabulary(`
+  king, queen, prince, princess, court, gossip, rumor, rumour, scandal, news, ball, banquet, majesty
+  `)
+
+pub const delays =
+  Vocabulary("shadow, wait, stay, stop, hold on, ten minutes, 10 minutes, stand still")

@@ -1,0 +1,37 @@
+// The shape of a dignitary's part: all the prose and vocabulary that is theirs alone.
+import ./cast { Dignitary, Topic }
+import ./remark { Vocabulary }
+import ./scripts/admiral
+import ./scripts/architect
+import ./scripts/astronomer
+import ./scripts/chancellor
+
+pub data Script { manner: Manner }
+
+// How the owner comes, goes and makes small talk.
+pub data Manner {
+  entrance: Text,
+  return_visit: Text,
+  exit: Text,
+  greeting: Text,
+  work: Text,  // This names their job as a topic.
+  work_words: Vocabulary,
+  on_work: Text,
+  on_weather: Text,
+  on_court: Text,
+  on_shadows: Text,
+  puzzled: List<Text>,  // These are used in turn, and each hints at a way forward.
+}
+
+// These are in the order of Dignitary's cases.
+const scripts: List<Script> = [admiral.part, architect.part, astronomer.part, chancellor.part]
+
+pub fn of(who: Dignitary) -> read Script { scripts[Int(who)] }
+
+pub fn Manner.name_of(self, topic: Topic) -> Text {
+  match topic {
+    :work => @work
+    :weather => "the weather"
+    :court => "court gossip"
+  }
+}
