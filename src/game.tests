@@ -96,3 +96,38 @@ test "a goodbye takes its minute, and ends the talk" {
   session.say("Good night, ma'am")
   expect session.last.contains("7:01. The Admiral sweeps on")
 }
+
+test "following the tale holds the Admiral until her shadow comes" {
+  var session = Session.new()
+  for line in [
+    "ducks?",
+    "Who is Mrs Pomfret?",
+    "A mutiny!",
+    "What terms?",
+    "An egg?",
+    "the review",
+  ] {
+    session.say(line)
+  }
+
+  session.wait(1)
+  session.say("go on")
+  session.say("Whose lessons?")
+  session.say("What difficulty?")
+  expect session.last.contains("7:10. The Admiral's shadow slides into place")
+}
+
+test "saying only 'go on' doesn't hold anyone" {
+  var session = Session.new()
+  session.say("ducks")
+  for _ in 0..5 { session.say("go on") }
+  expect session.last.contains("edging away")
+  expect session.last.contains("7:06. The Admiral sweeps on")
+}
+
+test "nonsense in the middle of the tale is pointed back to it" {
+  var session = Session.new()
+  session.say("ducks")
+  session.say("xyzzy")
+  expect session.last.contains("coming to Mrs Pomfret")
+}

@@ -2,10 +2,25 @@
 import ./cast { Dignitary, Topic }
 import ./visit { Stay }
 
+// However well it's going, nobody has more minutes than this in hand.
+const most_to_spare = 4
+
 // What a remark amounts to.
-pub type Move = greeting | small_talk(Topic) | mention_of_shadow | farewell | silence | unclear
+pub type Move =
+  | subject    // names what they love
+  | follow_up  // takes up something that they have just said
+  | urging     // asks for more of the tale, with no sign of having listened
+  | greeting
+  | small_talk(Topic)
+  | mention_of_shadow
+  | farewell
+  | silence
+  | unclear
 
 pub type Reply =
+  | begins_tale
+  | goes_on
+  | goes_on_unheard
   | greets
   | chats(Topic)
   | is_bored(Topic)
@@ -25,6 +40,10 @@ pub type Owner {
 
   // How many minutes they mean to stay tonight, counted from their arrival.
   pub readonly stay: Stay = 3,
+
+  // How many passages of their tale they have told tonight, and whether the last was only urged.
+  pub readonly told: Size = 0,
+  was_urged: Bool = false,
 }
 
 pub fn Owner.new(who: Dignitary) -> Owner { Owner { who } }
@@ -34,6 +53,8 @@ pub fn Owner.begin_visit(edit self) {
 
   @visits += 1
   @stay = 3
+  @told = 0
+  @was_urged = false
 }
 
 // `elapsed` is how many minutes they had been at the door when the remark began.
@@ -49,7 +70,7 @@ pub fn Owner.respond(edit self, move: Move, elapsed: Size) -> Reply {
   @stay = if reply == :takes_leave {
     elapsed + 1
   } else {
-    max(@stay + minutes_won(reply), elapsed + 1)
+    (@stay + minutes_won(reply)).clamp(elapsed + 1, elapsed + 1 + most_to_spare)
   }
 
   reply
@@ -57,6 +78,9 @@ pub fn Owner.respond(edit self, move: Move, elapsed: Size) -> Reply {
 
 // What a reply adds to their stay. The remark still takes its minute.
 table minutes_won(reply: Reply) -> Int {
+  :begins_tale       => 2
+  :goes_on           => 1
+  :goes_on_unheard   => 0
   :is_bored(_)       => -1
   :is_bored_again(_) => -2
   :greets or :chats(_) or :disowns_shadow or :takes_leave or :waits or :is_puzzled(_) => 0
@@ -64,13 +88,29 @@ table minutes_won(reply: Reply) -> Int {
 
 fn Owner.react(edit self, move: Move) -> Reply {
   match move {
+    :subject | :urging if @told > 0 => @go_on(is_urged: true)
+    :follow_up if @told > 0 => @go_on(is_urged: false)
+    :subject => @begin_tale()
     :greeting => :greets
     :small_talk(topic) => @hear_small_talk(topic)
     :mention_of_shadow => :disowns_shadow
     :farewell => :takes_leave
     :silence => :waits
-    :unclear => :is_puzzled(replace(edit @times_puzzled, @times_puzzled + 1))
+    :unclear | :follow_up | :urging => :is_puzzled(replace(edit @times_puzzled, @times_puzzled + 1))
   }
+}
+
+fn Owner.begin_tale(edit self) -> Reply {
+  @told = 1
+  :begins_tale
+}
+
+// One "go on" passes for interest, but two in a row don't.
+fn Owner.go_on(edit self, is_urged: Bool) -> Reply {
+  feels_unheard = is_urged and @was_urged
+  @was_urged = is_urged
+  @told += 1
+  if feels_unheard { :goes_on_unheard } else { :goes_on }
 }
 
 fn Owner.hear_small_talk(edit self, topic: Topic) -> Reply {

@@ -2,17 +2,35 @@
 import ./owner { Move, Owner }
 import ./phrases
 import ./remark { Remark }
-import ./script
+import ./script { Passage, Tale }
 
 // A remark can touch several things at once, and the first that's found here wins.
 pub fn interpret(remark: Remark, owner: Owner) -> Move {
   part = script.of(owner.who)
   if remark.is_silence() { return :silence }
   if remark.affirms(phrases.farewells) and not remark.is_question { return :farewell }
+  if interest(remark, part.tale, part.tale.passages[..owner.told]) is some(move) { return move }
   if remark.mentions(phrases.weather) { return :small_talk(:weather) }
   if remark.mentions(phrases.court) { return :small_talk(:court) }
   if remark.mentions(part.manner.work_words) { return :small_talk(:work) }
+  if owner.told > 0 and is_encouraging(remark) { return :urging }
   if remark.mentions(phrases.delays) { return :mention_of_shadow }
   if remark.mentions(phrases.greetings) { return :greeting }
   :unclear
+}
+
+// A word from the tale is never small talk, so it's safe to ask about the King if they brought him
+// up.
+fn interest(remark: Remark, tale: Tale, told: [Passage]) -> Move? {
+  if told.last() is some(latest) and remark.echoes(latest.text, tale.subject_words) {
+    return :follow_up
+  }
+
+  if remark.mentions(tale.subject_words) { return :subject }
+  if told.any(passage => remark.echoes(passage.text, tale.subject_words)) { return :urging }
+  none
+}
+
+fn is_encouraging(remark: Remark) -> Bool {
+  remark.is_question or remark.mentions(phrases.encouragements)
 }

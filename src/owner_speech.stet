@@ -1,6 +1,6 @@
 // Puts a dignitary's arrivals and replies into words.
 import ./owner { Owner, Reply }
-import ./script
+import ./script { Passage }
 
 pub fn arrival(owner: Owner) -> Text {
   manner = script.of(owner.who).manner
@@ -14,6 +14,17 @@ pub fn answer(reply: Reply, owner: Owner) -> Text {
   manner = script.of(owner.who).manner
   title = owner.who.title
   match reply {
+    :begins_tale | :goes_on => latest_passage(owner).text
+    :goes_on_unheard => """
+      {latest_passage(owner).text}
+
+      (But {owner.who.he} is edging away. Anyone can say "go on". Ask about something that
+      {owner.who.he} has just said.)
+      """
+    :is_puzzled(_) if owner.told > 0 => """
+      "You've lost me, doorkeeper, and just as we were coming to {latest_passage(owner).hook}. You
+      might ask about that."
+      """
     :greets => manner.greeting
     :chats(topic) | :is_bored(topic) => match topic {
       :work => manner.on_work
@@ -30,3 +41,5 @@ pub fn answer(reply: Reply, owner: Owner) -> Text {
     :is_puzzled(times_before) => manner.puzzled[times_before % manner.puzzled.size]
   }
 }
+
+fn latest_passage(owner: Owner) -> Passage { script.of(owner.who).tale.passages[owner.told - 1] }

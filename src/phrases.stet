@@ -6,7 +6,8 @@ pub const greetings = Vocabulary(`
   how was your day
   `)
 
-pub const farewells = Vocabulary("goodbye, good bye, bye, farewell, goodnight, good night, see you")
+pub const farewells =
+  Vocabulary("goodbye, good bye, bye, farewell, goodnight, good night, see you later")
 
 pub const weather = Vocabulary(`
   weather, rain, raining, rainy, wind, windy, cold, chilly, warm, snow, fog, foggy, cloud, cloudy,
@@ -19,3 +20,9 @@ pub const court = Vocabulary(`
 
 pub const delays =
   Vocabulary("shadow, wait, stay, stop, hold on, ten minutes, 10 minutes, stand still")
+
+pub const encouragements = Vocabulary(`
+  go on, carry on, continue, more, tell me, and then, then what, next, really, yes, indeed, i see,
+  listening, oh, ah, wow, gosh, goodness, heavens, haha, ha, sorry, poor, interesting, funny, sweet,
+  ok, okay, please
+  `)

@@ -33,3 +33,9 @@ test "whatever is affirmed is mentioned" (line: Text, phrases: Text) {
 }
 
 expect not Remark("any new ships").mentions(Vocabulary("news"))
+
+test "an echo is a telling word of the prose, in any of its forms" {
+  prose = "And then the crab pinched my duck, you see."
+  expect Remark(each("What crab?", "CRABS", "does it pinch", "pinching!")).echoes(prose, birds)
+  expect not Remark(each("and then?", "my duck", "I see", "lobster")).echoes(prose, birds)
+}

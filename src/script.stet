@@ -6,7 +6,7 @@ import ./scripts/architect
 import ./scripts/astronomer
 import ./scripts/chancellor
 
-pub data Script { manner: Manner }
+pub data Script { manner: Manner, tale: Tale }
 
 // How the owner comes, goes and makes small talk.
 pub data Manner {
@@ -22,6 +22,18 @@ pub data Manner {
   on_shadows: Text,
   puzzled: List<Text>,  // These are used in turn, and each hints at a way forward.
 }
+
+// What they would happily talk about all night.
+pub data Tale {
+  subject: Text,
+  subject_words: Vocabulary,
+  passages: List<Passage>,  // There are enough to fill the ten minutes.
+}
+
+// A minute of the tale. It ends on something that's worth asking about, which `hook` names.
+pub data Passage { hook: Text, text: Text }
+
+pub fn Passage.new(hook: Str, text: Str) -> Passage { Passage { hook, text } }
 
 // These are in the order of Dignitary's cases.
 const scripts: List<Script> = [admiral.part, architect.part, astronomer.part, chancellor.part]

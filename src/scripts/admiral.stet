@@ -1,8 +1,8 @@
 // The Admiral, who keeps ducks.
 import ../remark { Vocabulary }
-import ../script { Manner, Script }
+import ../script { Manner, Passage, Script, Tale }
 
-pub const part = Script { manner }
+pub const part = Script { manner, tale }
 
 const manner = Manner {
   entrance: `
@@ -37,5 +37,79 @@ const manner = Manner {
       "Fog, doorkeeper. Pure fog. Ask me about one plain thing. Something that floats, for choice, and
       isn't a ship."
       `,
+  ],
+}
+
+const tale = Tale {
+  subject: "ducks",
+  subject_words: Vocabulary(`
+    duck, duckling, drake, mallard, bird, feather, poultry, waterfowl, quack
+    `),
+  passages: [
+    Passage(
+      "Mrs Pomfret",
+      `
+        She stops so sharply that the medals carry on for a moment without her. "Ducks. Who told you?
+        Eleven of them, on the Inland Sea, behind my kitchen. Ten are the finest crew I ever had. The
+        other is Mrs Pomfret."
+        `,
+    ),
+    Passage(
+      "the mutiny",
+      `
+        "Mrs Pomfret is white, stout, and afraid of nothing. I have been stared at by pirates, and it
+        was restful by comparison. It was she, of course, who led the mutiny."
+        `,
+    ),
+    Passage(
+      "the terms of surrender",
+      `
+        "It was about peas. I had cut the ration. At dawn they took the wheelbarrow, and by noon they
+        held the whole lawn. I was two days in the potting shed before I asked for terms of
+        surrender."
+        `,
+    ),
+    Passage(
+      "the egg",
+      `
+        "Peas twice daily, and the use of my bath. I signed. And next morning, by way of no hard
+        feelings, she left an egg in my best hat."
+        `,
+    ),
+    Passage(
+      "the review",
+      `
+        "Well, one can't abandon an egg. I wore it under the hat for twenty-eight days, and never once
+        nodded. It began tapping in the middle of the Grand Review."
+        `,
+    ),
+    Passage(
+      "the Lieutenant",
+      `
+        "Four hundred ships, all saluting, and my hat says peep. I told the King it was a new sort of
+        whistle. That was the Lieutenant. He has had just the one difficulty since."
+        `,
+    ),
+    Passage(
+      "the swimming lessons",
+      `
+        "He wouldn't go in the water. Took me for his mother, you see, and he'd never seen me do it."
+        She lowers her voice. "Forty years afloat, and I couldn't swim. We had to have lessons."
+        `,
+    ),
+    Passage(
+      "the far shore",
+      `
+        "Mrs Pomfret took us both. Every morning at five, in two feet of water, with the neighbors'
+        curtains going. She bites, but she's fair. Last Sunday we struck out for the far shore."
+        `,
+    ),
+    Passage(
+      "the nine yards",
+      `
+        "Nine yards, doorkeeper! He got there first, and then he turned round and came back for me."
+        She blows her nose like a ship in fog. "Best passage I ever made."
+        `,
+    ),
   ],
 }

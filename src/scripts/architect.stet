@@ -1,8 +1,8 @@
 // The Royal Architect, who builds sandcastles.
 import ../remark { Vocabulary }
-import ../script { Manner, Script }
+import ../script { Manner, Passage, Script, Tale }
 
-pub const part = Script { manner }
+pub const part = Script { manner, tale }
 
 const manner = Manner {
   entrance: `
@@ -37,5 +37,79 @@ const manner = Manner {
       "Simplify, doorkeeper! One plain question, on one plain thing. A thing made with a bucket, let
       us say."
       `,
+  ],
+}
+
+const tale = Tale {
+  subject: "sandcastles",
+  subject_words: Vocabulary(`
+    sandcastle, sand, castle, beach, beaches, seaside, bucket, spade, grit
+    `),
+  passages: [
+    Passage(
+      "the recipe",
+      `
+        The measuring tape runs back into its case. "Sandcastles," he says, "are the only serious
+        architecture. Every Sunday, at Little Wimble, in a false beard. Anyone can pile the stuff up.
+        The secret is the recipe."
+        `,
+    ),
+    Passage(
+      "the client",
+      `
+        "Eight parts sand to one of sea, and you pat it as you would a horse. I have put up six
+        hundred that way, and only once been obliged to satisfy a client."
+        `,
+    ),
+    Passage(
+      "the crab's complaint",
+      `
+        "A crab. He moved in while I was doing the battlements. I have built for three kings, and none
+        of them went over the premises so thoroughly. Then he came out and made a complaint."
+        `,
+    ),
+    Passage(
+      "the rival",
+      `
+        "He pinched me until I understood. The gates all faced forward, and he goes sideways! Thirty
+        years, and I had never asked how anyone walks. I was rebuilding when I noticed my rival."
+        `,
+    ),
+    Passage(
+      "Agnes's moat",
+      `
+        "Agnes. She is six. No training, no theory, one red spoon. She looked at my work for a long
+        time, eating a bun, and said that it wanted a moat."
+        `,
+    ),
+    Passage(
+      "the flag",
+      `
+        "She was right, damn her. We went into partnership. By four o'clock we had nine courtyards, a
+        seaweed garden and a sideways ballroom, and we lacked only a flag."
+        `,
+    ),
+    Passage(
+      "the tide",
+      `
+        "We used the beard. It flew magnificently. People came down from the promenade and took their
+        hats off. And then at ten past six, as arranged, came the tide."
+        `,
+    ),
+    Passage(
+      "what Agnes whispered",
+      `
+        "It went in at the moat, and through every room in order, like a perfect guest. The only
+        visitor who ever saw the whole of anything I made. Then it was all smooth, and Agnes whispered
+        something."
+        `,
+    ),
+    Passage(
+      "next Sunday",
+      `
+        "She said, 'Now there's room for the next one.'" He looks up at nine hundred rooms of
+        everlasting marble. "Nobody will ever say that about this. We start at nine on Sunday."
+        `,
+    ),
   ],
 }

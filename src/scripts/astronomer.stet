@@ -1,8 +1,8 @@
 // The Astronomer Royal, who once had breakfast.
 import ../remark { Vocabulary }
-import ../script { Manner, Script }
+import ../script { Manner, Passage, Script, Tale }
 
-pub const part = Script { manner }
+pub const part = Script { manner, tale }
 
 const manner = Manner {
   entrance: `
@@ -37,5 +37,79 @@ const manner = Manner {
       "That is a nebula, not a remark. Name one definite object. One that is found near toast, if you
       want my attention."
       `,
+  ],
+}
+
+const tale = Tale {
+  subject: "breakfast",
+  subject_words: Vocabulary(`
+    breakfast, toast, marmalade, morning, jam, porridge, sticky, cuff
+    `),
+  passages: [
+    Passage(
+      "the accident",
+      `
+        Her head comes slowly down until, for the first time, she is looking at you. "Breakfast! Then
+        you've heard of it. I go to bed at five, you know. I had thought it was a legend. I discovered
+        it by accident."
+        `,
+    ),
+    Passage(
+      "the smell",
+      `
+        "I was locked out, on the ninth of May, in my slippers. The sky went a color I had no number
+        for. I supposed it was the end of the world, and then from the baker's there came a smell."
+        `,
+    ),
+    Passage(
+      "the butter",
+      `
+        "They take bread, which is already cooked, and they cook it again! The audacity! The baker's
+        widow sat me down in front of some, and I watched what it did to the butter."
+        `,
+    ),
+    Passage(
+      "the boiled egg",
+      `
+        "It vanishes, and yet it is still there. I have a paper coming out. And I had hardly got my
+        breath when she brought, in a small cup made for no other purpose, a boiled egg."
+        `,
+    ),
+    Passage(
+      "the soldiers",
+      `
+        "One knocks, and lifts off the top, and there is a sun in it. A whole sun, at a distance of
+        eleven inches! All my life I've been too far from things. And then she showed me the
+        soldiers."
+        `,
+    ),
+    Passage(
+      "the jar",
+      `
+        "Strips, doorkeeper. For dipping. I touched a star with one, and ate it. I believe I wept,
+        because the widow gave me a napkin and something to take home in a jar."
+        `,
+    ),
+    Passage(
+      "the last spoonful",
+      `
+        "Marmalade. Hold it to a candle, and it's the ninth of May, with bits in. I take a very little
+        each night, to check my results. I am down to the last spoonful."
+        `,
+    ),
+    Passage(
+      "the widow's invitation",
+      `
+        "I can't simply buy more. It wouldn't be the same experiment. And there was a note under the
+        lid, which I have been studying for months. It may be an invitation."
+        `,
+    ),
+    Passage(
+      "the alarm clock",
+      `
+        "It says, 'Come again, we do it every day.' Every day, doorkeeper! Can that be right?" She
+        looks at you, and sees that it is. "Then I shall need to borrow an alarm clock."
+        `,
+    ),
   ],
 }

@@ -1,8 +1,8 @@
 // The Chancellor, who owes his sister a rabbit.
 import ../remark { Vocabulary }
-import ../script { Manner, Script }
+import ../script { Manner, Passage, Script, Tale }
 
-pub const part = Script { manner }
+pub const part = Script { manner, tale }
 
 const manner = Manner {
   entrance: `
@@ -37,5 +37,81 @@ const manner = Manner {
       "Redraft it, doorkeeper. One plain question. If it concerned something with long ears, I should
       be obliged to answer in full."
       `,
+  ],
+}
+
+const tale = Tale {
+  subject: "rabbits on the wall",
+  subject_words: Vocabulary(`
+    rabbit, bunny, bunnies, hare, ear, finger, animal, hand shadow, shadow play, shadow show,
+    shadowgraphy
+    `),
+  passages: [
+    Passage(
+      "Tilly",
+      `
+        The pen stops. The secretary, unbidden, lies down. "The rabbit," says the Chancellor. "One
+        makes it with the hand, so, before a candle. I can also do a goose and a bishop. I learned
+        them for Tilly."
+        `,
+    ),
+    Passage(
+      "something rash",
+      `
+        "My sister. She was five, and had measles, and nothing to look at but the nursery wall. I was
+        eight, and already very busy. I put my head in, between lessons, and told her something rash."
+        `,
+    ),
+    Passage(
+      "the bell",
+      `
+        "I said, 'You shall have a rabbit.' I gave her my word. I lit the candle and held up my hand,
+        and we waited for the shadow. I managed nine minutes. Then they rang the bell."
+        `,
+    ),
+    Passage(
+      "the shriek",
+      `
+        "It was for Latin, and I went. One did. I have been going when the bell rang ever since. But I
+        was on the stairs, a minute later, when from the nursery there came a shriek."
+        `,
+    ),
+    Passage(
+      "the argument",
+      `
+        "Of joy. It had come, she said, all by itself, on the empty wall, and stayed nine minutes, and
+        washed its face. I never taught it to wash its face. We have had fifty years of argument."
+        `,
+    ),
+    Passage(
+      "my practice",
+      `
+        "I maintain that it was the fever. She maintains that I am a goose. But I should like to be
+        ready, in case, and so I have never let a day go by without practice."
+        `,
+    ),
+    Passage(
+      "the Peace of Ulm",
+      `
+        "Under the table, chiefly. All through the budget. I am told that ten minutes after I leave
+        any room, there is laughter in it. It seems that is how we got the Peace of Ulm."
+        `,
+    ),
+    Passage(
+      "Tilly's letter",
+      `
+        "Both armies' envoys, alone with a lamp and not speaking, and along the wall comes my bishop.
+        They had signed by supper. Everyone has seen my work but me. And now I've had a letter from
+        Tilly."
+        `,
+    ),
+    Passage(
+      "the granddaughter",
+      `
+        "Her granddaughter has the measles. She asks if I could spare an afternoon." Inside the
+        palace, a bell begins to ring. The Chancellor listens to it with interest, and stays where he
+        is.
+        `,
+    ),
   ],
 }
