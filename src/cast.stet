@@ -3,6 +3,9 @@
 // The small talk that everyone can follow.
 pub type Topic = work | weather | court
 
+// What an owner or a shadow thinks of you. It lasts until you change it.
+pub type Regard = offended | indifferent | fond
+
 pub table Dignitary | title: Str         | he: Str | first_evening: Int | also_bored_by: Topic {
   admiral           | "Admiral"          | "she"   | 1                  | :weather
   architect         | "Royal Architect"  | "he"    | 1                  | :court

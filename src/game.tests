@@ -131,3 +131,30 @@ test "nonsense in the middle of the tale is pointed back to it" {
   session.say("xyzzy")
   expect session.last.contains("coming to Mrs Pomfret")
 }
+
+test "an offense lasts for evenings on end, until you apologize" {
+  var session = Session.new()
+  session.say("Do you keep ducks on your pond?")
+  expect session.last.contains("It is the Inland Sea")
+  session.wait_for("WEDNESDAY")
+  session.wait_for("The Admiral arrives")
+  expect session.last.contains("the first had better be an apology")
+  session.say("ducks")
+  expect session.last.contains("until it says it is sorry")
+  session.say("I'm sorry")
+  expect session.last.contains("Handsomely said")
+  expect session.last.contains("The Admiral sweeps on")
+
+  session.wait_for("The Admiral arrives")
+  expect session.last.contains("You again")
+}
+
+test "someone who enjoyed your company spares a fourth minute next time" {
+  var session = Session.new()
+  session.say("ducks")
+  session.wait_for("TUESDAY")
+  session.wait_for("7:09. The Admiral arrives")
+  expect session.last.contains("The intelligent doorkeeper")
+  session.wait(4)
+  expect session.last.contains("7:13. The Admiral sweeps on")
+}

@@ -1,5 +1,5 @@
 // The rules of talking to a dignitary: what each kind of remark does to their patience and memory.
-import ./cast { Dignitary, Topic }
+import ./cast { Dignitary, Regard, Topic }
 import ./visit { Stay }
 
 // However well it's going, nobody has more minutes than this in hand.
@@ -10,6 +10,9 @@ pub type Move =
   | subject    // names what they love
   | follow_up  // takes up something that they have just said
   | urging     // asks for more of the tale, with no sign of having listened
+  | insult
+  | sore_spot
+  | apology
   | greeting
   | small_talk(Topic)
   | mention_of_shadow
@@ -21,6 +24,11 @@ pub type Reply =
   | begins_tale
   | goes_on
   | goes_on_unheard
+  | is_insulted
+  | is_stung
+  | stays_cold
+  | forgives
+  | needs_no_apology
   | greets
   | chats(Topic)
   | is_bored(Topic)
@@ -35,6 +43,7 @@ pub type Owner {
 
   // They remember these from one evening to the next.
   pub readonly visits: Size = 0,
+  pub readonly regard: Regard = :indifferent,
   pub readonly bored_with: List<Topic> = [],
   times_puzzled: Size = 0,
 
@@ -48,11 +57,19 @@ pub type Owner {
 
 pub fn Owner.new(who: Dignitary) -> Owner { Owner { who } }
 
+table minutes_offered(regard: Regard) -> Stay {
+  :offended    => 2
+  :indifferent => 3
+  :fond        => 4
+}
+
 pub fn Owner.begin_visit(edit self) {
-  claim @bored_with == old @bored_with
+  // A night's sleep wipes out nothing, but even the offended stop long enough for an apology.
+  claim @regard == old @regard and @bored_with == old @bored_with
+  claim 2 <= @stay <= 4
 
   @visits += 1
-  @stay = 3
+  @stay = minutes_offered(@regard)
   @told = 0
   @was_urged = false
 }
@@ -66,6 +83,10 @@ pub fn Owner.respond(edit self, move: Move, elapsed: Size) -> Reply {
   claim every topic in old @bored_with { @bored_with.has(topic) }
   claim if result is :is_bored(topic) { @bored_with.has(topic) }
 
+  // An offense lasts until an apology, and an apology always ends it.
+  claim (@regard == :offended)
+    == (move is :insult | :sore_spot or (old @regard == :offended and move != :apology))
+
   reply = @react(move)
   @stay = if reply == :takes_leave {
     elapsed + 1
@@ -78,23 +99,35 @@ pub fn Owner.respond(edit self, move: Move, elapsed: Size) -> Reply {
 
 // What a reply adds to their stay. The remark still takes its minute.
 table minutes_won(reply: Reply) -> Int {
-  :begins_tale       => 2
-  :goes_on           => 1
-  :goes_on_unheard   => 0
-  :is_bored(_)       => -1
-  :is_bored_again(_) => -2
+  :begins_tale                                  => 2
+  :goes_on                                      => 1
+  :goes_on_unheard                              => 0
+  :is_insulted or :is_stung                     => -1
+  :stays_cold or :forgives or :needs_no_apology => 0
+  :is_bored(_)                                  => -1
+  :is_bored_again(_)                            => -2
   :greets or :chats(_) or :disowns_shadow or :takes_leave or :waits or :is_puzzled(_) => 0
 }
 
 fn Owner.react(edit self, move: Move) -> Reply {
   match move {
+    :insult | :sore_spot => {
+      @regard = :offended
+      if move == :insult { :is_insulted } else { :is_stung }
+    }
+    :apology if @regard == :offended => {
+      @regard = :indifferent
+      :forgives
+    }
+    :apology => :needs_no_apology
+    :farewell => :takes_leave
+    _ if @regard == :offended => :stays_cold
     :subject | :urging if @told > 0 => @go_on(is_urged: true)
     :follow_up if @told > 0 => @go_on(is_urged: false)
     :subject => @begin_tale()
     :greeting => :greets
     :small_talk(topic) => @hear_small_talk(topic)
     :mention_of_shadow => :disowns_shadow
-    :farewell => :takes_leave
     :silence => :waits
     :unclear | :follow_up | :urging => :is_puzzled(replace(edit @times_puzzled, @times_puzzled + 1))
   }
@@ -102,6 +135,7 @@ fn Owner.react(edit self, move: Move) -> Reply {
 
 fn Owner.begin_tale(edit self) -> Reply {
   @told = 1
+  @regard = :fond
   :begins_tale
 }
 
@@ -110,6 +144,7 @@ fn Owner.go_on(edit self, is_urged: Bool) -> Reply {
   feels_unheard = is_urged and @was_urged
   @was_urged = is_urged
   @told += 1
+  @regard = :fond
   if feels_unheard { :goes_on_unheard } else { :goes_on }
 }
 

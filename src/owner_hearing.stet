@@ -8,7 +8,10 @@ import ./script { Passage, Tale }
 pub fn interpret(remark: Remark, owner: Owner) -> Move {
   part = script.of(owner.who)
   if remark.is_silence() { return :silence }
-  if remark.affirms(phrases.farewells) and not remark.is_question { return :farewell }
+  if owner.regard == :offended and phrases.is_apology(remark) { return :apology }
+  if phrases.is_rude(remark) { return :insult }
+  if remark.affirms(part.temper.sore_words) { return :sore_spot }
+  if phrases.is_farewell(remark) { return :farewell }
   if interest(remark, part.tale, part.tale.passages[..owner.told]) is some(move) { return move }
   if remark.mentions(phrases.weather) { return :small_talk(:weather) }
   if remark.mentions(phrases.court) { return :small_talk(:court) }
@@ -16,6 +19,7 @@ pub fn interpret(remark: Remark, owner: Owner) -> Move {
   if owner.told > 0 and is_encouraging(remark) { return :urging }
   if remark.mentions(phrases.delays) { return :mention_of_shadow }
   if remark.mentions(phrases.greetings) { return :greeting }
+  if phrases.is_apology(remark) { return :apology }
   :unclear
 }
 

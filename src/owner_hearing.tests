@@ -36,3 +36,29 @@ test "a dull word is safe once they have brought it up themselves" {
 test "repeating the subject doesn't count as listening" {
   expect heard("ducks", telling(:admiral, 1)) == :subject
 }
+
+test "each sore spot stings, and no word of their own tale offends them" {
+  who = each(Dignitary.all)
+  part = script.of(who)
+  expect heard("What about the {part.temper.sore_spot}?", telling(who, 1)) == :sore_spot
+  for at, passage in part.tale.passages {
+    for word in passage.text.words() {
+      expect heard(word, telling(who, at + 1)) is not :insult | :sore_spot | :farewell
+    }
+  }
+}
+
+test "denying an insult, or asking about one, isn't rude" {
+  owner = telling(:admiral, 0)
+  expect heard(each("You old fool", "Ducks are silly", "I don't care"), owner) == :insult
+  line = each("Ducks aren't silly", "Are ducks dull?", "It's no pond, for ducks")
+  expect heard(line, owner) == :subject
+}
+
+test "an apology may name the offense, but it mustn't be a refusal" {
+  var owner = telling(:admiral, 0)
+  _ = owner.respond(:insult, 0)
+  line = each("Sorry I said pond", "I should not have called you a fool sorry", "forgive me")
+  expect heard(line, owner) == :apology
+  expect heard("I am not sorry", owner) != :apology
+}

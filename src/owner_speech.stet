@@ -3,15 +3,22 @@ import ./owner { Owner, Reply }
 import ./script { Passage }
 
 pub fn arrival(owner: Owner) -> Text {
-  manner = script.of(owner.who).manner
-  if owner.visits == 1 { return manner.entrance }
-  topic = owner.bored_with.last() else return manner.return_visit
-  "{manner.return_visit} And then, warily: \"Not {manner.name_of(topic)} again, I hope.\""
+  part = script.of(owner.who)
+  if owner.visits == 1 { return part.manner.entrance }
+  greeting = match owner.regard {
+    :offended => part.temper.offended_return
+    :indifferent => part.manner.return_visit
+    :fond => part.temper.fond_return
+  }
+
+  topic = owner.bored_with.last() else return greeting
+  "{greeting} And then, warily: \"Not {part.manner.name_of(topic)} again, I hope.\""
 }
 
 // `owner` is as the remark left them.
 pub fn answer(reply: Reply, owner: Owner) -> Text {
   manner = script.of(owner.who).manner
+  temper = script.of(owner.who).temper
   title = owner.who.title
   match reply {
     :begins_tale | :goes_on => latest_passage(owner).text
@@ -25,6 +32,14 @@ pub fn answer(reply: Reply, owner: Owner) -> Text {
       "You've lost me, doorkeeper, and just as we were coming to {latest_passage(owner).hook}. You
       might ask about that."
       """
+    :is_insulted => temper.insulted
+    :is_stung => temper.stung
+    :stays_cold => temper.cold
+    :forgives if owner.told > 0 => """
+      {temper.forgiving} A pause. "I believe we had got as far as {latest_passage(owner).hook}."
+      """
+    :forgives => temper.forgiving
+    :needs_no_apology => `"What for? You've done nothing yet. Ask me something, and we shall see."`
     :greets => manner.greeting
     :chats(topic) | :is_bored(topic) => match topic {
       :work => manner.on_work

@@ -1,12 +1,12 @@
 // Words that mean the same to everybody.
-import ./remark { Vocabulary }
+import ./remark { Remark, Vocabulary }
 
 pub const greetings = Vocabulary(`
   hello, hi, hey, ahoy, greetings, welcome, evening, good day, how are you, how do you do,
   how was your day
   `)
 
-pub const farewells =
+const farewells =
   Vocabulary("goodbye, good bye, bye, farewell, goodnight, good night, see you later")
 
 pub const weather = Vocabulary(`
@@ -26,3 +26,32 @@ pub const encouragements = Vocabulary(`
   listening, oh, ah, wow, gosh, goodness, heavens, haha, ha, sorry, poor, interesting, funny, sweet,
   ok, okay, please
   `)
+
+const apologies = Vocabulary(`
+  sorry, apologize, apologise, apology, apologies, forgive, pardon, my mistake, my fault, i was wrong,
+  take it back, didnt mean, i regret
+  `)
+
+const refusals =
+  Vocabulary("not sorry, not apologize, not apologise, wont apologize, wont apologise")
+
+const insults = Vocabulary(`
+  idiot, stupid, fool, moron, ugly, fat, pompous, windbag, coward, liar, useless, stink, shut up,
+  go away, get lost, hate you, dont care, who cares, fuck, piss off
+  `)
+
+pub const mockery = Vocabulary(`
+  silly, ridiculous, absurd, childish, foolish, boring, dull, pathetic, nonsense, undignified, crazy,
+  waste of time
+  `)
+
+pub fn is_farewell(remark: Remark) -> Bool { remark.affirms(farewells) and not remark.is_question }
+
+pub fn is_apology(remark: Remark) -> Bool {
+  remark.mentions(apologies) and not remark.mentions(refusals)
+}
+
+// It's fair to ask whether something is dull, but not to say so.
+pub fn is_rude(remark: Remark) -> Bool {
+  remark.affirms(insults) or (remark.affirms(mockery) and not remark.is_question)
+}

@@ -6,7 +6,7 @@ import ./scripts/architect
 import ./scripts/astronomer
 import ./scripts/chancellor
 
-pub data Script { manner: Manner, tale: Tale }
+pub data Script { manner: Manner, tale: Tale, temper: Temper }
 
 // How the owner comes, goes and makes small talk.
 pub data Manner {
@@ -34,6 +34,18 @@ pub data Tale {
 pub data Passage { hook: Text, text: Text }
 
 pub fn Passage.new(hook: Str, text: Str) -> Passage { Passage { hook, text } }
+
+// How they take offense, and how they come round. Each rebuke says that an apology would mend it.
+pub data Temper {
+  sore_spot: Text,
+  sore_words: Vocabulary,
+  stung: Text,
+  insulted: Text,
+  cold: Text,
+  forgiving: Text,
+  offended_return: Text,
+  fond_return: Text,
+}
 
 // These are in the order of Dignitary's cases.
 const scripts: List<Script> = [admiral.part, architect.part, astronomer.part, chancellor.part]

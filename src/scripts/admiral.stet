@@ -1,8 +1,8 @@
 // The Admiral, who keeps ducks.
 import ../remark { Vocabulary }
-import ../script { Manner, Passage, Script, Tale }
+import ../script { Manner, Passage, Script, Tale, Temper }
 
-pub const part = Script { manner, tale }
+pub const part = Script { manner, tale, temper }
 
 const manner = Manner {
   entrance: `
@@ -112,4 +112,30 @@ const tale = Tale {
         `,
     ),
   ],
+}
+
+const temper = Temper {
+  sore_spot: "pond",
+  sore_words: Vocabulary(`pond, puddle, duckpond`),
+  stung: `
+    "Pond?" Every medal goes quiet. "It is the Inland Sea, doorkeeper. It is on the charts. I put it
+    there. I shall want an apology."
+    `,
+  insulted: `
+    "I have had men rowed to very small islands for less. I shall want an apology."
+    `,
+  cold: `
+    She looks through you, at the horizon. "I receive no signals from that quarter until it says it
+    is sorry."
+    `,
+  forgiving: `
+    "Handsomely said. I never fire on a struck flag. It's overboard, and we'll say no more."
+    `,
+  offended_return: `
+    She has run out all her guns. "I remember you. Two minutes, and the first had better be an
+    apology."
+    `,
+  fond_return: `
+    She very nearly slows down. "Ah! The intelligent doorkeeper. I have put by an extra minute."
+    `,
 }

@@ -1,8 +1,8 @@
 // The Royal Architect, who builds sandcastles.
 import ../remark { Vocabulary }
-import ../script { Manner, Passage, Script, Tale }
+import ../script { Manner, Passage, Script, Tale, Temper }
 
-pub const part = Script { manner, tale }
+pub const part = Script { manner, tale, temper }
 
 const manner = Manner {
   entrance: `
@@ -112,4 +112,30 @@ const tale = Tale {
         `,
     ),
   ],
+}
+
+const temper = Temper {
+  sore_spot: "tower",
+  sore_words: Vocabulary(`tower, crooked, tilt, lean, leaning`),
+  stung: `
+    He goes as white as his work. "The East Tower does not lean. It is listening for something. I
+    knew you would get round to it, and you will kindly apologize."
+    `,
+  insulted: `
+    "I could have this door bricked up, you know, with you in it. You will kindly apologize."
+    `,
+  cold: `
+    He addresses the lintel. "There is a draft here. It will go on being a draft until it says it is
+    sorry."
+    `,
+  forgiving: `
+    "Well. Everything settles, and a crack can be filled. We shall call it an original feature."
+    `,
+  offended_return: `
+    The scarf is wound up to the eyes. "I have not forgotten. Two minutes, beginning with an
+    apology."
+    `,
+  fond_return: `
+    "My dear doorkeeper! I've been thinking you might have an alcove. I can spare an extra minute."
+    `,
 }

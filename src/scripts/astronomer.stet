@@ -1,8 +1,8 @@
 // The Astronomer Royal, who once had breakfast.
 import ../remark { Vocabulary }
-import ../script { Manner, Passage, Script, Tale }
+import ../script { Manner, Passage, Script, Tale, Temper }
 
-pub const part = Script { manner, tale }
+pub const part = Script { manner, tale, temper }
 
 const manner = Manner {
   entrance: `
@@ -112,4 +112,30 @@ const tale = Tale {
         `,
     ),
   ],
+}
+
+const temper = Temper {
+  sore_spot: "comet",
+  sore_words: Vocabulary(`comet, overdue`),
+  stung: `
+    "My comet is not eleven years late. It has been detained. That was a cruel thing to bring up,
+    and you might say you are sorry."
+    `,
+  insulted: `
+    "You have just become a great deal more distant. You might say you are sorry."
+    `,
+  cold: `
+    She turns her dark side to you. "This eclipse is total, and will last until there is an
+    apology."
+    `,
+  forgiving: `
+    "Oh, well. On the scale I work at, it was extremely small. There, I've lost sight of it."
+    `,
+  offended_return: `
+    She is several degrees colder than the night. "Two minutes. I am expecting an apology, and I am
+    used to waiting."
+    `,
+  fond_return: `
+    She lights up from one side, like the moon. "It's you! I have allowed an extra minute for you."
+    `,
 }

@@ -1,8 +1,8 @@
 // The Chancellor, who owes his sister a rabbit.
 import ../remark { Vocabulary }
-import ../script { Manner, Passage, Script, Tale }
+import ../script { Manner, Passage, Script, Tale, Temper }
 
-pub const part = Script { manner, tale }
+pub const part = Script { manner, tale, temper }
 
 const manner = Manner {
   entrance: `
@@ -114,4 +114,31 @@ const tale = Tale {
         `,
     ),
   ],
+}
+
+const temper = Temper {
+  sore_spot: "puppet",
+  sore_words: Vocabulary(`puppet, puppetry, puppeteer, marionette`),
+  stung: `
+    "One does not say 'puppet' to a Chancellor. The newspapers have seen to it already. You will
+    submit an apology."
+    `,
+  insulted: `
+    "Take that down," he tells the secretary, "and underline it. You will submit an apology,
+    doorkeeper."
+    `,
+  cold: `
+    "Relations are suspended," he says, not looking up. "The usual form of words is 'I am sorry.'"
+    `,
+  forgiving: `
+    "An apology with no conditions attached. I have never seen one before. Strike the record; we are
+    at peace."
+    `,
+  offended_return: `
+    "Your file has thickened, doorkeeper. Two minutes. Item one is your apology."
+    `,
+  fond_return: `
+    He lifts the pen a full inch from the page. "Doorkeeper. I have cancelled a duke, and have an
+    extra minute."
+    `,
 }
