@@ -16,3 +16,6 @@ pub table Dignitary | title: Str         | he: Str | first_evening: Int | also_b
 pub fn Dignitary.is_bored_by(self, topic: Topic) -> Bool {
   topic == :work or topic == @also_bored_by
 }
+
+// The Chancellor is flattered all day, so only the right praise can reassure him.
+pub fn Dignitary.trusts_compliments(self) -> Bool { self != :chancellor }

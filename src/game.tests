@@ -104,13 +104,13 @@ test "following the tale holds the Admiral until her shadow comes" {
     "Who is Mrs Pomfret?",
     "A mutiny!",
     "What terms?",
+    "Not at all",
     "An egg?",
     "the review",
   ] {
     session.say(line)
   }
 
-  session.wait(1)
   session.say("go on")
   session.say("Whose lessons?")
   session.say("What difficulty?")
@@ -120,9 +120,10 @@ test "following the tale holds the Admiral until her shadow comes" {
 test "saying only 'go on' doesn't hold anyone" {
   var session = Session.new()
   session.say("ducks")
-  for _ in 0..5 { session.say("go on") }
+  for _ in 0..2 { session.say("go on") }
   expect session.last.contains("edging away")
-  expect session.last.contains("7:06. The Admiral sweeps on")
+  for _ in 0..4 { session.say("go on") }
+  expect session.last.contains("7:07. The Admiral sweeps on")
 }
 
 test "nonsense in the middle of the tale is pointed back to it" {

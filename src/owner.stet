@@ -1,15 +1,21 @@
 // The rules of talking to a dignitary: what each kind of remark does to their patience and memory.
 import ./cast { Dignitary, Regard, Topic }
-import ./visit { Stay }
+import ./visit { Stay, shadow_delay }
 
 // However well it's going, nobody has more minutes than this in hand.
 const most_to_spare = 4
 
+// After this many passages they fear that they look a fool, and the tale stops until they're
+// reassured.
+const passages_before_doubt = 3
+
 // What a remark amounts to.
 pub type Move =
-  | subject    // names what they love
-  | follow_up  // takes up something that they have just said
-  | urging     // asks for more of the tale, with no sign of having listened
+  | subject     // names what they love
+  | follow_up   // takes up something that they have just said
+  | urging      // asks for more of the tale, with no sign of having listened
+  | praise      // admires the very thing that they're proud of
+  | compliment  // is kind in a general way
   | insult
   | sore_spot
   | apology
@@ -24,6 +30,12 @@ pub type Reply =
   | begins_tale
   | goes_on
   | goes_on_unheard
+  | doubts
+  | still_doubts
+  | is_reassured
+  | is_delighted
+  | glows
+  | shrugs_off_praise
   | is_insulted
   | is_stung
   | stays_cold
@@ -53,7 +65,13 @@ pub type Owner {
   // How many passages of their tale they have told tonight, and whether the last was only urged.
   pub readonly told: Size = 0,
   was_urged: Bool = false,
+  pub readonly is_doubting: Bool = false,
+  was_praised: Bool = false,
 }
+  claim if @is_doubting { @told == passages_before_doubt }
+
+  // Nobody stays the ten minutes without telling their tale past the point of doubt.
+  claim if @stay >= 10 { @told > passages_before_doubt }
 
 pub fn Owner.new(who: Dignitary) -> Owner { Owner { who } }
 
@@ -72,6 +90,8 @@ pub fn Owner.begin_visit(edit self) {
   @stay = minutes_offered(@regard)
   @told = 0
   @was_urged = false
+  @is_doubting = false
+  @was_praised = false
 }
 
 // `elapsed` is how many minutes they had been at the door when the remark began.
@@ -87,26 +107,38 @@ pub fn Owner.respond(edit self, move: Move, elapsed: Size) -> Reply {
   claim (@regard == :offended)
     == (move is :insult | :sore_spot or (old @regard == :offended and move != :apology))
 
+  // Only their subject starts the tale, and only minding their pride gets it past the doubt.
+  claim if old @told == 0 and @told > 0 { move == :subject }
+  claim if old @told <= passages_before_doubt and @told > passages_before_doubt {
+    move is :praise | :compliment
+  }
+
   reply = @react(move)
   @stay = if reply == :takes_leave {
     elapsed + 1
   } else {
-    (@stay + minutes_won(reply)).clamp(elapsed + 1, elapsed + 1 + most_to_spare)
+    (@stay + minutes_won(reply)).clamp(elapsed + 1, @longest_stay(elapsed))
   }
 
   reply
 }
 
+fn Owner.longest_stay(self, elapsed: Size) -> Int {
+  limit = elapsed + 1 + most_to_spare
+  if @told > passages_before_doubt { limit } else { min(limit, shadow_delay - 1) }
+}
+
 // What a reply adds to their stay. The remark still takes its minute.
-table minutes_won(reply: Reply) -> Int {
-  :begins_tale                                  => 2
-  :goes_on                                      => 1
-  :goes_on_unheard                              => 0
-  :is_insulted or :is_stung                     => -1
-  :stays_cold or :forgives or :needs_no_apology => 0
-  :is_bored(_)                                  => -1
-  :is_bored_again(_)                            => -2
-  :greets or :chats(_) or :disowns_shadow or :takes_leave or :waits or :is_puzzled(_) => 0
+fn minutes_won(reply: Reply) -> Int {
+  match reply {
+    :begins_tale | :is_delighted => 2
+    :goes_on | :doubts | :is_reassured | :glows => 1
+    :goes_on_unheard | :still_doubts | :shrugs_off_praise => 0
+    :stays_cold | :forgives | :needs_no_apology => 0
+    :greets | :chats(_) | :disowns_shadow | :takes_leave | :waits | :is_puzzled(_) => 0
+    :is_insulted | :is_stung | :is_bored(_) => -1
+    :is_bored_again(_) => -2
+  }
 }
 
 fn Owner.react(edit self, move: Move) -> Reply {
@@ -122,9 +154,16 @@ fn Owner.react(edit self, move: Move) -> Reply {
     :apology => :needs_no_apology
     :farewell => :takes_leave
     _ if @regard == :offended => :stays_cold
-    :subject | :urging if @told > 0 => @go_on(is_urged: true)
+    _ if @is_doubting => @hear_in_doubt(move)
+    :praise if not @was_praised => {
+      @was_praised = true
+      @regard = :fond
+      :glows
+    }
+    :subject | :urging | :praise | :compliment if @told > 0 => @go_on(is_urged: true)
     :follow_up if @told > 0 => @go_on(is_urged: false)
     :subject => @begin_tale()
+    :praise | :compliment => :shrugs_off_praise
     :greeting => :greets
     :small_talk(topic) => @hear_small_talk(topic)
     :mention_of_shadow => :disowns_shadow
@@ -134,6 +173,8 @@ fn Owner.react(edit self, move: Move) -> Reply {
 }
 
 fn Owner.begin_tale(edit self) -> Reply {
+  proved require @told == 0
+
   @told = 1
   @regard = :fond
   :begins_tale
@@ -141,11 +182,27 @@ fn Owner.begin_tale(edit self) -> Reply {
 
 // One "go on" passes for interest, but two in a row don't.
 fn Owner.go_on(edit self, is_urged: Bool) -> Reply {
+  proved require not @is_doubting
+
+  if @told == passages_before_doubt {
+    @is_doubting = true
+    return :doubts
+  }
+
   feels_unheard = is_urged and @was_urged
   @was_urged = is_urged
   @told += 1
   @regard = :fond
   if feels_unheard { :goes_on_unheard } else { :goes_on }
+}
+
+fn Owner.hear_in_doubt(edit self, move: Move) -> Reply {
+  is_enough = move == :praise or (move == :compliment and @who.trusts_compliments())
+  if not is_enough { return :still_doubts }
+  @is_doubting = false
+  @told += 1
+  @regard = :fond
+  if move == :praise { :is_delighted } else { :is_reassured }
 }
 
 fn Owner.hear_small_talk(edit self, topic: Topic) -> Reply {

@@ -5,7 +5,15 @@ fn telling(who: Dignitary, passages: Int) -> Owner {
   var owner = Owner(who)
   owner.begin_visit()
   while owner.told < passages {
-    _ = owner.respond(if owner.told == 0 { :subject } else { :follow_up }, 0)
+    move: Move = if owner.told == 0 {
+      :subject
+    } else if owner.is_doubting {
+      :praise
+    } else {
+      :follow_up
+    }
+
+    _ = owner.respond(move, 0)
   }
 
   owner
@@ -61,4 +69,24 @@ test "an apology may name the offense, but it mustn't be a refusal" {
   line = each("Sorry I said pond", "I should not have called you a fool sorry", "forgive me")
   expect heard(line, owner) == :apology
   expect heard("I am not sorry", owner) != :apology
+}
+
+fn doubting(who: Dignitary) -> Owner {
+  var owner = telling(who, 3)
+  expect owner.respond(:follow_up, 0) == :doubts
+  owner
+}
+
+test "each point of pride works as it's named" {
+  who = each(Dignitary.all)
+  owner = each(telling(who, 0), doubting(who))
+  expect heard("I admire {script.of(who).pride.point}", owner) == :praise
+}
+
+test "the answers to 'you think it ridiculous'" {
+  owner = doubting(:admiral)
+  kind = each("No", "Not at all!", "It isn't ridiculous", "Why ridiculous?", "Yes, but I love it")
+  expect heard(kind, owner) == :compliment
+  expect heard(each("Yes", "Yes, a bit.", "Utterly ridiculous"), owner) == :insult
+  expect heard(each("What terms?", "You are not brave"), owner) == :unclear
 }

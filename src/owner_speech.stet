@@ -19,6 +19,7 @@ pub fn arrival(owner: Owner) -> Text {
 pub fn answer(reply: Reply, owner: Owner) -> Text {
   manner = script.of(owner.who).manner
   temper = script.of(owner.who).temper
+  pride = script.of(owner.who).pride
   title = owner.who.title
   match reply {
     :begins_tale | :goes_on => latest_passage(owner).text
@@ -32,9 +33,19 @@ pub fn answer(reply: Reply, owner: Owner) -> Text {
       "You've lost me, doorkeeper, and just as we were coming to {latest_passage(owner).hook}. You
       might ask about that."
       """
+    :doubts => pride.doubt
+    :still_doubts => pride.still_doubting
+    :is_reassured => "{pride.reassured}\n\n{latest_passage(owner).text}"
+    :is_delighted => "{pride.delighted}\n\n{latest_passage(owner).text}"
+    :glows => pride.glowing
+    :shrugs_off_praise => """
+      "Yes, yes. I am admired all day long. It's not the same as being asked about something one
+      likes."
+      """
     :is_insulted => temper.insulted
     :is_stung => temper.stung
     :stays_cold => temper.cold
+    :forgives if owner.is_doubting => "{temper.forgiving}\n\n{pride.doubt}"
     :forgives if owner.told > 0 => """
       {temper.forgiving} A pause. "I believe we had got as far as {latest_passage(owner).hook}."
       """

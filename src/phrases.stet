@@ -27,6 +27,19 @@ pub const encouragements = Vocabulary(`
   ok, okay, please
   `)
 
+pub const compliments = Vocabulary(`
+  wonderful, marvelous, marvellous, splendid, magnificent, brilliant, genius, great, greatest,
+  admire, admirable, respect, impressive, amazing, fascinating, charming, delightful, lovely,
+  beautiful, handsome, clever, wise, noble, excellent, love, best, finest, proud, good man,
+  good brother, kind, touching, dignified
+  `)
+
+pub const denials = Vocabulary(
+  "no, nope, not at all, of course not, certainly not, never, not a bit, contrary, i dont think, i do not think"
+)
+
+pub const agreements = Vocabulary("yes, yeah, yep, a bit, a little, rather, i do, somewhat")
+
 const apologies = Vocabulary(`
   sorry, apologize, apologise, apology, apologies, forgive, pardon, my mistake, my fault, i was wrong,
   take it back, didnt mean, i regret
@@ -42,7 +55,7 @@ const insults = Vocabulary(`
 
 pub const mockery = Vocabulary(`
   silly, ridiculous, absurd, childish, foolish, boring, dull, pathetic, nonsense, undignified, crazy,
-  waste of time
+  fraud, waste of time
   `)
 
 pub fn is_farewell(remark: Remark) -> Bool { remark.affirms(farewells) and not remark.is_question }

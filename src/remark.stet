@@ -43,6 +43,11 @@ pub fn Remark.new(line: Str) -> Remark {
 
 pub fn Remark.is_silence(self) -> Bool { @clauses.is_empty() and not @is_question }
 
+// Whether the remark is made of these phrases and nothing else, as "Yes, a bit" might be.
+pub fn Remark.is_only(self, vocabulary: Vocabulary) -> Bool {
+  not @clauses.is_empty() and @clauses.all(clause => vocabulary.phrases.has(clause))
+}
+
 pub fn Remark.mentions(self, vocabulary: Vocabulary) -> Bool {
   for clause in @clauses {
     for at in 0..clause.size {

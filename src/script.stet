@@ -6,7 +6,7 @@ import ./scripts/architect
 import ./scripts/astronomer
 import ./scripts/chancellor
 
-pub data Script { manner: Manner, tale: Tale, temper: Temper }
+pub data Script { manner: Manner, tale: Tale, temper: Temper, pride: Pride }
 
 // How the owner comes, goes and makes small talk.
 pub data Manner {
@@ -45,6 +45,18 @@ pub data Temper {
   forgiving: Text,
   offended_return: Text,
   fond_return: Text,
+}
+
+// What they like to be admired for, and the moment in the tale when they fear that they look a
+// fool.
+pub data Pride {
+  point: Text,
+  praise_words: Vocabulary,
+  glowing: Text,
+  doubt: Text,
+  still_doubting: Text,  // This hints at the right praise.
+  reassured: Text,
+  delighted: Text,
 }
 
 // These are in the order of Dignitary's cases.

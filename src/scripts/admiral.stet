@@ -1,8 +1,8 @@
 // The Admiral, who keeps ducks.
 import ../remark { Vocabulary }
-import ../script { Manner, Passage, Script, Tale, Temper }
+import ../script { Manner, Passage, Pride, Script, Tale, Temper }
 
-pub const part = Script { manner, tale, temper }
+pub const part = Script { manner, tale, temper, pride }
 
 const manner = Manner {
   entrance: `
@@ -137,5 +137,28 @@ const temper = Temper {
     `,
   fond_return: `
     She very nearly slows down. "Ah! The intelligent doorkeeper. I have put by an extra minute."
+    `,
+}
+
+const pride = Pride {
+  point: "her courage",
+  praise_words: Vocabulary(`
+    courage, courageous, brave, bravery, bravest, valor, valour, valiant, fearless, gallant, hero,
+    heroic, bold, nerve
+    `),
+  glowing: `
+    "Courage? Nonsense. Merely never ducked." She has grown an inch, and is in less of a hurry.
+    `,
+  doubt: `
+    She opens her mouth, and hears herself, and goes slowly red. "An Admiral of the Fleet. Besieged
+    in a shed, by poultry. You think it ridiculous, don't you?"
+    `,
+  still_doubting: `
+    "That's no answer." She is buttoning her coat. "Ridiculous or not, doorkeeper? There was a time
+    when people called me brave."
+    `,
+  reassured: `She searches your face for mockery, and finds none. "Hm. Well, then."`,
+  delighted: `
+    "It did take some nerve," she admits, glowing like a stern lantern. "Nobody has ever seen that."
     `,
 }

@@ -1,8 +1,8 @@
 // The Royal Architect, who builds sandcastles.
 import ../remark { Vocabulary }
-import ../script { Manner, Passage, Script, Tale, Temper }
+import ../script { Manner, Passage, Pride, Script, Tale, Temper }
 
-pub const part = Script { manner, tale, temper }
+pub const part = Script { manner, tale, temper, pride }
 
 const manner = Manner {
   entrance: `
@@ -137,5 +137,27 @@ const temper = Temper {
     `,
   fond_return: `
     "My dear doorkeeper! I've been thinking you might have an alcove. I can spare an extra minute."
+    `,
+}
+
+const pride = Pride {
+  point: "his dome",
+  praise_words: Vocabulary(`dome, cupola`),
+  glowing: `
+    "You've noticed the dome? People so seldom look up." He unwinds one turn of the scarf, like a
+    man who might stay.
+    `,
+  doubt: `
+    He stops, with both hands out like claws, and puts them in his pockets. "The Royal Architect,
+    taking orders from a crab. You think it childish, don't you?"
+    `,
+  still_doubting: `
+    "You are avoiding the question." The scarf is going back on. "Childish or not? I did build a
+    rather good dome once, you know."
+    `,
+  reassured: `"No?" The hands come cautiously out again. "No. Quite right."`,
+  delighted: `
+    "The dome," he whispers, "is a bucket, upside down. You're the first to have seen the
+    connection."
     `,
 }

@@ -1,8 +1,8 @@
 // The Astronomer Royal, who once had breakfast.
 import ../remark { Vocabulary }
-import ../script { Manner, Passage, Script, Tale, Temper }
+import ../script { Manner, Passage, Pride, Script, Tale, Temper }
 
-pub const part = Script { manner, tale, temper }
+pub const part = Script { manner, tale, temper, pride }
 
 const manner = Manner {
   entrance: `
@@ -137,5 +137,29 @@ const temper = Temper {
     `,
   fond_return: `
     She lights up from one side, like the moon. "It's you! I have allowed an extra minute for you."
+    `,
+}
+
+const pride = Pride {
+  point: "her arithmetic",
+  praise_words: Vocabulary(`
+    arithmetic, calculation, mathematics, maths, mathematician, sums, accurate, accuracy, precise,
+    precision, exact, numbers
+    `),
+  glowing: `
+    "My sums are never out," she agrees, pinkly. "It's the sky that makes mistakes." She settles
+    into a closer orbit.
+    `,
+  doubt: `
+    Her face clouds over. "You knew about toast already. Everyone does, don't they? Sixty years old,
+    and three medals. You think I'm absurd."
+    `,
+  still_doubting: `
+    "That isn't what I asked." She is beginning to recede. "Absurd or not? People used to admire my
+    arithmetic."
+    `,
+  reassured: `"You don't?" The cloud passes. "Then I'll tell you the rest."`,
+  delighted: `
+    "I did work out the area of the slice," she says, clearing rapidly. "To six places. Thank you."
     `,
 }

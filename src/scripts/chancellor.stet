@@ -1,8 +1,8 @@
 // The Chancellor, who owes his sister a rabbit.
 import ../remark { Vocabulary }
-import ../script { Manner, Passage, Script, Tale, Temper }
+import ../script { Manner, Passage, Pride, Script, Tale, Temper }
 
-pub const part = Script { manner, tale, temper }
+pub const part = Script { manner, tale, temper, pride }
 
 const manner = Manner {
   entrance: `
@@ -140,5 +140,30 @@ const temper = Temper {
   fond_return: `
     He lifts the pen a full inch from the page. "Doorkeeper. I have cancelled a duke, and have an
     extra minute."
+    `,
+}
+
+const pride = Pride {
+  point: "keeping his word",
+  praise_words: Vocabulary(`
+    your word, his word, my word, promise, promised, honor, honour, honorable, honourable, honest,
+    honesty, integrity, trust, trustworthy, faithful, reliable
+    `),
+  glowing: `
+    "I have kept every promise I ever made," he says, "with one doubtful case." He lets a whole
+    document go by unsigned.
+    `,
+  doubt: `
+    The hand goes behind his back. "So the first undertaking I ever gave, I walked out on, with a
+    minute to go. And I govern a kingdom. You think me a fraud, don't you?"
+    `,
+  still_doubting: `
+    "People say soothing things to me all day, and it is no use." He reaches for the pen. "I gave
+    her my word. Either I kept it, or I am a fraud."
+    `,
+  reassured: "He considers your submission, and allows it.",
+  delighted: `
+    He is silent for longer than he has been in years. "She did get her rabbit," he says. "That is
+    so. Let it be minuted."
     `,
 }

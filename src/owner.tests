@@ -1,0 +1,32 @@
+// Makes each move in turn for as long as the owner stays, and returns the replies.
+fn Owner.hear_all(edit self, moves: [Move]) -> List<Reply> {
+  var replies = List<Reply>()
+  @begin_visit()
+  for elapsed, move in moves {
+    if elapsed < @stay { replies.push(@respond(move, elapsed)) }
+  }
+
+  replies
+}
+
+test "the right praise buys a minute, but only once an evening" {
+  var owner = Owner(:admiral)
+  expect owner.hear_all([:praise, :compliment, :praise])
+    == [:glows, :shrugs_off_praise, :shrugs_off_praise]
+  expect owner.stay == 4
+}
+
+test "a general compliment reassures everyone but the Chancellor" {
+  who = each(Dignitary.all)
+  var owner = Owner(who)
+  replies = owner.hear_all([:subject, :follow_up, :follow_up, :follow_up, :follow_up, :compliment])
+  expect replies[3..5] == [:doubts, :still_doubts]
+  expect replies[5] == if who == :chancellor { :still_doubts } else { :is_reassured }
+}
+
+test "a blunder in the middle of the tale can be mended the same evening" {
+  var owner = Owner(:architect)
+  moves: List<Move> = [:subject, :follow_up, :sore_spot, :apology, :follow_up, :follow_up, :praise]
+  _ = owner.hear_all(moves + List.filled(3, Move.follow_up))
+  expect owner.stay >= 10
+}
