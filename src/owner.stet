@@ -211,3 +211,24 @@ fn Owner.hear_small_talk(edit self, topic: Topic) -> Reply {
   @bored_with.push(topic)
   :is_bored(topic)
 }
+
+// Nobody is offended beyond repair. Whatever an owner remembers, these ten moves hold them on their
+// next visit. The game never calls this, and it's here to be proved.
+pub fn can_be_won_back(take owner: Owner) -> Bool {
+  claim result
+
+  owner.begin_visit()
+  _ = owner.respond(:apology, 0)
+  if owner.stay <= 1 { return false }
+  _ = owner.respond(:subject, 1)
+  for elapsed in 2..shadow_delay {
+    invariant owner.regard == :fond and owner.stay >= elapsed + 2
+    invariant owner.is_doubting == (elapsed == 5)
+    invariant owner.told == if elapsed < 5 { elapsed - 1 } else { elapsed - 2 }
+
+    if owner.stay <= elapsed { return false }
+    _ = owner.respond(if owner.is_doubting { :praise } else { :follow_up }, elapsed)
+  }
+
+  owner.stay >= 10
+}
