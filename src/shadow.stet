@@ -1,0 +1,113 @@
+// The rules of talking to a shadow, which gives away its owner's secrets to anyone who is civil.
+import ./cast { Regard }
+import ./visit { Stay }
+
+// The owner's subject isn't among these, since the shadow lets that slip as it arrives.
+pub type Secret = pride | sore_spot | boredom
+
+// What a remark amounts to.
+pub type Move =
+  | question(Secret)
+  | question_on_subject
+  | question_on_itself
+  | listening  // invites it to say whatever it likes
+  | kindness
+  | insult
+  | apology
+  | farewell
+  | unclear
+
+pub type Reply =
+  | confides(Secret)
+  | has_told_all
+  | explains_subject
+  | muses
+  | is_comforted
+  | is_hurt
+  | sulks
+  | forgives
+  | takes_leave
+  | is_puzzled
+
+pub type Shadow {
+  // It remembers these from one evening to the next.
+  pub readonly visits: Size = 0,
+  pub readonly regard: Regard = :indifferent,
+  pub readonly was_ignored_last_time: Bool = false,
+  confided: List<Secret> = [],
+
+  // How many minutes it means to rest tonight, counted from its arrival.
+  pub readonly stay: Stay = 5,
+  was_addressed: Bool = false,
+  was_comforted: Bool = false,
+}
+
+pub fn Shadow.new() -> Shadow { Shadow {} }
+
+table minutes_offered(regard: Regard) -> Stay {
+  :offended    => 4
+  :indifferent => 5
+  :fond        => 6
+}
+
+pub fn Shadow.begin_visit(edit self) {
+  claim @regard == old @regard
+
+  @was_ignored_last_time = @visits > 0 and not @was_addressed
+  @visits += 1
+  @stay = minutes_offered(@regard)
+  @was_addressed = false
+  @was_comforted = false
+}
+
+pub fn Shadow.next_secret(self) -> Secret? {
+  Secret.all.first_where(secret => not @confided.has(secret))
+}
+
+// `elapsed` is how many minutes it had been at the door when the remark began.
+pub fn Shadow.respond(edit self, move: Move, elapsed: Size) -> Reply {
+  require elapsed < @stay
+  claim @stay > elapsed
+
+  // An offense lasts until an apology, and an apology always ends it.
+  claim (@regard == :offended)
+    == (move == :insult or (old @regard == :offended and move != :apology))
+
+  // It answers a question about its owner unless it's offended.
+  claim if move is :question(secret) { (result == :confides(secret)) == (old @regard != :offended) }
+
+  @was_addressed = true
+  match move {
+    :insult => {
+      @regard = :offended
+      :is_hurt
+    }
+    :apology if @regard == :offended => {
+      @regard = :indifferent
+      :forgives
+    }
+    :farewell => {
+      @stay = elapsed + 1
+      :takes_leave
+    }
+    _ if @regard == :offended => :sulks
+    :kindness | :apology if not @was_comforted => @take_comfort()
+    :question(secret) => @confide(secret)
+    :listening | :kindness | :apology => @confide(@next_secret() else return :has_told_all)
+    :question_on_subject => :explains_subject
+    :question_on_itself => :muses
+    :unclear => :is_puzzled
+  }
+}
+
+fn Shadow.take_comfort(edit self) -> Reply {
+  @was_comforted = true
+  @regard = :fond
+  @stay += 2
+  :is_comforted
+}
+
+fn Shadow.confide(edit self, secret: Secret) -> Reply {
+  @confided.push_unique(secret)
+  :confides(secret)
+}

@@ -1,0 +1,42 @@
+fn arrived() -> Shadow {
+  var shadow = Shadow()
+  shadow.begin_visit()
+  shadow
+}
+
+test "left to talk, it tells each secret that it hasn't told yet" {
+  var shadow = arrived()
+  expect shadow.respond(:question(:sore_spot), 0) == :confides(:sore_spot)
+  expect shadow.respond(:listening, 1) == :confides(:pride)
+  shadow.begin_visit()
+  expect shadow.respond(:listening, 0) == :confides(:boredom)
+  expect shadow.respond(:listening, 1) == :has_told_all
+}
+
+test "kindness keeps it two minutes longer, once, and a minute longer next time" {
+  var shadow = arrived()
+  expect shadow.respond(:kindness, 0) == :is_comforted
+  expect shadow.respond(:kindness, 1) == :confides(:pride)
+  expect shadow.stay == 7
+  shadow.begin_visit()
+  expect shadow.stay == 6
+}
+
+test "it remembers an insult until you apologize" {
+  var shadow = arrived()
+  expect shadow.respond(:insult, 0) == :is_hurt
+  shadow.begin_visit()
+  expect shadow.respond(each(Move.kindness, Move.listening), 0) == :sulks
+  expect shadow.respond(:apology, 1) == :forgives
+  expect shadow.respond(:question(:pride), 2) == :confides(:pride)
+}
+
+test "it remembers whether you spoke to it" {
+  var shadow = arrived()
+  expect not shadow.was_ignored_last_time
+  shadow.begin_visit()
+  expect shadow.was_ignored_last_time
+  _ = shadow.respond(:unclear, 0)
+  shadow.begin_visit()
+  expect not shadow.was_ignored_last_time
+}
