@@ -25,6 +25,9 @@ pub fn Game.new(edit page: Page) -> Game {
 pub fn Game.play(edit self, line: Str, edit page: Page) {
   if @guests.find_where(guest => guest.visit(@minute).stage() == :owner_here) is some(place) {
     page.write(@guests[place].tell_owner(Remark(line), @minute))
+  } else if @guests.find_where(guest => guest.visit(@minute).stage() == :shadow_here)
+      is some(place) {
+    page.write(@guests[place].tell_shadow(Remark(line), @minute))
   }
 
   @pass_minute(edit page)

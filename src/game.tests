@@ -159,3 +159,31 @@ test "someone who enjoyed your company spares a fourth minute next time" {
   session.wait(4)
   expect session.last.contains("7:13. The Admiral sweeps on")
 }
+
+test "a shadow lets the subject slip even while you're busy, and tells the rest when you're free" {
+  var session = Session.new()
+  session.wait_for("7:10. The Admiral's shadow trudges up")
+  expect session.last.contains("asked about her ducks")
+  session.wait_for("The Royal Architect sweeps on")
+  session.say("What is she proud of?")
+  expect session.last.contains("Her courage")
+  session.say("xyzzy")
+  expect session.last.contains("what you must never say")
+}
+
+test "a shadow remembers an insult, and says what went wrong with its owner once it's mended" {
+  var session = Session.new()
+  session.wait_for("The Royal Architect sweeps on")
+  session.say("Go away")
+  session.wait_for("TUESDAY")
+  session.wait_for("The Admiral's shadow trudges up")
+  expect session.last.contains("not speaking to you")
+  session.wait_for("The Astronomer Royal sweeps on")
+  session.say("I do apologize")
+
+  session.wait_for("WEDNESDAY")
+  expect session.last.contains("The Admiral arrives")
+  session.say("You old fool")
+  session.wait_for("The Admiral's shadow trudges up")
+  expect session.last.contains("Say you're sorry")
+}

@@ -4,26 +4,31 @@ import ./owner { Owner }
 import ./owner_hearing
 import ./owner_speech
 import ./remark { Remark }
-import ./visit { Visit }
+import ./shadow { Shadow }
+import ./shadow_hearing
+import ./shadow_speech
+import ./visit { Visit, shadow_delay }
 
 pub data Guest {
   owner: Owner,
+  shadow: Shadow,
   arrives: Size = 0,  // the minute of this evening at which the owner is due
 }
 
-pub fn Guest.new(who: Dignitary) -> Guest { Guest { owner: Owner(who) } }
+pub fn Guest.new(who: Dignitary) -> Guest { Guest { owner: Owner(who), shadow: Shadow() } }
 
 pub fn Guest.who(self) -> Dignitary { @owner.who }
 
 pub fn Guest.expect_at(edit self, minute: Size) {
   @arrives = minute
   @owner.begin_visit()
+  @shadow.begin_visit()
 }
 
 pub fn Guest.visit(self, minute: Size) -> Visit {
   claim result.elapsed == minute - @arrives and result.owner_stay == @owner.stay
 
-  Visit { elapsed: minute - @arrives, owner_stay: @owner.stay, shadow_stay: 5 }
+  Visit { elapsed: minute - @arrives, owner_stay: @owner.stay, shadow_stay: @shadow.stay }
 }
 
 // Returns the owner's answer.
@@ -33,4 +38,13 @@ pub fn Guest.tell_owner(edit self, remark: Remark, minute: Size) -> Text {
   move = owner_hearing.interpret(remark, @owner)
   reply = @owner.respond(move, minute - @arrives)
   owner_speech.answer(reply, @owner)
+}
+
+// Returns the shadow's answer.
+pub fn Guest.tell_shadow(edit self, remark: Remark, minute: Size) -> Text {
+  require @visit(minute).stage() == :shadow_here
+
+  move = shadow_hearing.interpret(remark, @shadow, @who())
+  reply = @shadow.respond(move, minute - @arrives - shadow_delay)
+  shadow_speech.answer(reply, @shadow, @who())
 }

@@ -2,6 +2,7 @@
 import ./guest { Guest }
 import ./owner_speech
 import ./script
+import ./shadow_speech
 import ./visit { Event }
 
 pub const introduction = `
@@ -40,7 +41,8 @@ pub fn announce(event: Event, guest: Guest, minute: Size) -> Text {
   news = match event {
     :owner_arrives => "The {title} arrives. {owner_speech.arrival(guest.owner)}"
     :owner_leaves => "The {title} sweeps on. {script.of(guest.who()).manner.exit}"
-    :shadow_arrives => "The {title}'s shadow trudges up."
+    :shadow_arrives =>
+      "The {title}'s shadow trudges up. {shadow_speech.arrival(guest.shadow, guest.owner)}"
     :shadow_leaves => "The {title}'s shadow limps indoors."
     :they_meet => "The {title}'s shadow slides into place."
   }

@@ -19,7 +19,7 @@ pub fn interpret(remark: Remark, owner: Owner) -> Move {
   if remark.mentions(phrases.court) { return :small_talk(:court) }
   if remark.mentions(part.manner.work_words) { return :small_talk(:work) }
   if remark.affirms(phrases.compliments) { return :compliment }
-  if owner.told > 0 and is_encouraging(remark) { return :urging }
+  if owner.told > 0 and phrases.is_encouraging(remark) { return :urging }
   if remark.mentions(phrases.delays) { return :mention_of_shadow }
   if remark.mentions(phrases.greetings) { return :greeting }
   if phrases.is_apology(remark) { return :apology }
@@ -48,8 +48,4 @@ fn interest(remark: Remark, tale: Tale, told: [Passage]) -> Move? {
   if remark.mentions(tale.subject_words) { return :subject }
   if told.any(passage => remark.echoes(passage.text, tale.subject_words)) { return :urging }
   none
-}
-
-fn is_encouraging(remark: Remark) -> Bool {
-  remark.is_question or remark.mentions(phrases.encouragements)
 }

@@ -21,7 +21,7 @@ pub const court = Vocabulary(`
 pub const delays =
   Vocabulary("shadow, wait, stay, stop, hold on, ten minutes, 10 minutes, stand still")
 
-pub const encouragements = Vocabulary(`
+const encouragements = Vocabulary(`
   go on, carry on, continue, more, tell me, and then, then what, next, really, yes, indeed, i see,
   listening, oh, ah, wow, gosh, goodness, heavens, haha, ha, sorry, poor, interesting, funny, sweet,
   ok, okay, please
@@ -67,4 +67,8 @@ pub fn is_apology(remark: Remark) -> Bool {
 // It's fair to ask whether something is dull, but not to say so.
 pub fn is_rude(remark: Remark) -> Bool {
   remark.affirms(insults) or (remark.affirms(mockery) and not remark.is_question)
+}
+
+pub fn is_encouraging(remark: Remark) -> Bool {
+  remark.is_question or remark.mentions(encouragements)
 }

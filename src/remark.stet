@@ -16,7 +16,7 @@ pub fn Vocabulary.new(phrases: Str) -> Vocabulary { Vocabulary { phrases: clause
 
 const question_openers = Vocabulary(`
   what, whats, who, whos, why, how, when, where, which, is, are, was, were, did, do you, does, can,
-  could, will, would, have you, has
+  could, will, would, have you, has, tell me
   `)
 
 const negations = Vocabulary(`

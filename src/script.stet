@@ -6,7 +6,7 @@ import ./scripts/architect
 import ./scripts/astronomer
 import ./scripts/chancellor
 
-pub data Script { manner: Manner, tale: Tale, temper: Temper, pride: Pride }
+pub data Script { manner: Manner, tale: Tale, temper: Temper, pride: Pride, shadow: ShadowVoice }
 
 // How the owner comes, goes and makes small talk.
 pub data Manner {
@@ -57,6 +57,20 @@ pub data Pride {
   still_doubting: Text,  // This hints at the right praise.
   reassured: Text,
   delighted: Text,
+}
+
+// What their shadow says.
+pub data ShadowVoice {
+  entrance: Text,
+  slip: Text,  // This gives away the subject.
+  on_subject: Text,
+  on_pride: Text,
+  on_sore_spot: Text,
+  on_boredom: Text,
+  on_itself: Text,
+  comforted: Text,
+  hurt: Text,
+  puzzled: Text,
 }
 
 // These are in the order of Dignitary's cases.

@@ -1,8 +1,8 @@
 // The Admiral, who keeps ducks.
 import ../remark { Vocabulary }
-import ../script { Manner, Passage, Pride, Script, Tale, Temper }
+import ../script { Manner, Passage, Pride, Script, ShadowVoice, Tale, Temper }
 
-pub const part = Script { manner, tale, temper, pride }
+pub const part = Script { manner, tale, temper, pride, shadow }
 
 const manner = Manner {
   entrance: `
@@ -161,4 +161,42 @@ const pride = Pride {
   delighted: `
     "It did take some nerve," she admits, glowing like a stern lantern. "Nobody has ever seen that."
     `,
+}
+
+const shadow = ShadowVoice {
+  entrance: `
+    It has a rolling walk and a flat cocked hat, and it has taken the steps one at a time.
+    `,
+  slip: `
+    "Gone, has she? Forty years I've been in that woman's wake. And she'd stop dead, you know, if
+    anybody once asked about her ducks. She'd go on all night."
+    `,
+  on_subject: `
+    "Ducks, yes. She has given them ranks. Just say the word, and then ask about whatever she
+    mentions last. She can't leave a name unexplained."
+    `,
+  on_pride: `
+    "Her courage. She's frightened of nearly everything, and does it anyway; I get the trembling,
+    ten minutes later. When she goes red, tell her she's brave."
+    `,
+  on_sore_spot: `
+    "Never call it a pond. It's nine yards across and has a gnome, but it is not a pond."
+    `,
+  on_boredom: `
+    "The navy. Everyone asks, and she's been sick of it since she was twelve. And the weather. She's
+    had it all."
+    `,
+  on_itself: `
+    "When she goes to sea, the ship's left by the time I reach the quay. I have walked to the Indies
+    twice." It wrings out a cuff. "I'd just like to see her from the front."
+    `,
+  comforted: `
+    You give it the stool. It takes off the shadow of a boot, and pours out the shadow of some
+    gravel. "That's seamanlike of you. I'll lie at anchor a bit."
+    `,
+  hurt: `
+    "I've been walked on by experts," it says, "but that was deliberate." It turns edgeways, so that
+    you can't see it.
+    `,
+  puzzled: `"Didn't catch that. I've had the wind in my ears since the harbor."`,
 }

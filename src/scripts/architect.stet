@@ -1,8 +1,8 @@
 // The Royal Architect, who builds sandcastles.
 import ../remark { Vocabulary }
-import ../script { Manner, Passage, Pride, Script, Tale, Temper }
+import ../script { Manner, Passage, Pride, Script, ShadowVoice, Tale, Temper }
 
-pub const part = Script { manner, tale, temper, pride }
+pub const part = Script { manner, tale, temper, pride, shadow }
 
 const manner = Manner {
   entrance: `
@@ -159,5 +159,46 @@ const pride = Pride {
   delighted: `
     "The dome," he whispers, "is a bucket, upside down. You're the first to have seen the
     connection."
+    `,
+}
+
+const shadow = ShadowVoice {
+  entrance: `
+    It has been folded over four hundred steps, and has not quite come out of the pleats.
+    `,
+  slip: `
+    "He designed those, you know. Never gave me a thought. He doesn't even like marble. It's
+    sandcastles with him. Get him on sandcastles, and you could lock up round him."
+    `,
+  on_subject: `
+    "Sandcastles. I get to the beach in time to be buried. Raise the subject, and then pick up
+    whatever he leaves lying at the end of a sentence."
+    `,
+  on_pride: `
+    "The dome. It's the one thing that came out as he drew it, and nobody looks up. When he thinks
+    he's made a fool of himself, admire the dome."
+    `,
+  on_sore_spot: `
+    "Don't say tower. Not even a sand one. The East Tower leans, and he goes the long way round so
+    as not to see it. I do the long way too."
+    `,
+  on_boredom: `
+    "The palace, any part of it but the dome. And court gossip. He only knows those people as things
+    that block a view."
+    `,
+  on_itself: `
+    "I'm very good on a wall, at about four o'clock. Tall, you know; distinguished. He's the one man
+    who would appreciate it, and he's always just left."
+    `,
+  comforted: `
+    You fuss over it a little. It stretches out along the top step, and the pleats come out one by
+    one. "Oh, that's level. That's lovely. I might stop a while."
+    `,
+  hurt: `
+    "I may be flat," it says, "but I have feelings all the way to the edges." It goes and faces the
+    wall.
+    `,
+  puzzled: `
+    "Sorry, I only have the two dimensions, and that seemed to need a third."
     `,
 }

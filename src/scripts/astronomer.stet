@@ -1,8 +1,8 @@
 // The Astronomer Royal, who once had breakfast.
 import ../remark { Vocabulary }
-import ../script { Manner, Passage, Pride, Script, Tale, Temper }
+import ../script { Manner, Passage, Pride, Script, ShadowVoice, Tale, Temper }
 
-pub const part = Script { manner, tale, temper, pride }
+pub const part = Script { manner, tale, temper, pride, shadow }
 
 const manner = Manner {
   entrance: `
@@ -162,4 +162,40 @@ const pride = Pride {
   delighted: `
     "I did work out the area of the slice," she says, clearing rapidly. "To six places. Thank you."
     `,
+}
+
+const shadow = ShadowVoice {
+  entrance: `
+    It is very faint, having been brought up on starlight, and it is carrying its shoes.
+    `,
+  slip: `
+    "Six hundred stairs to the telescope, and she's on her way down when I get there. She doesn't
+    care for stars. It's breakfast she thinks about. She had one, once."
+    `,
+  on_subject: `
+    "Breakfast. It was the only time I've been out in the sun, and I was thirty feet long. Mention
+    it, and then ask about each new thing as she comes to it."
+    `,
+  on_pride: `
+    "Her arithmetic. She knows nothing whatever about life, and she's afraid it shows. When she
+    clouds over, tell her how good her sums are."
+    `,
+  on_sore_spot: `
+    "The comet. She predicted it for eleven years ago last Tuesday. There was a band. Don't bring it
+    up."
+    `,
+  on_boredom: `
+    "Stars, the moon, all that. It's like asking a cook about peelings. And the weather, which is
+    only what gets in front of them."
+    `,
+  on_itself: `
+    "She says that the stars we see are all years out of date, and that it doesn't make them any
+    less lovely. I like to think she means me a bit."
+    `,
+  comforted: `
+    You turn up the lamp for it, and it grows quite dark with pleasure. "Oh, I've got knees! How
+    kind. I'll stay and enjoy them."
+    `,
+  hurt: `"Oh," it says, and fades until you can hardly tell it from the step.`,
+  puzzled: `"That went straight through me. Most things do."`,
 }

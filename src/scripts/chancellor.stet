@@ -1,8 +1,8 @@
 // The Chancellor, who owes his sister a rabbit.
 import ../remark { Vocabulary }
-import ../script { Manner, Passage, Pride, Script, Tale, Temper }
+import ../script { Manner, Passage, Pride, Script, ShadowVoice, Tale, Temper }
 
-pub const part = Script { manner, tale, temper, pride }
+pub const part = Script { manner, tale, temper, pride, shadow }
 
 const manner = Manner {
   entrance: `
@@ -166,4 +166,43 @@ const pride = Pride {
     He is silent for longer than he has been in years. "She did get her rabbit," he says. "That is
     so. Let it be minuted."
     `,
+}
+
+const shadow = ShadowVoice {
+  entrance: `
+    It is the most tired thing you have ever seen. One of its hands is a rabbit.
+    `,
+  slip: `
+    "Forgive the hand. He does it under the table, and I get it ten minutes later, in front of
+    bishops. Rabbits on the wall: that's all he's ever wanted to talk about. Ask him about the
+    rabbit."
+    `,
+  on_subject: `
+    "The rabbit. He makes it, but I'm the one who has to be it, and he has never seen it once. Ask,
+    and then take up each point as he raises it. He likes to be cross-examined."
+    `,
+  on_pride: `
+    "He keeps his word. It's all he has instead of hobbies. Ordinary compliments slide off him, so
+    when he falters, tell him that he kept his promise."
+    `,
+  on_sore_spot: `
+    "Don't say puppet. I know, it's the natural word. But he's in politics."
+    `,
+  on_boredom: `
+    "Taxes, treaties, anything with a seal on it. And court gossip, since he has read it all in
+    advance."
+    `,
+  on_itself: `
+    "I have attended every great occasion of the age, just as they were stacking the chairs." The
+    rabbit washes its face. "That bit is my own. Don't tell him."
+    `,
+  comforted: `
+    It has to ask you to repeat that. Then it sits down, in installments. "Fifty-eight years in
+    public life, and nobody has asked. I'll take a recess."
+    `,
+  hurt: `
+    "I get what's left of the insults meant for him," it says. "I've not had one of my own before."
+    The rabbit's ears go down.
+    `,
+  puzzled: `"I'm afraid I only follow the Chancellor, and not very closely."`,
 }

@@ -1,0 +1,57 @@
+// Decides what a shadow takes a remark to mean.
+import ./cast { Dignitary }
+import ./phrases
+import ./remark { Remark, Vocabulary }
+import ./script
+import ./shadow { Move, Shadow }
+
+const on_pride = Vocabulary("proud, pride, vain, vanity, flatter, praise, compliment, reassure")
+
+const on_boredom =
+  Vocabulary("bore, bored, boring, boredom, dull, tired of, dislike, hate, not like")
+
+const on_sore_spot = Vocabulary(`
+  offend, offense, offence, upset, angry, annoy, avoid, sore spot, sore point, touchy, sensitive,
+  insult, never say, not say, not to say, shouldnt, mustnt, not mention
+  `)
+
+const on_subject = Vocabulary(`
+  like, love, enjoy, interest, interested, subject, hobby, hobbies, talk about, favorite, favourite,
+  soft spot, keep her, keep him, hold her, hold him
+  `)
+
+const on_itself = Vocabulary(`
+  yourself, about you, who are you, your name, your life, a shadow, do you like, do you want,
+  do you mind, do you feel, lonely, late
+  `)
+
+const kindnesses = Vocabulary(`
+  sit, seat, stool, chair, rest, tea, water, drink, feet, foot, footsore, blister, tired, weary,
+  exhausted, thank, poor, how are you, are you all right, are you alright, are you ok, are you well
+  `)
+
+// A remark can touch several things at once, and the first that's found here wins.
+pub fn interpret(remark: Remark, shadow: Shadow, who: Dignitary) -> Move {
+  part = script.of(who)
+  if remark.is_silence() { return :listening }
+  if shadow.regard == :offended and phrases.is_apology(remark) { return :apology }
+  if phrases.is_rude(remark) { return :insult }
+  if phrases.is_farewell(remark) { return :farewell }
+  if remark.mentions(on_pride) or remark.mentions(part.pride.praise_words) {
+    return :question(:pride)
+  }
+
+  if remark.mentions(on_boredom) { return :question(:boredom) }
+  if remark.mentions(on_sore_spot) or remark.mentions(part.temper.sore_words) {
+    return :question(:sore_spot)
+  }
+
+  if remark.mentions(kindnesses) { return :kindness }
+  if remark.mentions(part.tale.subject_words) { return :question_on_subject }
+  if remark.mentions(part.manner.work_words) { return :question(:boredom) }
+  if remark.mentions(on_itself) { return :question_on_itself }
+  if remark.mentions(on_subject) { return :question_on_subject }
+  if remark.affirms(phrases.compliments) or phrases.is_apology(remark) { return :kindness }
+  if phrases.is_encouraging(remark) or remark.mentions(phrases.greetings) { return :listening }
+  :unclear
+}

@@ -1,0 +1,85 @@
+// Puts a shadow's arrivals and replies into words.
+import ./cast { Dignitary }
+import ./owner { Owner }
+import ./script
+import ./shadow { Reply, Shadow }
+
+// `owner` is as tonight's talk left them.
+pub fn arrival(shadow: Shadow, owner: Owner) -> Text {
+  voice = script.of(owner.who).shadow
+  if shadow.visits == 1 {
+    return "{voice.entrance} {if owner.told > 0 { advice(owner) } else { voice.slip }}"
+  }
+
+  greeting = match shadow.regard {
+    :offended =>
+      return `"I am not speaking to you," it says. "Not until you're sorry. This doesn't count."`
+    _ if shadow.was_ignored_last_time =>
+      `"You hadn't a word for me last time," it says. "I'm used to it."`
+    :indifferent => "It nods to you, and leans on the doorpost."
+    :fond => "It saw you from the bottom step, and has been waving ever since."
+  }
+
+  "{greeting} {advice(owner)}"
+}
+
+// Says why the owner got away tonight.
+fn advice(owner: Owner) -> Text {
+  part = script.of(owner.who)
+  he = owner.who.he
+  if owner.regard == :offended {
+    """
+      "I walked into what you said, and it was still warm. Say you're sorry tomorrow, and {he}'ll come
+      round. Then try {part.tale.subject}."
+      """
+  } else if owner.is_doubting {
+    """
+      "You had {owner.stay} minutes, and then {he} felt a fool, and you left it there! That was the
+      moment to bring up {part.pride.point}."
+      """
+  } else if owner.told > 0 {
+    """
+      "{owner.stay} minutes! I saw coat-tails! It's {part.tale.subject}, all right. Only keep asking
+      about the last thing {he} said, and {he}'ll never get away."
+      """
+  } else {
+    """
+      "Missed again. I tell you, {he} would stand here all night for {part.tale.subject}."
+      """
+  }
+}
+
+// `shadow` is as the remark left it.
+pub fn answer(reply: Reply, shadow: Shadow, who: Dignitary) -> Text {
+  voice = script.of(who).shadow
+  match reply {
+    :confides(:pride) => voice.on_pride
+    :confides(:sore_spot) => voice.on_sore_spot
+    :confides(:boredom) => voice.on_boredom
+    :has_told_all => `
+      "That's all I have on the subject of my better half. Ask about me, if you like, or say good
+      night and I'll be getting on."
+      `
+    :explains_subject => voice.on_subject
+    :muses => voice.on_itself
+    :is_comforted => "{voice.comforted} {hint(shadow, who)}"
+    :is_hurt => "{voice.hurt} It looks as if it would take an apology."
+    :sulks => `"I know all sorts of things," it tells the doorpost, "for people who say sorry."`
+    :forgives => """
+      "That's all right. Nothing leaves a mark on me for long." {hint(shadow, who)}
+      """
+    :takes_leave => `"Good night, doorkeeper. Same time tomorrow, plus ten."`
+    :is_puzzled => "{voice.puzzled} {hint(shadow, who)}"
+  }
+}
+
+fn hint(shadow: Shadow, who: Dignitary) -> Text {
+  suggestion = match shadow.next_secret() {
+    some(:pride) => "Ask me what {who.he} is proud of."
+    some(:sore_spot) => "Ask me what you must never say."
+    some(:boredom) => "Ask me what {who.he} finds boring."
+    none => "Try {script.of(who).tale.subject} tomorrow. Or say good night, and I'll be getting on."
+  }
+
+  "It leans closer. \"{suggestion}\""
+}
