@@ -1,4 +1,5 @@
 // The evenings at the door. This takes the player's lines and writes pages, and uses no ports.
+import ./caller { Caller }
 import ./cast { Dignitary }
 import ./guest { Guest }
 import ./narrator
@@ -12,6 +13,7 @@ pub type Game {
   evening: Size = 0,
   minute: Size = 0,
   guests: List<Guest> = [],  // These are tonight's, in the order that they arrive.
+  listener: Caller? = none,
 }
 
 pub fn Game.new(edit page: Page) -> Game {
@@ -23,21 +25,35 @@ pub fn Game.new(edit page: Page) -> Game {
 }
 
 pub fn Game.play(edit self, line: Str, edit page: Page) {
-  if @guests.find_where(guest => guest.visit(@minute).stage() == :owner_here) is some(place) {
-    page.write(@guests[place].tell_owner(Remark(line), @minute))
-  } else if @guests.find_where(guest => guest.visit(@minute).stage() == :shadow_here)
-      is some(place) {
-    page.write(@guests[place].tell_shadow(Remark(line), @minute))
+  remark = Remark(line)
+  if @others().first_where(other => other.is_called_by(remark)) is some(called) {
+    @turn_to(called, edit page)
   }
 
+  @tell_listener(remark, edit page)
   @pass_minute(edit page)
   @wait_for_company(edit page)
   @prompt(edit page)
 }
 
+fn Game.tell_listener(edit self, remark: Remark, edit page: Page) {
+  listener = @listener else panic("the prompt chose a listener")
+  edit guest = @guests[@place_of(listener.who)]
+  page.write(match listener.form {
+    :owner => guest.tell_owner(remark, @minute)
+    :shadow => guest.tell_shadow(remark, @minute)
+  })
+}
+
+fn Game.turn_to(edit self, caller: Caller, edit page: Page) {
+  @listener = caller
+  page.write(narrator.turn_to(caller))
+}
+
 fn Game.open_evening(edit self, edit page: Page) {
   @evening += 1
   @minute = 0
+  @listener = none
 
   // Yesterday's first guest goes to the back, so that everyone has a turn at an empty door. The
   // Chancellor is always last.
@@ -79,13 +95,20 @@ fn Game.wait_for_company(edit self, edit page: Page) {
 
   start = @minute
   var arrivals = Page {}
-  while not @has_company() { @pass_minute(edit arrivals) }
+  while @company().is_empty() { @pass_minute(edit arrivals) }
   if @minute > start { page.write(narrator.quiet_spell(@minute - start)) }
   page.paragraphs.append(arrivals.paragraphs)
 }
 
-fn Game.has_company(self) -> Bool {
-  @guests.any(guest => guest.visit(@minute).stage() is :owner_here | :shadow_here)
+// Everyone who is at the door. Owners come first, since they're in more of a hurry.
+fn Game.company(self) -> List<Caller> {
+  @guests.filter_map(guest => guest.caller(@minute)).sorted_by(caller => caller.form == :shadow)
+}
+
+fn Game.others(self) -> List<Caller> { @company().filter(caller => caller != @listener) }
+
+fn Game.place_of(self, who: Dignitary) -> Size {
+  @guests.find_where(guest => guest.who() == who) else panic("a caller is one of tonight's guests")
 }
 
 fn Game.is_evening_over(self) -> Bool {
@@ -97,4 +120,11 @@ fn Game.is_evening_over(self) -> Bool {
   @guests.all(guest => guest.visit(@minute).stage() is :over | :united)
 }
 
-fn Game.prompt(self, edit page: Page) { page.write("[{narrator.clock(@minute)}]") }
+// You stay with your listener until they go, and then turn to whoever else is there.
+fn Game.prompt(edit self, edit page: Page) {
+  company = @company()
+  listener = company.first_where(caller => caller == @listener) else company[0]
+  if listener != @listener { @turn_to(listener, edit page) }
+  visit = @guests[@place_of(listener.who)].visit(@minute)
+  page.write(narrator.prompt(@minute, listener, visit, @others()))
+}

@@ -187,3 +187,16 @@ test "a shadow remembers an insult, and says what went wrong with its owner once
   session.wait_for("The Admiral's shadow trudges up")
   expect session.last.contains("Say you're sorry")
 }
+
+test "a name turns you to someone else, and the other's minutes run on" {
+  var session = Session.new()
+  session.wait_for("7:10.")
+  expect session.last.ends_with(
+    "[7:10 | Royal Architect | held 1 of 10, 2 to spare | also here: shadow]"
+  )
+  session.say("Shadow, what bores her?")
+  expect session.last.contains("The navy")
+  expect session.last.ends_with("[7:11 | Admiral's shadow | 4 to spare | also here: architect]")
+  session.say("Architect! Sandcastles?")
+  expect session.last.ends_with("held 3 of 10, 2 to spare | also here: shadow]")
+}

@@ -1,4 +1,5 @@
 // One dignitary and their shadow.
+import ./caller { Caller }
 import ./cast { Dignitary }
 import ./owner { Owner }
 import ./owner_hearing
@@ -29,6 +30,15 @@ pub fn Guest.visit(self, minute: Size) -> Visit {
   claim result.elapsed == minute - @arrives and result.owner_stay == @owner.stay
 
   Visit { elapsed: minute - @arrives, owner_stay: @owner.stay, shadow_stay: @shadow.stay }
+}
+
+// Returns whichever of the two is at the door.
+pub fn Guest.caller(self, minute: Size) -> Caller? {
+  match @visit(minute).stage() {
+    :owner_here => Caller { who: @who(), form: :owner }
+    :shadow_here => Caller { who: @who(), form: :shadow }
+    :expected | :shadow_on_the_way | :over | :united => none
+  }
 }
 
 // Returns the owner's answer.

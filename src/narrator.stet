@@ -1,9 +1,10 @@
 // The words for comings and goings, and for everything else that nobody in the story says.
+import ./caller { Caller }
 import ./guest { Guest }
 import ./owner_speech
 import ./script
 import ./shadow_speech
-import ./visit { Event }
+import ./visit { Event, Visit, shadow_delay }
 
 pub const introduction = `
   KEEP THE CHANCELLOR TALKING
@@ -48,6 +49,14 @@ pub fn announce(event: Event, guest: Guest, minute: Size) -> Text {
   }
 
   "{clock(minute)}. {news}"
+}
+
+pub fn turn_to(caller: Caller) -> Text { "You turn to the {caller.title()}." }
+
+pub fn prompt(minute: Size, listener: Caller, visit: Visit, others: [Caller]) -> Text {
+  held = if listener.form == :owner { "held {visit.elapsed} of {shadow_delay}, " } else { "" }
+  also = others.map(other => " | also here: {other.name()}").join("")
+  "[{clock(minute)} | {listener.title()} | {held}{visit.to_spare()} to spare{also}]"
 }
 
 expect clock(0) == "7:00"

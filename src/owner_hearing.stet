@@ -1,7 +1,7 @@
 // Decides what a dignitary takes a remark to mean.
 import ./owner { Move, Owner }
 import ./phrases
-import ./remark { Remark }
+import ./remark { Remark, Vocabulary }
 import ./script { Passage, Tale }
 
 // A remark can touch several things at once, and the first that's found here wins.
@@ -23,6 +23,7 @@ pub fn interpret(remark: Remark, owner: Owner) -> Move {
   if remark.mentions(phrases.delays) { return :mention_of_shadow }
   if remark.mentions(phrases.greetings) { return :greeting }
   if phrases.is_apology(remark) { return :apology }
+  if remark.is_only(Vocabulary("{owner.who.name}, {owner.who.title}")) { return :greeting }
   :unclear
 }
 

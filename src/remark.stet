@@ -32,6 +32,12 @@ const common_words = Vocabulary(`
   now, again, some, something, thing, got, get, went, came, come, going, please, yes, after, doorkeeper
   `)
 
+// These may come before the name of whoever is being spoken to.
+const courtesies = Vocabulary(`
+  talk to the, talk to, speak to the, speak to, turn to the, turn to, ask the, ask, hello, hi, hey,
+  good evening, excuse me, sorry, and, oh, my, dear, lord, madam, sir, mr
+  `)
+
 // A negation reaches this many words ahead, as in "I don't think you are at all silly".
 const negation_reach = 6
 
@@ -69,6 +75,18 @@ pub fn Remark.affirms(self, vocabulary: Vocabulary) -> Bool {
   false
 }
 
+// Whether the remark is spoken to someone with one of these names, and not just about them.
+pub fn Remark.calls(self, names: Vocabulary) -> Bool {
+  @clauses.any(clause => names.phrases.has(after_courtesies(clause)))
+    or (@clauses.first() is some(first) and names.is_at(after_courtesies(first), 0))
+}
+
+fn after_courtesies(clause: [Text]) -> Words {
+  var at: Size = 0
+  while courtesies.phrase_at(clause, at) is some(phrase) { at += phrase.size }
+  clause[at..]
+}
+
 // Whether the remark takes up a word of the prose, other than a common one or one of `except`.
 pub fn Remark.echoes(self, prose: Str, except: Vocabulary) -> Bool {
   var roots = Set<Text>()
@@ -100,8 +118,10 @@ fn is_negated(clause: [Text], at: Size) -> Bool {
   false
 }
 
-fn Vocabulary.is_at(self, words: [Text], at: Size) -> Bool {
-  @phrases.any(phrase => words[at..].first_items(phrase.size) == phrase)
+fn Vocabulary.is_at(self, words: [Text], at: Size) -> Bool { @phrase_at(words, at) is not none }
+
+fn Vocabulary.phrase_at(self, words: [Text], at: Size) -> read Words? {
+  @phrases.first_where(phrase => words[at..].first_items(phrase.size) == phrase)
 }
 
 // Words are in lower case, without apostrophes or a plural's s.

@@ -53,5 +53,6 @@ pub fn interpret(remark: Remark, shadow: Shadow, who: Dignitary) -> Move {
   if remark.mentions(on_subject) { return :question_on_subject }
   if remark.affirms(phrases.compliments) or phrases.is_apology(remark) { return :kindness }
   if phrases.is_encouraging(remark) or remark.mentions(phrases.greetings) { return :listening }
+  if remark.is_only(Vocabulary("shadow")) { return :listening }
   :unclear
 }

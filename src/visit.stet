@@ -27,6 +27,15 @@ pub fn Visit.stage(self) -> Stage {
   if @elapsed - shadow_delay < @shadow_stay { :shadow_here } else { :over }
 }
 
+// How many more minutes whoever is at the door means to stay.
+pub fn Visit.to_spare(self) -> Int {
+  if @elapsed < shadow_delay {
+    @owner_stay - @elapsed
+  } else {
+    shadow_delay + @shadow_stay - @elapsed
+  }
+}
+
 // Returns what happens as this minute begins.
 pub fn Visit.event(self) -> Event? {
   claim (result == :owner_arrives) == (@elapsed == 0)

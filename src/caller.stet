@@ -1,0 +1,33 @@
+// Someone who is at the door now, and how the player turns to them.
+import ./cast { Dignitary }
+import ./remark { Remark, Vocabulary }
+
+pub type Form = owner | shadow
+pub data Caller { who: Dignitary, form: Form }
+
+// These begin with the word, but they're meant for the Chancellor.
+const shadow_games =
+  Vocabulary("shadow puppet, shadow play, shadow show, shadow animal, shadow rabbit")
+
+pub fn Caller.title(self) -> Text {
+  match @form {
+    :owner => @who.title
+    :shadow => "{@who.title}'s shadow"
+  }
+}
+
+// The word that turns you to them.
+pub fn Caller.name(self) -> Text {
+  match @form {
+    :owner => @who.name
+    :shadow => "shadow"
+  }
+}
+
+pub fn Caller.is_called_by(self, remark: Remark) -> Bool {
+  match @form {
+    :owner => remark.calls(Vocabulary("{@who.name}, {@who.title}"))
+    :shadow => remark.calls(Vocabulary("shadow, {@who.name} shadow, {@title()}"))
+      and not remark.mentions(shadow_games)
+  }
+}

@@ -1,0 +1,20 @@
+const architect = Caller { who: :architect, form: :owner }
+const admirals_shadow = Caller { who: :admiral, form: :shadow }
+
+test "a name at either end of a line calls someone" {
+  line = each(
+    "architect",
+    "Architect, wait!",
+    "architect do you like sand",
+    "Good evening, Royal Architect. How are you?",
+    "talk to the architect",
+    "Do you like sand, my dear Architect?",
+  )
+  expect architect.is_called_by(Remark(line))
+  expect admirals_shadow.is_called_by(Remark(each("shadow: sit", "ask the Admiral's shadow")))
+}
+
+test "talking about someone doesn't call them" {
+  expect not architect.is_called_by(Remark(each("The Architect can wait", "Who is the architect?")))
+  expect not admirals_shadow.is_called_by(Remark(each("Shadow rabbits?", "Where is your shadow?")))
+}
