@@ -14,6 +14,7 @@ pub type Game {
   minute: Size = 0,
   guests: List<Guest> = [],  // These are tonight's, in the order that they arrive.
   listener: Caller? = none,
+  united: List<Dignitary> = [],  // They met their shadows on earlier evenings, and come no more.
 }
 
 pub fn Game.new(edit page: Page) -> Game {
@@ -25,6 +26,8 @@ pub fn Game.new(edit page: Page) -> Game {
 }
 
 pub fn Game.play(edit self, line: Str, edit page: Page) {
+  require not @is_won()
+
   remark = Remark(line)
   if @others().first_where(other => other.is_called_by(remark)) is some(called) {
     @turn_to(called, edit page)
@@ -32,8 +35,19 @@ pub fn Game.play(edit self, line: Str, edit page: Page) {
 
   @tell_listener(remark, edit page)
   @pass_minute(edit page)
+  if @is_won() {
+    page.write(narrator.ending(@evening))
+    return
+  }
+
   @wait_for_company(edit page)
   @prompt(edit page)
+}
+
+pub fn Game.is_won(self) -> Bool { @united.size + @united_tonight().size == Dignitary.all.size }
+
+fn Game.united_tonight(self) -> List<Dignitary> {
+  @guests.filter(guest => guest.visit(@minute).stage() == :united).map(guest => guest.who())
 }
 
 fn Game.tell_listener(edit self, remark: Remark, edit page: Page) {
@@ -51,6 +65,9 @@ fn Game.turn_to(edit self, caller: Caller, edit page: Page) {
 }
 
 fn Game.open_evening(edit self, edit page: Page) {
+  newly_united = @united_tonight()
+  @united.extend(newly_united)
+  @guests.retain(guest => not newly_united.has(guest.who()))
   @evening += 1
   @minute = 0
   @listener = none
@@ -69,6 +86,7 @@ fn Game.open_evening(edit self, edit page: Page) {
   @guests.sort_by(guest => guest.who() == :chancellor)
   for place, edit guest in @guests { guest.expect_at(place * minutes_between_guests) }
   page.write(narrator.evening_opens(@evening))
+  for who in newly_united { page.write(narrator.glimpse(who)) }
   @announce_events(edit page)
 }
 

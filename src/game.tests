@@ -1,3 +1,5 @@
+import ./script
+
 // A game, with all that it has printed, and what it printed last.
 type Session { game: Game, all: List<Text>, last: Text }
 
@@ -199,4 +201,57 @@ test "a name turns you to someone else, and the other's minutes run on" {
   expect session.last.ends_with("[7:11 | Admiral's shadow | 4 to spare | also here: architect]")
   session.say("Architect! Sandcastles?")
   expect session.last.ends_with("held 3 of 10, 2 to spare | also here: shadow]")
+}
+
+// What a player would say who had learned everything.
+fn Session.best_line(self) -> Text {
+  listener = @game.listener else panic("nobody is listening")
+  if listener.form == :shadow { return "Good night" }
+  owner = @game.guests[@game.place_of(listener.who)].owner
+  part = script.of(listener.who)
+  if owner.regard == :offended { return "I am sorry" }
+  if owner.told == 0 { return "Tell me about {part.tale.subject}" }
+  if owner.is_doubting { return "I admire {part.pride.point}" }
+  "What about {part.tale.passages[owner.told - 1].hook}?"
+}
+
+fn Session.play_well(edit self, minutes: Int) {
+  for _ in 0..minutes {
+    if not @game.is_won() { @say(@best_line()) }
+  }
+}
+
+test "a perfect game unites all four in two evenings, and ends" {
+  var session = Session.new()
+  session.play_well(100)
+  expect session.news().filter(news => news.ends_with("slides into place")) == [
+    "7:10. The Admiral's shadow slides into place",
+    "7:19. The Royal Architect's shadow slides into place",
+    "7:28. The Chancellor's shadow slides into place",
+    "7:10. The Astronomer Royal's shadow slides into place",
+  ]
+  expect session.all.count(text => text.contains("in line astern")) == 1
+  expect session.last.contains("It has taken you 2 evenings.")
+  expect session.last.ends_with("THE END")
+}
+
+test "a minute short isn't enough" {
+  var session = Session.new()
+  session.play_well(8)
+  session.say("Goodbye")
+  session.say("")
+  expect session.news().has("7:09. The Admiral sweeps on")
+  expect session.last.contains("7:10. The Admiral's shadow trudges up")
+}
+
+test "the ceremony recalls how you treated the shadow" {
+  (line, recalled) = each(("Do sit down", "kind to the tired"), ("Go away", "certain remarks"))
+  var session = Session.new()
+  session.wait_for("The Royal Architect sweeps on")
+  session.say(line)
+  session.wait_for("TUESDAY")
+  session.wait_for("The Admiral arrives")
+  session.play_well(10)
+  expect session.last.contains("The Admiral's shadow slides into place")
+  expect session.last.contains(recalled)
 }

@@ -19,14 +19,14 @@ fn main() -> u8 {
   _ = cli.read<Options>("chancellor") catch e { return cli.report(e) }
   var input = io.stdin(), page = Page {}
   var game = Game.new(edit page)
-  loop {
+  while not game.is_won() {
     show(edit page)
     typed = input.read_line() catch e { return io.report(1, "chancellor: {e}") }
     line = typed else break
     game.play(line.utf8_lossy(), edit page)
   }
 
-  page.write(narrator.leaving_early)
+  if not game.is_won() { page.write(narrator.leaving_early) }
   show(edit page)
   0
 }

@@ -1,5 +1,6 @@
 // The words for comings and goings, and for everything else that nobody in the story says.
 import ./caller { Caller }
+import ./cast { Dignitary }
 import ./guest { Guest }
 import ./owner_speech
 import ./script
@@ -33,6 +34,8 @@ pub fn evening_opens(evening: Int) -> Text {
   "~ ~ ~ {weekdays[(evening - 1) % weekdays.size]} EVENING ~ ~ ~"
 }
 
+pub fn glimpse(who: Dignitary) -> Text { script.of(who).meeting.afterward }
+
 pub const evening_closes = "That is everyone. You bolt the door, and put the stool away."
 
 pub fn quiet_spell(minutes: Int) -> Text { "The step is empty for {minutes.with_noun("minute")}." }
@@ -45,10 +48,35 @@ pub fn announce(event: Event, guest: Guest, minute: Size) -> Text {
     :shadow_arrives =>
       "The {title}'s shadow trudges up. {shadow_speech.arrival(guest.shadow, guest.owner)}"
     :shadow_leaves => "The {title}'s shadow limps indoors."
-    :they_meet => "The {title}'s shadow slides into place."
+    :they_meet => "The {title}'s shadow slides into place. {ceremony(guest)}"
   }
 
   "{clock(minute)}. {news}"
+}
+
+fn ceremony(guest: Guest) -> Text {
+  communique = match (guest.owner.regard, guest.shadow.regard) {
+    (:offended, _) | (_, :offended) => "pardons the doorkeeper for certain remarks, which it lists"
+    (_, :fond) => "thanks the doorkeeper, at the shadow's insistence, for being kind to the tired"
+    else => "thanks the doorkeeper, without whom both parties would have been on time"
+  }
+
+  "{script.of(guest.who()).meeting.ceremony}\n\nA joint statement {communique}."
+}
+
+pub fn ending(evenings: Size) -> Text {
+  """
+    That is all of them. It has taken you {evenings.with_noun("evening")}.
+
+    Nothing in the capital begins on time any more, and nobody can find that it matters. The great are
+    seen standing about on corners, asking after things. The four of them and their four shadows have
+    taken to sitting on your step at sunset, all pointing the same way.
+
+    You bolt the door. "That was nicely done," says someone at your heels, who has been there all
+    along, because you have always had the time. You walk home together.
+
+    THE END
+    """
 }
 
 pub fn turn_to(caller: Caller) -> Text { "You turn to the {caller.title()}." }

@@ -6,7 +6,14 @@ import ./scripts/architect
 import ./scripts/astronomer
 import ./scripts/chancellor
 
-pub data Script { manner: Manner, tale: Tale, temper: Temper, pride: Pride, shadow: ShadowVoice }
+pub data Script {
+  manner: Manner,
+  tale: Tale,
+  temper: Temper,
+  pride: Pride,
+  shadow: ShadowVoice,
+  meeting: Meeting,
+}
 
 // How the owner comes, goes and makes small talk.
 pub data Manner {
@@ -72,6 +79,9 @@ pub data ShadowVoice {
   hurt: Text,
   puzzled: Text,
 }
+
+// The state visit, and the glimpse that you get of the pair on the next evening.
+pub data Meeting { ceremony: Text, afterward: Text }
 
 // These are in the order of Dignitary's cases.
 const scripts: List<Script> = [admiral.part, architect.part, astronomer.part, chancellor.part]

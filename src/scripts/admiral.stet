@@ -1,8 +1,8 @@
 // The Admiral, who keeps ducks.
 import ../remark { Vocabulary }
-import ../script { Manner, Passage, Pride, Script, ShadowVoice, Tale, Temper }
+import ../script { Manner, Meeting, Passage, Pride, Script, ShadowVoice, Tale, Temper }
 
-pub const part = Script { manner, tale, temper, pride, shadow }
+pub const part = Script { manner, tale, temper, pride, shadow, meeting }
 
 const manner = Manner {
   entrance: `
@@ -199,4 +199,26 @@ const shadow = ShadowVoice {
     you can't see it.
     `,
   puzzled: `"Didn't catch that. I've had the wind in my ears since the harbor."`,
+}
+
+const meeting = Meeting {
+  ceremony: `
+    It comes alongside, drops its heels against hers, and makes fast. The Admiral looks down. Then
+    she draws herself up, and you, having no bosun's whistle, pipe it aboard with the door key.
+
+    "Madam," says the Admiral, saluting, "on behalf of the Fleet, I welcome you to my feet. I trust
+    you had a fair passage."
+
+    "Madam," says the shadow, saluting at the very same instant, which startles them both, "it was
+    long. I bring greetings from everywhere you have ever been. You left it all a bit soon."
+
+    They exchange gifts: a feather, and the shadow of a feather. It is agreed that the two powers
+    will in future proceed in convoy, at the speed of the slower, and that the slower is a duck.
+    Down in the harbor, somebody who has been waiting forty years with a match lets off twenty-one
+    guns.
+    `,
+  afterward: `
+    Down the avenue, at a waddle, go the Admiral, her shadow, eleven ducks and eleven small shadows,
+    in line astern.
+    `,
 }

@@ -1,8 +1,8 @@
 // The Royal Architect, who builds sandcastles.
 import ../remark { Vocabulary }
-import ../script { Manner, Passage, Pride, Script, ShadowVoice, Tale, Temper }
+import ../script { Manner, Meeting, Passage, Pride, Script, ShadowVoice, Tale, Temper }
 
-pub const part = Script { manner, tale, temper, pride, shadow }
+pub const part = Script { manner, tale, temper, pride, shadow, meeting }
 
 const manner = Manner {
   entrance: `
@@ -200,5 +200,27 @@ const shadow = ShadowVoice {
     `,
   puzzled: `
     "Sorry, I only have the two dimensions, and that seemed to need a third."
+    `,
+}
+
+const meeting = Meeting {
+  ceremony: `
+    It unrolls across the top step like a red carpet, only gray, and meets his heels with a small
+    click, like a good joint. The Royal Architect removes his scarf. This takes some time, and the
+    guard presents arms throughout.
+
+    "Sir," he says, bowing, "I have seen you in so many drawings. May I say that your proportions
+    are superb?"
+
+    "Sir," says the shadow, bowing up the wall, "they are after a design of your own. I have the
+    honor to present my credentials, and a petition concerning the stairs."
+
+    He reads it through, and turns pale. Then and there, on your stool, they sign the Treaty of the
+    Handrail, which provides for a bench at every fortieth step and a ramp for those who go
+    sideways. They hold the tape between them, and you cut it.
+    `,
+  afterward: `
+    The Royal Architect and his shadow are trying out the new bench. They have been trying it since
+    lunch.
     `,
 }

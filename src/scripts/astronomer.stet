@@ -1,8 +1,8 @@
 // The Astronomer Royal, who once had breakfast.
 import ../remark { Vocabulary }
-import ../script { Manner, Passage, Pride, Script, ShadowVoice, Tale, Temper }
+import ../script { Manner, Meeting, Passage, Pride, Script, ShadowVoice, Tale, Temper }
 
-pub const part = Script { manner, tale, temper, pride, shadow }
+pub const part = Script { manner, tale, temper, pride, shadow, meeting }
 
 const manner = Manner {
   entrance: `
@@ -198,4 +198,25 @@ const shadow = ShadowVoice {
     `,
   hurt: `"Oh," it says, and fades until you can hardly tell it from the step.`,
   puzzled: `"That went straight through me. Most things do."`,
+}
+
+const meeting = Meeting {
+  ceremony: `
+    First contact is at the left heel, and totality follows a second later. The Astronomer Royal,
+    who has never before had a reason to look down, does so, and notes the time.
+
+    "Madam," she says, with a deep curtsy, "in the name of the Observatory and all the peoples of
+    the Earth: we had hoped that there was someone out there."
+
+    "Madam," says the shadow, "I come in peace. I have been getting your light for sixty years, and
+    I should like to say that it has been very much appreciated."
+
+    She confers on it the Order of the Meridian, and it confers on her a pair of gloves that she
+    dropped in her youth. A joint expedition is announced, to the baker's, at dawn. Overhead, eleven
+    years late and noticed by neither of them, a comet goes quietly by.
+    `,
+  afterward: `
+    The Astronomer Royal and her shadow pass by on their way to bed, like anybody else, with crumbs
+    on them both.
+    `,
 }

@@ -1,8 +1,8 @@
 // The Chancellor, who owes his sister a rabbit.
 import ../remark { Vocabulary }
-import ../script { Manner, Passage, Pride, Script, ShadowVoice, Tale, Temper }
+import ../script { Manner, Meeting, Passage, Pride, Script, ShadowVoice, Tale, Temper }
 
-pub const part = Script { manner, tale, temper, pride, shadow }
+pub const part = Script { manner, tale, temper, pride, shadow, meeting }
 
 const manner = Manner {
   entrance: `
@@ -205,4 +205,29 @@ const shadow = ShadowVoice {
     The rabbit's ears go down.
     `,
   puzzled: `"I'm afraid I only follow the Chancellor, and not very closely."`,
+}
+
+const meeting = Meeting {
+  ceremony: `
+    It climbs the last step, straightens what would be its collar, and takes its place at his heels.
+    The secretary gets up and announces it, with all its titles, which are the same as the
+    Chancellor's but lower.
+
+    "Your Excellency," says the Chancellor, "this government regrets the delay."
+
+    "Your Excellency," says the shadow, "my people have always regarded it as a misunderstanding
+    between neighbors. I am empowered to resume full relations. Is there any other business?"
+
+    "One item," says the Chancellor. He asks if you would be so good as to hold the lamp. He turns
+    back his cuff, and faces the great white wall of the palace, and puts up two fingers, not quite
+    steadily.
+
+    And there is the rabbit. At once. It looks at him, and it washes its face.
+
+    "Oh," says the Chancellor. "Tilly was right."
+    `,
+  afterward: `
+    There is a notice on the Chancellery door: GONE TO SEE A CHILD ABOUT A RABBIT. The kingdom is
+    running beautifully.
+    `,
 }
