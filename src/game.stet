@@ -4,10 +4,17 @@ import ./cast { Dignitary }
 import ./guest { Guest }
 import ./narrator
 import ./page { Page }
-import ./remark { Remark }
+import ./remark { Remark, Vocabulary }
 
 // This is a minute less than a shadow's delay, so each shadow finds you busy with the next guest.
 const minutes_between_guests = 9
+
+// These are commands only when they're the whole line.
+const help_words = Vocabulary("help, hint, instructions")
+const pocket_book_words = Vocabulary("notes, notebook, pocket book, pocketbook")
+const quit_words = Vocabulary("quit, exit")
+
+pub fn is_quit(line: Str) -> Bool { Remark(line).is_only(quit_words) }
 
 pub type Game {
   evening: Size = 0,
@@ -29,11 +36,14 @@ pub fn Game.play(edit self, line: Str, edit page: Page) {
   require not @is_won()
 
   remark = Remark(line)
-  if @others().first_where(other => other.is_called_by(remark)) is some(called) {
-    @turn_to(called, edit page)
+  if remark.is_only(help_words) {
+    page.write(narrator.help)
+  } else if remark.is_only(pocket_book_words) {
+    @read_pocket_book(edit page)
+  } else {
+    @speak(remark, edit page)
   }
 
-  @tell_listener(remark, edit page)
   @pass_minute(edit page)
   if @is_won() {
     page.write(narrator.ending(@evening))
@@ -50,7 +60,17 @@ fn Game.united_tonight(self) -> List<Dignitary> {
   @guests.filter(guest => guest.visit(@minute).stage() == :united).map(guest => guest.who())
 }
 
-fn Game.tell_listener(edit self, remark: Remark, edit page: Page) {
+fn Game.read_pocket_book(self, edit page: Page) {
+  entries = @guests.filter_map(guest => guest.notes.text(guest.who()))
+  if entries.is_empty() { page.write(narrator.blank_pocket_book) }
+  for entry in entries { page.write(entry) }
+}
+
+fn Game.speak(edit self, remark: Remark, edit page: Page) {
+  if @others().first_where(other => other.is_called_by(remark)) is some(called) {
+    @turn_to(called, edit page)
+  }
+
   listener = @listener else panic("the prompt chose a listener")
   edit guest = @guests[@place_of(listener.who)]
   page.write(match listener.form {
@@ -61,7 +81,11 @@ fn Game.tell_listener(edit self, remark: Remark, edit page: Page) {
 
 fn Game.turn_to(edit self, caller: Caller, edit page: Page) {
   @listener = caller
-  page.write(narrator.turn_to(caller))
+  guest = @guests[@place_of(caller.who)]
+
+  // Someone who has just been announced needs no second mention.
+  if guest.visit(@minute).event() is none { page.write(narrator.turn_to(caller)) }
+  if caller.form == :owner and guest.notes.text(caller.who) is some(entry) { page.write(entry) }
 }
 
 fn Game.open_evening(edit self, edit page: Page) {
@@ -95,10 +119,11 @@ fn Game.pass_minute(edit self, edit page: Page) {
   @announce_events(edit page)
 }
 
-fn Game.announce_events(self, edit page: Page) {
-  for guest in @guests {
+fn Game.announce_events(edit self, edit page: Page) {
+  for edit guest in @guests {
     if guest.visit(@minute).event() is some(event) {
       page.write(narrator.announce(event, guest, @minute))
+      if event == :shadow_arrives { guest.notes.note_subject() }
     }
   }
 }

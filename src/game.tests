@@ -255,3 +255,29 @@ test "the ceremony recalls how you treated the shadow" {
   expect session.last.contains("The Admiral's shadow slides into place")
   expect session.last.contains(recalled)
 }
+
+test "help and the pocket-book each take their minute" {
+  var session = Session.new()
+  session.say("notes")
+  expect session.last.contains("which is blank")
+  session.say("HELP")
+  expect session.last.contains("Standing Orders")
+  expect session.last.ends_with("[7:02 | Admiral | held 2 of 10, 1 to spare]")
+}
+
+test "the pocket-book holds just what you've learned, and opens when its owner comes back" {
+  var session = Session.new()
+  session.say("Terrible weather")
+  session.say("notes")
+  expect session.last.starts_with("(Your pocket-book, on the Admiral: Bored by the weather.)")
+  session.wait_for("The Royal Architect arrives")
+  session.say("Good night")
+  session.say("What is she proud of?")
+  session.say("What offends her?")
+  session.say("Good night")
+  session.wait_for("TUESDAY")
+  session.wait_for("The Admiral arrives")
+  expect session.last.contains(
+    `Loves ducks. Proud of her courage. Never say "pond". Bored by the weather.)`
+  )
+}

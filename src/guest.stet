@@ -4,6 +4,7 @@ import ./cast { Dignitary }
 import ./owner { Owner }
 import ./owner_hearing
 import ./owner_speech
+import ./pocket_book { Entry }
 import ./remark { Remark }
 import ./shadow { Shadow }
 import ./shadow_hearing
@@ -13,10 +14,13 @@ import ./visit { Visit, shadow_delay }
 pub data Guest {
   owner: Owner,
   shadow: Shadow,
+  notes: Entry,
   arrives: Size = 0,  // the minute of this evening at which the owner is due
 }
 
-pub fn Guest.new(who: Dignitary) -> Guest { Guest { owner: Owner(who), shadow: Shadow() } }
+pub fn Guest.new(who: Dignitary) -> Guest {
+  Guest { owner: Owner(who), shadow: Shadow(), notes: Entry() }
+}
 
 pub fn Guest.who(self) -> Dignitary { @owner.who }
 
@@ -47,6 +51,7 @@ pub fn Guest.tell_owner(edit self, remark: Remark, minute: Size) -> Text {
 
   move = owner_hearing.interpret(remark, @owner)
   reply = @owner.respond(move, minute - @arrives)
+  @notes.note_owner(reply)
   owner_speech.answer(reply, @owner)
 }
 
@@ -56,5 +61,6 @@ pub fn Guest.tell_shadow(edit self, remark: Remark, minute: Size) -> Text {
 
   move = shadow_hearing.interpret(remark, @shadow, @who())
   reply = @shadow.respond(move, minute - @arrives - shadow_delay)
+  @notes.note_shadow(reply, @who())
   shadow_speech.answer(reply, @shadow, @who())
 }

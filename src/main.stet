@@ -1,7 +1,7 @@
 // Reads the player's lines from standard input, and prints the game's answers.
 import cli
 import io
-import ./game { Game }
+import ./game { Game, is_quit }
 import ./narrator
 import ./page { Page }
 
@@ -22,8 +22,9 @@ fn main() -> u8 {
   while not game.is_won() {
     show(edit page)
     typed = input.read_line() catch e { return io.report(1, "chancellor: {e}") }
-    line = typed else break
-    game.play(line.utf8_lossy(), edit page)
+    line = (typed else break).utf8_lossy()
+    if is_quit(line) { break }
+    game.play(line, edit page)
   }
 
   if not game.is_won() { page.write(narrator.leaving_early) }

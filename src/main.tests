@@ -19,3 +19,11 @@ test "a line that isn't UTF-8 takes its minute like any other" with scenarios {
     expect outcome.exit_code == 0 and outcome.stdout.contains("[7:01")
   })
 }
+
+test "quit ends the game, but only as a whole line" with scenarios {
+  scenarios.run(main, autostart: false, () => {
+    outcome = run_command("", input: "never quit\r\n Quit! \r\nducks\r\n")
+    expect outcome.exit_code == 0 and outcome.stdout.ends_with("still climbing.\n")
+    expect outcome.stdout.contains("[7:01") and not outcome.stdout.contains("[7:02")
+  })
+}

@@ -17,8 +17,24 @@ pub const introduction = `
   evening the great sweep past you, and ten minutes later their shadows come limping after. You have
   decided to do something about it.
 
-  Type what you say. Each line takes a minute. Hold someone in talk for ten.
+  Type what you say, in plain words, and try to hold someone in talk for ten minutes. Each line takes
+  a minute, even "help", or "notes" for your pocket-book. "quit" ends the game.
   `
+
+pub const help = `
+  You spend a minute with the Standing Orders for Doorkeepers.
+
+  1. A shadow comes ten minutes after its owner. If the owner is still here, they meet. If not, it
+  will tell you what its owner loves, and more if you ask.
+
+  2. Bring up that subject next evening, and then ask about whatever they have just said. Mind their
+  pride, and keep off what bores them. "Sorry" mends anything.
+
+  3. When two are at the door, begin with a name to turn to the other, as in "Shadow, do sit down".
+  An empty line lets a minute pass, and "good night" sends someone on their way.
+  `
+
+pub const blank_pocket_book = "You spend a minute with your pocket-book, which is blank."
 
 pub const leaving_early =
   "You hang up the keys. Somewhere on the steps, a shadow is still climbing."
