@@ -115,6 +115,8 @@ fn Game.open_evening(edit self, edit page: Page) {
 }
 
 fn Game.pass_minute(edit self, edit page: Page) {
+  claim @minute == old @minute + 1
+
   @minute += 1
   @announce_events(edit page)
 }

@@ -281,3 +281,100 @@ test "the pocket-book holds just what you've learned, and opens when its owner c
     `Loves ducks. Proud of her courage. Never say "pond". Bored by the weather.)`
   )
 }
+
+table Line       | text: Str {
+  silence        | ""
+  nonsense       | "xyzzy"
+  help           | "help"
+  insult         | "You old fool"
+  sore_spots     | "pond, tower, comet, puppet"
+  apology        | "sorry"
+  subjects       | "ducks, sandcastles, breakfast, rabbits"
+  urging         | "go on"
+  denial         | "no"
+  praise         | "courage, dome, arithmetic, promise"
+  work           | "How is work?"
+  weather        | "Is it raining?"
+  court          | "How is the King?"
+  farewell       | "goodbye"
+  to_shadow      | "Shadow, do sit down"
+  rude_to_shadow | "Shadow, go away"
+  to_admiral     | "Admiral"
+  to_chancellor  | "Chancellor"
+}
+
+type Run = Int where 1 <= it <= 10
+type Step = repeat(Line, Run) | say(Line) | play_well(Run) | type_anything(Text)
+
+fn minute_of(text: Str) -> Int { text[2..4].to_int() else panic("not a time") }
+
+// Says the line, and checks from the printed page alone that it took one minute.
+fn Session.say_timed(edit self, line: Str) {
+  if @game.is_won() { return }
+  before = minute_of(@all[@all.size - 1][1..])
+  @say(line)
+  if @last.contains("EVENING ~") or @last.ends_with("THE END") { return }
+  idle = match @last.cut_text("The step is empty for ").1 {
+    some(rest) => rest.cut(' ').0.to_int() else panic("not a number")
+    none => 0
+  }
+
+  expect minute_of(@all[@all.size - 1][1..]) == before + 1 + idle
+}
+
+// Checks one evening's news against the spec: each arrival is followed by just one shadow, ten
+// minutes later, which slides into place unless its owner has left.
+fn check_shadows(news: [Text]) {
+  arrivals = news.filter(item => item.ends_with(" arrives"))
+  expect news.count(item => item.ends_with("trudges up") or item.ends_with("into place"))
+    == arrivals.size
+  for arrival in arrivals {
+    owner = arrival[6..].trim_suffix(" arrives")
+    due = minute_of(arrival) + 10
+    departure = news.first_where(item => item.ends_with("{owner} sweeps on"))
+    if departure is some(left) { expect minute_of(left) < due }
+    manner = if departure is none { "slides into place" } else { "trudges up" }
+    expect news.has("7:{due}. {owner}'s shadow {manner}")
+  }
+}
+
+test "whatever you say, lines take a minute, shadows take ten, and you can still win" (
+  steps: List<Step>,
+) {
+  set_time_limit(120s)
+  var session = Session.new()
+  for step in steps {
+    match step {
+      :repeat(line, times) => for _ in 0..times { session.say_timed(line.text) }
+      :say(line) => session.say_timed(line.text)
+      :play_well(minutes) => for _ in 0..minutes {
+        if not session.game.is_won() { session.say_timed(session.best_line()) }
+      }
+      :type_anything(text) => session.say_timed(text)
+    }
+  }
+
+  session.play_well(200)
+  expect session.game.is_won()
+
+  var evening = List<Text>()
+  for item in session.news() {
+    if item.starts_with("7:00") { check_shadows(replace(edit evening, [])) }
+    evening.push(item)
+  }
+
+  check_shadows(evening)
+}
+
+test "after a week of offending and boring everybody, you can still win" {
+  var session = Session.new()
+  while session.game.evening <= 7 {
+    for line in ["How is work?", "You old fool", "Shadow, go away"] { session.say_timed(line) }
+  }
+
+  expect session.game.guests.all(
+    guest => guest.owner.regard == :offended and guest.shadow.regard == :offended
+  )
+  session.play_well(200)
+  expect session.game.is_won()
+}
