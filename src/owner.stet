@@ -22,6 +22,7 @@ pub type Move =
   | greeting
   | small_talk(Topic)
   | mention_of_shadow
+  | personal_question
   | farewell
   | silence
   | unclear
@@ -46,6 +47,7 @@ pub type Reply =
   | is_bored(Topic)
   | is_bored_again(Topic)
   | disowns_shadow
+  | drops_hint
   | takes_leave
   | waits
   | is_puzzled(times_before: Size)
@@ -135,7 +137,8 @@ fn minutes_won(reply: Reply) -> Int {
     :goes_on | :doubts | :is_reassured | :glows => 1
     :goes_on_unheard | :still_doubts | :shrugs_off_praise => 0
     :stays_cold | :forgives | :needs_no_apology => 0
-    :greets | :chats(_) | :disowns_shadow | :takes_leave | :waits | :is_puzzled(_) => 0
+    :greets | :chats(_) | :disowns_shadow | :drops_hint | :takes_leave | :waits | :is_puzzled(_) =>
+      0
     :is_insulted | :is_stung | :is_bored(_) => -1
     :is_bored_again(_) => -2
   }
@@ -167,6 +170,7 @@ fn Owner.react(edit self, move: Move) -> Reply {
     :greeting => :greets
     :small_talk(topic) => @hear_small_talk(topic)
     :mention_of_shadow => :disowns_shadow
+    :personal_question => :drops_hint
     :silence => :waits
     :unclear | :follow_up | :urging => :is_puzzled(replace(edit @times_puzzled, @times_puzzled + 1))
   }

@@ -1,8 +1,9 @@
 // Decides what a dignitary takes a remark to mean.
+import ./cast { Topic }
 import ./owner { Move, Owner }
 import ./phrases
 import ./remark { Remark, Vocabulary }
-import ./script { Passage, Tale }
+import ./script { Manner, Passage, Tale }
 
 // A remark can touch several things at once, and the first that's found here wins.
 pub fn interpret(remark: Remark, owner: Owner) -> Move {
@@ -15,28 +16,40 @@ pub fn interpret(remark: Remark, owner: Owner) -> Move {
   if owner.is_doubting { return answer_to_doubt(remark, owner) }
   if interest(remark, part.tale, part.tale.passages[..owner.told]) is some(move) { return move }
   if remark.affirms(part.pride.praise_words) { return :praise }
-  if remark.mentions(phrases.weather) { return :small_talk(:weather) }
-  if remark.mentions(phrases.court) { return :small_talk(:court) }
-  if remark.mentions(part.manner.work_words) { return :small_talk(:work) }
-  if remark.affirms(phrases.compliments) { return :compliment }
-  if owner.told > 0 and phrases.is_encouraging(remark) { return :urging }
+  topic = small_talk(remark, part.manner)
+  if owner.told > 0 and is_about_tale(remark, topic) { return :urging }
+  if topic is some(found) { return :small_talk(found) }
   if remark.mentions(phrases.delays) { return :mention_of_shadow }
+  if remark.mentions(phrases.personal_questions) { return :personal_question }
   if remark.mentions(phrases.greetings) { return :greeting }
+  if remark.affirms(phrases.compliments) { return :compliment }
   if phrases.is_apology(remark) { return :apology }
   if remark.is_only(Vocabulary("{owner.who.name}, {owner.who.title}")) { return :greeting }
   :unclear
 }
 
+fn small_talk(remark: Remark, manner: Manner) -> Topic? {
+  if remark.mentions(phrases.weather) { return :weather }
+  if remark.mentions(phrases.court) { return :court }
+  if remark.mentions(manner.work_words) { return :work }
+  none
+}
+
+// "Was the water cold?" is about the tale, and not a change of subject to the weather.
+fn is_about_tale(remark: Remark, topic: Topic?) -> Bool {
+  remark.mentions(phrases.references_back) or (topic is none and phrases.is_encouraging(remark))
+}
+
 // They have just asked whether you think them ridiculous, so a bare "yes" is an insult.
 fn answer_to_doubt(remark: Remark, owner: Owner) -> Move {
-  if remark.affirms(script.of(owner.who).pride.praise_words) { return :praise }
+  praise_words = script.of(owner.who).pride.praise_words
+  if remark.affirms(praise_words) { return :praise }
   if remark.is_only(phrases.agreements) { return :insult }
+  if remark.mentions(phrases.denials) or remark.affirms(phrases.compliments) { return :compliment }
 
   // Mockery that was meant has already been taken as an insult, so this is a denial of it.
-  is_kind = remark.mentions(phrases.mockery)
-    or remark.mentions(phrases.denials)
-    or remark.affirms(phrases.compliments)
-  if is_kind { :compliment } else { :unclear }
+  if remark.mentions(phrases.mockery) { return :compliment }
+  if remark.has_negation() and not remark.mentions(praise_words) { :compliment } else { :unclear }
 }
 
 // A word from the tale is never small talk, so it's safe to ask about the King if they brought him

@@ -90,3 +90,19 @@ test "the answers to 'you think it ridiculous'" {
   expect heard(each("Yes", "Yes, a bit.", "Utterly ridiculous"), owner) == :insult
   expect heard(each("What terms?", "You are not brave"), owner) == :unclear
 }
+
+test "remarks that a player tried, which were once misheard" {
+  line = each("Not in the least, ma'am", "I think it's rather sweet", "I don't", "not")
+  expect heard(line, doubting(:admiral)) == :compliment
+  expect heard("You never broke your word", doubting(:chancellor)) == :praise
+  expect heard("You broke your word", doubting(:chancellor)) == :insult
+  expect heard("Lovely evening, isn't it?", telling(:admiral, 0)) == :greeting
+  expect heard("Do you have any hobbies?", telling(:admiral, 0)) == :personal_question
+}
+
+test "an innocent remark about the tale neither bores nor offends" {
+  line = each("Was the water cold?", "Did he go away?", "Is she ugly?", "That must have been hard")
+  expect heard(line, telling(:admiral, 1)) == :urging
+  expect heard("How is the navy?", telling(:admiral, 1)) == :small_talk(:work)
+  expect heard("Are you stupid?", telling(:admiral, 1)) == :insult
+}

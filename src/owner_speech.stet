@@ -26,8 +26,8 @@ pub fn answer(reply: Reply, owner: Owner) -> Text {
     :goes_on_unheard => """
       {latest_passage(owner).text}
 
-      (But {owner.who.he} is edging away. Anyone can say "go on". Ask about something that
-      {owner.who.he} has just said.)
+      (But {owner.who.he} is edging away. To show that you are listening, pick up a name or a
+      word that {owner.who.he} has just used.)
       """
     :is_puzzled(_) if owner.told > 0 => """
       "You've lost me, doorkeeper, and just as we were coming to {latest_passage(owner).hook}. You
@@ -62,6 +62,7 @@ pub fn answer(reply: Reply, owner: Owner) -> Text {
       fortnight."
       """
     :disowns_shadow => manner.on_shadows
+    :drops_hint => manner.on_self
     :takes_leave => "You hold the door wide."
     :waits => "You say nothing. The {title} waits for it to be over."
     :is_puzzled(times_before) => manner.puzzled[times_before % manner.puzzled.size]

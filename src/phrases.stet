@@ -18,25 +18,36 @@ pub const court = Vocabulary(`
   king, queen, prince, princess, court, gossip, rumor, rumour, scandal, news, ball, banquet, majesty
   `)
 
+// In the middle of a tale, a remark with one of these is about the tale.
+pub const references_back = Vocabulary("it, he, she, they, him, her, them, did, was, were")
+
+pub const personal_questions = Vocabulary(`
+  who are you, your name, yourself, hobby, hobbies, interests, passion, spare time, free time, for fun,
+  do you like, do you love, do you enjoy, talk about, favorite, favourite, family, pet
+  `)
+
 pub const delays =
   Vocabulary("shadow, wait, stay, stop, hold on, ten minutes, 10 minutes, stand still")
 
 const encouragements = Vocabulary(`
   go on, carry on, continue, more, tell me, and then, then what, next, really, yes, indeed, i see,
-  listening, oh, ah, wow, gosh, goodness, heavens, haha, ha, sorry, poor, interesting, funny, sweet,
-  ok, okay, please
+  listening, oh, ah, wow, gosh, goodness, heavens, haha, ha, sorry, poor, interesting, funny, ok,
+  okay, please, must have, must be, awful, terrible, sad, dear me, i understand, me too, of course,
+  well done, good for
   `)
 
 pub const compliments = Vocabulary(`
   wonderful, marvelous, marvellous, splendid, magnificent, brilliant, genius, great, greatest,
   admire, admirable, respect, impressive, amazing, fascinating, charming, delightful, lovely,
-  beautiful, handsome, clever, wise, noble, excellent, love, best, finest, proud, good man,
-  good brother, kind, touching, dignified
+  beautiful, handsome, clever, wise, noble, excellent, love, best, finest, proud, good man, good
+  brother, very kind, so kind, touching, dignified, sweet, nice, cute, adorable, endearing,
+  sensible, perfectly, natural, fine
   `)
 
-pub const denials = Vocabulary(
-  "no, nope, not at all, of course not, certainly not, never, not a bit, contrary, i dont think, i do not think"
-)
+pub const denials = Vocabulary(`
+  no, nope, not at all, not in the least, of course not, certainly not, not a bit, contrary, far
+  from it
+  `)
 
 pub const agreements = Vocabulary("yes, yeah, yep, a bit, a little, rather, i do, somewhat")
 
@@ -49,12 +60,14 @@ const refusals =
   Vocabulary("not sorry, not apologize, not apologise, wont apologize, wont apologise")
 
 const insults = Vocabulary(`
-  idiot, stupid, fool, moron, ugly, fat, pompous, windbag, coward, liar, useless, stink, shut up,
-  go away, get lost, hate you, dont care, who cares, fuck, piss off
+  idiot, stupid, fool, moron, ugly, pompous, windbag, coward, liar, useless, stink, hate you, fuck, broke your word, broke your promise
   `)
 
+const dismissals = Vocabulary("shut up, go away, get lost, piss off, dont care")
+const second_person = Vocabulary("you, youre")
+
 pub const mockery = Vocabulary(`
-  silly, ridiculous, absurd, childish, foolish, boring, dull, pathetic, nonsense, undignified, crazy,
+  silly, ridiculous, absurd, childish, foolish, boring, dull, pathetic, nonsense, undignified,
   fraud, waste of time
   `)
 
@@ -64,9 +77,13 @@ pub fn is_apology(remark: Remark) -> Bool {
   remark.mentions(apologies) and not remark.mentions(refusals)
 }
 
-// It's fair to ask whether something is dull, but not to say so.
+// It's fair to ask whether something is dull, or whether the crab was ugly, but not to say so.
 pub fn is_rude(remark: Remark) -> Bool {
-  remark.affirms(insults) or (remark.affirms(mockery) and not remark.is_question)
+  if remark.is_question {
+    return remark.affirms(insults) and remark.mentions(second_person)
+  }
+
+  remark.affirms(insults) or remark.affirms(mockery) or remark.affirms(dismissals)
 }
 
 pub fn is_encouraging(remark: Remark) -> Bool {

@@ -64,6 +64,8 @@ pub fn Remark.mentions(self, vocabulary: Vocabulary) -> Bool {
   false
 }
 
+pub fn Remark.has_negation(self) -> Bool { @mentions(negations) }
+
 // Like `mentions`, but "you are not silly" doesn't affirm "silly".
 pub fn Remark.affirms(self, vocabulary: Vocabulary) -> Bool {
   for clause in @clauses {

@@ -27,6 +27,7 @@ pub data Manner {
   on_weather: Text,
   on_court: Text,
   on_shadows: Text,
+  on_self: Text,
   puzzled: List<Text>,  // These are used in turn, and each hints at a way forward.
 }
 

@@ -17,7 +17,7 @@ const on_sore_spot = Vocabulary(`
 
 const on_subject = Vocabulary(`
   like, love, enjoy, interest, interested, subject, hobby, hobbies, talk about, favorite, favourite,
-  soft spot, keep her, keep him, hold her, hold him
+  soft spot, to stay, keep her, keep him, hold her, hold him
   `)
 
 const on_itself = Vocabulary(`

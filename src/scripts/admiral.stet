@@ -24,6 +24,10 @@ const manner = Manner {
     "My shadow? Somewhere astern, I'm told. I do not heave to for stragglers. It would take a very
     good conversation to make me."
     `,
+  on_self: `
+    "Hesper Trounce, Admiral. No private life whatever." Something in her pocket rattles, very like
+    dried peas. "Those are for a colleague. A colleague with feathers."
+    `,
   puzzled: [
     `
       "Can't read your flags, doorkeeper. If you want to know what I talk about, hail my shadow. It's

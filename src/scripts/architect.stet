@@ -24,6 +24,10 @@ const manner = Manner {
     "I put shadows in all my drawings, and I have never had time to check one. I should need to be
     kept in one spot, by a really absorbing subject."
     `,
+  on_self: `
+    "Sir Lucan Plumb. I live for my art, and if anyone says that they saw me on a beach, it was a
+    different man, with a beard."
+    `,
   puzzled: [
     `
       "That remark has no load-bearing part. Consult my shadow, ten minutes behind. It knows what I

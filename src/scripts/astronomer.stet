@@ -24,6 +24,10 @@ const manner = Manner {
     "Mine has been predicted, but never observed. I should have to stay still for ten minutes, and
     I know of only one subject with that much gravity."
     `,
+  on_self: `
+    "Dame Ottoline Vane. I have no outside interests. Everything I study is outside." Her stomach
+    rumbles. "Do you know what people do in the mornings?"
+    `,
   puzzled: [
     `
       "I can't resolve that, even squinting. Try my shadow, which rises ten minutes after me. It will

@@ -24,6 +24,10 @@ const manner = Manner {
     The pen stops. "My shadow and I have not been able to find a date." The two fingers twitch. "I
     once had a use for it. You would have to ask me what."
     `,
+  on_self: `
+    "The Chancellor has no interests. He has declared them all." His two raised fingers prick up,
+    and listen. "Pay no attention to the animal."
+    `,
   puzzled: [
     `
       "That is not in a form this office can accept. Apply to my shadow, in ten minutes. It is the
@@ -147,7 +151,8 @@ const pride = Pride {
   point: "keeping his word",
   praise_words: Vocabulary(`
     your word, his word, my word, promise, promised, honor, honour, honorable, honourable, honest,
-    honesty, integrity, trust, trustworthy, faithful, reliable
+    honesty, integrity, trust, trustworthy, faithful, reliable , you kept, kept it, didnt break, not
+    break, never broke, got her rabbit, did come, rabbit came
     `),
   glowing: `
     "I have kept every promise I ever made," he says, "with one doubtful case." He lets a whole
@@ -198,7 +203,7 @@ const shadow = ShadowVoice {
     `,
   comforted: `
     It has to ask you to repeat that. Then it sits down, in installments. "Fifty-eight years in
-    public life, and nobody has asked. I'll take a recess."
+    public life, and you are the first. I'll take a recess."
     `,
   hurt: `
     "I get what's left of the insults meant for him," it says. "I've not had one of my own before."
