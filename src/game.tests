@@ -378,3 +378,20 @@ test "after a week of offending and boring everybody, you can still win" {
   session.play_well(200)
   expect session.game.is_won()
 }
+
+test "a puzzled shadow varies its answer, and always suggests a question" {
+  var session = Session.new()
+  session.wait_for("The Royal Architect sweeps on")
+  for answer in ["wind in my ears", "the outline of things", "in about ten minutes"] {
+    session.say("xyzzy")
+    expect session.last.contains(answer) and session.last.contains("Ask me what she is proud of")
+  }
+}
+
+test "a shadow says how close you came" {
+  (minutes, advice) = each((1, "That was five minutes!"), (4, "moment to bring up her courage"))
+  var session = Session.new()
+  session.play_well(minutes)
+  session.wait_for("The Admiral's shadow trudges up")
+  expect session.last.contains(advice)
+}

@@ -27,7 +27,7 @@ pub type Reply =
   | sulks
   | forgives
   | takes_leave
-  | is_puzzled
+  | is_puzzled(times_before: Size)
 
 pub type Shadow {
   // It remembers these from one evening to the next.
@@ -35,6 +35,7 @@ pub type Shadow {
   pub readonly regard: Regard = :indifferent,
   pub readonly was_ignored_last_time: Bool = false,
   confided: List<Secret> = [],
+  times_puzzled: Size = 0,
 
   // How many minutes it means to rest tonight, counted from its arrival.
   pub readonly stay: Stay = 5,
@@ -96,7 +97,7 @@ pub fn Shadow.respond(edit self, move: Move, elapsed: Size) -> Reply {
     :listening | :kindness | :apology => @confide(@next_secret() else return :has_told_all)
     :question_on_subject => :explains_subject
     :question_on_itself => :muses
-    :unclear => :is_puzzled
+    :unclear => :is_puzzled(replace(edit @times_puzzled, @times_puzzled + 1))
   }
 }
 

@@ -1,8 +1,13 @@
 // Puts a shadow's arrivals and replies into words.
 import ./cast { Dignitary }
 import ./owner { Owner }
-import ./script
+import ./script { ShadowVoice }
 import ./shadow { Reply, Shadow }
+
+// An owner who got away stayed for less than ten minutes.
+const number_words: List<Text> = [
+  "no", "one", "two", "three", "four", "five", "six", "seven", "eight", "nine",
+]
 
 // `owner` is as tonight's talk left them.
 pub fn arrival(shadow: Shadow, owner: Owner) -> Text {
@@ -34,12 +39,12 @@ fn advice(owner: Owner) -> Text {
       """
   } else if owner.is_doubting {
     """
-      "You had {owner.stay} minutes, and then {he} felt a fool, and you left it there! That was the
+      "You had {number_words[owner.stay]} minutes, and then {he} felt a fool, and you left it there! That was the
       moment to bring up {part.pride.point}."
       """
   } else if owner.told > 0 {
     """
-      "{owner.stay} minutes! I saw coat-tails! It's {part.tale.subject}, all right. Only keep asking
+      "That was {number_words[owner.stay]} minutes! I saw coat-tails! It's {part.tale.subject}, all right. Only keep asking
       about the last thing {he} said, and {he}'ll never get away."
       """
   } else {
@@ -69,7 +74,15 @@ pub fn answer(reply: Reply, shadow: Shadow, who: Dignitary) -> Text {
       "That's all right. Nothing leaves a mark on me for long." {hint(shadow, who)}
       """
     :takes_leave => `"Good night, doorkeeper. Same time tomorrow, plus ten."`
-    :is_puzzled => "{voice.puzzled} {hint(shadow, who)}"
+    :is_puzzled(times_before) => "{puzzlement(voice, times_before)} {hint(shadow, who)}"
+  }
+}
+
+fn puzzlement(voice: ShadowVoice, times_before: Size) -> Text {
+  match times_before % 3 {
+    0 => voice.puzzled
+    1 => `"You must make allowances. I only ever get the outline of things."`
+    else => `"I expect I'll understand that in about ten minutes."`
   }
 }
 
