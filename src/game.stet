@@ -1,20 +1,14 @@
 // The evenings at the door. This takes the player's lines and writes pages, and uses no ports.
 import ./caller { Caller }
 import ./cast { Dignitary }
+import ./command
 import ./guest { Guest }
 import ./narrator
 import ./page { Page }
-import ./remark { Remark, Vocabulary }
+import ./remark { Remark }
 
 // This is a minute less than a shadow's delay, so each shadow finds you busy with the next guest.
 const minutes_between_guests = 9
-
-// These are commands only when they're the whole line.
-const help_words = Vocabulary("help, hint, instructions")
-const pocket_book_words = Vocabulary("notes, notebook, pocket book, pocketbook")
-const quit_words = Vocabulary("quit, exit")
-
-pub fn is_quit(line: Str) -> Bool { Remark(line).is_only(quit_words) }
 
 pub type Game {
   evening: Size = 0,
@@ -22,6 +16,7 @@ pub type Game {
   guests: List<Guest> = [],  // These are tonight's, in the order that they arrive.
   listener: Caller? = none,
   united: List<Dignitary> = [],  // They met their shadows on earlier evenings, and come no more.
+  has_quit: Bool = false,
 }
 
 pub fn Game.new(edit page: Page) -> Game {
@@ -33,15 +28,13 @@ pub fn Game.new(edit page: Page) -> Game {
 }
 
 pub fn Game.play(edit self, line: Str, edit page: Page) {
-  require not @is_won()
+  require not @is_over()
 
-  remark = Remark(line)
-  if remark.is_only(help_words) {
-    page.write(narrator.help)
-  } else if remark.is_only(pocket_book_words) {
-    @read_pocket_book(edit page)
-  } else {
-    @speak(remark, edit page)
+  match command.parse(line) {
+    some(:help) => page.write(narrator.help)
+    some(:notes) => @read_pocket_book(edit page)
+    some(:quit) => return @quit(edit page)
+    none => @speak(Remark(line), edit page)
   }
 
   @pass_minute(edit page)
@@ -54,7 +47,14 @@ pub fn Game.play(edit self, line: Str, edit page: Page) {
   @prompt(edit page)
 }
 
-pub fn Game.is_won(self) -> Bool { @united.size + @united_tonight().size == Dignitary.all.size }
+pub fn Game.quit(edit self, edit page: Page) {
+  @has_quit = true
+  page.write(narrator.leaving_early)
+}
+
+pub fn Game.is_over(self) -> Bool { @has_quit or @is_won() }
+
+fn Game.is_won(self) -> Bool { @united.size + @united_tonight().size == Dignitary.all.size }
 
 fn Game.united_tonight(self) -> List<Dignitary> {
   @guests.filter(guest => guest.visit(@minute).stage() == :united).map(guest => guest.who())

@@ -350,7 +350,7 @@ test "whatever you say, lines take a minute, shadows take ten, and you can still
       :play_well(minutes) => for _ in 0..minutes {
         if not session.game.is_won() { session.say_timed(session.best_line()) }
       }
-      :type_anything(text) => session.say_timed(text)
+      :type_anything(text) => if command.parse(text) != :quit { session.say_timed(text) }
     }
   }
 
