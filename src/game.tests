@@ -395,3 +395,16 @@ test "a shadow says how close you came" {
   session.wait_for("The Admiral's shadow trudges up")
   expect session.last.contains(advice)
 }
+
+test "every tale is heard to its end, once, even if some minutes were wasted" {
+  var session = Session.new()
+  session.wait(each(0, 1, 2))
+  session.play_well(100)
+  for who in Dignitary.all {
+    passages = script.of(who).tale.passages
+    expect passages.size == 9
+    for passage in passages {
+      expect session.all.count(text => text == passage.text.words().list().join(" ")) == 1
+    }
+  }
+}

@@ -67,7 +67,12 @@ pub fn announce(event: Event, guest: Guest, minute: Size) -> Text {
     :they_meet => "The {title}'s shadow slides into place. {ceremony(guest)}"
   }
 
-  "{clock(minute)}. {news}"
+  announcement = "{clock(minute)}. {news}"
+  if event == :they_meet and owner_speech.rest_of_tale(guest.owner) is some(rest) {
+    return "{rest}\n\n{announcement}"
+  }
+
+  announcement
 }
 
 fn ceremony(guest: Guest) -> Text {

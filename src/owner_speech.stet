@@ -69,4 +69,12 @@ pub fn answer(reply: Reply, owner: Owner) -> Text {
   }
 }
 
+// Someone who has stayed the ten minutes will never come back, so they finish the tale now.
+pub fn rest_of_tale(owner: Owner) -> Text? {
+  rest = script.of(owner.who).tale.passages[owner.told..]
+  if rest.is_empty() or owner.regard == :offended { return none }
+  passages = rest.map(passage => passage.text).join("\n\n")
+  "The {owner.who.title} has forgotten the door altogether, and the rest comes out in a rush.\n\n{passages}"
+}
+
 fn latest_passage(owner: Owner) -> Passage { script.of(owner.who).tale.passages[owner.told - 1] }
