@@ -96,8 +96,7 @@ fn Game.open_evening(edit self, edit page: Page) {
   @minute = 0
   @listener = none
 
-  // Yesterday's first guest goes to the back, so that everyone has a turn at an empty door. The
-  // Chancellor is always last.
+  // The order rotates, so that no evening begins like the last. The Chancellor always comes last.
   if not @guests.is_empty() {
     first = @guests.remove(0)
     @guests.push(first)

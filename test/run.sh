@@ -2,6 +2,58 @@
 # Plays the built game, $PROGRAM, through a pipe.
 set -eu
 
-yes '' | head -n 30 | "$PROGRAM" > out
+# Someone who never speaks sees the shadows come, and is still at the door many evenings later.
+yes '' | head -n 20000 | "$PROGRAM" > out
 grep -q "^7:10. The Admiral's shadow trudges up" out
-grep -q 'TUESDAY EVENING' out
+grep -q 'SUNDAY EVENING' out
+tail -n 1 out | grep -q 'still climbing'
+
+# A line of several megabytes takes its one minute.
+{ yes 'not a duck, and' | head -n 200000 | tr '\n' ' '; echo; } | "$PROGRAM" > out
+grep -q '^\[7:01 | Admiral | held 1 of 10, 4 to spare\]$' out
+
+# This wins the game. The last line is never read.
+"$PROGRAM" > out <<'MOVES'
+Good evening, Admiral. I hear you keep ducks.
+Who is Mrs Pomfret?
+Ducks can mutiny?
+What did they demand?
+Not in the least, ma'am.
+Did the egg hatch?
+What happened next?
+What's wrong with him?
+That must have been hard.
+Did you make it to the shore?
+Sorry to keep you, sir. Is that sand in your shoes?
+What's the recipe?
+A client?
+What was the complaint?
+Like your dome, it's a masterpiece.
+Who was the rival?
+And did you build the moat?
+What did you use for a flag?
+Oh no, the tide!
+Can you show me a bunny?
+Who's Tilly?
+What did you say?
+What bell?
+You were only a child.
+It wasn't your fault, the rabbit did come.
+Who shrieked?
+An argument?
+Do you still practice?
+What is breakfast like?
+What accident?
+What smell?
+And the butter?
+Your sums are perfect.
+Egg?
+Soldiers?
+Jar?
+Marmalade?
+Note?
+quit
+MOVES
+test "$(grep -c 'slides into place' out)" = 4
+test "$(tail -n 1 out)" = 'THE END'
+test "$(awk 'length > 78' out)" = ''
