@@ -17,8 +17,8 @@ pub const introduction = `
   evening the great sweep past you, and ten minutes later their shadows come limping after. You have
   decided to do something about it.
 
-  Type what you say, in plain words, and try to hold someone in talk for ten minutes. Each line takes
-  a minute, even "help", or "notes" for your pocket-book. "quit" ends the game.
+  Type what you say, in plain words, and try to hold someone in talk for ten minutes. Each line
+  takes a minute, even "help", or "notes" for your pocket-book. "quit" ends the game.
   `
 
 pub const help = `
@@ -89,9 +89,9 @@ pub fn ending(evenings: Size) -> Text {
   """
     That is all of them. It has taken you {evenings.with_noun("evening")}.
 
-    Nothing in the capital begins on time any more, and nobody can find that it matters. The great are
-    seen standing about on corners, asking after things. The four of them and their four shadows have
-    taken to sitting on your step at sunset, all pointing the same way.
+    Nothing in the capital begins on time any more, and nobody can find that it matters. The great
+    are seen standing about on corners, asking after things. The four of them and their four shadows
+    have taken to sitting on your step at sunset, all pointing the same way.
 
     You bolt the door. "That was nicely done," says someone at your heels, who has been there all
     along, because you have always had the time. You walk home together.

@@ -74,7 +74,11 @@ pub fn rest_of_tale(owner: Owner) -> Text? {
   rest = script.of(owner.who).tale.passages[owner.told..]
   if rest.is_empty() or owner.regard == :offended { return none }
   passages = rest.map(passage => passage.text).join("\n\n")
-  "The {owner.who.title} has forgotten the door altogether, and the rest comes out in a rush.\n\n{passages}"
+  """
+    The {owner.who.title} has forgotten the door altogether, and the rest comes out in a rush.
+
+    {passages}
+    """
 }
 
 fn latest_passage(owner: Owner) -> Passage { script.of(owner.who).tale.passages[owner.told - 1] }

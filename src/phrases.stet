@@ -22,8 +22,8 @@ pub const court = Vocabulary(`
 pub const references_back = Vocabulary("it, he, she, they, him, her, them, did, was, were")
 
 pub const personal_questions = Vocabulary(`
-  who are you, your name, yourself, hobby, hobbies, interests, passion, spare time, free time, for fun,
-  do you like, do you love, do you enjoy, talk about, favorite, favourite, family, pet
+  who are you, your name, yourself, hobby, hobbies, interests, passion, spare time, free time, for
+  fun, do you like, do you love, do you enjoy, talk about, favorite, favourite, family, pet
   `)
 
 pub const delays =
@@ -52,15 +52,16 @@ pub const denials = Vocabulary(`
 pub const agreements = Vocabulary("yes, yeah, yep, a bit, a little, rather, i do, somewhat")
 
 const apologies = Vocabulary(`
-  sorry, apologize, apologise, apology, apologies, forgive, pardon, my mistake, my fault, i was wrong,
-  take it back, didnt mean, i regret
+  sorry, apologize, apologise, apology, apologies, forgive, pardon, my mistake, my fault, i was
+  wrong, take it back, didnt mean, i regret
   `)
 
 const refusals =
   Vocabulary("not sorry, not apologize, not apologise, wont apologize, wont apologise")
 
 const insults = Vocabulary(`
-  idiot, stupid, fool, moron, ugly, pompous, windbag, coward, liar, useless, stink, hate you, fuck, broke your word, broke your promise
+  idiot, stupid, fool, moron, ugly, pompous, windbag, coward, liar, useless, stink, hate you, fuck,
+  broke your word, broke your promise
   `)
 
 const dismissals = Vocabulary("shut up, go away, get lost, piss off, dont care")

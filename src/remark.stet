@@ -28,8 +28,9 @@ const common_words = Vocabulary(`
   the, and, but, for, you, your, she, her, him, his, they, them, their, its, ive, that, this, there,
   then, than, what, who, why, how, when, where, which, was, were, are, been, has, had, have, did,
   does, can, cant, could, would, should, shall, will, not, never, ever, all, any, one, with, from,
-  into, about, out, over, more, very, just, only, tell, told, say, said, see, know, like, well, next,
-  now, again, some, something, thing, got, get, went, came, come, going, please, yes, after, doorkeeper
+  into, about, out, over, more, very, just, only, tell, told, say, said, see, know, like, well,
+  next, now, again, some, something, thing, got, get, went, came, come, going, please, yes, after,
+  doorkeeper
   `)
 
 // These may come before the name of whoever is being spoken to.

@@ -34,18 +34,18 @@ fn advice(owner: Owner) -> Text {
   he = owner.who.he
   if owner.regard == :offended {
     """
-      "I walked into what you said, and it was still warm. Say you're sorry tomorrow, and {he}'ll come
-      round. Then try {part.tale.subject}."
+      "I walked into what you said, and it was still warm. Say you're sorry tomorrow, and {he}'ll
+      come round. Then try {part.tale.subject}."
       """
   } else if owner.is_doubting {
     """
-      "You had {number_words[owner.stay]} minutes, and then {he} felt a fool, and you left it there! That was the
-      moment to bring up {part.pride.point}."
+      "You had {number_words[owner.stay]} minutes, and then {he} felt a fool, and you left it there!
+      That was the moment to bring up {part.pride.point}."
       """
   } else if owner.told > 0 {
     """
-      "That was {number_words[owner.stay]} minutes! I saw coat-tails! It's {part.tale.subject}, all right. Only keep asking
-      about the last thing {he} said, and {he}'ll never get away."
+      "That was {number_words[owner.stay]} minutes! I saw coat-tails! It's {part.tale.subject}, all
+      right. Only keep asking about the last thing {he} said, and {he}'ll never get away."
       """
   } else {
     """

@@ -30,16 +30,16 @@ const manner = Manner {
     `,
   puzzled: [
     `
-      "Can't read your flags, doorkeeper. If you want to know what I talk about, hail my shadow. It's
-      ten minutes astern, and leaks like a basket."
+      "Can't read your flags, doorkeeper. If you want to know what I talk about, hail my shadow.
+      It's ten minutes astern, and leaks like a basket."
       `,
     `
       "Say again? No, don't." She picks the feather off her sleeve, and pockets it tenderly. "Nobody
       ever asks me about anything with feathers on."
       `,
     `
-      "Fog, doorkeeper. Pure fog. Ask me about one plain thing. Something that floats, for choice, and
-      isn't a ship."
+      "Fog, doorkeeper. Pure fog. Ask me about one plain thing. Something that floats, for choice,
+      and isn't a ship."
       `,
   ],
 }
@@ -53,23 +53,23 @@ const tale = Tale {
     Passage(
       "Mrs Pomfret",
       `
-        She stops so sharply that the medals carry on for a moment without her. "Ducks. Who told you?
-        Eleven of them, on the Inland Sea, behind my kitchen. Ten are the finest crew I ever had. The
-        other is Mrs Pomfret."
+        She stops so sharply that the medals carry on for a moment without her. "Ducks. Who told
+        you? Eleven of them, on the Inland Sea, behind my kitchen. Ten are the finest crew I ever
+        had. The other is Mrs Pomfret."
         `,
     ),
     Passage(
       "the mutiny",
       `
-        "Mrs Pomfret is white, stout, and afraid of nothing. I have been stared at by pirates, and it
-        was restful by comparison. It was she, of course, who led the mutiny."
+        "Mrs Pomfret is white, stout, and afraid of nothing. I have been stared at by pirates, and
+        it was restful by comparison. It was she, of course, who led the mutiny."
         `,
     ),
     Passage(
       "the terms of surrender",
       `
-        "It was about peas. I had cut the ration. At dawn they took the wheelbarrow, and by noon they
-        held the whole lawn. I was two days in the potting shed before I asked for terms of
+        "It was about peas. I had cut the ration. At dawn they took the wheelbarrow, and by noon
+        they held the whole lawn. I was two days in the potting shed before I asked for terms of
         surrender."
         `,
     ),
@@ -83,22 +83,23 @@ const tale = Tale {
     Passage(
       "the review",
       `
-        "Well, one can't abandon an egg. I wore it under the hat for twenty-eight days, and never once
-        nodded. It began tapping in the middle of the Grand Review."
+        "Well, one can't abandon an egg. I wore it under the hat for twenty-eight days, and never
+        once nodded. It began tapping in the middle of the Grand Review."
         `,
     ),
     Passage(
       "the Lieutenant",
       `
-        "Four hundred ships, all saluting, and my hat says peep. I told the King it was a new sort of
-        whistle. That was the Lieutenant. He has had just the one difficulty since."
+        "Four hundred ships, all saluting, and my hat says peep. I told the King it was a new sort
+        of whistle. That was the Lieutenant. He has had just the one difficulty since."
         `,
     ),
     Passage(
       "the swimming lessons",
       `
-        "He wouldn't go in the water. Took me for his mother, you see, and he'd never seen me do it."
-        She lowers her voice. "Forty years afloat, and I couldn't swim. We had to have lessons."
+        "He wouldn't go in the water. Took me for his mother, you see, and he'd never seen me do
+        it." She lowers her voice. "Forty years afloat, and I couldn't swim. We had to have
+        lessons."
         `,
     ),
     Passage(

@@ -14,8 +14,8 @@ const manner = Manner {
   greeting: `"Good evening. A serviceable porch of a remark. Is there a house behind it?"`,
   work: "the palace",
   work_words: Vocabulary(`
-    palace, architecture, building, marble, column, pillar, stair, staircase, step, room, roof, door,
-    doorway, design, plan, blueprint, wing, work, job
+    palace, architecture, building, marble, column, pillar, stair, staircase, step, room, roof,
+    door, doorway, design, plan, blueprint, wing, work, job
     `),
   on_work: `"Nine hundred rooms, and I am asked about every one. It is white. It is large." He sags.`,
   on_weather: `"Dry, with a light wind off the coast. Good for certain materials. Never mind which."`,
@@ -34,8 +34,8 @@ const manner = Manner {
       care for, and has no discretion whatever."
       `,
     `
-      "I can't find the way into that sentence." He empties a little heap of yellow grit from his cuff,
-      and pats it square. "Nobody asks what I do at the seaside."
+      "I can't find the way into that sentence." He empties a little heap of yellow grit from his
+      cuff, and pats it square. "Nobody asks what I do at the seaside."
       `,
     `
       "Simplify, doorkeeper! One plain question, on one plain thing. A thing made with a bucket, let
@@ -54,8 +54,8 @@ const tale = Tale {
       "the recipe",
       `
         The measuring tape runs back into its case. "Sandcastles," he says, "are the only serious
-        architecture. Every Sunday, at Little Wimble, in a false beard. Anyone can pile the stuff up.
-        The secret is the recipe."
+        architecture. Every Sunday, at Little Wimble, in a false beard. Anyone can pile the stuff
+        up. The secret is the recipe."
         `,
     ),
     Passage(
@@ -68,8 +68,8 @@ const tale = Tale {
     Passage(
       "the crab's complaint",
       `
-        "A crab. He moved in while I was doing the battlements. I have built for three kings, and none
-        of them went over the premises so thoroughly. Then he came out and made a complaint."
+        "A crab. He moved in while I was doing the battlements. I have built for three kings, and
+        none of them went over the premises so thoroughly. Then he came out and made a complaint."
         `,
     ),
     Passage(
@@ -89,23 +89,23 @@ const tale = Tale {
     Passage(
       "the flag",
       `
-        "She was right, damn her. We went into partnership. By four o'clock we had nine courtyards, a
-        seaweed garden and a sideways ballroom, and we lacked only a flag."
+        "She was right, damn her. We went into partnership. By four o'clock we had nine courtyards,
+        a seaweed garden and a sideways ballroom, and we lacked only a flag."
         `,
     ),
     Passage(
       "the tide",
       `
-        "We used the beard. It flew magnificently. People came down from the promenade and took their
-        hats off. And then at ten past six, as arranged, came the tide."
+        "We used the beard. It flew magnificently. People came down from the promenade and took
+        their hats off. And then at ten past six, as arranged, came the tide."
         `,
     ),
     Passage(
       "what Agnes whispered",
       `
         "It went in at the moat, and through every room in order, like a perfect guest. The only
-        visitor who ever saw the whole of anything I made. Then it was all smooth, and Agnes whispered
-        something."
+        visitor who ever saw the whole of anything I made. Then it was all smooth, and Agnes
+        whispered something."
         `,
     ),
     Passage(

@@ -30,16 +30,16 @@ const manner = Manner {
     `,
   puzzled: [
     `
-      "I can't resolve that, even squinting. Try my shadow, which rises ten minutes after me. It will
-      tell you what I would rather discuss."
+      "I can't resolve that, even squinting. Try my shadow, which rises ten minutes after me. It
+      will tell you what I would rather discuss."
       `,
     `
       "Too faint to classify." She notices her cuff, and thoughtfully licks it. "People never ask an
       astronomer about mornings."
       `,
     `
-      "That is a nebula, not a remark. Name one definite object. One that is found near toast, if you
-      want my attention."
+      "That is a nebula, not a remark. Name one definite object. One that is found near toast, if
+      you want my attention."
       `,
   ],
 }
@@ -53,9 +53,9 @@ const tale = Tale {
     Passage(
       "the accident",
       `
-        Her head comes slowly down until, for the first time, she is looking at you. "Breakfast! Then
-        you've heard of it. I go to bed at five, you know. I had thought it was a legend. I discovered
-        it by accident."
+        Her head comes slowly down until, for the first time, she is looking at you. "Breakfast!
+        Then you've heard of it. I go to bed at five, you know. I had thought it was a legend. I
+        discovered it by accident."
         `,
     ),
     Passage(
@@ -97,8 +97,8 @@ const tale = Tale {
     Passage(
       "the last spoonful",
       `
-        "Marmalade. Hold it to a candle, and it's the ninth of May, with bits in. I take a very little
-        each night, to check my results. I am down to the last spoonful."
+        "Marmalade. Hold it to a candle, and it's the ninth of May, with bits in. I take a very
+        little each night, to check my results. I am down to the last spoonful."
         `,
     ),
     Passage(

@@ -14,8 +14,8 @@ const manner = Manner {
   greeting: `"Your good wishes are noted, and will be answered in due course. Next item."`,
   work: "affairs of state",
   work_words: Vocabulary(`
-    tax, taxes, budget, treasury, treaty, treaties, law, politics, policy, government, state, council,
-    parliament, money, economy, paper, paperwork, ambassador, kingdom, work, job
+    tax, taxes, budget, treasury, treaty, treaties, law, politics, policy, government, state,
+    council, parliament, money, economy, paper, paperwork, ambassador, kingdom, work, job
     `),
   on_work: `"I refer you to the answer I have been giving since I was thirty." He looks at his watch.`,
   on_weather: `"The weather is not my department. It is the only thing that isn't. I rather like it."`,
@@ -34,12 +34,12 @@ const manner = Manner {
       source of all our leaks."
       `,
     `
-      "Returned for clarification." He sees you looking at his two raised fingers, and folds them away.
-      "It is not an animal. Nobody has ever asked if it is an animal."
+      "Returned for clarification." He sees you looking at his two raised fingers, and folds them
+      away. "It is not an animal. Nobody has ever asked if it is an animal."
       `,
     `
-      "Redraft it, doorkeeper. One plain question. If it concerned something with long ears, I should
-      be obliged to answer in full."
+      "Redraft it, doorkeeper. One plain question. If it concerned something with long ears, I
+      should be obliged to answer in full."
       `,
   ],
 }
@@ -62,29 +62,31 @@ const tale = Tale {
     Passage(
       "something rash",
       `
-        "My sister. She was five, and had measles, and nothing to look at but the nursery wall. I was
-        eight, and already very busy. I put my head in, between lessons, and told her something rash."
+        "My sister. She was five, and had measles, and nothing to look at but the nursery wall. I
+        was eight, and already very busy. I put my head in, between lessons, and told her something
+        rash."
         `,
     ),
     Passage(
       "the bell",
       `
-        "I said, 'You shall have a rabbit.' I gave her my word. I lit the candle and held up my hand,
-        and we waited for the shadow. I managed nine minutes. Then they rang the bell."
+        "I said, 'You shall have a rabbit.' I gave her my word. I lit the candle and held up my
+        hand, and we waited for the shadow. I managed nine minutes. Then they rang the bell."
         `,
     ),
     Passage(
       "the shriek",
       `
-        "It was for Latin, and I went. One did. I have been going when the bell rang ever since. But I
-        was on the stairs, a minute later, when from the nursery there came a shriek."
+        "It was for Latin, and I went. One did. I have been going when the bell rang ever since. But
+        I was on the stairs, a minute later, when from the nursery there came a shriek."
         `,
     ),
     Passage(
       "the argument",
       `
-        "Of joy. It had come, she said, all by itself, on the empty wall, and stayed nine minutes, and
-        washed its face. I never taught it to wash its face. We have had fifty years of argument."
+        "Of joy. It had come, she said, all by itself, on the empty wall, and stayed nine minutes,
+        and washed its face. I never taught it to wash its face. We have had fifty years of
+        argument."
         `,
     ),
     Passage(
@@ -104,17 +106,17 @@ const tale = Tale {
     Passage(
       "Tilly's letter",
       `
-        "Both armies' envoys, alone with a lamp and not speaking, and along the wall comes my bishop.
-        They had signed by supper. Everyone has seen my work but me. And now I've had a letter from
-        Tilly."
+        "Both armies' envoys, alone with a lamp and not speaking, and along the wall comes my
+        bishop. They had signed by supper. Everyone has seen my work but me. And now I've had a
+        letter from Tilly."
         `,
     ),
     Passage(
       "the granddaughter",
       `
         "Her granddaughter has the measles. She asks if I could spare an afternoon." Inside the
-        palace, a bell begins to ring. The Chancellor listens to it with interest, and stays where he
-        is.
+        palace, a bell begins to ring. The Chancellor listens to it with interest, and stays where
+        he is.
         `,
     ),
   ],
