@@ -18,3 +18,26 @@
 5. Owner and shadow each remember how I treated them, and what bored an owner costs more next time.
 6. Nobody is offended beyond repair. Whatever I've said, I can still win.
 7. A remark that they can't follow gets an answer in character, with a hint at a way forward.
+
+## Other rules that a player would notice
+- Guests come nine minutes apart from 7:00, in an order that rotates, with the Chancellor last. The
+  Astronomer Royal first comes on the second evening. Nothing is random.
+- An owner offers three minutes, or two if offended, or four if fond of you. Telling you their tale
+  or being rightly praised makes them fond. Nobody ever has more than four minutes in hand.
+- Their subject wins two minutes. Taking up a word from what they've just said wins one. So does a
+  bare "go on" or a vague question, but not twice running. The right praise wins one, once a visit.
+- After three passages they fear that they look a fool, and wait a minute for your answer. The tale
+  stops, and they won't stay past nine minutes, until you reassure them (one minute) or praise the
+  right thing (two). The Chancellor accepts only the right praise. A bare "yes" is an insult.
+- An insult or their sore spot loses a minute, and they answer nothing else until you apologize.
+- Their own job and one other topic bore each of them. That loses a minute, and two ever after.
+- A tale starts from its beginning each evening. Someone held for ten minutes tells the rest of it
+  before the ceremony, unless they're offended.
+- A remark is always heard out, so even an insult or a goodbye in the tenth minute ends in a meeting.
+- A shadow gives away the subject as it arrives, and on later evenings says why its owner got away.
+  Asked, or left to talk, it tells their pride, their sore spot and what bores them. An offended
+  shadow tells nothing until you apologize.
+- A shadow rests five minutes, or four if offended, or six if fond of you. A kindness makes it fond,
+  and adds two minutes, once a visit. If you ignore it, it says so next time, and that's all.
+- You keep talking to the same listener until they leave or you call another by name.
+- A pair who have met don't come again. The game ends when all four have met, and can't be lost.

@@ -1,4 +1,55 @@
 # Keep the Chancellor Talking
 
-A terminal game. You keep the door of a palace, and try to hold hurried dignitaries in conversation
-for ten minutes, so that their shadows can catch up.
+A terminal game. In this capital shadows run ten minutes late, and the great are too busy ever to
+have met their own. You keep the palace door. Hold the Admiral, the Royal Architect, the Astronomer
+Royal and the Chancellor in conversation for ten minutes each, so that their shadows can catch up.
+
+    stet build
+    tmp/main
+
+Type what you say, in plain English. Each line takes a minute, and a dignitary spares about three.
+Their shadow comes along later and tells you what they'd talk about all night. Bring that up next
+evening, ask about whatever they've just said, and mind their pride.
+
+| Type | To |
+|-|-|
+| `Shadow, do sit down` | turn to someone else who is at the door, by their name |
+| an empty line | let a minute pass |
+| `sorry` | mend any offense |
+| `good night` | send someone on their way |
+| `notes`, `help` | spend a minute on your pocket-book, or on the instructions |
+| `quit`, or Ctrl-D | stop. Nothing is saved |
+
+The line in brackets shows the time, who is listening, how long you've held them, and how many more
+minutes they mean to stay:
+
+    [7:10 | Royal Architect | held 1 of 10, 2 to spare | also here: shadow]
+
+## What's proved, and what's tested
+The proofs are about the timetable, and about what each kind of remark does. Working out which kind
+a typed line is goes by keywords, and is only tested, as is all that's printed.
+
+Proved:
+- The timetable brings a shadow exactly ten minutes after its owner, and has the two meet just when
+  the owner stays all ten. An evening isn't counted as over while a shadow is still to come.
+- Nobody stays ten minutes unless you've raised their subject, and then praised or reassured them.
+- An owner or a shadow who is offended stays so, even overnight, until you apologize, and an apology
+  always works. An owner never forgets what has bored them.
+- Whatever an owner remembers, there are ten remarks that hold them on their next visit, if you
+  attend to them from the moment they arrive.
+
+Only tested:
+- On generated games, read from the printed text: each line takes one minute, each shadow is
+  announced on time whoever you're busy with, and the game can still be won afterward.
+- By examples: the hints for remarks that nobody can follow, how many minutes each remark wins or
+  loses, the memory of kindness and neglect, the pocket-book and the ceremonies.
+
+Indexes, such as into a tale's passages, are checked at run time, as is the rule that you only speak
+to someone who is at the door.
+
+## The code
+All of it is in src/. The prose in scripts/ gives the game away.
+- visit is the timetable, and owner and shadow are the rules of conversation.
+- remark, phrases and the two `_hearing` modules turn a line into a move. The two `_speech` modules,
+  narrator and scripts/ turn what happens into prose.
+- guest and game put those together, and main reads and prints.
