@@ -88,6 +88,9 @@ pub fn Owner.begin_visit(edit self) {
   claim @regard == old @regard and @bored_with == old @bored_with
   claim 2 <= @stay <= 4
 
+  // Their subject has to be raised afresh each evening.
+  claim @told == 0
+
   @visits += 1
   @stay = minutes_offered(@regard)
   @told = 0
