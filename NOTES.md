@@ -1,15 +1,5 @@
 # Notes
 
-## Open questions about the spec
-- Does "each thing you type takes a minute" cover `help`, `notes` and an empty line? We take it at
-  its word, so they do. To keep that fair, the pocket-book opens by itself when you turn to someone.
-- What happens while nobody is at the door? We let the clock run on to the next arrival, and say how
-  many minutes passed, so that the player never has to type at an empty step.
-- Must you hear of a subject from the shadow before it works? We say no, so a lucky guess or a
-  second game can win on the first evening.
-- Do minutes that a dignitary spends waiting for your attention count toward the ten? We say yes,
-  since the shadow is walking all the while. They use up the dignitary's patience too.
-
 ## Rules that must always hold
 1. A shadow arrives exactly ten minutes after its owner did, whoever I'm busy with.
 2. Each thing I type takes one minute.
@@ -20,6 +10,14 @@
 7. A remark that they can't follow gets an answer in character, with a hint at a way forward.
 
 ## Other rules that a player would notice
+- `help`, `notes` and an empty line each take their minute. To keep that fair, the pocket-book opens
+  by itself when you turn to someone.
+- While nobody is at the door, the clock runs on to the next arrival, and the game says how many
+  minutes passed.
+- A subject works whether or not you've heard of it from the shadow, so a lucky guess or a second
+  game can win on the first evening.
+- Minutes that a dignitary spends waiting for your attention count toward the ten, and use up their
+  patience too.
 - Guests come nine minutes apart from 7:00, in an order that rotates, with the Chancellor last. The
   Astronomer Royal first comes on the second evening. Nothing is random.
 - An owner offers three minutes, or two if offended, or four if fond of you. Telling you their tale
