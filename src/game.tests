@@ -408,3 +408,25 @@ test "every tale is heard to its end, once, even if some minutes were wasted" {
     }
   }
 }
+
+// Begins a new game with these lines.
+fn after(lines: [Str]) -> Session {
+  var session = Session.new()
+  for line in lines { session.say(line) }
+  session
+}
+
+fn chancellor_begun() -> Session { after(["goodbye", "goodbye", "goodbye", "rabbit"]) }
+
+test "calling the Chancellor by name doesn't pass for listening" {
+  (line, answer, to_spare) = each(
+    ("What about taxes?", "He looks at his watch", 2),
+    ("Chancellor, what about taxes?", "He looks at his watch", 2),
+    ("Chancellor, xyzzy", "coming to Tilly", 3),
+    ("Chancellor, who is Tilly?", "My sister", 4),
+  )
+  var session = chancellor_begun()
+  session.say(line)
+  expect session.last.contains(answer)
+  expect session.last.contains("[7:20 | Chancellor | held 2 of 10, {to_spare} to spare")
+}
