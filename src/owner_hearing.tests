@@ -106,3 +106,73 @@ test "an innocent remark about the tale neither bores nor offends" {
   expect heard("How is the navy?", telling(:admiral, 1)) == :small_talk(:work)
   expect heard("Are you stupid?", telling(:admiral, 1)) == :insult
 }
+
+// Returns the owner at each point of their tale, in doubt, and offended.
+fn every_mood(who: Dignitary) -> List<Owner> {
+  var offended = telling(who, 1)
+  _ = offended.respond(:insult, 0)
+  List.filled_by(10, told => telling(who, told)) + [doubting(who), offended]
+}
+
+// Returns the names that the game gives them, as a player might dress them up.
+fn addresses(who: Dignitary) -> List<Text> {
+  own_names: List<Text> = match who {
+    :admiral => ["Admiral Trounce", "Hesper Trounce"]
+    :architect => ["Sir Lucan", "Sir Lucan Plumb"]
+    :astronomer => ["Dame Ottoline", "Dame Ottoline Vane"]
+    :chancellor => ["My lord Chancellor", "Mr Chancellor"]
+  }
+
+  own_names + ["{who.name}", "{who.title}", "My dear {who.title}"]
+}
+
+test "each kind of remark means the same with a name as without it" {
+  who = each(Dignitary.all)
+  part = script.of(who)
+  lines: List<Text> = [
+    "xyzzy",
+    "yes",
+    "no",
+    "go on",
+    "hello",
+    "sorry",
+    "goodbye",
+    "is it dull",
+    "Was it dull?",
+    "That is dull",
+    "you fool",
+    "How is work?",
+    "wait",
+    "lovely",
+    "{part.tale.subject}",
+    "{part.pride.point}",
+    "{part.temper.sore_spot}",
+    "{part.tale.passages[0].hook}",
+  ]
+  for owner in every_mood(who) {
+    for line in lines {
+      meaning = heard(line, owner)
+      for name in addresses(who) {
+        for named in ["{name}, {line}", "{name} {line}", "{name}? {line}", "{line}, {name}"] {
+          expect (named, heard(named, owner)) == (named, meaning)
+        }
+      }
+    }
+  }
+}
+
+test "any line means the same with a name in front" (who: Dignitary, line: Text) {
+  if Remark(line).is_silence() { return }  // That leaves a name alone, which is tested below.
+  for owner in every_mood(who) {
+    expect heard("{who.title}, {line}", owner) == heard(line, owner)
+  }
+}
+
+test "a name alone is only a greeting" {
+  who = each(Dignitary.all)
+  for owner in every_mood(who) {
+    for name in addresses(who) {
+      for line in ["{name}", "{name}!", "{name}?"] { expect heard(line, owner) == :greeting }
+    }
+  }
+}
