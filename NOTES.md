@@ -8,6 +8,7 @@
 5. Owner and shadow each remember how I treated them, and what bored an owner costs more next time.
 6. Nobody is offended beyond repair. Whatever I've said, I can still win.
 7. A remark that they can't follow gets an answer in character, with a hint at a way forward.
+8. A remark means the same to a dignitary with their name in front as without it.
 
 ## Other rules that a player would notice
 - `help`, `notes` and an empty line each take their minute. To keep that fair, the pocket-book opens
@@ -38,4 +39,6 @@
 - A shadow rests five minutes, or four if offended, or six if fond of you. A kindness makes it fond,
   and adds two minutes, once a visit. If you ignore it, it says so next time, and that's all.
 - You keep talking to the same listener until they leave or you call another by name.
+- A dignitary passes over their own name or title wherever it comes in a line, so it never takes up
+  their tale, and "Yes, Admiral" is a bare "yes". By itself it's a greeting.
 - A pair who have met don't come again. The game ends when all four have met, and can't be lost.

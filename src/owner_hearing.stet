@@ -2,11 +2,19 @@
 import ./cast { Topic }
 import ./owner { Move, Owner }
 import ./phrases
-import ./remark { Remark, Vocabulary }
+import ./remark { Remark }
 import ./script { Manner, Passage, Tale }
 
-// A remark can touch several things at once, and the first that's found here wins.
+// Their own name only says whom the remark is for, so nothing below this gets to see it.
 pub fn interpret(remark: Remark, owner: Owner) -> Move {
+  names = script.of(owner.who).manner.names
+  if not remark.mentions(names) { return meaning(remark, owner) }
+  rest = remark.without_names(names)
+  if rest.is_silence() { :greeting } else { meaning(rest, owner) }
+}
+
+// A remark can touch several things at once, and the first that's found here wins.
+fn meaning(remark: Remark, owner: Owner) -> Move {
   part = script.of(owner.who)
   if remark.is_silence() { return :silence }
   if owner.regard == :offended and phrases.is_apology(remark) { return :apology }
@@ -24,7 +32,6 @@ pub fn interpret(remark: Remark, owner: Owner) -> Move {
   if remark.mentions(phrases.greetings) { return :greeting }
   if remark.affirms(phrases.compliments) { return :compliment }
   if phrases.is_apology(remark) { return :apology }
-  if remark.is_only(Vocabulary("{owner.who.name}, {owner.who.title}")) { return :greeting }
   :unclear
 }
 

@@ -1,18 +1,21 @@
 // Splits a typed line into words, and looks for phrases in it.
 import unicode
 
+// Words are in lower case, without apostrophes or a plural's s.
 type Words = List<Text>
 
-pub type Remark {
-  clauses: List<Words>,  // None is empty.
-  pub readonly is_question: Bool,
-}
+// The words between two stops. Only a question mark by itself makes a clause with no words.
+type Clause { words: Words, has_question_mark: Bool }
+
+pub type Remark { clauses: List<Clause>, pub readonly is_question: Bool }
 
 // Phrases that all mean the same thing.
 pub type Vocabulary { phrases: List<Words> }
 
 // The phrases are separated by commas. A plural in s needn't be listed.
-pub fn Vocabulary.new(phrases: Str) -> Vocabulary { Vocabulary { phrases: clauses_of(phrases) } }
+pub fn Vocabulary.new(phrases: Str) -> Vocabulary {
+  Vocabulary { phrases: clauses_of(phrases).map(clause => clause.words) }
+}
 
 const question_openers = Vocabulary(`
   what, whats, who, whos, why, how, when, where, which, is, are, was, were, did, do you, does, can,
@@ -39,40 +42,84 @@ const courtesies = Vocabulary(`
   good evening, excuse me, sorry, and, oh, my, dear, lord, madam, sir, mr
   `)
 
+// These are part of a name that they come before.
+const honorifics = Vocabulary("my, dear, lord, madam, dame, sir, mr")
+
 // A negation reaches this many words ahead, as in "I don't think you are at all silly".
 const negation_reach = 6
 
-pub fn Remark.new(line: Str) -> Remark {
-  clauses = clauses_of(line)
-  opens_as_question = clauses.first() is some(first) and question_openers.is_at(first, 0)
-  Remark { clauses, is_question: line.has('?') or opens_as_question }
+pub fn Remark.new(line: Str) -> Remark { remark_of(clauses_of(line)) }
+
+fn remark_of(take clauses: List<Clause>) -> Remark {
+  is_question = clauses.any(clause => clause.has_question_mark)
+    or (clauses.first() is some(first) and first.opens_with(question_openers))
+  Remark { clauses, is_question }
 }
 
-pub fn Remark.is_silence(self) -> Bool { @clauses.is_empty() and not @is_question }
+// Returns the remark as it would be if none of these names had been said.
+pub fn Remark.without_names(self, names: Vocabulary) -> Remark {
+  var clauses = List<Clause>()
+  for clause in @clauses {
+    words = words_without(clause.words, names)
+    if not words.is_empty() or clause.words.is_empty() {
+      clauses.push(Clause { words, has_question_mark: clause.has_question_mark })
+    } else if clause.has_question_mark and edit clauses.last() is some(previous) {
+      previous.has_question_mark = true  // "Ducks, Admiral?" is still a question.
+    }
+  }
+
+  remark_of(clauses)
+}
+
+fn words_without(words: [Text], names: Vocabulary) -> Words {
+  var kept = Words(), at: Size = 0
+  while at < words.size {
+    if names.phrase_at(words, at) is some(name) {
+      while not kept.is_empty() and honorifics.is_at(kept, kept.size - 1) { _ = kept.pop() }
+      at += name.size
+    } else {
+      kept.push(words[at])
+      at += 1
+    }
+  }
+
+  kept
+}
+
+pub fn Remark.is_silence(self) -> Bool { @clauses.is_empty() }
 
 // Whether the remark is made of these phrases and nothing else, as "Yes, a bit" might be.
 pub fn Remark.is_only(self, vocabulary: Vocabulary) -> Bool {
-  not @clauses.is_empty() and @clauses.all(clause => vocabulary.phrases.has(clause))
+  @mentions(vocabulary)
+    and @clauses.all(clause => clause.words.is_empty() or clause.is_only(vocabulary))
 }
 
 pub fn Remark.mentions(self, vocabulary: Vocabulary) -> Bool {
-  for clause in @clauses {
-    for at in 0..clause.size {
-      if vocabulary.is_at(clause, at) { return true }
-    }
+  @clauses.any(clause => clause.mentions(vocabulary))
+}
+
+pub fn Remark.has_negation(self) -> Bool { @mentions(negations) }
+
+pub fn Remark.affirms(self, vocabulary: Vocabulary) -> Bool {
+  @clauses.any(clause => clause.affirms(vocabulary))
+}
+
+fn Clause.is_only(self, vocabulary: Vocabulary) -> Bool { vocabulary.phrases.has(@words) }
+
+fn Clause.opens_with(self, vocabulary: Vocabulary) -> Bool { vocabulary.is_at(@words, 0) }
+
+fn Clause.mentions(self, vocabulary: Vocabulary) -> Bool {
+  for at in 0..@words.size {
+    if vocabulary.is_at(@words, at) { return true }
   }
 
   false
 }
 
-pub fn Remark.has_negation(self) -> Bool { @mentions(negations) }
-
 // Like `mentions`, but "you are not silly" doesn't affirm "silly".
-pub fn Remark.affirms(self, vocabulary: Vocabulary) -> Bool {
-  for clause in @clauses {
-    for at in 0..clause.size {
-      if vocabulary.is_at(clause, at) and not is_negated(clause, at) { return true }
-    }
+fn Clause.affirms(self, vocabulary: Vocabulary) -> Bool {
+  for at in 0..@words.size {
+    if vocabulary.is_at(@words, at) and not is_negated(@words, at) { return true }
   }
 
   false
@@ -80,8 +127,8 @@ pub fn Remark.affirms(self, vocabulary: Vocabulary) -> Bool {
 
 // Whether the remark is spoken to someone with one of these names, and not just about them.
 pub fn Remark.calls(self, names: Vocabulary) -> Bool {
-  @clauses.any(clause => names.phrases.has(after_courtesies(clause)))
-    or (@clauses.first() is some(first) and names.is_at(after_courtesies(first), 0))
+  @clauses.any(clause => names.phrases.has(after_courtesies(clause.words)))
+    or (@clauses.first() is some(first) and names.is_at(after_courtesies(first.words), 0))
 }
 
 fn after_courtesies(clause: [Text]) -> Words {
@@ -94,13 +141,14 @@ fn after_courtesies(clause: [Text]) -> Words {
 pub fn Remark.echoes(self, prose: Str, except: Vocabulary) -> Bool {
   var roots = Set<Text>()
   for clause in clauses_of(prose) {
-    for at, word in clause {
-      if word.size < 3 or common_words.is_at(clause, at) or except.is_at(clause, at) { continue }
+    words = clause.words
+    for at, word in words {
+      if word.size < 3 or common_words.is_at(words, at) or except.is_at(words, at) { continue }
       roots.add(root(word))
     }
   }
 
-  @clauses.any(clause => clause.any(word => roots.has(root(word))))
+  @clauses.any(clause => clause.words.any(word => roots.has(root(word))))
 }
 
 // Gives "pinch", "pinched" and "pinching" the same form.
@@ -127,19 +175,29 @@ fn Vocabulary.phrase_at(self, words: [Text], at: Size) -> read Words? {
   @phrases.first_where(phrase => words[at..].first_items(phrase.size) == phrase)
 }
 
-// Words are in lower case, without apostrophes or a plural's s.
-fn clauses_of(text: Str) -> List<Words> {
+fn clauses_of(text: Str) -> List<Clause> {
   plain = unicode.lower(text).replace("'", "").replace("’", "")
-  var clauses = List<Words>()
-  for clause in unicode.split_where(plain, c => c is ',' | '.' | ';' | ':' | '!' | '?') {
-    words = unicode
-      .split_where(clause, c => not unicode.is_letter(c) and not c.is_digit())
-      .filter(word => not word.is_empty())
-      .map(word => singular(word))
-    if not words.is_empty() { clauses.push(words) }
+  var clauses = List<Clause>()
+  stretches = plain.split('?').list()
+  for place, stretch in stretches {
+    parts = unicode.split_where(stretch, c => c is ',' | '.' | ';' | ':' | '!')
+    for at, part in parts {
+      words = words_of(part)
+      has_question_mark = at == parts.size - 1 and place < stretches.size - 1
+      if has_question_mark or not words.is_empty() {
+        clauses.push(Clause { words, has_question_mark })
+      }
+    }
   }
 
   clauses
+}
+
+fn words_of(text: Str) -> Words {
+  unicode
+    .split_where(text, c => not unicode.is_letter(c) and not c.is_digit())
+    .filter(word => not word.is_empty())
+    .map(word => singular(word))
 }
 
 fn singular(word: Str) -> Text {

@@ -17,6 +17,7 @@ pub data Script {
 
 // How the owner comes, goes and makes small talk.
 pub data Manner {
+  names: Vocabulary,  // A title comes before any name that it begins with.
   entrance: Text,
   return_visit: Text,
   exit: Text,
