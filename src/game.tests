@@ -430,3 +430,12 @@ test "calling the Chancellor by name doesn't pass for listening" {
   expect session.last.contains(answer)
   expect session.last.contains("[7:20 | Chancellor | held 2 of 10, {to_spare} to spare")
 }
+
+test "a shadow tells what its owner finds boring, and is hurt only if you call it so" {
+  for line in ["boring", "boring topics", "topics she finds boring"] {
+    session = after(["goodbye", "goodbye", line])
+    expect session.last.contains("The navy") and session.last.contains("And the weather")
+  }
+
+  expect after(["goodbye", "goodbye", "You are boring"]).last.contains("walked on by experts")
+}
