@@ -176,3 +176,31 @@ test "a name alone is only a greeting" {
     }
   }
 }
+
+test "doing what a hint says never offends an owner" {
+  who = each(Dignitary.all)
+  part = script.of(who)
+  own_hints: List<Text> = match who {
+    :admiral => ["she's brave", "ridiculous or not?", "something that floats", "feathers"]
+    :architect => ["admire the dome", "a rather good dome", "the seaside", "made with a bucket"]
+    :astronomer => ["how good her sums are", "admire my arithmetic", "mornings", "near toast"]
+    :chancellor => ["he kept his promise", "I kept it", "is it an animal", "long ears"]
+  }
+
+  hints = own_hints + part.tale.passages.map(passage => "ask about {passage.hook}") + [
+    "try {part.tale.subject}",
+    "bring up {part.pride.point}",
+    "not",
+    "I am sorry",
+    "an apology",
+    "apologize",
+    "good night",
+    "Never say {part.temper.sore_spot}",
+    "Shadow, do sit down",
+  ]
+  for owner in every_mood(who) {
+    for line in hints {
+      expect (line, heard(line, owner) is :insult | :sore_spot) == (line, false)
+    }
+  }
+}
