@@ -9,6 +9,7 @@
 6. Nobody is offended beyond repair. Whatever I've said, I can still win.
 7. A remark that they can't follow gets an answer in character, with a hint at a way forward.
 8. A remark means the same to a dignitary with their name in front as without it.
+9. Doing what a hint says, in the hint's own words, never offends anyone.
 
 ## Other rules that a player would notice
 - `help`, `notes` and an empty line each take their minute. To keep that fair, the pocket-book opens
@@ -36,6 +37,8 @@
 - A shadow gives away the subject as it arrives, and on later evenings says why its owner got away.
   Asked, or left to talk, it tells their pride, their sore spot and what bores them. An offended
   shadow tells nothing until you apologize.
+- To a shadow, "boring" or "dull" asks what bores its owner. It hurts only as a complaint, as in
+  "You are boring" or "This is dull".
 - A shadow rests five minutes, or four if offended, or six if fond of you. A kindness makes it fond,
   and adds two minutes, once a visit. If you ignore it, it says so next time, and that's all.
 - You keep talking to the same listener until they leave or you call another by name.

@@ -67,10 +67,13 @@ const insults = Vocabulary(`
 const dismissals = Vocabulary("shut up, go away, get lost, piss off, dont care")
 const second_person = Vocabulary("you, youre")
 
-pub const mockery = Vocabulary(`
-  silly, ridiculous, absurd, childish, foolish, boring, dull, pathetic, nonsense, undignified,
-  fraud, waste of time
+pub const ridicule = Vocabulary(`
+  silly, ridiculous, absurd, childish, foolish, pathetic, nonsense, undignified, fraud,
+  waste of time
   `)
+
+pub const dullness = Vocabulary("boring, dull")
+pub const mockery = ridicule.plus(dullness)
 
 pub fn is_farewell(remark: Remark) -> Bool { remark.affirms(farewells) and not remark.is_question }
 
@@ -79,12 +82,12 @@ pub fn is_apology(remark: Remark) -> Bool {
 }
 
 // It's fair to ask whether something is dull, or whether the crab was ugly, but not to say so.
-pub fn is_rude(remark: Remark) -> Bool {
+pub fn is_rude(remark: Remark, mocking_words: Vocabulary = mockery) -> Bool {
   if remark.is_question {
     return remark.affirms(insults) and remark.mentions(second_person)
   }
 
-  remark.affirms(insults) or remark.affirms(mockery) or remark.affirms(dismissals)
+  remark.affirms(insults) or remark.affirms(mocking_words) or remark.affirms(dismissals)
 }
 
 pub fn is_encouraging(remark: Remark) -> Bool {

@@ -5,9 +5,9 @@ import unicode
 type Words = List<Text>
 
 // The words between two stops. Only a question mark by itself makes a clause with no words.
-type Clause { words: Words, has_question_mark: Bool }
+pub type Clause { words: Words, has_question_mark: Bool }
 
-pub type Remark { clauses: List<Clause>, pub readonly is_question: Bool }
+pub type Remark { pub readonly clauses: List<Clause>, pub readonly is_question: Bool }
 
 // Phrases that all mean the same thing.
 pub type Vocabulary { phrases: List<Words> }
@@ -15,6 +15,10 @@ pub type Vocabulary { phrases: List<Words> }
 // The phrases are separated by commas. A plural in s needn't be listed.
 pub fn Vocabulary.new(phrases: Str) -> Vocabulary {
   Vocabulary { phrases: clauses_of(phrases).map(clause => clause.words) }
+}
+
+pub fn Vocabulary.plus(self, other: Vocabulary) -> Vocabulary {
+  Vocabulary { phrases: @phrases + other.phrases }
 }
 
 const question_openers = Vocabulary(`
@@ -108,7 +112,7 @@ fn Clause.is_only(self, vocabulary: Vocabulary) -> Bool { vocabulary.phrases.has
 
 fn Clause.opens_with(self, vocabulary: Vocabulary) -> Bool { vocabulary.is_at(@words, 0) }
 
-fn Clause.mentions(self, vocabulary: Vocabulary) -> Bool {
+pub fn Clause.mentions(self, vocabulary: Vocabulary) -> Bool {
   for at in 0..@words.size {
     if vocabulary.is_at(@words, at) { return true }
   }
@@ -117,7 +121,7 @@ fn Clause.mentions(self, vocabulary: Vocabulary) -> Bool {
 }
 
 // Like `mentions`, but "you are not silly" doesn't affirm "silly".
-fn Clause.affirms(self, vocabulary: Vocabulary) -> Bool {
+pub fn Clause.affirms(self, vocabulary: Vocabulary) -> Bool {
   for at in 0..@words.size {
     if vocabulary.is_at(@words, at) and not is_negated(@words, at) { return true }
   }

@@ -1,7 +1,7 @@
 // Decides what a shadow takes a remark to mean.
 import ./cast { Dignitary }
 import ./phrases
-import ./remark { Remark, Vocabulary }
+import ./remark { Clause, Remark, Vocabulary }
 import ./script
 import ./shadow { Move, Shadow }
 
@@ -30,12 +30,20 @@ const kindnesses = Vocabulary(`
   exhausted, thank, poor, how are you, are you all right, are you alright, are you ok, are you well
   `)
 
+// These turn "boring" into a complaint, unless it comes in one of the inquiries.
+const complaints = Vocabulary(`
+  you, youre, your, is, are, was, were, its, that, so, very, too, really, old, boring shadow,
+  dull shadow
+  `)
+
+const inquiries = Vocabulary("what, finds boring, finds dull, that are, boring topic, dull topic")
+
 // A remark can touch several things at once, and the first that's found here wins.
 pub fn interpret(remark: Remark, shadow: Shadow, who: Dignitary) -> Move {
   part = script.of(who)
   if remark.is_silence() { return :listening }
   if shadow.regard == :offended and phrases.is_apology(remark) { return :apology }
-  if phrases.is_rude(remark) { return :insult }
+  if is_hurtful(remark) { return :insult }
   if phrases.is_farewell(remark) { return :farewell }
   if remark.mentions(on_pride) or remark.mentions(part.pride.praise_words) {
     return :question(:pride)
@@ -55,4 +63,16 @@ pub fn interpret(remark: Remark, shadow: Shadow, who: Dignitary) -> Move {
   if phrases.is_encouraging(remark) or remark.mentions(phrases.greetings) { return :listening }
   if remark.is_only(Vocabulary("shadow")) { return :listening }
   :unclear
+}
+
+// A shadow invites you to ask what its owner finds boring, so that word alone doesn't hurt it.
+fn is_hurtful(remark: Remark) -> Bool {
+  is_complaint = remark.clauses.any(clause => complains_of_dullness(clause))
+  phrases.is_rude(remark, if is_complaint { phrases.mockery } else { phrases.ridicule })
+}
+
+fn complains_of_dullness(clause: Clause) -> Bool {
+  clause.affirms(phrases.dullness)
+    and clause.mentions(complaints)
+    and not clause.mentions(inquiries)
 }
