@@ -439,3 +439,69 @@ test "a shadow tells what its owner finds boring, and is hurt only if you call i
 
   expect after(["goodbye", "goodbye", "You are boring"]).last.contains("walked on by experts")
 }
+
+fn admiral_doubting() -> Session { after(["ducks", "Pomfret", "mutiny", "terms"]) }
+
+fn chancellor_doubting() -> Session {
+  var session = chancellor_begun()
+  for line in ["Tilly", "rash", "bell"] { session.say(line) }
+  session
+}
+
+// Says the line, which has to get an answer that asks again.
+fn Session.puzzle(edit self, line: Str) {
+  @say(line)
+  expect @last.contains("how you meant that")
+}
+
+test "the doubting Admiral asks again, and doesn't take a line backwards" {
+  var session = admiral_doubting()
+  session.puzzle(
+    each("Nonsense! You were very brave", "You are no hero", "Totally ridiculous, isn't it?")
+  )
+  expect session.last.ends_with("[7:05 | Admiral | held 5 of 10, 3 to spare]")
+  session.say("You were brave")
+  expect session.last.contains("It did take some nerve")
+}
+
+test "the doubting Admiral takes a plain line as it's meant" {
+  (line, answer, to_spare) = each(
+    ("Not at all", "an egg in my best hat", 4),
+    ("Don't be silly, you were brave", "an egg in my best hat", 4),
+    ("Far from ridiculous", "an egg in my best hat", 4),
+    ("Utterly ridiculous", "I shall want an apology", 2),
+    ("Yes", "I shall want an apology", 2),
+  )
+  var session = admiral_doubting()
+  session.say(line)
+  expect session.last.contains(answer)
+  expect session.last.ends_with("[7:05 | Admiral | held 5 of 10, {to_spare} to spare]")
+}
+
+test "the doubting Chancellor asks again, and is delighted only by plain praise" {
+  var session = chancellor_doubting()
+  session.puzzle(
+    each(
+      "Nonsense, you kept your word",
+      "You broke a promise to a sick child",
+      "You failed to keep your word",
+    )
+  )
+  expect session.last.contains("[7:23 | Chancellor | held 5 of 10, 3 to spare")
+
+  for line in ["You are not a fraud, you kept your word", "You never broke your word"] {
+    var afresh = chancellor_doubting()
+    afresh.say(line)
+    expect afresh.last.contains("She did get her rabbit")
+  }
+}
+
+test "the Architect glows only if you like his dome" {
+  var session = after(["goodbye"])
+  session.puzzle("I hate your dome")
+  expect session.last.contains("[7:10 | Royal Architect | held 1 of 10, 2 to spare")
+
+  admired = after(["goodbye", "I admire your dome"])
+  expect admired.last.contains("You've noticed the dome?")
+  expect admired.last.contains("[7:10 | Royal Architect | held 1 of 10, 3 to spare")
+}
