@@ -204,3 +204,82 @@ test "doing what a hint says never offends an owner" {
     }
   }
 }
+
+// Returns things that are plainly kind to say to them.
+fn kind_lines(who: Dignitary) -> List<Text> {
+  praise: List<Text> = match who {
+    :admiral => ["you were very brave", "that took courage"]
+    :architect => ["you built the dome", "your dome is splendid"]
+    :astronomer => ["your sums are exact", "think of your arithmetic"]
+    :chancellor => ["you kept your word", "you never broke your promise"]
+  }
+
+  praise + ["you are wonderful", "you are not a fraud"]
+}
+
+const insulting_lines: List<Text> = [
+  "nonsense", "you are ridiculous", "you old fool", "go away", "you are boring",
+]
+
+// These aren't rude enough to offend, but nobody would be glad to hear them.
+fn slighting_lines(who: Dignitary) -> List<Text> {
+  point = script.of(who).pride.point
+  [
+    "I hate {point}",
+    "{point} is a joke",
+    "{point} is no good",
+    "I don't admire {point}",
+    "you failed at {point}",
+    "you are no hero",
+    "you weren't wonderful",
+    "far from impressive",
+  ]
+}
+
+// Whether the line leaves them just as they were, with no minute won or lost.
+fn changes_nothing(line: Str, owner: Owner) -> Bool {
+  var afterward = owner
+  _ = afterward.respond(heard(line, owner), 0)
+  afterward == owner
+}
+
+test "a line that's both kind and unkind changes nothing" {
+  who = each(Dignitary.all)
+  for owner in every_mood(who) {
+    for kind in kind_lines(who) {
+      for unkind in insulting_lines + slighting_lines(who) {
+        for line in ["{kind}, but {unkind}", "{unkind}! {kind}"] {
+          expect (line, changes_nothing(line, owner)) == (line, true)
+        }
+      }
+    }
+  }
+}
+
+test "an unkind line never passes for praise or reassurance" {
+  who = each(Dignitary.all)
+  owner = each(telling(who, 0), telling(who, 2), doubting(who))
+  for unkind in insulting_lines + slighting_lines(who) {
+    for line in ["{unkind}", "no, {unkind}", "{unkind}, isn't it?", "{unkind}? Yes."] {
+      expect (line, heard(line, owner) is :praise | :compliment) == (line, false)
+    }
+  }
+}
+
+test "plain kindness still pleases, and plain insults still offend" {
+  who = each(Dignitary.all)
+  owner = doubting(who)
+  for kind in kind_lines(who) {
+    for opening in ["", "No, ", "Don't be silly, ", "Not at all ", "Absurd? Never! "] {
+      line = "{opening}{kind}"
+      expect (line, heard(line, owner) is :praise | :compliment) == (line, true)
+    }
+  }
+
+  for insult in insulting_lines[1..] {
+    for ending in ["", ", you idiot", ". You are no hero", ", and your dome is ugly"] {
+      line = "{insult}{ending}"
+      for mood in every_mood(who) { expect (line, heard(line, mood)) == (line, Move.insult) }
+    }
+  }
+}
