@@ -1,5 +1,11 @@
 # Notes
 
+## Open questions about the spec
+- Is a sore spot a sign of unkindness? We say no: it's the word itself that stings, however it was
+  meant. So "What a lovely pond" offends the Admiral, and isn't asked about.
+- Should a shadow ask again about a mixed line too? The rule was given for the four dignitaries, so
+  we say no, and "You lovely fool" hurts a shadow.
+
 ## Rules that must always hold
 1. A shadow arrives exactly ten minutes after its owner did, whoever I'm busy with.
 2. Each thing I type takes one minute.
@@ -10,6 +16,8 @@
 7. A remark that they can't follow gets an answer in character, with a hint at a way forward.
 8. A remark means the same to a dignitary with their name in front as without it.
 9. Doing what a hint says, in the hint's own words, never offends anyone.
+10. A line that a dignitary finds mixed neither offends nor pleases, and its answer shows a way
+    forward.
 
 ## Other rules that a player would notice
 - `help`, `notes` and an empty line each take their minute. To keep that fair, the pocket-book opens
@@ -29,7 +37,10 @@
 - After three passages they fear that they look a fool, and wait a minute for your answer. The tale
   stops, and they won't stay past nine minutes, until you reassure them (one minute) or praise the
   right thing (two). The Chancellor accepts only the right praise. A bare "yes" is an insult.
-- An insult or their sore spot loses a minute, and they answer nothing else until you apologize.
+- An insult or their sore spot loses a minute, and they answer nothing else until you apologize,
+  except to say that a line was mixed. An apology that's owed works even in a mixed line.
+- A bare "Nonsense!" is mixed while they doubt, since it may mean "no". At other times it's an
+  insult.
 - Their own job and one other topic bore each of them. That loses a minute, and two ever after.
 - A tale starts from its beginning each evening. Someone held for ten minutes tells the rest of it
   before the ceremony, unless they're offended.

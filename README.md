@@ -25,6 +25,16 @@ minutes they mean to stay:
 
     [7:10 | Royal Architect | held 1 of 10, 2 to spare | also here: shadow]
 
+If a line has signs of both kindness and unkindness, as "Nonsense! You were very brave" and "I hate
+your dome" do, a dignitary doesn't guess. They say that they can't tell how you meant it, and
+suggest plain words that would do. That line takes its minute, wins and loses no other, changes
+nothing in what they think of you, and leaves a doubt standing. Denying the mockery isn't unkind, so
+"You are not a fraud, you kept your word" is plain praise.
+
+The signs are only keywords, so the rule has its limit. Sarcasm, or a slight in words that the game
+doesn't know, can still be taken backwards: "Your dome leaks" passes for praise. An innocent line
+that happens to have both sorts of word gets asked about. When it matters, say it plainly.
+
 ## What's proved, and what's tested
 The proofs are about the timetable, and about what each kind of remark does. Working out which kind
 a typed line is goes by keywords, and is only tested, as is all that's printed.
@@ -35,12 +45,17 @@ Proved:
 - Nobody stays ten minutes unless you've raised their subject, and then praised or reassured them.
 - An owner or a shadow who is offended stays so, even overnight, until you apologize, and an apology
   always works. An owner never forgets what has bored them.
+- Once a line is found to be mixed, the owner asks again, and nothing about them changes: not their
+  opinion of you, their doubt, their place in the tale or how long they mean to stay.
 - Whatever an owner remembers, there are ten remarks that hold them on their next visit, if you
   attend to them from the moment they arrive.
 
 Only tested:
 - On generated games, read from the printed text: each line takes one minute, each shadow is
   announced on time whoever you're busy with, and the game can still be won afterward.
+- On combinations of phrases, for each dignitary: which lines are found mixed, that the words they
+  then suggest will do, that a name doesn't change a remark, and that following a hint never
+  offends.
 - By examples: the hints for remarks that nobody can follow, how many minutes each remark wins or
   loses, the memory of kindness and neglect, the pocket-book and the ceremonies.
 
@@ -50,6 +65,6 @@ to someone who is at the door.
 ## The code
 All of it is in src/. The prose in scripts/ gives the game away.
 - visit is the timetable, and owner and shadow are the rules of conversation.
-- remark, phrases and the two `_hearing` modules turn a line into a move. The two `_speech` modules,
-  narrator and scripts/ turn what happens into prose.
+- remark, phrases, tone and the two `_hearing` modules turn a line into a move. The two `_speech`
+  modules, narrator and scripts/ turn what happens into prose.
 - guest and game put those together, and main reads and prints.

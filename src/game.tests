@@ -288,6 +288,7 @@ table Line       | text: Str {
   help           | "help"
   insult         | "You old fool"
   sore_spots     | "pond, tower, comet, puppet"
+  mixed          | "You wonderful fool"
   apology        | "sorry"
   subjects       | "ducks, sandcastles, breakfast, rabbits"
   urging         | "go on"

@@ -18,6 +18,7 @@ pub type Move =
   | compliment  // is kind in a general way
   | insult
   | sore_spot
+  | mixed  // has signs of both kindness and unkindness
   | apology
   | greeting
   | small_talk(Topic)
@@ -39,6 +40,7 @@ pub type Reply =
   | shrugs_off_praise
   | is_insulted
   | is_stung
+  | asks_again
   | stays_cold
   | forgives
   | needs_no_apology
@@ -118,7 +120,13 @@ pub fn Owner.respond(edit self, move: Move, elapsed: Size) -> Reply {
     move is :praise | :compliment
   }
 
+  // A mixed remark neither offends nor pleases, wins and loses no minute, and leaves a doubt
+  // standing.
+  claim (result == :asks_again) == (move == :mixed)
+  claim if move == :mixed { self == old self }
+
   reply = @react(move)
+  if reply == :asks_again { return reply }
   @stay = if reply == :takes_leave {
     elapsed + 1
   } else {
@@ -139,7 +147,7 @@ fn minutes_won(reply: Reply) -> Int {
     :begins_tale | :is_delighted => 2
     :goes_on | :doubts | :is_reassured | :glows => 1
     :goes_on_unheard | :still_doubts | :shrugs_off_praise => 0
-    :stays_cold | :forgives | :needs_no_apology => 0
+    :asks_again | :stays_cold | :forgives | :needs_no_apology => 0
     :greets | :chats(_) | :disowns_shadow | :drops_hint | :takes_leave | :waits | :is_puzzled(_) =>
       0
     :is_insulted | :is_stung | :is_bored(_) => -1
@@ -153,6 +161,7 @@ fn Owner.react(edit self, move: Move) -> Reply {
       @regard = :offended
       if move == :insult { :is_insulted } else { :is_stung }
     }
+    :mixed => :asks_again
     :apology if @regard == :offended => {
       @regard = :indifferent
       :forgives

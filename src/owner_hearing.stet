@@ -4,6 +4,7 @@ import ./owner { Move, Owner }
 import ./phrases
 import ./remark { Remark }
 import ./script { Manner, Passage, Tale }
+import ./tone
 
 // Their own name only says whom the remark is for, so nothing below this gets to see it.
 pub fn interpret(remark: Remark, owner: Owner) -> Move {
@@ -13,8 +14,21 @@ pub fn interpret(remark: Remark, owner: Owner) -> Move {
   if rest.is_silence() { :greeting } else { meaning(rest, owner) }
 }
 
-// A remark can touch several things at once, and the first that's found here wins.
+// They don't guess at a remark that has signs of both kindness and unkindness. Whatever would have
+// pleased or insulted them is such a sign. An apology that's owed works, whatever comes with it.
 fn meaning(remark: Remark, owner: Owner) -> Move {
+  move = first_impression(remark, owner)
+  if move == :apology and owner.regard == :offended { return move }
+  praise_words = script.of(owner.who).pride.praise_words
+  if move != :insult and not tone.shows_unkindness(remark, praise_words) { return move }
+  is_also_kind = move == :compliment
+    or (move != :insult and remark.affirms(praise_words))
+    or tone.shows_kindness(remark, praise_words, owner.is_doubting)
+  if is_also_kind { :mixed } else { move }
+}
+
+// A remark can touch several things at once, and the first that's found here wins.
+fn first_impression(remark: Remark, owner: Owner) -> Move {
   part = script.of(owner.who)
   if remark.is_silence() { return :silence }
   if owner.regard == :offended and phrases.is_apology(remark) { return :apology }
@@ -54,7 +68,7 @@ fn answer_to_doubt(remark: Remark, owner: Owner) -> Move {
   if remark.is_only(phrases.agreements) { return :insult }
   if remark.mentions(phrases.denials) or remark.affirms(phrases.compliments) { return :compliment }
 
-  // Mockery that was meant has already been taken as an insult, so this is a denial of it.
+  // Mockery that's stated has already been taken as an insult, so this denies or questions it.
   if remark.mentions(phrases.mockery) { return :compliment }
   if remark.has_negation() and not remark.mentions(praise_words) { :compliment } else { :unclear }
 }

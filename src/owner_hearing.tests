@@ -1,4 +1,5 @@
 import ./cast { Dignitary }
+import ./owner_speech
 
 // Returns an owner who has told this many passages.
 fn telling(who: Dignitary, passages: Int) -> Owner {
@@ -282,4 +283,79 @@ test "plain kindness still pleases, and plain insults still offend" {
       for mood in every_mood(who) { expect (line, heard(line, mood)) == (line, Move.insult) }
     }
   }
+}
+
+test "the answer to a mixed line gives words that really will do" {
+  who = each(Dignitary.all)
+  for owner in every_mood(who) {
+    var asked = copy owner
+    answer = owner_speech.answer(asked.respond(heard("You wonderful fool", owner), 0), asked)
+    expect answer.contains("I can't tell how you meant that")
+    if owner.regard == :offended {
+      expect answer.ends_with(script.of(who).temper.cold)
+      expect heard("Sorry I said fool, you are wonderful", owner) == :apology
+      continue
+    }
+
+    quoted = (answer.cut_text(" '").1 else panic("nothing is quoted")).cut('\'').0
+    move = heard(quoted, owner)
+
+    // The Chancellor's tale has "word" in it, so there it may count as listening.
+    expect move == :praise or (not owner.is_doubting and move is :follow_up | :urging)
+  }
+}
+
+test "a harsh word that's questioned, denied or said in sympathy isn't unkind" {
+  owner = doubting(:admiral)
+  reassurance = each(
+    "Ridiculous?",
+    "Ridiculous? Not at all.",
+    "Is it ridiculous? No",
+    "Who says it's ridiculous?",
+    "You weren't ridiculous",
+    "Anything but ridiculous",
+    "You shouldn't feel silly",
+    "don't worry it's fine",
+  )
+  expect heard(reassurance, owner) == :compliment
+  for line in ["A fool? No", "How awful, you were so brave", "not ridiculous but brave"] {
+    expect (line, heard(line, owner) is :praise | :compliment) == (line, true)
+  }
+
+  expect heard("You haven't broken your promise", doubting(:chancellor)) == :praise
+  expect heard("Your dome is not bad", telling(:architect, 0)) == :praise
+}
+
+test "lines that could be meant either way" {
+  line = each(
+    "Nonsense!",
+    "How ridiculous!",
+    "Isn't it ridiculous?",
+    "Ridiculous? Of course it is",
+    "Brave? Hardly",
+    "Not at all brave",
+    "You brave fool",
+    "No, it's ridiculous",
+    "I don't like you",
+  )
+  expect heard(line, doubting(:admiral)) == :mixed
+  expect heard("You failed to keep your word", telling(:chancellor, 3)) == :mixed
+}
+
+test "an insult isn't softened by a word that only looks kind, or by a negation that isn't one" {
+  line = each(
+    "Perfectly ridiculous",
+    "You're nothing but a fool",
+    "You couldn't be more ridiculous",
+    "not brave but ridiculous",
+    "I don't care about your stupid ducks",
+  )
+  expect heard(line, doubting(:admiral)) == :insult
+}
+
+test "a harsh word with nothing kind beside it is heard as usual, and so is a sore spot" {
+  expect heard("Did you hate Mrs Pomfret?", telling(:admiral, 1)) == :follow_up
+  expect heard("Mrs Pomfret doesn't sound very nice", telling(:admiral, 1)) == :follow_up
+  expect heard("Don't you love ducks?", telling(:admiral, 0)) == :subject
+  expect heard("What a lovely pond", telling(:admiral, 0)) == :sore_spot
 }

@@ -44,6 +44,8 @@ pub fn answer(reply: Reply, owner: Owner) -> Text {
       """
     :is_insulted => temper.insulted
     :is_stung => temper.stung
+    :asks_again if owner.regard == :offended => "{temper.unsure}\n\n{temper.cold}"
+    :asks_again => "{temper.unsure} {pride.plain_words}"
     :stays_cold => temper.cold
     :forgives if owner.is_doubting => "{temper.forgiving}\n\n{pride.doubt}"
     :forgives if owner.told > 0 => """

@@ -36,13 +36,16 @@ const encouragements = Vocabulary(`
   well done, good for
   `)
 
-pub const compliments = Vocabulary(`
+pub const admiration = Vocabulary(`
   wonderful, marvelous, marvellous, splendid, magnificent, brilliant, genius, great, greatest,
   admire, admirable, respect, impressive, amazing, fascinating, charming, delightful, lovely,
   beautiful, handsome, clever, wise, noble, excellent, love, best, finest, proud, good man, good
   brother, very kind, so kind, touching, dignified, sweet, nice, cute, adorable, endearing,
-  sensible, perfectly, natural, fine
+  sensible, natural, fine
   `)
+
+// "Perfectly" is enough for a compliment, but there's nothing kind in "perfectly ridiculous".
+pub const compliments = admiration.plus(Vocabulary("perfectly"))
 
 pub const denials = Vocabulary(`
   no, nope, not at all, not in the least, of course not, certainly not, not a bit, contrary, far
@@ -74,6 +77,7 @@ pub const ridicule = Vocabulary(`
 
 pub const dullness = Vocabulary("boring, dull")
 pub const mockery = ridicule.plus(dullness)
+pub const abuse = insults.plus(mockery).plus(dismissals)
 
 pub fn is_farewell(remark: Remark) -> Bool { remark.affirms(farewells) and not remark.is_question }
 

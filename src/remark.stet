@@ -5,7 +5,7 @@ import unicode
 type Words = List<Text>
 
 // The words between two stops. Only a question mark by itself makes a clause with no words.
-pub type Clause { words: Words, has_question_mark: Bool }
+pub type Clause { words: Words, pub readonly has_question_mark: Bool }
 
 pub type Remark { pub readonly clauses: List<Clause>, pub readonly is_question: Bool }
 
@@ -26,8 +26,19 @@ const question_openers = Vocabulary(`
   could, will, would, have you, has, tell me
   `)
 
-const negations = Vocabulary(`
+// Each of these can be an answer by itself, as in "I don't".
+const plain_negations = Vocabulary(`
   not, never, nothing, nobody, hardly, isnt, arent, wasnt, dont, doesnt, didnt, wont, wouldnt, cant
+  `)
+
+const negations = plain_negations.plus(Vocabulary(`
+  werent, havent, hasnt, hadnt, couldnt, shouldnt, cannot, far from, anything but, no need
+  `))
+
+// A negation stops at these, as in "nothing but a fraud" and "you couldn't be more brave".
+const fresh_starts = Vocabulary(`
+  but, be more, been more, is more, anything more, anything so, heard such, seen such, at all you,
+  at all youre, at all your, werent you, isnt that, wasnt that
   `)
 
 // Repeating one of these doesn't show that you were listening.
@@ -64,9 +75,9 @@ fn remark_of(take clauses: List<Clause>) -> Remark {
 pub fn Remark.without_names(self, names: Vocabulary) -> Remark {
   var clauses = List<Clause>()
   for clause in @clauses {
-    words = words_without(clause.words, names)
-    if not words.is_empty() or clause.words.is_empty() {
-      clauses.push(Clause { words, has_question_mark: clause.has_question_mark })
+    rest = clause.without(names)
+    if not rest.words.is_empty() or clause.words.is_empty() {
+      clauses.push(rest)
     } else if clause.has_question_mark and edit clauses.last() is some(previous) {
       previous.has_question_mark = true  // "Ducks, Admiral?" is still a question.
     }
@@ -75,19 +86,20 @@ pub fn Remark.without_names(self, names: Vocabulary) -> Remark {
   remark_of(clauses)
 }
 
-fn words_without(words: [Text], names: Vocabulary) -> Words {
+// Leaves out these phrases, with any honorifics before them.
+pub fn Clause.without(self, vocabulary: Vocabulary) -> Clause {
   var kept = Words(), at: Size = 0
-  while at < words.size {
-    if names.phrase_at(words, at) is some(name) {
+  while at < @words.size {
+    if vocabulary.phrase_at(@words, at) is some(phrase) {
       while not kept.is_empty() and honorifics.is_at(kept, kept.size - 1) { _ = kept.pop() }
-      at += name.size
+      at += phrase.size
     } else {
-      kept.push(words[at])
+      kept.push(@words[at])
       at += 1
     }
   }
 
-  kept
+  Clause { words: kept, has_question_mark: @has_question_mark }
 }
 
 pub fn Remark.is_silence(self) -> Bool { @clauses.is_empty() }
@@ -102,28 +114,34 @@ pub fn Remark.mentions(self, vocabulary: Vocabulary) -> Bool {
   @clauses.any(clause => clause.mentions(vocabulary))
 }
 
-pub fn Remark.has_negation(self) -> Bool { @mentions(negations) }
+pub fn Remark.has_negation(self) -> Bool { @mentions(plain_negations) }
 
 pub fn Remark.affirms(self, vocabulary: Vocabulary) -> Bool {
   @clauses.any(clause => clause.affirms(vocabulary))
 }
 
-fn Clause.is_only(self, vocabulary: Vocabulary) -> Bool { vocabulary.phrases.has(@words) }
+pub fn Clause.is_only(self, vocabulary: Vocabulary) -> Bool { vocabulary.phrases.has(@words) }
 
-fn Clause.opens_with(self, vocabulary: Vocabulary) -> Bool { vocabulary.is_at(@words, 0) }
+pub fn Clause.opens_with(self, vocabulary: Vocabulary) -> Bool { vocabulary.is_at(@words, 0) }
 
-pub fn Clause.mentions(self, vocabulary: Vocabulary) -> Bool {
+pub fn Clause.mentions(self, vocabulary: Vocabulary) -> Bool { vocabulary.is_in(@words) }
+
+// Like `mentions`, but "you are not silly" doesn't affirm "silly".
+pub fn Clause.affirms(self, vocabulary: Vocabulary) -> Bool {
   for at in 0..@words.size {
-    if vocabulary.is_at(@words, at) { return true }
+    if vocabulary.is_at(@words, at) and negation_of(@words, at) is none { return true }
   }
 
   false
 }
 
-// Like `mentions`, but "you are not silly" doesn't affirm "silly".
-pub fn Clause.affirms(self, vocabulary: Vocabulary) -> Bool {
+// Whether one of the phrases is negated. A negation is used up by a phrase in `unless_after`, so
+// "you never broke your word" doesn't deny "your word".
+pub fn Clause.denies(self, vocabulary: Vocabulary, unless_after: Vocabulary) -> Bool {
   for at in 0..@words.size {
-    if vocabulary.is_at(@words, at) and not is_negated(@words, at) { return true }
+    if vocabulary.is_at(@words, at) and negation_of(@words, at) is some(negation) {
+      if not unless_after.is_in(@words[negation + 1..at]) { return true }
+    }
   }
 
   false
@@ -164,10 +182,27 @@ fn root(word: Str) -> Str {
   word
 }
 
-fn is_negated(clause: [Text], at: Size) -> Bool {
-  if at > 0 and clause[at - 1] == "no" { return true }
-  for before in max(at - negation_reach, 0)..at {
-    if negations.is_at(clause, before) { return true }
+// Returns the place of the negation that applies to the word at `at`.
+fn negation_of(words: [Text], at: Size) -> Size? {
+  if at > 0 and words[at - 1] == "no" { return at - 1 }
+  var negation: Size? = none, before: Size = max(at - negation_reach, 0)
+  while before < at {
+    if fresh_starts.is_at(words, before) {
+      negation = none
+    } else if negations.phrase_at(words, before) is some(phrase) {
+      negation = before
+      before += phrase.size - 1  // The "but" of "anything but" isn't a fresh start.
+    }
+
+    before += 1
+  }
+
+  negation
+}
+
+fn Vocabulary.is_in(self, words: [Text]) -> Bool {
+  for at in 0..words.size {
+    if @is_at(words, at) { return true }
   }
 
   false

@@ -50,6 +50,7 @@ pub data Temper {
   sore_words: Vocabulary,
   stung: Text,
   insulted: Text,
+  unsure: Text,  // They can't tell whether a remark was kind or unkind.
   cold: Text,
   forgiving: Text,
   offended_return: Text,
@@ -64,6 +65,7 @@ pub data Pride {
   glowing: Text,
   doubt: Text,
   still_doubting: Text,  // This hints at the right praise.
+  plain_words: Text,     // After a mixed remark, this gives praise that would do, in single quotes.
   reassured: Text,
   delighted: Text,
 }

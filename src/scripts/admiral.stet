@@ -130,6 +130,10 @@ const temper = Temper {
   insulted: `
     "I have had men rowed to very small islands for less. I shall want an apology."
     `,
+  unsure: `
+    "You are flying two flags at once, doorkeeper, and I can't tell how you meant that." She lowers
+    an imaginary telescope.
+    `,
   cold: `
     She looks through you, at the horizon. "I receive no signals from that quarter until it says it
     is sorry."
@@ -162,6 +166,9 @@ const pride = Pride {
   still_doubting: `
     "That's no answer." She is buttoning her coat. "Ridiculous or not, doorkeeper? There was a time
     when people called me brave."
+    `,
+  plain_words: `
+    "One signal at a time. If it's 'You were brave', run that up by itself."
     `,
   reassured: `She searches your face for mockery, and finds none. "Hm. Well, then."`,
   delighted: `

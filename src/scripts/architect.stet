@@ -129,6 +129,10 @@ const temper = Temper {
   insulted: `
     "I could have this door bricked up, you know, with you in it. You will kindly apologize."
     `,
+  unsure: `
+    "Half of it holds me up and half of it pulls me down, and I can't tell how you meant that." He
+    tries it with the measuring tape.
+    `,
   cold: `
     He addresses the lintel. "There is a draft here. It will go on being a draft until it says it is
     sorry."
@@ -159,6 +163,9 @@ const pride = Pride {
   still_doubting: `
     "You are avoiding the question." The scarf is going back on. "Childish or not? I did build a
     rather good dome once, you know."
+    `,
+  plain_words: `
+    "Take off the ornament. 'I admire your dome' would stand up by itself."
     `,
   reassured: `"No?" The hands come cautiously out again. "No. Quite right."`,
   delighted: `

@@ -129,6 +129,10 @@ const temper = Temper {
   insulted: `
     "You have just become a great deal more distant. You might say you are sorry."
     `,
+  unsure: `
+    "It has a bright side and a dark side, and I can't tell how you meant that." She squints at you
+    with each eye in turn.
+    `,
   cold: `
     She turns her dark side to you. "This eclipse is total, and will last until there is an
     apology."
@@ -162,6 +166,9 @@ const pride = Pride {
   still_doubting: `
     "That isn't what I asked." She is beginning to recede. "Absurd or not? People used to admire my
     arithmetic."
+    `,
+  plain_words: `
+    "One object at a time, please. I could make out 'Your sums are excellent' with the naked eye."
     `,
   reassured: `"You don't?" The cloud passes. "Then I'll tell you the rest."`,
   delighted: `

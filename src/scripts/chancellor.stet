@@ -134,6 +134,10 @@ const temper = Temper {
     "Take that down," he tells the secretary, "and underline it. You will submit an apology,
     doorkeeper."
     `,
+  unsure: `
+    "The motion is both for and against, and I can't tell how you meant that." The secretary leaves
+    a blank.
+    `,
   cold: `
     "Relations are suspended," he says, not looking up. "The usual form of words is 'I am sorry.'"
     `,
@@ -155,7 +159,7 @@ const pride = Pride {
   praise_words: Vocabulary(`
     your word, his word, my word, promise, promised, honor, honour, honorable, honourable, honest,
     honesty, integrity, trust, trustworthy, faithful, reliable , you kept, kept it, didnt break, not
-    break, never broke, got her rabbit, did come, rabbit came
+    break, never broke, havent broken, got her rabbit, did come, rabbit came
     `),
   glowing: `
     "I have kept every promise I ever made," he says, "with one doubtful case." He lets a whole
@@ -168,6 +172,9 @@ const pride = Pride {
   still_doubting: `
     "People say soothing things to me all day, and it is no use." He reaches for the pen. "I gave
     her my word. Either I kept it, or I am a fraud."
+    `,
+  plain_words: `
+    "Resubmit it in plain terms. 'You kept your word' would be in order."
     `,
   reassured: "He considers your submission, and allows it.",
   delighted: `
