@@ -10,15 +10,24 @@ pub type Clause { words: Words, pub readonly has_question_mark: Bool }
 pub type Remark { pub readonly clauses: List<Clause>, pub readonly is_question: Bool }
 
 // Phrases that all mean the same thing.
-pub type Vocabulary { phrases: List<Words> }
+pub type Vocabulary {
+  phrases: List<Words>,
+  first_words: Set<Text>,  // Most words begin no phrase, and this says so quickly.
+}
 
 // The phrases are separated by commas. A plural in s needn't be listed.
 pub fn Vocabulary.new(phrases: Str) -> Vocabulary {
-  Vocabulary { phrases: clauses_of(phrases).map(clause => clause.words) }
+  vocabulary_of(clauses_of(phrases).map(clause => clause.words))
 }
 
 pub fn Vocabulary.plus(self, other: Vocabulary) -> Vocabulary {
-  Vocabulary { phrases: @phrases + other.phrases }
+  vocabulary_of(@phrases + other.phrases)
+}
+
+fn vocabulary_of(take phrases: List<Words>) -> Vocabulary {
+  phrases.retain(phrase => not phrase.is_empty())
+  first_words = Set.of(phrases.map(phrase => phrase[0]))
+  Vocabulary { phrases, first_words }
 }
 
 const question_openers = Vocabulary(`
@@ -211,6 +220,7 @@ fn Vocabulary.is_in(self, words: [Text]) -> Bool {
 fn Vocabulary.is_at(self, words: [Text], at: Size) -> Bool { @phrase_at(words, at) is not none }
 
 fn Vocabulary.phrase_at(self, words: [Text], at: Size) -> read Words? {
+  if not @first_words.has(try words.get(at)) { return none }
   @phrases.first_where(phrase => words[at..].first_items(phrase.size) == phrase)
 }
 
