@@ -53,6 +53,7 @@
 - A shadow rests five minutes, or four if offended, or six if fond of you. A kindness makes it fond,
   and adds two minutes, once a visit. If you ignore it, it says so next time, and that's all.
 - You keep talking to the same listener until they leave or you call another by name.
-- A dignitary passes over their own name or title wherever it comes in a line, so it never takes up
-  their tale, and "Yes, Admiral" is a bare "yes". By itself it's a greeting.
+- A dignitary passes over their own name or title, or a "sir" or "ma'am", wherever it comes in a
+  line. So it never takes up their tale, and "Yes, Admiral" is a bare "yes". By itself it's a
+  greeting.
 - A pair who have met don't come again. The game ends when all four have met, and can't be lost.

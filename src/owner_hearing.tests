@@ -118,10 +118,10 @@ fn every_mood(who: Dignitary) -> List<Owner> {
 // Returns the names that the game gives them, as a player might dress them up.
 fn addresses(who: Dignitary) -> List<Text> {
   own_names: List<Text> = match who {
-    :admiral => ["Admiral Trounce", "Hesper Trounce"]
-    :architect => ["Sir Lucan", "Sir Lucan Plumb"]
-    :astronomer => ["Dame Ottoline", "Dame Ottoline Vane"]
-    :chancellor => ["My lord Chancellor", "Mr Chancellor"]
+    :admiral => ["Admiral Trounce", "Hesper Trounce", "Ma'am", "Madam"]
+    :architect => ["Sir Lucan", "Sir Lucan Plumb", "Sir", "My lord"]
+    :astronomer => ["Dame Ottoline", "Dame Ottoline Vane", "Ma'am", "Madam"]
+    :chancellor => ["My lord Chancellor", "Mr Chancellor", "Sir", "My lord", "Your Excellency"]
   }
 
   own_names + ["{who.name}", "{who.title}", "My dear {who.title}"]
@@ -310,6 +310,7 @@ test "a harsh word that's questioned, denied or said in sympathy isn't unkind" {
   reassurance = each(
     "Ridiculous?",
     "Ridiculous? Not at all.",
+    "Ridiculous, ma'am? Not at all.",
     "Is it ridiculous? No",
     "Who says it's ridiculous?",
     "You weren't ridiculous",
