@@ -33,7 +33,8 @@
 - An owner offers three minutes, or two if offended, or four if fond of you. Telling you their tale
   or being rightly praised makes them fond. Nobody ever has more than four minutes in hand.
 - Their subject wins two minutes. Taking up a word from what they've just said wins one. So does a
-  bare "go on" or a vague question, but not twice running. The right praise wins one, once a visit.
+  bare "go on" or a vague question, but not for two passages running. The right praise wins one,
+  once a visit. In the tale, other kind words and the subject itself count as "go on".
 - After three passages they fear that they look a fool, and wait a minute for your answer. The tale
   stops, and they won't stay past nine minutes, until you reassure them (one minute) or praise the
   right thing (two). The Chancellor accepts only the right praise. A bare "yes" is an insult.

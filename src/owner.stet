@@ -216,6 +216,7 @@ fn Owner.hear_in_doubt(edit self, move: Move) -> Reply {
   is_enough = move == :praise or (move == :compliment and @who.trusts_compliments())
   if not is_enough { return :still_doubts }
   @is_doubting = false
+  @was_urged = false
   @told += 1
   @regard = :fond
   if move == :praise { :is_delighted } else { :is_reassured }

@@ -30,3 +30,10 @@ test "a blunder in the middle of the tale can be mended the same evening" {
   _ = owner.hear_all(moves + List.filled(3, Move.follow_up))
   expect owner.stay >= 10
 }
+
+test "a 'go on' after the doubt isn't the second in a row" {
+  var owner = Owner(:admiral)
+  answer = each(Move.praise, Move.compliment)
+  replies = owner.hear_all([:subject, :follow_up, :urging, :follow_up, answer, :urging, :urging])
+  expect replies[5..] == [:goes_on, :goes_on_unheard]
+}
