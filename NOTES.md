@@ -31,7 +31,7 @@
 - Guests come nine minutes apart from 7:00, in an order that rotates, with the Chancellor last. The
   Astronomer Royal first comes on the second evening. Nothing is random.
 - An owner offers three minutes, or two if offended, or four if fond of you. Telling you their tale
-  or being rightly praised makes them fond. Nobody ever has more than four minutes in hand.
+  or being rightly praised makes them fond. No owner ever has more than four minutes in hand.
 - Their subject wins two minutes. Taking up a word from what they've just said wins one. So does a
   bare "go on" or a vague question, but not for two passages running. The right praise wins one,
   once a visit. In the tale, other kind words and the subject itself count as "go on".

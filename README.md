@@ -45,6 +45,9 @@ Proved:
 - Nobody stays ten minutes unless you've raised their subject, and then praised or reassured them.
 - An owner or a shadow who is offended stays so, even overnight, until you apologize, and an apology
   always works. An owner never forgets what has bored them.
+- Each kind of remark wins or loses just the minutes that NOTES.md gives, for owners and shadows.
+  Only rudeness, a sore spot, a dull topic or a goodbye ever shortens an owner's stay. A dull topic
+  costs one minute, and two ever after. No remark leaves an owner with more than four in hand.
 - Once a line is found to be mixed, the owner asks again, and nothing about them changes: not their
   opinion of you, their doubt, their place in the tale or how long they mean to stay.
 - Whatever an owner remembers, there are ten remarks that hold them on their next visit, if you
@@ -56,8 +59,7 @@ Only tested:
 - On combinations of phrases, for each dignitary: which lines are found mixed, that the words they
   then suggest will do, that a name doesn't change a remark, and that following a hint never
   offends.
-- By examples: the hints for remarks that nobody can follow, how many minutes each remark wins or
-  loses, the memory of kindness and neglect, the pocket-book and the ceremonies.
+- By examples: the hints for remarks that nobody can follow, the pocket-book and the ceremonies.
 
 Indexes, such as into a tale's passages, are checked at run time, as is the rule that you only speak
 to someone who is at the door.

@@ -14,6 +14,13 @@ pub table Dignitary | title: Str         | he: Str | first_evening: Int | also_b
 }
 
 pub fn Dignitary.is_bored_by(self, topic: Topic) -> Bool {
+  // Their own job and one other topic bore each of them.
+  claim result == match topic {
+    :work => true
+    :weather => self is :admiral | :astronomer
+    :court => self is :architect | :chancellor
+  }
+
   topic == :work or topic == @also_bored_by
 }
 

@@ -73,6 +73,7 @@ pub type Owner {
   was_praised: Bool = false,
 }
   claim if @is_doubting { @told == passages_before_doubt }
+  claim if @was_urged { @told > 0 }
 
   // Nobody stays the ten minutes without telling their tale past the point of doubt.
   claim if @stay >= 10 { @told > passages_before_doubt }
@@ -88,10 +89,14 @@ table minutes_offered(regard: Regard) -> Stay {
 pub fn Owner.begin_visit(edit self) {
   // A night's sleep wipes out nothing, but even the offended stop long enough for an apology.
   claim @regard == old @regard and @bored_with == old @bored_with
-  claim 2 <= @stay <= 4
+  claim @stay == match @regard {
+    :offended => 2
+    :indifferent => 3
+    :fond => 4
+  }
 
-  // Their subject has to be raised afresh each evening.
-  claim @told == 0
+  // Their subject has to be raised afresh each evening, and praise counts again.
+  claim @told == 0 and not @was_urged and not @was_praised
 
   @visits += 1
   @stay = minutes_offered(@regard)
@@ -101,14 +106,74 @@ pub fn Owner.begin_visit(edit self) {
   @was_praised = false
 }
 
+// What a move wins or loses, as NOTES.md gives it. This is kept apart from `react` and
+// `minutes_won`, which it checks.
+spec fn Owner.worth_of(self, move: Move) -> Int {
+  if move is :insult | :sore_spot { return -1 }
+  if @regard == :offended { return 0 }
+  match move {
+    :praise if @is_doubting => 2
+    :compliment if @is_doubting and @who != :chancellor => 1
+    _ if @is_doubting => 0
+    :small_talk(topic) if @who.is_bored_by(topic) => if @bored_with.has(topic) { -2 } else { -1 }
+    :praise if not @was_praised => 1
+    :subject if @told == 0 => 2
+    :follow_up if @told > 0 => 1
+
+    // After the third passage comes the doubt, and they always wait a minute for your answer.
+    :subject | :urging | :praise | :compliment if @told > 0 and (@told == 3 or not @was_urged) => 1
+    else => 0
+  }
+}
+
 // `elapsed` is how many minutes they had been at the door when the remark began.
 pub fn Owner.respond(edit self, move: Move, elapsed: Size) -> Reply {
   require elapsed < @stay
 
-  // They hear the remark out, and forget nothing that has bored them.
+  // They hear the remark out, and never come to have more than four minutes in hand.
   claim @stay > elapsed
-  claim every topic in old @bored_with { @bored_with.has(topic) }
+  spec was_within_cap = old @stay - elapsed <= 4
+  claim if was_within_cap { @stay - (elapsed + 1) <= 4 }
+
+  // Within those limits, and nine minutes until the doubt is past, a move wins just what it's
+  // worth.
+  spec wished = if move == :farewell { 0 } else { old @stay + (old self).worth_of(move) }
+  spec capped = max(elapsed + 1, min(wished, elapsed + 5))
+  claim if was_within_cap {
+    @stay == if @told > 3 { capped } else { min(capped, 9) }
+  }
+
+  // No civil remark on a fair topic ever costs you a minute that you had in hand.
+  claim if was_within_cap and @stay < old @stay {
+    move is :insult | :sore_spot | :farewell
+      or (move is :small_talk(topic) and @who.is_bored_by(topic))
+  }
+
+  // They remember just the topics that have bored them, and forget none.
+  spec is_listening = old @regard != :offended and not old @is_doubting
+  claim every topic: Topic {
+    @bored_with.has(topic)
+      == ((old @bored_with).has(topic)
+        or (is_listening and move == :small_talk(topic) and @who.is_bored_by(topic)))
+  }
+
   claim if result is :is_bored(topic) { @bored_with.has(topic) }
+
+  // Praise is spent once it has been heard, and an urging counts only against the next passage.
+  claim @was_praised == (old @was_praised or (is_listening and move == :praise))
+  claim @was_urged
+    == if @told == old @told {
+      old @was_urged
+    } else {
+      old @told > 0 and not old @is_doubting and move != :follow_up
+    }
+
+  // They grow fond just when they tell you more of their tale, or are rightly praised.
+  claim if @told > old @told or @was_praised != old @was_praised {
+    @regard == :fond
+  } else if @regard != :offended {
+    @regard == if old @regard == :offended { :indifferent } else { old @regard }
+  }
 
   // An offense lasts until an apology, and an apology always ends it.
   claim (@regard == :offended)
@@ -227,6 +292,25 @@ fn Owner.hear_small_talk(edit self, topic: Topic) -> Reply {
   if @bored_with.has(topic) { return :is_bored_again(topic) }
   @bored_with.push(topic)
   :is_bored(topic)
+}
+
+// Whatever else an owner remembers, a dull topic that's new to them costs one minute tonight and
+// two tomorrow. The game never calls this, and it's here to be proved.
+pub fn dullness_costs_more_next_time(take owner: Owner, topic: Topic) -> Bool {
+  require owner.regard != :offended, owner.who.is_bored_by(topic), not owner.bored_with.has(topic)
+  claim result
+
+  for cost in 1..=2 {
+    invariant owner.regard != :offended and owner.who.is_bored_by(topic)
+    invariant owner.bored_with.has(topic) == (cost > 1)
+
+    owner.begin_visit()
+    offered = owner.stay
+    _ = owner.respond(:small_talk(topic), 0)
+    if owner.stay != offered - cost { return false }
+  }
+
+  true
 }
 
 // Nobody is offended beyond repair. Whatever an owner remembers, these ten moves hold them on their

@@ -52,7 +52,16 @@ table minutes_offered(regard: Regard) -> Stay {
 }
 
 pub fn Shadow.begin_visit(edit self) {
-  claim @regard == old @regard
+  // It remembers how you treated it, and rests longer the more it likes you.
+  claim @regard == old @regard and @confided == old @confided
+  claim @was_ignored_last_time == (old @visits > 0 and not old @was_addressed)
+  claim @stay == match @regard {
+    :offended => 4
+    :indifferent => 5
+    :fond => 6
+  }
+
+  claim @visits == old @visits + 1 and not @was_addressed and not @was_comforted
 
   @was_ignored_last_time = @visits > 0 and not @was_addressed
   @visits += 1
@@ -68,7 +77,16 @@ pub fn Shadow.next_secret(self) -> Secret? {
 // `elapsed` is how many minutes it had been at the door when the remark began.
 pub fn Shadow.respond(edit self, move: Move, elapsed: Size) -> Reply {
   require elapsed < @stay
-  claim @stay > elapsed
+  claim @stay > elapsed and @was_addressed
+
+  // The first kindness of a visit adds two minutes, and nothing else changes its stay but a
+  // goodbye.
+  spec is_comforted =
+    move is :kindness | :apology and old @regard != :offended and not old @was_comforted
+  spec gain = if is_comforted { 2 } else { 0 }
+  claim @stay == if move == :farewell { elapsed + 1 } else { old @stay + gain }
+  claim @was_comforted == (old @was_comforted or is_comforted)
+  claim (@regard == :fond) == (is_comforted or (old @regard == :fond and move != :insult))
 
   // An offense lasts until an apology, and an apology always ends it.
   claim (@regard == :offended)
