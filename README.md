@@ -58,7 +58,7 @@ Only tested:
   announced on time whoever you're busy with, and the game can still be won afterward.
 - On combinations of phrases, for each dignitary: which lines are found mixed, that the words they
   then suggest will do, that a name doesn't change a remark, and that following a hint never
-  offends.
+  offends. For each shadow, in each mood: what it takes each kind of line to mean.
 - By examples: the hints for remarks that nobody can follow, the pocket-book and the ceremonies.
 
 Indexes, such as into a tale's passages, are checked at run time, as is the rule that you only speak

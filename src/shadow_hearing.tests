@@ -1,14 +1,91 @@
 import ./shadow_speech
 
-fn heard(line: Str) -> Move { interpret(Remark(line), Shadow(), :admiral) }
+// Returns a shadow that has just arrived, and then heard these.
+fn after(moves: [Move]) -> Shadow {
+  var shadow = Shadow()
+  shadow.begin_visit()
+  for elapsed, move in moves { _ = shadow.respond(move, elapsed) }
+  shadow
+}
 
-expect heard("What is she proud of?") == :question(:pride)
-expect heard("Tell me what is boring") == :question(:boredom)
-expect heard("Thanks. What must I never say?") == :question(:sore_spot)
-expect heard("Are your feet sore?") == :kindness
-expect heard("What does she like?") == :question_on_subject
-expect heard("What's it like being a shadow?") == :question_on_itself
-expect heard("You are boring") == :insult
+fn heard(line: Str, who: Dignitary) -> Move { interpret(Remark(line), after([]), who) }
+
+// Returns things that a player might say to their shadow, each with what it means.
+fn sample_lines(who: Dignitary) -> List<(Text, Move)> {
+  part = script.of(who)
+  [
+    ("What is {who.he} proud of?", :question(:pride)),
+    ("How do I flatter the {who.title}?", :question(:pride)),
+    ("What about {part.pride.point}?", :question(:pride)),
+    ("Tell me what is boring", :question(:boredom)),
+    ("What does {who.he} not like?", :question(:boredom)),
+    ("What about {part.manner.work}?", :question(:boredom)),
+    ("Thanks. What must I never say?", :question(:sore_spot)),
+    ("What makes the {who.title} angry?", :question(:sore_spot)),
+    ("What about the {part.temper.sore_spot}?", :question(:sore_spot)),
+    ("What does {who.he} like?", :question_on_subject),
+    ("Tell me about {part.tale.subject}", :question_on_subject),
+    ("What's it like being a shadow?", :question_on_itself),
+    ("Tell me about yourself", :question_on_itself),
+    ("Are your feet sore?", :kindness),
+    ("Do sit down", :kindness),
+    ("You look splendid", :kindness),
+    ("", :listening),
+    ("Go on", :listening),
+    ("Good evening", :listening),
+    ("You are boring", :insult),
+    ("Go away", :insult),
+    ("Sit down, you old fool", :insult),
+    ("Good night", :farewell),
+    ("xyzzy", :unclear),
+  ]
+}
+
+test "each shadow hears each kind of remark, in any mood, and however it's addressed" {
+  who = each(Dignitary.all)
+  shadow = each(after([]), after([:kindness]), after([:insult]))
+  for (line, meaning) in sample_lines(who) {
+    for named in ["{line}", "Shadow, {line}", "{line}, shadow"] {
+      expect (named, interpret(Remark(named), shadow, who)) == (named, meaning)
+    }
+
+    if line.is_empty() { continue }
+    named = "{who.title}'s shadow, {line}"
+    expect (named, interpret(Remark(named), shadow, who)) == (named, meaning)
+  }
+}
+
+test "a shadow knows only its own owner's subject, pride and sore spot" {
+  who = each(Dignitary.all)
+  other = each(Dignitary.all.filter(other => other != who))
+  part = script.of(other)
+  for words in [part.tale.subject, part.pride.point, part.temper.sore_spot] {
+    expect (words, heard(words, who)) == (words, Move.unclear)
+  }
+}
+
+test "an apology mends things with each shadow, whatever comes with it, but a refusal doesn't" {
+  who = each(Dignitary.all)
+  hurt = after([:insult])
+  expect interpret(Remark("I am not sorry"), hurt, who) != :apology
+  for (line, _) in sample_lines(who) {
+    expect (line, interpret(Remark("Sorry. {line}"), hurt, who)) == (line, Move.apology)
+  }
+
+  // One that isn't owed is only a kindness.
+  expect heard("I am sorry", who) == :kindness
+}
+
+test "nothing that a shadow has told you hurts it, if you ask about it" {
+  who = each(Dignitary.all)
+  voice = script.of(who).shadow
+  told = [voice.slip, voice.on_subject, voice.on_pride, voice.on_sore_spot, voice.on_boredom]
+  for word in told.flat_map(prose => prose.words().list()) {
+    for line in ["What about {word}?", "Shadow, {word}?"] {
+      expect (line, heard(line, who) is :insult | :farewell) == (line, false)
+    }
+  }
+}
 
 // Returns each way to leave out some of the words, and keep the others in order.
 fn abridgements(sentence: Str) -> List<Text> {
@@ -19,8 +96,7 @@ fn abridgements(sentence: Str) -> List<Text> {
 
 test "no words of a shadow's hint hurt it, and the whole of it gets the secret" {
   who = each(Dignitary.all)
-  var shadow = Shadow()
-  shadow.begin_visit()
+  var shadow = after([])
   while shadow.next_secret() is some(secret) {
     answer = shadow_speech.answer(:is_puzzled(0), shadow, who)
     hint = (answer.cut_text("It leans closer.").1 else panic("no hint")).trim()
@@ -36,6 +112,7 @@ test "no words of a shadow's hint hurt it, and the whole of it gets the secret" 
 }
 
 test "a word for dullness hurts only when it's said of someone or something" {
+  who = each(Dignitary.all)
   word = each("boring", "dull")
   for line in [
     "{word}",
@@ -46,7 +123,7 @@ test "a word for dullness hurts only when it's said of someone or something" {
     "I'd like you to say what she finds {word}",
     "I want to know what is {word} to her",
   ] {
-    expect (line, heard(line)) == (line, Move.question(:boredom))
+    expect (line, heard(line, who)) == (line, Move.question(:boredom))
   }
 
   for line in [
@@ -60,6 +137,6 @@ test "a word for dullness hurts only when it's said of someone or something" {
     "{word}, go away",
     "{word} and pathetic",
   ] {
-    expect (line, heard(line)) == (line, Move.insult)
+    expect (line, heard(line, who)) == (line, Move.insult)
   }
 }
