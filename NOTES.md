@@ -26,6 +26,7 @@
   minutes passed.
 - A subject works whether or not you've heard of it from the shadow, so a lucky guess or a second
   game can win on the first evening.
+- A riddle's own words count as its answer, so "something that floats" starts the Admiral's tale.
 - Minutes that a dignitary spends waiting for your attention count toward the ten, and use up their
   patience too.
 - Guests come nine minutes apart from 7:00, in an order that rotates, with the Chancellor last. The

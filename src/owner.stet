@@ -185,6 +185,17 @@ pub fn Owner.respond(edit self, move: Move, elapsed: Size) -> Reply {
     move is :praise | :compliment
   }
 
+  // A remark that they can't follow gets the answer that has the hint you need just then.
+  claim if move == :unclear {
+    if @regard == :offended {
+      result == :stays_cold
+    } else if @is_doubting {
+      result == :still_doubts
+    } else {
+      result is :is_puzzled(_)
+    }
+  }
+
   // A mixed remark neither offends nor pleases, wins and loses no minute, and leaves a doubt
   // standing.
   claim (result == :asks_again) == (move == :mixed)

@@ -1,24 +1,6 @@
 import ./cast { Dignitary }
+import ./moods { doubting, every_mood, telling }
 import ./owner_speech
-
-// Returns an owner who has told this many passages.
-fn telling(who: Dignitary, passages: Int) -> Owner {
-  var owner = Owner(who)
-  owner.begin_visit()
-  while owner.told < passages {
-    move: Move = if owner.told == 0 {
-      :subject
-    } else if owner.is_doubting {
-      :praise
-    } else {
-      :follow_up
-    }
-
-    _ = owner.respond(move, 0)
-  }
-
-  owner
-}
 
 fn heard(line: Str, owner: Owner) -> Move { interpret(Remark(line), owner) }
 
@@ -72,12 +54,6 @@ test "an apology may name the offense, but it mustn't be a refusal" {
   expect heard("I am not sorry", owner) != :apology
 }
 
-fn doubting(who: Dignitary) -> Owner {
-  var owner = telling(who, 3)
-  expect owner.respond(:follow_up, 0) == :doubts
-  owner
-}
-
 test "each point of pride works as it's named" {
   who = each(Dignitary.all)
   owner = each(telling(who, 0), doubting(who))
@@ -106,13 +82,6 @@ test "an innocent remark about the tale neither bores nor offends" {
   expect heard(line, telling(:admiral, 1)) == :urging
   expect heard("How is the navy?", telling(:admiral, 1)) == :small_talk(:work)
   expect heard("Are you stupid?", telling(:admiral, 1)) == :insult
-}
-
-// Returns the owner at each point of their tale, in doubt, and offended.
-fn every_mood(who: Dignitary) -> List<Owner> {
-  var offended = telling(who, 1)
-  _ = offended.respond(:insult, 0)
-  List.filled_by(10, told => telling(who, told)) + [doubting(who), offended]
 }
 
 // Returns the names that the game gives them, as a player might dress them up.

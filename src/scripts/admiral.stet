@@ -48,7 +48,8 @@ const manner = Manner {
 const tale = Tale {
   subject: "ducks",
   subject_words: Vocabulary(`
-    duck, duckling, drake, mallard, bird, feather, poultry, waterfowl, quack
+    duck, duckling, drake, mallard, bird, feather, poultry, waterfowl, quack, that floats,
+    what floats
     `),
   passages: [
     Passage(

@@ -49,7 +49,7 @@ const tale = Tale {
   subject: "rabbits on the wall",
   subject_words: Vocabulary(`
     rabbit, bunny, bunnies, hare, ear, finger, animal, hand shadow, shadow play, shadow show,
-    shadowgraphy
+    shadowgraphy, what use, was the use, use it for, use for it, use your shadow
     `),
   passages: [
     Passage(

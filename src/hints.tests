@@ -1,0 +1,150 @@
+// Rules 7 and 9. These tests read each hint from the answer that gives it, and do what it says.
+import ./cast { Dignitary }
+import ./moods { doubting, every_mood, offended, telling }
+import ./owner { Move, Owner }
+import ./owner_hearing
+import ./owner_speech
+import ./page { Page }
+import ./remark { Remark }
+
+// Returns the prose on one line, as a player would read it.
+fn printed(prose: Str) -> Text {
+  var page = Page {}
+  page.write(prose)
+  page.paragraphs.join(" ")
+}
+
+fn heard(line: Str, owner: Owner) -> Move { owner_hearing.interpret(Remark(line), owner) }
+
+fn say(edit owner: Owner, line: Str) -> Text {
+  printed(owner_speech.answer(owner.respond(heard(line, owner), 0), owner))
+}
+
+fn between(text: Str, opening: Str, closing: Str) -> Text? {
+  (try text.cut_text(opening).1).cut_text(closing).0
+}
+
+// The words in which a dignitary hints. An answer that has none of them fails its test, so a hint
+// that's added or reworded has to be listed here, and then has to work.
+const cues: List<Text> = [
+  // Their subject
+  "anything with feathers on",
+  "Something that floats",
+  "A colleague with feathers",
+  "what I do at the seaside",
+  "A thing made with a bucket",
+  "on a beach",
+  "about mornings",
+  "One that is found near toast",
+  "what people do in the mornings",
+  "if it is an animal",
+  "something with long ears",
+  "the animal",
+
+  // Their pride
+  "people called me brave",
+  "a rather good dome",
+  "admire my arithmetic",
+  "I kept it",
+
+  // An apology
+  "sorry",
+  "an apology",
+  "apologize",
+]
+
+// Returns what the answer hints that you should say, in its own words.
+fn hinted_line(answer: Str) -> Text? {
+  between(answer, "we were coming to ", ". You might ask")
+    else between(answer, "we had got as far as ", ".\"")
+    else cues.first_where(cue => answer.contains(cue))
+}
+
+// Whether the line gets past whatever stands in the way now, with no offense and no minute lost.
+fn leads_forward(line: Str, owner: Owner) -> Bool {
+  var afterward = owner
+  _ = say(edit afterward, line)
+  if afterward.regard == :offended or afterward.stay < owner.stay { return false }
+  if owner.regard == :offended { return true }
+  if owner.told == 0 or owner.is_doubting { return afterward.told == owner.told + 1 }
+  heard(line, owner) == :follow_up
+}
+
+fn check_hint(answer: Str, owner: Owner) {
+  line = hinted_line(answer) else "(no hint)"
+  dead_end: Text? = if leads_forward(line, owner) { none } else { "{line} <- {answer}" }
+  expect dead_end == none
+}
+
+// Nobody tells a ninth passage before the ten minutes are up, so there's no remark after it.
+fn listening_moods(who: Dignitary) -> List<Owner> {
+  every_mood(who).filter(owner => owner.told < 9)
+}
+
+test "in every mood, nonsense gets a hint whose own words lead forward" {
+  who = each(Dignitary.all)
+  for mood in listening_moods(who) + listening_moods(who).map(owner => offended(owner)) {
+    var owner = copy mood
+    for times_before in 0..7 {
+      expect heard("xyzzy", owner) == :unclear
+      answer = say(edit owner, "xyzzy")
+      if mood.told == 0 and mood.regard != :offended and times_before % 3 == 0 {
+        expect answer.contains("my shadow") and answer.contains("ten minutes")
+      } else {
+        check_hint(answer, owner)
+      }
+    }
+  }
+}
+
+test "a rebuke says what would mend it, and forgiveness says where the tale had got to" {
+  who = each(Dignitary.all)
+  offense = each("You old fool", "pond, tower, comet, puppet")
+  for mood in listening_moods(who) {
+    var owner = copy mood
+    check_hint(say(edit owner, offense), owner)
+    answer = say(edit owner, "sorry")
+    if owner.is_doubting {
+      expect answer.contains("You think")
+    } else if owner.told > 0 {
+      check_hint(answer, owner)
+    }
+  }
+}
+
+test "a question about themselves gets a hint at their subject" {
+  var owner = telling(each(Dignitary.all), 0)
+  check_hint(say(edit owner, "Do you have any hobbies?"), owner)
+}
+
+test "the Chancellor tells what use he had for his shadow, as he offers to" {
+  var owner = telling(:chancellor, 0)
+  expect say(edit owner, "Where is your shadow?").contains("a use for it. You would have to ask me")
+  line = each(
+    "What use?",
+    "What was the use?",
+    "What did you use it for?",
+    "What use did you have for your shadow?",
+    "What did you use your shadow for?",
+    "You had a use for it?",
+  )
+  expect leads_forward(line, owner)
+}
+
+test "an owner who is edging away is won back by any name that they have just used" {
+  who = each(Dignitary.all)
+  var owner = telling(who, 1)
+  _ = say(edit owner, "go on")
+  expect say(edit owner, "go on").contains("pick up a name or a word")
+
+  for mood in listening_moods(who).filter(mood => mood.told > 0 and mood.regard == :fond) {
+    if mood.is_doubting { continue }
+    words = owner_speech.answer(:goes_on, mood).words().list()
+    for at in 1..words.size {
+      is_name = words[at][0] is 'A'..='Z' and words[at - 1].bytes.last() is some('a'..='z')
+      if not is_name or words[at] == "I" or words[at].starts_with("I'") { continue }
+      if words[at].starts_with("Chancellor") { continue }  // He passes over his own.
+      expect (words[at], leads_forward(words[at], mood)) == (words[at], true)
+    }
+  }
+}
