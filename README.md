@@ -59,7 +59,9 @@ Only tested:
 - On combinations of phrases, for each dignitary: which lines are found mixed, that the words they
   then suggest will do, that a name doesn't change a remark, and that following a hint never
   offends. For each shadow, in each mood: what it takes each kind of line to mean.
-- By examples: the hints for remarks that nobody can follow, the pocket-book and the ceremonies.
+- For each owner and shadow, in each mood: nonsense gets a hint, and the hint's own words lead
+  forward. What a shadow confides is true. A player who only follows printed hints wins the game.
+- By examples: the pocket-book and the ceremonies.
 
 Indexes, such as into a tale's passages, are checked at run time, as is the rule that you only speak
 to someone who is at the door.

@@ -1,11 +1,16 @@
 // Rules 7 and 9. These tests read each hint from the answer that gives it, and do what it says.
-import ./cast { Dignitary }
+import ./cast { Dignitary, Topic }
+import ./game { Game }
 import ./moods { doubting, every_mood, offended, telling }
 import ./owner { Move, Owner }
 import ./owner_hearing
 import ./owner_speech
 import ./page { Page }
 import ./remark { Remark }
+import ./script
+import ./shadow { Secret, Shadow }
+import ./shadow_hearing
+import ./shadow_speech
 
 // Returns the prose on one line, as a player would read it.
 fn printed(prose: Str) -> Text {
@@ -147,4 +152,142 @@ test "an owner who is edging away is won back by any name that they have just us
       expect (words[at], leads_forward(words[at], mood)) == (words[at], true)
     }
   }
+}
+
+fn shadow_on_visit(visits: Int) -> Shadow {
+  var shadow = Shadow()
+  for _ in 0..visits { shadow.begin_visit() }
+  shadow
+}
+
+fn tell(edit shadow: Shadow, who: Dignitary, line: Str) -> Text {
+  reply = shadow.respond(shadow_hearing.interpret(Remark(line), shadow, who), 0)
+  printed(shadow_speech.answer(reply, shadow, who))
+}
+
+fn quoted(text: Str, opening: Str, closing: Str) -> Text {
+  between(text, opening, closing) else panic("the hint isn't there")
+}
+
+test "whatever a shadow has told already, its hints draw out the rest, and then the subject" {
+  who = each(Dignitary.all)
+  voice = script.of(who).shadow
+  var shadow = shadow_on_visit(1), answers = List<Text>()
+  for question in ["pride?", "sore spot?", "boring?"] {
+    if each(false, true) { answers.push(tell(edit shadow, who, question)) }
+  }
+
+  while answers.size < Secret.all.size {
+    hint = quoted(tell(edit shadow, who, "xyzzy"), "It leans closer. \"", "\"")
+    answers.push(tell(edit shadow, who, hint))
+  }
+
+  secrets = [voice.on_pride, voice.on_sore_spot, voice.on_boredom].map(prose => printed(prose))
+  expect answers.sorted() == secrets.sorted()
+
+  last_hint = tell(edit shadow, who, "xyzzy")
+  expect leads_forward(quoted(last_hint, "\"Try ", " tomorrow"), telling(who, 0))
+  expect tell(edit shadow, who, quoted(last_hint, "Or say ", ",")).starts_with("\"Good night")
+}
+
+test "a hurt shadow says what would mend it, and then hints again" {
+  who = each(Dignitary.all)
+  var shadow = shadow_on_visit(1)
+  hurt = tell(edit shadow, who, "Go away")
+  sulk = tell(edit shadow, who, "xyzzy")
+  shadow.begin_visit()
+  answer = each(hurt, sulk, shadow_speech.arrival(shadow, telling(who, 0)))
+  line = hinted_line(answer) else "(no hint)"
+  expect tell(edit shadow, who, line).contains("Ask me what")
+  expect shadow.regard != :offended
+}
+
+test "what a shadow confides is true of its owner" {
+  who = each(Dignitary.all)
+  var shadow = shadow_on_visit(1)
+  part = script.of(who)
+  owner = telling(who, 0)
+
+  subject = tell(edit shadow, who, "What does {who.he} like?").cut('.').0
+  expect leads_forward(subject, owner)
+
+  praise = match who {
+    :admiral => "she's brave"
+    :architect => "admire the dome"
+    :astronomer => "how good her sums are"
+    :chancellor => "he kept his promise"
+  }
+
+  expect tell(edit shadow, who, "What is {who.he} proud of?").contains(praise)
+  expect heard(praise, doubting(who)) == :praise
+
+  warning = tell(edit shadow, who, "What must I never say?")
+  expect warning.contains(part.temper.sore_spot)
+    and heard(part.temper.sore_spot, owner) == :sore_spot
+
+  dull_words = tell(edit shadow, who, "What is boring?").words().list()
+  for topic in Topic.all {
+    is_named = dull_words.any(word => heard(word, owner) == :small_talk(topic))
+    expect is_named == who.is_bored_by(topic)
+  }
+}
+
+test "an arriving shadow's advice would have got you further" {
+  who = each(Dignitary.all)
+  shadow = shadow_on_visit(each(1, 2))
+  for owner in listening_moods(who) + [offended(telling(who, 0))] {
+    advice = printed(shadow_speech.arrival(shadow, owner))
+    if owner.is_doubting {
+      expect leads_forward(quoted(advice, "the moment to bring up ", "."), owner)
+    } else {
+      subject = script.of(who).tale.subject
+      expect advice.lower_ascii().contains(subject) and leads_forward(subject, telling(who, 0))
+    }
+
+    // On its first visit, it has the subject to give away first.
+    if owner.regard == :offended and (shadow.visits > 1 or owner.told > 0) {
+      expect leads_forward(quoted(advice, "warm. Say ", " tomorrow"), owner)
+    }
+  }
+}
+
+// A player who knows nothing, and sees only what's printed. They talk nonsense until they get a
+// hint, say what it tells them to, and remember those lines for the next evening.
+type Novice {
+  learned: Map<Text, List<Text>> = Map(),
+  said: Map<Text, Int> = Map(),  // how many of each dignitary's lines they have said tonight
+}
+
+fn play(edit game: Game, line: Str) -> List<Text> {
+  var page = Page {}
+  game.play(line, edit page)
+  page.paragraphs
+}
+
+// Says one line to whoever the prompt names, and returns the paragraphs that it brings.
+fn Novice.speak(edit self, edit game: Game, prompt: Str) -> List<Text> {
+  title = quoted(prompt, "| ", " |")
+  if title.ends_with("shadow") { return play(edit game, "good night") }
+  edit lines = @learned.get_or_insert(title, [])
+  edit said = @said.get_or_insert(title, 0)
+  if said < lines.size {
+    said += 1
+    return play(edit game, lines[said - 1])
+  }
+
+  paragraphs = play(edit game, "xyzzy")
+  if hinted_line(paragraphs[0]) is some(line) { lines.push(line) }
+  paragraphs
+}
+
+test "hints alone are enough to win the game" {
+  var page = Page {}, novice = Novice {}
+  var game = Game.new(edit page), paragraphs = copy page.paragraphs
+  for _ in 0..1000 {
+    if game.is_over() { break }
+    if paragraphs.any(text => text.contains("EVENING ~")) { novice.said = Map() }
+    paragraphs = novice.speak(edit game, paragraphs[paragraphs.size - 1])
+  }
+
+  expect paragraphs.last() == "THE END"
 }
