@@ -42,6 +42,8 @@ a typed line is goes by keywords, and is only tested, as is all that's printed.
 Proved:
 - The timetable brings a shadow exactly ten minutes after its owner, and has the two meet just when
   the owner stays all ten. An evening isn't counted as over while a shadow is still to come.
+- From their first evening on, each dignitary is due once a night until they have met their shadow,
+  and both come back with the opinion of you that they left with.
 - Nobody stays ten minutes unless you've raised their subject, and then praised or reassured them.
 - An owner or a shadow who is offended stays so, even overnight, until you apologize, and an apology
   always works. An owner never forgets what has bored them.
@@ -71,4 +73,4 @@ All of it is in src/. The prose in scripts/ gives the game away.
 - visit is the timetable, and owner and shadow are the rules of conversation.
 - remark, phrases, tone and the two `_hearing` modules turn a line into a move. The two `_speech`
   modules, narrator and scripts/ turn what happens into prose.
-- guest and game put those together, and main reads and prints.
+- guest, guest_list and game put those together, and main reads and prints.

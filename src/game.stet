@@ -3,12 +3,10 @@ import ./caller { Caller }
 import ./cast { Dignitary }
 import ./command
 import ./guest { Guest }
+import ./guest_list { is_listed }
 import ./narrator
 import ./page { Page }
 import ./remark { Remark }
-
-// This is a minute less than a shadow's delay, so each shadow finds you busy with the next guest.
-const minutes_between_guests = 9
 
 pub type Game {
   evening: Size = 0,
@@ -18,6 +16,12 @@ pub type Game {
   united: List<Dignitary> = [],  // They met their shadows on earlier evenings, and come no more.
   has_quit: Bool = false,
 }
+  // From their first evening on, each dignitary is due just once a night, until they have met.
+  claim every who: Dignitary {
+    is_listed(@guests, who) == (who.first_evening <= @evening and not @united.has(who))
+  }
+  claim guest_list.are_all_different(@guests) and guest_list.are_nine_minutes_apart(@guests)
+  claim every who in @united { who.first_evening <= @evening }
 
 pub fn Game.new(edit page: Page) -> Game {
   var game = Game {}
@@ -54,7 +58,18 @@ pub fn Game.quit(edit self, edit page: Page) {
 
 pub fn Game.is_over(self) -> Bool { @has_quit or @is_won() }
 
-fn Game.is_won(self) -> Bool { @united.size + @united_tonight().size == Dignitary.all.size }
+fn Game.is_won(self) -> Bool {
+  claim result == every who: Dignitary { @has_met(who) }
+
+  Dignitary.all.all(who => @united.has(who) or @united_tonight().has(who))
+}
+
+// Whether they have met their shadow, tonight or before.
+spec fn Game.has_met(self, who: Dignitary) -> Bool {
+  @united.has(who) or any guest in @guests {
+    guest.who() == who and guest.owner.stay >= 10 and @minute >= guest.arrives + 10
+  }
+}
 
 fn Game.united_tonight(self) -> List<Dignitary> {
   @guests.filter(guest => guest.visit(@minute).stage() == :united).map(guest => guest.who())
@@ -89,25 +104,22 @@ fn Game.turn_to(edit self, caller: Caller, edit page: Page) {
 }
 
 fn Game.open_evening(edit self, edit page: Page) {
+  claim @evening == old @evening + 1 and @minute == 0
+  claim every who: Dignitary { @has_met(who) == (old self).has_met(who) }
+
+  // Whoever is still to be held comes back, and both they and their shadow remember you.
+  claim every before in old @guests {
+    @united.has(before.who()) or any guest in @guests { guest.remembers(before) }
+  }
+
   newly_united = @united_tonight()
   @united.extend(newly_united)
-  @guests.retain(guest => not newly_united.has(guest.who()))
+  returning = @guests.filter(guest => not newly_united.has(guest.who()))
   @evening += 1
+  @guests = guest_list.draw_up(returning, @evening)
   @minute = 0
   @listener = none
 
-  // The order rotates, so that no evening begins like the last. The Chancellor always comes last.
-  if not @guests.is_empty() {
-    first = @guests.remove(0)
-    @guests.push(first)
-  }
-
-  for who in Dignitary.all {
-    if who.first_evening == @evening { @guests.push(Guest(who)) }
-  }
-
-  @guests.sort_by(guest => guest.who() == :chancellor)
-  for place, edit guest in @guests { guest.expect_at(place * minutes_between_guests) }
   page.write(narrator.evening_opens(@evening))
   for who in newly_united { page.write(narrator.glimpse(who)) }
   @announce_events(edit page)

@@ -19,12 +19,24 @@ pub data Guest {
 }
 
 pub fn Guest.new(who: Dignitary) -> Guest {
+  claim result.who() == who
+
   Guest { owner: Owner(who), shadow: Shadow(), notes: Entry() }
 }
 
 pub fn Guest.who(self) -> Dignitary { @owner.who }
 
+// Whether this is the same pair, with the same opinion of you and of what's dull.
+pub spec fn Guest.remembers(self, before: Guest) -> Bool {
+  @who() == before.who()
+    and @owner.regard == before.owner.regard
+    and @owner.bored_with == before.owner.bored_with
+    and @shadow.regard == before.shadow.regard
+}
+
 pub fn Guest.expect_at(edit self, minute: Size) {
+  claim @arrives == minute and @remembers(old self)
+
   @arrives = minute
   @owner.begin_visit()
   @shadow.begin_visit()
