@@ -42,6 +42,9 @@ a typed line is goes by keywords, and is only tested, as is all that's printed.
 Proved:
 - The timetable brings a shadow exactly ten minutes after its owner, and has the two meet just when
   the owner stays all ten. An evening isn't counted as over while a shadow is still to come.
+- Any line but `quit` takes one minute. The clock runs on from there only through minutes in which
+  nobody is at the door, and it always stops. Whenever you're asked for a line, your listener is at
+  the door, and no owner has more than four minutes in hand.
 - From their first evening on, each dignitary is due once a night until they have met their shadow,
   and both come back with the opinion of you that they left with.
 - Nobody stays ten minutes unless you've raised their subject, and then praised or reassured them.
@@ -49,7 +52,7 @@ Proved:
   always works. An owner never forgets what has bored them.
 - Each kind of remark wins or loses just the minutes that NOTES.md gives, for owners and shadows.
   Only rudeness, a sore spot, a dull topic or a goodbye ever shortens an owner's stay. A dull topic
-  costs one minute, and two ever after. No remark leaves an owner with more than four in hand.
+  costs one minute, and two ever after.
 - Once a line is found to be mixed, the owner asks again, and nothing about them changes: not their
   opinion of you, their doubt, their place in the tale or how long they mean to stay.
 - Whatever an owner remembers, there are ten remarks that hold them on their next visit, if you

@@ -23,7 +23,48 @@ pub type Game {
   claim guest_list.are_all_different(@guests) and guest_list.are_nine_minutes_apart(@guests)
   claim every who in @united { who.first_evening <= @evening }
 
+// What's true whenever the game waits for a line.
+pub spec fn Game.is_ready(self) -> Bool {
+  @evening >= 1 and @are_in_step(@minute) and @listener is some(caller) and @is_here(caller)
+}
+
+spec fn Game.are_in_step(self, minute: Int) -> Bool {
+  every guest in @guests { guest.is_in_step(minute) }
+}
+
+spec fn Game.is_here(self, caller: Caller) -> Bool {
+  any guest in @guests {
+    guest.who() == caller.who
+      and if caller.form == :owner {
+        guest.is_owner_here(@minute)
+      } else {
+        guest.is_shadow_here(@minute)
+      }
+  }
+}
+
+spec fn Game.is_step_empty(self, minute: Int) -> Bool {
+  every guest in @guests { not guest.is_here(minute) }
+}
+
+// Whether it's the same evening as `before`, and each guest is due at the same time.
+spec fn Game.has_list_of(self, before: Game) -> Bool {
+  @evening == before.evening
+    and @united == before.united
+    and @guests.size == before.guests.size
+    and every place, guest in @guests { guest.who() == before.guests[place].who() }
+}
+
+// Whether it's the same evening as `before`, and no owner or shadow has changed.
+spec fn Game.has_guests_of(self, before: Game) -> Bool {
+  @has_list_of(before) and every place, guest in @guests {
+    guest.owner == before.guests[place].owner and guest.shadow == before.guests[place].shadow
+  }
+}
+
 pub fn Game.new(edit page: Page) -> Game {
+  claim result.is_ready() and not result.is_over()
+
   var game = Game {}
   page.write(narrator.introduction)
   game.open_evening(edit page)
@@ -33,6 +74,25 @@ pub fn Game.new(edit page: Page) -> Game {
 
 pub fn Game.play(edit self, line: Str, edit page: Page) {
   require not @is_over()
+  proved require @is_ready()
+
+  claim @is_over() or @is_ready()
+
+  // A line takes one minute. The clock only runs on from there while nobody is at the door.
+  claim if not @has_quit and @evening == old @evening {
+    @has_list_of(old self)
+      and @minute > old @minute
+      and every skipped in old @minute + 1..@minute { @is_step_empty(skipped) }
+  }
+
+  // An evening only ends once every shadow has come, and the next starts at its beginning.
+  claim if @evening != old @evening {
+    @evening == old @evening + 1
+      and @minute == 0
+      and every guest in old @guests { old @minute + 1 >= guest.arrives + 10 }
+  }
+
+  claim @has_quit == (command.parse(line) == :quit)
 
   match command.parse(line) {
     some(:help) => page.write(narrator.help)
@@ -82,6 +142,11 @@ fn Game.read_pocket_book(self, edit page: Page) {
 }
 
 fn Game.speak(edit self, remark: Remark, edit page: Page) {
+  proved require @is_ready()
+
+  claim @has_list_of(old self) and @minute == old @minute and @has_quit == old @has_quit
+  claim @are_in_step(@minute + 1)
+
   if @others().first_where(other => other.is_called_by(remark)) is some(called) {
     @turn_to(called, edit page)
   }
@@ -95,6 +160,10 @@ fn Game.speak(edit self, remark: Remark, edit page: Page) {
 }
 
 fn Game.turn_to(edit self, caller: Caller, edit page: Page) {
+  proved require @is_here(caller)
+
+  claim self == Game { ..old self, listener: caller }
+
   @listener = caller
   guest = @guests[@place_of(caller.who)]
 
@@ -104,7 +173,7 @@ fn Game.turn_to(edit self, caller: Caller, edit page: Page) {
 }
 
 fn Game.open_evening(edit self, edit page: Page) {
-  claim @evening == old @evening + 1 and @minute == 0
+  claim @evening == old @evening + 1 and @minute == 0 and @are_in_step(0)
   claim every who: Dignitary { @has_met(who) == (old self).has_met(who) }
 
   // Whoever is still to be held comes back, and both they and their shadow remember you.
@@ -126,13 +195,15 @@ fn Game.open_evening(edit self, edit page: Page) {
 }
 
 fn Game.pass_minute(edit self, edit page: Page) {
-  claim @minute == old @minute + 1
+  claim @minute == old @minute + 1 and @has_guests_of(old self)
 
   @minute += 1
   @announce_events(edit page)
 }
 
 fn Game.announce_events(edit self, edit page: Page) {
+  claim @has_guests_of(old self)
+
   for edit guest in @guests {
     if guest.visit(@minute).event() is some(event) {
       page.write(narrator.announce(event, guest, @minute))
@@ -143,41 +214,76 @@ fn Game.announce_events(edit self, edit page: Page) {
 
 // Runs the clock until someone is at the door, which may not be until the next evening.
 fn Game.wait_for_company(edit self, edit page: Page) {
+  proved require @are_in_step(@minute) and not @is_won() and @evening >= 1
+
+  claim terminates
+  claim @are_in_step(@minute) and not @is_step_empty(@minute)
+  claim every who: Dignitary { @has_met(who) == (old self).has_met(who) }
+  claim if every guest in old @guests { guest.is_done(old @minute) } {
+    @evening == old @evening + 1 and @minute == 0
+  } else {
+    @has_guests_of(old self)
+      and @minute >= old @minute
+      and every skipped in old @minute..@minute { @is_step_empty(skipped) }
+  }
+
   if @is_evening_over() {
     page.write(narrator.evening_closes)
     @open_evening(edit page)
+    prove every who: Dignitary { @has_met(who) or is_listed(@guests, who) }
+    prove @guests.size > 0 and @guests[0].is_owner_here(0)
     return
   }
 
   start = @minute
   var arrivals = Page {}
-  while @company().is_empty() { @pass_minute(edit arrivals) }
+  while @company().is_empty() {
+    invariant @has_guests_of(old self) and @minute >= start
+    invariant every skipped in start..@minute { @is_step_empty(skipped) }
+    invariant every guest in @guests { guest.is_done(@minute) == guest.is_done(start) }
+    decreases 9 * @guests.size + 10 - @minute
+
+    @pass_minute(edit arrivals)
+  }
+
   if @minute > start { page.write(narrator.quiet_spell(@minute - start)) }
   page.paragraphs.append(arrivals.paragraphs)
 }
 
 // Everyone who is at the door. Owners come first, since they're in more of a hurry.
 fn Game.company(self) -> List<Caller> {
+  claim every caller: Caller { result.has(caller) == @is_here(caller) }
+  claim result.is_empty() == @is_step_empty(@minute)
+
   @guests.filter_map(guest => guest.caller(@minute)).sorted_by(caller => caller.form == :shadow)
 }
 
 fn Game.others(self) -> List<Caller> { @company().filter(caller => caller != @listener) }
 
 fn Game.place_of(self, who: Dignitary) -> Size {
+  proved require is_listed(@guests, who)
+
+  claim never panics
+  claim result < @guests.size and @guests[result].who() == who
+
   @guests.find_where(guest => guest.who() == who) else panic("a caller is one of tonight's guests")
 }
 
 fn Game.is_evening_over(self) -> Bool {
   // The door is never locked on a shadow that's still to come.
-  claim if result {
-    every guest in @guests { @minute >= guest.arrives + 10 }
-  }
+  claim result == every guest in @guests { guest.is_done(@minute) }
 
   @guests.all(guest => guest.visit(@minute).stage() is :over | :united)
 }
 
 // You stay with your listener until they go, and then turn to whoever else is there.
 fn Game.prompt(edit self, edit page: Page) {
+  proved require not @is_step_empty(@minute)
+
+  claim self == Game { ..old self, listener: @listener }
+  claim @listener is some(caller) and @is_here(caller)
+  claim if old @listener is some(caller) and @is_here(caller) { @listener == caller }
+
   company = @company()
   listener = company.first_where(caller => caller == @listener) else company[0]
   if listener != @listener { @turn_to(listener, edit page) }

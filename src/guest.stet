@@ -34,8 +34,35 @@ pub spec fn Guest.remembers(self, before: Guest) -> Bool {
     and @shadow.regard == before.shadow.regard
 }
 
+// Whether the owner could be in this state at this minute of the evening. They arrive with time
+// for an apology, never have more than four minutes in hand, and can't be ahead of the clock in
+// their tale.
+pub spec fn Guest.is_in_step(self, minute: Int) -> Bool {
+  elapsed = (minute - @arrives).clamp(0, 10)
+  @owner.stay <= elapsed + 4
+    and @owner.minutes_of_tale() <= elapsed
+    and (elapsed > 0 or @owner.stay >= 2)
+}
+
+pub spec fn Guest.is_owner_here(self, minute: Int) -> Bool {
+  0 <= minute - @arrives < min(@owner.stay, 10)
+}
+
+pub spec fn Guest.is_shadow_here(self, minute: Int) -> Bool {
+  @owner.stay < 10 and 0 <= minute - (@arrives + 10) < @shadow.stay
+}
+
+pub spec fn Guest.is_here(self, minute: Int) -> Bool {
+  @is_owner_here(minute) or @is_shadow_here(minute)
+}
+
+// Whether the shadow has come, and has either met its owner or gone indoors.
+pub spec fn Guest.is_done(self, minute: Int) -> Bool {
+  minute >= @arrives + 10 and not @is_shadow_here(minute)
+}
+
 pub fn Guest.expect_at(edit self, minute: Size) {
-  claim @arrives == minute and @remembers(old self)
+  claim @arrives == minute and @remembers(old self) and @is_in_step(0)
 
   @arrives = minute
   @owner.begin_visit()
@@ -50,6 +77,11 @@ pub fn Guest.visit(self, minute: Size) -> Visit {
 
 // Returns whichever of the two is at the door.
 pub fn Guest.caller(self, minute: Size) -> Caller? {
+  claim (result is not none) == @is_here(minute)
+  claim if result is some(caller) {
+    caller.who == @who() and (caller.form == :owner) == @is_owner_here(minute)
+  }
+
   match @visit(minute).stage() {
     :owner_here => Caller { who: @who(), form: :owner }
     :shadow_here => Caller { who: @who(), form: :shadow }
@@ -60,6 +92,10 @@ pub fn Guest.caller(self, minute: Size) -> Caller? {
 // Returns the owner's answer.
 pub fn Guest.tell_owner(edit self, remark: Remark, minute: Size) -> Text {
   require @visit(minute).stage() == :owner_here
+  proved require @is_in_step(minute)
+
+  claim @is_in_step(minute + 1) and @is_owner_here(minute)
+  claim @who() == (old self).who() and @arrives == old @arrives and @shadow == old @shadow
 
   move = owner_hearing.interpret(remark, @owner)
   reply = @owner.respond(move, minute - @arrives)
@@ -70,6 +106,8 @@ pub fn Guest.tell_owner(edit self, remark: Remark, minute: Size) -> Text {
 // Returns the shadow's answer.
 pub fn Guest.tell_shadow(edit self, remark: Remark, minute: Size) -> Text {
   require @visit(minute).stage() == :shadow_here
+
+  claim @is_shadow_here(minute) and @arrives == old @arrives and @owner == old @owner
 
   move = shadow_hearing.interpret(remark, @shadow, @who())
   reply = @shadow.respond(move, minute - @arrives - shadow_delay)

@@ -25,6 +25,7 @@ pub fn draw_up(take returning: List<Guest>, evening: Size) -> List<Guest> {
   proved require every guest in returning { guest.who().first_evening < evening }
 
   claim are_all_different(result) and are_nine_minutes_apart(result)
+  claim every guest in result { guest.is_in_step(0) }
   claim every who: Dignitary {
     is_listed(result, who) == (is_listed(old returning, who) or who.first_evening == evening)
   }
@@ -38,6 +39,7 @@ pub fn draw_up(take returning: List<Guest>, evening: Size) -> List<Guest> {
   for place, edit guest in guests {
     invariant every i in 0..guests.size { guests[i].remembers(unscheduled[i]) }
     invariant are_nine_minutes_apart(guests[..place])
+    invariant every i in 0..place { guests[i].is_in_step(0) }
 
     guest.expect_at(place * minutes_between_guests)
   }

@@ -20,6 +20,8 @@ fn main() -> u8 {
   var game = Game.new(edit page)
   show(edit page)
   while not game.is_over() {
+    invariant game.is_over() or game.is_ready()
+
     typed = input.read_line() catch e { return io.report(1, "chancellor: {e}") }
     if typed is some(line) { game.play(line.utf8_lossy(), edit page) } else { game.quit(edit page) }
     show(edit page)

@@ -106,6 +106,11 @@ pub fn Owner.begin_visit(edit self) {
   @was_praised = false
 }
 
+// How many of tonight's minutes have gone on the tale. The doubt takes one.
+pub spec fn Owner.minutes_of_tale(self) -> Int {
+  if @is_doubting or @told > 3 { @told + 1 } else { @told }
+}
+
 // What a move wins or loses, as NOTES.md gives it. This is kept apart from `react` and
 // `minutes_won`, which it checks.
 spec fn Owner.worth_of(self, move: Move) -> Int {
@@ -178,6 +183,9 @@ pub fn Owner.respond(edit self, move: Move, elapsed: Size) -> Reply {
   // An offense lasts until an apology, and an apology always ends it.
   claim (@regard == :offended)
     == (move is :insult | :sore_spot or (old @regard == :offended and move != :apology))
+
+  // The tale goes no faster than the clock.
+  claim @who == old @who and @minutes_of_tale() <= (old self).minutes_of_tale() + 1
 
   // Only their subject starts the tale, and only minding their pride gets it past the doubt.
   claim if old @told == 0 and @told > 0 { move == :subject }

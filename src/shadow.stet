@@ -42,6 +42,7 @@ pub type Shadow {
   was_addressed: Bool = false,
   was_comforted: Bool = false,
 }
+  claim @stay <= if @was_comforted { 8 } else { 6 }
 
 pub fn Shadow.new() -> Shadow { Shadow {} }
 
@@ -120,6 +121,8 @@ pub fn Shadow.respond(edit self, move: Move, elapsed: Size) -> Reply {
 }
 
 fn Shadow.take_comfort(edit self) -> Reply {
+  proved require not @was_comforted
+
   @was_comforted = true
   @regard = :fond
   @stay += 2
