@@ -45,6 +45,8 @@ Proved:
 - Any line but `quit` takes one minute. The clock runs on from there only through minutes in which
   nobody is at the door, and it always stops. Whenever you're asked for a line, your listener is at
   the door, and no owner has more than four minutes in hand.
+- Each arrival and meeting in those minutes is announced, at its minute and whoever you're busy with,
+  and none is announced that the timetable doesn't have. The words of an announcement are only tested.
 - From their first evening on, each dignitary is due once a night until they have met their shadow,
   and both come back with the opinion of you that they left with.
 - Nobody stays ten minutes unless you've raised their subject, and then praised or reassured them.

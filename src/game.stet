@@ -5,7 +5,7 @@ import ./command
 import ./guest { Guest }
 import ./guest_list { is_listed }
 import ./narrator
-import ./page { Page }
+import ./page { News, Page }
 import ./remark { Remark }
 
 pub type Game {
@@ -47,6 +47,20 @@ spec fn Game.is_step_empty(self, minute: Int) -> Bool {
   every guest in @guests { not guest.is_here(minute) }
 }
 
+// Whether it's on tonight's timetable, between those two minutes or at either.
+spec fn Game.happens(self, news: News, first: Int, last: Int) -> Bool {
+  first <= news.minute <= last and any guest in @guests {
+    guest.who() == news.who and guest.has_event(news.event, news.minute)
+  }
+}
+
+// Whether the page has gained just what happens in those minutes.
+spec fn Game.is_announced(self, before: Page, page: Page, first: Int, last: Int) -> Bool {
+  every news: News {
+    page.news.has(news) == (before.news.has(news) or @happens(news, first, last))
+  }
+}
+
 // Whether it's the same evening as `before`, and each guest is due at the same time.
 spec fn Game.has_list_of(self, before: Game) -> Bool {
   @evening == before.evening
@@ -64,6 +78,7 @@ spec fn Game.has_guests_of(self, before: Game) -> Bool {
 
 pub fn Game.new(edit page: Page) -> Game {
   claim result.is_ready() and not result.is_over()
+  claim result.is_announced(old page, page, 0, 0)
 
   var game = Game {}
   page.write(narrator.introduction)
@@ -90,6 +105,24 @@ pub fn Game.play(edit self, line: Str, edit page: Page) {
     @evening == old @evening + 1
       and @minute == 0
       and every guest in old @guests { old @minute + 1 >= guest.arrives + 10 }
+  }
+
+  // Everything that happens in those minutes is announced, and nothing else, whoever is listening.
+  claim if @evening == old @evening { @is_announced(old page, page, old @minute + 1, @minute) }
+
+  // So are the first arrival of a new evening, and a meeting that ends the one before it.
+  claim if @evening != old @evening {
+    every news: News {
+      if news.event != :shadow_leaves {
+        page.news.has(news)
+          == ((old page).news.has(news)
+            or @happens(news, 0, 0)
+            or (news.event == :they_meet
+              and news.minute == old @minute + 1
+              and @has_met(news.who)
+              and not (old self).has_met(news.who)))
+      }
+    }
   }
 
   claim @has_quit == (command.parse(line) == :quit)
@@ -136,6 +169,8 @@ fn Game.united_tonight(self) -> List<Dignitary> {
 }
 
 fn Game.read_pocket_book(self, edit page: Page) {
+  claim page.news == (old page).news
+
   entries = @guests.filter_map(guest => guest.notes.text(guest.who()))
   if entries.is_empty() { page.write(narrator.blank_pocket_book) }
   for entry in entries { page.write(entry) }
@@ -145,7 +180,10 @@ fn Game.speak(edit self, remark: Remark, edit page: Page) {
   proved require @is_ready()
 
   claim @has_list_of(old self) and @minute == old @minute and @has_quit == old @has_quit
-  claim @are_in_step(@minute + 1)
+  claim @are_in_step(@minute + 1) and page.news == (old page).news
+
+  // A remark neither makes nor undoes a meeting, until its minute is up.
+  claim every who: Dignitary { @has_met(who) == (old self).has_met(who) }
 
   if @others().first_where(other => other.is_called_by(remark)) is some(called) {
     @turn_to(called, edit page)
@@ -162,7 +200,7 @@ fn Game.speak(edit self, remark: Remark, edit page: Page) {
 fn Game.turn_to(edit self, caller: Caller, edit page: Page) {
   proved require @is_here(caller)
 
-  claim self == Game { ..old self, listener: caller }
+  claim self == Game { ..old self, listener: caller } and page.news == (old page).news
 
   @listener = caller
   guest = @guests[@place_of(caller.who)]
@@ -174,6 +212,7 @@ fn Game.turn_to(edit self, caller: Caller, edit page: Page) {
 
 fn Game.open_evening(edit self, edit page: Page) {
   claim @evening == old @evening + 1 and @minute == 0 and @are_in_step(0)
+  claim @is_announced(old page, page, 0, 0)
   claim every who: Dignitary { @has_met(who) == (old self).has_met(who) }
 
   // Whoever is still to be held comes back, and both they and their shadow remember you.
@@ -196,6 +235,7 @@ fn Game.open_evening(edit self, edit page: Page) {
 
 fn Game.pass_minute(edit self, edit page: Page) {
   claim @minute == old @minute + 1 and @has_guests_of(old self)
+  claim @is_announced(old page, page, @minute, @minute)
 
   @minute += 1
   @announce_events(edit page)
@@ -203,10 +243,20 @@ fn Game.pass_minute(edit self, edit page: Page) {
 
 fn Game.announce_events(edit self, edit page: Page) {
   claim @has_guests_of(old self)
+  claim @is_announced(old page, page, @minute, @minute)
 
-  for edit guest in @guests {
+  for place, edit guest in @guests {
+    invariant every news: News {
+      page.news.has(news)
+        == ((old page).news.has(news)
+          or (news.minute == @minute and any i in 0..place {
+            (old @guests)[i].who() == news.who and (old @guests)[i].has_event(news.event, @minute)
+          }))
+    }
+
     if guest.visit(@minute).event() is some(event) {
-      page.write(narrator.announce(event, guest, @minute))
+      news = News { minute: @minute, who: guest.who(), event }
+      page.announce(news, narrator.announce(event, guest, @minute))
       if event == :shadow_arrives { guest.notes.note_subject() }
     }
   }
@@ -220,9 +270,10 @@ fn Game.wait_for_company(edit self, edit page: Page) {
   claim @are_in_step(@minute) and not @is_step_empty(@minute)
   claim every who: Dignitary { @has_met(who) == (old self).has_met(who) }
   claim if every guest in old @guests { guest.is_done(old @minute) } {
-    @evening == old @evening + 1 and @minute == 0
+    @evening == old @evening + 1 and @minute == 0 and @is_announced(old page, page, 0, 0)
   } else {
-    @has_guests_of(old self)
+    @is_announced(old page, page, old @minute + 1, @minute)
+      and @has_guests_of(old self)
       and @minute >= old @minute
       and every skipped in old @minute..@minute { @is_step_empty(skipped) }
   }
@@ -236,18 +287,22 @@ fn Game.wait_for_company(edit self, edit page: Page) {
   }
 
   start = @minute
-  var arrivals = Page {}
+  var arrivals = Page()
   while @company().is_empty() {
     invariant @has_guests_of(old self) and @minute >= start
     invariant every skipped in start..@minute { @is_step_empty(skipped) }
     invariant every guest in @guests { guest.is_done(@minute) == guest.is_done(start) }
+    invariant every news: News {
+      arrivals.news.has(news) == @happens(news, start + 1, @minute)
+    }
+
     decreases 9 * @guests.size + 10 - @minute
 
     @pass_minute(edit arrivals)
   }
 
   if @minute > start { page.write(narrator.quiet_spell(@minute - start)) }
-  page.paragraphs.append(arrivals.paragraphs)
+  page.append(arrivals)
 }
 
 // Everyone who is at the door. Owners come first, since they're in more of a hurry.
@@ -280,7 +335,7 @@ fn Game.is_evening_over(self) -> Bool {
 fn Game.prompt(edit self, edit page: Page) {
   proved require not @is_step_empty(@minute)
 
-  claim self == Game { ..old self, listener: @listener }
+  claim self == Game { ..old self, listener: @listener } and page.news == (old page).news
   claim @listener is some(caller) and @is_here(caller)
   claim if old @listener is some(caller) and @is_here(caller) { @listener == caller }
 

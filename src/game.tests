@@ -4,13 +4,13 @@ import ./script
 type Session { game: Game, all: List<Text>, last: Text }
 
 fn Session.new() -> Session {
-  var page = Page {}
+  var page = Page()
   game = Game.new(edit page)
   Session { game, all: page.paragraphs, last: page.paragraphs.join("\n") }
 }
 
 fn Session.say(edit self, line: Str) {
-  var page = Page {}
+  var page = Page()
   @game.play(line, edit page)
   @last = page.paragraphs.join("\n")
   @all.append(page.paragraphs)

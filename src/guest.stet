@@ -9,7 +9,7 @@ import ./remark { Remark }
 import ./shadow { Shadow }
 import ./shadow_hearing
 import ./shadow_speech
-import ./visit { Visit, shadow_delay }
+import ./visit { Event, Visit, shadow_delay }
 
 pub data Guest {
   owner: Owner,
@@ -59,6 +59,18 @@ pub spec fn Guest.is_here(self, minute: Int) -> Bool {
 // Whether the shadow has come, and has either met its owner or gone indoors.
 pub spec fn Guest.is_done(self, minute: Int) -> Bool {
   minute >= @arrives + 10 and not @is_shadow_here(minute)
+}
+
+// The timetable, as the spec gives it.
+pub spec fn Guest.has_event(self, event: Event, minute: Int) -> Bool {
+  is_held = @owner.stay >= 10
+  match event {
+    :owner_arrives => minute == @arrives
+    :owner_leaves => minute == @arrives + @owner.stay and not is_held
+    :shadow_arrives => minute == @arrives + 10 and not is_held
+    :they_meet => minute == @arrives + 10 and is_held
+    :shadow_leaves => minute == @arrives + 10 + @shadow.stay and not is_held
+  }
 }
 
 pub fn Guest.expect_at(edit self, minute: Size) {

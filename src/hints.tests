@@ -14,7 +14,7 @@ import ./shadow_speech
 
 // Returns the prose on one line, as a player would read it.
 fn printed(prose: Str) -> Text {
-  var page = Page {}
+  var page = Page()
   page.write(prose)
   page.paragraphs.join(" ")
 }
@@ -259,7 +259,7 @@ type Novice {
 }
 
 fn play(edit game: Game, line: Str) -> List<Text> {
-  var page = Page {}
+  var page = Page()
   game.play(line, edit page)
   page.paragraphs
 }
@@ -281,7 +281,7 @@ fn Novice.speak(edit self, edit game: Game, prompt: Str) -> List<Text> {
 }
 
 test "hints alone are enough to win the game" {
-  var page = Page {}, novice = Novice {}
+  var page = Page(), novice = Novice {}
   var game = Game.new(edit page), paragraphs = copy page.paragraphs
   for _ in 0..1000 {
     if game.is_over() { break }

@@ -11,12 +11,12 @@ Options is cli.Cli
 
 fn show(edit page: Page) {
   for line in page.lines() { Console.print(line) }
-  page = Page {}
+  page = Page()
 }
 
 fn main() -> u8 {
   _ = cli.read<Options>("chancellor") catch e { return cli.report(e) }
-  var input = io.stdin(), page = Page {}
+  var input = io.stdin(), page = Page()
   var game = Game.new(edit page)
   show(edit page)
   while not game.is_over() {
