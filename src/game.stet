@@ -125,6 +125,23 @@ pub fn Game.play(edit self, line: Str, edit page: Page) {
     }
   }
 
+  // What you say to an owner reaches them, and if it keeps them to the tenth minute, they meet.
+  claim every place, before in old @guests {
+    if command.parse(line) is none
+        and (old self).addressee(Remark(line)) == Caller { who: before.who(), form: :owner } {
+      owner = before.owner_after(Remark(line), old @minute)
+      if @evening == old @evening {
+        @guests[place].owner == owner
+      } else {
+        @has_met(before.who()) == (owner.stay >= 10)
+      }
+    }
+  }
+
+  claim every who: Dignitary {
+    if (old self).has_met(who) { @has_met(who) }
+  }
+
   claim @has_quit == (command.parse(line) == :quit)
 
   match command.parse(line) {
@@ -176,20 +193,45 @@ fn Game.read_pocket_book(self, edit page: Page) {
   for entry in entries { page.write(entry) }
 }
 
+fn Game.addressee(self, remark: Remark) -> Caller {
+  proved require @is_ready()
+
+  claim @is_here(result)
+
+  // You keep your listener unless you call someone else, and anyone at the door can be called.
+  claim result == @listener or result.is_called_by(remark)
+  claim every caller: Caller {
+    if @is_here(caller) and caller != @listener and caller.is_called_by(remark) {
+      result != @listener
+    }
+  }
+
+  @others().first_where(other => other.is_called_by(remark))
+    else @listener
+    else panic("the prompt chose a listener")
+}
+
 fn Game.speak(edit self, remark: Remark, edit page: Page) {
   proved require @is_ready()
 
   claim @has_list_of(old self) and @minute == old @minute and @has_quit == old @has_quit
   claim @are_in_step(@minute + 1) and page.news == (old page).news
 
+  // The remark reaches whoever it's for, and changes nobody else.
+  claim every place, before in old @guests {
+    addressee = (old self).addressee(remark)
+    is_for_owner = addressee == Caller { who: before.who(), form: :owner }
+    is_for_shadow = addressee == Caller { who: before.who(), form: :shadow }
+    @guests[place].owner
+        == (if is_for_owner { before.owner_after(remark, @minute) } else { before.owner })
+      and (is_for_shadow or @guests[place].shadow == before.shadow)
+  }
+
   // A remark neither makes nor undoes a meeting, until its minute is up.
   claim every who: Dignitary { @has_met(who) == (old self).has_met(who) }
 
-  if @others().first_where(other => other.is_called_by(remark)) is some(called) {
-    @turn_to(called, edit page)
-  }
-
-  listener = @listener else panic("the prompt chose a listener")
+  listener = @addressee(remark)
+  if listener != @listener { @turn_to(listener, edit page) }
   edit guest = @guests[@place_of(listener.who)]
   page.write(match listener.form {
     :owner => guest.tell_owner(remark, @minute)

@@ -101,6 +101,13 @@ pub fn Guest.caller(self, minute: Size) -> Caller? {
   }
 }
 
+// Returns the owner as the remark would leave them, for claims to use.
+pub fn Guest.owner_after(self, remark: Remark, minute: Size) -> Owner {
+  require @visit(minute).stage() == :owner_here
+
+  @owner.after(owner_hearing.interpret(remark, @owner), minute - @arrives)
+}
+
 // Returns the owner's answer.
 pub fn Guest.tell_owner(edit self, remark: Remark, minute: Size) -> Text {
   require @visit(minute).stage() == :owner_here
@@ -108,6 +115,7 @@ pub fn Guest.tell_owner(edit self, remark: Remark, minute: Size) -> Text {
 
   claim @is_in_step(minute + 1) and @is_owner_here(minute)
   claim @who() == (old self).who() and @arrives == old @arrives and @shadow == old @shadow
+  claim @owner == (old self).owner_after(remark, minute)
 
   move = owner_hearing.interpret(remark, @owner)
   reply = @owner.respond(move, minute - @arrives)

@@ -220,6 +220,15 @@ pub fn Owner.respond(edit self, move: Move, elapsed: Size) -> Reply {
   reply
 }
 
+// Returns the owner as `respond` would leave them, for claims to use.
+pub fn Owner.after(self, move: Move, elapsed: Size) -> Owner {
+  require elapsed < @stay
+
+  var owner = copy self
+  _ = owner.respond(move, elapsed)
+  owner
+}
+
 fn Owner.longest_stay(self, elapsed: Size) -> Int {
   limit = elapsed + 1 + most_to_spare
   if @told > passages_before_doubt { limit } else { min(limit, shadow_delay - 1) }
