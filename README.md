@@ -57,8 +57,9 @@ Proved:
   costs one minute, and two ever after.
 - Once a line is found to be mixed, the owner asks again, and nothing about them changes: not their
   opinion of you, their doubt, their place in the tale or how long they mean to stay.
-- Whatever an owner remembers, there are ten remarks that hold them on their next visit, if you
-  attend to them from the moment they arrive.
+- From any point of any game, you can still win. Each evening ends, you're asked for a line in the
+  very minute that an owner arrives, and ten remarks then hold them, whatever they remember. That the
+  lines for those remarks are heard as they're meant is only tested, for each owner in each mood.
 
 Only tested:
 - On generated games, read from the printed text: each line takes one minute, each shadow is
@@ -79,3 +80,4 @@ All of it is in src/. The prose in scripts/ gives the game away.
 - remark, phrases, tone and the two `_hearing` modules turn a line into a move. The two `_speech`
   modules, narrator and scripts/ turn what happens into prose.
 - guest, guest_list and game put those together, and main reads and prints.
+- winning is a player that exists only to prove that the game can always be won.

@@ -1,4 +1,6 @@
 // The evenings at the door. This takes the player's lines and writes pages, and uses no ports.
+part winning
+
 import ./caller { Caller }
 import ./cast { Dignitary }
 import ./command

@@ -1,3 +1,4 @@
+import ./moods { every_mood, offended }
 import ./script
 
 // A game, with all that it has printed, and what it printed last.
@@ -355,6 +356,7 @@ test "whatever you say, lines take a minute, shadows take ten, and you can still
     }
   }
 
+  if not session.game.is_won() { expect play_to_win(session.game) == :won }
   session.play_well(200)
   expect session.game.is_won()
 
@@ -376,8 +378,22 @@ test "after a week of offending and boring everybody, you can still win" {
   expect session.game.guests.all(
     guest => guest.owner.regard == :offended and guest.shadow.regard == :offended
   )
+  expect play_to_win(session.game) == :won
   session.play_well(200)
   expect session.game.is_won()
+}
+
+// The proof in winning.stet rests on this.
+test "each line of the winning player is heard as it's meant, in every mood" {
+  who = each(Dignitary.all)
+  for mood in every_mood(who) {
+    forgiven = offended(mood).after(:apology, 0)
+    for owner in [mood, offended(mood), forgiven, mood.after(:praise, 0)] {
+      if owner.told >= 9 { continue }  // The ninth passage takes the last minute.
+      line = best_line(owner)
+      expect (line, is_understood(line, owner)) == (line, true)
+    }
+  }
 }
 
 test "a puzzled shadow varies its answer, and always suggests a question" {

@@ -111,6 +111,19 @@ pub spec fn Owner.minutes_of_tale(self) -> Int {
   if @is_doubting or @told > 3 { @told + 1 } else { @told }
 }
 
+// What a player would say who had learned everything.
+pub fn Owner.best_move(self) -> Move {
+  if @regard == :offended { return :apology }
+  if @told == 0 { return :subject }
+  if @is_doubting { :praise } else { :follow_up }
+}
+
+// Whether there's time for an apology if one is owed, and to get past the doubt in nine minutes.
+pub spec fn Owner.can_be_held(self, elapsed: Int) -> Bool {
+  apology = if @regard == :offended { 1 } else { 0 }
+  @stay > elapsed + apology and (@told > 3 or elapsed + apology + 5 - @minutes_of_tale() <= 9)
+}
+
 // What a move wins or loses, as NOTES.md gives it. This is kept apart from `react` and
 // `minutes_won`, which it checks.
 spec fn Owner.worth_of(self, move: Move) -> Int {
@@ -183,6 +196,11 @@ pub fn Owner.respond(edit self, move: Move, elapsed: Size) -> Reply {
   // An offense lasts until an apology, and an apology always ends it.
   claim (@regard == :offended)
     == (move is :insult | :sore_spot or (old @regard == :offended and move != :apology))
+
+  // While they can still be held, the best move keeps it so.
+  claim if (old self).can_be_held(elapsed) and move == (old self).best_move() {
+    @can_be_held(elapsed + 1)
+  }
 
   // The tale goes no faster than the clock.
   claim @who == old @who and @minutes_of_tale() <= (old self).minutes_of_tale() + 1

@@ -1,0 +1,174 @@
+// Rule 6: whatever you've said, you can still win. This is a player who proves it, by winning from
+// any point of any game. The game never calls it.
+part of game
+
+import ./owner { Owner }
+import ./owner_hearing
+import ./script
+
+// The player gives up if one of its own lines isn't heard as it was meant. Hearing goes by keywords
+// and isn't proved, so the tests try each of those lines.
+pub type Outcome = won | misheard | lost
+
+pub fn play_to_win(take game: Game) -> Outcome {
+  proved require game.is_ready() and not game.is_over()
+  claim result != :lost
+
+  // By the second evening, everyone is on the list.
+  game.sit_out_evening()
+  for at, who in Dignitary.all {
+    invariant game.is_playable() and (game.is_won() or game.evening >= 2)
+    invariant every other: Dignitary {
+      if Int(other) < at { game.has_met(other) }
+    }
+
+    game.sit_out_evening()
+    game.wait_for_arrival(who)
+    if not game.hold(who) { return :misheard }
+  }
+
+  if game.is_won() { :won } else { :lost }
+}
+
+spec fn Game.is_playable(self) -> Bool { not @has_quit and (@is_won() or @is_ready()) }
+
+spec fn Game.keeps_meetings_of(self, before: Game) -> Bool {
+  every who: Dignitary {
+    if before.has_met(who) { @has_met(who) }
+  }
+}
+
+// No evening goes on forever.
+fn Game.sit_out_evening(edit self) {
+  proved require @is_playable()
+
+  claim @is_playable() and @keeps_meetings_of(old self)
+  claim @is_won() or (@evening == old @evening + 1 and @minute == 0)
+
+  tonight = @evening
+  for lines in 0..9 * @guests.size + 9 {
+    invariant @is_playable() and @keeps_meetings_of(old self)
+    invariant @evening == tonight and @has_list_of(old self) and (@is_won() or @minute >= lines)
+
+    if @is_won() { return }
+    var page = Page()
+    @play("", edit page)
+    if @evening > tonight { return }
+  }
+}
+
+// The game always asks for a line in the very minute that an owner arrives.
+fn Game.wait_for_arrival(edit self, who: Dignitary) {
+  proved require @is_playable() and (@is_won() or (@evening >= 2 and @minute == 0))
+
+  claim @is_playable() and @keeps_meetings_of(old self) and @evening == old @evening
+  claim @has_met(who) or any guest in @guests { guest.who() == who and guest.arrives == @minute }
+
+  if @is_won() or @united.has(who) { return }
+  place = @place_of(who)
+  arrives = @guests[place].arrives
+  for lines in 0..arrives {
+    invariant @is_ready() and not @is_over() and @keeps_meetings_of(old self)
+    invariant @has_list_of(old self) and lines <= @minute <= arrives
+
+    if @minute == arrives { return }
+    var page = Page()
+    @play("", edit page)
+    prove @guests[place].who() == who and @guests[place].is_here(arrives)
+    prove @minute <= arrives and not @has_met(who)
+  }
+}
+
+// Returns false if a line was misheard.
+fn Game.hold(edit self, who: Dignitary) -> Bool {
+  proved require @is_playable()
+  proved require @has_met(who)
+    or any guest in @guests { guest.who() == who and guest.arrives == @minute }
+
+  claim @is_playable() and @keeps_meetings_of(old self) and @evening >= old @evening
+  claim if result { @has_met(who) }
+
+  if @united.has(who) or @united_tonight().has(who) { return true }
+  place = @place_of(who)
+  for elapsed in 0..10 {
+    invariant @is_playable() and @keeps_meetings_of(old self) and @evening >= old @evening
+    invariant if elapsed == 10 {
+      @has_met(who)
+    } else {
+      @has_list_of(old self) and @is_holding(place, elapsed)
+    }
+
+    if not @say_best_line(place, elapsed) { return false }
+  }
+
+  true
+}
+
+spec fn Game.is_holding(self, place: Size, elapsed: Int) -> Bool {
+  place < @guests.size
+    and @minute == @guests[place].arrives + elapsed
+    and @guests[place].owner.can_be_held(elapsed)
+}
+
+// Returns false if the line would be misheard.
+fn Game.say_best_line(edit self, place: Size, elapsed: Size) -> Bool {
+  proved require @is_playable() and elapsed < 10 and @is_holding(place, elapsed)
+
+  claim @is_playable() and @keeps_meetings_of(old self) and @evening >= old @evening
+  claim if result and elapsed == 9 { @has_met((old @guests)[place].who()) }
+  claim if result and elapsed < 9 { @has_list_of(old self) and @is_holding(place, elapsed + 1) }
+
+  guest = @guests[place]
+  prove not @has_met(guest.who())
+  line = best_line(guest.owner)
+  remark = Remark(line)
+  spec caller = Caller { who: guest.who(), form: :owner }
+  if not is_understood(line, guest.owner) { return false }
+
+  // A proof only knows about calls that have returned, so these two are made here.
+  _addressee = @addressee(remark)
+  _owner = guest.owner_after(remark, @minute)
+  prove @is_here(caller)
+  prove caller.is_called_by(remark)
+  prove _addressee == caller or not _addressee.is_called_by(remark)
+  prove _addressee == caller
+  prove _owner.can_be_held(elapsed + 1)
+  var page = Page()
+  @play(line, edit page)
+  prove if elapsed < 9 {
+    @evening == old @evening and @guests[place].is_here(old @minute + 1)
+  }
+
+  true
+}
+
+fn best_line(owner: Owner) -> Text {
+  part = script.of(owner.who)
+  words: Text = match owner.best_move() {
+    :apology => "I am sorry"
+    :subject => "tell me about {part.tale.subject}"
+    :praise => "I admire {part.pride.point}"
+    else => "what about {part.tale.passages[owner.told - 1].hook}?"
+  }
+
+  "{owner.who.title}, {words}"
+}
+
+// Whether the line calls this owner and nobody else, and they take it for the best move.
+fn is_understood(line: Str, owner: Owner) -> Bool {
+  claim if result {
+    command.parse(line) is none
+      and owner_hearing.interpret(Remark(line), owner) == owner.best_move()
+      and every caller: Caller {
+        caller.is_called_by(Remark(line)) == (caller == Caller { who: owner.who, form: :owner })
+      }
+  }
+
+  remark = Remark(line)
+  command.parse(line) is none
+    and owner_hearing.interpret(remark, owner) == owner.best_move()
+    and Dignitary.all.all(who => {
+      Caller { who, form: :owner }.is_called_by(remark) == (who == owner.who)
+        and not Caller { who, form: :shadow }.is_called_by(remark)
+    })
+}
