@@ -71,8 +71,8 @@ Only tested:
   forward. What a shadow confides is true. A player who only follows printed hints wins the game.
 - By examples: the pocket-book and the ceremonies.
 
-Indexes, such as into a tale's passages, are checked at run time, as is the rule that you only speak
-to someone who is at the door.
+The game's own code is proved not to crash, whatever you type, unless memory runs out or a counter
+overflows. The libraries that it calls aren't covered.
 
 ## The code
 All of it is in src/. The prose in scripts/ gives the game away.

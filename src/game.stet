@@ -208,9 +208,7 @@ fn Game.addressee(self, remark: Remark) -> Caller {
     }
   }
 
-  @others().first_where(other => other.is_called_by(remark))
-    else @listener
-    else panic("the prompt chose a listener")
+  @others().first_where(other => other.is_called_by(remark)) else @listener else never
 }
 
 fn Game.speak(edit self, remark: Remark, edit page: Page) {
@@ -362,10 +360,9 @@ fn Game.others(self) -> List<Caller> { @company().filter(caller => caller != @li
 fn Game.place_of(self, who: Dignitary) -> Size {
   proved require is_listed(@guests, who)
 
-  claim never panics
   claim result < @guests.size and @guests[result].who() == who
 
-  @guests.find_where(guest => guest.who() == who) else panic("a caller is one of tonight's guests")
+  @guests.find_where(guest => guest.who() == who) else never
 }
 
 fn Game.is_evening_over(self) -> Bool {

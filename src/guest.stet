@@ -104,6 +104,7 @@ pub fn Guest.caller(self, minute: Size) -> Caller? {
 // Returns the owner as the remark would leave them, for claims to use.
 pub fn Guest.owner_after(self, remark: Remark, minute: Size) -> Owner {
   require @visit(minute).stage() == :owner_here
+  proved require @is_in_step(minute)
 
   @owner.after(owner_hearing.interpret(remark, @owner), minute - @arrives)
 }

@@ -1,4 +1,6 @@
 // Reads the player's lines from standard input, and prints the game's answers.
+must only panic explicitly
+
 import cli
 import io
 import ./game { Game }

@@ -47,6 +47,8 @@ const weekdays: List<Text> = [
 pub fn clock(minute: Size) -> Text { "{7 + minute / 60}:{(minute % 60).zero_pad(2)}" }
 
 pub fn evening_opens(evening: Int) -> Text {
+  require evening >= 1
+
   "~ ~ ~ {weekdays[(evening - 1) % weekdays.size]} EVENING ~ ~ ~"
 }
 
@@ -57,6 +59,8 @@ pub const evening_closes = "That is everyone. You bolt the door, and put the sto
 pub fn quiet_spell(minutes: Int) -> Text { "The step is empty for {minutes.with_noun("minute")}." }
 
 pub fn announce(event: Event, guest: Guest, minute: Size) -> Text {
+  proved require guest.has_event(event, minute)
+
   title = guest.who().title
   news = match event {
     :owner_arrives => "The {title} arrives. {owner_speech.arrival(guest.owner)}"
@@ -103,6 +107,8 @@ pub fn ending(evenings: Size) -> Text {
 pub fn turn_to(caller: Caller) -> Text { "You turn to the {caller.title()}." }
 
 pub fn prompt(minute: Size, listener: Caller, visit: Visit, others: [Caller]) -> Text {
+  require visit.stage() is :owner_here | :shadow_here
+
   held = if listener.form == :owner { "held {visit.elapsed} of {shadow_delay}, " } else { "" }
   also = others.map(other => " | also here: {other.name()}").join("")
   "[{clock(minute)} | {listener.title()} | {held}{visit.to_spare()} to spare{also}]"

@@ -9,6 +9,9 @@ const most_to_spare = 4
 // reassured.
 const passages_before_doubt = 3
 
+// With the doubt, these fill the ten minutes.
+pub const passages_in_tale = 9
+
 // What a remark amounts to.
 pub type Move =
   | subject     // names what they love
@@ -54,6 +57,10 @@ pub type Reply =
   | waits
   | is_puzzled(times_before: Size)
 
+pub spec fn Reply.has_passage(self) -> Bool {
+  self is :begins_tale | :goes_on | :goes_on_unheard | :is_reassured | :is_delighted
+}
+
 pub type Owner {
   pub readonly who: Dignitary,
 
@@ -74,6 +81,7 @@ pub type Owner {
 }
   claim if @is_doubting { @told == passages_before_doubt }
   claim if @was_urged { @told > 0 }
+  claim @told <= passages_in_tale
 
   // Nobody stays the ten minutes without telling their tale past the point of doubt.
   claim if @stay >= 10 { @told > passages_before_doubt }
@@ -147,6 +155,7 @@ spec fn Owner.worth_of(self, move: Move) -> Int {
 // `elapsed` is how many minutes they had been at the door when the remark began.
 pub fn Owner.respond(edit self, move: Move, elapsed: Size) -> Reply {
   require elapsed < @stay
+  proved require elapsed < 10 and @told < passages_in_tale
 
   // They hear the remark out, and never come to have more than four minutes in hand.
   claim @stay > elapsed
@@ -202,6 +211,9 @@ pub fn Owner.respond(edit self, move: Move, elapsed: Size) -> Reply {
     @can_be_held(elapsed + 1)
   }
 
+  // A reply has a passage only if there's one to give.
+  claim if result.has_passage() { @told > 0 }
+
   // The tale goes no faster than the clock.
   claim @who == old @who and @minutes_of_tale() <= (old self).minutes_of_tale() + 1
 
@@ -241,6 +253,7 @@ pub fn Owner.respond(edit self, move: Move, elapsed: Size) -> Reply {
 // Returns the owner as `respond` would leave them, for claims to use.
 pub fn Owner.after(self, move: Move, elapsed: Size) -> Owner {
   require elapsed < @stay
+  proved require elapsed < 10 and @told < passages_in_tale
 
   var owner = copy self
   _ = owner.respond(move, elapsed)
@@ -267,6 +280,8 @@ fn minutes_won(reply: Reply) -> Int {
 }
 
 fn Owner.react(edit self, move: Move) -> Reply {
+  proved require @told < passages_in_tale
+
   match move {
     :insult | :sore_spot => {
       @regard = :offended
@@ -295,7 +310,10 @@ fn Owner.react(edit self, move: Move) -> Reply {
     :mention_of_shadow => :disowns_shadow
     :personal_question => :drops_hint
     :silence => :waits
-    :unclear | :follow_up | :urging => :is_puzzled(replace(edit @times_puzzled, @times_puzzled + 1))
+    :unclear | :follow_up | :urging => {
+      @times_puzzled += 1
+      :is_puzzled(@times_puzzled - 1)
+    }
   }
 }
 
@@ -309,7 +327,7 @@ fn Owner.begin_tale(edit self) -> Reply {
 
 // One "go on" passes for interest, but two in a row don't.
 fn Owner.go_on(edit self, is_urged: Bool) -> Reply {
-  proved require not @is_doubting
+  proved require not @is_doubting and @told < passages_in_tale
 
   if @told == passages_before_doubt {
     @is_doubting = true
@@ -324,6 +342,8 @@ fn Owner.go_on(edit self, is_urged: Bool) -> Reply {
 }
 
 fn Owner.hear_in_doubt(edit self, move: Move) -> Reply {
+  proved require @is_doubting
+
   is_enough = move == :praise or (move == :compliment and @who.trusts_compliments())
   if not is_enough { return :still_doubts }
   @is_doubting = false

@@ -17,6 +17,8 @@ pub fn arrival(owner: Owner) -> Text {
 
 // `owner` is as the remark left them.
 pub fn answer(reply: Reply, owner: Owner) -> Text {
+  proved require if reply.has_passage() { owner.told > 0 }
+
   manner = script.of(owner.who).manner
   temper = script.of(owner.who).temper
   pride = script.of(owner.who).pride
@@ -83,4 +85,8 @@ pub fn rest_of_tale(owner: Owner) -> Text? {
     """
 }
 
-fn latest_passage(owner: Owner) -> Passage { script.of(owner.who).tale.passages[owner.told - 1] }
+fn latest_passage(owner: Owner) -> Passage {
+  proved require owner.told > 0
+
+  script.of(owner.who).tale.passages[owner.told - 1]
+}

@@ -193,6 +193,8 @@ fn root(word: Str) -> Str {
 
 // Returns the place of the negation that applies to the word at `at`.
 fn negation_of(words: [Text], at: Size) -> Size? {
+  require at < words.size
+
   if at > 0 and words[at - 1] == "no" { return at - 1 }
   var negation: Size? = none, before: Size = max(at - negation_reach, 0)
   while before < at {

@@ -1,5 +1,6 @@
 // The shape of a dignitary's part: all the prose and vocabulary that is theirs alone.
 import ./cast { Dignitary, Topic }
+import ./owner { passages_in_tale }
 import ./remark { Vocabulary }
 import ./scripts/admiral
 import ./scripts/architect
@@ -33,11 +34,8 @@ pub data Manner {
 }
 
 // What they would happily talk about all night.
-pub data Tale {
-  subject: Text,
-  subject_words: Vocabulary,
-  passages: List<Passage>,  // There are enough to fill the ten minutes.
-}
+pub data Tale { subject: Text, subject_words: Vocabulary, passages: List<Passage> }
+  where passages.size == passages_in_tale
 
 // A minute of the tale. It ends on something that's worth asking about, which `hook` names.
 pub data Passage { hook: Text, text: Text }

@@ -116,7 +116,10 @@ pub fn Shadow.respond(edit self, move: Move, elapsed: Size) -> Reply {
     :listening | :kindness | :apology => @confide(@next_secret() else return :has_told_all)
     :question_on_subject => :explains_subject
     :question_on_itself => :muses
-    :unclear => :is_puzzled(replace(edit @times_puzzled, @times_puzzled + 1))
+    :unclear => {
+      @times_puzzled += 1
+      :is_puzzled(@times_puzzled - 1)
+    }
   }
 }
 

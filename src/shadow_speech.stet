@@ -11,6 +11,8 @@ const number_words: List<Text> = [
 
 // `owner` is as tonight's talk left them.
 pub fn arrival(shadow: Shadow, owner: Owner) -> Text {
+  proved require owner.stay < 10
+
   voice = script.of(owner.who).shadow
   if shadow.visits == 1 {
     return "{voice.entrance} {if owner.told > 0 { advice(owner) } else { voice.slip }}"
@@ -30,6 +32,8 @@ pub fn arrival(shadow: Shadow, owner: Owner) -> Text {
 
 // Says why the owner got away tonight.
 fn advice(owner: Owner) -> Text {
+  proved require owner.stay < 10
+
   part = script.of(owner.who)
   he = owner.who.he
   if owner.regard == :offended {

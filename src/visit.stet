@@ -2,7 +2,7 @@
 
 pub const shadow_delay = 10
 
-pub type Stay = Int where it >= 1
+pub type Stay = Size where it >= 1
 
 // `elapsed` counts minutes from the owner's arrival, and is negative before it. Each stay is how
 // many minutes that one means to spend at the door in all.
@@ -29,6 +29,8 @@ pub fn Visit.stage(self) -> Stage {
 
 // How many more minutes whoever is at the door means to stay.
 pub fn Visit.to_spare(self) -> Int {
+  require @stage() is :owner_here | :shadow_here
+
   if @elapsed < shadow_delay {
     @owner_stay - @elapsed
   } else {
