@@ -45,6 +45,11 @@ spec fn Game.is_here(self, caller: Caller) -> Bool {
   }
 }
 
+// Unless they have met, the pair are on tonight's list, and both remember you.
+spec fn Game.carries_on(self, before: Guest) -> Bool {
+  @united.has(before.who()) or any guest in @guests { guest.remembers(before) }
+}
+
 spec fn Game.is_step_empty(self, minute: Int) -> Bool {
   every guest in @guests { not guest.is_here(minute) }
 }
@@ -140,6 +145,14 @@ pub fn Game.play(edit self, line: Str, edit page: Page) {
     }
   }
 
+  // Only what you say to them changes what a pair think of you, even when the evening ends.
+  claim every before in old @guests {
+    if command.parse(line) is not none or (old self).addressee(Remark(line)).who != before.who() {
+      @carries_on(before)
+    }
+  }
+
+  // No meeting is ever undone.
   claim every who: Dignitary {
     if (old self).has_met(who) { @has_met(who) }
   }
@@ -257,10 +270,7 @@ fn Game.open_evening(edit self, edit page: Page) {
   claim @is_announced(old page, page, 0, 0)
   claim every who: Dignitary { @has_met(who) == (old self).has_met(who) }
 
-  // Whoever is still to be held comes back, and both they and their shadow remember you.
-  claim every before in old @guests {
-    @united.has(before.who()) or any guest in @guests { guest.remembers(before) }
-  }
+  claim every before in old @guests { @carries_on(before) }
 
   newly_united = @united_tonight()
   @united.extend(newly_united)
@@ -309,6 +319,7 @@ fn Game.wait_for_company(edit self, edit page: Page) {
   proved require @are_in_step(@minute) and not @is_won() and @evening >= 1
 
   claim terminates
+  claim every before in old @guests { @carries_on(before) }
   claim @are_in_step(@minute) and not @is_step_empty(@minute)
   claim every who: Dignitary { @has_met(who) == (old self).has_met(who) }
   claim if every guest in old @guests { guest.is_done(old @minute) } {

@@ -129,6 +129,7 @@ pub fn Guest.tell_shadow(edit self, remark: Remark, minute: Size) -> Text {
   require @visit(minute).stage() == :shadow_here
 
   claim @is_shadow_here(minute) and @arrives == old @arrives and @owner == old @owner
+  claim Shadow.respond returned _
 
   move = shadow_hearing.interpret(remark, @shadow, @who())
   reply = @shadow.respond(move, minute - @arrives - shadow_delay)

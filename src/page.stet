@@ -21,7 +21,7 @@ pub fn Page.new() -> Page { Page {} }
 
 // Blank lines in the prose separate its paragraphs. Its other line breaks are only spaces.
 pub fn Page.write(edit self, prose: Str) {
-  claim @news == old @news
+  claim @news == old @news and @paragraphs.size > (old @paragraphs).size
 
   for paragraph in prose.split_text("\n\n") { @paragraphs.push(paragraph.words().list().join(" ")) }
 }
