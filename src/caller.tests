@@ -18,3 +18,10 @@ test "talking about someone doesn't call them" {
   expect not architect.is_called_by(Remark(each("The Architect can wait", "Who is the architect?")))
   expect not admirals_shadow.is_called_by(Remark(each("Shadow rabbits?", "Where is your shadow?")))
 }
+
+test "everyone answers to the name that the prompt gives them, and to nobody else's" {
+  caller = Caller { who: each(Dignitary.all), form: each(Form.all) }
+  other = Caller { who: each(Dignitary.all), form: each(Form.all) }
+  line = each("{caller.name()}", "{caller.name()}, I am sorry", "Sorry, {caller.name()}")
+  expect other.is_called_by(Remark(line)) == (other.name() == caller.name())
+}

@@ -308,6 +308,16 @@ table Line       | text: Str {
 type Run = Int where 1 <= it <= 10
 type Step = repeat(Line, Run) | say(Line) | play_well(Run) | type_anything(Text)
 
+// Checks that the prompt is true to the announcements: an owner has been held since they arrived.
+fn Session.check_prompt(self) {
+  [time, title, status, ..] = @all[@all.size - 1][1..].split_text(" | ").list() else return
+  if not status.starts_with("held ") { return }
+  arrival = @news().last_where(item => item.ends_with("The {title} arrives"))
+    else panic("the listener was never announced")
+  held = minute_of(time) - minute_of(arrival)
+  expect [1, 2, 3, 4].any(spare => status.starts_with("held {held} of 10, {spare} to spare"))
+}
+
 fn minute_of(text: Str) -> Int { text[2..4].to_int() else panic("not a time") }
 
 // Says the line, and checks from the printed page alone that it took one minute.
@@ -315,6 +325,7 @@ fn Session.say_timed(edit self, line: Str) {
   if @game.is_won() { return }
   before = minute_of(@all[@all.size - 1][1..])
   @say(line)
+  @check_prompt()
   if @last.contains("EVENING ~") or @last.ends_with("THE END") { return }
   idle = match @last.cut_text("The step is empty for ").1 {
     some(rest) => rest.cut(' ').0.to_int() else panic("not a number")

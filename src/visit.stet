@@ -31,6 +31,10 @@ pub fn Visit.stage(self) -> Stage {
 pub fn Visit.to_spare(self) -> Int {
   require @stage() is :owner_here | :shadow_here
 
+  // There's always this minute, and when the spare ones are up, so is their stay.
+  claim result >= 1
+  claim @elapsed + result == if @stage() == :owner_here { @owner_stay } else { 10 + @shadow_stay }
+
   if @elapsed < shadow_delay {
     @owner_stay - @elapsed
   } else {
