@@ -25,64 +25,6 @@ pub type Game {
   claim guest_list.are_all_different(@guests) and guest_list.are_nine_minutes_apart(@guests)
   claim every who in @united { who.first_evening <= @evening }
 
-// What's true whenever the game waits for a line.
-pub spec fn Game.is_ready(self) -> Bool {
-  @evening >= 1 and @are_in_step(@minute) and @listener is some(caller) and @is_here(caller)
-}
-
-spec fn Game.are_in_step(self, minute: Int) -> Bool {
-  every guest in @guests { guest.is_in_step(minute) }
-}
-
-spec fn Game.is_here(self, caller: Caller) -> Bool {
-  any guest in @guests {
-    guest.who() == caller.who
-      and if caller.form == :owner {
-        guest.is_owner_here(@minute)
-      } else {
-        guest.is_shadow_here(@minute)
-      }
-  }
-}
-
-// Unless they have met, the pair are on tonight's list, and both remember you.
-spec fn Game.carries_on(self, before: Guest) -> Bool {
-  @united.has(before.who()) or any guest in @guests { guest.remembers(before) }
-}
-
-spec fn Game.is_step_empty(self, minute: Int) -> Bool {
-  every guest in @guests { not guest.is_here(minute) }
-}
-
-// Whether it's on tonight's timetable, between those two minutes or at either.
-spec fn Game.happens(self, news: News, first: Int, last: Int) -> Bool {
-  first <= news.minute <= last and any guest in @guests {
-    guest.who() == news.who and guest.has_event(news.event, news.minute)
-  }
-}
-
-// Whether the page has gained just what happens in those minutes.
-spec fn Game.is_announced(self, before: Page, page: Page, first: Int, last: Int) -> Bool {
-  every news: News {
-    page.news.has(news) == (before.news.has(news) or @happens(news, first, last))
-  }
-}
-
-// Whether it's the same evening as `before`, and each guest is due at the same time.
-spec fn Game.has_list_of(self, before: Game) -> Bool {
-  @evening == before.evening
-    and @united == before.united
-    and @guests.size == before.guests.size
-    and every place, guest in @guests { guest.who() == before.guests[place].who() }
-}
-
-// Whether it's the same evening as `before`, and no owner or shadow has changed.
-spec fn Game.has_guests_of(self, before: Game) -> Bool {
-  @has_list_of(before) and every place, guest in @guests {
-    guest.owner == before.guests[place].owner and guest.shadow == before.guests[place].shadow
-  }
-}
-
 pub fn Game.new(edit page: Page) -> Game {
   claim result.is_ready() and not result.is_over()
   claim result.is_announced(old page, page, 0, 0)
@@ -187,13 +129,6 @@ fn Game.is_won(self) -> Bool {
   claim result == every who: Dignitary { @has_met(who) }
 
   Dignitary.all.all(who => @united.has(who) or @united_tonight().has(who))
-}
-
-// Whether they have met their shadow, tonight or before.
-spec fn Game.has_met(self, who: Dignitary) -> Bool {
-  @united.has(who) or any guest in @guests {
-    guest.who() == who and guest.owner.stay >= 10 and @minute >= guest.arrives + 10
-  }
 }
 
 fn Game.united_tonight(self) -> List<Dignitary> {
@@ -334,6 +269,8 @@ fn Game.wait_for_company(edit self, edit page: Page) {
   if @is_evening_over() {
     page.write(narrator.evening_closes)
     @open_evening(edit page)
+
+    // Someone is still to be held, so there's a first guest, who is at the door already.
     prove every who: Dignitary { @has_met(who) or is_listed(@guests, who) }
     prove @guests.size > 0 and @guests[0].is_owner_here(0)
     return
@@ -343,12 +280,9 @@ fn Game.wait_for_company(edit self, edit page: Page) {
   var arrivals = Page()
   while @company().is_empty() {
     invariant @has_guests_of(old self) and @minute >= start
-    invariant every skipped in start..@minute { @is_step_empty(skipped) }
-    invariant every guest in @guests { guest.is_done(@minute) == guest.is_done(start) }
-    invariant every news: News {
-      arrivals.news.has(news) == @happens(news, start + 1, @minute)
-    }
 
+    // No visit can end on an empty step, so someone is still to come.
+    invariant every guest in @guests { guest.is_done(@minute) == guest.is_done(start) }
     decreases 9 * @guests.size + 10 - @minute
 
     @pass_minute(edit arrivals)
@@ -396,4 +330,71 @@ fn Game.prompt(edit self, edit page: Page) {
   if listener != @listener { @turn_to(listener, edit page) }
   visit = @guests[@place_of(listener.who)].visit(@minute)
   page.write(narrator.prompt(@minute, listener, visit, @others()))
+}
+
+// The rest of this file defines the terms that its claims use.
+
+// What's true whenever the game waits for a line.
+pub spec fn Game.is_ready(self) -> Bool {
+  @evening >= 1 and @are_in_step(@minute) and @listener is some(caller) and @is_here(caller)
+}
+
+spec fn Game.are_in_step(self, minute: Int) -> Bool {
+  every guest in @guests { guest.is_in_step(minute) }
+}
+
+spec fn Game.is_here(self, caller: Caller) -> Bool {
+  any guest in @guests {
+    guest.who() == caller.who
+      and if caller.form == :owner {
+        guest.is_owner_here(@minute)
+      } else {
+        guest.is_shadow_here(@minute)
+      }
+  }
+}
+
+// Unless they have met, the pair are on tonight's list, and both remember you.
+spec fn Game.carries_on(self, before: Guest) -> Bool {
+  @united.has(before.who()) or any guest in @guests { guest.remembers(before) }
+}
+
+spec fn Game.is_step_empty(self, minute: Int) -> Bool {
+  every guest in @guests { not guest.is_here(minute) }
+}
+
+// Whether it's on tonight's timetable, between those two minutes or at either.
+spec fn Game.happens(self, news: News, first: Int, last: Int) -> Bool {
+  first <= news.minute <= last and any guest in @guests {
+    guest.who() == news.who and guest.has_event(news.event, news.minute)
+  }
+}
+
+// Whether the page has gained just what happens in those minutes.
+spec fn Game.is_announced(self, before: Page, page: Page, first: Int, last: Int) -> Bool {
+  every news: News {
+    page.news.has(news) == (before.news.has(news) or @happens(news, first, last))
+  }
+}
+
+// Whether it's the same evening as `before`, and each guest is due at the same time.
+spec fn Game.has_list_of(self, before: Game) -> Bool {
+  @evening == before.evening
+    and @united == before.united
+    and @guests.size == before.guests.size
+    and every place, guest in @guests { guest.who() == before.guests[place].who() }
+}
+
+// Whether it's the same evening as `before`, and no owner or shadow has changed.
+spec fn Game.has_guests_of(self, before: Game) -> Bool {
+  @has_list_of(before) and every place, guest in @guests {
+    guest.owner == before.guests[place].owner and guest.shadow == before.guests[place].shadow
+  }
+}
+
+// Whether they have met their shadow, tonight or before.
+spec fn Game.has_met(self, who: Dignitary) -> Bool {
+  @united.has(who) or any guest in @guests {
+    guest.who() == who and guest.owner.stay >= 10 and @minute >= guest.arrives + 10
+  }
 }

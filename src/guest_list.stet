@@ -35,14 +35,7 @@ pub fn draw_up(take returning: List<Guest>, evening: Size) -> List<Guest> {
   }
 
   var guests = in_order(returning, evening)
-  spec unscheduled = guests
-  for place, edit guest in guests {
-    invariant every i in 0..guests.size { guests[i].remembers(unscheduled[i]) }
-    invariant are_nine_minutes_apart(guests[..place])
-    invariant every i in 0..place { guests[i].is_in_step(0) }
-
-    guest.expect_at(place * minutes_between_guests)
-  }
+  for place, edit guest in guests { guest.expect_at(place * minutes_between_guests) }
 
   guests
 }
@@ -66,7 +59,6 @@ fn in_order(take guests: List<Guest>, evening: Size) -> List<Guest> {
 
   for at, who in Dignitary.all {
     invariant are_all_different(guests)
-    invariant every guest in old guests { guests.has(guest) }
     invariant every other: Dignitary {
       is_listed(guests, other)
         == (is_listed(old guests, other) or (other.first_evening == evening and Int(other) < at))

@@ -17,7 +17,6 @@ pub fn play_to_win(take game: Game) -> Outcome {
   // By the second evening, everyone is on the list.
   game.sit_out_evening()
   for at, who in Dignitary.all {
-    invariant game.is_playable() and (game.is_won() or game.evening >= 2)
     invariant every other: Dignitary {
       if Int(other) < at { game.has_met(other) }
     }
@@ -68,12 +67,13 @@ fn Game.wait_for_arrival(edit self, who: Dignitary) {
   place = @place_of(who)
   arrives = @guests[place].arrives
   for lines in 0..arrives {
-    invariant @is_ready() and not @is_over() and @keeps_meetings_of(old self)
     invariant @has_list_of(old self) and lines <= @minute <= arrives
 
     if @minute == arrives { return }
     var page = Page()
     @play("", edit page)
+
+    // They're at the door in that minute, so the clock can't have run past it.
     prove @guests[place].who() == who and @guests[place].is_here(arrives)
     prove @minute <= arrives and not @has_met(who)
   }
@@ -91,7 +91,6 @@ fn Game.hold(edit self, who: Dignitary) -> Bool {
   if @united.has(who) or @united_tonight().has(who) { return true }
   place = @place_of(who)
   for elapsed in 0..10 {
-    invariant @is_playable() and @keeps_meetings_of(old self) and @evening >= old @evening
     invariant if elapsed == 10 {
       @has_met(who)
     } else {
@@ -129,8 +128,6 @@ fn Game.say_best_line(edit self, place: Size, elapsed: Size) -> Bool {
   _addressee = @addressee(remark)
   _owner = guest.owner_after(remark, @minute)
   prove @is_here(caller)
-  prove caller.is_called_by(remark)
-  prove _addressee == caller or not _addressee.is_called_by(remark)
   prove _addressee == caller
   prove _owner.can_be_held(elapsed + 1)
   var page = Page()
