@@ -36,43 +36,49 @@ doesn't know, can still be taken backwards: "Your dome leaks" passes for praise.
 that happens to have both sorts of word gets asked about. When it matters, say it plainly.
 
 ## What's proved, and what's tested
-The proofs are about the timetable, and about what each kind of remark does. Working out which kind
-a typed line is goes by keywords, and is only tested, as is all that's printed.
+The proofs are about the clock, the timetable, and what each kind of remark does. They stop at the
+words. Working out which kind a typed line is, and whom it calls, goes by keywords and is only
+tested. So is the wording of all that's printed.
 
-Proved:
-- The timetable brings a shadow exactly ten minutes after its owner, and has the two meet just when
-  the owner stays all ten. An evening isn't counted as over while a shadow is still to come.
+Proved, of the evenings:
 - Any line but `quit` takes one minute. The clock runs on from there only through minutes in which
-  nobody is at the door, and it always stops. Whenever you're asked for a line, your listener is at
-  the door, and no owner has more than four minutes in hand.
-- Each arrival and meeting in those minutes is announced, at its minute and whoever you're busy with,
-  and none is announced that the timetable doesn't have. The words of an announcement are only tested.
-- From their first evening on, each dignitary is due once a night until they have met their shadow,
-  and both come back with the opinion of you that they left with.
+  nobody is at the door, and it always stops.
+- A shadow comes exactly ten minutes after its owner, and the two meet just when the owner stays all
+  ten. No evening ends while a shadow is still to come.
+- Each arrival and meeting is announced in its minute, whoever you're busy with, and none is
+  announced that didn't happen. That the words fit the event, and come just once, is only tested.
+- From their first evening on, each dignitary is due once a night until they have met their shadow.
+  Only what you say to a pair changes what they think of you.
+- Whenever you're asked for a line, your listener is at the door, and no owner has more than four
+  minutes in hand.
+- From any point of any game, you can still win. If you wait, you're asked for a line in the very
+  minute that an owner next arrives, and ten remarks then hold them, whatever they remember. That
+  the lines for those remarks are heard as they're meant is only tested, in each of their moods.
+
+Proved, of each kind of remark:
 - Nobody stays ten minutes unless you've raised their subject, and then praised or reassured them.
 - An owner or a shadow who is offended stays so, even overnight, until you apologize, and an apology
   always works. An owner never forgets what has bored them.
-- Each kind of remark wins or loses just the minutes that NOTES.md gives, for owners and shadows.
-  Only rudeness, a sore spot, a dull topic or a goodbye ever shortens an owner's stay. A dull topic
-  costs one minute, and two ever after.
+- A remark wins or loses just the minutes that NOTES.md gives, within its limits. So a dull topic
+  costs one minute, and two ever after. Only an insult, a sore spot, a dull topic or a goodbye ever
+  shortens an owner's stay.
 - Once a line is found to be mixed, the owner asks again, and nothing about them changes: not their
   opinion of you, their doubt, their place in the tale or how long they mean to stay.
-- From any point of any game, you can still win. Each evening ends, you're asked for a line in the
-  very minute that an owner arrives, and ten remarks then hold them, whatever they remember. That the
-  lines for those remarks are heard as they're meant is only tested, for each owner in each mood.
+
+It's also proved that the game's own code can't crash, whatever you type, unless memory runs out or
+a counter overflows. That doesn't cover the libraries that it calls. That it finishes hearing every
+line is only tested.
 
 Only tested:
 - On generated games, read from the printed text: each line takes one minute, each shadow is
-  announced on time whoever you're busy with, and the game can still be won afterward.
+  announced on time, the prompt gives the minutes held, and the game can still be won afterward.
 - On combinations of phrases, for each dignitary: which lines are found mixed, that the words they
   then suggest will do, that a name doesn't change a remark, and that following a hint never
   offends. For each shadow, in each mood: what it takes each kind of line to mean.
-- For each owner and shadow, in each mood: nonsense gets a hint, and the hint's own words lead
+- For each owner and shadow, in each mood: nonsense gets a hint, and doing what it says leads
   forward. What a shadow confides is true. A player who only follows printed hints wins the game.
-- By examples: the pocket-book and the ceremonies.
-
-The game's own code is proved not to crash, whatever you type, unless memory runs out or a counter
-overflows. The libraries that it calls aren't covered.
+- By examples: reading and printing lines, the commands, the order of the guests, the pocket-book
+  and the ceremonies.
 
 ## The code
 All of it is in src/. The prose in scripts/ gives the game away.
