@@ -533,3 +533,20 @@ test "the Architect glows only if you like his dome" {
   expect admired.last.contains("You've noticed the dome?")
   expect admired.last.contains("[7:10 | Royal Architect | held 1 of 10, 3 to spare")
 }
+
+test "rudeness wins no minute by coming with a question" {
+  (line, answer, to_spare) = each(
+    ("You are boring. Are we done?", "I shall want an apology", 2),
+    ("Shut up, will you?", "I shall want an apology", 2),
+    ("How boring!", "how you meant that", 3),
+  )
+  var session = after(["ducks"])
+  session.say(line)
+  expect session.last.contains(answer)
+  expect session.last.ends_with("[7:02 | Admiral | held 2 of 10, {to_spare} to spare]")
+}
+
+test "a fair question doesn't offend by having a 'you' in it" {
+  session = after(["goodbye", "sandcastles", "recipe", "Do you think the client was ugly?"])
+  expect session.last.contains("A crab. He moved in")
+}
