@@ -329,3 +329,61 @@ test "a harsh word with nothing kind beside it is heard as usual, and so is a so
   expect heard("Don't you love ducks?", telling(:admiral, 0)) == :subject
   expect heard("What a lovely pond", telling(:admiral, 0)) == :sore_spot
 }
+
+// Returns questions that please them, or are at least harmless.
+fn fair_questions(who: Dignitary) -> List<Text> {
+  tale = script.of(who).tale
+  ["Are we done?", "What next?", "Why?", "{tale.subject}?", "What about {tale.passages[0].hook}?"]
+}
+
+test "a line that's rude to them offends, whatever it asks as well" {
+  who = each(Dignitary.all)
+  for owner in every_mood(who) {
+    for rude in ["you are ridiculous", "you're so boring", "you old fool", "go away", "shut up"] {
+      var lines: List<Text> = ["{rude}, aren't you?", "{rude}, will you?"]
+      for question in fair_questions(who) {
+        lines.append(["{rude}. {question}", "{rude}, {question}", "{question} {rude}"])
+      }
+
+      for line in lines { expect (line, heard(line, owner)) == (line, Move.insult) }
+    }
+
+    for line in ["Aren't you a fool?", "Why are you so dull?", "Is that all you have, idiot?"] {
+      expect (line, heard(line, owner)) == (line, Move.insult)
+    }
+  }
+}
+
+test "scoffing that looks like a question, or comes with one, neither pleases nor offends" {
+  who = each(Dignitary.all)
+  for owner in every_mood(who) {
+    var lines: List<Text> = ["How boring!", "how very silly", "What nonsense", "What a dull story"]
+    for scoff in ["this is boring", "how absurd", "what an idiot", "she sounds stupid"] {
+      lines.push("{scoff}, isn't it?")
+      for question in fair_questions(who) {
+        lines.append(["{scoff}! {question}", "{question} {scoff}!"])
+      }
+    }
+
+    for line in lines { expect (line, heard(line, owner)) == (line, Move.mixed) }
+  }
+}
+
+test "a question about someone else is fair, however politely it's put" {
+  who = each(Dignitary.all)
+  for owner in every_mood(who).filter(owner => not owner.is_doubting) {
+    for word in ["ugly", "stupid", "a coward", "silly", "dull"] {
+      for line in [
+        "Was he {word}?",
+        "Do you think he was {word}?",
+        "Was he {word}, do you suppose?",
+        "Can you tell me if he was {word}?",
+        "Did you find him {word}?",
+        "Thank you. Was he {word}?",
+        "Where were you? Was he {word}?",
+      ] {
+        expect (line, heard(line, owner) is :insult | :mixed) == (line, false)
+      }
+    }
+  }
+}

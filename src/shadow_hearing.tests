@@ -140,3 +140,17 @@ test "a word for dullness hurts only when it's said of someone or something" {
     expect (line, heard(line, who)) == (line, Move.insult)
   }
 }
+
+test "a question doesn't excuse being rude to a shadow, and a fair one doesn't hurt it" {
+  who = each(Dignitary.all)
+  for (question, meaning) in sample_lines(who).filter(((line, _)) => line.ends_with("?")) {
+    for rude in ["You are boring", "You are pathetic", "Go away", "You old fool"] {
+      for line in ["{rude}. {question}", "{question} {rude}"] {
+        expect (line, heard(line, who)) == (line, Move.insult)
+      }
+    }
+
+    line = "{question} Can you tell me why {who.he} felt a fool?"
+    expect (line, heard(line, who)) == (line, meaning)
+  }
+}
