@@ -41,6 +41,9 @@
   right thing (two). The Chancellor accepts only the right praise. A bare "yes" is an insult.
 - An insult or their sore spot loses a minute, and they answer nothing else until you apologize,
   except to say that a line was mixed. An apology that's owed works even in a mixed line.
+- It's fair to ask whether someone else is ugly or dull, but a question excuses nothing that's aimed
+  at the listener. Other scoffing is mixed if it comes with a question or looks like one, as in "A
+  mutiny? How absurd!" or "How boring!". A goodbye that comes with a question sends nobody away.
 - A bare "Nonsense!" is mixed while they doubt, since it may mean "no". At other times it's an
   insult.
 - Their own job and one other topic bore each of them. That loses a minute, and two ever after.

@@ -19,6 +19,9 @@ pub fn interpret(remark: Remark, owner: Owner) -> Move {
 fn meaning(remark: Remark, owner: Owner) -> Move {
   move = first_impression(remark, owner)
   if move == :apology and owner.regard == :offended { return move }
+
+  // A question shows interest, so "A mutiny? How absurd!" could be meant either way.
+  if move is not :insult | :sore_spot and phrases.scoffs(remark) { return :mixed }
   praise_words = script.of(owner.who).pride.praise_words
   if move != :insult and not tone.shows_unkindness(remark, praise_words) { return move }
   is_also_kind = move == :compliment

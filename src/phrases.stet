@@ -1,5 +1,5 @@
 // Words that mean the same to everybody.
-import ./remark { Remark, Vocabulary }
+import ./remark { Clause, Remark, Vocabulary }
 
 pub const greetings = Vocabulary(`
   hello, hi, hey, ahoy, greetings, welcome, evening, good day, how are you, how do you do,
@@ -70,6 +70,18 @@ const insults = Vocabulary(`
 const dismissals = Vocabulary("shut up, go away, get lost, piss off, dont care")
 const second_person = Vocabulary("you, youre")
 
+// The "you" in these doesn't aim an insult, as in "Do you think the crab was ugly?"
+const polite_frames = Vocabulary(`
+  thank you, you think, you suppose, you tell, you say, you said, you mean, you feel, you find,
+  you call him, you call her, who could call you, who would call you
+  `)
+
+// These only look like questions, as in "How very dull!" and "Why are you so dull?"
+const exclaiming = Vocabulary("how, what")
+const exclaiming_at_length = Vocabulary("what a, what an")
+const taunting = Vocabulary("why are you so, are you always so, must you be so")
+const padding = exclaiming.plus(taunting).plus(Vocabulary("very, utter, utterly, you are, of you"))
+
 pub const ridicule = Vocabulary(`
   silly, ridiculous, absurd, childish, foolish, pathetic, nonsense, undignified, fraud,
   waste of time
@@ -87,11 +99,32 @@ pub fn is_apology(remark: Remark) -> Bool {
 
 // It's fair to ask whether something is dull, or whether the crab was ugly, but not to say so.
 pub fn is_rude(remark: Remark, mocking_words: Vocabulary = mockery) -> Bool {
-  if remark.is_question {
-    return remark.affirms(insults) and remark.mentions(second_person)
+  if not remark.is_question {
+    return remark.affirms(insults) or remark.affirms(mocking_words) or remark.affirms(dismissals)
   }
 
-  remark.affirms(insults) or remark.affirms(mocking_words) or remark.affirms(dismissals)
+  // Beside a question, it has to be aimed at the listener.
+  has_you = remark.clauses.any(clause => is_aimed(clause))
+  remark.clauses.any(clause => {
+    (clause.suggests(insults) and is_aimed(clause))
+      or (has_you and clause.opens_with(insults))
+      or (clause.affirms(dismissals) and is_statement(clause))
+      or (clause.affirms(mocking_words) and is_statement(clause) and is_aimed(clause))
+  })
+}
+
+// Whether it says something rude of anyone or anything, and doesn't just ask.
+pub fn scoffs(remark: Remark) -> Bool {
+  remark.clauses.any(clause => clause.affirms(abuse) and is_statement(clause))
+}
+
+fn is_aimed(clause: Clause) -> Bool { clause.without(polite_frames).mentions(second_person) }
+
+fn is_statement(clause: Clause) -> Bool {
+  if not clause.is_question() or clause.opens_with(exclaiming_at_length) { return true }
+  is_rhetorical =
+    clause.opens_with(taunting) or (clause.opens_with(exclaiming) and not clause.has_question_mark)
+  is_rhetorical and clause.without(padding).is_only(abuse)
 }
 
 pub fn is_encouraging(remark: Remark) -> Bool {

@@ -50,6 +50,11 @@ const fresh_starts = Vocabulary(`
   at all youre, at all your, werent you, isnt that, wasnt that
   `)
 
+// A question that opens with one of these denies nothing, as in "Aren't you a fool?"
+const leading_questions = Vocabulary(`
+  isnt, arent, wasnt, werent, doesnt, didnt, dont you, hasnt, havent
+  `)
+
 // Repeating one of these doesn't show that you were listening.
 const common_words = Vocabulary(`
   the, and, but, for, you, your, she, her, him, his, they, them, their, its, ive, that, this, there,
@@ -133,6 +138,8 @@ pub fn Clause.is_only(self, vocabulary: Vocabulary) -> Bool { vocabulary.phrases
 
 pub fn Clause.opens_with(self, vocabulary: Vocabulary) -> Bool { vocabulary.is_at(@words, 0) }
 
+pub fn Clause.is_question(self) -> Bool { @has_question_mark or @opens_with(question_openers) }
+
 pub fn Clause.mentions(self, vocabulary: Vocabulary) -> Bool { vocabulary.is_in(@words) }
 
 // Like `mentions`, but "you are not silly" doesn't affirm "silly".
@@ -142,6 +149,16 @@ pub fn Clause.affirms(self, vocabulary: Vocabulary) -> Bool {
   }
 
   false
+}
+
+// Like `affirms`, but "Isn't it silly?" and "Why isn't it silly?" suggest "silly" too.
+pub fn Clause.suggests(self, vocabulary: Vocabulary) -> Bool {
+  start = if @words.first() == "why" { 1 } else { 0 }
+  if not @has_question_mark or not leading_questions.is_at(@words, start) {
+    return @affirms(vocabulary)
+  }
+
+  Clause { words: @words[start + 1..], has_question_mark: true }.affirms(vocabulary)
 }
 
 // Whether one of the phrases is negated. A negation is used up by a phrase in `unless_after`, so
