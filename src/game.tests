@@ -550,3 +550,11 @@ test "a fair question doesn't offend by having a 'you' in it" {
   session = after(["goodbye", "sandcastles", "recipe", "Do you think the client was ugly?"])
   expect session.last.contains("A crab. He moved in")
 }
+
+test "an apology for not apologizing works, and a refusal doesn't" {
+  (line, answer) = each(
+    ("I am sorry I did not apologize sooner", "Handsomely said"),
+    ("I will never apologize", "until it says it is sorry"),
+  )
+  expect after(["You fool", line]).last.contains(answer)
+}
