@@ -1,5 +1,5 @@
 import ./cast { Dignitary }
-import ./moods { doubting, every_mood, telling }
+import ./moods { doubting, every_mood, offended, telling }
 import ./owner_speech
 
 fn heard(line: Str, owner: Owner) -> Move { interpret(Remark(line), owner) }
@@ -385,5 +385,47 @@ test "a question about someone else is fair, however politely it's put" {
         expect (line, heard(line, owner) is :insult | :mixed) == (line, false)
       }
     }
+  }
+}
+
+const refusing_lines: List<Text> = [
+  "I am not sorry",
+  "I am not at all sorry",
+  "I did not apologize",
+  "I don't apologise",
+  "I will never apologize",
+  "I refuse to apologize",
+  "I won't say sorry",
+  "I'm not going to apologize",
+  "no apologies",
+  "it wasn't my fault",
+  "I won't take it back",
+  "I'll never forgive you",
+  "you'll be sorry",
+  "you should apologize",
+]
+
+const apologizing_lines: List<Text> = [
+  "sorry",
+  "I do apologize",
+  "it was my fault",
+  "I take it back",
+  "I didn't mean it",
+  "won't you forgive me?",
+  "I can't apologize enough",
+  "I can't tell you how sorry I am",
+  "I should not have said that sorry",
+]
+
+test "an apology mends things whatever is said with it, and a refusal alone never does" {
+  owner = offended(telling(each(Dignitary.all), 1))
+  for refusal in refusing_lines {
+    for apology in apologizing_lines {
+      for line in ["{apology}", "{apology} {refusal} before", "{refusal} before, but {apology}"] {
+        expect (line, heard(line, owner)) == (line, Move.apology)
+      }
+    }
+
+    expect (refusal, heard(refusal, owner) == :apology) == (refusal, false)
   }
 }
