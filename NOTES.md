@@ -40,7 +40,8 @@
   stops, and they won't stay past nine minutes, until you reassure them (one minute) or praise the
   right thing (two). The Chancellor accepts only the right praise. A bare "yes" is an insult.
 - An insult or their sore spot loses a minute, and they answer nothing else until you apologize,
-  except to say that a line was mixed. An apology that's owed works even in a mixed line.
+  except to say that a line was mixed. An apology that's owed works whatever comes with it, even a
+  refusal. A refusal alone, as in "I will never apologize", mends nothing.
 - It's fair to ask whether someone else is ugly or dull, but a question excuses nothing that's aimed
   at the listener. Other scoffing is mixed if it comes with a question or looks like one, as in "A
   mutiny? How absurd!" or "How boring!". A goodbye that comes with a question sends nobody away.

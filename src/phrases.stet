@@ -1,5 +1,5 @@
 // Words that mean the same to everybody.
-import ./remark { Clause, Remark, Vocabulary }
+import ./remark { Clause, Remark, Vocabulary, emphases }
 
 pub const greetings = Vocabulary(`
   hello, hi, hey, ahoy, greetings, welcome, evening, good day, how are you, how do you do,
@@ -59,8 +59,15 @@ const apologies = Vocabulary(`
   wrong, take it back, didnt mean, i regret
   `)
 
-const refusals =
-  Vocabulary("not sorry, not apologize, not apologise, wont apologize, wont apologise")
+// Not just any negation refuses, since "I can't apologize enough" doesn't.
+const refusing = Vocabulary(`
+  not, never, wont, shant, dont, isnt, wasnt, refuse to, not going to, not say, never say, wont say,
+  youll be, you will be, you should, you should be, why should i
+  `)
+
+const refusals = refusing.followed_by(
+  Vocabulary("sorry, apologize, apologise, my fault, my mistake, take it back")
+).plus(Vocabulary("no apology, no apologies, forgive you"))
 
 const insults = Vocabulary(`
   idiot, stupid, fool, moron, ugly, pompous, windbag, coward, liar, useless, stink, hate you, fuck,
@@ -94,7 +101,9 @@ pub const abuse = insults.plus(mockery).plus(dismissals)
 pub fn is_farewell(remark: Remark) -> Bool { remark.affirms(farewells) and not remark.is_question }
 
 pub fn is_apology(remark: Remark) -> Bool {
-  remark.mentions(apologies) and not remark.mentions(refusals)
+  remark.clauses.any(clause => {
+    clause.mentions(apologies) and clause.without(emphases).without(refusals).mentions(apologies)
+  })
 }
 
 // It's fair to ask whether something is dull, or whether the crab was ugly, but not to say so.

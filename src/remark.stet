@@ -24,6 +24,11 @@ pub fn Vocabulary.plus(self, other: Vocabulary) -> Vocabulary {
   vocabulary_of(@phrases + other.phrases)
 }
 
+// Returns each of these phrases, followed by each of the others.
+pub fn Vocabulary.followed_by(self, other: Vocabulary) -> Vocabulary {
+  vocabulary_of(@phrases.flat_map(first => other.phrases.map(second => first + second)))
+}
+
 fn vocabulary_of(take phrases: List<Words>) -> Vocabulary {
   phrases.retain(phrase => not phrase.is_empty())
   first_words = Set.of(phrases.map(phrase => phrase[0]))
@@ -43,6 +48,12 @@ const plain_negations = Vocabulary(`
 const negations = plain_negations.plus(Vocabulary(`
   werent, havent, hasnt, hadnt, couldnt, shouldnt, cannot, far from, anything but, no need
   `))
+
+// These only strengthen a negation.
+pub const emphases = Vocabulary(`
+  at all, in the least, in the slightest, in any way, the least bit, a bit, one bit, for a moment,
+  for one moment, for a minute, for one minute, for a second, ever, even, possibly, really, remotely
+  `)
 
 // A negation stops at these, as in "nothing but a fraud" and "you couldn't be more brave".
 const fresh_starts = Vocabulary(`
