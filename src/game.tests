@@ -558,3 +558,14 @@ test "an apology for not apologizing works, and a refusal doesn't" {
   )
   expect after(["You fool", line]).last.contains(answer)
 }
+
+test "a denial reaches the mockery that it denies, and no further" {
+  (doubting, line, answer) = each(
+    (admiral_doubting(), "I do not think that you are at all ridiculous", "an egg in my best hat"),
+    (admiral_doubting(), "I won't lie - you are a fool", "I shall want an apology"),
+    (chancellor_doubting(), "You are not a fraud and you kept your word", "did get her rabbit"),
+  )
+  var session = copy doubting
+  session.say(line)
+  expect session.last.contains(answer)
+}
