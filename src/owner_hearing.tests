@@ -429,3 +429,40 @@ test "an apology mends things whatever is said with it, and a refusal alone neve
     expect (refusal, heard(refusal, owner) == :apology) == (refusal, false)
   }
 }
+
+test "a denial of mockery reassures, however it's stressed" {
+  owner = doubting(each(Dignitary.all))
+  for opening in ["I don't", "I do not for one moment", "Nobody could possibly", "I'd never ever"] {
+    for middle in ["think you", "think that you are", "think that it was"] {
+      for stress in ["", "at all", "in the least", "even remotely", "the least bit"] {
+        line = "{opening} {middle} {stress} ridiculous"
+        expect (line, heard(line, owner)) == (line, Move.compliment)
+      }
+    }
+  }
+}
+
+fn pleasure_in(line: Str, owner: Owner) -> Move? {
+  move = heard(line, owner)
+  if move is :praise | :compliment { move } else { none }
+}
+
+test "a denial and another remark please the same, however they're joined" {
+  who = each(Dignitary.all)
+  owner = each(telling(who, 0), doubting(who))
+  denials: List<Text> = ["you are not a fraud", "it isn't ridiculous", "it was never childish"]
+  for second in kind_lines(who) + insulting_lines + slighting_lines(who) {
+    for first in denials + ["no", "I won't lie"] {
+      var joints: List<Text> = [" - ", " -- ", "--", "—", " – ", "… "]
+      if denials.has(first) and second.starts_with("you") {
+        joints.append([" ", " and ", " because "])
+      }
+
+      pleasure = pleasure_in("{first}, {second}", owner)
+      for joint in joints {
+        line = "{first}{joint}{second}"
+        expect (line, pleasure_in(line, owner)) == (line, pleasure)
+      }
+    }
+  }
+}
