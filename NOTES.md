@@ -45,6 +45,7 @@
 - It's fair to ask whether someone else is ugly or dull, but a question excuses nothing that's aimed
   at the listener. Other scoffing is mixed if it comes with a question or looks like one, as in "A
   mutiny? How absurd!" or "How boring!". A goodbye that comes with a question sends nobody away.
+- A "not" reaches six words ahead, leaving out the likes of "at all", and stops at a comma or a dash.
 - A bare "Nonsense!" is mixed while they doubt, since it may mean "no". At other times it's an
   insult.
 - Their own job and one other topic bore each of them. That loses a minute, and two ever after.

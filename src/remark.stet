@@ -55,11 +55,15 @@ pub const emphases = Vocabulary(`
   for one moment, for a minute, for one minute, for a second, ever, even, possibly, really, remotely
   `)
 
+// A denial is over once it has reached its word, as in "not a fraud and you kept your word".
+const finished_denials = Vocabulary("fraud, fool, foolish, silly, ridiculous, absurd, childish")
+  .followed_by(Vocabulary("you, youre, your, and you, and youre, and your, because"))
+
 // A negation stops at these, as in "nothing but a fraud" and "you couldn't be more brave".
-const fresh_starts = Vocabulary(`
+const fresh_starts = finished_denials.plus(Vocabulary(`
   but, be more, been more, is more, anything more, anything so, heard such, seen such, at all you,
   at all youre, at all your, werent you, isnt that, wasnt that
-  `)
+  `))
 
 // A question that opens with one of these denies nothing, as in "Aren't you a fool?"
 const leading_questions = Vocabulary(`
@@ -85,8 +89,13 @@ const courtesies = Vocabulary(`
 // These are part of a name that they come before.
 const honorifics = Vocabulary("my, dear, lord, madam, dame, sir, mr")
 
-// A negation reaches this many words ahead, as in "I don't think you are at all silly".
+// A negation reaches this many words ahead, as in "I don't think you are so very silly".
 const negation_reach = 6
+
+// These use up none of that reach, as in "I don't think that you are in the least silly".
+const fillers = emphases.plus(Vocabulary("that"))
+
+const dashes: List<Text> = [" - ", "--", "–", "—", "…"]
 
 pub fn Remark.new(line: Str) -> Remark { remark_of(clauses_of(line)) }
 
@@ -224,7 +233,7 @@ fn negation_of(words: [Text], at: Size) -> Size? {
   require at < words.size
 
   if at > 0 and words[at - 1] == "no" { return at - 1 }
-  var negation: Size? = none, before: Size = max(at - negation_reach, 0)
+  var negation: Size? = none, before = start_of_reach(words, at)
   while before < at {
     if fresh_starts.is_at(words, before) {
       negation = none
@@ -237,6 +246,34 @@ fn negation_of(words: [Text], at: Size) -> Size? {
   }
 
   negation
+}
+
+// Returns the first place from which a negation would reach the word at `at`.
+fn start_of_reach(words: [Text], at: Size) -> Size {
+  require at < words.size
+  claim result <= at
+
+  var start = at, counted = 0
+  while start > 0 and counted < negation_reach {
+    invariant start <= at
+
+    if fillers.phrase_ending(words[..start]) is some(filler) {
+      start -= filler.size
+    } else {
+      start -= 1
+      counted += 1
+    }
+  }
+
+  start
+}
+
+fn Vocabulary.phrase_ending(self, words: [Text]) -> read Words? {
+  claim if result is some(phrase) { phrase.size <= words.size }
+
+  @phrases.first_where(
+    phrase => phrase.size <= words.size and words.last_items(phrase.size) == phrase
+  )
 }
 
 fn Vocabulary.is_in(self, words: [Text]) -> Bool {
@@ -255,7 +292,8 @@ fn Vocabulary.phrase_at(self, words: [Text], at: Size) -> read Words? {
 }
 
 fn clauses_of(text: Str) -> List<Clause> {
-  plain = unicode.lower(text).replace("'", "").replace("’", "")
+  var plain = unicode.lower(text).replace("'", "").replace("’", "")
+  for dash in dashes { plain = plain.replace(dash, ",") }
   var clauses = List<Clause>()
   stretches = plain.split('?').list()
   for place, stretch in stretches {
