@@ -569,3 +569,10 @@ test "a denial reaches the mockery that it denies, and no further" {
   session.say(line)
   expect session.last.contains(answer)
 }
+
+test "the praise that the Chancellor asks for wins its minute in the middle of his tale" {
+  var session = chancellor_doubting()
+  for line in ["You kept your word", "go on", "You kept your word"] { session.say(line) }
+  expect session.last.contains("I have kept every promise")
+  expect session.last.contains("held 7 of 10, 4 to spare")
+}
