@@ -269,8 +269,8 @@ test "the answer to a mixed line gives words that really will do" {
     quoted = (answer.cut_text(" '").1 else panic("nothing is quoted")).cut('\'').0
     move = heard(quoted, owner)
 
-    // The Chancellor's tale has "word" in it, so there it may count as listening.
-    expect move == :praise or (not owner.is_doubting and move is :follow_up | :urging)
+    // The Chancellor's tale has "word" in it, so just then it counts as listening.
+    expect move == :praise or (not owner.is_doubting and move == :follow_up)
   }
 }
 
@@ -462,6 +462,23 @@ test "a denial and another remark please the same, however they're joined" {
       for joint in joints {
         line = "{first}{joint}{second}"
         expect (line, pleasure_in(line, owner)) == (line, pleasure)
+      }
+    }
+  }
+}
+
+test "the right praise wins its minute at every point of the tale, whatever of it is mentioned" {
+  who = each(Dignitary.all)
+  part = script.of(who)
+  for told in 1..8 {
+    var owner = telling(who, told)
+    _ = owner.respond(:urging, 0)  // After this, a mere "go on" would win nothing.
+    if owner.is_doubting { continue }
+    topics = part.tale.passages[..told].map(passage => passage.hook) + [part.tale.subject, ""]
+    for praise in kind_lines(who)[..2] {
+      for topic in topics {
+        line = "{praise}, {topic}"
+        expect (line, heard(line, owner) is :praise | :follow_up) == (line, true)
       }
     }
   }
