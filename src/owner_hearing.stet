@@ -3,7 +3,7 @@ import ./cast { Topic }
 import ./owner { Move, Owner }
 import ./phrases
 import ./remark { Remark }
-import ./script { Manner, Passage, Tale }
+import ./script { Manner, Passage, Script }
 import ./tone
 
 // Their own name only says whom the remark is for, so nothing below this gets to see it.
@@ -39,8 +39,7 @@ fn first_impression(remark: Remark, owner: Owner) -> Move {
   if remark.affirms(part.temper.sore_words) { return :sore_spot }
   if phrases.is_farewell(remark) { return :farewell }
   if owner.is_doubting { return answer_to_doubt(remark, owner) }
-  if interest(remark, part.tale, part.tale.passages[..owner.told]) is some(move) { return move }
-  if remark.affirms(part.pride.praise_words) { return :praise }
+  if interest(remark, part, part.tale.passages[..owner.told]) is some(move) { return move }
   topic = small_talk(remark, part.manner)
   if owner.told > 0 and is_about_tale(remark, topic) { return :urging }
   if topic is some(found) { return :small_talk(found) }
@@ -77,13 +76,17 @@ fn answer_to_doubt(remark: Remark, owner: Owner) -> Move {
 }
 
 // A word from the tale is never small talk, so it's safe to ask about the King if they brought him
-// up.
-fn interest(remark: Remark, tale: Tale, told: [Passage]) -> Move? {
+// up. Praise comes before anything that would only be a "go on".
+fn interest(remark: Remark, part: Script, told: [Passage]) -> Move? {
+  tale = part.tale
   if told.last() is some(latest) and remark.echoes(latest.text, tale.subject_words) {
     return :follow_up
   }
 
-  if remark.mentions(tale.subject_words) { return :subject }
+  is_on_subject = remark.mentions(tale.subject_words)
+  if is_on_subject and told.is_empty() { return :subject }
+  if remark.affirms(part.pride.praise_words) { return :praise }
+  if is_on_subject { return :subject }
   if told.any(passage => remark.echoes(passage.text, tale.subject_words)) { return :urging }
   none
 }
