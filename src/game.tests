@@ -576,3 +576,13 @@ test "the praise that the Chancellor asks for wins its minute in the middle of h
   expect session.last.contains("I have kept every promise")
   expect session.last.contains("held 7 of 10, 4 to spare")
 }
+
+test "asking about the marmalade, just as she has named it, shows that you're listening" {
+  var session = Session.new()
+  session.wait_for("The Astronomer Royal arrives")
+  session.play_well(7)
+  session.say("go on")
+  expect session.last.starts_with("\"Marmalade.")
+  session.say("Marmalade?")
+  expect not session.last.contains("edging away")
+}
