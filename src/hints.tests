@@ -291,3 +291,23 @@ test "hints alone are enough to win the game" {
 
   expect paragraphs.last() == "THE END"
 }
+
+// These show no listening, since they could be said without it.
+const idle_words: List<Text> = [
+  "ducks", "sandcastles", "breakfast", "rabbit", "chancellor", "doorkeeper", "something", "could",
+  "shall", "never", "about", "there", "which", "going", "again", "after", "their", "would", "comes",
+  "things", "should", "where",
+]
+
+test "any long word that they have just used shows that you're listening" {
+  who = each(Dignitary.all)
+  for at, passage in script.of(who).tale.passages {
+    for printed_word in passage.text.words() {
+      word = printed_word.trim_chars(ascii_set(`"'.,:;!?`)).lower_ascii()
+      if word.size < 5 or word.has('\'') { continue }
+      is_listening = heard("{word}?", telling(who, at + 1)) == :follow_up
+      misheard: Text? = if is_listening == idle_words.has(word) { word } else { none }
+      expect misheard == none
+    }
+  }
+}
