@@ -79,7 +79,7 @@ fn answer_to_doubt(remark: Remark, owner: Owner) -> Move {
 // up. Praise comes before anything that would only be a "go on".
 fn interest(remark: Remark, part: Script, told: [Passage]) -> Move? {
   tale = part.tale
-  if told.last() is some(latest) and remark.echoes(latest.text, tale.subject_words) {
+  if told.last() is some(latest) and remark.echoes(latest.text, tale.subject_itself) {
     return :follow_up
   }
 
@@ -87,6 +87,6 @@ fn interest(remark: Remark, part: Script, told: [Passage]) -> Move? {
   if is_on_subject and told.is_empty() { return :subject }
   if remark.affirms(part.pride.praise_words) { return :praise }
   if is_on_subject { return :subject }
-  if told.any(passage => remark.echoes(passage.text, tale.subject_words)) { return :urging }
+  if told.any(passage => remark.echoes(passage.text, tale.subject_itself)) { return :urging }
   none
 }

@@ -34,8 +34,12 @@ pub data Manner {
 }
 
 // What they would happily talk about all night.
-pub data Tale { subject: Text, subject_words: Vocabulary, passages: List<Passage> }
-  where passages.size == passages_in_tale
+pub data Tale {
+  subject: Text,
+  subject_words: Vocabulary,   // Any of these starts the tale.
+  subject_itself: Vocabulary,  // Repeating this doesn't show that you were listening.
+  passages: List<Passage>,
+} where passages.size == passages_in_tale
 
 // A minute of the tale. It ends on something that's worth asking about, which `hook` names.
 pub data Passage { hook: Text, text: Text }

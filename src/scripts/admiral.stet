@@ -51,6 +51,7 @@ const tale = Tale {
     duck, duckling, drake, mallard, bird, feather, poultry, waterfowl, quack, that floats,
     what floats
     `),
+  subject_itself: Vocabulary("duck"),
   passages: [
     Passage(
       "Mrs Pomfret",

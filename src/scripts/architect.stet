@@ -50,6 +50,7 @@ const tale = Tale {
   subject_words: Vocabulary(`
     sandcastle, sand, castle, beach, beaches, seaside, bucket, spade, grit
     `),
+  subject_itself: Vocabulary("sandcastle"),
   passages: [
     Passage(
       "the recipe",

@@ -50,6 +50,7 @@ const tale = Tale {
   subject_words: Vocabulary(`
     breakfast, toast, marmalade, morning, jam, porridge, sticky, cuff
     `),
+  subject_itself: Vocabulary("breakfast"),
   passages: [
     Passage(
       "the accident",

@@ -51,6 +51,7 @@ const tale = Tale {
     rabbit, bunny, bunnies, hare, ear, finger, animal, hand shadow, shadow play, shadow show,
     shadowgraphy, what use, was the use, use it for, use for it, use your shadow
     `),
+  subject_itself: Vocabulary("rabbit"),
   passages: [
     Passage(
       "Tilly",
