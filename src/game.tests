@@ -586,3 +586,7 @@ test "asking about the marmalade, just as she has named it, shows that you're li
   session.say("Marmalade?")
   expect not session.last.contains("edging away")
 }
+
+test "the Architect is stung if you ask whether his tower doesn't lean" {
+  expect after(["goodbye", "Doesn't your tower lean?"]).last.contains("East Tower does not lean")
+}
