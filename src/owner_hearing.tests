@@ -483,3 +483,16 @@ test "the right praise wins its minute at every point of the tale, whatever of i
     }
   }
 }
+
+test "a sore spot stings however it's asked about" {
+  who = each(Dignitary.all)
+  sore_spot = script.of(who).temper.sore_spot
+  for owner in every_mood(who) {
+    for opening in [
+      "Is", "Isn't", "Wasn't", "Doesn't", "Why hasn't", "Don't you like", "Oh, isn't",
+    ] {
+      line = "{opening} your {sore_spot} here?"
+      expect (line, heard(line, owner)) == (line, Move.sore_spot)
+    }
+  }
+}
