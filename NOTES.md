@@ -2,7 +2,9 @@
 
 ## Open questions about the spec
 - Is a sore spot a sign of unkindness? We say no: it's the word itself that stings, however it was
-  meant. So "What a lovely pond" offends the Admiral, and isn't asked about.
+  meant. So "What a lovely pond" offends the Admiral, and isn't asked about. Only a denial is let
+  off, as in "It's no pond" or the shadow's own "Never say pond". That lets off "I never knew you
+  had a pond" too.
 - Should a shadow ask again about a mixed line too? The rule was given for the four dignitaries, so
   we say no, and "You lovely fool" hurts a shadow.
 

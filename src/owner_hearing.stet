@@ -36,7 +36,7 @@ fn first_impression(remark: Remark, owner: Owner) -> Move {
   if remark.is_silence() { return :silence }
   if owner.regard == :offended and phrases.is_apology(remark) { return :apology }
   if phrases.is_rude(remark) { return :insult }
-  if remark.affirms(part.temper.sore_words) { return :sore_spot }
+  if remark.suggests(part.temper.sore_words) { return :sore_spot }
   if phrases.is_farewell(remark) { return :farewell }
   if owner.is_doubting { return answer_to_doubt(remark, owner) }
   if interest(remark, part, part.tale.passages[..owner.told]) is some(move) { return move }

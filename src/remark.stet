@@ -154,6 +154,10 @@ pub fn Remark.affirms(self, vocabulary: Vocabulary) -> Bool {
   @clauses.any(clause => clause.affirms(vocabulary))
 }
 
+pub fn Remark.suggests(self, vocabulary: Vocabulary) -> Bool {
+  @clauses.any(clause => clause.suggests(vocabulary))
+}
+
 pub fn Clause.is_only(self, vocabulary: Vocabulary) -> Bool { vocabulary.phrases.has(@words) }
 
 pub fn Clause.opens_with(self, vocabulary: Vocabulary) -> Bool { vocabulary.is_at(@words, 0) }
