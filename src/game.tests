@@ -590,3 +590,15 @@ test "asking about the marmalade, just as she has named it, shows that you're li
 test "the Architect is stung if you ask whether his tower doesn't lean" {
   expect after(["goodbye", "Doesn't your tower lean?"]).last.contains("East Tower does not lean")
 }
+
+test "the Architect answers to the name that he gives you" {
+  session = after(["goodbye", "Who are you?", "Shadow", "Sir Lucan, I admire your dome"])
+  expect session.all.any(text => text.starts_with("\"Sir Lucan Plumb."))
+  expect session.last.contains("You've noticed the dome?")
+}
+
+test "the Admiral passes over a 'sir'" {
+  var session = admiral_doubting()
+  session.say("Yes, sir")
+  expect session.last.contains("I shall want an apology")
+}
