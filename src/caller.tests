@@ -1,3 +1,5 @@
+import ./names { courtesy_titles, own_names }
+
 const architect = Caller { who: :architect, form: :owner }
 const admirals_shadow = Caller { who: :admiral, form: :shadow }
 
@@ -24,4 +26,15 @@ test "everyone answers to the name that the prompt gives them, and to nobody els
   other = Caller { who: each(Dignitary.all), form: each(Form.all) }
   line = each("{caller.name()}", "{caller.name()}, I am sorry", "Sorry, {caller.name()}")
   expect other.is_called_by(Remark(line)) == (other.name() == caller.name())
+}
+
+test "each of a dignitary's own names calls them and nobody else, and a 'sir' calls nobody" {
+  who = each(Dignitary.all)
+  other = Caller { who: each(Dignitary.all), form: each(Form.all) }
+  for name in own_names(who) + courtesy_titles {
+    is_meant = other == Caller { who, form: :owner } and not courtesy_titles.has(name)
+    for line in ["{name}", "{name}, wait", "{name} do wait", "Do wait, {name}", "Hello {name}"] {
+      expect (line, other.is_called_by(Remark(line))) == (line, is_meant)
+    }
+  }
 }

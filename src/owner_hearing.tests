@@ -1,5 +1,6 @@
 import ./cast { Dignitary }
 import ./moods { doubting, every_mood, offended, telling }
+import ./names { courtesy_titles, own_names }
 import ./owner_speech
 
 fn heard(line: Str, owner: Owner) -> Move { interpret(Remark(line), owner) }
@@ -84,17 +85,7 @@ test "an innocent remark about the tale neither bores nor offends" {
   expect heard("Are you stupid?", telling(:admiral, 1)) == :insult
 }
 
-// Returns the names that the game gives them, as a player might dress them up.
-fn addresses(who: Dignitary) -> List<Text> {
-  own_names: List<Text> = match who {
-    :admiral => ["Admiral Trounce", "Hesper Trounce", "Ma'am", "Madam"]
-    :architect => ["Sir Lucan", "Sir Lucan Plumb", "Sir", "My lord"]
-    :astronomer => ["Dame Ottoline", "Dame Ottoline Vane", "Ma'am", "Madam"]
-    :chancellor => ["My lord Chancellor", "Mr Chancellor", "Sir", "My lord", "Your Excellency"]
-  }
-
-  own_names + ["{who.name}", "{who.title}", "My dear {who.title}"]
-}
+fn addresses(who: Dignitary) -> List<Text> { own_names(who) + courtesy_titles }
 
 test "each kind of remark means the same with a name as without it" {
   who = each(Dignitary.all)
