@@ -61,7 +61,8 @@
   "You are boring" or "This is dull".
 - A shadow rests five minutes, or four if offended, or six if fond of you. A kindness makes it fond,
   and adds two minutes, once a visit. If you ignore it, it says so next time, and that's all.
-- You keep talking to the same listener until they leave or you call another by name.
+- You keep talking to the same listener until they leave or you call another by name: their title, the
+  name that they give you, or "shadow". A line for someone who isn't there goes to your listener.
 - A dignitary passes over their own name or title, or a "sir" or "ma'am", wherever it comes in a
   line. So it never takes up their tale, and "Yes, Admiral" is a bare "yes". By itself it's a
   greeting.

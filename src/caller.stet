@@ -1,6 +1,7 @@
 // Someone who is at the door now, and how the player turns to them.
 import ./cast { Dignitary }
 import ./remark { Remark, Vocabulary }
+import ./script
 
 pub type Form = owner | shadow
 pub data Caller { who: Dignitary, form: Form }
@@ -26,7 +27,7 @@ pub fn Caller.name(self) -> Text {
 
 pub fn Caller.is_called_by(self, remark: Remark) -> Bool {
   match @form {
-    :owner => remark.calls(Vocabulary("{@who.name}, {@who.title}"))
+    :owner => remark.calls(script.of(@who).manner.names)
     :shadow => remark.calls(Vocabulary("shadow, {@who.name} shadow, {@title()}"))
       and not remark.mentions(shadow_games)
   }

@@ -8,7 +8,7 @@ import ./tone
 
 // Their own name only says whom the remark is for, so nothing below this gets to see it.
 pub fn interpret(remark: Remark, owner: Owner) -> Move {
-  names = script.of(owner.who).manner.names
+  names = script.of(owner.who).manner.names.plus(phrases.courtesy_titles)
   if not remark.mentions(names) { return meaning(remark, owner) }
   rest = remark.without_names(names)
   if rest.is_silence() { :greeting } else { meaning(rest, owner) }

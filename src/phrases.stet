@@ -1,6 +1,8 @@
 // Words that mean the same to everybody.
 import ./remark { Clause, Remark, Vocabulary, emphases }
 
+pub const courtesy_titles = Vocabulary("sir, lord, maam, madam")
+
 pub const greetings = Vocabulary(`
   hello, hi, hey, ahoy, greetings, welcome, evening, good day, how are you, how do you do,
   how was your day

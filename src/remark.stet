@@ -83,7 +83,7 @@ const common_words = Vocabulary(`
 // These may come before the name of whoever is being spoken to.
 const courtesies = Vocabulary(`
   talk to the, talk to, speak to the, speak to, turn to the, turn to, ask the, ask, hello, hi, hey,
-  good evening, excuse me, sorry, and, oh, my, dear, lord, madam, sir, mr
+  good evening, excuse me, sorry, and, oh, my, dear, lord, madam, dame, sir, mr
   `)
 
 // These are part of a name that they come before.

@@ -18,7 +18,7 @@ pub data Script {
 
 // How the owner comes, goes and makes small talk.
 pub data Manner {
-  names: Vocabulary,  // A title comes before any name that it begins with.
+  names: Vocabulary,  // Each calls them. A name comes before any that it begins with.
   entrance: Text,
   return_visit: Text,
   exit: Text,

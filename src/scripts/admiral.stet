@@ -5,7 +5,7 @@ import ../script { Manner, Meeting, Passage, Pride, Script, ShadowVoice, Tale, T
 pub const part = Script { manner, tale, temper, pride, shadow, meeting }
 
 const manner = Manner {
-  names: Vocabulary("admiral, hesper, trounce, maam, madam"),
+  names: Vocabulary("admiral trounce, admiral, hesper trounce, hesper, trounce"),
   entrance: `
     She takes the steps three at a time, medals going like a dropped tray. There is a small white
     feather on her sleeve. "Door, there! Three minutes, and then I am wanted."

@@ -5,7 +5,7 @@ import ../script { Manner, Meeting, Passage, Pride, Script, ShadowVoice, Tale, T
 pub const part = Script { manner, tale, temper, pride, shadow, meeting }
 
 const manner = Manner {
-  names: Vocabulary("royal architect, architect, lucan, plumb, sir, lord"),
+  names: Vocabulary("royal architect, architect, lucan plumb, lucan, plumb"),
   entrance: `
     He is mostly scarf, and he is measuring your doorway before he has reached it. His shoes crunch
     faintly. "Too narrow. Who built this? Oh. I did. Be brief."

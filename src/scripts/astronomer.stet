@@ -5,7 +5,7 @@ import ../script { Manner, Meeting, Passage, Pride, Script, ShadowVoice, Tale, T
 pub const part = Script { manner, tale, temper, pride, shadow, meeting }
 
 const manner = Manner {
-  names: Vocabulary("astronomer royal, astronomer, ottoline, vane, maam, madam"),
+  names: Vocabulary("astronomer royal, astronomer, ottoline vane, ottoline, vane"),
   entrance: `
     She has just got up, and walks with her head tipped back, steering by Orion. There is something
     sticky and orange on her cuff. "Is this the door? I can give it three minutes of arc."

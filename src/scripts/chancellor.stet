@@ -5,7 +5,7 @@ import ../script { Manner, Meeting, Passage, Pride, Script, ShadowVoice, Tale, T
 pub const part = Script { manner, tale, temper, pride, shadow, meeting }
 
 const manner = Manner {
-  names: Vocabulary("chancellor, your excellency, sir, lord"),
+  names: Vocabulary("chancellor, your excellency"),
   entrance: `
     He is thin and gray, and signs things as he climbs, with a secretary bent double for a desk. Two
     fingers of his free hand stick up, like ears. "You have three minutes. So had the ambassador."
