@@ -602,3 +602,7 @@ test "the Admiral passes over a 'sir'" {
   session.say("Yes, sir")
   expect session.last.contains("I shall want an apology")
 }
+
+test "naming a shadow doesn't turn a question into an insult" {
+  expect after(["goodbye", "", "Shadow, why does she feel a fool"]).last.contains("Her courage")
+}
