@@ -154,3 +154,18 @@ test "a question doesn't excuse being rude to a shadow, and a fair one doesn't h
     expect (line, heard(line, who)) == (line, meaning)
   }
 }
+
+test "a line means the same to a shadow with its name in front" {
+  who = each(Dignitary.all)
+  samples = sample_lines(who).map(((line, _)) => line.replace("?", ""))
+  for line in samples + ["is she stupid", "was it silly", "what next", "is it good night"] {
+    for name in ["Shadow", "{who.name}'s shadow", "{who.title}'s shadow"] {
+      for named in ["{name}, {line}", "{name} {line}", "{name}? {line}"] {
+        expect (named, heard(named, who)) == (named, heard(line, who))
+      }
+    }
+  }
+
+  // This only begins like its name.
+  expect heard("Shadow play?", :chancellor) == :question_on_subject
+}
