@@ -16,7 +16,7 @@
 5. Owner and shadow each remember how I treated them, and what bored an owner costs more next time.
 6. Nobody is offended beyond repair. Whatever I've said, I can still win.
 7. A remark that they can't follow gets an answer in character, with a hint at a way forward.
-8. A remark means the same to a dignitary with their name in front as without it.
+8. A remark means the same to an owner or a shadow with their name in front as without it.
 9. Doing what a hint says, in the hint's own words, never offends anyone.
 10. A line that a dignitary finds mixed neither offends nor pleases, and its answer shows a way
     forward.

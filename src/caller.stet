@@ -25,10 +25,14 @@ pub fn Caller.name(self) -> Text {
   }
 }
 
-pub fn Caller.is_called_by(self, remark: Remark) -> Bool {
+// All that they answer to.
+pub fn Caller.names(self) -> Vocabulary {
   match @form {
-    :owner => remark.calls(script.of(@who).manner.names)
-    :shadow => remark.calls(Vocabulary("shadow, {@who.name} shadow, {@title()}"))
-      and not remark.mentions(shadow_games)
+    :owner => script.of(@who).manner.names
+    :shadow => Vocabulary("shadow, {@who.name} shadow, {@title()}")
   }
+}
+
+pub fn Caller.is_called_by(self, remark: Remark) -> Bool {
+  remark.calls(@names()) and (@form == :owner or not remark.mentions(shadow_games))
 }

@@ -120,6 +120,16 @@ pub fn Remark.without_names(self, names: Vocabulary) -> Remark {
   remark_of(clauses)
 }
 
+// Returns the rest of the remark, if it begins with one of these names.
+pub fn Remark.after_name(self, names: Vocabulary) -> Remark? {
+  first = try @clauses.first()
+  name = try names.phrase_at(first.words, 0)
+  rest = Clause { words: first.words[name.size..], has_question_mark: first.has_question_mark }
+  var clauses = copy @clauses
+  if rest.words.is_empty() { _ = clauses.remove(0) } else { clauses[0] = rest }
+  remark_of(clauses)
+}
+
 // Leaves out these phrases, with any honorifics before them.
 pub fn Clause.without(self, vocabulary: Vocabulary) -> Clause {
   var kept = Words(), at: Size = 0

@@ -1,4 +1,5 @@
 // Decides what a shadow takes a remark to mean.
+import ./caller { Caller }
 import ./cast { Dignitary }
 import ./phrases
 import ./remark { Clause, Remark, Vocabulary }
@@ -38,8 +39,18 @@ const complaints = Vocabulary(`
 
 const inquiries = Vocabulary("what, finds boring, finds dull, that are, boring topic, dull topic")
 
-// A remark can touch several things at once, and the first that's found here wins.
+// Its name in front only says whom the remark is for. Elsewhere, as in "boring shadow", it counts.
 pub fn interpret(remark: Remark, shadow: Shadow, who: Dignitary) -> Move {
+  caller = Caller { who, form: :shadow }
+  if caller.is_called_by(remark) and remark.after_name(caller.names()) is some(rest) {
+    return meaning(rest, shadow, who)
+  }
+
+  meaning(remark, shadow, who)
+}
+
+// A remark can touch several things at once, and the first that's found here wins.
+fn meaning(remark: Remark, shadow: Shadow, who: Dignitary) -> Move {
   part = script.of(who)
   if remark.is_silence() { return :listening }
   if shadow.regard == :offended and phrases.is_apology(remark) { return :apology }
