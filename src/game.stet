@@ -87,6 +87,14 @@ pub fn Game.play(edit self, line: Str, edit page: Page) {
     }
   }
 
+  // What you say to a shadow reaches it and not its owner, and is remembered if the evening ends.
+  claim every before in old @guests {
+    if command.parse(line) is none
+        and (old self).addressee(Remark(line)) == Caller { who: before.who(), form: :shadow } {
+      @carries_on(Guest { ..before, shadow: before.shadow_after(Remark(line), old @minute) })
+    }
+  }
+
   // Only what you say to them changes what a pair think of you, even when the evening ends.
   claim every before in old @guests {
     if command.parse(line) is not none or (old self).addressee(Remark(line)).who != before.who() {
@@ -172,7 +180,8 @@ fn Game.speak(edit self, remark: Remark, edit page: Page) {
     is_for_shadow = addressee == Caller { who: before.who(), form: :shadow }
     @guests[place].owner
         == (if is_for_owner { before.owner_after(remark, @minute) } else { before.owner })
-      and (is_for_shadow or @guests[place].shadow == before.shadow)
+      and @guests[place].shadow
+        == (if is_for_shadow { before.shadow_after(remark, @minute) } else { before.shadow })
   }
 
   // A remark neither makes nor undoes a meeting, until its minute is up.

@@ -124,12 +124,20 @@ pub fn Guest.tell_owner(edit self, remark: Remark, minute: Size) -> Text {
   owner_speech.answer(reply, @owner)
 }
 
+// Returns the shadow as the remark would leave it, for claims to use.
+pub fn Guest.shadow_after(self, remark: Remark, minute: Size) -> Shadow {
+  require @visit(minute).stage() == :shadow_here
+
+  move = shadow_hearing.interpret(remark, @shadow, @who())
+  @shadow.after(move, minute - @arrives - shadow_delay)
+}
+
 // Returns the shadow's answer.
 pub fn Guest.tell_shadow(edit self, remark: Remark, minute: Size) -> Text {
   require @visit(minute).stage() == :shadow_here
 
   claim @is_shadow_here(minute) and @arrives == old @arrives and @owner == old @owner
-  claim Shadow.respond returned _
+  claim @shadow == (old self).shadow_after(remark, minute)
 
   move = shadow_hearing.interpret(remark, @shadow, @who())
   reply = @shadow.respond(move, minute - @arrives - shadow_delay)

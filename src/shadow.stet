@@ -123,6 +123,15 @@ pub fn Shadow.respond(edit self, move: Move, elapsed: Size) -> Reply {
   }
 }
 
+// Returns the shadow as `respond` would leave it, for claims to use.
+pub fn Shadow.after(self, move: Move, elapsed: Size) -> Shadow {
+  require elapsed < @stay
+
+  var shadow = copy self
+  _ = shadow.respond(move, elapsed)
+  shadow
+}
+
 fn Shadow.take_comfort(edit self) -> Reply {
   proved require not @was_comforted
 
