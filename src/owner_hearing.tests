@@ -360,6 +360,11 @@ test "scoffing that looks like a question, or comes with one, neither pleases no
   }
 }
 
+test "sympathy that comes with a question doesn't offend" {
+  line = each("You must have felt silly. What did you do?", "You mentioned boring topics. Which?")
+  for owner in every_mood(each(Dignitary.all)) { expect heard(line, owner) == :mixed }
+}
+
 test "a question about someone else is fair, however politely it's put" {
   who = each(Dignitary.all)
   for owner in every_mood(who).filter(owner => not owner.is_doubting) {

@@ -82,7 +82,7 @@ const second_person = Vocabulary("you, youre")
 // The "you" in these doesn't aim an insult, as in "Do you think the crab was ugly?"
 const polite_frames = Vocabulary(`
   thank you, you think, you suppose, you tell, you say, you said, you mean, you feel, you find,
-  you call him, you call her, who could call you, who would call you
+  you must, you mentioned, you call him, you call her, who could call you, who would call you
   `)
 
 // These only look like questions, as in "How very dull!" and "Why are you so dull?"
