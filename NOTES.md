@@ -7,6 +7,13 @@
   had a pond" too.
 - Should a shadow ask again about a mixed line too? The rule was given for the four dignitaries, so
   we say no, and "You lovely fool" hurts a shadow.
+- Should praise need a kind word? We say no, so that a bare "Your dome!" works. The price is that
+  "Your dome leaks" pleases the Architect, and "Did you keep your word?" or "Yes, your honor" gets
+  the Chancellor past his doubt.
+- Should any "no" or "not" reassure a doubter? We say yes, so that "I don't" works. So do "I don't
+  know", "I'm not listening" and "Yes, no doubt". They could ask again, at the cost of a minute.
+- Should a dignitary follow a reply to their last remark, outside the tale? We say no. The
+  Chancellor says "You would have to ask me what", and a bare "What?" only gets another hint.
 
 ## Rules that must always hold
 1. A shadow arrives exactly ten minutes after its owner did, whoever I'm busy with.
@@ -24,6 +31,8 @@
 ## Other rules that a player would notice
 - `help`, `notes` and an empty line each take their minute. To keep that fair, the pocket-book opens
   by itself when you turn to someone.
+- A command has to be the whole line. `exit` is `quit`, `hint` and `instructions` are `help`, and
+  `notebook` and `pocket-book` are `notes`.
 - While nobody is at the door, the clock runs on to the next arrival, and the game says how many
   minutes passed.
 - A subject works whether or not you've heard of it from the shadow, so a lucky guess or a second
@@ -47,7 +56,7 @@
 - It's fair to ask whether someone else is ugly or dull, but a question excuses nothing that's aimed
   at the listener. Other scoffing is mixed if it comes with a question or looks like one, as in "A
   mutiny? How absurd!" or "How boring!". A goodbye that comes with a question sends nobody away.
-- A "not" reaches six words ahead, leaving out the likes of "at all", and stops at a comma or a dash.
+- A "not" reaches six words ahead, not counting the likes of "at all". A comma or a dash stops it.
 - A bare "Nonsense!" is mixed while they doubt, since it may mean "no". At other times it's an
   insult.
 - Their own job and one other topic bore each of them. That loses a minute, and two ever after.
@@ -61,8 +70,8 @@
   "You are boring" or "This is dull".
 - A shadow rests five minutes, or four if offended, or six if fond of you. A kindness makes it fond,
   and adds two minutes, once a visit. If you ignore it, it says so next time, and that's all.
-- You keep talking to the same listener until they leave or you call another by name: their title, the
-  name that they give you, or "shadow". A line for someone who isn't there goes to your listener.
+- You keep talking to the same listener until they leave or you call another by name: their title,
+  the name that they give you, or "shadow". A line for someone who isn't there goes to your listener.
 - A dignitary passes over their own name or title, or a "sir" or "ma'am", wherever it comes in a
   line. So it never takes up their tale, and "Yes, Admiral" is a bare "yes". By itself it's a
   greeting.

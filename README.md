@@ -48,7 +48,8 @@ Proved, of the evenings:
 - Each arrival and meeting is announced in its minute, whoever you're busy with, and none is
   announced that didn't happen. That the words fit the event, and come just once, is only tested.
 - From their first evening on, each dignitary is due once a night until they have met their shadow.
-  Only what you say to a pair changes what they think of you.
+  What you say reaches the owner or shadow that it's for, and nothing else changes what they think
+  of you.
 - Whenever you're asked for a line, your listener is at the door, and no owner has more than four
   minutes in hand.
 - From any point of any game, you can still win. If you wait, you're asked for a line in the very
@@ -74,7 +75,8 @@ Only tested:
   announced on time, the prompt gives the minutes held, and the game can still be won afterward.
 - On combinations of phrases, for each dignitary: which lines are found mixed, that the words they
   then suggest will do, that a name doesn't change a remark, and that following a hint never
-  offends. For each shadow, in each mood: what it takes each kind of line to mean.
+  offends. So are apologies and refusals, how far a "not" reaches, and what a question excuses. For
+  each shadow, in each mood: what it takes each kind of line to mean.
 - For each owner and shadow, in each mood: nonsense gets a hint, and doing what it says leads
   forward. What a shadow confides is true. A player who only follows printed hints wins the game.
 - By examples: reading and printing lines, the commands, the order of the guests, the pocket-book

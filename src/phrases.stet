@@ -67,9 +67,10 @@ const refusing = Vocabulary(`
   youll be, you will be, you should, you should be, why should i
   `)
 
-const refusals = refusing.followed_by(
-  Vocabulary("sorry, apologize, apologise, my fault, my mistake, take it back")
-).plus(Vocabulary("no apology, no apologies, forgive you"))
+const refusable = Vocabulary("sorry, apologize, apologise, my fault, my mistake, take it back")
+
+const refusals =
+  refusing.followed_by(refusable).plus(Vocabulary("no apology, no apologies, forgive you"))
 
 const insults = Vocabulary(`
   idiot, stupid, fool, moron, ugly, pompous, windbag, coward, liar, useless, stink, hate you, fuck,
@@ -114,7 +115,7 @@ pub fn is_rude(remark: Remark, mocking_words: Vocabulary = mockery) -> Bool {
     return remark.affirms(insults) or remark.affirms(mocking_words) or remark.affirms(dismissals)
   }
 
-  // Beside a question, it has to be aimed at the listener.
+  // Beside a question, it has to be aimed at the listener, as in "Is that all you have, idiot?"
   has_you = remark.clauses.any(clause => is_aimed(clause))
   remark.clauses.any(clause => {
     (clause.suggests(insults) and is_aimed(clause))
