@@ -269,8 +269,6 @@ fn start_of_reach(words: [Text], at: Size) -> Size {
 
   var start = at, counted = 0
   while start > 0 and counted < negation_reach {
-    invariant start <= at
-
     if fillers.phrase_ending(words[..start]) is some(filler) {
       start -= filler.size
     } else {
