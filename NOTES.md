@@ -1,17 +1,6 @@
 # Notes
 
 ## Open questions about the spec
-- Is a sore spot a sign of unkindness? We say no: it's the word itself that stings, however it was
-  meant. So "What a lovely pond" offends the Admiral, and isn't asked about. Only a denial is let
-  off, as in "It's no pond" or the shadow's own "Never say pond". That lets off "I never knew you
-  had a pond" too.
-- Should a shadow ask again about a mixed line too? The rule was given for the four dignitaries, so
-  we say no, and "You lovely fool" hurts a shadow.
-- Should praise need a kind word? We say no, so that a bare "Your dome!" works. The price is that
-  "Your dome leaks" pleases the Architect, and "Did you keep your word?" or "Yes, your honor" gets
-  the Chancellor past his doubt.
-- Should any "no" or "not" reassure a doubter? We say yes, so that "I don't" works. So do "I don't
-  know", "I'm not listening" and "Yes, no doubt". They could ask again, at the cost of a minute.
 - Should a dignitary follow a reply to their last remark, outside the tale? We say no. The
   Chancellor says "You would have to ask me what", and a bare "What?" only gets another hint.
 
@@ -50,6 +39,12 @@
 - After three passages they fear that they look a fool, and wait a minute for your answer. The tale
   stops, and they won't stay past nine minutes, until you reassure them (one minute) or praise the
   right thing (two). The Chancellor accepts only the right praise. A bare "yes" is an insult.
+- Praise needs no kind word, so a bare "Your dome!" works. So do "Did you keep your word?" and "Yes,
+  your honor".
+- Any "no" or "not" reassures a doubter who accepts reassurance, from "I don't" to "I'm not
+  listening".
+- A sore spot stings even in a kind line, so "What a lovely pond" offends, and isn't asked about.
+  Only a denial is let off, as in "It's no pond", "Never say pond" or "I never knew you had a pond".
 - An insult or their sore spot loses a minute, and they answer nothing else until you apologize,
   except to say that a line was mixed. An apology that's owed works whatever comes with it, even a
   refusal. A refusal alone, as in "I will never apologize", mends nothing.
@@ -66,6 +61,7 @@
 - A shadow gives away the subject as it arrives, and on later evenings says why its owner got away.
   Asked, or left to talk, it tells their pride, their sore spot and what bores them. An offended
   shadow tells nothing until you apologize.
+- A shadow doesn't ask again about a mixed line, so "You lovely fool" hurts it.
 - To a shadow, "boring" or "dull" asks what bores its owner. It hurts only as a complaint, as in
   "You are boring" or "This is dull".
 - A shadow rests five minutes, or four if offended, or six if fond of you. A kindness makes it fond,

@@ -35,6 +35,9 @@ The signs are only keywords, so the rule has its limit. Sarcasm, or a slight in 
 doesn't know, can still be taken backwards: "Your dome leaks" passes for praise. An innocent line
 that happens to have both sorts of word gets asked about. When it matters, say it plainly.
 
+Reassurance has a limit too. When someone fears that they look a fool, any "no" or "not" reassures
+them, unless it's the Chancellor. So "I don't know" passes for comfort.
+
 ## What's proved, and what's tested
 The proofs are about the clock, the timetable, and what each kind of remark does. They stop at the
 words. Working out which kind a typed line is, and whom it calls, goes by keywords and is only

@@ -492,3 +492,9 @@ test "a sore spot stings however it's asked about" {
     }
   }
 }
+
+test "praise needs no kind word, and any 'no' or 'not' passes for comfort" {
+  expect heard(each("Your dome!", "Your dome leaks"), doubting(:architect)) == :praise
+  line = each("I don't know", "I'm not listening", "Yes, no doubt")
+  expect heard(line, doubting(each(Dignitary.all))) == :compliment
+}

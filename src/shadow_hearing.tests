@@ -169,3 +169,7 @@ test "a line means the same to a shadow with its name in front" {
   // This only begins like its name.
   expect heard("Shadow play?", :chancellor) == :question_on_subject
 }
+
+test "a shadow doesn't ask again about a mixed line" {
+  expect heard("You lovely fool", each(Dignitary.all)) == :insult
+}
