@@ -606,3 +606,52 @@ test "the Admiral passes over a 'sir'" {
 test "naming a shadow doesn't turn a question into an insult" {
   expect after(["goodbye", "", "Shadow, why does she feel a fool"]).last.contains("Her courage")
 }
+
+fn after_goodbyes(goodbyes: Size, lines: [Str]) -> Session {
+  var session = Session.new()
+  for _ in 0..goodbyes { session.say("goodbye") }
+  for line in lines { session.say(line) }
+  session
+}
+
+test "the Chancellor tells you what, if you ask him what" {
+  session = after_goodbyes(3, ["Where is your shadow?", each("What?", "What for?", "What was it?")])
+  expect session.last.contains("\"The rabbit,\" says the Chancellor")
+  expect session.last.ends_with(
+    "[7:20 | Chancellor | held 2 of 10, 3 to spare | also here: shadow]"
+  )
+}
+
+test "the Admiral tells you about her colleague, unless you give it a pond" {
+  session = after(["Tell me about yourself", "What colleague?"])
+  expect session.last.contains("Ducks. Who told you?")
+  expect session.last.ends_with("[7:02 | Admiral | held 2 of 10, 3 to spare]")
+
+  stung = after(["Tell me about yourself", "Does the colleague have a pond?"])
+  expect stung.last.contains("It is the Inland Sea")
+  expect stung.last.contains("7:02. The Admiral sweeps on")
+}
+
+test "a tease lapses once you've said something else" {
+  var session = after(["Tell me about yourself", "asdf"])
+  expect session.last.contains("hail my shadow")
+  session.say("What colleague?")
+  expect session.last.contains("anything with feathers on")
+  expect session.last.contains("7:03. The Admiral sweeps on")
+}
+
+test "the Architect tells you which materials" {
+  session = after(["goodbye", "Nice weather", "Which materials?"])
+  expect session.last.contains("the only serious architecture")
+  expect session.last.ends_with(
+    "[7:11 | Royal Architect | held 2 of 10, 3 to spare | also here: shadow]"
+  )
+}
+
+test "the Astronomer Royal follows an answer to her question" {
+  session = after_goodbyes(9, ["Tell me about yourself", each("They eat", "Yes", "No")])
+  expect session.last.contains("Breakfast! Then you've heard of it")
+  expect session.last.ends_with(
+    "[7:20 | Astronomer Royal | held 2 of 10, 3 to spare | also here: shadow]"
+  )
+}
