@@ -1,8 +1,7 @@
 # Notes
 
 ## Open questions about the spec
-- Should a dignitary follow a reply to their last remark, outside the tale? We say no. The
-  Chancellor says "You would have to ask me what", and a bare "What?" only gets another hint.
+None.
 
 ## Rules that must always hold
 1. A shadow arrives exactly ten minutes after its owner did, whoever I'm busy with.
@@ -16,6 +15,8 @@
 9. Doing what a hint says, in the hint's own words, never offends anyone.
 10. A line that a dignitary finds mixed neither offends nor pleases, and its answer shows a way
     forward.
+11. Taking up a tease straight away does just what naming their subject would have done.
+12. A tease never changes the meaning of a line that they'd have followed anyway.
 
 ## Other rules that a player would notice
 - `help`, `notes` and an empty line each take their minute. To keep that fair, the pocket-book opens
@@ -27,6 +28,12 @@
 - A subject works whether or not you've heard of it from the shadow, so a lucky guess or a second
   game can win on the first evening.
 - A riddle's own words count as its answer, so "something that floats" starts the Admiral's tale.
+- Six remarks are teases: what each dignitary says about themselves, the Chancellor on his shadow,
+  and the Architect on the weather. If your next line to them would only puzzle them, it raises
+  their subject when it takes up a word of the tease, or is a bare question, such as "What for?" or
+  "Really?". The Astronomer Royal also takes a bare yes or no, "I don't know", or talk of eating.
+- A tease lapses when the visit ends, or once you've said anything else to them, even a mixed line
+  or an empty one. It outlasts `help`, `notes` and a line to someone else.
 - Minutes that a dignitary spends waiting for your attention count toward the ten, and use up their
   patience too.
 - Guests come nine minutes apart from 7:00, in an order that rotates, with the Chancellor last. The

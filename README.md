@@ -9,7 +9,8 @@ Royal and the Chancellor in conversation for ten minutes each, so that their sha
 
 Type what you say, in plain English. Each line takes a minute, and a dignitary spares about three.
 Their shadow comes along later and tells you what they'd talk about all night. Bring that up next
-evening, ask about whatever they've just said, and mind their pride.
+evening, ask about whatever they've just said, and mind their pride. If they dangle something
+themselves, ask about it straight away.
 
 | Type | To |
 |-|-|
@@ -66,8 +67,9 @@ Proved, of each kind of remark:
 - A remark wins or loses just the minutes that NOTES.md gives, within its limits. So a dull topic
   costs one minute, and two ever after. Only an insult, a sore spot, a dull topic or a goodbye ever
   shortens an owner's stay.
-- Once a line is found to be mixed, the owner asks again, and nothing about them changes: not their
-  opinion of you, their doubt, their place in the tale or how long they mean to stay.
+- Once a line is found to be mixed, the owner asks again, and any tease lapses. Nothing else about
+  them changes: not their opinion of you, their doubt, their place in the tale or how long they mean
+  to stay.
 
 It's also proved that the game's own code can't crash, whatever you type, unless memory runs out or
 a counter overflows. That doesn't cover the libraries that it calls. That it finishes hearing every

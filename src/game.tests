@@ -655,3 +655,9 @@ test "the Astronomer Royal follows an answer to her question" {
     "[7:20 | Astronomer Royal | held 2 of 10, 3 to spare | also here: shadow]"
   )
 }
+
+test "a tease outlasts a line that isn't for them" {
+  aside = each("notes", "help", "Shadow, do sit down")
+  session = after(["goodbye", "Nice weather", aside, "Architect, which?"])
+  expect session.last.contains("the only serious architecture")
+}

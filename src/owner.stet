@@ -61,6 +61,9 @@ pub spec fn Reply.has_passage(self) -> Bool {
   self is :begins_tale | :goes_on | :goes_on_unheard | :is_reassured | :is_delighted
 }
 
+// A remark of theirs that dangles their subject, and so invites a reply.
+pub type Tease = about_self | about_shadow | about_weather
+
 pub type Owner {
   pub readonly who: Dignitary,
 
@@ -78,6 +81,9 @@ pub type Owner {
   was_urged: Bool = false,
   pub readonly is_doubting: Bool = false,
   was_praised: Bool = false,
+
+  // This is what they last said to you tonight, if it was a tease.
+  pub readonly tease: Tease? = none,
 }
   claim if @is_doubting { @told == passages_before_doubt }
   claim if @was_urged { @told > 0 }
@@ -104,7 +110,7 @@ pub fn Owner.begin_visit(edit self) {
   }
 
   // Their subject has to be raised afresh each evening, and praise counts again.
-  claim @told == 0 and not @was_urged and not @was_praised
+  claim @told == 0 and not @was_urged and not @was_praised and @tease is none
 
   @visits += 1
   @stay = minutes_offered(@regard)
@@ -112,6 +118,7 @@ pub fn Owner.begin_visit(edit self) {
   @was_urged = false
   @is_doubting = false
   @was_praised = false
+  @tease = none
 }
 
 // How many of tonight's minutes have gone on the tale. The doubt takes one.
@@ -237,9 +244,17 @@ pub fn Owner.respond(edit self, move: Move, elapsed: Size) -> Reply {
   // A mixed remark neither offends nor pleases, wins and loses no minute, and leaves a doubt
   // standing.
   claim (result == :asks_again) == (move == :mixed)
-  claim if move == :mixed { self == old self }
+  claim if move == :mixed { self == Owner { ..old self, tease: none } }
+
+  // Just six remarks draw a tease, and whatever you say next ends it.
+  claim (@tease == :about_self) == (is_listening and move == :personal_question)
+  claim (@tease == :about_shadow)
+    == (is_listening and move == :mention_of_shadow and @who == :chancellor)
+  claim (@tease == :about_weather)
+    == (is_listening and move == :small_talk(:weather) and @who == :architect)
 
   reply = @react(move)
+  @tease = tease_in(reply, @who)
   if reply == :asks_again { return reply }
   @stay = if reply == :takes_leave {
     elapsed + 1
@@ -277,6 +292,13 @@ fn minutes_won(reply: Reply) -> Int {
     :is_insulted | :is_stung | :is_bored(_) => -1
     :is_bored_again(_) => -2
   }
+}
+
+table tease_in(reply: Reply, who: Dignitary) -> Tease? {
+  :drops_hint      | _           => :about_self
+  :disowns_shadow  | :chancellor => :about_shadow
+  :chats(:weather) | :architect  => :about_weather
+  _                | _           => none
 }
 
 fn Owner.react(edit self, move: Move) -> Reply {

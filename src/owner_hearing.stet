@@ -14,9 +14,34 @@ pub fn interpret(remark: Remark, owner: Owner) -> Move {
   if rest.is_silence() { :greeting } else { meaning(rest, owner) }
 }
 
+// A tease only rescues a remark that would have puzzled them.
+fn meaning(remark: Remark, owner: Owner) -> Move {
+  move = usual_meaning(remark, owner)
+  if move == :unclear and takes_up_tease(remark, owner) { :subject } else { move }
+}
+
+fn takes_up_tease(remark: Remark, owner: Owner) -> Bool {
+  tease = owner.tease else return false
+  part = script.of(owner.who)
+  prose = match tease {
+    :about_self => part.manner.on_self
+    :about_shadow => part.manner.on_shadows
+    :about_weather => part.manner.on_weather
+  }
+
+  remark.echoes(prose, part.tale.subject_itself)
+    or phrases.is_bare_question(remark)
+    or (owner.who == :astronomer and answers_about_mornings(remark))
+}
+
+// She has just asked whether you know what people do in the mornings.
+fn answers_about_mornings(remark: Remark) -> Bool {
+  remark.is_only(phrases.yes_or_no) or remark.mentions(phrases.eating)
+}
+
 // They don't guess at a remark that has signs of both kindness and unkindness. Whatever would have
 // pleased or insulted them is such a sign. An apology that's owed works, whatever comes with it.
-fn meaning(remark: Remark, owner: Owner) -> Move {
+fn usual_meaning(remark: Remark, owner: Owner) -> Move {
   move = first_impression(remark, owner)
   if move == :apology and owner.regard == :offended { return move }
 

@@ -56,6 +56,24 @@ pub const denials = Vocabulary(`
 
 pub const agreements = Vocabulary("yes, yeah, yep, a bit, a little, rather, i do, somewhat")
 
+// These answer "Do you know?"
+pub const yes_or_no = agreements.plus(denials).plus(Vocabulary(`
+  yes i do, i know, of course, i dont, i do not, no i dont, i dont know, not really, no idea
+  `))
+
+pub const eating = Vocabulary(`
+  eat, eating, eaten, ate, dine, dining, feed, food, meal, snack, hungry, egg, bacon, bread, cereal
+  `)
+
+const question_words = Vocabulary("what, which, who, whom, whose, why, how, where, when, such as")
+
+// A question that's made of these brings up nothing of its own.
+const empty_words = question_words.plus(Vocabulary(`
+  is, are, was, were, do, does, did, have, had, would, be, it, its, that, this, these, those, they,
+  them, he, she, you, one, a, the, for, of, to, about, like, so, and, then, oh, well, really,
+  exactly, kind, sort, mean, please, tell me what, tell me which, tell me who
+  `))
+
 const apologies = Vocabulary(`
   sorry, apologize, apologise, apology, apologies, forgive, pardon, my mistake, my fault, i was
   wrong, take it back, didnt mean, i regret
@@ -102,6 +120,10 @@ pub const mockery = ridicule.plus(dullness)
 pub const abuse = insults.plus(mockery).plus(dismissals)
 
 pub fn is_farewell(remark: Remark) -> Bool { remark.affirms(farewells) and not remark.is_question }
+
+pub fn is_bare_question(remark: Remark) -> Bool {
+  (remark.is_question or remark.mentions(question_words)) and remark.is_made_of(empty_words)
+}
 
 pub fn is_apology(remark: Remark) -> Bool {
   remark.clauses.any(clause => {

@@ -148,10 +148,15 @@ pub fn Clause.without(self, vocabulary: Vocabulary) -> Clause {
 
 pub fn Remark.is_silence(self) -> Bool { @clauses.is_empty() }
 
-// Whether the remark is made of these phrases and nothing else, as "Yes, a bit" might be.
+// Whether each clause is one of these phrases and nothing else, as in "Yes, a bit".
 pub fn Remark.is_only(self, vocabulary: Vocabulary) -> Bool {
   @mentions(vocabulary)
     and @clauses.all(clause => clause.words.is_empty() or clause.is_only(vocabulary))
+}
+
+// Like `is_only`, but a clause may have any number of them.
+pub fn Remark.is_made_of(self, vocabulary: Vocabulary) -> Bool {
+  @mentions(vocabulary) and @clauses.all(clause => clause.without(vocabulary).words.is_empty())
 }
 
 pub fn Remark.mentions(self, vocabulary: Vocabulary) -> Bool {
