@@ -661,3 +661,19 @@ test "a tease outlasts a line that isn't for them" {
   session = after(["goodbye", "Nice weather", aside, "Architect, which?"])
   expect session.last.contains("the only serious architecture")
 }
+
+test "the doubting Architect hears praise in a leading question" {
+  session =
+    after(["goodbye", "sandcastles", "recipe", "client", "complaint", "Isn't your dome lovely?"])
+  expect session.last.contains("is a bucket, upside down") and session.last.contains("my rival")
+  expect session.last.ends_with(
+    "[7:14 | Royal Architect | held 5 of 10, 4 to spare | also here: shadow]"
+  )
+}
+
+test "the Admiral grows an inch at a leading question, and not at a denial" {
+  session = after([each("Aren't you brave!", "Aren't you brave?")])
+  expect session.last.contains("She has grown an inch")
+  expect session.last.ends_with("[7:01 | Admiral | held 1 of 10, 3 to spare]")
+  expect after(["You aren't brave"]).last.ends_with("[7:01 | Admiral | held 1 of 10, 2 to spare]")
+}
