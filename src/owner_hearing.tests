@@ -498,3 +498,92 @@ test "praise needs no kind word, and any 'no' or 'not' passes for comfort" {
   line = each("I don't know", "I'm not listening", "Yes, no doubt")
   expect heard(line, doubting(each(Dignitary.all))) == :compliment
 }
+
+// Returns questions that name their pride, each without the "n't" and with it.
+fn proud_questions(who: Dignitary) -> List<(Text, Text)> {
+  point = script.of(who).pride.point
+  own: List<(Text, Text)> = match who {
+    :admiral => [("Are", "you brave"), ("Did", "that take courage"), ("Have", "you got nerve")]
+    :architect => [("Are", "domes lovely"), ("Did", "you build the dome")]
+    :astronomer => [("Is", "arithmetic fine"), ("Do", "your sums come out"), ("Are", "you exact")]
+    :chancellor => [("Did", "you keep your word"), ("Have", "you kept it"), ("Are", "you honest")]
+  }
+
+  shared: List<(Text, Text)> = [
+    ("Is", "{point} splendid"),
+    ("Was", "{point} a marvel"),
+    ("Does", "everyone admire {point}"),
+    ("Has", "{point} lasted"),
+    ("Do", "you have {point}"),
+    ("Would", "anyone envy {point}"),
+    ("Oh, is", "{point} famous"),
+    ("But is", "it all thanks to {point}"),
+  ]
+  (own + shared).map(((verb, rest)) => ("{verb} {rest}", "{verb}n't {rest}"))
+}
+
+const endings: List<Text> = ["?", "!", "?!", "!?", "", ", sir?", ", ma'am!", ", though?"]
+
+test "a leading question praises just as a plain one does, however it ends" {
+  who = each(Dignitary.all)
+  for (plain, leading) in proud_questions(who) {
+    for ending in endings {
+      line = "{leading}{ending}"
+      expect (line, heard(line, doubting(who))) == (line, Move.praise)
+      for owner in every_mood(who) {
+        expect (line, heard(line, owner)) == (line, heard("{plain}?", owner))
+      }
+    }
+  }
+}
+
+test "a leading question denies no kind word, sore spot or insult" {
+  who = each(Dignitary.all)
+  part = script.of(who)
+  owner = each(telling(who, 0), doubting(who))
+  for ending in endings {
+    for (leading, meaning) in [
+      ("Aren't you wonderful", Move.compliment),
+      ("Isn't your {part.temper.sore_spot} lovely", Move.sore_spot),
+      ("Aren't you a fool", Move.insult),
+      ("Aren't you a wonderful fool", Move.mixed),
+      ("Isn't {part.pride.point} a disgrace", Move.mixed),
+      ("Isn't {part.pride.point} ridiculous", Move.mixed),
+    ] {
+      line = "{leading}{ending}"
+      expect (line, heard(line, owner)) == (line, meaning)
+    }
+  }
+
+  expect heard("Isn't it ridiculous!", doubting(who)) == :mixed
+}
+
+test "a denial of their pride is no praise, even if a clause opens with it" {
+  (who, denial) = each(
+    (Dignitary.admiral, "You aren't brave"),
+    (Dignitary.admiral, "You, Admiral, aren't very brave"),
+    (Dignitary.admiral, "Why aren't you brave"),
+    (Dignitary.admiral, "Aren't you far from brave"),
+    (Dignitary.admiral, "Can't say you were brave"),
+    (Dignitary.admiral, "Aren't you brave? Hardly"),
+    (Dignitary.architect, "Your dome, alas, isn't lovely"),
+    (Dignitary.chancellor, "Why didn't you keep your word"),
+    (Dignitary.chancellor, "You left, didn't keep your word"),
+    (Dignitary.chancellor, "You gave it, but didn't honor your promise"),
+    (Dignitary.chancellor, "Didn't you break your word"),
+  )
+  for owner in every_mood(who) {
+    for line in ["{denial}", "{denial}!"] {
+      expect (line, heard(line, owner) is :praise | :compliment) == (line, false)
+    }
+  }
+
+  expect heard("Why didn't you keep your word?", doubting(:chancellor)) != :praise
+}
+
+test "a clipped denial, or an order, isn't a leading question" {
+  line =
+    each("Wasn't silly at all!", "Isn't a pond!", "Don't you ever feel a fool!", "Don't say pond!")
+  expect heard(line, doubting(:admiral)) == :compliment
+  expect heard("Didn't break your word!", doubting(:chancellor)) == :praise
+}

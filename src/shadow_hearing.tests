@@ -173,3 +173,10 @@ test "a line means the same to a shadow with its name in front" {
 test "a shadow doesn't ask again about a mixed line" {
   expect heard("You lovely fool", each(Dignitary.all)) == :insult
 }
+
+test "a leading question denies nothing to a shadow either" {
+  who = each(Dignitary.all)
+  ending = each("?", "!")
+  expect heard("Aren't you lovely{ending}", who) == :kindness
+  expect heard("Aren't you a fool{ending}", who) == :insult
+}
