@@ -59,6 +59,10 @@ None.
   at the listener. Other scoffing is mixed if it comes with a question or looks like one, as in "A
   mutiny? How absurd!" or "How boring!". A goodbye that comes with a question sends nobody away.
 - A "not" reaches six words ahead, not counting the likes of "at all". A comma or a dash stops it.
+- An opening "isn't", "didn't" or the like denies nothing, however the line ends, and whether it's
+  said to an owner or a shadow. So "Aren't you brave!" is the right praise, "Isn't your tower fine!"
+  stings, "Aren't you a fool!" offends and "Isn't your dome ugly?" is mixed. One with no subject, as
+  in "Wasn't very brave", is still a denial, and "Why aren't you brave?" is no praise.
 - A bare "Nonsense!" is mixed while they doubt, since it may mean "no". At other times it's an
   insult.
 - Their own job and one other topic bore each of them. That loses a minute, and two ever after.

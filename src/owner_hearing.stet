@@ -50,7 +50,7 @@ fn usual_meaning(remark: Remark, owner: Owner) -> Move {
   praise_words = script.of(owner.who).pride.praise_words
   if move != :insult and not tone.shows_unkindness(remark, praise_words) { return move }
   is_also_kind = move == :compliment
-    or (move != :insult and remark.affirms(praise_words))
+    or (move != :insult and remark.suggests(praise_words))
     or tone.shows_kindness(remark, praise_words, owner.is_doubting)
   if is_also_kind { :mixed } else { move }
 }
@@ -61,7 +61,7 @@ fn first_impression(remark: Remark, owner: Owner) -> Move {
   if remark.is_silence() { return :silence }
   if owner.regard == :offended and phrases.is_apology(remark) { return :apology }
   if phrases.is_rude(remark) { return :insult }
-  if remark.suggests(part.temper.sore_words) { return :sore_spot }
+  if remark.raises(part.temper.sore_words) { return :sore_spot }
   if phrases.is_farewell(remark) { return :farewell }
   if owner.is_doubting { return answer_to_doubt(remark, owner) }
   if interest(remark, part, part.tale.passages[..owner.told]) is some(move) { return move }
@@ -71,7 +71,7 @@ fn first_impression(remark: Remark, owner: Owner) -> Move {
   if remark.mentions(phrases.delays) { return :mention_of_shadow }
   if remark.mentions(phrases.personal_questions) { return :personal_question }
   if remark.mentions(phrases.greetings) { return :greeting }
-  if remark.affirms(phrases.compliments) { return :compliment }
+  if remark.suggests(phrases.compliments) { return :compliment }
   if phrases.is_apology(remark) { return :apology }
   :unclear
 }
@@ -91,9 +91,9 @@ fn is_about_tale(remark: Remark, topic: Topic?) -> Bool {
 // They have just asked whether you think them ridiculous, so a bare "yes" is an insult.
 fn answer_to_doubt(remark: Remark, owner: Owner) -> Move {
   praise_words = script.of(owner.who).pride.praise_words
-  if remark.affirms(praise_words) { return :praise }
+  if remark.suggests(praise_words) { return :praise }
   if remark.is_only(phrases.agreements) { return :insult }
-  if remark.mentions(phrases.denials) or remark.affirms(phrases.compliments) { return :compliment }
+  if remark.mentions(phrases.denials) or remark.suggests(phrases.compliments) { return :compliment }
 
   // Mockery that's stated has already been taken as an insult, so this denies or questions it.
   if remark.mentions(phrases.mockery) { return :compliment }
@@ -110,7 +110,7 @@ fn interest(remark: Remark, part: Script, told: [Passage]) -> Move? {
 
   is_on_subject = remark.mentions(tale.subject_words)
   if is_on_subject and told.is_empty() { return :subject }
-  if remark.affirms(part.pride.praise_words) { return :praise }
+  if remark.suggests(part.pride.praise_words) { return :praise }
   if is_on_subject { return :subject }
   if told.any(passage => remark.echoes(passage.text, tale.subject_itself)) { return :urging }
   none

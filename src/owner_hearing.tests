@@ -531,7 +531,10 @@ test "a leading question praises just as a plain one does, however it ends" {
       line = "{leading}{ending}"
       expect (line, heard(line, doubting(who))) == (line, Move.praise)
       for owner in every_mood(who) {
-        expect (line, heard(line, owner)) == (line, heard("{plain}?", owner))
+        // As with any praise, a word that they have just used comes first, even "wouldn't".
+        is_echo = heard(leading.cut(' ').0, owner) == :follow_up
+        meaning = if is_echo { Move.follow_up } else { heard("{plain}?", owner) }
+        expect (line, heard(line, owner)) == (line, meaning)
       }
     }
   }
@@ -562,6 +565,7 @@ test "a denial of their pride is no praise, even if a clause opens with it" {
   (who, denial) = each(
     (Dignitary.admiral, "You aren't brave"),
     (Dignitary.admiral, "You, Admiral, aren't very brave"),
+    (Dignitary.admiral, "Wasn't the least bit brave"),
     (Dignitary.admiral, "Why aren't you brave"),
     (Dignitary.admiral, "Aren't you far from brave"),
     (Dignitary.admiral, "Can't say you were brave"),
@@ -582,8 +586,16 @@ test "a denial of their pride is no praise, even if a clause opens with it" {
 }
 
 test "a clipped denial, or an order, isn't a leading question" {
-  line =
-    each("Wasn't silly at all!", "Isn't a pond!", "Don't you ever feel a fool!", "Don't say pond!")
+  line = each(
+    "Wasn't silly at all!",
+    "Isn't a pond!",
+    "Don't you ever feel a fool!",
+    "Don't say pond!",
+    "Doesn't make you a fool",
+    "Doesn't sound stupid to me!",
+    "Isn't silly to me",
+    "Wasn't the least bit ridiculous",
+  )
   expect heard(line, doubting(:admiral)) == :compliment
   expect heard("Didn't break your word!", doubting(:chancellor)) == :praise
 }

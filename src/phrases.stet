@@ -133,6 +133,7 @@ pub fn is_apology(remark: Remark) -> Bool {
 
 // It's fair to ask whether something is dull, or whether the crab was ugly, but not to say so.
 pub fn is_rude(remark: Remark, mocking_words: Vocabulary = mockery) -> Bool {
+  if remark.clauses.any(clause => clause.raises(insults) and is_aimed(clause)) { return true }
   if not remark.is_question {
     return remark.affirms(insults) or remark.affirms(mocking_words) or remark.affirms(dismissals)
   }
@@ -140,8 +141,7 @@ pub fn is_rude(remark: Remark, mocking_words: Vocabulary = mockery) -> Bool {
   // Beside a question, it has to be aimed at the listener, as in "Is that all you have, idiot?"
   has_you = remark.clauses.any(clause => is_aimed(clause))
   remark.clauses.any(clause => {
-    (clause.suggests(insults) and is_aimed(clause))
-      or (has_you and clause.opens_with(insults))
+    (has_you and clause.opens_with(insults))
       or (clause.affirms(dismissals) and is_statement(clause))
       or (clause.affirms(mocking_words) and is_statement(clause) and is_aimed(clause))
   })

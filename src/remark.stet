@@ -55,9 +55,12 @@ pub const emphases = Vocabulary(`
   for one moment, for a minute, for one minute, for a second, ever, even, possibly, really, remotely
   `)
 
+// What a dignitary fears that you think.
+const fears = Vocabulary("fraud, fool, foolish, silly, ridiculous, absurd, childish")
+
 // A denial is over once it has reached its word, as in "not a fraud and you kept your word".
-const finished_denials = Vocabulary("fraud, fool, foolish, silly, ridiculous, absurd, childish")
-  .followed_by(Vocabulary("you, youre, your, and you, and youre, and your, because"))
+const finished_denials =
+  fears.followed_by(Vocabulary("you, youre, your, and you, and youre, and your, because"))
 
 // A negation stops at these, as in "nothing but a fraud" and "you couldn't be more brave".
 const fresh_starts = finished_denials.plus(Vocabulary(`
@@ -67,8 +70,30 @@ const fresh_starts = finished_denials.plus(Vocabulary(`
 
 // A question that opens with one of these denies nothing, as in "Aren't you a fool?"
 const leading_questions = Vocabulary(`
-  isnt, arent, wasnt, werent, doesnt, didnt, dont you, hasnt, havent
+  isnt, arent, wasnt, werent, doesnt, didnt, hasnt, havent, hadnt
   `)
+
+// With a subject after it, any of these negations asks, even after one of the lead-ins.
+const inversions = leading_questions.plus(
+  Vocabulary("dont, wont, wouldnt, cant, couldnt, shouldnt")
+)
+  .followed_by(Vocabulary(`
+    you, your, it, that, this, the, these, those, they, he, she, we, people, anyone, everyone
+    `))
+
+const lead_ins = Vocabulary("oh, ah, well, but, and, so, now, my")
+
+// Without a question mark, these are orders, or statements that have dropped their subject.
+const orders = Vocabulary("dont you").followed_by(Vocabulary(`
+  ever, dare, go, be, feel, think, believe, worry, say, call, let, mention
+  `))
+
+const clipped_denials = leading_questions.followed_by(Vocabulary(`
+  keep, kept, break, broken, show, shown, have, been, mean, say, said, think, call, mention, know,
+  make, sound, seem, look
+  `))
+
+const qualifiers = emphases.plus(Vocabulary("a, an, very, so, much, exactly, enough"))
 
 // Repeating one of these doesn't show that you were listening.
 const common_words = Vocabulary(`
@@ -173,6 +198,10 @@ pub fn Remark.suggests(self, vocabulary: Vocabulary) -> Bool {
   @clauses.any(clause => clause.suggests(vocabulary))
 }
 
+pub fn Remark.raises(self, vocabulary: Vocabulary) -> Bool {
+  @clauses.any(clause => clause.raises(vocabulary))
+}
+
 pub fn Clause.is_only(self, vocabulary: Vocabulary) -> Bool { vocabulary.phrases.has(@words) }
 
 pub fn Clause.opens_with(self, vocabulary: Vocabulary) -> Bool { vocabulary.is_at(@words, 0) }
@@ -182,30 +211,44 @@ pub fn Clause.is_question(self) -> Bool { @has_question_mark or @opens_with(ques
 pub fn Clause.mentions(self, vocabulary: Vocabulary) -> Bool { vocabulary.is_in(@words) }
 
 // Like `mentions`, but "you are not silly" doesn't affirm "silly".
-pub fn Clause.affirms(self, vocabulary: Vocabulary) -> Bool {
-  for at in 0..@words.size {
-    if vocabulary.is_at(@words, at) and negation_of(@words, at) is none { return true }
-  }
+pub fn Clause.affirms(self, vocabulary: Vocabulary) -> Bool { vocabulary.is_affirmed_in(@words) }
 
-  false
+// Like `affirms`, but "Isn't it silly?" and "Isn't it silly!" suggest "silly" too.
+pub fn Clause.suggests(self, vocabulary: Vocabulary) -> Bool {
+  vocabulary.is_affirmed_in(@past_leading_negation())
 }
 
-// Like `affirms`, but "Isn't it silly?" and "Why isn't it silly?" suggest "silly" too.
-pub fn Clause.suggests(self, vocabulary: Vocabulary) -> Bool {
-  start = if @words.first() == "why" { 1 } else { 0 }
-  if not @has_question_mark or not leading_questions.is_at(@words, start) {
-    return @affirms(vocabulary)
+// Like `suggests`, but "Why isn't it silly?" raises "silly" too.
+pub fn Clause.raises(self, vocabulary: Vocabulary) -> Bool {
+  if not @has_question_mark or @words.first() != "why" { return @suggests(vocabulary) }
+  Clause { words: @words[1..], has_question_mark: true }.suggests(vocabulary)
+}
+
+// Returns the words after the negation that opens a leading question, or else all of them.
+fn Clause.past_leading_negation(self) -> [Text] {
+  start = if @opens_with(lead_ins) { 1 } else { 0 }
+  is_leading = if inversions.is_at(@words, start) and not emphases.is_at(@words, start + 1) {
+    @has_question_mark or not orders.is_at(@words, start)
+  } else {
+    @opens_with(leading_questions) and (@has_question_mark or not @is_clipped_denial())
   }
 
-  Clause { words: @words[start + 1..], has_question_mark: true }.affirms(vocabulary)
+  if is_leading { @words[start + 1..] } else { @words[..] }
+}
+
+// "Wasn't very brave" has no room for a subject, as "Isn't courage fine" has. "Isn't silly to me"
+// has room, but a clause that names their fear is more likely to be comfort.
+fn Clause.is_clipped_denial(self) -> Bool {
+  @opens_with(clipped_denials) or @mentions(fears) or @without(qualifiers).words.size < 3
 }
 
 // Whether one of the phrases is negated. A negation is used up by a phrase in `unless_after`, so
 // "you never broke your word" doesn't deny "your word".
 pub fn Clause.denies(self, vocabulary: Vocabulary, unless_after: Vocabulary) -> Bool {
-  for at in 0..@words.size {
-    if vocabulary.is_at(@words, at) and negation_of(@words, at) is some(negation) {
-      if not unless_after.is_in(@words[negation + 1..at]) { return true }
+  words = @past_leading_negation()
+  for at in 0..words.size {
+    if vocabulary.is_at(words, at) and negation_of(words, at) is some(negation) {
+      if not unless_after.is_in(words[negation + 1..at]) { return true }
     }
   }
 
@@ -296,6 +339,14 @@ fn Vocabulary.phrase_ending(self, words: [Text]) -> read Words? {
 fn Vocabulary.is_in(self, words: [Text]) -> Bool {
   for at in 0..words.size {
     if @is_at(words, at) { return true }
+  }
+
+  false
+}
+
+fn Vocabulary.is_affirmed_in(self, words: [Text]) -> Bool {
+  for at in 0..words.size {
+    if @is_at(words, at) and negation_of(words, at) is none { return true }
   }
 
   false

@@ -70,7 +70,7 @@ fn meaning(remark: Remark, shadow: Shadow, who: Dignitary) -> Move {
   if remark.mentions(part.manner.work_words) { return :question(:boredom) }
   if remark.mentions(on_itself) { return :question_on_itself }
   if remark.mentions(on_subject) { return :question_on_subject }
-  if remark.affirms(phrases.compliments) or phrases.is_apology(remark) { return :kindness }
+  if remark.suggests(phrases.compliments) or phrases.is_apology(remark) { return :kindness }
   if phrases.is_encouraging(remark) or remark.mentions(phrases.greetings) { return :listening }
   if remark.is_only(Vocabulary("shadow")) { return :listening }
   :unclear

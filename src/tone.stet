@@ -52,15 +52,15 @@ const protests = refutations.plus(Vocabulary("nonsense, rubbish"))
 
 pub fn shows_kindness(remark: Remark, praise_words: Vocabulary, answers_doubt: Bool) -> Bool {
   remark.clauses.any(clause => {
-    clause.affirms(kind_words)
+    clause.suggests(kind_words)
       or (answers_doubt and clause.opens_with(protests))
-      or (is_approving(clause, praise_words) and not clause.affirms(harsh_words))
+      or (is_approving(clause, praise_words) and not clause.suggests(harsh_words))
   })
 }
 
 // Whether it brings up their pride, or denies an insult. "Isn't it silly?" denies nothing.
 fn is_approving(clause: Clause, praise_words: Vocabulary) -> Bool {
-  clause.affirms(praise_words) or (clause.mentions(phrases.abuse) and not clause.has_question_mark)
+  clause.suggests(praise_words) or (clause.mentions(phrases.abuse) and not clause.has_question_mark)
 }
 
 pub fn shows_unkindness(remark: Remark, praise_words: Vocabulary) -> Bool {
@@ -74,7 +74,7 @@ pub fn shows_unkindness(remark: Remark, praise_words: Vocabulary) -> Bool {
 fn is_unkind(clause: Clause, next: read Clause?, praise_words: Vocabulary) -> Bool {
   // "Brave? Hardly" is unkind, and "Is it silly? No" isn't.
   if clause.has_question_mark and next is some(answer) and answer.is_only(refutations) {
-    return (clause.affirms(kind_words) or clause.affirms(praise_words))
+    return (clause.suggests(kind_words) or clause.suggests(praise_words))
       and not clause.mentions(harsh_words)
   }
 
@@ -95,7 +95,7 @@ fn is_harsh(clause: Clause, praise_words: Vocabulary) -> Bool {
   has_harsh_word = if clause.has_question_mark {
     clause.mentions(harsh_words)
   } else {
-    clause.affirms(harsh_words)
+    clause.suggests(harsh_words)
   }
 
   has_harsh_word and (clause.mentions(praise_words) or not clause.mentions(excuses))
