@@ -677,3 +677,11 @@ test "the Admiral grows an inch at a leading question, and not at a denial" {
   expect session.last.ends_with("[7:01 | Admiral | held 1 of 10, 3 to spare]")
   expect after(["You aren't brave"]).last.ends_with("[7:01 | Admiral | held 1 of 10, 2 to spare]")
 }
+
+test "'Good job' keeps the Admiral's tale going, and isn't held against you" {
+  var session = after(["ducks", "Good job"])
+  expect session.last.contains("who led the mutiny")
+  expect session.last.ends_with("[7:02 | Admiral | held 2 of 10, 4 to spare]")
+  session.say("notes")
+  expect session.last.starts_with("(Your pocket-book, on the Admiral: Loves ducks.)")
+}
