@@ -599,3 +599,42 @@ test "a clipped denial, or an order, isn't a leading question" {
   expect heard(line, doubting(:admiral)) == :compliment
   expect heard("Didn't break your word!", doubting(:chancellor)) == :praise
 }
+
+fn cheers() -> List<Text> {
+  adjectives: List<Text> = ["Good", "Great", "Nice", "Fine", "Excellent", "Lovely", "Brilliant"]
+  adjectives.flat_map(adjective => List<Text>() + ["{adjective} job", "{adjective} work"])
+    + ["Well done"]
+}
+
+test "a cheer does just what 'Splendid' does, at every moment" {
+  who = each(Dignitary.all)
+  teasing = [Move.personal_question, Move.mention_of_shadow, Move.small_talk(:weather)].map(
+    move => telling(who, 0).after(move, 0)
+  )
+  hook = script.of(who).tale.passages[0].hook
+  for owner in every_mood(who) + teasing {
+    for (opening, ending) in [
+      ("", ""),
+      ("", "?"),
+      ("", ", {who.title}!"),
+      ("Very ", "!"),
+      ("That was ", ". What next?"),
+      ("What a ", "!"),
+      ("Isn't it ", "?"),
+      ("", " with {hook}"),
+      ("", ", you fool"),
+      ("", ". How is work?"),
+    ] {
+      meaning = heard("{opening}Splendid{ending}", owner)
+      for cheer in cheers() {
+        line = "{opening}{cheer}{ending}"
+        expect (line, heard(line, owner)) == (line, meaning)
+      }
+    }
+  }
+}
+
+test "talk of their job still bores, even with a kind word in it" {
+  line = each("How is work?", "Is yours a good job?", "Do you have nice work?", "Not a good job")
+  expect heard(line, telling(each(Dignitary.all), each(0, 1))) == :small_talk(:work)
+}
