@@ -65,6 +65,8 @@ None.
   in "Wasn't very brave", is still a denial, and "Why aren't you brave?" is no praise.
 - A bare "Nonsense!" is mixed while they doubt, since it may mean "no". At other times it's an
   insult.
+- To a dignitary, "Good job", "Nice work", "Well done" and the like are just "Splendid", even within
+  a longer line. "Is yours a good job?" and "Not a good job" are still talk of work.
 - Their own job and one other topic bore each of them. That loses a minute, and two ever after.
 - A tale starts from its beginning each evening. Someone held for ten minutes tells the rest of it
   before the ceremony, unless they're offended.

@@ -16,7 +16,7 @@ pub fn interpret(remark: Remark, owner: Owner) -> Move {
 
 // A tease only rescues a remark that would have puzzled them.
 fn meaning(remark: Remark, owner: Owner) -> Move {
-  move = usual_meaning(remark, owner)
+  move = usual_meaning(phrases.with_plain_cheers(remark) else remark, owner)
   if move == :unclear and takes_up_tease(remark, owner) { :subject } else { move }
 }
 

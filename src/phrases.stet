@@ -49,6 +49,14 @@ pub const admiration = Vocabulary(`
 // "Perfectly" is enough for a compliment, but there's nothing kind in "perfectly ridiculous".
 pub const compliments = admiration.plus(Vocabulary("perfectly"))
 
+// These are compliments, and no talk of anyone's job.
+const cheers = Vocabulary(`
+  good, great, nice, fine, excellent, splendid, wonderful, marvelous, marvellous, magnificent,
+  brilliant, lovely, beautiful, amazing, impressive
+  `)
+  .followed_by(Vocabulary("job, work"))
+  .plus(Vocabulary("well done"))
+
 pub const denials = Vocabulary(`
   no, nope, not at all, not in the least, of course not, certainly not, not a bit, contrary, far
   from it
@@ -120,6 +128,21 @@ pub const mockery = ridicule.plus(dullness)
 pub const abuse = insults.plus(mockery).plus(dismissals)
 
 pub fn is_farewell(remark: Remark) -> Bool { remark.affirms(farewells) and not remark.is_question }
+
+// Returns the remark with "splendid" for each cheer, or none if it has no such words.
+pub fn with_plain_cheers(remark: Remark) -> Remark? {
+  if not remark.mentions(cheers) { return none }
+  remark.replacing(cheers, "splendid", clause => is_cheering(clause))
+}
+
+// "Isn't that nice work?" cheers, but "Is yours a good job?" asks about their job.
+fn is_cheering(clause: Clause) -> Bool {
+  if clause.affirms(cheers) {
+    clause.opens_with(cheers) or is_statement(clause)
+  } else {
+    clause.suggests(cheers)
+  }
+}
 
 pub fn is_bare_question(remark: Remark) -> Bool {
   (remark.is_question or remark.mentions(question_words)) and remark.is_made_of(empty_words)

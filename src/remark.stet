@@ -155,6 +155,35 @@ pub fn Remark.after_name(self, names: Vocabulary) -> Remark? {
   remark_of(clauses)
 }
 
+// Returns the remark with this word for each of the phrases, in the clauses that `applies` picks.
+pub fn Remark.replacing(
+  self,
+  vocabulary: Vocabulary,
+  word: Str,
+  applies: fn(Clause) -> Bool,
+) -> Remark {
+  remark_of(@clauses.map(clause => if applies(clause) {
+    clause.replacing(vocabulary, word)
+  } else {
+    clause
+  }))
+}
+
+fn Clause.replacing(self, vocabulary: Vocabulary, word: Str) -> Clause {
+  var words = Words(), at: Size = 0
+  while at < @words.size {
+    if vocabulary.phrase_at(@words, at) is some(phrase) {
+      words.push(word)
+      at += phrase.size
+    } else {
+      words.push(@words[at])
+      at += 1
+    }
+  }
+
+  Clause { words, has_question_mark: @has_question_mark }
+}
+
 // Leaves out these phrases, with any honorifics before them.
 pub fn Clause.without(self, vocabulary: Vocabulary) -> Clause {
   var kept = Words(), at: Size = 0
