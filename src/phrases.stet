@@ -49,13 +49,13 @@ pub const admiration = Vocabulary(`
 // "Perfectly" is enough for a compliment, but there's nothing kind in "perfectly ridiculous".
 pub const compliments = admiration.plus(Vocabulary("perfectly"))
 
-// These are compliments, and no talk of anyone's job.
-const cheers = Vocabulary(`
+const approvals = Vocabulary(`
   good, great, nice, fine, excellent, splendid, wonderful, marvelous, marvellous, magnificent,
   brilliant, lovely, beautiful, amazing, impressive
   `)
-  .followed_by(Vocabulary("job, work"))
-  .plus(Vocabulary("well done"))
+
+// These are compliments, and no talk of anyone's job.
+const cheers = approvals.followed_by(Vocabulary("job, work")).plus(Vocabulary("well done"))
 
 pub const denials = Vocabulary(`
   no, nope, not at all, not in the least, of course not, certainly not, not a bit, contrary, far
@@ -132,7 +132,9 @@ pub fn is_farewell(remark: Remark) -> Bool { remark.affirms(farewells) and not r
 // Returns the remark with "splendid" for each cheer, or none if it has no such words.
 pub fn with_plain_cheers(remark: Remark) -> Remark? {
   if not remark.mentions(cheers) { return none }
-  remark.replacing(cheers, "splendid", clause => is_cheering(clause))
+  remark.reworded(clause => {
+    if is_cheering(clause) { clause.replacing(cheers, "splendid") } else { clause }
+  })
 }
 
 // "Isn't that nice work?" cheers, but "Is yours a good job?" asks about their job.

@@ -74,13 +74,11 @@ const leading_questions = Vocabulary(`
   `)
 
 // With a subject after it, any of these negations asks, even after one of the lead-ins.
-const inversions = leading_questions.plus(
-  Vocabulary("dont, wont, wouldnt, cant, couldnt, shouldnt")
-)
-  .followed_by(Vocabulary(`
-    you, your, it, that, this, the, these, those, they, he, she, we, people, anyone, everyone
-    `))
+const inversions = leading_questions.plus(other_contractions).followed_by(Vocabulary(`
+  you, your, it, that, this, the, these, those, they, he, she, we, people, anyone, everyone
+  `))
 
+const other_contractions = Vocabulary("dont, wont, wouldnt, cant, couldnt, shouldnt")
 const lead_ins = Vocabulary("oh, ah, well, but, and, so, now, my")
 
 // Without a question mark, these are orders, or statements that have dropped their subject.
@@ -155,21 +153,12 @@ pub fn Remark.after_name(self, names: Vocabulary) -> Remark? {
   remark_of(clauses)
 }
 
-// Returns the remark with this word for each of the phrases, in the clauses that `applies` picks.
-pub fn Remark.replacing(
-  self,
-  vocabulary: Vocabulary,
-  word: Str,
-  applies: fn(Clause) -> Bool,
-) -> Remark {
-  remark_of(@clauses.map(clause => if applies(clause) {
-    clause.replacing(vocabulary, word)
-  } else {
-    clause
-  }))
+pub fn Remark.reworded(self, reword: fn(Clause) -> Clause) -> Remark {
+  remark_of(@clauses.map(reword))
 }
 
-fn Clause.replacing(self, vocabulary: Vocabulary, word: Str) -> Clause {
+// Puts this word in place of each of the phrases.
+pub fn Clause.replacing(self, vocabulary: Vocabulary, word: Str) -> Clause {
   var words = Words(), at: Size = 0
   while at < @words.size {
     if vocabulary.phrase_at(@words, at) is some(phrase) {
