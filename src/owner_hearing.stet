@@ -20,6 +20,16 @@ fn meaning(remark: Remark, owner: Owner) -> Move {
   if move == :unclear and takes_up_tease(remark, owner) { :subject } else { move }
 }
 
+// However the keywords fall, a tease changes no remark that they'd have followed without it. If it
+// changes any other, that's heard as their subject.
+pub proof fn tease_only_rescues(remark: Remark, teasing: Owner, usual: Owner) {
+  require usual.tease is none and usual.who == teasing.who and usual.told == teasing.told
+  require usual.regard == teasing.regard and usual.is_doubting == teasing.is_doubting
+
+  claim interpret(remark, teasing) == interpret(remark, usual)
+    or (interpret(remark, usual) == :unclear and interpret(remark, teasing) == :subject)
+}
+
 fn takes_up_tease(remark: Remark, owner: Owner) -> Bool {
   tease = owner.tease else return false
   part = script.of(owner.who)
