@@ -298,6 +298,9 @@ table Line       | text: Str {
   work           | "How is work?"
   weather        | "Is it raining?"
   court          | "How is the King?"
+  about_them     | "Tell me about yourself"
+  bare_question  | "What?"
+  cheer          | "Good job"
   farewell       | "goodbye"
   to_shadow      | "Shadow, do sit down"
   rude_to_shadow | "Shadow, go away"

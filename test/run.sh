@@ -12,6 +12,13 @@ tail -n 1 out | grep -q 'still climbing'
 { yes 'not a duck, and' | head -n 200000 | tr '\n' ' '; echo; } | "$PROGRAM" > out
 grep -q '^\[7:01 | Admiral | held 1 of 10, 4 to spare\]$' out
 
+# So does one that takes up a tease, or that cheers.
+{ echo 'Tell me about yourself'
+  yes 'what is it' | head -n 300000 | tr '\n' ' '; echo
+  yes "isn't it good work," | head -n 200000 | tr '\n' ' '; echo
+} | "$PROGRAM" > out
+grep -q '^\[7:03 | Admiral | held 3 of 10, 3 to spare\]$' out
+
 # This wins the game. The last line is never read.
 "$PROGRAM" > out <<'MOVES'
 Good evening, Admiral. I hear you keep ducks.
