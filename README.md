@@ -70,6 +70,9 @@ Proved, of each kind of remark:
 - Once a line is found to be mixed, the owner asks again, and any tease lapses. Nothing else about
   them changes: not their opinion of you, their doubt, their place in the tale or how long they mean
   to stay.
+- Just six remarks draw a tease, and it lapses with your next remark to them, or with the visit. It
+  never changes a line that they'd have followed anyway, and any line that it does change is heard
+  as their subject. Which lines take it up is only tested.
 
 It's also proved that the game's own code can't crash, whatever you type, unless memory runs out or
 a counter overflows. That doesn't cover the libraries that it calls. That it finishes hearing every
@@ -82,6 +85,9 @@ Only tested:
   then suggest will do, that a name doesn't change a remark, and that following a hint never
   offends. So are apologies and refusals, how far a "not" reaches, and what a question excuses. For
   each shadow, in each mood: what it takes each kind of line to mean.
+- For each dignitary, in each mood: a leading question praises as a plain one does, and "Good job"
+  and its like are heard as "Splendid" is. For each tease, at each point of the tale: which replies
+  take it up.
 - For each owner and shadow, in each mood: nonsense gets a hint, and doing what it says leads
   forward. What a shadow confides is true. A player who only follows printed hints wins the game.
 - By examples: reading and printing lines, the commands, the order of the guests, the pocket-book
