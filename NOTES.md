@@ -1,7 +1,11 @@
 # Notes
 
 ## Open questions about the spec
-None.
+- Should a kind word count in a line that asks a shadow only about its owner? "The kindness counts
+  first" is taken to be about asking for a keepsake, so "Thanks. What must I never say?" is still
+  just a question, and makes nobody fond.
+- Should "Here is your candle, goodbye" send him away? It gives the candle back and wins its two
+  minutes, and he stays.
 
 ## Rules that must always hold
 1. A shadow arrives exactly ten minutes after its owner did, whoever I'm busy with.
@@ -9,7 +13,8 @@ None.
 3. The two meet if I hold the owner for the full ten minutes, and never otherwise.
 4. Small talk won't do it. I have to find their subject, and mind their pride.
 5. Owner and shadow each remember how I treated them, and what bored an owner costs more next time.
-6. Nobody is offended beyond repair. Whatever I've said, I can still win.
+6. Nobody is offended beyond repair. Whatever I've said, I can still win, and following the printed
+   hints is enough.
 7. A remark that they can't follow gets an answer in character, with a hint at a way forward.
 8. A remark means the same to an owner or a shadow with their name in front as without it.
 9. Doing what a hint says, in the hint's own words, never offends anyone.
@@ -17,6 +22,9 @@ None.
     forward.
 11. Taking up a tease straight away does just what naming their subject would have done.
 12. A tease never changes the meaning of a line that they'd have followed anyway.
+13. Each keepsake is always in exactly one place, and only moves toward its owner. I get one only
+    from a shadow that's fond of me.
+14. The Chancellor never meets his shadow unless I've given him the candle.
 
 ## Other rules that a player would notice
 - `help`, `notes` and an empty line each take their minute. To keep that fair, the pocket-book opens
@@ -77,11 +85,36 @@ None.
 - A shadow doesn't ask again about a mixed line, so "You lovely fool" hurts it.
 - To a shadow, "boring" or "dull" asks what bores its owner. It hurts only as a complaint, as in
   "You are boring" or "This is dull".
-- A shadow rests five minutes, or four if offended, or six if fond of you. A kindness makes it fond,
-  and adds two minutes, once a visit. If you ignore it, it says so next time, and that's all.
+- A shadow rests five minutes, or four if offended, or six if fond of you. A kindness always makes
+  it fond, unless it's offended. The first of a visit adds two minutes. If you ignore it, it says so
+  next time, and that's all.
 - You keep talking to the same listener until they leave or you call another by name: their title,
   the name that they give you, or "shadow". A line for someone who isn't there goes to your listener.
 - A dignitary passes over their own name or title, or a "sir" or "ma'am", wherever it comes in a
   line. So it never takes up their tale, and "Yes, Admiral" is a bare "yes". By itself it's a
   greeting.
 - A pair who have met don't come again. The game ends when all four have met, and can't be lost.
+- The shadows start with the Admiral's eggshell, the Architect's starfish, the Astronomer's slipper
+  and the Chancellor's candle. One that has its keepsake mentions it on arriving, unless offended.
+- You ask a shadow by naming its keepsake, or by the likes of "What are you carrying?" or "May I have
+  it?". A fond one hands it over, and any other hints at the kindness or apology that it wants. One
+  that has parted with it says who has it. Asking doesn't change how long it rests.
+- In a line that asks for a keepsake, an apology that's owed or else a kindness counts first, and a
+  goodbye or a question about the owner counts afterward. A line that insults asks for nothing.
+- You can carry several keepsakes, and keep them overnight. None is ever taken back.
+- Once their doubt is settled in this visit, any line that names their keepsake gives it back, if you
+  have it, even "You can't have the candle". That comes before any other meaning, unless the line
+  offends or is mixed. An offended owner takes nothing, even with the apology.
+- Giving it back wins two minutes, within the four in hand. The tale waits where it was, their
+  opinion of you is unchanged, and it's theirs for good.
+- Naming a keepsake that you hold, too soon or to someone else, changes only a line that would have
+  puzzled them and takes up no tease. That gets a hint at the right moment or person, and wins
+  nothing. Someone in doubt passes over it, and so does anyone if you don't hold it.
+- The Chancellor won't stay past nine minutes until he has his candle. He says so when his doubt is
+  settled, and if he then leaves at nine, for whatever reason, the bell rings. Until he has it, his
+  shadow says what's wanted each time that it arrives unoffended.
+- The ceremony honors you for a keepsake that you gave back in talk, on any evening. Any other is
+  handed over there, by you or the shadow, and isn't counted in the ending. All four earn a closing
+  scene.
+- The pocket-book says who has a keepsake once you've heard of it: from the shadow, from the
+  Chancellor's warning, or at the ceremony. A candle or slippers in a tale don't count.
