@@ -82,12 +82,14 @@ pub fn Shadow.respond(edit self, move: Move, elapsed: Size) -> Reply {
 
   // The first kindness of a visit adds two minutes, and nothing else changes its stay but a
   // goodbye.
-  spec is_comforted =
-    move is :kindness | :apology and old @regard != :offended and not old @was_comforted
+  spec is_kind = move is :kindness | :apology and old @regard != :offended
+  spec is_comforted = is_kind and not old @was_comforted
   spec gain = if is_comforted { 2 } else { 0 }
   claim @stay == if move == :farewell { elapsed + 1 } else { old @stay + gain }
   claim @was_comforted == (old @was_comforted or is_comforted)
-  claim (@regard == :fond) == (is_comforted or (old @regard == :fond and move != :insult))
+
+  // Every kindness makes it fond, unless it's offended, and only an insult undoes that.
+  claim (@regard == :fond) == (is_kind or (old @regard == :fond and move != :insult))
 
   // An offense lasts until an apology, and an apology always ends it.
   claim (@regard == :offended)
@@ -111,9 +113,12 @@ pub fn Shadow.respond(edit self, move: Move, elapsed: Size) -> Reply {
       :takes_leave
     }
     _ if @regard == :offended => :sulks
-    :kindness | :apology if not @was_comforted => @take_comfort()
+    :kindness | :apology => {
+      @regard = :fond
+      if @was_comforted { @talk_freely() } else { @take_comfort() }
+    }
     :question(secret) => @confide(secret)
-    :listening | :kindness | :apology => @confide(@next_secret() else return :has_told_all)
+    :listening => @talk_freely()
     :question_on_subject => :explains_subject
     :question_on_itself => :muses
     :unclear => {
@@ -136,10 +141,11 @@ fn Shadow.take_comfort(edit self) -> Reply {
   proved require not @was_comforted
 
   @was_comforted = true
-  @regard = :fond
   @stay += 2
   :is_comforted
 }
+
+fn Shadow.talk_freely(edit self) -> Reply { @confide(@next_secret() else return :has_told_all) }
 
 fn Shadow.confide(edit self, secret: Secret) -> Reply {
   @confided.push_unique(secret)

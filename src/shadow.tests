@@ -40,3 +40,14 @@ test "it remembers whether you spoke to it" {
   shadow.begin_visit()
   expect not shadow.was_ignored_last_time
 }
+
+test "a second kindness wins back its fondness, but no more minutes" {
+  var shadow = arrived()
+  for elapsed, move in [Move.kindness, Move.insult, Move.kindness, Move.apology] {
+    _ = shadow.respond(move, elapsed)
+  }
+
+  expect shadow.regard == :indifferent
+  _ = shadow.respond(:kindness, 4)
+  expect shadow.regard == :fond and shadow.stay == 7
+}
