@@ -6,11 +6,11 @@ pub type Topic = work | weather | court
 // What an owner or a shadow thinks of you. It lasts until you change it.
 pub type Regard = offended | indifferent | fond
 
-pub table Dignitary | title: Str         | he: Str | first_evening: Int | also_bored_by: Topic {
-  admiral           | "Admiral"          | "she"   | 1                  | :weather
-  architect         | "Royal Architect"  | "he"    | 1                  | :court
-  astronomer        | "Astronomer Royal" | "she"   | 2                  | :weather
-  chancellor        | "Chancellor"       | "he"    | 1                  | :court
+pub table Dignitary | title: Str         | he: Str | his: Str | first_evening: Int | also_bored_by: Topic {
+  admiral           | "Admiral"          | "she"   | "her"    | 1                  | :weather
+  architect         | "Royal Architect"  | "he"    | "his"    | 1                  | :court
+  astronomer        | "Astronomer Royal" | "she"   | "her"    | 2                  | :weather
+  chancellor        | "Chancellor"       | "he"    | "his"    | 1                  | :court
 }
 
 pub fn Dignitary.is_bored_by(self, topic: Topic) -> Bool {

@@ -688,3 +688,42 @@ test "'Good job' keeps the Admiral's tale going, and isn't held against you" {
   session.say("notes")
   expect session.last.starts_with("(Your pocket-book, on the Admiral: Loves ducks.)")
 }
+
+test "the Chancellor's shadow gives the candle to someone who has been kind" {
+  var session = after_goodbyes(5, [])
+  expect session.last.contains("The Chancellor's shadow trudges up")
+  expect session.last.contains("a stub of nursery candle")
+  session.say("What are you carrying?")
+  expect session.last.contains("A bit of kindness first")
+  expect session.last.ends_with("[7:29 | Chancellor's shadow | 4 to spare]")
+  for line in ["Have a seat", "May I have the candle?"] { session.say(line) }
+  expect session.last.contains("It makes over the candle")
+  expect session.last.ends_with("[7:31 | Chancellor's shadow | 4 to spare]")
+}
+
+test "a hurt shadow wants an apology, and then a kindness, for the candle" {
+  var session = after_goodbyes(5, ["Have a seat", "You idiot", "May I have the candle?"])
+  expect session.last.contains("I should want an apology")
+  for line in ["sorry", "Have a seat", "May I have the candle?"] { session.say(line) }
+  expect session.last.contains("It makes over the candle")
+  expect session.last.ends_with("[7:34 | Chancellor's shadow | 1 to spare]")
+}
+
+test "one line can be kind and ask, and takes one minute" {
+  session = after_goodbyes(5, ["May I have the candle? Do sit down"])
+  expect session.last.contains("I'll take a recess") and session.last.contains("It makes over")
+  expect session.last.ends_with("[7:29 | Chancellor's shadow | 6 to spare]")
+}
+
+test "a shadow mentions its keepsake on arriving, unless it's offended or has parted with it" {
+  who = each(Dignitary.all)
+  (line, mentions_it) = each(("hello", true), ("You idiot", false), ("Sit. Hand it over", false))
+  arrival = "The {who.title}'s shadow trudges up"
+  glimpse = script.of(who).keepsake.carried.words().list().join(" ")
+  var session = Session.new()
+  session.wait_for(arrival)
+  expect session.last.contains(glimpse)
+  session.say("Shadow, {line}")
+  session.wait_for(arrival)
+  expect session.last.contains(glimpse) == mentions_it
+}

@@ -128,8 +128,8 @@ pub fn Guest.tell_owner(edit self, remark: Remark, minute: Size) -> Text {
 pub fn Guest.shadow_after(self, remark: Remark, minute: Size) -> Shadow {
   require @visit(minute).stage() == :shadow_here
 
-  move = shadow_hearing.interpret(remark, @shadow, @who())
-  @shadow.after(move, minute - @arrives - shadow_delay)
+  moves = shadow_hearing.interpret(remark, @shadow, @who())
+  @shadow.after(moves, minute - @arrives - shadow_delay)
 }
 
 // Returns the shadow's answer.
@@ -139,8 +139,8 @@ pub fn Guest.tell_shadow(edit self, remark: Remark, minute: Size) -> Text {
   claim @is_shadow_here(minute) and @arrives == old @arrives and @owner == old @owner
   claim @shadow == (old self).shadow_after(remark, minute)
 
-  move = shadow_hearing.interpret(remark, @shadow, @who())
-  reply = @shadow.respond(move, minute - @arrives - shadow_delay)
-  @notes.note_shadow(reply, @who())
-  shadow_speech.answer(reply, @shadow, @who())
+  moves = shadow_hearing.interpret(remark, @shadow, @who())
+  replies = @shadow.respond_to_all(moves, minute - @arrives - shadow_delay)
+  for reply in replies { @notes.note_shadow(reply, @who()) }
+  replies.map(reply => shadow_speech.answer(reply, @shadow, @owner)).join("\n\n")
 }

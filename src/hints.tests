@@ -161,8 +161,8 @@ fn shadow_on_visit(visits: Int) -> Shadow {
 }
 
 fn tell(edit shadow: Shadow, who: Dignitary, line: Str) -> Text {
-  reply = shadow.respond(shadow_hearing.interpret(Remark(line), shadow, who), 0)
-  printed(shadow_speech.answer(reply, shadow, who))
+  replies = shadow.respond_to_all(shadow_hearing.interpret(Remark(line), shadow, who), 0)
+  printed(replies.map(reply => shadow_speech.answer(reply, shadow, Owner(who))).join(" "))
 }
 
 fn quoted(text: Str, opening: Str, closing: Str) -> Text {

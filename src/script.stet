@@ -13,6 +13,7 @@ pub data Script {
   temper: Temper,
   pride: Pride,
   shadow: ShadowVoice,
+  keepsake: Keepsake,
   meeting: Meeting,
 }
 
@@ -84,6 +85,15 @@ pub data ShadowVoice {
   comforted: Text,
   hurt: Text,
   puzzled: Text,
+}
+
+// What they dropped, and their shadow picked up.
+pub data Keepsake {
+  name: Text,
+  words: Vocabulary,  // Any of these names it.
+  carried: Text,      // The shadow arrives with it, and invites you to ask.
+  entrusted: Text,    // The shadow hands it to you.
+  moment: Text,       // The shadow says when they'll take it back.
 }
 
 // The state visit, and the glimpse that you get of the pair on the next evening.

@@ -11,6 +11,7 @@ pub type Move =
   | question_on_subject
   | question_on_itself
   | listening  // invites it to say whatever it likes
+  | request    // asks for its owner's keepsake
   | kindness
   | insult
   | apology
@@ -22,6 +23,9 @@ pub type Reply =
   | has_told_all
   | explains_subject
   | muses
+  | hands_over
+  | declines
+  | has_no_keepsake
   | is_comforted
   | is_hurt
   | sulks
@@ -34,6 +38,7 @@ pub type Shadow {
   pub readonly visits: Size = 0,
   pub readonly regard: Regard = :indifferent,
   pub readonly was_ignored_last_time: Bool = false,
+  pub readonly has_keepsake: Bool = true,
   confided: List<Secret> = [],
   times_puzzled: Size = 0,
 
@@ -55,6 +60,7 @@ table minutes_offered(regard: Regard) -> Stay {
 pub fn Shadow.begin_visit(edit self) {
   // It remembers how you treated it, and rests longer the more it likes you.
   claim @regard == old @regard and @confided == old @confided
+  claim @has_keepsake == old @has_keepsake
   claim @was_ignored_last_time == (old @visits > 0 and not old @was_addressed)
   claim @stay == match @regard {
     :offended => 4
@@ -98,6 +104,10 @@ pub fn Shadow.respond(edit self, move: Move, elapsed: Size) -> Reply {
   // It answers a question about its owner unless it's offended.
   claim if move is :question(secret) { (result == :confides(secret)) == (old @regard != :offended) }
 
+  // It hands over its keepsake just when it's asked while fond of you, and never takes it back.
+  claim (result == :hands_over) == (move == :request and old @has_keepsake and @regard == :fond)
+  claim @has_keepsake == (old @has_keepsake and result != :hands_over)
+
   @was_addressed = true
   match move {
     :insult => {
@@ -112,7 +122,9 @@ pub fn Shadow.respond(edit self, move: Move, elapsed: Size) -> Reply {
       @stay = elapsed + 1
       :takes_leave
     }
+    :request if @has_keepsake => @consider_request()
     _ if @regard == :offended => :sulks
+    :request => :has_no_keepsake
     :kindness | :apology => {
       @regard = :fond
       if @was_comforted { @talk_freely() } else { @take_comfort() }
@@ -128,13 +140,29 @@ pub fn Shadow.respond(edit self, move: Move, elapsed: Size) -> Reply {
   }
 }
 
-// Returns the shadow as `respond` would leave it, for claims to use.
-pub fn Shadow.after(self, move: Move, elapsed: Size) -> Shadow {
+// Responds in turn to the moves of one remark, which all take the same minute.
+pub fn Shadow.respond_to_all(edit self, moves: [Move], elapsed: Size) -> List<Reply> {
+  require elapsed < @stay
+  claim @stay > elapsed
+
+  var replies = List<Reply>()
+  for move in moves { replies.push(@respond(move, elapsed)) }
+  replies
+}
+
+// Returns the shadow as `respond_to_all` would leave it, for claims to use.
+pub fn Shadow.after(self, moves: [Move], elapsed: Size) -> Shadow {
   require elapsed < @stay
 
   var shadow = copy self
-  _ = shadow.respond(move, elapsed)
+  _ = shadow.respond_to_all(moves, elapsed)
   shadow
+}
+
+fn Shadow.consider_request(edit self) -> Reply {
+  if @regard != :fond { return :declines }
+  @has_keepsake = false
+  :hands_over
 }
 
 fn Shadow.take_comfort(edit self) -> Reply {

@@ -51,3 +51,15 @@ test "a second kindness wins back its fondness, but no more minutes" {
   _ = shadow.respond(:kindness, 4)
   expect shadow.regard == :fond and shadow.stay == 7
 }
+
+test "it hands over its keepsake only while fond, and only once, and asking costs it no rest" {
+  var shadow = arrived()
+  expect shadow.respond_to_all([:request, :insult, :request, :apology, :request], 0)
+    == [:declines, :is_hurt, :declines, :forgives, :declines]
+  expect shadow.has_keepsake and shadow.stay == 5
+  expect shadow.respond_to_all([:kindness, :request, :request, :insult, :request], 1)
+    == [:is_comforted, :hands_over, :has_no_keepsake, :is_hurt, :sulks]
+  expect shadow.stay == 7
+  shadow.begin_visit()
+  expect not shadow.has_keepsake
+}

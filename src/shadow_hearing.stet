@@ -39,14 +39,65 @@ const complaints = Vocabulary(`
 
 const inquiries = Vocabulary("what, finds boring, finds dull, that are, boring topic, dull topic")
 
+const asking_leave = Vocabulary("may i, can i, could i, might i, let me, id like to")
+const taking = Vocabulary("have it, have that, take it, take that, borrow it, keep it, see it")
+
+// These ask for its keepsake without naming it.
+const requests = asking_leave.followed_by(taking).plus(Vocabulary(`
+  keepsake, you carrying, youre carrying, you are carrying, you carry, you holding, youre holding,
+  you are holding, in your hand, under your arm, what have you got, what do you have,
+  what have you there, you pick up, you picked up, give it to me, give me it, give me that,
+  hand it over, ask for it, ask me for it, ask you for it
+  `))
+
+// These only look like requests.
+const idioms = Vocabulary("carry on, carrying on, holding up, got to, got on, have to, have on")
+
+// This is a request only while there's something to point at.
+const pointing = Vocabulary("what is that, whats that")
+
+// In "I'd love the candle" and "Is he proud of the candle?", these are no compliment.
+const lukewarm = Vocabulary("id love, would love, he love, she love, he proud, she proud")
+
 // Its name in front only says whom the remark is for. Elsewhere, as in "boring shadow", it counts.
-pub fn interpret(remark: Remark, shadow: Shadow, who: Dignitary) -> Move {
+pub fn interpret(remark: Remark, shadow: Shadow, who: Dignitary) -> List<Move> {
   caller = Caller { who, form: :shadow }
   if caller.is_called_by(remark) and remark.after_name(caller.names()) is some(rest) {
-    return meaning(rest, shadow, who)
+    return moves_in(rest, shadow, who)
   }
 
-  meaning(remark, shadow, who)
+  moves_in(remark, shadow, who)
+}
+
+// A remark makes one move, unless it asks for the keepsake. Then whatever would soften the shadow
+// counts first.
+fn moves_in(remark: Remark, shadow: Shadow, who: Dignitary) -> List<Move> {
+  move = meaning(remark, shadow, who)
+  if move == :insult or not is_request(remark, shadow, who) { return [move] }
+  var moves = List<Move>()
+  if move == :apology {
+    moves.push(:apology)
+  } else if shadow.regard != :offended and is_kind(remark) {
+    moves.push(:kindness)
+  }
+
+  moves.push(:request)
+  if move is :question(_) | :farewell { moves.push(move) }
+  moves
+}
+
+fn is_request(remark: Remark, shadow: Shadow, who: Dignitary) -> Bool {
+  remark.mentions(script.of(who).keepsake.words)
+    or (shadow.has_keepsake and remark.is_only(pointing))
+    or remark.clauses.any(
+      clause => clause.mentions(requests) and clause.without(idioms).mentions(requests)
+    )
+}
+
+fn is_kind(remark: Remark) -> Bool {
+  remark.mentions(kindnesses)
+    or phrases.is_apology(remark)
+    or remark.clauses.any(clause => clause.without(lukewarm).suggests(phrases.compliments))
 }
 
 // A remark can touch several things at once, and the first that's found here wins.

@@ -1,3 +1,4 @@
+import ./owner { Owner }
 import ./shadow_speech
 
 // Returns a shadow that has just arrived, and then heard these.
@@ -8,7 +9,12 @@ fn after(moves: [Move]) -> Shadow {
   shadow
 }
 
-fn heard(line: Str, who: Dignitary) -> Move { interpret(Remark(line), after([]), who) }
+fn only_move(line: Str, shadow: Shadow, who: Dignitary) -> Move {
+  [move] = interpret(Remark(line), shadow, who) else panic("the line made several moves")
+  move
+}
+
+fn heard(line: Str, who: Dignitary) -> Move { only_move(line, after([]), who) }
 
 // Returns things that a player might say to their shadow, each with what it means.
 fn sample_lines(who: Dignitary) -> List<(Text, Move)> {
@@ -46,12 +52,12 @@ test "each shadow hears each kind of remark, in any mood, and however it's addre
   shadow = each(after([]), after([:kindness]), after([:insult]))
   for (line, meaning) in sample_lines(who) {
     for named in ["{line}", "Shadow, {line}", "{line}, shadow"] {
-      expect (named, interpret(Remark(named), shadow, who)) == (named, meaning)
+      expect (named, only_move(named, shadow, who)) == (named, meaning)
     }
 
     if line.is_empty() { continue }
     named = "{who.title}'s shadow, {line}"
-    expect (named, interpret(Remark(named), shadow, who)) == (named, meaning)
+    expect (named, only_move(named, shadow, who)) == (named, meaning)
   }
 }
 
@@ -67,9 +73,9 @@ test "a shadow knows only its own owner's subject, pride and sore spot" {
 test "an apology mends things with each shadow, whatever comes with it, but a refusal doesn't" {
   who = each(Dignitary.all)
   hurt = after([:insult])
-  expect interpret(Remark("I am not sorry"), hurt, who) != :apology
+  expect only_move("I am not sorry", hurt, who) != :apology
   for (line, _) in sample_lines(who) {
-    expect (line, interpret(Remark("Sorry. {line}"), hurt, who)) == (line, Move.apology)
+    expect (line, only_move("Sorry. {line}", hurt, who)) == (line, Move.apology)
   }
 
   // One that isn't owed is only a kindness.
@@ -98,12 +104,12 @@ test "no words of a shadow's hint hurt it, and the whole of it gets the secret" 
   who = each(Dignitary.all)
   var shadow = after([])
   while shadow.next_secret() is some(secret) {
-    answer = shadow_speech.answer(:is_puzzled(0), shadow, who)
+    answer = shadow_speech.answer(:is_puzzled(0), shadow, Owner(who))
     hint = (answer.cut_text("It leans closer.").1 else panic("no hint")).trim()
-    expect interpret(Remark(hint), shadow, who) == :question(secret)
+    expect only_move(hint, shadow, who) == :question(secret)
     for words in abridgements(hint) {
       for line in ["{words}", "Shadow, {words}", "shadow {words} please", "Thank you. {words}"] {
-        expect (line, interpret(Remark(line), shadow, who)) != (line, Move.insult)
+        expect (line, only_move(line, shadow, who)) != (line, Move.insult)
       }
     }
 
@@ -179,4 +185,80 @@ test "a leading question denies nothing to a shadow either" {
   ending = each("?", "!")
   expect heard("Aren't you lovely{ending}", who) == :kindness
   expect heard("Aren't you a fool{ending}", who) == :insult
+}
+
+// Returns ways to ask for their keepsake, with nothing kind in them.
+fn plain_requests(who: Dignitary) -> List<Text> {
+  name = script.of(who).keepsake.name
+  [
+    "{name}",
+    "May I have the {name}?",
+    "Whose is that {name}?",
+    "I'd like the {name}",
+    "I would love that {name}",
+    "Give me the {name}s, please",
+    "What are you carrying?",
+    "What's that you're holding?",
+    "What have you got there?",
+    "What did you pick up?",
+    "Do you have a keepsake?",
+    "Can I have it?",
+    "Hand it over",
+  ]
+}
+
+test "each shadow hears a request, in any mood, and however it's addressed" {
+  who = each(Dignitary.all)
+  shadow = each(after([]), after([:kindness]), after([:insult]), after([:kindness, :request]))
+  for line in plain_requests(who) {
+    for named in ["{line}", "Shadow, {line}", "{line}, shadow", "{who.title}'s shadow {line}"] {
+      expect (named, only_move(named, shadow, who)) == (named, Move.request)
+    }
+  }
+}
+
+test "'What's that?' is a request only while it has something to point at" {
+  who = each(Dignitary.all)
+  expect heard("What's that?", who) == :request
+  expect only_move("What's that?", after([:kindness, :request]), who) == :listening
+}
+
+test "a line that only looks like a request, or names another's keepsake, asks for nothing" {
+  who = each(Dignitary.all)
+  others = Dignitary.all.filter(other => other != who).map(other => script.of(other).keepsake.name)
+  for line in others + [
+    "Carry on",
+    "Will you carry on?",
+    "How are you holding up?",
+    "What have you got to say?",
+    "I take it back",
+    "egg",
+  ] {
+    expect (line, heard(line, who) == :request) == (line, false)
+  }
+}
+
+test "whatever else is said with a request counts too, and a kindness or an apology counts first" {
+  who = each(Dignitary.all)
+  cases: List<(Shadow, Text, List<Move>)> = [
+    (after([]), "Have a seat", [:kindness, :request]),
+    (after([]), "Aren't you lovely", [:kindness, :request]),
+    (after([]), "Sorry to ask", [:kindness, :request]),
+    (after([]), "You aren't lovely", [:request]),
+    (after([]), "What is {who.he} proud of?", [:request, :question(:pride)]),
+    (after([]), "Thanks. What must I never say?", [:kindness, :request, :question(:sore_spot)]),
+    (after([]), "Have a seat, you idiot", [:insult]),
+    (after([:insult]), "Have a seat", [:request]),
+    (after([:insult]), "Sorry. Have a seat", [:apology, :request]),
+  ]
+  for (shadow, other, moves) in cases {
+    for request in plain_requests(who) {
+      for line in ["{other}. {request}", "{request}. {other}", "Shadow {other}, {request}"] {
+        expect (line, interpret(Remark(line), shadow, who)) == (line, moves)
+      }
+    }
+  }
+
+  expect interpret(Remark("Thank you. Hand it over, and good night"), after([]), who)
+    == [:kindness, :request, :farewell]
 }

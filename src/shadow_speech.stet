@@ -13,6 +13,14 @@ const number_words: List<Text> = [
 pub fn arrival(shadow: Shadow, owner: Owner) -> Text {
   proved require owner.stay < 10
 
+  words = first_words(shadow, owner)
+  if shadow.regard == :offended or not shadow.has_keepsake { return words }
+  "{words}\n\n{script.of(owner.who).keepsake.carried}"
+}
+
+fn first_words(shadow: Shadow, owner: Owner) -> Text {
+  proved require owner.stay < 10
+
   voice = script.of(owner.who).shadow
   if shadow.visits == 1 {
     return "{voice.entrance} {if owner.told > 0 { advice(owner) } else { voice.slip }}"
@@ -59,8 +67,10 @@ fn advice(owner: Owner) -> Text {
 }
 
 // `shadow` is as the remark left it.
-pub fn answer(reply: Reply, shadow: Shadow, who: Dignitary) -> Text {
+pub fn answer(reply: Reply, shadow: Shadow, owner: Owner) -> Text {
+  who = owner.who
   voice = script.of(who).shadow
+  keepsake = script.of(who).keepsake
   match reply {
     :confides(:pride) => voice.on_pride
     :confides(:sore_spot) => voice.on_sore_spot
@@ -71,6 +81,16 @@ pub fn answer(reply: Reply, shadow: Shadow, who: Dignitary) -> Text {
       `
     :explains_subject => voice.on_subject
     :muses => voice.on_itself
+    :hands_over => "{keepsake.entrusted}\n\n{directions(who)}"
+    :declines if shadow.regard == :offended => """
+      It puts the {keepsake.name} behind its back, where you can still see it. "After what you said?
+      I should want an apology before anything else."
+      """
+    :declines => """
+      It holds the {keepsake.name} a little closer. "I couldn't give it to just anyone. A bit of
+      kindness first, perhaps. Nobody ever says 'Have a seat' to me."
+      """
+    :has_no_keepsake => "\"You have the {keepsake.name}, and it was all I had.\" {directions(who)}"
     :is_comforted => "{voice.comforted} {hint(shadow, who)}"
     :is_hurt => "{voice.hurt} It looks as if it would take an apology."
     :sulks => `"I know all sorts of things," it tells the doorpost, "for people who say sorry."`
@@ -80,6 +100,15 @@ pub fn answer(reply: Reply, shadow: Shadow, who: Dignitary) -> Text {
     :takes_leave => `"Good night, doorkeeper. Same time tomorrow, plus ten."`
     :is_puzzled(times_before) => "{puzzlement(voice, times_before)} {hint(shadow, who)}"
   }
+}
+
+// Says how to give the keepsake back.
+fn directions(who: Dignitary) -> Text {
+  keepsake = script.of(who).keepsake
+  """
+    It lowers its voice. "At first {who.he}'ll be too proud to own it. {keepsake.moment} Then say,
+    'Here is your {keepsake.name}'."
+    """
 }
 
 fn puzzlement(voice: ShadowVoice, times_before: Size) -> Text {

@@ -1,8 +1,8 @@
 // The Admiral, who keeps ducks.
 import ../remark { Vocabulary }
-import ../script { Manner, Meeting, Passage, Pride, Script, ShadowVoice, Tale, Temper }
+import ../script { Keepsake, Manner, Meeting, Passage, Pride, Script, ShadowVoice, Tale, Temper }
 
-pub const part = Script { manner, tale, temper, pride, shadow, meeting }
+pub const part = Script { manner, tale, temper, pride, shadow, keepsake, meeting }
 
 const manner = Manner {
   names: Vocabulary("admiral trounce, admiral, hesper trounce, hesper, trounce"),
@@ -214,6 +214,20 @@ const shadow = ShadowVoice {
     you can't see it.
     `,
   puzzled: `"Didn't catch that. I've had the wind in my ears since the harbor."`,
+}
+
+const keepsake = Keepsake {
+  name: "eggshell",
+  words: Vocabulary("eggshell, egg shell"),
+  carried: `
+    It is carrying half an eggshell, dead level, in both hands. "Fell out of her hat. You might ask
+    me for it."
+    `,
+  entrusted: `
+    It lowers the eggshell into your palm, like a boat from the davits. "Through two gales, and not a
+    crack in it but the one."
+    `,
+  moment: "Wait until she has gone red, and you have told her that she's brave.",
 }
 
 const meeting = Meeting {

@@ -1,8 +1,8 @@
 // The Royal Architect, who builds sandcastles.
 import ../remark { Vocabulary }
-import ../script { Manner, Meeting, Passage, Pride, Script, ShadowVoice, Tale, Temper }
+import ../script { Keepsake, Manner, Meeting, Passage, Pride, Script, ShadowVoice, Tale, Temper }
 
-pub const part = Script { manner, tale, temper, pride, shadow, meeting }
+pub const part = Script { manner, tale, temper, pride, shadow, keepsake, meeting }
 
 const manner = Manner {
   names: Vocabulary("royal architect, architect, lucan plumb, lucan, plumb"),
@@ -214,6 +214,20 @@ const shadow = ShadowVoice {
   puzzled: `
     "Sorry, I only have the two dimensions, and that seemed to need a third."
     `,
+}
+
+const keepsake = Keepsake {
+  name: "starfish",
+  words: Vocabulary("starfish, star fish"),
+  carried: `
+    It has a dried starfish under one arm, like a portfolio. "Dropped out of the scarf, on step two
+    hundred and six. You might ask me for it."
+    `,
+  entrusted: `
+    It presents the starfish, and turns it until the best leg is toward you. "It's a relief, to be
+    frank. It was the only part of me that stuck out."
+    `,
+  moment: "Wait until his hands go into his pockets, and you have admired the dome.",
 }
 
 const meeting = Meeting {

@@ -1,8 +1,8 @@
 // The Astronomer Royal, who once had breakfast.
 import ../remark { Vocabulary }
-import ../script { Manner, Meeting, Passage, Pride, Script, ShadowVoice, Tale, Temper }
+import ../script { Keepsake, Manner, Meeting, Passage, Pride, Script, ShadowVoice, Tale, Temper }
 
-pub const part = Script { manner, tale, temper, pride, shadow, meeting }
+pub const part = Script { manner, tale, temper, pride, shadow, keepsake, meeting }
 
 const manner = Manner {
   names: Vocabulary("astronomer royal, astronomer, ottoline vane, ottoline, vane"),
@@ -211,6 +211,20 @@ const shadow = ShadowVoice {
     `,
   hurt: `"Oh," it says, and fades until you can hardly tell it from the step.`,
   puzzled: `"That went straight through me. Most things do."`,
+}
+
+const keepsake = Keepsake {
+  name: "slipper",
+  words: Vocabulary("slipper"),
+  carried: `
+    One carpet slipper dangles from its finger. "She has been going about in the other since May, and
+    puts it down to the curve of the Earth. You might ask me for it."
+    `,
+  entrusted: `
+    It lets go of the slipper, which comes down into your hands by a long ellipse. "I did try it on.
+    It was like living in a cathedral."
+    `,
+  moment: "Wait until her face clouds over, and you have told her how good her sums are.",
 }
 
 const meeting = Meeting {

@@ -1,8 +1,8 @@
 // The Chancellor, who owes his sister a rabbit.
 import ../remark { Vocabulary }
-import ../script { Manner, Meeting, Passage, Pride, Script, ShadowVoice, Tale, Temper }
+import ../script { Keepsake, Manner, Meeting, Passage, Pride, Script, ShadowVoice, Tale, Temper }
 
-pub const part = Script { manner, tale, temper, pride, shadow, meeting }
+pub const part = Script { manner, tale, temper, pride, shadow, keepsake, meeting }
 
 const manner = Manner {
   names: Vocabulary("chancellor, your excellency"),
@@ -221,6 +221,20 @@ const shadow = ShadowVoice {
     The rabbit's ears go down.
     `,
   puzzled: `"I'm afraid I only follow the Chancellor, and not very closely."`,
+}
+
+const keepsake = Keepsake {
+  name: "candle",
+  words: Vocabulary("candle"),
+  carried: `
+    It is carrying a stub of nursery candle, at arm's length, as you might a tiger. "He dropped it on
+    the stairs, fifty years ago. You might ask me for it."
+    `,
+  entrusted: `
+    It makes over the candle, and the rabbit witnesses the transfer. "Nine minutes burned, and the
+    rest as new. I was born by that, you know. Keep it dry."
+    `,
+  moment: "Wait until he falters, and you have told him that he kept his promise.",
 }
 
 const meeting = Meeting {
