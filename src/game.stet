@@ -78,7 +78,7 @@ pub fn Game.play(edit self, line: Str, edit page: Page) {
   claim every place, before in old @guests {
     if command.parse(line) is none
         and (old self).addressee(Remark(line)) == Caller { who: before.who(), form: :owner } {
-      owner = before.owner_after(Remark(line), old @minute)
+      owner = before.owner_after(Remark(line), (old self).carried(), old @minute)
       if @evening == old @evening {
         @guests[place].owner == owner
       } else {
@@ -143,6 +143,11 @@ fn Game.united_tonight(self) -> List<Dignitary> {
   @guests.filter(guest => guest.visit(@minute).stage() == :united).map(guest => guest.who())
 }
 
+// Returns whose keepsakes you hold.
+fn Game.carried(self) -> List<Dignitary> {
+  @guests.filter(guest => guest.holder() == :you).map(guest => guest.who())
+}
+
 fn Game.read_pocket_book(self, edit page: Page) {
   claim page.news == (old page).news
 
@@ -176,10 +181,11 @@ fn Game.speak(edit self, remark: Remark, edit page: Page) {
   // The remark reaches whoever it's for, and changes nobody else.
   claim every place, before in old @guests {
     addressee = (old self).addressee(remark)
+    carried = (old self).carried()
     is_for_owner = addressee == Caller { who: before.who(), form: :owner }
     is_for_shadow = addressee == Caller { who: before.who(), form: :shadow }
     @guests[place].owner
-        == (if is_for_owner { before.owner_after(remark, @minute) } else { before.owner })
+        == (if is_for_owner { before.owner_after(remark, carried, @minute) } else { before.owner })
       and @guests[place].shadow
         == (if is_for_shadow { before.shadow_after(remark, @minute) } else { before.shadow })
   }
@@ -189,9 +195,10 @@ fn Game.speak(edit self, remark: Remark, edit page: Page) {
 
   listener = @addressee(remark)
   if listener != @listener { @turn_to(listener, edit page) }
+  carried = @carried()
   edit guest = @guests[@place_of(listener.who)]
   page.write(match listener.form {
-    :owner => guest.tell_owner(remark, @minute)
+    :owner => guest.tell_owner(remark, carried, @minute)
     :shadow => guest.tell_shadow(remark, @minute)
   })
 }

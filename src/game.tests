@@ -727,3 +727,35 @@ test "a shadow mentions its keepsake on arriving, unless it's offended or has pa
   session.wait_for(arrival)
   expect session.last.contains(glimpse) == mentions_it
 }
+
+// Begins a game, and gets as far as the Admiral's arrival on Tuesday with her eggshell.
+fn with_eggshell() -> Session {
+  var session = after_goodbyes(2, ["Have a seat", "May I have the eggshell?"])
+  for _ in 0..5 { session.say("goodbye") }
+  session
+}
+
+fn Session.say_all(edit self, lines: [Str]) {
+  for line in lines { @say(line) }
+}
+
+test "the Admiral takes her eggshell for two minutes, and her tale waits" {
+  var session = with_eggshell()
+  session.say_all(["ducks", "Pomfret", "mutiny", "terms", "You are brave", "", ""])
+  expect session.last.ends_with("[7:16 | Admiral | held 7 of 10, 2 to spare]")
+  session.say("I have your eggshell")
+  expect session.last.contains("keeping something whole") and session.last.contains("as the egg")
+  expect session.last.ends_with("[7:17 | Admiral | held 8 of 10, 3 to spare]")
+  session.say("egg")
+  expect session.last.contains("the Grand Review")
+}
+
+test "a keepsake is theirs for good, even if they then get away" {
+  var session = with_eggshell()
+  session.say_all(["ducks", "Pomfret", "mutiny", "terms", "No", "eggshell", "goodbye", "goodbye"])
+  session.say("What are you carrying?")
+  expect session.last.contains("The Admiral has it, thanks to you")
+  session.wait_for("The Admiral arrives")
+  session.say_all(["Admiral, ducks", "Pomfret", "mutiny", "terms", "No", "eggshell"])
+  expect session.last.contains("You've lost me")
+}

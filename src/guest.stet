@@ -11,6 +11,9 @@ import ./shadow_hearing
 import ./shadow_speech
 import ./visit { Event, Visit, shadow_delay }
 
+// Who has a keepsake, in the order that it travels.
+pub type Holder = shadow | you | owner
+
 pub data Guest {
   owner: Owner,
   shadow: Shadow,
@@ -87,6 +90,11 @@ pub fn Guest.visit(self, minute: Size) -> Visit {
   Visit { elapsed: minute - @arrives, owner_stay: @owner.stay, shadow_stay: @shadow.stay }
 }
 
+pub fn Guest.holder(self) -> Holder {
+  if @owner.has_keepsake { return :owner }
+  if @shadow.has_keepsake { :shadow } else { :you }
+}
+
 // Returns whichever of the two is at the door.
 pub fn Guest.caller(self, minute: Size) -> Caller? {
   claim (result is not none) == @is_here(minute)
@@ -102,23 +110,23 @@ pub fn Guest.caller(self, minute: Size) -> Caller? {
 }
 
 // Returns the owner as the remark would leave them, for claims to use.
-pub fn Guest.owner_after(self, remark: Remark, minute: Size) -> Owner {
+pub fn Guest.owner_after(self, remark: Remark, carried: [Dignitary], minute: Size) -> Owner {
   require @visit(minute).stage() == :owner_here
   proved require @is_in_step(minute)
 
-  @owner.after(owner_hearing.interpret(remark, @owner), minute - @arrives)
+  @owner.after(owner_hearing.interpret(remark, @owner, carried), minute - @arrives)
 }
 
-// Returns the owner's answer.
-pub fn Guest.tell_owner(edit self, remark: Remark, minute: Size) -> Text {
+// Returns the owner's answer. `carried` says whose keepsakes you hold.
+pub fn Guest.tell_owner(edit self, remark: Remark, carried: [Dignitary], minute: Size) -> Text {
   require @visit(minute).stage() == :owner_here
   proved require @is_in_step(minute)
 
   claim @is_in_step(minute + 1) and @is_owner_here(minute)
   claim @who() == (old self).who() and @arrives == old @arrives and @shadow == old @shadow
-  claim @owner == (old self).owner_after(remark, minute)
+  claim @owner == (old self).owner_after(remark, carried, minute)
 
-  move = owner_hearing.interpret(remark, @owner)
+  move = owner_hearing.interpret(remark, @owner, carried)
   reply = @owner.respond(move, minute - @arrives)
   @notes.note_owner(reply)
   owner_speech.answer(reply, @owner)

@@ -14,11 +14,12 @@ pub const passages_in_tale = 9
 
 // What a remark amounts to.
 pub type Move =
-  | subject     // names what they love
-  | follow_up   // takes up something that they have just said
-  | urging      // asks for more of the tale, with no sign of having listened
-  | praise      // admires the very thing that they're proud of
-  | compliment  // is kind in a general way
+  | subject              // names what they love
+  | follow_up            // takes up something that they have just said
+  | urging               // asks for more of the tale, with no sign of having listened
+  | praise               // admires the very thing that they're proud of
+  | compliment           // is kind in a general way
+  | keepsake(Dignitary)  // holds out a keepsake, which may be someone else's
   | insult
   | sore_spot
   | mixed  // has signs of both kindness and unkindness
@@ -41,6 +42,7 @@ pub type Reply =
   | is_delighted
   | glows
   | shrugs_off_praise
+  | takes_keepsake
   | is_insulted
   | is_stung
   | asks_again
@@ -71,6 +73,7 @@ pub type Owner {
   pub readonly visits: Size = 0,
   pub readonly regard: Regard = :indifferent,
   pub readonly bored_with: List<Topic> = [],
+  pub readonly has_keepsake: Bool = false,  // Only you can give it to them.
   times_puzzled: Size = 0,
 
   // How many minutes they mean to stay tonight, counted from their arrival.
@@ -103,6 +106,7 @@ table minutes_offered(regard: Regard) -> Stay {
 pub fn Owner.begin_visit(edit self) {
   // A night's sleep wipes out nothing, but even the offended stop long enough for an apology.
   claim @regard == old @regard and @bored_with == old @bored_with
+  claim @has_keepsake == old @has_keepsake
   claim @stay == match @regard {
     :offended => 2
     :indifferent => 3
@@ -124,6 +128,11 @@ pub fn Owner.begin_visit(edit self) {
 // How many of tonight's minutes have gone on the tale. The doubt takes one.
 pub spec fn Owner.minutes_of_tale(self) -> Int {
   if @is_doubting or @told > 3 { @told + 1 } else { @told }
+}
+
+// They're too proud to own their keepsake until their doubt has been settled in this visit.
+pub fn Owner.would_take_keepsake(self) -> Bool {
+  @told > passages_before_doubt and @regard != :offended and not @has_keepsake
 }
 
 // What a player would say who had learned everything.
@@ -149,6 +158,7 @@ spec fn Owner.worth_of(self, move: Move) -> Int {
     :compliment if @is_doubting and @who != :chancellor => 1
     _ if @is_doubting => 0
     :small_talk(topic) if @who.is_bored_by(topic) => if @bored_with.has(topic) { -2 } else { -1 }
+    :keepsake(whose) if whose == @who and @told > 3 and not @has_keepsake => 2
     :praise if not @was_praised => 1
     :subject if @told == 0 => 2
     :follow_up if @told > 0 => 1
@@ -246,6 +256,21 @@ pub fn Owner.respond(edit self, move: Move, elapsed: Size) -> Reply {
   claim (result == :asks_again) == (move == :mixed)
   claim if move == :mixed { self == Owner { ..old self, tease: none } }
 
+  // They take their own keepsake just when they're past their doubt and unoffended. It's theirs for
+  // good, and changes nothing else but their stay, so the tale waits where it was.
+  claim (result == :takes_keepsake)
+    == (move == :keepsake(@who) and old @told > 3 and is_listening and not old @has_keepsake)
+  claim @has_keepsake == (old @has_keepsake or result == :takes_keepsake)
+  claim if move is :keepsake(_) {
+    self == Owner {
+      ..old self,
+      has_keepsake: @has_keepsake,
+      stay: @stay,
+      tease: none,
+      times_puzzled: @times_puzzled,
+    }
+  }
+
   // Just six remarks draw a tease, and whatever you say next ends it.
   claim (@tease == :about_self) == (is_listening and move == :personal_question)
   claim (@tease == :about_shadow)
@@ -283,7 +308,7 @@ fn Owner.longest_stay(self, elapsed: Size) -> Int {
 // What a reply adds to their stay. The remark still takes its minute.
 fn minutes_won(reply: Reply) -> Int {
   match reply {
-    :begins_tale | :is_delighted => 2
+    :begins_tale | :is_delighted | :takes_keepsake => 2
     :goes_on | :doubts | :is_reassured | :glows => 1
     :goes_on_unheard | :still_doubts | :shrugs_off_praise => 0
     :asks_again | :stays_cold | :forgives | :needs_no_apology => 0
@@ -318,6 +343,10 @@ fn Owner.react(edit self, move: Move) -> Reply {
     :farewell => :takes_leave
     _ if @regard == :offended => :stays_cold
     _ if @is_doubting => @hear_in_doubt(move)
+    :keepsake(whose) if whose == @who and @would_take_keepsake() => {
+      @has_keepsake = true
+      :takes_keepsake
+    }
     :praise if not @was_praised => {
       @was_praised = true
       @regard = :fond
@@ -332,7 +361,7 @@ fn Owner.react(edit self, move: Move) -> Reply {
     :mention_of_shadow => :disowns_shadow
     :personal_question => :drops_hint
     :silence => :waits
-    :unclear | :follow_up | :urging => {
+    :unclear | :follow_up | :urging | :keepsake(_) => {
       @times_puzzled += 1
       :is_puzzled(@times_puzzled - 1)
     }

@@ -37,3 +37,21 @@ test "a 'go on' after the doubt isn't the second in a row" {
   replies = owner.hear_all([:subject, :follow_up, :urging, :follow_up, answer, :urging, :urging])
   expect replies[5..] == [:goes_on, :goes_on_unheard]
 }
+
+test "their keepsake wins two minutes, once, and the tale waits where it was" {
+  var owner = Owner(:admiral)
+  settling: List<Move> = [:subject, :follow_up, :follow_up, :follow_up, :compliment, :urging]
+  gift = Move.keepsake(:admiral)
+  replies = owner.hear_all(settling + [:silence, :silence, gift, :urging])
+  expect replies[8..] == [:takes_keepsake, :goes_on_unheard]
+  expect owner.stay == 12
+
+  expect not owner.hear_all(settling + [gift]).has(:takes_keepsake)
+  expect owner.has_keepsake and owner.stay == 10
+}
+
+test "a keepsake wins no more than the four minutes in hand" {
+  var owner = Owner(:admiral)
+  _ = owner.hear_all([:subject, :follow_up, :follow_up, :follow_up, :praise, :keepsake(:admiral)])
+  expect owner.has_keepsake and owner.stay == 6 + 4
+}

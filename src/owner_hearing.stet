@@ -1,13 +1,26 @@
 // Decides what a dignitary takes a remark to mean.
-import ./cast { Topic }
+import ./cast { Dignitary, Topic }
 import ./owner { Move, Owner }
 import ./phrases
 import ./remark { Remark }
 import ./script { Manner, Passage, Script }
 import ./tone
 
+// `carried` says whose keepsakes you hold.
+pub fn interpret(remark: Remark, owner: Owner, carried: [Dignitary] = []) -> Move {
+  move = empty_handed(remark, owner)
+  if move is :insult | :sore_spot | :mixed { return move }
+  is_gift =
+    owner.would_take_keepsake() and carried.has(owner.who) and names_keepsake(remark, owner.who)
+  if is_gift { :keepsake(owner.who) } else { move }
+}
+
+fn names_keepsake(remark: Remark, whose: Dignitary) -> Bool {
+  remark.mentions(script.of(whose).keepsake.words)
+}
+
 // Their own name only says whom the remark is for, so nothing below this gets to see it.
-pub fn interpret(remark: Remark, owner: Owner) -> Move {
+fn empty_handed(remark: Remark, owner: Owner) -> Move {
   names = script.of(owner.who).manner.names.plus(phrases.courtesy_titles)
   if not remark.mentions(names) { return meaning(remark, owner) }
   rest = remark.without_names(names)

@@ -44,16 +44,14 @@ pub fn answer(reply: Reply, owner: Owner) -> Text {
       "Yes, yes. I am admired all day long. It's not the same as being asked about something one
       likes."
       """
+    :takes_keepsake => with_place_in_tale(script.of(owner.who).keepsake.cherished, owner)
     :is_insulted => temper.insulted
     :is_stung => temper.stung
     :asks_again if owner.regard == :offended => "{temper.unsure}\n\n{temper.cold}"
     :asks_again => "{temper.unsure} {pride.plain_words}"
     :stays_cold => temper.cold
     :forgives if owner.is_doubting => "{temper.forgiving}\n\n{pride.doubt}"
-    :forgives if owner.told > 0 => """
-      {temper.forgiving} A pause. "I believe we had got as far as {latest_passage(owner).hook}."
-      """
-    :forgives => temper.forgiving
+    :forgives => with_place_in_tale(temper.forgiving, owner)
     :needs_no_apology => `"What for? You've done nothing yet. Ask me something, and we shall see."`
     :greets => manner.greeting
     :chats(topic) | :is_bored(topic) => match topic {
@@ -83,6 +81,12 @@ pub fn rest_of_tale(owner: Owner) -> Text? {
 
     {passages}
     """
+}
+
+// After an interruption, they say where the tale had got to.
+fn with_place_in_tale(words: Str, owner: Owner) -> Text {
+  if owner.told == 0 { return words }
+  "{words} A pause. \"I believe we had got as far as {latest_passage(owner).hook}.\""
 }
 
 fn latest_passage(owner: Owner) -> Passage {

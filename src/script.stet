@@ -94,6 +94,7 @@ pub data Keepsake {
   carried: Text,      // The shadow arrives with it, and invites you to ask.
   entrusted: Text,    // The shadow hands it to you.
   moment: Text,       // The shadow says when they'll take it back.
+  cherished: Text,    // They take it back, and say what it means to them.
 }
 
 // The state visit, and the glimpse that you get of the pair on the next evening.

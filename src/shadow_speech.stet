@@ -90,6 +90,10 @@ pub fn answer(reply: Reply, shadow: Shadow, owner: Owner) -> Text {
       It holds the {keepsake.name} a little closer. "I couldn't give it to just anyone. A bit of
       kindness first, perhaps. Nobody ever says 'Have a seat' to me."
       """
+    :has_no_keepsake if owner.has_keepsake => """
+      "The {keepsake.name}? The {who.title} has it, thanks to you. I hardly know what to do with my
+      hands."
+      """
     :has_no_keepsake => "\"You have the {keepsake.name}, and it was all I had.\" {directions(who)}"
     :is_comforted => "{voice.comforted} {hint(shadow, who)}"
     :is_hurt => "{voice.hurt} It looks as if it would take an apology."

@@ -126,7 +126,7 @@ fn Game.say_best_line(edit self, place: Size, elapsed: Size) -> Bool {
 
   // A proof only knows about calls that have returned, so these two are made here.
   _addressee = @addressee(remark)
-  _owner = guest.owner_after(remark, @minute)
+  _owner = guest.owner_after(remark, @carried(), @minute)
   prove @is_here(caller)
   prove _addressee == caller
   prove _owner.can_be_held(elapsed + 1)

@@ -228,6 +228,11 @@ const keepsake = Keepsake {
     crack in it but the one."
     `,
   moment: "Wait until she has gone red, and you have told her that she's brave.",
+  cherished: `
+    She takes it in both hands, and the medals hush. "From the first egg that anyone ever trusted me
+    with. All these others I got for sinking things." She stows it under her hat. "That is the only
+    one I got for keeping something whole."
+    `,
 }
 
 const meeting = Meeting {

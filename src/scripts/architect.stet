@@ -228,6 +228,11 @@ const keepsake = Keepsake {
     frank. It was the only part of me that stuck out."
     `,
   moment: "Wait until his hands go into his pockets, and you have admired the dome.",
+  cherished: `
+    He holds it up to the lamp. "It was lying in my first courtyard, when I was five. Five wings, no
+    corridors, and if one falls off it grows another. I have been trying to catch up ever since."
+    It goes back into the scarf, over the heart.
+    `,
 }
 
 const meeting = Meeting {

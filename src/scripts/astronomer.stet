@@ -225,6 +225,11 @@ const keepsake = Keepsake {
     It was like living in a cathedral."
     `,
   moment: "Wait until her face clouds over, and you have told her how good her sums are.",
+  cherished: `
+    She puts it on, and for the first time in months stands level. "There's a crumb in the toe. I was
+    wearing this when I found out that the night has another side. It's the only instrument that ever
+    took me anywhere."
+    `,
 }
 
 const meeting = Meeting {

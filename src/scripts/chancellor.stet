@@ -235,6 +235,11 @@ const keepsake = Keepsake {
     rest as new. I was born by that, you know. Keep it dry."
     `,
   moment: "Wait until he falters, and you have told him that he kept his promise.",
+  cherished: `
+    He puts down the pen, and takes it. "That is the very one. I have never let it be lit again, so
+    that there would always be a minute left in it." He stands it on the secretary. "Let them ring.
+    I have a prior engagement."
+    `,
 }
 
 const meeting = Meeting {
