@@ -759,3 +759,44 @@ test "a keepsake is theirs for good, even if they then get away" {
   session.say_all(["Admiral, ducks", "Pomfret", "mutiny", "terms", "No", "eggshell"])
   expect session.last.contains("You've lost me")
 }
+
+// Begins a game, and gets as far as the Chancellor's arrival on Tuesday with his candle.
+fn with_candle() -> Session {
+  var session = after_goodbyes(5, ["Have a seat", "May I have the candle?"])
+  for _ in 0..6 { session.say("goodbye") }
+  expect session.last.ends_with("[7:27 | Chancellor | held 0 of 10, 3 to spare]")
+  session
+}
+
+test "the Chancellor disowns the candle at first, and hears it as a word of his tale" {
+  var session = with_candle()
+  session.say("Here is your candle")
+  expect session.last.contains("no knowledge of any candle")
+  expect session.last.contains("when I have made a full statement, and you have settled my doubts")
+  expect session.last.ends_with(
+    "[7:28 | Chancellor | held 1 of 10, 2 to spare | also here: shadow]"
+  )
+  session.say_all(["rabbit", "Why a candle?"])
+  expect session.last.contains("had measles")
+  expect session.last.ends_with(
+    "[7:30 | Chancellor | held 3 of 10, 3 to spare | also here: shadow]"
+  )
+  expect session.game.carried() == [:chancellor]
+}
+
+test "you can carry several keepsakes overnight, and are told whose each is" {
+  var session = after_goodbyes(2, ["Sit. Hand it over", "goodbye", "goodbye", "goodbye"])
+  session.say_all(["Sit. Hand it over", "You idiot", "goodbye"])
+  expect session.last.contains("TUESDAY")
+  for (line, answer) in [
+    ("Is this your eggshell?", "Try the Admiral."),
+    ("Here is your candle", "Try the Chancellor."),
+    ("Here is your starfish", "no load-bearing part"),
+  ] {
+    session.say(line)
+    expect session.last.contains(answer)
+  }
+
+  expect session.last.contains("7:03. The Royal Architect sweeps on")
+  expect session.game.carried() == [:admiral, :chancellor]
+}

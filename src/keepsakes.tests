@@ -1,8 +1,9 @@
 // What a dignitary makes of a line that names a keepsake, in every mood.
 import ./cast { Dignitary }
-import ./moods { every_mood, offended, telling }
+import ./moods { doubting, every_mood, offended, telling }
 import ./owner { Move, Owner }
 import ./owner_hearing
+import ./owner_speech
 import ./remark { Remark }
 import ./script
 
@@ -79,4 +80,46 @@ test "naming a keepsake that you don't hold means what it would if you held none
       expect (line, heard(line, owner, others)) == (line, heard(line, owner, []))
     }
   }
+}
+
+fn answer_to(line: Str, edit owner: Owner, carried: [Dignitary]) -> Text {
+  reply = owner.respond(heard(line, owner, carried), 0)
+  owner_speech.answer(reply, owner).words().list().join(" ")
+}
+
+test "too soon, or to someone else, a keepsake changes only a line that would puzzle them" {
+  who = each(Dignitary.all)
+  whose = each(Dignitary.all)
+  hint: Text = if whose == who { "Not before." } else { "Try the {whose.title}." }
+  for owner in every_mood(who).filter(owner => owner.told < if whose == who { 4 } else { 9 }) {
+    for line in civil_lines(whose, who) + uncivil_lines(whose, who) {
+      var holding = copy owner, usual = copy owner
+      answer = answer_to(line, edit holding, [whose])
+      usual_answer = answer_to(line, edit usual, [])
+      is_listening = owner.regard != :offended and not owner.is_doubting
+      if is_listening and heard(line, owner, []) == :unclear {
+        expect (line, answer.contains(hint), holding) == (line, true, owner)
+      } else {
+        expect (line, answer, holding) == (line, usual_answer, usual)
+      }
+    }
+  }
+}
+
+test "of several keepsakes in one line, they look at their own" {
+  who = each(Dignitary.all)
+  line = "An eggshell, a starfish, a slipper and a candle"
+  expect heard(line, telling(who, each(0, 4)), Dignitary.all) == :keepsake(who)
+}
+
+test "a line that takes up a tease still does, though it names a keepsake too soon" {
+  teasing = telling(:admiral, 0).after(:personal_question, 0)
+  expect heard("Is this eggshell your colleague's?", teasing, [:admiral]) == :subject
+  expect heard("Is this eggshell yours?", teasing, [:admiral]) == :keepsake(:admiral)
+}
+
+test "praise that names the keepsake settles the doubt, and gives nothing yet" {
+  who = each(Dignitary.all)
+  line = "I admire {script.of(who).pride.point}. Here is your {script.of(who).keepsake.name}"
+  expect heard(line, doubting(who), [who]) == :praise
 }

@@ -43,6 +43,8 @@ pub type Reply =
   | glows
   | shrugs_off_praise
   | takes_keepsake
+  | disowns_keepsake
+  | names_its_owner(Dignitary)
   | is_insulted
   | is_stung
   | asks_again
@@ -262,13 +264,7 @@ pub fn Owner.respond(edit self, move: Move, elapsed: Size) -> Reply {
     == (move == :keepsake(@who) and old @told > 3 and is_listening and not old @has_keepsake)
   claim @has_keepsake == (old @has_keepsake or result == :takes_keepsake)
   claim if move is :keepsake(_) {
-    self == Owner {
-      ..old self,
-      has_keepsake: @has_keepsake,
-      stay: @stay,
-      tease: none,
-      times_puzzled: @times_puzzled,
-    }
+    self == Owner { ..old self, has_keepsake: @has_keepsake, stay: @stay, tease: none }
   }
 
   // Just six remarks draw a tease, and whatever you say next ends it.
@@ -311,6 +307,7 @@ fn minutes_won(reply: Reply) -> Int {
     :begins_tale | :is_delighted | :takes_keepsake => 2
     :goes_on | :doubts | :is_reassured | :glows => 1
     :goes_on_unheard | :still_doubts | :shrugs_off_praise => 0
+    :disowns_keepsake | :names_its_owner(_) => 0
     :asks_again | :stays_cold | :forgives | :needs_no_apology => 0
     :greets | :chats(_) | :disowns_shadow | :drops_hint | :takes_leave | :waits | :is_puzzled(_) =>
       0
@@ -343,10 +340,7 @@ fn Owner.react(edit self, move: Move) -> Reply {
     :farewell => :takes_leave
     _ if @regard == :offended => :stays_cold
     _ if @is_doubting => @hear_in_doubt(move)
-    :keepsake(whose) if whose == @who and @would_take_keepsake() => {
-      @has_keepsake = true
-      :takes_keepsake
-    }
+    :keepsake(whose) => @look_at_keepsake(whose)
     :praise if not @was_praised => {
       @was_praised = true
       @regard = :fond
@@ -361,7 +355,7 @@ fn Owner.react(edit self, move: Move) -> Reply {
     :mention_of_shadow => :disowns_shadow
     :personal_question => :drops_hint
     :silence => :waits
-    :unclear | :follow_up | :urging | :keepsake(_) => {
+    :unclear | :follow_up | :urging => {
       @times_puzzled += 1
       :is_puzzled(@times_puzzled - 1)
     }
@@ -402,6 +396,13 @@ fn Owner.hear_in_doubt(edit self, move: Move) -> Reply {
   @told += 1
   @regard = :fond
   if move == :praise { :is_delighted } else { :is_reassured }
+}
+
+fn Owner.look_at_keepsake(edit self, whose: Dignitary) -> Reply {
+  if whose != @who { return :names_its_owner(whose) }
+  if not @would_take_keepsake() { return :disowns_keepsake }
+  @has_keepsake = true
+  :takes_keepsake
 }
 
 fn Owner.hear_small_talk(edit self, topic: Topic) -> Reply {

@@ -10,9 +10,13 @@ import ./tone
 pub fn interpret(remark: Remark, owner: Owner, carried: [Dignitary] = []) -> Move {
   move = empty_handed(remark, owner)
   if move is :insult | :sore_spot | :mixed { return move }
-  is_gift =
-    owner.would_take_keepsake() and carried.has(owner.who) and names_keepsake(remark, owner.who)
-  if is_gift { :keepsake(owner.who) } else { move }
+  is_theirs = carried.has(owner.who) and names_keepsake(remark, owner.who)
+  if is_theirs and owner.would_take_keepsake() { return :keepsake(owner.who) }
+
+  // Too soon, or for someone else, a keepsake only rescues a remark that would have puzzled them.
+  if move != :unclear { return move }
+  if is_theirs { return :keepsake(owner.who) }
+  :keepsake(carried.first_where(whose => names_keepsake(remark, whose)) else return :unclear)
 }
 
 fn names_keepsake(remark: Remark, whose: Dignitary) -> Bool {

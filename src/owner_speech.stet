@@ -1,6 +1,7 @@
 // Puts a dignitary's arrivals and replies into words.
 import ./owner { Owner, Reply }
 import ./script { Passage }
+import ./cast { Dignitary }
 
 pub fn arrival(owner: Owner) -> Text {
   part = script.of(owner.who)
@@ -22,6 +23,7 @@ pub fn answer(reply: Reply, owner: Owner) -> Text {
   manner = script.of(owner.who).manner
   temper = script.of(owner.who).temper
   pride = script.of(owner.who).pride
+  keepsake = script.of(owner.who).keepsake
   title = owner.who.title
   match reply {
     :begins_tale | :goes_on => latest_passage(owner).text
@@ -44,7 +46,9 @@ pub fn answer(reply: Reply, owner: Owner) -> Text {
       "Yes, yes. I am admired all day long. It's not the same as being asked about something one
       likes."
       """
-    :takes_keepsake => with_place_in_tale(script.of(owner.who).keepsake.cherished, owner)
+    :takes_keepsake => with_place_in_tale(keepsake.cherished, owner)
+    :disowns_keepsake => with_place_in_tale(keepsake.disowned, owner)
+    :names_its_owner(whose) => with_place_in_tale(redirection(whose, owner), owner)
     :is_insulted => temper.insulted
     :is_stung => temper.stung
     :asks_again if owner.regard == :offended => "{temper.unsure}\n\n{temper.cold}"
@@ -80,6 +84,13 @@ pub fn rest_of_tale(owner: Owner) -> Text? {
     The {owner.who.title} has forgotten the door altogether, and the rest comes out in a rush.
 
     {passages}
+    """
+}
+
+fn redirection(whose: Dignitary, owner: Owner) -> Text {
+  """
+    {script.of(owner.who).manner.on_lost_property} The {owner.who.title} gives the
+    {script.of(whose).keepsake.name} a second look. "Try the {whose.title}."
     """
 }
 

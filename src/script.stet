@@ -31,7 +31,8 @@ pub data Manner {
   on_court: Text,
   on_shadows: Text,
   on_self: Text,
-  puzzled: List<Text>,  // These are used in turn, and each hints at a way forward.
+  on_lost_property: Text,  // You have shown them someone else's keepsake.
+  puzzled: List<Text>,     // These are used in turn, and each hints at a way forward.
 }
 
 // What they would happily talk about all night.
@@ -94,6 +95,7 @@ pub data Keepsake {
   carried: Text,      // The shadow arrives with it, and invites you to ask.
   entrusted: Text,    // The shadow hands it to you.
   moment: Text,       // The shadow says when they'll take it back.
+  disowned: Text,     // It's too soon, and they hint at the right moment.
   cherished: Text,    // They take it back, and say what it means to them.
 }
 

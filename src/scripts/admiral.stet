@@ -29,6 +29,7 @@ const manner = Manner {
     "Hesper Trounce, Admiral. No private life whatever." Something in her pocket rattles, very like
     dried peas. "Those are for a colleague. A colleague with feathers."
     `,
+  on_lost_property: `"That's not off any ship of mine, doorkeeper. Salvage goes to the owner."`,
   puzzled: [
     `
       "Can't read your flags, doorkeeper. If you want to know what I talk about, hail my shadow.
@@ -228,6 +229,10 @@ const keepsake = Keepsake {
     crack in it but the one."
     `,
   moment: "Wait until she has gone red, and you have told her that she's brave.",
+  disowned: `
+    "An eggshell? Never saw it before." She cannot take her eyes off it. "Hoist it again when I have
+    told you the worst about myself, and you have stood by me. Not before."
+    `,
   cherished: `
     She takes it in both hands, and the medals hush. "From the first egg that anyone ever trusted me
     with. All these others I got for sinking things." She stows it under her hat. "That is the only

@@ -29,6 +29,7 @@ const manner = Manner {
     "Sir Lucan Plumb. I live for my art, and if anyone says that they saw me on a beach, it was a
     different man, with a beard."
     `,
+  on_lost_property: `"A nice piece of work, but it belongs to some other building."`,
   puzzled: [
     `
       "That remark has no load-bearing part. Consult my shadow, ten minutes behind. It knows what I
@@ -228,6 +229,10 @@ const keepsake = Keepsake {
     frank. It was the only part of me that stuck out."
     `,
   moment: "Wait until his hands go into his pockets, and you have admired the dome.",
+  disowned: `
+    "A starfish? Certainly not mine. I work in right angles." His fingers have begun to measure it.
+    "Show me again when I have confessed something, and you have propped me up. Not before."
+    `,
   cherished: `
     He holds it up to the lamp. "It was lying in my first courtyard, when I was five. Five wings, no
     corridors, and if one falls off it grows another. I have been trying to catch up ever since."

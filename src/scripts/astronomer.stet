@@ -29,6 +29,7 @@ const manner = Manner {
     "Dame Ottoline Vane. I have no outside interests. Everything I study is outside." Her stomach
     rumbles. "Do you know what people do in the mornings?"
     `,
+  on_lost_property: `"That object is not in my orbit. It goes round somebody else."`,
   puzzled: [
     `
       "I can't resolve that, even squinting. Try my shadow, which rises ten minutes after me. It
@@ -225,6 +226,10 @@ const keepsake = Keepsake {
     It was like living in a cathedral."
     `,
   moment: "Wait until her face clouds over, and you have told her how good her sums are.",
+  disowned: `
+    "A slipper? I have no record of it." She hides one foot behind the other. "It might become
+    visible when I have told you something, and clouded over, and you have cleared me up. Not before."
+    `,
   cherished: `
     She puts it on, and for the first time in months stands level. "There's a crumb in the toe. I was
     wearing this when I found out that the night has another side. It's the only instrument that ever

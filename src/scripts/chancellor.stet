@@ -29,6 +29,7 @@ const manner = Manner {
     "The Chancellor has no interests. He has declared them all." His two raised fingers prick up,
     and listen. "Pay no attention to the animal."
     `,
+  on_lost_property: `"Wrong department. I can't so much as initial that."`,
   puzzled: [
     `
       "That is not in a form this office can accept. Apply to my shadow, in ten minutes. It is the
@@ -235,6 +236,10 @@ const keepsake = Keepsake {
     rest as new. I was born by that, you know. Keep it dry."
     `,
   moment: "Wait until he falters, and you have told him that he kept his promise.",
+  disowned: `
+    "This office has no knowledge of any candle." The two fingers strain toward it. "Submit it again
+    when I have made a full statement, and you have settled my doubts. Not before."
+    `,
   cherished: `
     He puts down the pen, and takes it. "That is the very one. I have never let it be lit again, so
     that there would always be a minute left in it." He stands it on the secretary. "Let them ring.
