@@ -16,6 +16,7 @@ pub type Game {
   guests: List<Guest> = [],  // These are tonight's, in the order that they arrive.
   listener: Caller? = none,
   united: List<Dignitary> = [],  // They met their shadows on earlier evenings, and come no more.
+  given_before: List<Dignitary> = [],  // You gave their keepsakes back on earlier evenings.
   has_quit: Bool = false,
 }
   // From their first evening on, each dignitary is due just once a night, until they have met.
@@ -118,7 +119,7 @@ pub fn Game.play(edit self, line: Str, edit page: Page) {
 
   @pass_minute(edit page)
   if @is_won() {
-    page.write(narrator.ending(@evening))
+    page.write(narrator.ending(@evening, @given_back().size))
     return
   }
 
@@ -143,9 +144,16 @@ fn Game.united_tonight(self) -> List<Dignitary> {
   @guests.filter(guest => guest.visit(@minute).stage() == :united).map(guest => guest.who())
 }
 
+// Returns whose keepsakes you have given back in talk.
+fn Game.given_back(self) -> List<Dignitary> {
+  Dignitary.all.filter(who => {
+    @given_before.has(who) or @guests.any(guest => guest.who() == who and guest.owner.has_keepsake)
+  })
+}
+
 // Returns whose keepsakes you hold.
 fn Game.carried(self) -> List<Dignitary> {
-  @guests.filter(guest => guest.holder() == :you).map(guest => guest.who())
+  @guests.filter(guest => guest.holder(@minute) == :you).map(guest => guest.who())
 }
 
 fn Game.read_pocket_book(self, edit page: Page) {
@@ -224,6 +232,7 @@ fn Game.open_evening(edit self, edit page: Page) {
   claim every before in old @guests { @carries_on(before) }
 
   newly_united = @united_tonight()
+  @given_before = @given_back()
   @united.extend(newly_united)
   returning = @guests.filter(guest => not newly_united.has(guest.who()))
   @evening += 1

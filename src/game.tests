@@ -800,3 +800,64 @@ test "you can carry several keepsakes overnight, and are told whose each is" {
   expect session.last.contains("7:03. The Royal Architect sweeps on")
   expect session.game.carried() == [:admiral, :chancellor]
 }
+
+test "the ceremony honors you for a keepsake that you gave back, or else it's handed over there" {
+  (start, sixth_line, presentation) = each(
+    (Session.new(), "eggshell", "The shadow hands over the eggshell itself"),
+    (with_eggshell(), "", "You hand over the eggshell"),
+    (with_eggshell(), "eggshell", "an honorary Rear Duck"),
+  )
+  var session = copy start
+  session.say_all(["ducks", "Pomfret", "mutiny", "terms", "You are brave", sixth_line])
+  session.say_all(["egg", "review", "Lieutenant", "lessons"])
+  expect session.last.contains("The Admiral's shadow slides into place")
+  expect session.all.count(text => text.contains("over the eggshell") or text.contains("Rear Duck"))
+    == 1
+  expect session.last.contains(presentation)
+  expect session.game.given_back().has(:admiral) == presentation.contains("Rear Duck")
+
+  // Either way, it's no longer yours to show.
+  session.say("Is this your eggshell?")
+  expect session.game.carried() == [] and not session.last.contains("Try the Admiral")
+}
+
+// Plays well, but holds none of these until it has their keepsake, which it then gives back.
+fn Session.win_giving_back(edit self, chosen: [Dignitary]) {
+  for _ in 0..200 {
+    if @game.is_won() { return }
+    listener = @game.listener else panic("nobody is listening")
+    guest = @game.guests[@game.place_of(listener.who)]
+    is_chosen = chosen.has(listener.who)
+    @say(
+      if is_chosen and guest.shadow.has_keepsake {
+        if listener.form == :owner { "goodbye" } else { "Have a seat. What are you carrying?" }
+      } else if is_chosen and listener.form == :owner and guest.owner.would_take_keepsake() {
+        "Here is your {script.of(listener.who).keepsake.name}"
+      } else {
+        @best_line()
+      }
+    )
+  }
+}
+
+test "the ending counts the keepsakes that you gave back, and all four earn a scene" {
+  others = [Dignitary.admiral, Dignitary.architect, Dignitary.astronomer]
+  var chosen: List<Dignitary> = [:chancellor], session = Session.new()
+  for who in others {
+    if each(false, true) { chosen.push(who) }
+  }
+
+  session.win_giving_back(chosen)
+  expect session.last.ends_with("THE END")
+  count = ["one of four", "two of four", "three of four", "all four"][chosen.size - 1]
+  expect session.last.contains("You gave back {count} keepsakes")
+  expect session.last.contains("There is more to find") == (chosen.size < 4)
+  expect session.last.contains("By that one small light") == (chosen.size == 4)
+  for who in Dignitary.all {
+    keepsake = script.of(who).keepsake
+    for prose in [keepsake.entrusted, keepsake.cherished, keepsake.honor] {
+      times = session.all.count(text => text.starts_with(prose.words().list().join(" ")))
+      expect times == if chosen.has(who) { 1 } else { 0 }
+    }
+  }
+}

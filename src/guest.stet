@@ -90,8 +90,9 @@ pub fn Guest.visit(self, minute: Size) -> Visit {
   Visit { elapsed: minute - @arrives, owner_stay: @owner.stay, shadow_stay: @shadow.stay }
 }
 
-pub fn Guest.holder(self) -> Holder {
-  if @owner.has_keepsake { return :owner }
+// A keepsake that you haven't given back in talk is handed over as the two meet.
+pub fn Guest.holder(self, minute: Size) -> Holder {
+  if @owner.has_keepsake or @visit(minute).stage() == :united { return :owner }
   if @shadow.has_keepsake { :shadow } else { :you }
 }
 

@@ -86,10 +86,34 @@ fn ceremony(guest: Guest) -> Text {
     else => "thanks the doorkeeper, without whom both parties would have been on time"
   }
 
-  "{script.of(guest.who()).meeting.ceremony}\n\nA joint statement {communique}."
+  """
+    {script.of(guest.who()).meeting.ceremony}
+
+    {presentation(guest)}
+
+    A joint statement {communique}.
+    """
 }
 
-pub fn ending(evenings: Size) -> Text {
+fn presentation(guest: Guest) -> Text {
+  who = guest.who()
+  keepsake = script.of(who).keepsake
+  if guest.owner.has_keepsake { return keepsake.honor }
+  if guest.shadow.has_keepsake {
+    return """
+      The shadow hands over the {keepsake.name} itself, having carried it all this way. The
+      {who.title} takes it with a very odd expression, and you feel that you have missed a story.
+      """
+  }
+
+  """
+    You hand over the {keepsake.name}, which has been in your pocket all this time. It is received as
+    lost property, and signed for. In talk, it might have meant more.
+    """
+}
+
+// `given_back` is how many keepsakes you gave back in talk.
+pub fn ending(evenings: Size, given_back: Size) -> Text {
   """
     That is all of them. It has taken you {evenings.with_noun("evening")}.
 
@@ -97,12 +121,37 @@ pub fn ending(evenings: Size) -> Text {
     are seen standing about on corners, asking after things. The four of them and their four shadows
     have taken to sitting on your step at sunset, all pointing the same way.
 
+    {reckoning(given_back)}
+
     You bolt the door. "That was nicely done," says someone at your heels, who has been there all
     along, because you have always had the time. You walk home together.
 
     THE END
     """
 }
+
+fn reckoning(given_back: Size) -> Text {
+  count = match given_back {
+    0 => "none"
+    1 => "one"
+    2 => "two"
+    3 => "three"
+    else => return feast_of_keepsakes
+  }
+
+  """
+    You gave back {count} of four keepsakes. There is more to find: every shadow was carrying
+    something, and each thing had a story, for a doorkeeper who was kind and chose the moment.
+    """
+}
+
+const feast_of_keepsakes = `
+  You gave back all four keepsakes, and tonight they have brought them. The Chancellor stands his
+  candle in the Admiral's eggshell. The Royal Architect sets that on the starfish, for a plinth, and
+  the Astronomer Royal holds up her slipper to keep off the wind. By that one small light, four
+  shadows go up the wall of the White Palace, as tall as the dome, and not one of them is
+  late. Somewhere inside, a bell rings for a long time, and gives up.
+  `
 
 pub fn turn_to(caller: Caller) -> Text { "You turn to the {caller.title()}." }
 

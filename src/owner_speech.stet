@@ -1,7 +1,7 @@
 // Puts a dignitary's arrivals and replies into words.
+import ./cast { Dignitary }
 import ./owner { Owner, Reply }
 import ./script { Passage }
-import ./cast { Dignitary }
 
 pub fn arrival(owner: Owner) -> Text {
   part = script.of(owner.who)

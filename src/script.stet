@@ -97,6 +97,7 @@ pub data Keepsake {
   moment: Text,       // The shadow says when they'll take it back.
   disowned: Text,     // It's too soon, and they hint at the right moment.
   cherished: Text,    // They take it back, and say what it means to them.
+  honor: Text,        // The ceremony honors you for giving it back.
 }
 
 // The state visit, and the glimpse that you get of the pair on the next evening.

@@ -238,6 +238,10 @@ const keepsake = Keepsake {
     with. All these others I got for sinking things." She stows it under her hat. "That is the only
     one I got for keeping something whole."
     `,
+  honor: `
+    For the recovery of one eggshell, lost overboard, you are mentioned in dispatches, and made an
+    honorary Rear Duck.
+    `,
 }
 
 const meeting = Meeting {

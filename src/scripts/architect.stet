@@ -238,6 +238,9 @@ const keepsake = Keepsake {
     corridors, and if one falls off it grows another. I have been trying to catch up ever since."
     It goes back into the scarf, over the heart.
     `,
+  honor: `
+    For the restoration of one starfish, the fortieth step is named after you, bench and all.
+    `,
 }
 
 const meeting = Meeting {

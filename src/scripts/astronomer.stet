@@ -235,6 +235,10 @@ const keepsake = Keepsake {
     wearing this when I found out that the night has another side. It's the only instrument that ever
     took me anywhere."
     `,
+  honor: `
+    For the discovery of one slipper, a small, steady star near the Pole is given your name. It has
+    never been seen to leave its post.
+    `,
 }
 
 const meeting = Meeting {

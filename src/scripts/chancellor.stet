@@ -245,6 +245,10 @@ const keepsake = Keepsake {
     that there would always be a minute left in it." He stands it on the secretary. "Let them ring.
     I have a prior engagement."
     `,
+  honor: `
+    He lights the candle from your lamp, and gives the rabbit the minute that it was owed. Then, for
+    bringing it back, he creates you Keeper of the Tenth Minute, with the right to ignore bells.
+    `,
 }
 
 const meeting = Meeting {
