@@ -6,6 +6,9 @@ pub type Topic = work | weather | court
 // What an owner or a shadow thinks of you. It lasts until you change it.
 pub type Regard = offended | indifferent | fond
 
+// Who has a keepsake, in the order that it travels.
+pub type Holder = shadow | you | owner
+
 pub table Dignitary | title: Str         | he: Str | his: Str | first_evening: Int | also_bored_by: Topic {
   admiral           | "Admiral"          | "she"   | "her"    | 1                  | :weather
   architect         | "Royal Architect"  | "he"    | "his"    | 1                  | :court

@@ -159,7 +159,7 @@ fn Game.carried(self) -> List<Dignitary> {
 fn Game.read_pocket_book(self, edit page: Page) {
   claim page.news == (old page).news
 
-  entries = @guests.filter_map(guest => guest.notes.text(guest.who()))
+  entries = @guests.filter_map(guest => guest.page(@minute))
   if entries.is_empty() { page.write(narrator.blank_pocket_book) }
   for entry in entries { page.write(entry) }
 }
@@ -221,7 +221,7 @@ fn Game.turn_to(edit self, caller: Caller, edit page: Page) {
 
   // Someone who has just been announced needs no second mention.
   if guest.visit(@minute).event() is none { page.write(narrator.turn_to(caller)) }
-  if caller.form == :owner and guest.notes.text(caller.who) is some(entry) { page.write(entry) }
+  if caller.form == :owner and guest.page(@minute) is some(entry) { page.write(entry) }
 }
 
 fn Game.open_evening(edit self, edit page: Page) {
@@ -269,7 +269,7 @@ fn Game.announce_events(edit self, edit page: Page) {
     if guest.visit(@minute).event() is some(event) {
       news = News { minute: @minute, who: guest.who(), event }
       page.announce(news, narrator.announce(event, guest, @minute))
-      if event == :shadow_arrives { guest.notes.note_subject() }
+      guest.notes.note_event(event)
     }
   }
 }

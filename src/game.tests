@@ -279,7 +279,8 @@ test "the pocket-book holds just what you've learned, and opens when its owner c
   session.wait_for("TUESDAY")
   session.wait_for("The Admiral arrives")
   expect session.last.contains(
-    `Loves ducks. Proud of her courage. Never say "pond". Bored by the weather.)`
+    `Loves ducks. Proud of her courage. Never say "pond". Bored by the weather. `
+      + "The shadow has her eggshell.)"
   )
 }
 
@@ -699,6 +700,10 @@ test "the Chancellor's shadow gives the candle to someone who has been kind" {
   for line in ["Have a seat", "May I have the candle?"] { session.say(line) }
   expect session.last.contains("It makes over the candle")
   expect session.last.ends_with("[7:31 | Chancellor's shadow | 4 to spare]")
+  session.say("notes")
+  expect session.last.contains(
+    "on the Chancellor: Loves rabbits on the wall. You have his candle.)"
+  )
 }
 
 test "a hurt shadow wants an apology, and then a kindness, for the candle" {
@@ -860,4 +865,17 @@ test "the ending counts the keepsakes that you gave back, and all four earn a sc
       expect times == if chosen.has(who) { 1 } else { 0 }
     }
   }
+}
+
+test "the pocket-book says who has a keepsake, but not before you've heard of it" {
+  var session = after(["ducks", "Pomfret", "mutiny", "terms", "You are brave", "notes"])
+  expect session.last.starts_with("(Your pocket-book") and not session.last.contains("eggshell")
+  session.say_all(["egg", "review", "Lieutenant", "lessons", "notes"])
+  expect session.last.contains("The Admiral has her eggshell back.)")
+
+  var giving = with_eggshell()
+  expect giving.last.contains("You have her eggshell.)")
+  giving.say_all(["ducks", "Pomfret", "mutiny", "terms", "You are brave", "eggshell", "notes"])
+  expect giving.last.contains("The Admiral has her eggshell back.)")
+  expect giving.last.contains("The shadow has his candle.)") and not giving.last.contains("slipper")
 }

@@ -1,6 +1,6 @@
 // One dignitary and their shadow.
 import ./caller { Caller }
-import ./cast { Dignitary }
+import ./cast { Dignitary, Holder }
 import ./owner { Owner }
 import ./owner_hearing
 import ./owner_speech
@@ -10,9 +10,6 @@ import ./shadow { Shadow }
 import ./shadow_hearing
 import ./shadow_speech
 import ./visit { Event, Visit, shadow_delay }
-
-// Who has a keepsake, in the order that it travels.
-pub type Holder = shadow | you | owner
 
 pub data Guest {
   owner: Owner,
@@ -95,6 +92,9 @@ pub fn Guest.holder(self, minute: Size) -> Holder {
   if @owner.has_keepsake or @visit(minute).stage() == :united { return :owner }
   if @shadow.has_keepsake { :shadow } else { :you }
 }
+
+// Returns their page of the pocket-book, or none while it's blank.
+pub fn Guest.page(self, minute: Size) -> Text? { @notes.text(@who(), @holder(minute)) }
 
 // Returns whichever of the two is at the door.
 pub fn Guest.caller(self, minute: Size) -> Caller? {

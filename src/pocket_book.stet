@@ -1,19 +1,25 @@
 // What the doorkeeper has found out about one dignitary, whether by asking or by blundering.
-import ./cast { Dignitary, Topic }
+import ./cast { Dignitary, Holder, Topic }
 import ./owner
 import ./script
 import ./shadow
+import ./visit { Event }
 
 pub type Entry {
   knows_subject: Bool = false,
   knows_pride: Bool = false,
   knows_sore_spot: Bool = false,
+  knows_keepsake: Bool = false,
   bores: List<Topic> = [],
 }
 
 pub fn Entry.new() -> Entry { Entry {} }
 
-pub fn Entry.note_subject(edit self) { @knows_subject = true }
+// A shadow can't be offended before it first arrives, so it always shows its keepsake then.
+pub fn Entry.note_event(edit self, event: Event) {
+  if event == :shadow_arrives { @knows_subject = true }
+  if event is :shadow_arrives | :they_meet { @knows_keepsake = true }
+}
 
 pub fn Entry.note_owner(edit self, reply: owner.Reply) {
   match reply {
@@ -35,7 +41,7 @@ pub fn Entry.note_shadow(edit self, reply: shadow.Reply, who: Dignitary) {
 }
 
 // Returns none while the page is blank.
-pub fn Entry.text(self, who: Dignitary) -> Text? {
+pub fn Entry.text(self, who: Dignitary, holder: Holder) -> Text? {
   part = script.of(who)
   var notes = List<Text>()
   if @knows_subject { notes.push("Loves {part.tale.subject}.") }
@@ -45,6 +51,16 @@ pub fn Entry.text(self, who: Dignitary) -> Text? {
     notes.push("Bored by {@bores.map(topic => part.manner.name_of(topic)).join(" and ")}.")
   }
 
+  if @knows_keepsake { notes.push(whereabouts(who, holder)) }
   if notes.is_empty() { return none }
   "(Your pocket-book, on the {who.title}: {notes.join(" ")})"
+}
+
+fn whereabouts(who: Dignitary, holder: Holder) -> Text {
+  name = script.of(who).keepsake.name
+  match holder {
+    :shadow => "The shadow has {who.his} {name}."
+    :you => "You have {who.his} {name}."
+    :owner => "The {who.title} has {who.his} {name} back."
+  }
 }
