@@ -207,12 +207,15 @@ test "a name turns you to someone else, and the other's minutes run on" {
 // What a player would say who had learned everything.
 fn Session.best_line(self) -> Text {
   listener = @game.listener else panic("nobody is listening")
-  if listener.form == :shadow { return "Good night" }
-  owner = @game.guests[@game.place_of(listener.who)].owner
+  Guest { owner, shadow, .. } = @game.guests[@game.place_of(listener.who)]
+  lacks_candle = listener.who == :chancellor and shadow.has_keepsake
+  if listener.form == :shadow and lacks_candle { return line_for_candle(shadow) }
+  if listener.form == :shadow or lacks_candle { return "Good night" }
   part = script.of(listener.who)
   if owner.regard == :offended { return "I am sorry" }
   if owner.told == 0 { return "Tell me about {part.tale.subject}" }
   if owner.is_doubting { return "I admire {part.pride.point}" }
+  if listener.who == :chancellor and owner.would_take_keepsake() { return "Here is your candle" }
   "What about {part.tale.passages[owner.told - 1].hook}?"
 }
 
@@ -228,8 +231,8 @@ test "a perfect game unites all four in two evenings, and ends" {
   expect session.news().filter(news => news.ends_with("slides into place")) == [
     "7:10. The Admiral's shadow slides into place",
     "7:19. The Royal Architect's shadow slides into place",
-    "7:28. The Chancellor's shadow slides into place",
     "7:10. The Astronomer Royal's shadow slides into place",
+    "7:19. The Chancellor's shadow slides into place",
   ]
   expect session.all.count(text => text.contains("in line astern")) == 1
   expect session.last.contains("It has taken you 2 evenings.")
@@ -403,12 +406,26 @@ test "each line of the winning player is heard as it's meant, in every mood" {
   who = each(Dignitary.all)
   for mood in every_mood(who).filter(owner => owner.told < 9) {
     forgiven = offended(mood).after(:apology, 0)
-    for owner in [mood, offended(mood), forgiven, mood.after(:praise, 0)] {
+    for owner in [
+      mood,
+      offended(mood),
+      forgiven,
+      mood.after(:praise, 0),
+      mood.after(:keepsake(who), 0),
+    ] {
       if owner.told >= 9 { continue }  // The ninth passage takes the last minute.
       line = best_line(owner)
-      expect (line, is_understood(line, owner)) == (line, true)
+      needed: List<Dignitary> = if owner.needs_keepsake() { [who] } else { [] }
+      for carried in [needed, Dignitary.all.reversed()] {
+        expect (line, is_understood(line, owner, carried)) == (line, true)
+      }
     }
   }
+}
+
+test "so is each line that it says to the Chancellor's shadow" {
+  shadow = Shadow().after([each(:listening, :kindness, :insult)], 0)
+  expect is_understood_by_shadow(line_for_candle(shadow), shadow)
 }
 
 test "a puzzled shadow varies its answer, and always suggests a question" {
@@ -575,10 +592,11 @@ test "a denial reaches the mockery that it denies, and no further" {
 }
 
 test "the praise that the Chancellor asks for wins its minute in the middle of his tale" {
-  var session = chancellor_doubting()
-  for line in ["You kept your word", "go on", "You kept your word"] { session.say(line) }
+  var session = with_candle()
+  session.say_all(chancellors_tale)
+  for line in ["Here is your candle", "go on", "You kept your word"] { session.say(line) }
   expect session.last.contains("I have kept every promise")
-  expect session.last.contains("held 7 of 10, 4 to spare")
+  expect session.last.contains("held 8 of 10, 4 to spare")
 }
 
 test "asking about the marmalade, just as she has named it, shows that you're listening" {
@@ -878,4 +896,105 @@ test "the pocket-book says who has a keepsake, but not before you've heard of it
   giving.say_all(["ducks", "Pomfret", "mutiny", "terms", "You are brave", "eggshell", "notes"])
   expect giving.last.contains("The Admiral has her eggshell back.)")
   expect giving.last.contains("The shadow has his candle.)") and not giving.last.contains("slipper")
+}
+
+const chancellors_tale: [Str] = ["rabbit", "Tilly", "rash", "bell", "You kept your word"]
+
+test "without his candle, the Chancellor says why he can't stay, and leaves at the bell" {
+  var session = after_goodbyes(3, chancellors_tale)
+  expect session.last.contains("I can't wait out the bell without my candle")
+  session.say_all(["shriek", "argument", "practice"])
+  expect session.last.ends_with("[7:26 | Chancellor | held 8 of 10, 1 to spare]")
+  session.say("Ulm")
+  expect session.last.contains("7:27. The Chancellor sweeps on. It has been nine minutes")
+  expect session.last.contains("the bell rings")
+  session.wait_for("7:28. The Chancellor's shadow trudges up")
+  expect session.last.contains("until he has his candle back")
+  expect not session.last.contains("never get away")
+}
+
+test "his warning puts the candle in the pocket-book, and his tale alone doesn't" {
+  expect not after_goodbyes(3, ["rabbit", "notes"]).last.contains("his candle")
+  var session = after_goodbyes(3, chancellors_tale)
+  session.say("notes")
+  expect session.last.contains("The shadow has his candle.")
+}
+
+test "with his candle, the Chancellor stays, and the ceremony honors you" {
+  var session = with_candle()
+  session.say_all(chancellors_tale)
+  session.say("shriek")
+  expect session.last.ends_with("[7:33 | Chancellor | held 6 of 10, 3 to spare]")
+  session.say("Here is your candle")
+  expect session.last.contains("Let them ring")
+  expect session.last.ends_with("[7:34 | Chancellor | held 7 of 10, 4 to spare]")
+  session.say_all(["argument", "practice", "Ulm"])
+  expect session.last.contains("7:37. The Chancellor's shadow slides into place")
+  expect session.last.contains("Keeper of the Tenth Minute")
+}
+
+test "an offended Chancellor takes the candle only after an apology" {
+  var session = with_candle()
+  session.say_all(chancellors_tale)
+  session.say("You idiot")
+  var mended = copy session
+  session.say("Here is your candle")
+  expect session.last.starts_with("\"Relations are suspended")
+  expect session.last.ends_with("[7:34 | Chancellor | held 7 of 10, 1 to spare]")
+  expect session.game.carried() == [:chancellor]
+
+  mended.say_all(["sorry", "Here is your candle"])
+  expect mended.last.contains("Let them ring")
+  expect mended.last.ends_with("[7:35 | Chancellor | held 8 of 10, 2 to spare]")
+}
+
+test "the ninth minute isn't too late for the candle, but it's no use in your pocket" {
+  var session = with_candle()
+  session.say_all(chancellors_tale)
+  session.say_all(["shriek", "argument", "practice"])
+  var in_time = copy session
+  in_time.say_all(["candle", ""])
+  expect in_time.last.contains("7:37. The Chancellor's shadow slides into place")
+
+  session.say("Ulm")
+  expect session.last.contains("the bell rings")
+  expect session.last.contains("until he has his candle back")
+  expect session.last.contains("You have the candle, remember")
+}
+
+test "the bell doesn't ring for a Chancellor who leaves at nine in doubt" {
+  var session = after_goodbyes(3, ["You kept your word", "rabbit", "Tilly", "rash", "bell"])
+  session.wait(4)
+  expect session.last.contains("7:27. The Chancellor sweeps on. \"Adjourned")
+}
+
+test "nor for one who leaves sooner, or who has his candle" {
+  (sixth_line, minutes) = each(("", 8), ("candle", 9))
+  var session = with_candle()
+  session.say_all(chancellors_tale)
+  session.say(sixth_line)
+  session.wait(minutes - 7)
+  session.say("goodbye")
+  expect session.last.contains("7:{27 + minutes}. The Chancellor sweeps on. \"Adjourned")
+  expect session.last.contains("until he has his candle back") == (sixth_line != "candle")
+}
+
+test "once he has had his candle, the bell never troubles him again" {
+  var session = with_candle()
+  session.say_all(chancellors_tale)
+  session.say_all(["candle", "goodbye", "goodbye"])
+  session.wait_for("The Chancellor arrives")
+  session.say_all(chancellors_tale)
+  expect session.last.contains("held 5 of 10, 4 to spare") and not session.last.contains("notice")
+  session.say_all(["shriek", "argument", "practice", "Ulm", "letter"])
+  expect session.last.contains("Keeper of the Tenth Minute")
+}
+
+test "the others can be held without their keepsakes, and then the ending says one of four" {
+  var session = after(["ducks", "Pomfret", "mutiny", "terms", "You are brave"])
+  session.say_all(["egg", "review", "Lieutenant", "lessons", "shore"])
+  expect session.last.contains("7:10. The Admiral's shadow slides into place")
+  expect session.last.contains("The shadow hands over the eggshell itself")
+  session.play_well(100)
+  expect session.last.contains("You gave back one of four keepsakes")
 }

@@ -129,7 +129,7 @@ pub fn Guest.tell_owner(edit self, remark: Remark, carried: [Dignitary], minute:
 
   move = owner_hearing.interpret(remark, @owner, carried)
   reply = @owner.respond(move, minute - @arrives)
-  @notes.note_owner(reply)
+  @notes.note_owner(reply, @owner.needs_keepsake())
   owner_speech.answer(reply, @owner)
 }
 

@@ -256,6 +256,7 @@ test "an arriving shadow's advice would have got you further" {
 type Novice {
   learned: Map<Text, List<Text>> = Map(),
   said: Map<Text, Int> = Map(),  // how many of each dignitary's lines they have said tonight
+  gift: Text? = none,            // what a shadow has told them to say with the candle
 }
 
 fn play(edit game: Game, line: Str) -> List<Text> {
@@ -264,10 +265,30 @@ fn play(edit game: Game, line: Str) -> List<Text> {
   page.paragraphs
 }
 
+// Returns what the page tells you to say to a shadow, or else a goodbye.
+fn line_for_shadow(page: Str) -> Text {
+  if page.contains("Not until you're sorry") { return "sorry" }
+  if between(page, "Nobody ever says '", "'") is some(kindness) {
+    return "{kindness}. Ask me for it"
+  }
+
+  if page.contains("You might ask me for it") { "ask me for it" } else { "good night" }
+}
+
 // Says one line to whoever the prompt names, and returns the paragraphs that it brings.
-fn Novice.speak(edit self, edit game: Game, prompt: Str) -> List<Text> {
-  title = quoted(prompt, "| ", " |")
+fn Novice.speak(edit self, edit game: Game, last: [Text]) -> List<Text> {
+  title = quoted(last[last.size - 1], "| ", " |")
+  page = last.join(" ")
+  if title == "Chancellor's shadow" {
+    if between(page, "Then say, '", "'") is some(line) { @gift = line }
+    return play(edit game, line_for_shadow(page))
+  }
+
   if title.ends_with("shadow") { return play(edit game, "good night") }
+  if page.contains("can't wait out the bell") and @gift is some(line) {
+    return play(edit game, line)
+  }
+
   edit lines = @learned.get_or_insert(title, [])
   edit said = @said.get_or_insert(title, 0)
   if said < lines.size {
@@ -280,13 +301,19 @@ fn Novice.speak(edit self, edit game: Game, prompt: Str) -> List<Text> {
   paragraphs
 }
 
-test "hints alone are enough to win the game" {
+test "hints alone are enough to win the game, even after offending everybody" {
   var page = Page(), novice = Novice {}
   var game = Game.new(edit page), paragraphs = copy page.paragraphs
+  if each(false, true) {
+    while not paragraphs.any(text => text.contains("THURSDAY")) {
+      paragraphs = play(edit game, "You old fool")
+    }
+  }
+
   for _ in 0..1000 {
     if game.is_over() { break }
     if paragraphs.any(text => text.contains("EVENING ~")) { novice.said = Map() }
-    paragraphs = novice.speak(edit game, paragraphs[paragraphs.size - 1])
+    paragraphs = novice.speak(edit game, paragraphs)
   }
 
   expect paragraphs.last() == "THE END"

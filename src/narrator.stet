@@ -64,7 +64,7 @@ pub fn announce(event: Event, guest: Guest, minute: Size) -> Text {
   title = guest.who().title
   news = match event {
     :owner_arrives => "The {title} arrives. {owner_speech.arrival(guest.owner)}"
-    :owner_leaves => "The {title} sweeps on. {script.of(guest.who()).manner.exit}"
+    :owner_leaves => "The {title} sweeps on. {owner_speech.departure(guest.owner)}"
     :shadow_arrives =>
       "The {title}'s shadow trudges up. {shadow_speech.arrival(guest.shadow, guest.owner)}"
     :shadow_leaves => "The {title}'s shadow limps indoors."

@@ -97,6 +97,9 @@ pub type Owner {
   // Nobody stays the ten minutes without telling their tale past the point of doubt.
   claim if @stay >= 10 { @told > passages_before_doubt }
 
+  // Nor does the Chancellor, unless you have given him his candle.
+  claim if @stay >= 10 and @who == :chancellor { @has_keepsake }
+
 pub fn Owner.new(who: Dignitary) -> Owner { Owner { who } }
 
 table minutes_offered(regard: Regard) -> Stay {
@@ -137,17 +140,29 @@ pub fn Owner.would_take_keepsake(self) -> Bool {
   @told > passages_before_doubt and @regard != :offended and not @has_keepsake
 }
 
+// The Chancellor can't wait out the bell until he has his candle.
+pub fn Owner.needs_keepsake(self) -> Bool { @who == :chancellor and not @has_keepsake }
+
+// It rings if he leaves at nine minutes with his doubt settled, but no candle.
+pub fn Owner.leaves_at_bell(self) -> Bool {
+  @needs_keepsake() and @told > passages_before_doubt and @stay == shadow_delay - 1
+}
+
 // What a player would say who had learned everything.
 pub fn Owner.best_move(self) -> Move {
   if @regard == :offended { return :apology }
   if @told == 0 { return :subject }
+  if @needs_keepsake() and @would_take_keepsake() { return :keepsake(@who) }
   if @is_doubting { :praise } else { :follow_up }
 }
 
-// Whether there's time for an apology if one is owed, and to get past the doubt in nine minutes.
+// Whether there's time for an apology if one is owed, and within nine minutes to get past the doubt
+// and give back any keepsake that they need.
 pub spec fn Owner.can_be_held(self, elapsed: Int) -> Bool {
   apology = if @regard == :offended { 1 } else { 0 }
-  @stay > elapsed + apology and (@told > 3 or elapsed + apology + 5 - @minutes_of_tale() <= 9)
+  gift = if @needs_keepsake() { 1 } else { 0 }
+  @stay > elapsed + apology
+    and (@told > 3 or elapsed + apology + gift + 5 - @minutes_of_tale() <= 9)
 }
 
 // What a move wins or loses, as NOTES.md gives it. This is kept apart from `react` and
@@ -181,12 +196,13 @@ pub fn Owner.respond(edit self, move: Move, elapsed: Size) -> Reply {
   spec was_within_cap = old @stay - elapsed <= 4
   claim if was_within_cap { @stay - (elapsed + 1) <= 4 }
 
-  // Within those limits, and nine minutes until the doubt is past, a move wins just what it's
-  // worth.
+  // Within those limits, and nine minutes until the doubt is past and the Chancellor has his
+  // candle, a move wins just what it's worth.
   spec wished = if move == :farewell { 0 } else { old @stay + (old self).worth_of(move) }
   spec capped = max(elapsed + 1, min(wished, elapsed + 5))
   claim if was_within_cap {
-    @stay == if @told > 3 { capped } else { min(capped, 9) }
+    @stay
+      == if @told > 3 and (@who != :chancellor or @has_keepsake) { capped } else { min(capped, 9) }
   }
 
   // No civil remark on a fair topic ever costs you a minute that you had in hand.
@@ -298,7 +314,8 @@ pub fn Owner.after(self, move: Move, elapsed: Size) -> Owner {
 
 fn Owner.longest_stay(self, elapsed: Size) -> Int {
   limit = elapsed + 1 + most_to_spare
-  if @told > passages_before_doubt { limit } else { min(limit, shadow_delay - 1) }
+  is_free_to_stay = @told > passages_before_doubt and not @needs_keepsake()
+  if is_free_to_stay { limit } else { min(limit, shadow_delay - 1) }
 }
 
 // What a reply adds to their stay. The remark still takes its minute.
@@ -432,21 +449,18 @@ pub fn dullness_costs_more_next_time(take owner: Owner, topic: Topic) -> Bool {
 }
 
 // Nobody is offended beyond repair. Whatever an owner remembers, these ten moves hold them on their
-// next visit. The game never calls this, and it's here to be proved.
+// next visit, if you have brought any keepsake that they need. The game never calls this, and it's
+// here to be proved.
 pub fn can_be_won_back(take owner: Owner) -> Bool {
   claim result
 
   owner.begin_visit()
   _ = owner.respond(:apology, 0)
-  if owner.stay <= 1 { return false }
-  _ = owner.respond(:subject, 1)
-  for elapsed in 2..shadow_delay {
-    invariant owner.regard == :fond and owner.stay >= elapsed + 2
-    invariant owner.is_doubting == (elapsed == 5)
-    invariant owner.told == if elapsed < 5 { elapsed - 1 } else { elapsed - 2 }
+  for elapsed in 1..shadow_delay {
+    invariant owner.can_be_held(elapsed) and owner.minutes_of_tale() <= elapsed
 
     if owner.stay <= elapsed { return false }
-    _ = owner.respond(if owner.is_doubting { :praise } else { :follow_up }, elapsed)
+    _ = owner.respond(owner.best_move(), elapsed)
   }
 
   owner.stay >= 10

@@ -16,6 +16,10 @@ pub fn arrival(owner: Owner) -> Text {
   "{greeting} And then, warily: \"Not {part.manner.name_of(topic)} again, I hope.\""
 }
 
+pub fn departure(owner: Owner) -> Text {
+  if owner.leaves_at_bell() { script.bell.exit } else { script.of(owner.who).manner.exit }
+}
+
 // `owner` is as the remark left them.
 pub fn answer(reply: Reply, owner: Owner) -> Text {
   proved require if reply.has_passage() { owner.told > 0 }
@@ -40,6 +44,8 @@ pub fn answer(reply: Reply, owner: Owner) -> Text {
     :doubts => pride.doubt
     :still_doubts => pride.still_doubting
     :is_reassured => "{pride.reassured}\n\n{latest_passage(owner).text}"
+    :is_delighted if owner.needs_keepsake() =>
+      "{pride.delighted}\n\n{script.bell.warning}\n\n{latest_passage(owner).text}"
     :is_delighted => "{pride.delighted}\n\n{latest_passage(owner).text}"
     :glows => pride.glowing
     :shrugs_off_praise => """

@@ -21,7 +21,8 @@ pub fn Entry.note_event(edit self, event: Event) {
   if event is :shadow_arrives | :they_meet { @knows_keepsake = true }
 }
 
-pub fn Entry.note_owner(edit self, reply: owner.Reply) {
+pub fn Entry.note_owner(edit self, reply: owner.Reply, needs_keepsake: Bool) {
+  if reply == :is_delighted and needs_keepsake { @knows_keepsake = true }
   match reply {
     :begins_tale => @knows_subject = true
     :glows | :is_delighted => @knows_pride = true

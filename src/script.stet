@@ -103,6 +103,15 @@ pub data Keepsake {
 // The state visit, and the glimpse that you get of the pair on the next evening.
 pub data Meeting { ceremony: Text, afterward: Text }
 
+// Why the Chancellor won't stay past nine minutes without his candle.
+pub data Bell {
+  warning: Text,  // He says this as his doubt is settled.
+  exit: Text,
+  wanted: Text,  // His shadow says this.
+}
+
+pub const bell = chancellor.bell
+
 // These are in the order of Dignitary's cases.
 const scripts: List<Script> = [admiral.part, architect.part, astronomer.part, chancellor.part]
 

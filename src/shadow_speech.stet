@@ -13,9 +13,16 @@ const number_words: List<Text> = [
 pub fn arrival(shadow: Shadow, owner: Owner) -> Text {
   proved require owner.stay < 10
 
-  words = first_words(shadow, owner)
-  if shadow.regard == :offended or not shadow.has_keepsake { return words }
-  "{words}\n\n{script.of(owner.who).keepsake.carried}"
+  var paragraphs: List<Text> = [first_words(shadow, owner)]
+  if shadow.regard == :offended { return paragraphs[0] }
+  if owner.needs_keepsake() { paragraphs.push(script.bell.wanted) }
+  if shadow.has_keepsake {
+    paragraphs.push(script.of(owner.who).keepsake.carried)
+  } else if owner.needs_keepsake() {
+    paragraphs.push(reminder(owner.who))
+  }
+
+  paragraphs.join("\n\n")
 }
 
 fn first_words(shadow: Shadow, owner: Owner) -> Text {
@@ -55,9 +62,10 @@ fn advice(owner: Owner) -> Text {
       That was the moment to bring up {part.pride.point}."
       """
   } else if owner.told > 0 {
+    promise: Text = if owner.needs_keepsake() { "" } else { ", and {he}'ll never get away" }
     """
       "That was {number_words[owner.stay]} minutes! I saw coat-tails! It's {part.tale.subject}, all
-      right. Only keep asking about the last thing {he} said, and {he}'ll never get away."
+      right. Only keep asking about the last thing {he} said{promise}."
       """
   } else {
     """
@@ -94,7 +102,7 @@ pub fn answer(reply: Reply, shadow: Shadow, owner: Owner) -> Text {
       "The {keepsake.name}? The {who.title} has it, thanks to you. I hardly know what to do with my
       hands."
       """
-    :has_no_keepsake => "\"You have the {keepsake.name}, and it was all I had.\" {directions(who)}"
+    :has_no_keepsake => reminder(who)
     :is_comforted => "{voice.comforted} {hint(shadow, who)}"
     :is_hurt => "{voice.hurt} It looks as if it would take an apology."
     :sulks => `"I know all sorts of things," it tells the doorpost, "for people who say sorry."`
@@ -104,6 +112,10 @@ pub fn answer(reply: Reply, shadow: Shadow, owner: Owner) -> Text {
     :takes_leave => `"Good night, doorkeeper. Same time tomorrow, plus ten."`
     :is_puzzled(times_before) => "{puzzlement(voice, times_before)} {hint(shadow, who)}"
   }
+}
+
+fn reminder(who: Dignitary) -> Text {
+  "\"You have the {script.of(who).keepsake.name}, remember. I gave it to you.\" {directions(who)}"
 }
 
 // Says how to give the keepsake back.

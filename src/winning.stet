@@ -2,9 +2,12 @@
 // any point of any game. The game never calls it.
 part of game
 
+import ./caller { Form }
 import ./owner { Owner }
 import ./owner_hearing
 import ./script
+import ./shadow { Shadow }
+import ./shadow_hearing
 
 // The player gives up if one of its own lines isn't heard as it was meant. Hearing goes by keywords
 // and isn't proved, so the tests try each of those lines.
@@ -16,13 +19,14 @@ pub fn play_to_win(take game: Game) -> Outcome {
 
   // By the second evening, everyone is on the list.
   game.sit_out_evening()
+  if not game.fetch_candle() { return :misheard }
   for at, who in Dignitary.all {
     invariant every other: Dignitary {
       if Int(other) < at { game.has_met(other) }
     }
 
     game.sit_out_evening()
-    game.wait_for_arrival(who)
+    game.wait_for_arrival(who, 0)
     if not game.hold(who) { return :misheard }
   }
 
@@ -56,16 +60,18 @@ fn Game.sit_out_evening(edit self) {
   }
 }
 
-// The game always asks for a line in the very minute that an owner arrives.
-fn Game.wait_for_arrival(edit self, who: Dignitary) {
+// The game always asks for a line in the very minute that someone arrives. `delay` is ten minutes
+// for a shadow.
+fn Game.wait_for_arrival(edit self, who: Dignitary, delay: Size) {
   proved require @is_playable() and (@is_won() or (@evening >= 2 and @minute == 0))
 
   claim @is_playable() and @keeps_meetings_of(old self) and @evening == old @evening
-  claim @has_met(who) or any guest in @guests { guest.who() == who and guest.arrives == @minute }
+  claim @has_met(who)
+    or any guest in @guests { guest.who() == who and guest.arrives + delay == @minute }
 
   if @is_won() or @united.has(who) { return }
   place = @place_of(who)
-  arrives = @guests[place].arrives
+  arrives = @guests[place].arrives + delay
   for lines in 0..arrives {
     invariant @has_list_of(old self) and lines <= @minute <= arrives
 
@@ -77,6 +83,25 @@ fn Game.wait_for_arrival(edit self, who: Dignitary) {
     prove @guests[place].who() == who and @guests[place].is_here(arrives)
     prove @minute <= arrives and not @has_met(who)
   }
+}
+
+// Gets the candle from the Chancellor's shadow, unless it has parted with it already. Returns false
+// if a line would be misheard.
+fn Game.fetch_candle(edit self) -> Bool {
+  if @is_won() or @united.has(:chancellor) { return true }
+  place = @place_of(:chancellor)
+  if not @guests[place].shadow.has_keepsake { return true }
+  @wait_for_arrival(:chancellor, 10)
+  for _ in 0..2 {
+    shadow = @guests[place].shadow
+    if not shadow.has_keepsake { return true }
+    line = line_for_candle(shadow)
+    if not is_understood_by_shadow(line, shadow) { return false }
+    var page = Page()
+    @play(line, edit page)
+  }
+
+  true
 }
 
 // Returns false if a line was misheard.
@@ -122,7 +147,7 @@ fn Game.say_best_line(edit self, place: Size, elapsed: Size) -> Bool {
   line = best_line(guest.owner)
   remark = Remark(line)
   spec caller = Caller { who: guest.who(), form: :owner }
-  if not is_understood(line, guest.owner) { return false }
+  if not is_understood(line, guest.owner, @carried()) { return false }
 
   // A proof only knows about calls that have returned, so these two are made here.
   _addressee = @addressee(remark)
@@ -145,6 +170,7 @@ fn best_line(owner: Owner) -> Text {
     :apology => "I am sorry"
     :subject => "tell me about {part.tale.subject}"
     :praise => "I admire {part.pride.point}"
+    :keepsake(_) => "here is your {part.keepsake.name}"
     else => "what about {part.tale.passages[owner.told - 1].hook}?"
   }
 
@@ -152,10 +178,10 @@ fn best_line(owner: Owner) -> Text {
 }
 
 // Whether the line calls this owner and nobody else, and they take it for the best move.
-fn is_understood(line: Str, owner: Owner) -> Bool {
+fn is_understood(line: Str, owner: Owner, carried: [Dignitary]) -> Bool {
   claim if result {
     command.parse(line) is none
-      and owner_hearing.interpret(Remark(line), owner) == owner.best_move()
+      and owner_hearing.interpret(Remark(line), owner, carried) == owner.best_move()
       and every caller: Caller {
         caller.is_called_by(Remark(line)) == (caller == Caller { who: owner.who, form: :owner })
       }
@@ -163,9 +189,36 @@ fn is_understood(line: Str, owner: Owner) -> Bool {
 
   remark = Remark(line)
   command.parse(line) is none
-    and owner_hearing.interpret(remark, owner) == owner.best_move()
+    and owner_hearing.interpret(remark, owner, carried) == owner.best_move()
     and Dignitary.all.all(who => {
       Caller { who, form: :owner }.is_called_by(remark) == (who == owner.who)
         and not Caller { who, form: :shadow }.is_called_by(remark)
+    })
+}
+
+fn line_for_candle(shadow: Shadow) -> Text {
+  words = if shadow.regard == :offended {
+    "I am sorry"
+  } else {
+    "have a seat. May I have the candle?"
+  }
+
+  "Chancellor's shadow, {words}"
+}
+
+// Whether the line calls the Chancellor's shadow and no other pair, and it hears an apology if one
+// is owed, or else a kind request.
+fn is_understood_by_shadow(line: Str, shadow: Shadow) -> Bool {
+  remark = Remark(line)
+  moves = shadow_hearing.interpret(remark, shadow, :chancellor)
+  command.parse(line) is none
+    and (if shadow.regard == :offended {
+      moves == [:apology]
+    } else {
+      moves == [:kindness, :request]
+    })
+    and Caller { who: :chancellor, form: :shadow }.is_called_by(remark)
+    and Dignitary.all.all(who => {
+      who == :chancellor or Form.all.all(form => not Caller { who, form }.is_called_by(remark))
     })
 }

@@ -48,7 +48,10 @@ You were only a child.
 It wasn't your fault, the rabbit did come.
 Who shrieked?
 An argument?
-Do you still practice?
+What's that you're carrying?
+You look worn out. Do sit down.
+May I have it now?
+Good night.
 What is breakfast like?
 What accident?
 What smell?
@@ -59,8 +62,19 @@ Soldiers?
 Jar?
 Marmalade?
 Note?
+Show me the rabbit again.
+Who's Tilly?
+What did you say?
+What bell?
+But you kept your promise.
+I believe this is your candle.
+Who shrieked?
+An argument?
+Do you still practice?
 quit
 MOVES
 test "$(grep -c 'slides into place' out)" = 4
+grep -q '^7:27. The Chancellor sweeps on. It has been nine minutes' out
+grep -q '^You gave back one of four keepsakes' out
 test "$(tail -n 1 out)" = 'THE END'
 test "$(awk 'length > 78' out)" = ''

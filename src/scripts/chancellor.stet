@@ -1,6 +1,8 @@
 // The Chancellor, who owes his sister a rabbit.
 import ../remark { Vocabulary }
-import ../script { Keepsake, Manner, Meeting, Passage, Pride, Script, ShadowVoice, Tale, Temper }
+import ../script {
+  Bell, Keepsake, Manner, Meeting, Passage, Pride, Script, ShadowVoice, Tale, Temper,
+}
 
 pub const part = Script { manner, tale, temper, pride, shadow, keepsake, meeting }
 
@@ -248,6 +250,22 @@ const keepsake = Keepsake {
   honor: `
     He lights the candle from your lamp, and gives the rabbit the minute that it was owed. Then, for
     bringing it back, he creates you Keeper of the Tenth Minute, with the right to ignore bells.
+    `,
+}
+
+pub const bell = Bell {
+  warning: `
+    He glances at the palace. "I must give notice, however. It will ring at nine minutes, as it did
+    then, and I can't wait out the bell without my candle. I dropped it that day. I suppose that my
+    shadow picked it up."
+    `,
+  exit: `
+    It has been nine minutes, and deep in the palace the bell rings. He is eight years old. "Not
+    without my candle," he says wretchedly, and goes, with a minute left.
+    `,
+  wanted: `
+    "It's the bell that does it," says the shadow. "He won't stay past nine minutes, for anyone,
+    until he has his candle back."
     `,
 }
 
