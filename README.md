@@ -12,6 +12,13 @@ Their shadow comes along later and tells you what they'd talk about all night. B
 evening, ask about whatever they've just said, and mind their pride. If they dangle something
 themselves, ask about it straight away.
 
+The great drop things, and each shadow is carrying one **keepsake**. Be kind to it, and then ask for
+the thing by name, or say "What are you carrying?". You can carry several, and keep them overnight.
+The owner is too proud to own it until you've settled the doubt that stops their tale. From then on,
+name it to give it back, which wins two minutes and an honor at the ceremony. The Chancellor won't
+stay past nine minutes until he has his. The others can do without, but the ending counts how many
+you gave back. The pocket-book says who has each one that you've heard of.
+
 | Type | To |
 |-|-|
 | `Shadow, do sit down` | turn to someone else who is at the door, by their name |

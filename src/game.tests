@@ -1,3 +1,4 @@
+import ./cast { Holder }
 import ./moods { every_mood, offended }
 import ./script
 
@@ -265,7 +266,7 @@ test "help and the pocket-book each take their minute" {
   session.say("notes")
   expect session.last.contains("which is blank")
   session.say("HELP")
-  expect session.last.contains("Standing Orders")
+  expect session.last.contains("Standing Orders") and session.last.contains("keepsakes")
   expect session.last.ends_with("[7:02 | Admiral | held 2 of 10, 1 to spare]")
 }
 
@@ -308,6 +309,9 @@ table Line       | text: Str {
   farewell       | "goodbye"
   to_shadow      | "Shadow, do sit down"
   rude_to_shadow | "Shadow, go away"
+  request        | "Shadow, what are you carrying?"
+  kind_request   | "Shadow, have a seat. May I have it?"
+  keepsakes      | "eggshell, starfish, slipper, candle"
   to_admiral     | "Admiral"
   to_chancellor  | "Chancellor"
 }
@@ -327,12 +331,43 @@ fn Session.check_prompt(self) {
 
 fn minute_of(text: Str) -> Int { text[2..4].to_int() else panic("not a time") }
 
+// Returns who has each keepsake.
+fn Session.holders(self) -> List<Holder> {
+  Dignitary.all.map(who => match @game.guests.first_where(guest => guest.who() == who) {
+    some(guest) => guest.holder(@game.minute)
+    none => if @game.united.has(who) { Holder.owner } else { Holder.shadow }
+  })
+}
+
+// Checks that each keepsake has moved just as the last page says, and only toward its owner.
+fn Session.check_keepsakes(self, before: [Holder]) {
+  for who in Dignitary.all {
+    keepsake = script.of(who).keepsake
+    is_entrusted = @last.contains(keepsake.entrusted.words().list().join(" "))
+    is_given = @last.contains(keepsake.cherished.words().list().join(" "))
+    is_meeting = @last.contains("The {who.title}'s shadow slides into place")
+    if is_entrusted { expect before[Int(who)] == :shadow }
+    if is_given { expect before[Int(who)] == :you }
+    if is_meeting and who == :chancellor { expect before[Int(who)] == :owner }
+    expect @holders()[Int(who)]
+      == if is_given or is_meeting {
+        :owner
+      } else if is_entrusted {
+        :you
+      } else {
+        before[Int(who)]
+      }
+  }
+}
+
 // Says the line, and checks from the printed page alone that it took one minute.
 fn Session.say_timed(edit self, line: Str) {
   if @game.is_won() { return }
   before = minute_of(@all[@all.size - 1][1..])
+  holders = @holders()
   @say(line)
   @check_prompt()
+  @check_keepsakes(holders)
   if @last.contains("EVENING ~") or @last.ends_with("THE END") { return }
   idle = match @last.cut_text("The step is empty for ").1 {
     some(rest) => rest.cut(' ').0.to_int() else panic("not a number")
@@ -377,6 +412,10 @@ test "whatever you say, lines take a minute, shadows take ten, and you can still
   if not session.game.is_won() { expect play_to_win(session.game) == :won }
   session.play_well(200)
   expect session.game.is_won()
+  expect session.game.given_back() == Dignitary.all.filter(who => {
+    cherished = script.of(who).keepsake.cherished.words().list().join(" ")
+    session.all.any(text => text.starts_with(cherished))
+  })
 
   var evening = List<Text>()
   for item in session.news() {

@@ -338,3 +338,54 @@ test "any long word that they have just used shows that you're listening" {
     }
   }
 }
+
+test "a shadow's hints get its keepsake, in any mood, and then give it back" {
+  who = each(Dignitary.all)
+  keepsake = script.of(who).keepsake
+  var shadow = shadow_on_visit(1)
+  request = quoted(printed(keepsake.carried), "You might ", ".")
+  for line in ["Do sit", "Go away"] {
+    if each(false, true) { _ = tell(edit shadow, who, line) }
+  }
+
+  var answer = tell(edit shadow, who, request)
+  for _ in 0..2 {
+    if not shadow.has_keepsake { break }
+    _ = tell(
+      edit shadow,
+      who,
+      between(answer, "says '", "'") else quoted(answer, "want ", " before"),
+    )
+    answer = tell(edit shadow, who, request)
+  }
+
+  expect not shadow.has_keepsake
+  var owner = doubting(who)
+  _ = say(edit owner, quoted(answer, ", and you have ", "."))
+  gift = owner_hearing.interpret(Remark(quoted(answer, "Then say, '", "'")), owner, [who])
+  expect owner.respond(gift, 0) == :takes_keepsake
+}
+
+test "no hint about a keepsake offends anyone, in whole or in part" {
+  who = each(Dignitary.all)
+  part = script.of(who)
+  shadow = shadow_on_visit(1)
+  hints: List<Text> = [
+    part.keepsake.carried,
+    shadow_speech.answer(:declines, shadow, Owner(who)),
+    shadow_speech.answer(:hands_over, shadow, Owner(who)),
+    part.keepsake.disowned,
+    part.manner.on_lost_property,
+    script.bell.warning,
+    script.bell.wanted,
+  ]
+  for hint in hints {
+    for line in printed(hint).split('.').list() + hint.words().list() {
+      expect (line, shadow_hearing.interpret(Remark(line), shadow, who).has(:insult))
+        == (line, false)
+      for owner in [telling(who, 0), doubting(who), telling(who, 4)] {
+        expect (line, heard(line, owner) is :insult | :sore_spot) == (line, false)
+      }
+    }
+  }
+}

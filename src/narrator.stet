@@ -32,6 +32,10 @@ pub const help = `
 
   3. When two are at the door, begin with a name to turn to the other, as in "Shadow, do sit down".
   An empty line lets a minute pass, and "good night" sends someone on their way.
+
+  4. The great drop keepsakes, and their shadows pick them up. Be kind to a shadow, and ask what it
+  is carrying. Once you have settled the owner's doubt, name the thing to give it back, and win two
+  minutes. The Chancellor won't stay past nine without his.
   `
 
 pub const blank_pocket_book = "You spend a minute with your pocket-book, which is blank."

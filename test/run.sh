@@ -19,6 +19,15 @@ grep -q '^\[7:01 | Admiral | held 1 of 10, 4 to spare\]$' out
 } | "$PROGRAM" > out
 grep -q '^\[7:03 | Admiral | held 3 of 10, 3 to spare\]$' out
 
+# So does one that asks for a keepsake, or shows it to the wrong person.
+{ yes goodbye | head -n 2
+  yes 'will you carry on, my lovely' | head -n 150000 | tr '\n' ' '; echo 'eggshell'
+  echo goodbye
+  yes 'xyzzy plugh' | head -n 350000 | tr '\n' ' '; echo 'eggshell'
+} | "$PROGRAM" > out
+grep -q '^It lowers the eggshell' out
+tr '\n' ' ' < out | grep -q 'Try the Admiral'
+
 # This wins the game. The last line is never read.
 "$PROGRAM" > out <<'MOVES'
 Good evening, Admiral. I hear you keep ducks.
