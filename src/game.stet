@@ -26,9 +26,15 @@ pub type Game {
   claim guest_list.are_all_different(@guests) and guest_list.are_nine_minutes_apart(@guests)
   claim every who in @united { who.first_evening <= @evening }
 
+  // The Chancellor never meets his shadow unless you have given him the candle.
+  claim if @has_met(:chancellor) { @was_given_back(:chancellor) }
+
 pub fn Game.new(edit page: Page) -> Game {
   claim result.is_ready() and not result.is_over()
   claim result.is_announced(old page, page, 0, 0)
+  claim every who: Dignitary {
+    not result.has_left_shadow(who) and not result.was_given_back(who)
+  }
 
   var game = Game {}
   page.write(narrator.introduction)
@@ -52,9 +58,9 @@ pub fn Game.play(edit self, line: Str, edit page: Page) {
 
   // An evening only ends once every shadow has come, and the next starts at its beginning.
   claim if @evening != old @evening {
-    @evening == old @evening + 1
-      and @minute == 0
-      and every guest in old @guests { old @minute + 1 >= guest.arrives + 10 }
+    @evening == old @evening + 1 and @minute == 0 and every guest in old @guests {
+      old @minute + 1 >= guest.arrives + if @has_met(guest.who()) { 10 } else { 11 }
+    }
   }
 
   // Everything that happens in those minutes is announced, and nothing else, whoever is listening.
@@ -96,6 +102,19 @@ pub fn Game.play(edit self, line: Str, edit page: Page) {
     }
   }
 
+  // The evening goes on for as long as that shadow means to stay.
+  claim every place, before in old @guests {
+    if command.parse(line) is none
+        and (old self).addressee(Remark(line)) == Caller { who: before.who(), form: :shadow } {
+      shadow = before.shadow_after(Remark(line), old @minute)
+      if @evening == old @evening {
+        @guests[place].shadow == shadow and @guests[place].owner == before.owner
+      } else {
+        old @minute + 1 >= before.arrives + 10 + shadow.stay
+      }
+    }
+  }
+
   // Only what you say to them changes what a pair think of you, even when the evening ends.
   claim every before in old @guests {
     if command.parse(line) is not none or (old self).addressee(Remark(line)).who != before.who() {
@@ -108,6 +127,20 @@ pub fn Game.play(edit self, line: Str, edit page: Page) {
     if (old self).has_met(who) { @has_met(who) }
   }
 
+  // A keepsake only moves toward its owner. It comes to you only from a shadow that's fond of you,
+  // and only one that you held counts as given back.
+  claim every who: Dignitary {
+    if @has_left_shadow(who) != (old self).has_left_shadow(who) {
+      @has_met(who) or @was_entrusted(who)
+    }
+  }
+
+  claim every who: Dignitary {
+    if @was_given_back(who) != (old self).was_given_back(who) {
+      @was_given_back(who) and (old self).carried().has(who)
+    }
+  }
+
   claim @has_quit == (command.parse(line) == :quit)
 
   match command.parse(line) {
@@ -117,7 +150,55 @@ pub fn Game.play(edit self, line: Str, edit page: Page) {
     none => @speak(Remark(line), edit page)
   }
 
+  spec spoken = self
   @pass_minute(edit page)
+  prove every place, guest in spoken.guests { @guests[place].remembers(guest) }
+  prove every before in old @guests {
+    if command.parse(line) is not none or (old self).addressee(Remark(line)).who != before.who() {
+      any guest in @guests { guest.remembers(before) }
+    }
+  }
+
+  prove every who: Dignitary {
+    if @has_left_shadow(who) != (old self).has_left_shadow(who) {
+      @has_met(who) or @was_entrusted(who)
+    }
+  }
+
+  prove every who: Dignitary {
+    if (old self).has_met(who) { @has_met(who) }
+  }
+
+  prove @has_list_of(old self) and @minute == old @minute + 1
+  prove every guest in @guests {
+    @has_met(guest.who()) == (guest.owner.stay >= 10 and @minute >= guest.arrives + 10)
+  }
+
+  prove every place, before in old @guests {
+    if command.parse(line) is none and (old self).addressee(Remark(line)).who == before.who() {
+      if (old self).addressee(Remark(line)).form == :owner {
+        before.is_owner_here(old @minute)
+          and @guests[place].owner
+            == before.owner_after(Remark(line), (old self).carried(), old @minute)
+      } else {
+        before.is_shadow_here(old @minute)
+          and @guests[place].shadow == before.shadow_after(Remark(line), old @minute)
+          and @guests[place].owner == before.owner
+      }
+    }
+  }
+
+  // In an evening's last minute, nothing can happen but a meeting or a shadow's going in.
+  prove every news: News {
+    if news.event != :shadow_leaves and every guest in @guests { guest.is_done(@minute) } {
+      @happens(news, @minute, @minute)
+        == (news.event == :they_meet
+          and news.minute == @minute
+          and @has_met(news.who)
+          and not (old self).has_met(news.who))
+    }
+  }
+
   if @is_won() {
     page.write(narrator.ending(@evening, @given_back().size))
     return
@@ -146,6 +227,8 @@ fn Game.united_tonight(self) -> List<Dignitary> {
 
 // Returns whose keepsakes you have given back in talk.
 fn Game.given_back(self) -> List<Dignitary> {
+  claim every who: Dignitary { result.has(who) == @was_given_back(who) }
+
   Dignitary.all.filter(who => {
     @given_before.has(who) or @guests.any(guest => guest.who() == who and guest.owner.has_keepsake)
   })
@@ -153,6 +236,13 @@ fn Game.given_back(self) -> List<Dignitary> {
 
 // Returns whose keepsakes you hold.
 fn Game.carried(self) -> List<Dignitary> {
+  claim every who: Dignitary {
+    result.has(who)
+      == (not @has_met(who) and any guest in @guests {
+        guest.who() == who and not guest.shadow.has_keepsake and not guest.owner.has_keepsake
+      })
+  }
+
   @guests.filter(guest => guest.holder(@minute) == :you).map(guest => guest.who())
 }
 
@@ -198,6 +288,17 @@ fn Game.speak(edit self, remark: Remark, edit page: Page) {
         == (if is_for_shadow { before.shadow_after(remark, @minute) } else { before.shadow })
   }
 
+  // A keepsake moves at most one step, from a fond shadow to you, or from you to its owner.
+  claim every who: Dignitary {
+    if @has_left_shadow(who) != (old self).has_left_shadow(who) { @was_entrusted(who) }
+  }
+
+  claim every who: Dignitary {
+    if @was_given_back(who) != (old self).was_given_back(who) {
+      @was_given_back(who) and (old self).carried().has(who)
+    }
+  }
+
   // A remark neither makes nor undoes a meeting, until its minute is up.
   claim every who: Dignitary { @has_met(who) == (old self).has_met(who) }
 
@@ -230,6 +331,7 @@ fn Game.open_evening(edit self, edit page: Page) {
   claim every who: Dignitary { @has_met(who) == (old self).has_met(who) }
 
   claim every before in old @guests { @carries_on(before) }
+  claim @has_keepsakes_of(old self)
 
   newly_united = @united_tonight()
   @given_before = @given_back()
@@ -280,6 +382,11 @@ fn Game.wait_for_company(edit self, edit page: Page) {
 
   claim terminates
   claim every before in old @guests { @carries_on(before) }
+  claim @has_keepsakes_of(old self)
+  claim every who: Dignitary {
+    if (old self).was_entrusted(who) { @has_met(who) or @was_entrusted(who) }
+  }
+
   claim @are_in_step(@minute) and not @is_step_empty(@minute)
   claim every who: Dignitary { @has_met(who) == (old self).has_met(who) }
   claim if every guest in old @guests { guest.is_done(old @minute) } {
@@ -406,6 +513,7 @@ spec fn Game.is_announced(self, before: Page, page: Page, first: Int, last: Int)
 spec fn Game.has_list_of(self, before: Game) -> Bool {
   @evening == before.evening
     and @united == before.united
+    and @given_before == before.given_before
     and @guests.size == before.guests.size
     and every place, guest in @guests { guest.who() == before.guests[place].who() }
 }
@@ -421,5 +529,30 @@ spec fn Game.has_guests_of(self, before: Game) -> Bool {
 spec fn Game.has_met(self, who: Dignitary) -> Bool {
   @united.has(who) or any guest in @guests {
     guest.who() == who and guest.owner.stay >= 10 and @minute >= guest.arrives + 10
+  }
+}
+
+// Whether their keepsake is with you or with them. At the latest, it leaves as the two meet.
+spec fn Game.has_left_shadow(self, who: Dignitary) -> Bool {
+  @has_met(who) or any guest in @guests { guest.who() == who and not guest.shadow.has_keepsake }
+}
+
+// Whether their shadow has parted with it, and is fond of you.
+spec fn Game.was_entrusted(self, who: Dignitary) -> Bool {
+  any guest in @guests {
+    guest.who() == who and not guest.shadow.has_keepsake and guest.shadow.regard == :fond
+  }
+}
+
+// Whether you have given it back in talk, tonight or before.
+spec fn Game.was_given_back(self, who: Dignitary) -> Bool {
+  @given_before.has(who) or any guest in @guests { guest.who() == who and guest.owner.has_keepsake }
+}
+
+// Whether each keepsake is where it was in `before`.
+spec fn Game.has_keepsakes_of(self, before: Game) -> Bool {
+  every who: Dignitary {
+    @has_left_shadow(who) == before.has_left_shadow(who)
+      and @was_given_back(who) == before.was_given_back(who)
   }
 }

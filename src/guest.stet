@@ -16,32 +16,36 @@ pub data Guest {
   shadow: Shadow,
   notes: Entry,
   arrives: Size = 0,  // the minute of this evening at which the owner is due
-}
+} where not (owner.has_keepsake and shadow.has_keepsake)  // If neither has it, you do.
 
 pub fn Guest.new(who: Dignitary) -> Guest {
-  claim result.who() == who
+  claim result.who() == who and result.shadow.has_keepsake
 
   Guest { owner: Owner(who), shadow: Shadow(), notes: Entry() }
 }
 
 pub fn Guest.who(self) -> Dignitary { @owner.who }
 
-// Whether this is the same pair, with the same opinion of you and of what's dull.
+// Whether this is the same pair, with the same opinion of you and of what's dull, and with the
+// keepsake where it was.
 pub spec fn Guest.remembers(self, before: Guest) -> Bool {
   @who() == before.who()
     and @owner.regard == before.owner.regard
     and @owner.bored_with == before.owner.bored_with
     and @shadow.regard == before.shadow.regard
+    and @owner.has_keepsake == before.owner.has_keepsake
+    and @shadow.has_keepsake == before.shadow.has_keepsake
 }
 
 // Whether the owner could be in this state at this minute of the evening. They arrive with time
 // for an apology, never have more than four minutes in hand, and can't be ahead of the clock in
-// their tale.
+// their tale. The shadow, too, arrives with time for an apology.
 pub spec fn Guest.is_in_step(self, minute: Int) -> Bool {
   elapsed = (minute - @arrives).clamp(0, 10)
   @owner.stay <= elapsed + 4
     and @owner.minutes_of_tale() <= elapsed
     and (elapsed > 0 or @owner.stay >= 2)
+    and (minute > @arrives + 10 or @shadow.stay >= 2)
 }
 
 pub spec fn Guest.is_owner_here(self, minute: Int) -> Bool {
@@ -122,6 +126,11 @@ pub fn Guest.owner_after(self, remark: Remark, carried: [Dignitary], minute: Siz
 pub fn Guest.tell_owner(edit self, remark: Remark, carried: [Dignitary], minute: Size) -> Text {
   require @visit(minute).stage() == :owner_here
   proved require @is_in_step(minute)
+  proved require if carried.has(@who()) { not @shadow.has_keepsake }
+
+  claim if @owner.has_keepsake != old @owner.has_keepsake {
+    @owner.has_keepsake and carried.has(@who())
+  }
 
   claim @is_in_step(minute + 1) and @is_owner_here(minute)
   claim @who() == (old self).who() and @arrives == old @arrives and @shadow == old @shadow
@@ -147,6 +156,9 @@ pub fn Guest.tell_shadow(edit self, remark: Remark, minute: Size) -> Text {
 
   claim @is_shadow_here(minute) and @arrives == old @arrives and @owner == old @owner
   claim @shadow == (old self).shadow_after(remark, minute)
+  claim if @shadow.has_keepsake != old @shadow.has_keepsake {
+    old @shadow.has_keepsake and @shadow.regard == :fond
+  }
 
   moves = shadow_hearing.interpret(remark, @shadow, @who())
   replies = @shadow.respond_to_all(moves, minute - @arrives - shadow_delay)

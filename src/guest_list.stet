@@ -34,6 +34,10 @@ pub fn draw_up(take returning: List<Guest>, evening: Size) -> List<Guest> {
     any guest in result { guest.remembers(before) }
   }
 
+  claim every guest in result {
+    is_listed(old returning, guest.who()) or guest.shadow.has_keepsake
+  }
+
   var guests = in_order(returning, evening)
   for place, edit guest in guests { guest.expect_at(place * minutes_between_guests) }
 
@@ -51,6 +55,9 @@ fn in_order(take guests: List<Guest>, evening: Size) -> List<Guest> {
   }
 
   claim every guest in old guests { result.has(guest) }
+  claim every guest in result {
+    is_listed(old guests, guest.who()) or guest.shadow.has_keepsake
+  }
 
   if not guests.is_empty() {
     first = guests.remove(0)
@@ -59,6 +66,10 @@ fn in_order(take guests: List<Guest>, evening: Size) -> List<Guest> {
 
   for at, who in Dignitary.all {
     invariant are_all_different(guests)
+    invariant every guest in guests {
+      is_listed(old guests, guest.who()) or guest.shadow.has_keepsake
+    }
+
     invariant every other: Dignitary {
       is_listed(guests, other)
         == (is_listed(old guests, other) or (other.first_evening == evening and Int(other) < at))

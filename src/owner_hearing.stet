@@ -8,6 +8,21 @@ import ./tone
 
 // `carried` says whose keepsakes you hold.
 pub fn interpret(remark: Remark, owner: Owner, carried: [Dignitary] = []) -> Move {
+  // You can only hold out a keepsake that you have, by naming it.
+  claim if result is :keepsake(whose) { carried.has(whose) and names_keepsake(remark, whose) }
+
+  // Their own goes back whenever they'd take it, unless the line offends or is mixed. Otherwise a
+  // keepsake changes only a line that would have puzzled them.
+  spec usual = empty_handed(remark, owner)
+  spec is_offered = carried.has(owner.who) and names_keepsake(remark, owner.who)
+  claim if is_offered
+      and owner.would_take_keepsake()
+      and usual is not :insult | :sore_spot | :mixed {
+    result == :keepsake(owner.who)
+  } else {
+    result == usual or (usual == :unclear and result is :keepsake(_))
+  }
+
   move = empty_handed(remark, owner)
   if move is :insult | :sore_spot | :mixed { return move }
   is_theirs = carried.has(owner.who) and names_keepsake(remark, owner.who)
@@ -25,6 +40,8 @@ fn names_keepsake(remark: Remark, whose: Dignitary) -> Bool {
 
 // Their own name only says whom the remark is for, so nothing below this gets to see it.
 fn empty_handed(remark: Remark, owner: Owner) -> Move {
+  claim result is not :keepsake(_)
+
   names = script.of(owner.who).manner.names.plus(phrases.courtesy_titles)
   if not remark.mentions(names) { return meaning(remark, owner) }
   rest = remark.without_names(names)
@@ -39,12 +56,24 @@ fn meaning(remark: Remark, owner: Owner) -> Move {
 
 // However the keywords fall, a tease changes no remark that they'd have followed without it. If it
 // changes any other, that's heard as their subject.
-pub proof fn tease_only_rescues(remark: Remark, teasing: Owner, usual: Owner) {
+pub proof fn tease_only_rescues(
+  remark: Remark,
+  teasing: Owner,
+  usual: Owner,
+  carried: [Dignitary],
+) {
   require usual.tease is none and usual.who == teasing.who and usual.told == teasing.told
   require usual.regard == teasing.regard and usual.is_doubting == teasing.is_doubting
+  require usual.has_keepsake == teasing.has_keepsake
 
-  claim interpret(remark, teasing) == interpret(remark, usual)
-    or (interpret(remark, usual) == :unclear and interpret(remark, teasing) == :subject)
+  claim interpret(remark, teasing, carried) == interpret(remark, usual, carried)
+    or (interpret(remark, usual) == :unclear and interpret(remark, teasing, carried) == :subject)
+
+  // Nor does it stand in the way of a gift.
+  claim if usual.would_take_keepsake()
+      and interpret(remark, usual, carried) == :keepsake(usual.who) {
+    interpret(remark, teasing, carried) == :keepsake(usual.who)
+  }
 }
 
 fn takes_up_tease(remark: Remark, owner: Owner) -> Bool {

@@ -143,10 +143,36 @@ pub fn Shadow.respond(edit self, move: Move, elapsed: Size) -> Reply {
 // Responds in turn to the moves of one remark, which all take the same minute.
 pub fn Shadow.respond_to_all(edit self, moves: [Move], elapsed: Size) -> List<Reply> {
   require elapsed < @stay
-  claim @stay > elapsed
+  claim @stay > elapsed and (@stay >= old @stay or moves.has(:farewell))
+
+  // Its keepsake leaves it only while it's fond of you, and never comes back.
+  claim if @has_keepsake != old @has_keepsake {
+    old @has_keepsake and moves.has(:request) and (@regard == :fond or moves.has(:insult))
+  }
+
+  // An apology, and then a kind request, always get it.
+  claim if moves == [:apology] { @regard != :offended }
+  claim if moves == [:kindness, :request] and old @regard != :offended { not @has_keepsake }
 
   var replies = List<Reply>()
-  for move in moves { replies.push(@respond(move, elapsed)) }
+  for at, move in moves {
+    invariant @stay > elapsed and (@stay >= old @stay or moves.has(:farewell))
+    invariant if @has_keepsake != old @has_keepsake {
+      old @has_keepsake and moves.has(:request) and (@regard == :fond or moves.has(:insult))
+    }
+
+    invariant if moves == [:apology] and at == 1 { @regard != :offended }
+    invariant if moves == [:kindness, :request] and old @regard != :offended {
+      if at == 0 {
+        @regard != :offended
+      } else {
+        @regard == :fond and (at == 1 or not @has_keepsake)
+      }
+    }
+
+    replies.push(@respond(move, elapsed))
+  }
+
   replies
 }
 

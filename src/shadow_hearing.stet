@@ -61,6 +61,8 @@ const lukewarm = Vocabulary("id love, would love, he love, she love, he proud, s
 
 // Its name in front only says whom the remark is for. Elsewhere, as in "boring shadow", it counts.
 pub fn interpret(remark: Remark, shadow: Shadow, who: Dignitary) -> List<Move> {
+  claim not (result.has(:insult) and result.has(:request))
+
   caller = Caller { who, form: :shadow }
   if caller.is_called_by(remark) and remark.after_name(caller.names()) is some(rest) {
     return moves_in(rest, shadow, who)

@@ -21,12 +21,13 @@ pub fn play_to_win(take game: Game) -> Outcome {
   game.sit_out_evening()
   if not game.fetch_candle() { return :misheard }
   for at, who in Dignitary.all {
+    invariant game.has_left_shadow(:chancellor)
     invariant every other: Dignitary {
       if Int(other) < at { game.has_met(other) }
     }
 
     game.sit_out_evening()
-    game.wait_for_arrival(who, 0)
+    game.wait_for_arrival(who)
     if not game.hold(who) { return :misheard }
   }
 
@@ -35,22 +36,23 @@ pub fn play_to_win(take game: Game) -> Outcome {
 
 spec fn Game.is_playable(self) -> Bool { not @has_quit and (@is_won() or @is_ready()) }
 
-spec fn Game.keeps_meetings_of(self, before: Game) -> Bool {
-  every who: Dignitary {
-    if before.has_met(who) { @has_met(who) }
-  }
+spec fn Game.keeps_gains_of(self, before: Game) -> Bool {
+  (@has_left_shadow(:chancellor) or not before.has_left_shadow(:chancellor))
+    and every who: Dignitary {
+      if before.has_met(who) { @has_met(who) }
+    }
 }
 
 // No evening goes on forever.
 fn Game.sit_out_evening(edit self) {
   proved require @is_playable()
 
-  claim @is_playable() and @keeps_meetings_of(old self)
+  claim @is_playable() and @keeps_gains_of(old self)
   claim @is_won() or (@evening == old @evening + 1 and @minute == 0)
 
   tonight = @evening
   for lines in 0..9 * @guests.size + 9 {
-    invariant @is_playable() and @keeps_meetings_of(old self)
+    invariant @is_playable() and @keeps_gains_of(old self)
     invariant @evening == tonight and @has_list_of(old self) and (@is_won() or @minute >= lines)
 
     if @is_won() { return }
@@ -60,18 +62,16 @@ fn Game.sit_out_evening(edit self) {
   }
 }
 
-// The game always asks for a line in the very minute that someone arrives. `delay` is ten minutes
-// for a shadow.
-fn Game.wait_for_arrival(edit self, who: Dignitary, delay: Size) {
+// The game always asks for a line in the very minute that an owner arrives.
+fn Game.wait_for_arrival(edit self, who: Dignitary) {
   proved require @is_playable() and (@is_won() or (@evening >= 2 and @minute == 0))
 
-  claim @is_playable() and @keeps_meetings_of(old self) and @evening == old @evening
-  claim @has_met(who)
-    or any guest in @guests { guest.who() == who and guest.arrives + delay == @minute }
+  claim @is_playable() and @keeps_gains_of(old self) and @evening == old @evening
+  claim @has_met(who) or any guest in @guests { guest.who() == who and guest.arrives == @minute }
 
   if @is_won() or @united.has(who) { return }
   place = @place_of(who)
-  arrives = @guests[place].arrives + delay
+  arrives = @guests[place].arrives
   for lines in 0..arrives {
     invariant @has_list_of(old self) and lines <= @minute <= arrives
 
@@ -88,17 +88,96 @@ fn Game.wait_for_arrival(edit self, who: Dignitary, delay: Size) {
 // Gets the candle from the Chancellor's shadow, unless it has parted with it already. Returns false
 // if a line would be misheard.
 fn Game.fetch_candle(edit self) -> Bool {
-  if @is_won() or @united.has(:chancellor) { return true }
+  proved require @is_playable() and (@is_won() or (@evening >= 2 and @minute == 0))
+
+  claim @is_playable() and @evening >= old @evening
+  claim if result { @has_left_shadow(:chancellor) }
+
+  if not @is_candle_with_shadow() { return true }
   place = @place_of(:chancellor)
-  if not @guests[place].shadow.has_keepsake { return true }
-  @wait_for_arrival(:chancellor, 10)
-  for _ in 0..2 {
-    shadow = @guests[place].shadow
-    if not shadow.has_keepsake { return true }
-    line = line_for_candle(shadow)
-    if not is_understood_by_shadow(line, shadow) { return false }
+  @wait_for_shadow(place)
+  if not @is_candle_with_shadow() { return true }
+  if @guests[place].shadow.regard == :offended and not @say_to_shadow(place) { return false }
+  not @is_candle_with_shadow() or @say_to_shadow(place)
+}
+
+fn Game.is_candle_with_shadow(self) -> Bool {
+  proved require @is_playable()
+
+  claim result == not @has_left_shadow(:chancellor)
+
+  @guests.any(guest => guest.who() == :chancellor and guest.shadow.has_keepsake)
+}
+
+spec fn Game.is_chancellor_at(self, place: Size) -> Bool {
+  place < @guests.size and @guests[place].who() == :chancellor
+}
+
+// While the shadow has the candle, its owner can't be held, so it comes to the door.
+fn Game.wait_for_shadow(edit self, place: Size) {
+  proved require @is_playable() and @is_chancellor_at(place) and @minute == 0
+
+  claim @is_playable() and @evening >= old @evening
+  claim @has_left_shadow(:chancellor)
+    or (@is_chancellor_at(place) and @minute == @guests[place].arrives + 10)
+
+  due = @guests[place].arrives + 10
+  for lines in 0..due {
+    invariant @is_playable() and @evening >= old @evening
+    invariant @has_left_shadow(:chancellor) or (@has_list_of(old self) and lines <= @minute <= due)
+
+    if not @is_candle_with_shadow() or @minute == due { return }
     var page = Page()
-    @play(line, edit page)
+    @play("", edit page)
+    prove if not @has_left_shadow(:chancellor) {
+      @evening == old @evening and @guests[place].is_here(due)
+    }
+  }
+}
+
+// Apologizes if that's owed, and otherwise asks kindly. Returns false if it would be misheard.
+fn Game.say_to_shadow(edit self, place: Size) -> Bool {
+  proved require @is_playable() and @is_chancellor_at(place)
+  proved require @guests[place].is_shadow_here(@minute)
+  proved require @guests[place].shadow.regard != :offended
+    or @guests[place].is_shadow_here(@minute + 1)
+
+  claim @is_playable() and @evening >= old @evening
+  claim if result and (old @guests)[place].shadow.regard == :offended {
+    @is_chancellor_at(place)
+      and @guests[place].is_shadow_here(@minute)
+      and @guests[place].shadow.regard != :offended
+  } else if result {
+    @has_left_shadow(:chancellor)
+  }
+
+  guest = @guests[place]
+  prove not @has_met(:chancellor)
+  line = line_for_candle(guest.shadow)
+  remark = Remark(line)
+  spec caller = Caller { who: :chancellor, form: :shadow }
+  if not is_understood_by_shadow(line, guest.shadow) { return false }
+
+  // A proof only knows about calls that have returned, so these two are made here.
+  _addressee = @addressee(remark)
+  _shadow = guest.shadow_after(remark, @minute)
+  prove @is_here(caller)
+  prove _addressee == caller
+  prove _shadow.stay >= guest.shadow.stay and guest.owner.stay < 10
+  prove if guest.shadow.regard == :offended {
+    _shadow.regard != :offended
+  } else {
+    not _shadow.has_keepsake
+  }
+
+  var page = Page()
+  @play(line, edit page)
+  prove if @evening == old @evening {
+    @guests[place].shadow == _shadow and @guests[place].owner == (old @guests)[place].owner
+  }
+
+  prove if (old @guests)[place].shadow.regard == :offended {
+    @evening == old @evening and @guests[place].is_here(old @minute + 1)
   }
 
   true
@@ -106,16 +185,17 @@ fn Game.fetch_candle(edit self) -> Bool {
 
 // Returns false if a line was misheard.
 fn Game.hold(edit self, who: Dignitary) -> Bool {
-  proved require @is_playable()
+  proved require @is_playable() and @has_left_shadow(:chancellor)
   proved require @has_met(who)
     or any guest in @guests { guest.who() == who and guest.arrives == @minute }
 
-  claim @is_playable() and @keeps_meetings_of(old self) and @evening >= old @evening
+  claim @is_playable() and @keeps_gains_of(old self) and @evening >= old @evening
   claim if result { @has_met(who) }
 
   if @united.has(who) or @united_tonight().has(who) { return true }
   place = @place_of(who)
   for elapsed in 0..10 {
+    invariant @keeps_gains_of(old self)
     invariant if elapsed == 10 {
       @has_met(who)
     } else {
@@ -137,8 +217,9 @@ spec fn Game.is_holding(self, place: Size, elapsed: Int) -> Bool {
 // Returns false if the line would be misheard.
 fn Game.say_best_line(edit self, place: Size, elapsed: Size) -> Bool {
   proved require @is_playable() and elapsed < 10 and @is_holding(place, elapsed)
+  proved require @has_left_shadow(:chancellor)
 
-  claim @is_playable() and @keeps_meetings_of(old self) and @evening >= old @evening
+  claim @is_playable() and @keeps_gains_of(old self) and @evening >= old @evening
   claim if result and elapsed == 9 { @has_met((old @guests)[place].who()) }
   claim if result and elapsed < 9 { @has_list_of(old self) and @is_holding(place, elapsed + 1) }
 
@@ -179,6 +260,9 @@ fn best_line(owner: Owner) -> Text {
 
 // Whether the line calls this owner and nobody else, and they take it for the best move.
 fn is_understood(line: Str, owner: Owner, carried: [Dignitary]) -> Bool {
+  // A line isn't misheard for want of the candle.
+  proved require if owner.needs_keepsake() { carried.has(owner.who) }
+
   claim if result {
     command.parse(line) is none
       and owner_hearing.interpret(Remark(line), owner, carried) == owner.best_move()
@@ -209,6 +293,20 @@ fn line_for_candle(shadow: Shadow) -> Text {
 // Whether the line calls the Chancellor's shadow and no other pair, and it hears an apology if one
 // is owed, or else a kind request.
 fn is_understood_by_shadow(line: Str, shadow: Shadow) -> Bool {
+  claim if result {
+    moves = shadow_hearing.interpret(Remark(line), shadow, :chancellor)
+    command.parse(line) is none
+      and (if shadow.regard == :offended {
+        moves == [:apology]
+      } else {
+        moves == [:kindness, :request]
+      })
+      and Caller { who: :chancellor, form: :shadow }.is_called_by(Remark(line))
+      and every caller: Caller {
+        if caller.is_called_by(Remark(line)) { caller.who == :chancellor }
+      }
+  }
+
   remark = Remark(line)
   moves = shadow_hearing.interpret(remark, shadow, :chancellor)
   command.parse(line) is none

@@ -243,8 +243,8 @@ const keepsake = Keepsake {
     when I have made a full statement, and you have settled my doubts. Not before."
     `,
   cherished: `
-    He puts down the pen, and takes it. "That is the very one. I have never let it be lit again, so
-    that there would always be a minute left in it." He stands it on the secretary. "Let them ring.
+    He puts down the pen, and takes it. "That is the very one. I blew it out myself, and I have
+    always known that there was a minute left in it." He stands it on the secretary. "Let them ring.
     I have a prior engagement."
     `,
   honor: `
