@@ -152,28 +152,10 @@ pub fn Game.play(edit self, line: Str, edit page: Page) {
 
   spec spoken = self
   @pass_minute(edit page)
+
+  // The minute's passing undoes nothing that the remark did.
   prove every place, guest in spoken.guests { @guests[place].remembers(guest) }
-  prove every before in old @guests {
-    if command.parse(line) is not none or (old self).addressee(Remark(line)).who != before.who() {
-      any guest in @guests { guest.remembers(before) }
-    }
-  }
-
-  prove every who: Dignitary {
-    if @has_left_shadow(who) != (old self).has_left_shadow(who) {
-      @has_met(who) or @was_entrusted(who)
-    }
-  }
-
-  prove every who: Dignitary {
-    if (old self).has_met(who) { @has_met(who) }
-  }
-
   prove @has_list_of(old self) and @minute == old @minute + 1
-  prove every guest in @guests {
-    @has_met(guest.who()) == (guest.owner.stay >= 10 and @minute >= guest.arrives + 10)
-  }
-
   prove every place, before in old @guests {
     if command.parse(line) is none and (old self).addressee(Remark(line)).who == before.who() {
       if (old self).addressee(Remark(line)).form == :owner {

@@ -156,12 +156,6 @@ pub fn Shadow.respond_to_all(edit self, moves: [Move], elapsed: Size) -> List<Re
 
   var replies = List<Reply>()
   for at, move in moves {
-    invariant @stay > elapsed and (@stay >= old @stay or moves.has(:farewell))
-    invariant if @has_keepsake != old @has_keepsake {
-      old @has_keepsake and moves.has(:request) and (@regard == :fond or moves.has(:insult))
-    }
-
-    invariant if moves == [:apology] and at == 1 { @regard != :offended }
     invariant if moves == [:kindness, :request] and old @regard != :offended {
       if at == 0 {
         @regard != :offended

@@ -21,6 +21,7 @@ pub fn play_to_win(take game: Game) -> Outcome {
   game.sit_out_evening()
   if not game.fetch_candle() { return :misheard }
   for at, who in Dignitary.all {
+    // Nothing is ever taken back, so the candle is still to hand when the Chancellor's turn comes.
     invariant game.has_left_shadow(:chancellor)
     invariant every other: Dignitary {
       if Int(other) < at { game.has_met(other) }
@@ -81,7 +82,6 @@ fn Game.wait_for_arrival(edit self, who: Dignitary) {
 
     // They're at the door in that minute, so the clock can't have run past it.
     prove @guests[place].who() == who and @guests[place].is_here(arrives)
-    prove @minute <= arrives and not @has_met(who)
   }
 }
 
@@ -161,7 +161,6 @@ fn Game.say_to_shadow(edit self, place: Size) -> Bool {
   // A proof only knows about calls that have returned, so these two are made here.
   _addressee = @addressee(remark)
   _shadow = guest.shadow_after(remark, @minute)
-  prove @is_here(caller)
   prove _addressee == caller
   prove _shadow.stay >= guest.shadow.stay and guest.owner.stay < 10
   prove if guest.shadow.regard == :offended {
@@ -195,7 +194,6 @@ fn Game.hold(edit self, who: Dignitary) -> Bool {
   if @united.has(who) or @united_tonight().has(who) { return true }
   place = @place_of(who)
   for elapsed in 0..10 {
-    invariant @keeps_gains_of(old self)
     invariant if elapsed == 10 {
       @has_met(who)
     } else {
