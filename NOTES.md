@@ -96,15 +96,15 @@
 - A pair who have met don't come again. The game ends when all four have met, and can't be lost.
 - The shadows start with the Admiral's eggshell, the Architect's starfish, the Astronomer's slipper
   and the Chancellor's candle. One that has its keepsake mentions it on arriving, unless offended.
-- You ask a shadow by naming its keepsake, or by the likes of "What are you carrying?" or "May I have
-  it?". A fond one hands it over, and any other hints at the kindness or apology that it wants. One
-  that has parted with it says who has it. Asking doesn't change how long it rests.
+- You ask a shadow by naming its keepsake, or by the likes of "What are you carrying?" or "May I
+  have it?". A fond one hands it over, and any other hints at the kindness or apology that it wants.
+  One that has parted with it says who has it. Asking doesn't change how long it rests.
 - In a line that asks for a keepsake, an apology that's owed or else a kindness counts first, and a
   goodbye or a question about the owner counts afterward. A line that insults asks for nothing.
 - You can carry several keepsakes, and keep them overnight. None is ever taken back.
-- Once their doubt is settled in this visit, any line that names their keepsake gives it back, if you
-  have it, even "You can't have the candle". That comes before any other meaning, unless the line
-  offends or is mixed. An offended owner takes nothing, even with the apology.
+- Once their doubt is settled in this visit, any line that names their keepsake gives it back, if
+  you have it, even "You can't have the candle". That comes before any other meaning, unless the
+  line offends or is mixed. An offended owner takes nothing, even with the apology.
 - Giving it back wins two minutes, within the four in hand. The tale waits where it was, their
   opinion of you is unchanged, and it's theirs for good.
 - Naming a keepsake that you hold, too soon or to someone else, changes only a line that would have

@@ -63,9 +63,14 @@ Proved, of the evenings:
   of you.
 - Whenever you're asked for a line, your listener is at the door, and no owner has more than four
   minutes in hand.
-- From any point of any game, you can still win. If you wait, you're asked for a line in the very
-  minute that an owner next arrives, and ten remarks then hold them, whatever they remember. That
-  the lines for those remarks are heard as they're meant is only tested, in each of their moods.
+- Each keepsake starts with its shadow, is in just one place, and only moves toward its owner. You
+  get one only from a shadow that's fond of you, and only one that you held counts as given back.
+  What the pocket-book, the ceremony and the ending say of them is only tested.
+- The Chancellor never meets his shadow unless you've given him the candle.
+- From any point of any game, you can still win. If his shadow has the candle, two remarks get it.
+  If you wait, you're asked for a line in the very minute that an owner next arrives, and ten
+  remarks then hold them, whatever they remember. That the lines for those remarks are heard as
+  they're meant is only tested, in each of their moods.
 
 Proved, of each kind of remark:
 - Nobody stays ten minutes unless you've raised their subject, and then praised or reassured them.
@@ -80,6 +85,14 @@ Proved, of each kind of remark:
 - Just six remarks draw a tease, and it lapses with your next remark to them, or with the visit. It
   never changes a line that they'd have followed anyway, and any line that it does change is heard
   as their subject. Which lines take it up is only tested.
+- Every kindness makes an unoffended shadow fond, and only the first of a visit adds minutes. A
+  shadow that has its keepsake hands it over just when it's asked while fond, and asking doesn't
+  change how long it rests. Which lines ask, and which are kind, is only tested.
+- An owner takes their keepsake just when their doubt is settled in this visit, they aren't
+  offended, and you hold it and name it in a line that neither offends nor is mixed. That leaves
+  their tale and their opinion of you as they were. Otherwise, holding a keepsake changes no line
+  that they'd have followed. Which words name one, and that a puzzling line gets its hint, is only
+  tested.
 
 It's also proved that the game's own code can't crash, whatever you type, unless memory runs out or
 a counter overflows. That doesn't cover the libraries that it calls. That it finishes hearing every
@@ -87,7 +100,8 @@ line is only tested.
 
 Only tested:
 - On generated games, read from the printed text: each line takes one minute, each shadow is
-  announced on time, the prompt gives the minutes held, and the game can still be won afterward.
+  announced on time, the prompt gives the minutes held, each keepsake moves just when the text says
+  so, and the game can still be won afterward.
 - On combinations of phrases, for each dignitary: which lines are found mixed, that the words they
   then suggest will do, that a name doesn't change a remark, and that following a hint never
   offends. So are apologies and refusals, how far a "not" reaches, and what a question excuses. For
@@ -96,9 +110,10 @@ Only tested:
   and its like are heard as "Splendid" is. For each tease, at each point of the tale: which replies
   take it up.
 - For each owner and shadow, in each mood: nonsense gets a hint, and doing what it says leads
-  forward. What a shadow confides is true. A player who only follows printed hints wins the game.
-- By examples: reading and printing lines, the commands, the order of the guests, the pocket-book
-  and the ceremonies.
+  forward. What a shadow confides is true. A shadow's hints get its keepsake and give it back. A
+  player who only follows printed hints wins the game, even after offending everybody.
+- By examples: reading and printing lines, the commands, the order of the guests, the pocket-book,
+  when the bell rings and what's said of it, the ceremonies and the ending.
 
 ## The code
 All of it is in src/. The prose in scripts/ gives the game away.
