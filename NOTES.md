@@ -1,11 +1,9 @@
 # Notes
 
 ## Open questions about the spec
-- Should a kind word count in a line that asks a shadow only about its owner? "The kindness counts
-  first" is taken to be about asking for a keepsake, so "Thanks. What must I never say?" is still
-  just a question, and makes nobody fond.
-- Should "Here is your candle, goodbye" send him away? It gives the candle back and wins its two
-  minutes, and he stays.
+- Should a wait carry someone into the tenth minute before their doubt is settled, or the Chancellor
+  without his candle? That would break rules 4 and 14, so it doesn't. They still agree, but they
+  leave at nine minutes, even in the middle of the wait, and the prompt counts down to that.
 
 ## Rules that must always hold
 1. A shadow arrives exactly ten minutes after its owner did, whoever I'm busy with.
@@ -25,6 +23,8 @@
 13. Each keepsake is always in exactly one place, and only moves toward its owner. I get one only
     from a shadow that's fond of me.
 14. The Chancellor never meets his shadow unless I've given him the candle.
+15. Nobody waits for me more than once a visit, or for more than three minutes.
+16. Asking someone to wait never offends them.
 
 ## Other rules that a player would notice
 - `help`, `notes` and an empty line each take their minute. To keep that fair, the pocket-book opens
@@ -42,8 +42,20 @@
   "Really?". The Astronomer Royal also takes a bare yes or no, "I don't know", or talk of eating.
 - A tease lapses when the visit ends, or once you've said anything else to them, even a mixed line
   or an empty one. It outlasts `help`, `notes` and a line to someone else.
-- Minutes that a dignitary spends waiting for your attention count toward the ten, and use up their
-  patience too.
+- Minutes that a dignitary spends waiting for your attention count toward the ten. They use up their
+  patience too, unless they have agreed to wait.
+- You ask someone to wait with "One moment", "Just a moment", "Just a minute", "Excuse me" or "Bear
+  with me". The line must be just one of those, apart from punctuation, "please", and their name or
+  a "sir". So "Excuse me, one moment" doesn't ask.
+- It only asks a dignitary who is neither offended nor in doubt, while anyone else is at the door.
+  Otherwise it's an ordinary remark, and doesn't use up your request.
+- They agree once a visit, and after that they decline, which wins nothing. Neither changes their
+  opinion of you or their place in the tale, but like any line to them, it ends a tease.
+- A wait lasts for the minute in which you ask and the next two, even if the other caller goes. Your
+  next line to them ends it, even an empty one or a second request, and is heard and timed as usual.
+  `help` and `notes` use its minutes, and don't end it.
+- If a wait runs out, you're told that they're growing restless, unless they leave or meet their
+  shadow just then.
 - Guests come nine minutes apart from 7:00, in an order that rotates, with the Chancellor last. The
   Astronomer Royal first comes on the second evening. Nothing is random.
 - An owner offers three minutes, or two if offended, or four if fond of you. Telling you their tale
@@ -101,12 +113,15 @@
   One that has parted with it says who has it. Asking doesn't change how long it rests.
 - In a line that asks for a keepsake, an apology that's owed or else a kindness counts first, and a
   goodbye or a question about the owner counts afterward. A line that insults asks for nothing.
+- A kind word doesn't count in a line that asks a shadow only about its owner. So "Thanks. What must
+  I never say?" is just a question, and makes nobody fond.
 - You can carry several keepsakes, and keep them overnight. None is ever taken back.
 - Once their doubt is settled in this visit, any line that names their keepsake gives it back, if
   you have it, even "You can't have the candle". That comes before any other meaning, unless the
   line offends or is mixed. An offended owner takes nothing, even with the apology.
 - Giving it back wins two minutes, within the four in hand. The tale waits where it was, their
-  opinion of you is unchanged, and it's theirs for good.
+  opinion of you is unchanged, and it's theirs for good. "Here is your candle, goodbye" wins them
+  too, and he stays.
 - Naming a keepsake that you hold, too soon or to someone else, changes only a line that would have
   puzzled them and takes up no tease. That gets a hint at the right moment or person, and wins
   nothing. Someone in doubt passes over it, and so does anyone if you don't hold it.
