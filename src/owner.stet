@@ -12,6 +12,9 @@ const passages_before_doubt = 3
 // With the doubt, these fill the ten minutes.
 pub const passages_in_tale = 9
 
+// Someone who agrees to wait does so for this many minutes, counting the one in which you ask.
+const minutes_in_wait = 3
+
 // What a remark amounts to.
 pub type Move =
   | subject              // names what they love
@@ -20,6 +23,7 @@ pub type Move =
   | praise               // admires the very thing that they're proud of
   | compliment           // is kind in a general way
   | keepsake(Dignitary)  // holds out a keepsake, which may be someone else's
+  | request_to_wait      // asks for a moment, while someone else is at the door
   | insult
   | sore_spot
   | mixed  // has signs of both kindness and unkindness
@@ -45,6 +49,8 @@ pub type Reply =
   | takes_keepsake
   | disowns_keepsake
   | names_its_owner(Dignitary)
+  | agrees_to_wait
+  | declines_to_wait
   | is_insulted
   | is_stung
   | asks_again
@@ -89,7 +95,12 @@ pub type Owner {
 
   // This is what they last said to you tonight, if it was a tease.
   pub readonly tease: Tease? = none,
+
+  // Whether they have agreed to wait tonight, and how many minutes of that wait are still to run.
+  pub readonly has_agreed_to_wait: Bool = false,
+  pub readonly wait_left: Size = 0,
 }
+  claim @wait_left <= if @has_agreed_to_wait { 3 } else { 0 }
   claim if @is_doubting { @told == passages_before_doubt }
   claim if @was_urged { @told > 0 }
   claim @told <= passages_in_tale
@@ -120,6 +131,7 @@ pub fn Owner.begin_visit(edit self) {
 
   // Their subject has to be raised afresh each evening, and praise counts again.
   claim @told == 0 and not @was_urged and not @was_praised and @tease is none
+  claim not @has_agreed_to_wait
 
   @visits += 1
   @stay = minutes_offered(@regard)
@@ -128,6 +140,8 @@ pub fn Owner.begin_visit(edit self) {
   @is_doubting = false
   @was_praised = false
   @tease = none
+  @has_agreed_to_wait = false
+  @wait_left = 0
 }
 
 // How many of tonight's minutes have gone on the tale. The doubt takes one.
@@ -272,7 +286,7 @@ pub fn Owner.respond(edit self, move: Move, elapsed: Size) -> Reply {
   // A mixed remark neither offends nor pleases, wins and loses no minute, and leaves a doubt
   // standing.
   claim (result == :asks_again) == (move == :mixed)
-  claim if move == :mixed { self == Owner { ..old self, tease: none } }
+  claim if move == :mixed { self == Owner { ..old self, tease: none, wait_left: 0 } }
 
   // They take their own keepsake just when they're past their doubt and unoffended. It's theirs for
   // good, and changes nothing else but their stay, so the tale waits where it was.
@@ -280,7 +294,21 @@ pub fn Owner.respond(edit self, move: Move, elapsed: Size) -> Reply {
     == (move == :keepsake(@who) and old @told > 3 and is_listening and not old @has_keepsake)
   claim @has_keepsake == (old @has_keepsake or result == :takes_keepsake)
   claim if move is :keepsake(_) {
-    self == Owner { ..old self, has_keepsake: @has_keepsake, stay: @stay, tease: none }
+    self
+      == Owner { ..old self, has_keepsake: @has_keepsake, stay: @stay, tease: none, wait_left: 0 }
+  }
+
+  // They agree to wait just once a visit, for three minutes, and whatever you say next ends the
+  // wait.
+  spec is_asked = move == :request_to_wait and is_listening
+  claim (result == :agrees_to_wait) == (is_asked and not old @has_agreed_to_wait)
+  claim (result == :declines_to_wait) == (is_asked and old @has_agreed_to_wait)
+  claim @has_agreed_to_wait == (old @has_agreed_to_wait or result == :agrees_to_wait)
+  claim @wait_left == if result == :agrees_to_wait { 3 } else { 0 }
+
+  // Asking never offends them, and leaves their tale where it was.
+  claim if move == :request_to_wait {
+    @regard == old @regard and @told == old @told and @is_doubting == old @is_doubting
   }
 
   // Just six remarks draw a tease, and whatever you say next ends it.
@@ -290,6 +318,7 @@ pub fn Owner.respond(edit self, move: Move, elapsed: Size) -> Reply {
   claim (@tease == :about_weather)
     == (is_listening and move == :small_talk(:weather) and @who == :architect)
 
+  @wait_left = 0
   reply = @react(move)
   @tease = tease_in(reply, @who)
   if reply == :asks_again { return reply }
@@ -312,6 +341,15 @@ pub fn Owner.after(self, move: Move, elapsed: Size) -> Owner {
   owner
 }
 
+// Spends a minute of their wait, which uses none of their patience. It can't take them past nine
+// minutes if nothing else could, or you could hold them without minding their pride.
+pub fn Owner.wait_a_minute(edit self, elapsed: Size) {
+  require @wait_left > 0
+
+  @wait_left -= 1
+  if @stay < @longest_stay(elapsed) { @stay += 1 }
+}
+
 fn Owner.longest_stay(self, elapsed: Size) -> Int {
   limit = elapsed + 1 + most_to_spare
   is_free_to_stay = @told > passages_before_doubt and not @needs_keepsake()
@@ -325,6 +363,7 @@ fn minutes_won(reply: Reply) -> Int {
     :goes_on | :doubts | :is_reassured | :glows => 1
     :goes_on_unheard | :still_doubts | :shrugs_off_praise => 0
     :disowns_keepsake | :names_its_owner(_) => 0
+    :agrees_to_wait | :declines_to_wait => 0  // A wait's minutes are added as they pass.
     :asks_again | :stays_cold | :forgives | :needs_no_apology => 0
     :greets | :chats(_) | :disowns_shadow | :drops_hint | :takes_leave | :waits | :is_puzzled(_) =>
       0
@@ -358,6 +397,7 @@ fn Owner.react(edit self, move: Move) -> Reply {
     _ if @regard == :offended => :stays_cold
     _ if @is_doubting => @hear_in_doubt(move)
     :keepsake(whose) => @look_at_keepsake(whose)
+    :request_to_wait => @consider_waiting()
     :praise if not @was_praised => {
       @was_praised = true
       @regard = :fond
@@ -420,6 +460,13 @@ fn Owner.look_at_keepsake(edit self, whose: Dignitary) -> Reply {
   if not @would_take_keepsake() { return :disowns_keepsake }
   @has_keepsake = true
   :takes_keepsake
+}
+
+fn Owner.consider_waiting(edit self) -> Reply {
+  if @has_agreed_to_wait { return :declines_to_wait }
+  @has_agreed_to_wait = true
+  @wait_left = minutes_in_wait
+  :agrees_to_wait
 }
 
 fn Owner.hear_small_talk(edit self, topic: Topic) -> Reply {

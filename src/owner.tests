@@ -3,7 +3,9 @@ fn Owner.hear_all(edit self, moves: [Move]) -> List<Reply> {
   var replies = List<Reply>()
   @begin_visit()
   for elapsed, move in moves {
-    if elapsed < @stay { replies.push(@respond(move, elapsed)) }
+    if elapsed >= @stay { break }
+    replies.push(@respond(move, elapsed))
+    if @wait_left > 0 { @wait_a_minute(elapsed) }
   }
 
   replies
@@ -54,4 +56,40 @@ test "a keepsake wins no more than the four minutes in hand" {
   var owner = Owner(:admiral)
   _ = owner.hear_all([:subject, :follow_up, :follow_up, :follow_up, :praise, :keepsake(:admiral)])
   expect owner.has_keepsake and owner.stay == 6 + 4
+}
+
+test "they agree to wait once a visit, and asking again ends the wait and wins nothing" {
+  var owner = Owner(each(Dignitary.all))
+  for _ in 0..2 {
+    expect owner.hear_all([:request_to_wait, :request_to_wait, :greeting, :request_to_wait])
+      == [:agrees_to_wait, :declines_to_wait, :greets, :declines_to_wait]
+    expect owner.stay == 4 and owner.wait_left == 0 and owner.regard == :indifferent
+  }
+}
+
+test "a wait that's left to run adds three minutes" {
+  var owner = Owner(each(Dignitary.all))
+  _ = owner.hear_all([:request_to_wait])
+  for elapsed in 1..3 { owner.wait_a_minute(elapsed) }
+  expect owner.stay == 6 and owner.wait_left == 0
+}
+
+test "a request to wait doesn't come between two 'go on's" {
+  var owner = Owner(:admiral)
+  expect owner.hear_all([:subject, :urging, :request_to_wait, :urging])[3] == :goes_on_unheard
+}
+
+test "a wait stops at nine minutes, until the doubt is settled and the Chancellor has his candle" {
+  tale: List<Move> = [:subject, :follow_up, :follow_up]
+  settled = tale + [:follow_up, :praise]
+  (who, moves, stay) = each(
+    (Dignitary.architect, tale, 9),
+    (Dignitary.architect, settled, 12),
+    (Dignitary.chancellor, settled, 9),
+    (Dignitary.chancellor, settled + [:keepsake(:chancellor)], 13),
+  )
+  var owner = Owner(who)
+  _ = owner.hear_all(moves + [:request_to_wait])
+  for later in 1..3 { owner.wait_a_minute(moves.size + later) }
+  expect owner.stay == stay
 }

@@ -55,6 +55,8 @@ pub fn answer(reply: Reply, owner: Owner) -> Text {
     :takes_keepsake => with_place_in_tale(keepsake.cherished, owner)
     :disowns_keepsake => with_place_in_tale(keepsake.disowned, owner)
     :names_its_owner(whose) => with_place_in_tale(redirection(whose, owner), owner)
+    :agrees_to_wait => manner.will_wait
+    :declines_to_wait => with_place_in_tale(manner.wont_wait_again, owner)
     :is_insulted => temper.insulted
     :is_stung => temper.stung
     :asks_again if owner.regard == :offended => "{temper.unsure}\n\n{temper.cold}"

@@ -32,7 +32,9 @@ pub data Manner {
   on_shadows: Text,
   on_self: Text,
   on_lost_property: Text,  // You have shown them someone else's keepsake.
-  puzzled: List<Text>,     // These are used in turn, and each hints at a way forward.
+  will_wait: Text,
+  wont_wait_again: Text,
+  puzzled: List<Text>,  // These are used in turn, and each hints at a way forward.
 }
 
 // What they would happily talk about all night.

@@ -30,6 +30,13 @@ const manner = Manner {
     dried peas. "Those are for a colleague. A colleague with feathers."
     `,
   on_lost_property: `"That's not off any ship of mine, doorkeeper. Salvage goes to the owner."`,
+  will_wait: `
+    "Signal from another vessel? Very well, I shall heave to." She drops anchor by the boot scraper,
+    and the medals come slowly to rest.
+    `,
+  wont_wait_again: `
+    "I have hove to once tonight, doorkeeper. Twice, and I should get barnacles. Speak now."
+    `,
   puzzled: [
     `
       "Can't read your flags, doorkeeper. If you want to know what I talk about, hail my shadow.

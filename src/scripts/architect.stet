@@ -30,6 +30,13 @@ const manner = Manner {
     different man, with a beard."
     `,
   on_lost_property: `"A nice piece of work, but it belongs to some other building."`,
+  will_wait: `
+    "By all means. Every good design has a gap in it." He settles down to wait, and measures your
+    stool.
+    `,
+  wont_wait_again: `
+    "Another gap? One is a window, doorkeeper. Two is a ruin. No, I must have the rest of you now."
+    `,
   puzzled: [
     `
       "That remark has no load-bearing part. Consult my shadow, ten minutes behind. It knows what I

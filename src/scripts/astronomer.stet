@@ -30,6 +30,13 @@ const manner = Manner {
     rumbles. "Do you know what people do in the mornings?"
     `,
   on_lost_property: `"That object is not in my orbit. It goes round somebody else."`,
+  will_wait: `
+    "I once waited eleven years for a smudge. Go along, I shall appear stationary." She tips her head
+    back, and does.
+    `,
+  wont_wait_again: `
+    "I stand still only once in each orbit, and you have had it. Observe me while you can."
+    `,
   puzzled: [
     `
       "I can't resolve that, even squinting. Try my shadow, which rises ten minutes after me. It

@@ -32,6 +32,12 @@ const manner = Manner {
     and listen. "Pay no attention to the animal."
     `,
   on_lost_property: `"Wrong department. I can't so much as initial that."`,
+  will_wait: `
+    "A short recess is granted." He caps his pen, and the secretary straightens up, by stages.
+    `,
+  wont_wait_again: `
+    "You have had your recess. The motion for a second is denied, and this sitting continues."
+    `,
   puzzled: [
     `
       "That is not in a form this office can accept. Apply to my shadow, in ten minutes. It is the
