@@ -149,6 +149,9 @@ pub spec fn Owner.minutes_of_tale(self) -> Int {
   if @is_doubting or @told > 3 { @told + 1 } else { @told }
 }
 
+// Someone who is offended or in doubt won't attend to anything else.
+pub fn Owner.is_listening(self) -> Bool { @regard != :offended and not @is_doubting }
+
 // They're too proud to own their keepsake until their doubt has been settled in this visit.
 pub fn Owner.would_take_keepsake(self) -> Bool {
   @told > passages_before_doubt and @regard != :offended and not @has_keepsake

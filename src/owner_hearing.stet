@@ -6,14 +6,25 @@ import ./remark { Remark }
 import ./script { Manner, Passage, Script }
 import ./tone
 
-// `carried` says whose keepsakes you hold.
-pub fn interpret(remark: Remark, owner: Owner, carried: [Dignitary] = []) -> Move {
+// `carried` says whose keepsakes you hold, and `has_company` whether anyone else is at the door.
+pub fn interpret(
+  remark: Remark,
+  owner: Owner,
+  carried: [Dignitary] = [],
+  has_company: Bool = false,
+) -> Move {
+  // You can only ask for a moment while someone else is there, and they aren't offended or in
+  // doubt.
+  claim if result == :request_to_wait {
+    has_company and owner.regard != :offended and not owner.is_doubting
+  }
+
   // You can only hold out a keepsake that you have, by naming it.
   claim if result is :keepsake(whose) { carried.has(whose) and names_keepsake(remark, whose) }
 
   // Their own goes back whenever they'd take it, unless the line offends or is mixed. Otherwise a
   // keepsake changes only a line that would have puzzled them.
-  spec usual = empty_handed(remark, owner)
+  spec usual = empty_handed(remark, owner, has_company)
   spec is_offered = carried.has(owner.who) and names_keepsake(remark, owner.who)
   claim if is_offered
       and owner.would_take_keepsake()
@@ -23,7 +34,7 @@ pub fn interpret(remark: Remark, owner: Owner, carried: [Dignitary] = []) -> Mov
     result == usual or (usual == :unclear and result is :keepsake(_))
   }
 
-  move = empty_handed(remark, owner)
+  move = empty_handed(remark, owner, has_company)
   if move is :insult | :sore_spot | :mixed { return move }
   is_theirs = carried.has(owner.who) and names_keepsake(remark, owner.who)
   if is_theirs and owner.would_take_keepsake() { return :keepsake(owner.who) }
@@ -39,17 +50,21 @@ fn names_keepsake(remark: Remark, whose: Dignitary) -> Bool {
 }
 
 // Their own name only says whom the remark is for, so nothing below this gets to see it.
-fn empty_handed(remark: Remark, owner: Owner) -> Move {
+fn empty_handed(remark: Remark, owner: Owner, has_company: Bool) -> Move {
   claim result is not :keepsake(_)
 
   names = script.of(owner.who).manner.names.plus(phrases.courtesy_titles)
-  if not remark.mentions(names) { return meaning(remark, owner) }
+  if not remark.mentions(names) { return meaning(remark, owner, has_company) }
   rest = remark.without_names(names)
-  if rest.is_silence() { :greeting } else { meaning(rest, owner) }
+  if rest.is_silence() { :greeting } else { meaning(rest, owner, has_company) }
 }
 
-// A tease only rescues a remark that would have puzzled them.
-fn meaning(remark: Remark, owner: Owner) -> Move {
+fn meaning(remark: Remark, owner: Owner, has_company: Bool) -> Move {
+  if has_company and owner.is_listening() and phrases.is_request_to_wait(remark) {
+    return :request_to_wait
+  }
+
+  // A tease only rescues a remark that would have puzzled them.
   move = usual_meaning(phrases.with_plain_cheers(remark) else remark, owner)
   if move == :unclear and takes_up_tease(remark, owner) { :subject } else { move }
 }
@@ -61,18 +76,21 @@ pub proof fn tease_only_rescues(
   teasing: Owner,
   usual: Owner,
   carried: [Dignitary],
+  has_company: Bool,
 ) {
   require usual.tease is none and usual.who == teasing.who and usual.told == teasing.told
   require usual.regard == teasing.regard and usual.is_doubting == teasing.is_doubting
   require usual.has_keepsake == teasing.has_keepsake
 
-  claim interpret(remark, teasing, carried) == interpret(remark, usual, carried)
-    or (interpret(remark, usual) == :unclear and interpret(remark, teasing, carried) == :subject)
+  claim interpret(remark, teasing, carried, has_company)
+      == interpret(remark, usual, carried, has_company)
+    or (interpret(remark, usual, [], has_company) == :unclear
+      and interpret(remark, teasing, carried, has_company) == :subject)
 
   // Nor does it stand in the way of a gift.
   claim if usual.would_take_keepsake()
-      and interpret(remark, usual, carried) == :keepsake(usual.who) {
-    interpret(remark, teasing, carried) == :keepsake(usual.who)
+      and interpret(remark, usual, carried, has_company) == :keepsake(usual.who) {
+    interpret(remark, teasing, carried, has_company) == :keepsake(usual.who)
   }
 }
 

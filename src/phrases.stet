@@ -31,6 +31,9 @@ pub const personal_questions = Vocabulary(`
 pub const delays =
   Vocabulary("shadow, wait, stay, stop, hold on, ten minutes, 10 minutes, stand still")
 
+const requests_to_wait =
+  Vocabulary("one moment, just a moment, just a minute, excuse me, bear with me")
+
 const encouragements = Vocabulary(`
   go on, carry on, continue, more, tell me, and then, then what, next, really, yes, indeed, i see,
   listening, oh, ah, wow, gosh, goodness, heavens, haha, ha, sorry, poor, interesting, funny, ok,
@@ -128,6 +131,10 @@ pub const mockery = ridicule.plus(dullness)
 pub const abuse = insults.plus(mockery).plus(dismissals)
 
 pub fn is_farewell(remark: Remark) -> Bool { remark.affirms(farewells) and not remark.is_question }
+
+pub fn is_request_to_wait(remark: Remark) -> Bool {
+  remark.is_just(requests_to_wait, apart_from: "please")
+}
 
 // Returns the remark with "splendid" for each cheer, or none if it has no such words.
 pub fn with_plain_cheers(remark: Remark) -> Remark? {

@@ -202,6 +202,22 @@ pub fn Remark.is_made_of(self, vocabulary: Vocabulary) -> Bool {
   @mentions(vocabulary) and @clauses.all(clause => clause.without(vocabulary).words.is_empty())
 }
 
+// Whether the whole remark is one of these phrases, however it's punctuated, apart from one word.
+pub fn Remark.is_just(self, vocabulary: Vocabulary, apart_from: Str) -> Bool {
+  var words = Words()
+  for clause in @clauses {
+    for word in clause.words {
+      if word == apart_from { continue }
+      words.push(word)
+      if not vocabulary.phrases.any(phrase => phrase.first_items(words.size) == words) {
+        return false
+      }
+    }
+  }
+
+  vocabulary.phrases.has(words)
+}
+
 pub fn Remark.mentions(self, vocabulary: Vocabulary) -> Bool {
   @clauses.any(clause => clause.mentions(vocabulary))
 }

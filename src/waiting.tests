@@ -1,0 +1,99 @@
+// Which lines ask a dignitary to wait, in every mood.
+import ./cast { Dignitary }
+import ./moods { doubting, every_mood, offended, telling }
+import ./names { courtesy_titles, own_names }
+import ./owner { Move, Owner }
+import ./owner_hearing
+import ./owner_speech
+import ./remark { Remark }
+import ./shadow { Shadow }
+import ./shadow_hearing
+
+const requests: List<Text> = [
+  "One moment", "Just a moment", "Just a minute", "Excuse me", "Bear with me",
+]
+
+// Returns the ways of putting a request.
+fn wordings(request: Str, who: Dignitary) -> List<Text> {
+  plain: List<Text> = [
+    "{request}",
+    " {request.upper_ascii()}! ",
+    "{request}?",
+    "{request}, please.",
+    "please {request}",
+    "Please, {request} please",
+    "{request.replace(" ", ". ")}.",
+  ]
+  names = own_names(who) + courtesy_titles
+  plain + names.map(name => "{name}, {request}") + names.map(name => "{request} {name}, please")
+}
+
+fn heard(line: Str, owner: Owner, has_company: Bool) -> Move {
+  owner_hearing.interpret(Remark(line), owner, Dignitary.all, has_company)
+}
+
+fn moods_of(who: Dignitary) -> List<Owner> {
+  every_mood(who) + [offended(doubting(who)), telling(who, 0).after(:personal_question, 0)]
+}
+
+test "a request asks them to wait if someone else is there, unless they're offended or in doubt" {
+  who = each(Dignitary.all)
+  for line in wordings(each(requests), who) {
+    for owner in moods_of(who) {
+      usual = heard(line, owner, has_company: false)
+      expected = if owner.regard == :offended or owner.is_doubting {
+        usual
+      } else {
+        Move.request_to_wait
+      }
+
+      expect (line, heard(line, owner, has_company: true)) == (line, expected)
+
+      // Rule 16 holds even where the line is only a remark.
+      expect (line, usual is :request_to_wait | :insult | :sore_spot) == (line, false)
+    }
+  }
+}
+
+test "a request never hurts a shadow" {
+  who = each(Dignitary.all)
+  for line in wordings(each(requests), who) + ["Shadow, one moment"] {
+    moves = shadow_hearing.interpret(Remark(line), Shadow(), who)
+    expect (line, moves.has(:insult)) == (line, false)
+  }
+}
+
+test "a longer line, or a shorter one, means what it would with nobody else there" {
+  who = each(Dignitary.all)
+  stranger = if who == :admiral { "Chancellor" } else { "Admiral" }
+  longer = requests.flat_map(
+    request => [
+      "{request}, what recipe?",
+      "{request}, you fool",
+      "{request}, {stranger}",
+      "{request}, here is your candle",
+      "{request}, {request}",
+      "{request} more",
+      "Oh, {request}",
+      "Sorry, {request}",
+    ].reversed()
+  )
+  for line in longer
+      + ["", "?", "please", "{who.title}, please", "moment", "Just a", "One minute"] {
+    for owner in moods_of(who) {
+      expect (line, heard(line, owner, has_company: true))
+        == (line, heard(line, owner, has_company: false))
+    }
+  }
+}
+
+test "each agrees and declines in words of their own" {
+  var answers = Set<Text>()
+  for who in Dignitary.all {
+    for reply in [owner.Reply.agrees_to_wait, owner.Reply.declines_to_wait] {
+      answers.add(owner_speech.answer(reply, telling(who, 0)))
+    }
+  }
+
+  expect answers.size == 8
+}
