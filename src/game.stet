@@ -85,7 +85,12 @@ pub fn Game.play(edit self, line: Str, edit page: Page) {
   claim every place, before in old @guests {
     if command.parse(line) is none
         and (old self).addressee(Remark(line)) == Caller { who: before.who(), form: :owner } {
-      owner = before.owner_after(Remark(line), (old self).carried(), old @minute)
+      owner = before.owner_after(
+        Remark(line),
+        (old self).carried(),
+        (old self).has_others_than(before.who()),
+        old @minute,
+      )
       if @evening == old @evening {
         @guests[place].owner == owner
       } else {
@@ -150,6 +155,7 @@ pub fn Game.play(edit self, line: Str, edit page: Page) {
     none => @speak(Remark(line), edit page)
   }
 
+  @count_waits(edit page)
   spec spoken = self
   @pass_minute(edit page)
 
@@ -160,8 +166,12 @@ pub fn Game.play(edit self, line: Str, edit page: Page) {
     if command.parse(line) is none and (old self).addressee(Remark(line)).who == before.who() {
       if (old self).addressee(Remark(line)).form == :owner {
         before.is_owner_here(old @minute)
-          and @guests[place].owner
-            == before.owner_after(Remark(line), (old self).carried(), old @minute)
+          and @guests[place].owner == before.owner_after(
+            Remark(line),
+            (old self).carried(),
+            (old self).has_others_than(before.who()),
+            old @minute,
+          )
       } else {
         before.is_shadow_here(old @minute)
           and @guests[place].shadow == before.shadow_after(Remark(line), old @minute)
@@ -265,7 +275,11 @@ fn Game.speak(edit self, remark: Remark, edit page: Page) {
     is_for_owner = addressee == Caller { who: before.who(), form: :owner }
     is_for_shadow = addressee == Caller { who: before.who(), form: :shadow }
     @guests[place].owner
-        == (if is_for_owner { before.owner_after(remark, carried, @minute) } else { before.owner })
+        == (if is_for_owner {
+          before.owner_after(remark, carried, (old self).has_others_than(before.who()), @minute)
+        } else {
+          before.owner
+        })
       and @guests[place].shadow
         == (if is_for_shadow { before.shadow_after(remark, @minute) } else { before.shadow })
   }
@@ -287,9 +301,10 @@ fn Game.speak(edit self, remark: Remark, edit page: Page) {
   listener = @addressee(remark)
   if listener != @listener { @turn_to(listener, edit page) }
   carried = @carried()
+  has_company = @has_others_than(listener.who)
   edit guest = @guests[@place_of(listener.who)]
   page.write(match listener.form {
-    :owner => guest.tell_owner(remark, carried, @minute)
+    :owner => guest.tell_owner(remark, carried, has_company, @minute)
     :shadow => guest.tell_shadow(remark, @minute)
   })
 }
@@ -327,6 +342,13 @@ fn Game.open_evening(edit self, edit page: Page) {
   page.write(narrator.evening_opens(@evening))
   for who in newly_united { page.write(narrator.glimpse(who)) }
   @announce_events(edit page)
+}
+
+// Anyone who is still waiting for you, once you have spoken, spends this minute on it.
+fn Game.count_waits(edit self, edit page: Page) {
+  for edit guest in @guests {
+    if guest.count_wait(@minute) { page.write(narrator.restless(guest.who())) }
+  }
 }
 
 fn Game.pass_minute(edit self, edit page: Page) {
@@ -415,6 +437,13 @@ fn Game.company(self) -> List<Caller> {
 }
 
 fn Game.others(self) -> List<Caller> { @company().filter(caller => caller != @listener) }
+
+// Whether the owner or shadow of any other pair is at the door.
+fn Game.has_others_than(self, who: Dignitary) -> Bool {
+  claim result == any guest in @guests { guest.who() != who and guest.is_here(@minute) }
+
+  @guests.any(guest => guest.who() != who and guest.caller(@minute) is not none)
+}
 
 fn Game.place_of(self, who: Dignitary) -> Size {
   proved require is_listed(@guests, who)

@@ -443,6 +443,7 @@ test "after a week of offending and boring everybody, you can still win" {
 // The proof in winning.stet rests on this.
 test "each line of the winning player is heard as it's meant, in every mood" {
   who = each(Dignitary.all)
+  has_company = each(false, true)
   for mood in every_mood(who).filter(owner => owner.told < 9) {
     forgiven = offended(mood).after(:apology, 0)
     for owner in [
@@ -456,7 +457,7 @@ test "each line of the winning player is heard as it's meant, in every mood" {
       line = best_line(owner)
       needed: List<Dignitary> = if owner.needs_keepsake() { [who] } else { [] }
       for carried in [needed, Dignitary.all.reversed()] {
-        expect (line, is_understood(line, owner, carried)) == (line, true)
+        expect (line, is_understood(line, owner, carried, has_company)) == (line, true)
       }
     }
   }
@@ -1036,4 +1037,176 @@ test "the others can be held without their keepsakes, and then the ending says o
   expect session.last.contains("The shadow hands over the eggshell itself")
   session.play_well(100)
   expect session.last.contains("You gave back one of four keepsakes")
+}
+
+// Asks the Architect to wait at 7:10 on Monday, and spends the next minute on the Admiral's shadow.
+fn aside() -> Session {
+  after(["goodbye", "hello", "One moment, please", "Shadow, have a seat"])
+}
+
+test "the Architect waits while you get the eggshell" {
+  var session = after(["goodbye", "hello", "One moment, please"])
+  expect session.last.contains("Every good design has a gap")
+  expect session.last.ends_with(
+    "[7:11 | Royal Architect | held 2 of 10, 2 to spare | also here: shadow]"
+  )
+  session.say_all(["Shadow, have a seat", "May I have the eggshell?", "Architect, sandcastles"])
+  expect session.game.carried() == [:admiral]
+  expect session.last.ends_with(
+    "[7:14 | Royal Architect | held 5 of 10, 3 to spare | also here: shadow]"
+  )
+}
+
+test "when the wait runs out he grows restless, and his patience runs on from where it was" {
+  var session = aside()
+  session.say("May I have the eggshell?")
+  expect session.last.contains("The Royal Architect is growing restless.")
+  session.say("What is she proud of?")
+  expect session.last.ends_with("[7:14 | Admiral's shadow | 3 to spare | also here: architect]")
+  session.say("What must I never say?")
+  expect session.last.contains("7:15. The Royal Architect sweeps on")
+  expect session.all.count(text => text.contains("restless")) == 1
+}
+
+test "a line to him ends the wait, and he declines to wait again" {
+  var session = aside()
+  session.say("Architect, hello")
+  expect session.last.ends_with(
+    "[7:13 | Royal Architect | held 4 of 10, 1 to spare | also here: shadow]"
+  )
+  session.say("Just a moment")
+  expect session.last.contains("Two is a ruin")
+  expect session.last.contains("7:14. The Royal Architect sweeps on")
+  expect not session.all.any(text => text.contains("restless"))
+}
+
+test "asking with nobody there uses nothing up, and an empty line ends a wait but a command doesn't" {
+  var session = after(["goodbye", "Excuse me"])
+  expect session.last.contains("no load-bearing part")
+  expect session.last.ends_with(
+    "[7:10 | Royal Architect | held 1 of 10, 2 to spare | also here: shadow]"
+  )
+  session.say("Excuse me")
+  expect session.last.contains("Every good design has a gap")
+  session.say(each("notes", "help"))
+  expect session.last.ends_with("held 3 of 10, 2 to spare | also here: shadow]")
+  session.say("")
+  expect session.last.ends_with(
+    "[7:13 | Royal Architect | held 4 of 10, 1 to spare | also here: shadow]"
+  )
+}
+
+test "an offended Architect only wants an apology" {
+  var session = after(["goodbye", "sandcastles", "You idiot", "One moment, please"])
+  expect session.last.contains("until it says it is sorry")
+  expect session.last.ends_with(
+    "[7:12 | Royal Architect | held 3 of 10, 1 to spare | also here: shadow]"
+  )
+}
+
+test "a longer line only begins like a request" {
+  session = after(["goodbye", "sandcastles", "One moment, what recipe?"])
+  expect session.last.contains("Eight parts sand")
+  expect session.last.ends_with(
+    "[7:11 | Royal Architect | held 2 of 10, 4 to spare | also here: shadow]"
+  )
+}
+
+test "the Architect waits while the Admiral meets her shadow, and goes on waiting alone" {
+  var session = after(["ducks", "Pomfret", "mutiny", "terms", "You are brave"])
+  session.say_all(["egg", "review", "Lieutenant", "lessons", "Architect, just a minute"])
+  expect session.last.contains("Every good design has a gap")
+  expect session.last.contains("7:10. The Admiral's shadow slides into place")
+  expect session.last.ends_with("[7:10 | Royal Architect | held 1 of 10, 3 to spare]")
+  session.say_all(["notes", "help"])
+  expect session.last.ends_with("restless.\n[7:12 | Royal Architect | held 3 of 10, 3 to spare]")
+}
+
+test "the Chancellor waits while you get the slipper, and can still be held" {
+  var session = with_candle()
+  session.say_all(["rabbit", "Bear with me", "Shadow, have a seat", "May I have the slipper?"])
+  session.say("Chancellor, Tilly")
+  expect session.game.carried().has(:astronomer) and session.last.contains("had measles")
+  expect session.last.ends_with(
+    "[7:32 | Chancellor | held 5 of 10, 4 to spare | also here: shadow]"
+  )
+  session.say_all(["rash", "bell", "You kept your word", "Here is your candle", "shriek"])
+  expect session.last.contains("7:37. The Chancellor's shadow slides into place")
+}
+
+test "a shadow isn't asked to wait" {
+  session = after(["goodbye", "hello", "Shadow, one moment"])
+  expect session.last.ends_with("[7:11 | Admiral's shadow | 4 to spare | also here: architect]")
+  expect session.game.guests.all(guest => not guest.owner.has_agreed_to_wait)
+}
+
+test "an empty line to the shadow doesn't end the wait" {
+  var session = aside()
+  session.say("")
+  expect session.last.contains("growing restless")
+}
+
+test "he'll wait again the next evening" {
+  var session = aside()
+  session.wait_for("WEDNESDAY")
+  session.wait_for("The Royal Architect arrives")
+  session.say_all(["hello", "One moment"])
+  expect session.last.contains("Every good design has a gap")
+}
+
+test "a wait is no way round the Architect's doubt" {
+  var session =
+    after(["goodbye", "sandcastles", "recipe", "client", "dome", "One moment", "notes", "notes"])
+  expect session.last.ends_with("restless.\n[7:16 | Royal Architect | held 7 of 10, 2 to spare]")
+  session.wait_for("7:18. The Royal Architect sweeps on")
+  session.wait_for("7:19. The Royal Architect's shadow trudges up")
+}
+
+test "nor round the Chancellor's bell" {
+  var session = with_candle()
+  session.say_all(chancellors_tale)
+  session.say("One moment")
+  expect session.last.contains("A short recess is granted")
+  session.say_all(["notes", "notes", "notes"])
+  expect session.last.contains("7:36. The Chancellor sweeps on. It has been nine minutes")
+}
+
+// Gets three passages into the Astronomer Royal's tale on Tuesday, and keeps the Admiral's shadow
+// at the door until 7:27.
+fn astronomer_in_company() -> Session {
+  var session = after_goodbyes(2, ["Have a seat"])
+  session.wait_for("The Astronomer Royal arrives")
+  session.say_all(["breakfast", "accident", "smell", "Shadow, have a seat"])
+  session
+}
+
+test "someone in doubt wants an answer, and will still wait once they have had it" {
+  var session = astronomer_in_company()
+  session.say_all(["Astronomer, butter", "One moment"])
+  expect session.last.ends_with("held 6 of 10, 2 to spare | also here: shadow]")
+  session.say_all(["No", "One moment"])
+  expect session.last.contains("I shall appear stationary")
+}
+
+test "someone who can't stay past nine minutes leaves in the middle of a wait" {
+  var session = astronomer_in_company()
+  session.say_all(["Astronomer, your sums are perfect", "", "", "One moment"])
+  expect session.last.ends_with(
+    "[7:26 | Astronomer Royal | held 8 of 10, 1 to spare | also here: shadow]"
+  )
+  session.say("notes")
+  expect session.last.contains("7:27. The Astronomer Royal sweeps on")
+  session.say("notes")
+  expect session.last.contains("7:28. The Astronomer Royal's shadow trudges up")
+  expect not session.all.any(text => text.contains("restless"))
+}
+
+test "two can wait at once, and a wait's minutes count toward a meeting" {
+  var session = astronomer_in_company()
+  session.say_all(["Astronomer, butter", "No", "", "One moment", "notes", "Chancellor, one moment"])
+  expect session.last.contains("7:28. The Astronomer Royal's shadow slides into place")
+  session.say_all(["notes", "notes"])
+  expect session.last.ends_with("[7:30 | Chancellor | held 3 of 10, 3 to spare]")
+  expect session.all.filter(text => text.contains("restless"))
+    == ["The Chancellor is growing restless."]
 }

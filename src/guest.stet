@@ -115,15 +115,28 @@ pub fn Guest.caller(self, minute: Size) -> Caller? {
 }
 
 // Returns the owner as the remark would leave them, for claims to use.
-pub fn Guest.owner_after(self, remark: Remark, carried: [Dignitary], minute: Size) -> Owner {
+pub fn Guest.owner_after(
+  self,
+  remark: Remark,
+  carried: [Dignitary],
+  has_company: Bool,
+  minute: Size,
+) -> Owner {
   require @visit(minute).stage() == :owner_here
   proved require @is_in_step(minute)
 
-  @owner.after(owner_hearing.interpret(remark, @owner, carried), minute - @arrives)
+  @owner.after(owner_hearing.interpret(remark, @owner, carried, has_company), minute - @arrives)
 }
 
-// Returns the owner's answer. `carried` says whose keepsakes you hold.
-pub fn Guest.tell_owner(edit self, remark: Remark, carried: [Dignitary], minute: Size) -> Text {
+// Returns the owner's answer. `carried` says whose keepsakes you hold, and `has_company` whether
+// anyone else is at the door.
+pub fn Guest.tell_owner(
+  edit self,
+  remark: Remark,
+  carried: [Dignitary],
+  has_company: Bool,
+  minute: Size,
+) -> Text {
   require @visit(minute).stage() == :owner_here
   proved require @is_in_step(minute)
   proved require if carried.has(@who()) { not @shadow.has_keepsake }
@@ -134,12 +147,20 @@ pub fn Guest.tell_owner(edit self, remark: Remark, carried: [Dignitary], minute:
 
   claim @is_in_step(minute + 1) and @is_owner_here(minute)
   claim @who() == (old self).who() and @arrives == old @arrives and @shadow == old @shadow
-  claim @owner == (old self).owner_after(remark, carried, minute)
+  claim @owner == (old self).owner_after(remark, carried, has_company, minute)
 
-  move = owner_hearing.interpret(remark, @owner, carried)
+  move = owner_hearing.interpret(remark, @owner, carried, has_company)
   reply = @owner.respond(move, minute - @arrives)
   @notes.note_owner(reply, @owner.needs_keepsake())
   owner_speech.answer(reply, @owner)
+}
+
+// Counts this minute toward the owner's wait, if they're waiting for you. Returns true if that
+// uses it up, and they're left standing at the door.
+pub fn Guest.count_wait(edit self, minute: Size) -> Bool {
+  if @owner.wait_left == 0 or @visit(minute).stage() != :owner_here { return false }
+  @owner.wait_a_minute(minute - @arrives)
+  @owner.wait_left == 0 and @visit(minute + 1).stage() == :owner_here
 }
 
 // Returns the shadow as the remark would leave it, for claims to use.

@@ -157,6 +157,8 @@ const feast_of_keepsakes = `
   late. Somewhere inside, a bell rings for a long time, and gives up.
   `
 
+pub fn restless(who: Dignitary) -> Text { "The {who.title} is growing restless." }
+
 pub fn turn_to(caller: Caller) -> Text { "You turn to the {caller.title()}." }
 
 pub fn prompt(minute: Size, listener: Caller, visit: Visit, others: [Caller]) -> Text {

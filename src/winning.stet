@@ -226,11 +226,12 @@ fn Game.say_best_line(edit self, place: Size, elapsed: Size) -> Bool {
   line = best_line(guest.owner)
   remark = Remark(line)
   spec caller = Caller { who: guest.who(), form: :owner }
-  if not is_understood(line, guest.owner, @carried()) { return false }
+  has_company = @has_others_than(guest.who())
+  if not is_understood(line, guest.owner, @carried(), has_company) { return false }
 
   // A proof only knows about calls that have returned, so these two are made here.
   _addressee = @addressee(remark)
-  _owner = guest.owner_after(remark, @carried(), @minute)
+  _owner = guest.owner_after(remark, @carried(), has_company, @minute)
   prove @is_here(caller)
   prove _addressee == caller
   prove _owner.can_be_held(elapsed + 1)
@@ -257,13 +258,13 @@ fn best_line(owner: Owner) -> Text {
 }
 
 // Whether the line calls this owner and nobody else, and they take it for the best move.
-fn is_understood(line: Str, owner: Owner, carried: [Dignitary]) -> Bool {
+fn is_understood(line: Str, owner: Owner, carried: [Dignitary], has_company: Bool) -> Bool {
   // A line isn't misheard for want of the candle.
   proved require if owner.needs_keepsake() { carried.has(owner.who) }
 
   claim if result {
     command.parse(line) is none
-      and owner_hearing.interpret(Remark(line), owner, carried) == owner.best_move()
+      and owner_hearing.interpret(Remark(line), owner, carried, has_company) == owner.best_move()
       and every caller: Caller {
         caller.is_called_by(Remark(line)) == (caller == Caller { who: owner.who, form: :owner })
       }
@@ -271,7 +272,7 @@ fn is_understood(line: Str, owner: Owner, carried: [Dignitary]) -> Bool {
 
   remark = Remark(line)
   command.parse(line) is none
-    and owner_hearing.interpret(remark, owner, carried) == owner.best_move()
+    and owner_hearing.interpret(remark, owner, carried, has_company) == owner.best_move()
     and Dignitary.all.all(who => {
       Caller { who, form: :owner }.is_called_by(remark) == (who == owner.who)
         and not Caller { who, form: :shadow }.is_called_by(remark)
