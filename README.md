@@ -19,9 +19,16 @@ name it to give it back, which wins two minutes and an honor at the ceremony. Th
 stay past nine minutes until he has his. The others can do without, but the ending counts how many
 you gave back. The pocket-book says who has each one that you've heard of.
 
+If someone else is at the door, you can ask a dignitary to **wait**. Say "One moment", "Just a
+moment", "Just a minute", "Excuse me" or "Bear with me", with nothing more but "please" and their
+name. They agree once a visit, unless they're offended or in doubt. That minute and the next two
+count as held and use none of their patience, but your next line to them ends the wait. Even so,
+nobody stays past nine minutes until their doubt is settled, nor the Chancellor without his candle.
+
 | Type | To |
 |-|-|
 | `Shadow, do sit down` | turn to someone else who is at the door, by their name |
+| `One moment, please` | ask a dignitary to wait while you see to someone else |
 | an empty line | let a minute pass |
 | `sorry` | mend any offense |
 | `good night` | send someone on their way |

@@ -267,6 +267,7 @@ test "help and the pocket-book each take their minute" {
   expect session.last.contains("which is blank")
   session.say("HELP")
   expect session.last.contains("Standing Orders") and session.last.contains("keepsakes")
+  expect session.last.contains("One moment, please")
   expect session.last.ends_with("[7:02 | Admiral | held 2 of 10, 1 to spare]")
 }
 
@@ -312,6 +313,7 @@ table Line       | text: Str {
   request        | "Shadow, what are you carrying?"
   kind_request   | "Shadow, have a seat. May I have it?"
   keepsakes      | "eggshell, starfish, slipper, candle"
+  one_moment     | "One moment, please"
   to_admiral     | "Admiral"
   to_chancellor  | "Chancellor"
 }
@@ -393,6 +395,22 @@ fn check_shadows(news: [Text]) {
   }
 }
 
+// Checks from the printed text that they agree to wait at most once a visit, and grow restless only
+// on the third line of a wait.
+fn check_waits(paragraphs: [Text], who: Dignitary) {
+  agreement = script.of(who).manner.will_wait.words().list().join(" ")
+  var lines_since: Int? = none
+  for text in paragraphs {
+    if text.contains("The {who.title} arrives") { lines_since = none }
+    if text.starts_with("[") { lines_since = lines_since.map(lines => lines + 1) }
+    if text == "The {who.title} is growing restless." { expect lines_since == 2 }
+    if text == agreement {
+      expect lines_since is none
+      lines_since = 0
+    }
+  }
+}
+
 test "whatever you say, lines take a minute, shadows take ten, and you can still win" (
   steps: List<Step>,
 ) {
@@ -417,6 +435,7 @@ test "whatever you say, lines take a minute, shadows take ten, and you can still
     session.all.any(text => text.starts_with(cherished))
   })
 
+  for who in Dignitary.all { check_waits(session.all, who) }
   var evening = List<Text>()
   for item in session.news() {
     if item.starts_with("7:00") { check_shadows(replace(edit evening, [])) }

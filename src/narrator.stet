@@ -36,6 +36,9 @@ pub const help = `
   4. The great drop keepsakes, and their shadows pick them up. Be kind to a shadow, and ask what it
   is carrying. Once you have settled the owner's doubt, name the thing to give it back, and win two
   minutes. The Chancellor won't stay past nine without his.
+
+  5. If someone else is at the door, "One moment, please" asks a dignitary to wait for three
+  minutes, or until you next speak to them. They'll do it once a visit, unless offended or in doubt.
   `
 
 pub const blank_pocket_book = "You spend a minute with your pocket-book, which is blank."

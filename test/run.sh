@@ -28,6 +28,15 @@ grep -q '^\[7:03 | Admiral | held 3 of 10, 3 to spare\]$' out
 grep -q '^It lowers the eggshell' out
 tr '\n' ' ' < out | grep -q 'Try the Admiral'
 
+# So does one that asks someone to wait, or that only begins to.
+{ printf 'goodbye\nhello\n'
+  yes 'please, sir' | head -n 350000 | tr '\n' ' '; echo 'one moment'
+  yes 'one moment' | head -n 350000 | tr '\n' ' '; echo
+} | "$PROGRAM" > out
+grep -q '^\[7:11 | Royal Architect | held 2 of 10, 2 to spare' out
+grep -q '^\[7:12 | Royal Architect | held 3 of 10, 1 to spare' out
+test "$(grep -c 'Two is a ruin' out)" = 0
+
 # This wins the game. The last line is never read.
 "$PROGRAM" > out <<'MOVES'
 Good evening, Admiral. I hear you keep ducks.
