@@ -92,10 +92,20 @@ pub fn Game.play(edit self, line: Str, edit page: Page) {
         old @minute,
       )
       if @evening == old @evening {
-        @guests[place].owner == owner
+        @guests[place].owner.is_minute_on_from(owner)
       } else {
-        @has_met(before.who()) == (owner.stay >= 10)
+        @has_met(before.who()) == (owner.stay_after_minute() >= 10)
       }
+    }
+  }
+
+  // Any other owner at the door spends the minute on their wait, if they have one running.
+  claim every place, before in old @guests {
+    if not @has_quit
+        and @evening == old @evening
+        and (command.parse(line) is not none
+          or (old self).addressee(Remark(line)).who != before.who()) {
+      @guests[place].has_counted_wait(before, old @minute)
     }
   }
 
@@ -148,14 +158,9 @@ pub fn Game.play(edit self, line: Str, edit page: Page) {
 
   claim @has_quit == (command.parse(line) == :quit)
 
-  match command.parse(line) {
-    some(:help) => page.write(narrator.help)
-    some(:notes) => @read_pocket_book(edit page)
-    some(:quit) => return @quit(edit page)
-    none => @speak(Remark(line), edit page)
-  }
+  @act_on(line, edit page)
+  if @has_quit { return }
 
-  @count_waits(edit page)
   spec spoken = self
   @pass_minute(edit page)
 
@@ -166,11 +171,13 @@ pub fn Game.play(edit self, line: Str, edit page: Page) {
     if command.parse(line) is none and (old self).addressee(Remark(line)).who == before.who() {
       if (old self).addressee(Remark(line)).form == :owner {
         before.is_owner_here(old @minute)
-          and @guests[place].owner == before.owner_after(
-            Remark(line),
-            (old self).carried(),
-            (old self).has_others_than(before.who()),
-            old @minute,
+          and @guests[place].owner.is_minute_on_from(
+            before.owner_after(
+              Remark(line),
+              (old self).carried(),
+              (old self).has_others_than(before.who()),
+              old @minute,
+            )
           )
       } else {
         before.is_shadow_here(old @minute)
@@ -198,6 +205,67 @@ pub fn Game.play(edit self, line: Str, edit page: Page) {
 
   @wait_for_company(edit page)
   @prompt(edit page)
+}
+
+// Does all that happens within a line's minute, before the clock moves on.
+fn Game.act_on(edit self, line: Str, edit page: Page) {
+  proved require @is_ready() and not @has_quit
+
+  claim @has_quit == (command.parse(line) == :quit)
+  claim @has_list_of(old self) and @minute == old @minute and page.news == (old page).news
+  claim if @has_quit { @guests == old @guests } else { @are_in_step(@minute + 1) }
+  claim every who: Dignitary { @has_met(who) == (old self).has_met(who) }
+
+  // A remark reaches whoever it's for, and then any owner who is waiting is given the minute.
+  claim every place, before in old @guests {
+    if command.parse(line) is none
+        and (old self).addressee(Remark(line)) == Caller { who: before.who(), form: :owner } {
+      owner = before.owner_after(
+        Remark(line),
+        (old self).carried(),
+        (old self).has_others_than(before.who()),
+        @minute,
+      )
+      before.is_owner_here(@minute)
+        and @guests[place].owner.is_minute_on_from(owner)
+        and @guests[place].owner.stay == owner.stay_after_minute()
+    }
+  }
+
+  claim every place, before in old @guests {
+    if command.parse(line) is none
+        and (old self).addressee(Remark(line)) == Caller { who: before.who(), form: :shadow } {
+      before.is_shadow_here(@minute)
+        and @guests[place].shadow == before.shadow_after(Remark(line), @minute)
+        and @guests[place].owner == before.owner
+    }
+  }
+
+  claim every place, before in old @guests {
+    if command.parse(line) is not none or (old self).addressee(Remark(line)).who != before.who() {
+      @guests[place].remembers(before)
+        and (@has_quit or @guests[place].has_counted_wait(before, @minute))
+    }
+  }
+
+  claim every who: Dignitary {
+    if @has_left_shadow(who) != (old self).has_left_shadow(who) { @was_entrusted(who) }
+  }
+
+  claim every who: Dignitary {
+    if @was_given_back(who) != (old self).was_given_back(who) {
+      @was_given_back(who) and (old self).carried().has(who)
+    }
+  }
+
+  match command.parse(line) {
+    some(:help) => page.write(narrator.help)
+    some(:notes) => @read_pocket_book(edit page)
+    some(:quit) => return @quit(edit page)
+    none => @speak(Remark(line), edit page)
+  }
+
+  @count_waits(edit page)
 }
 
 pub fn Game.quit(edit self, edit page: Page) {
@@ -266,7 +334,7 @@ fn Game.speak(edit self, remark: Remark, edit page: Page) {
   proved require @is_ready()
 
   claim @has_list_of(old self) and @minute == old @minute and @has_quit == old @has_quit
-  claim @are_in_step(@minute + 1) and page.news == (old page).news
+  claim @can_count_waits() and page.news == (old page).news
 
   // The remark reaches whoever it's for, and changes nobody else.
   claim every place, before in old @guests {
@@ -346,6 +414,20 @@ fn Game.open_evening(edit self, edit page: Page) {
 
 // Anyone who is still waiting for you, once you have spoken, spends this minute on it.
 fn Game.count_waits(edit self, edit page: Page) {
+  proved require @can_count_waits()
+
+  claim self == Game { ..old self, guests: @guests } and @has_list_of(old self)
+  claim @are_in_step(@minute + 1) and page.news == (old page).news
+  claim every place, before in old @guests { @guests[place].has_counted_wait(before, @minute) }
+
+  // Waiting changes nobody's opinion of you, moves no keepsake, and by itself makes no meeting.
+  claim every place, before in old @guests { @guests[place].remembers(before) }
+  claim @has_keepsakes_of(old self)
+  claim every who: Dignitary {
+    @has_met(who) == (old self).has_met(who)
+      and @was_entrusted(who) == (old self).was_entrusted(who)
+  }
+
   for edit guest in @guests {
     if guest.count_wait(@minute) { page.write(narrator.restless(guest.who())) }
   }
@@ -484,6 +566,10 @@ pub spec fn Game.is_ready(self) -> Bool {
 
 spec fn Game.are_in_step(self, minute: Int) -> Bool {
   every guest in @guests { guest.is_in_step(minute) }
+}
+
+spec fn Game.can_count_waits(self) -> Bool {
+  every guest in @guests { guest.can_count_wait(@minute) }
 }
 
 spec fn Game.is_here(self, caller: Caller) -> Bool {

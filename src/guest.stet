@@ -48,6 +48,23 @@ pub spec fn Guest.is_in_step(self, minute: Int) -> Bool {
     and (minute > @arrives + 10 or @shadow.stay >= 2)
 }
 
+// What's true once you have spoken in this minute. Someone who is waiting has yet to be given it.
+pub spec fn Guest.can_count_wait(self, minute: Int) -> Bool {
+  @is_in_step(minute + 1)
+    and if @is_owner_here(minute) and @owner.wait_left > 0 { @owner.stay <= minute - @arrives + 4 }
+}
+
+// Whether this minute has been counted toward any wait at the door, and nothing else has changed.
+pub spec fn Guest.has_counted_wait(self, before: Guest, minute: Int) -> Bool {
+  @arrives == before.arrives
+    and @shadow == before.shadow
+    and if before.is_owner_here(minute) {
+      @owner.is_minute_on_from(before.owner)
+    } else {
+      @owner == before.owner
+    }
+}
+
 pub spec fn Guest.is_owner_here(self, minute: Int) -> Bool {
   0 <= minute - @arrives < min(@owner.stay, 10)
 }
@@ -145,7 +162,7 @@ pub fn Guest.tell_owner(
     @owner.has_keepsake and carried.has(@who())
   }
 
-  claim @is_in_step(minute + 1) and @is_owner_here(minute)
+  claim @can_count_wait(minute) and @is_owner_here(minute)
   claim @who() == (old self).who() and @arrives == old @arrives and @shadow == old @shadow
   claim @owner == (old self).owner_after(remark, carried, has_company, minute)
 
@@ -158,9 +175,16 @@ pub fn Guest.tell_owner(
 // Counts this minute toward the owner's wait, if they're waiting for you. Returns true if that
 // uses it up, and they're left standing at the door.
 pub fn Guest.count_wait(edit self, minute: Size) -> Bool {
+  proved require @can_count_wait(minute)
+
+  claim @has_counted_wait(old self, minute) and @is_in_step(minute + 1)
+  claim result
+    == (old @owner.wait_left == 1 and @is_owner_here(minute) and @is_owner_here(minute + 1))
+
   if @owner.wait_left == 0 or @visit(minute).stage() != :owner_here { return false }
-  @owner.wait_a_minute(minute - @arrives)
-  @owner.wait_left == 0 and @visit(minute + 1).stage() == :owner_here
+  elapsed = minute - @arrives
+  @owner.wait_a_minute(elapsed)
+  @owner.wait_left == 0 and elapsed + 1 < min(@owner.stay, shadow_delay)
 }
 
 // Returns the shadow as the remark would leave it, for claims to use.

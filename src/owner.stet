@@ -348,9 +348,27 @@ pub fn Owner.after(self, move: Move, elapsed: Size) -> Owner {
 // minutes if nothing else could, or you could hold them without minding their pride.
 pub fn Owner.wait_a_minute(edit self, elapsed: Size) {
   require @wait_left > 0
+  proved require elapsed < 10 and @stay <= elapsed + 4
+
+  claim @is_minute_on_from(old self)
 
   @wait_left -= 1
   if @stay < @longest_stay(elapsed) { @stay += 1 }
+}
+
+// How long they mean to stay once this minute has been counted toward any wait, as NOTES.md gives
+// it.
+pub spec fn Owner.stay_after_minute(self) -> Int {
+  if @wait_left == 0 { return @stay }
+  if @told > 3 and (@who != :chancellor or @has_keepsake) { @stay + 1 } else { min(@stay + 1, 9) }
+}
+
+// Whether one minute of any wait has gone since `before`, and nothing else has changed.
+pub spec fn Owner.is_minute_on_from(self, before: Owner) -> Bool {
+  opaque
+  @stay == before.stay_after_minute()
+    and @wait_left == max(before.wait_left - 1, 0)
+    and self == Owner { ..before, stay: @stay, wait_left: @wait_left }
 }
 
 fn Owner.longest_stay(self, elapsed: Size) -> Int {
@@ -514,4 +532,29 @@ pub fn can_be_won_back(take owner: Owner) -> Bool {
   }
 
   owner.stay >= 10
+}
+
+// Nobody waits more than once a visit, or for more than three minutes. Each of `minutes` is what
+// you say to them in that minute, or none if you spend it on something else. The game never calls
+// this, and it's here to be proved.
+pub fn waits_once_and_briefly(take owner: Owner, minutes: [Move?]) -> Bool {
+  require minutes.size <= shadow_delay
+  claim result
+
+  owner.begin_visit()
+  var agreements = 0, minutes_waited = 0
+  for elapsed, said in minutes {
+    invariant owner.minutes_of_tale() <= elapsed and owner.stay <= elapsed + 4
+    invariant agreements == if owner.has_agreed_to_wait { 1 } else { 0 }
+    invariant 0 <= minutes_waited <= 3 * agreements - owner.wait_left
+
+    if owner.stay <= elapsed { break }
+    if said is some(move) and owner.respond(move, elapsed) == :agrees_to_wait { agreements += 1 }
+    if owner.wait_left > 0 {
+      owner.wait_a_minute(elapsed)
+      minutes_waited += 1
+    }
+  }
+
+  agreements <= 1 and minutes_waited <= 3
 }
