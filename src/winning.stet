@@ -235,8 +235,13 @@ fn Game.say_best_line(edit self, place: Size, elapsed: Size) -> Bool {
   prove @is_here(caller)
   prove _addressee == caller
   prove _owner.can_be_held(elapsed + 1)
+
+  // The best move is never a request to wait, so the minute leaves them just as the remark does.
+  prove _owner.wait_left == 0 and _owner.stay_after_minute() == _owner.stay
   var page = Page()
   @play(line, edit page)
+  prove if @evening == old @evening { @guests[place].owner.is_minute_on_from(_owner) }
+  prove if @evening == old @evening { @guests[place].owner == _owner }
   prove if elapsed < 9 {
     @evening == old @evening and @guests[place].is_here(old @minute + 1)
   }
