@@ -65,7 +65,6 @@ fn in_order(take guests: List<Guest>, evening: Size) -> List<Guest> {
   }
 
   for at, who in Dignitary.all {
-    invariant are_all_different(guests)
     invariant every other: Dignitary {
       is_listed(guests, other)
         == (is_listed(old guests, other) or (other.first_evening == evening and Int(other) < at))

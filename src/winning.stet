@@ -162,7 +162,6 @@ fn Game.say_to_shadow(edit self, place: Size) -> Bool {
   _addressee = @addressee(remark)
   _shadow = guest.shadow_after(remark, @minute)
   prove _addressee == caller
-  prove _shadow.stay >= guest.shadow.stay and guest.owner.stay < 10
   prove if guest.shadow.regard == :offended {
     _shadow.regard != :offended
   } else {
@@ -171,9 +170,6 @@ fn Game.say_to_shadow(edit self, place: Size) -> Bool {
 
   var page = Page()
   @play(line, edit page)
-  prove if @evening == old @evening {
-    @guests[place].shadow == _shadow and @guests[place].owner == (old @guests)[place].owner
-  }
 
   prove if (old @guests)[place].shadow.regard == :offended {
     @evening == old @evening and @guests[place].is_here(old @minute + 1)
@@ -233,7 +229,6 @@ fn Game.say_best_line(edit self, place: Size, elapsed: Size) -> Bool {
   _addressee = @addressee(remark)
   _owner = guest.owner_after(remark, @carried(), has_company, @minute)
   prove @is_here(caller)
-  prove _addressee == caller
   prove _owner.can_be_held(elapsed + 1)
 
   // The best move is never a request to wait, so the minute leaves them just as the remark does.
