@@ -68,6 +68,8 @@ Proved, of the evenings:
 - From their first evening on, each dignitary is due once a night until they have met their shadow.
   What you say reaches the owner or shadow that it's for, and nothing else changes what they think
   of you.
+- Each minute of a wait adds one to the owner's stay, whoever you spend it on, up to the limit of
+  nine. Nothing else changes an owner whom you aren't speaking to, until the next evening.
 - Whenever you're asked for a line, your listener is at the door, and no owner has more than four
   minutes in hand.
 - Each keepsake starts with its shadow, is in just one place, and only moves toward its owner. You
@@ -86,9 +88,14 @@ Proved, of each kind of remark:
 - A remark wins or loses just the minutes that NOTES.md gives, within its limits. So a dull topic
   costs one minute, and two ever after. Only an insult, a sore spot, a dull topic or a goodbye ever
   shortens an owner's stay.
-- Once a line is found to be mixed, the owner asks again, and any tease lapses. Nothing else about
-  them changes: not their opinion of you, their doubt, their place in the tale or how long they mean
-  to stay.
+- Once a line is found to be mixed, the owner asks again, and any tease or wait ends. Nothing else
+  about them changes: not their opinion of you, their doubt, their place in the tale or how long
+  they mean to stay.
+- Nobody waits for you more than once a visit, or for more than three minutes, and your next remark
+  to them ends the wait. A line is heard as a request to wait only if someone else is at the door,
+  and the owner is neither offended nor in doubt. They then agree just the first time, and it
+  changes neither their opinion of you nor their place in the tale. Which lines ask is only tested,
+  and so is that those words never offend when they're heard as an ordinary remark.
 - Just six remarks draw a tease, and it lapses with your next remark to them, or with the visit. It
   never changes a line that they'd have followed anyway, and any line that it does change is heard
   as their subject. Which lines take it up is only tested.
@@ -108,7 +115,8 @@ line is only tested.
 Only tested:
 - On generated games, read from the printed text: each line takes one minute, each shadow is
   announced on time, the prompt gives the minutes held, each keepsake moves just when the text says
-  so, and the game can still be won afterward.
+  so, nobody agrees to wait twice in a visit or grows restless at the wrong time, and the game can
+  still be won afterward.
 - On combinations of phrases, for each dignitary: which lines are found mixed, that the words they
   then suggest will do, that a name doesn't change a remark, and that following a hint never
   offends. So are apologies and refusals, how far a "not" reaches, and what a question excuses. For
@@ -120,7 +128,8 @@ Only tested:
   forward. What a shadow confides is true. A shadow's hints get its keepsake and give it back. A
   player who only follows printed hints wins the game, even after offending everybody.
 - By examples: reading and printing lines, the commands, the order of the guests, the pocket-book,
-  when the bell rings and what's said of it, the ceremonies and the ending.
+  when the bell rings and what's said of it, being told that a wait has run out, the ceremonies and
+  the ending.
 
 ## The code
 All of it is in src/. The prose in scripts/ gives the game away.
