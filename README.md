@@ -68,8 +68,9 @@ Proved, of the evenings:
 - From their first evening on, each dignitary is due once a night until they have met their shadow.
   What you say reaches the owner or shadow that it's for, and nothing else changes what they think
   of you.
-- Each minute of a wait adds one to the owner's stay, whoever you spend it on, up to the limit of
-  nine. Nothing else changes an owner whom you aren't speaking to, until the next evening.
+- Each minute of a wait adds one to the owner's stay, whoever you spend it on. That stops at nine
+  just while their doubt is unsettled, or the Chancellor lacks his candle. Nothing else changes an
+  owner whom you aren't speaking to, until the next evening.
 - Whenever you're asked for a line, your listener is at the door, and no owner has more than four
   minutes in hand.
 - Each keepsake starts with its shadow, is in just one place, and only moves toward its owner. You
