@@ -55,59 +55,63 @@ them, unless it's the Chancellor. So "I don't know" passes for comfort.
 
 ## What's proved, and what's tested
 The proofs are about the clock, the timetable, and what each kind of remark does. They stop at the
-words. Working out which kind a typed line is, and whom it calls, goes by keywords and is only
-tested. So is the wording of all that's printed.
+words. Whom a typed line calls, and whether it counts as praise, an insult, an apology, a request to
+wait and so on, goes by keywords and is only tested. So is the wording of all that's printed.
+REVIEWS.md lists some lines that are misheard.
+
+Below, an *owner* is a dignitary. Their *doubt* comes partway through their tale, when they fear that
+they look a fool. A *tease* is an answer of theirs that dangles their subject.
 
 Proved, of the evenings:
-- Any line but `quit` takes one minute. The clock runs on from there only through minutes in which
-  nobody is at the door, and it always stops.
-- A shadow comes exactly ten minutes after its owner, and the two meet just when the owner stays all
-  ten. No evening ends while a shadow is still to come.
+- Any line but `quit` takes one minute. After that, the clock skips only minutes in which nobody is
+  at the door, and it always stops again.
+- A shadow comes exactly ten minutes after its owner. The two meet if the owner stays all ten, and
+  never otherwise. No evening ends while a shadow is still to come.
 - Each arrival and meeting is announced in its minute, whoever you're busy with, and none is
-  announced that didn't happen. That the words fit the event, and come just once, is only tested.
+  announced that didn't happen. That none is announced twice is only tested.
 - From their first evening on, each dignitary is due once a night until they have met their shadow.
-  What you say reaches the owner or shadow that it's for, and nothing else changes what they think
-  of you.
-- Each minute of a wait adds one to the owner's stay, whoever you spend it on. That stops at nine
-  just while their doubt is unsettled, or the Chancellor lacks his candle. Nothing else changes an
-  owner whom you aren't speaking to, until the next evening.
+- What you say goes to one owner or shadow, and nothing else changes what they think of you.
+- An owner who has agreed to wait uses no patience during the wait. Nothing else changes an owner
+  whom you aren't speaking to, until the next evening.
+- Even in a wait, nobody stays past nine minutes until their doubt is settled. The Chancellor never
+  meets his shadow unless you've also given him the candle.
 - Whenever you're asked for a line, your listener is at the door, and no owner has more than four
-  minutes in hand.
+  minutes to spare.
 - Each keepsake starts with its shadow, is in just one place, and only moves toward its owner. You
   get one only from a shadow that's fond of you, and only one that you held counts as given back.
-  What the pocket-book, the ceremony and the ending say of them is only tested.
-- The Chancellor never meets his shadow unless you've given him the candle.
-- From any point of any game, you can still win. If his shadow has the candle, two remarks get it.
-  If you wait, you're asked for a line in the very minute that an owner next arrives, and ten
-  remarks then hold them, whatever they remember. That the lines for those remarks are heard as
-  they're meant is only tested, in each of their moods.
+- From any point of any game, you can still win, provided that your lines are heard as you mean
+  them. Two remarks at most get the candle from its shadow. You always get to speak in the minute
+  that an owner arrives, and ten remarks then hold them, whatever they remember. That the winning
+  lines are heard as they're meant is only tested, in every mood.
 
-Proved, of each kind of remark:
+Proved, of remarks to an owner:
 - Nobody stays ten minutes unless you've raised their subject, and then praised or reassured them.
-- An owner or a shadow who is offended stays so, even overnight, until you apologize, and an apology
-  always works. An owner never forgets what has bored them.
-- A remark wins or loses just the minutes that NOTES.md gives, within its limits. So a dull topic
-  costs one minute, and two ever after. Only an insult, a sore spot, a dull topic or a goodbye ever
-  shortens an owner's stay.
-- Once a line is found to be mixed, the owner asks again, and any tease or wait ends. Nothing else
-  about them changes: not their opinion of you, their doubt, their place in the tale or how long
-  they mean to stay.
+- An offended owner stays so, even overnight, until you apologize, and an apology always works.
+- A remark wins or loses the minutes that NOTES.md gives, within the limits given there. Only an
+  insult, a sore spot, a dull topic or a goodbye ever shortens an owner's stay.
+- An owner never forgets what has bored them. It costs one minute the first time, and two ever after.
+- A mixed line, with signs of both kindness and unkindness, makes them ask again, and ends any tease
+  or wait. It changes nothing else: not their opinion of you, their doubt, their place in the tale or
+  how long they mean to stay.
 - Nobody waits for you more than once a visit, or for more than three minutes, and your next remark
-  to them ends the wait. A line is heard as a request to wait only if someone else is at the door,
-  and the owner is neither offended nor in doubt. They then agree just the first time, and it
-  changes neither their opinion of you nor their place in the tale. Which lines ask is only tested,
-  and so is that those words never offend when they're heard as an ordinary remark.
+  to them ends the wait.
+- A line is heard as a request to wait only if someone else is at the door, and the owner is neither
+  offended nor in doubt. They agree the first time in a visit, and decline after that. Neither changes
+  their opinion of you or their place in the tale. That the same words never offend at other times is
+  only tested.
 - Just six remarks draw a tease, and it lapses with your next remark to them, or with the visit. It
-  never changes a line that they'd have followed anyway, and any line that it does change is heard
-  as their subject. Which lines take it up is only tested.
-- Every kindness makes an unoffended shadow fond, and only the first of a visit adds minutes. A
-  shadow that has its keepsake hands it over just when it's asked while fond, and asking doesn't
-  change how long it rests. Which lines ask, and which are kind, is only tested.
-- An owner takes their keepsake just when their doubt is settled in this visit, they aren't
-  offended, and you hold it and name it in a line that neither offends nor is mixed. That leaves
-  their tale and their opinion of you as they were. Otherwise, holding a keepsake changes no line
-  that they'd have followed. Which words name one, and that a puzzling line gets its hint, is only
-  tested.
+  changes only a line that would have puzzled them, and any line that it changes raises their subject.
+- An owner takes their keepsake if you hold it and name it, once their doubt is settled in this
+  visit. They never take it sooner, or while offended, or from a line that offends or is mixed.
+  Otherwise, holding a keepsake changes only a line that would have puzzled them. That such a line
+  then gets a hint about the keepsake is only tested.
+
+Proved, of one remark to a shadow. A line can hold several, such as a kindness and a request. That
+the game passes each remark on to these rules, even when there's just one, is only tested.
+- An offended shadow stays so, even overnight, until you apologize, and an apology always works.
+- Every kindness makes an unoffended shadow fond, and only the first of a visit adds minutes.
+- A shadow hands you its keepsake if you ask while it's fond of you, and never otherwise. Asking
+  doesn't change how long it rests.
 
 It's also proved that the game's own code can't crash, whatever you type, unless memory runs out or
 a counter overflows. That doesn't cover the libraries that it calls. That it finishes hearing every
