@@ -72,3 +72,92 @@ A shadow's rules are proved of `Shadow.respond`, but the game calls `Shadow.resp
 claims say much less. In a scratch copy where it never passed an insult on, so that no shadow could be
 offended, its claims and its callers', up to `Game.play`, were still proved. The code as committed is
 right.
+
+## 2027-01-06, at 8fc94d9 (a second look)
+This looked where the review above didn't: goodbyes, kindness to shadows, rude questions, refusals,
+later evenings and the endings. Seven more bugs, all in how a line is heard. None makes the game
+unwinnable. The code hasn't changed, so the four above still stand. Each input is a new game.
+
+### Bugs, worst first
+**1. A line about a goodbye sends the dignitary away, and some real goodbyes don't.**
+- Input: `goodbye`, `sandcastles`, `recipe`, `client`, `complaint`, `Your dome`, `rival`, `moat`,
+  `flag`. He says that the tide came. Answer `So you said goodbye to the castle`.
+- Right: he goes on with the tale, since in NOTES.md the subject counts as "go on". Nobody has said
+  goodbye to him, and by README.md nothing else in the line can shorten his stay.
+- Seen: "You hold the door wide", and he sweeps on at 7:18, a minute short of his shadow.
+- `You went to Latin without saying goodbye` loses the Chancellor, and `It's a good night for stars`
+  the Astronomer Royal.
+- The other way round, after `ducks`, `What a lovely story! Good night` gets the next passage, and a
+  shadow stays on after `How kind. Good night`. Neither line asks a question.
+
+**2. A shadow misses a plain kindness, and so keeps its keepsake.**
+- Input: `goodbye`, `goodbye`, `You must be tired of all those steps. Have a seat`,
+  `May I have the eggshell?`.
+- Right: you get the eggshell, with 5 to spare, as after a bare `Have a seat`. NOTES.md says that a
+  kindness always makes it fond, except in a line that asks only about its owner. This asks nothing.
+- Seen: it says what bores the Admiral, and then refuses with "Nobody ever says 'Have a seat' to me",
+  with 3 to spare.
+- `I hate to see you limp. Have a seat`, `You shouldn't be standing. Have a seat` and `Would you not
+  like a seat?` are missed too.
+- So is `Thank you, good night`. After that and `goodbye` seven times, it only nods on Tuesday, with 5
+  to spare, and refuses the eggshell. Said as two lines, the same words bring it back waving, with 6.
+
+**3. Friendly lines offend, even in words that a shadow has just supplied.**
+- Input: `goodbye` 15 times. On the way, the Astronomer's shadow says "She doesn't care for stars.
+  It's breakfast she thinks about." Tell her `I hear you don't care for stars. Tell me about breakfast`.
+- Right: her tale begins, with 4 to spare, as with "don't like stars". SPEC.md has you try the subject
+  that the shadow let slip, and nothing here is rude.
+- Seen: "You have just become a great deal more distant. You might say you are sorry", with 1 to spare.
+- After `ducks`, `Pomfret` and `mutiny`, `You were shut up in the shed for two days!` offends the
+  Admiral, where "locked in the shed" takes up her tale.
+- After `ducks`, so does `I don't think Mrs. Pomfret is silly`, though not without the dot in "Mrs."
+
+**4. Fair questions offend, and rude ones are rewarded.** NOTES.md says, "It's fair to ask whether
+someone else is ugly or dull, but a question excuses nothing that's aimed at the listener."
+- Input: `ducks`, `Do you know if Mrs Pomfret is ugly?`.
+- Right: she goes on, with 4 to spare, as she does for "Do you think".
+- Seen: she's offended, with 2 to spare. `Do you have an ugly duckling?` offends her too, and `Do you
+  know if she is pompous?` hurts her shadow.
+- Input: `ducks`, `Will you shut up?`.
+- Right: she's offended, with 2 to spare, as by `Shut up` or `Are you a fool?`.
+- Seen: it wins a minute and the next passage. So do `Why don't you shut up?`, `Can you go away?`,
+  `Are you a fraud?` and `Are you always this boring?`. A shadow isn't hurt by `Will you shut up?`.
+- `Aren't you pathetic!` only puzzles an owner or a shadow, though `You are pathetic` offends, and
+  NOTES.md says that such an opening denies nothing.
+
+**5. A line that's plainly for the shadow offends the Chancellor.** This is like bug 3 above, but here
+the name has its comma.
+- Input: `goodbye` three times, `hello`, `Shadow, does he like shadow puppets?`.
+- Right: you turn to the shadow, as `help` says, and as with `Shadow, does he like puppets?`.
+- Seen: "One does not say 'puppet' to a Chancellor", and he sweeps on, offended, at 7:20. `Shadow, can
+  you do a shadow rabbit?` goes to him too.
+
+**6. A flat refusal passes for an apology.**
+- Input: `ducks`, `You idiot`, `I refuse to say sorry`.
+- Right: she stays cold, as after `I won't say sorry`. NOTES.md says that a refusal alone mends nothing.
+- Seen: "Handsomely said", and she forgives you. So she does for `I'm not going to say sorry`, `I won't
+  say I'm sorry`, `Why should I say sorry?`, `I have nothing to apologize for` and `You owe me an apology`.
+
+**7. The Chancellor's right praise fails for want of a comma.** This one is slight.
+- Input: `goodbye` three times, `rabbit`, `Tilly`, `rash`, `bell`, `No you kept your word`.
+- Right: his doubt is settled, as by `No, you kept your word`, and as the Admiral's is by `No you were
+  brave`. The line has no sign of unkindness.
+- Seen: "I can't tell how you meant that", and the doubt stands. `No sir you kept your promise` fails too.
+
+### For the owner to decide
+- **A name between commas cuts off a "not".** In her doubt, `I do not, madam, think it ridiculous`
+  offends the Admiral. NOTES.md says both that a name is passed over and that a comma stops a "not".
+- **Only ' and ’ are apostrophes.** `I don´t think it ridiculous` offends her there, as does "don‘t".
+- **A line with two names goes whole to whoever wasn't listening.** After `goodbye`, `hello` and
+  `Shadow, hello`, `Shadow, good night. Architect, tell me about sandcastles` sends the Architect away.
+- **A sore spot has more words than the pocket-book gives.** It says only "tower", but `Do lean on my
+  stool` stings the Architect.
+- **Her full title bores the Admiral.** `Good evening, Admiral of the Fleet` is talk of the navy.
+- **A reproach can settle the Chancellor's doubt.** `You kept her waiting` and `You should have kept
+  your word` both delight him. README.md owns up to this kind of limit.
+
+### What else was tried, with no fault found
+- 27 whole games, one for each way of leaving the three optional keepsakes with the shadow, keeping
+  them or giving them back. The handovers at the ceremonies and the ending's count were right in each.
+- A game of 100,000 goodbyes, which is 12,500 evenings, in 3 s.
+- Play a line at a time through pipes and a terminal, Ctrl-D, a stray argument, and a folder as input.
