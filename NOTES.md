@@ -1,9 +1,7 @@
 # Notes
 
 ## Open questions about the spec
-- Should a wait carry someone into the tenth minute before their doubt is settled, or the Chancellor
-  without his candle? That would break rules 4 and 14, so it doesn't. They still agree, but they
-  leave at nine minutes, even in the middle of the wait, and the prompt counts down to that.
+None.
 
 ## Rules that must always hold
 1. A shadow arrives exactly ten minutes after its owner did, whoever I'm busy with.
@@ -54,6 +52,9 @@
 - A wait lasts for the minute in which you ask and the next two, even if the other caller goes. Your
   next line to them ends it, even an empty one or a second request, and is heard and timed as usual.
   `help` and `notes` use its minutes, and don't end it.
+- A wait never carries anyone past the nine-minute limit. Someone whose doubt isn't settled, or the
+  Chancellor without his candle, still agrees, but leaves at nine minutes, even in the middle of the
+  wait. The prompt counts down to that.
 - If a wait runs out, you're told that they're growing restless, unless they leave or meet their
   shadow just then.
 - Guests come nine minutes apart from 7:00, in an order that rotates, with the Chancellor last. The
@@ -78,7 +79,8 @@
 - It's fair to ask whether someone else is ugly or dull, but a question excuses nothing that's aimed
   at the listener. Other scoffing is mixed if it comes with a question or looks like one, as in "A
   mutiny? How absurd!" or "How boring!". A goodbye that comes with a question sends nobody away.
-- A "not" reaches six words ahead, not counting the likes of "at all". A comma or a dash stops it.
+- A "not" reaches six words ahead, not counting the likes of "at all". A comma or a dash stops it,
+  even a comma that only sets off a name. So "I do not, madam, think it ridiculous" offends.
 - An opening "isn't", "didn't" or the like denies nothing, however the line ends, and whether it's
   said to an owner or a shadow. So "Aren't you brave!" is the right praise, "Isn't your tower fine!"
   stings, "Aren't you a fool!" offends and "Isn't your dome ugly?" is mixed. One with no subject, as

@@ -638,3 +638,8 @@ test "talk of their job still bores, even with a kind word in it" {
   line = each("How is work?", "Is yours a good job?", "Do you have nice work?", "Not a good job")
   expect heard(line, telling(each(Dignitary.all), each(0, 1))) == :small_talk(:work)
 }
+
+test "a comma stops a 'not' even when it only sets off a name" {
+  expect heard("I do not, madam, think it ridiculous", doubting(:admiral)) == :insult
+  expect heard("I do not madam think it ridiculous", doubting(:admiral)) == :compliment
+}
