@@ -1229,3 +1229,41 @@ test "two can wait at once, and a wait's minutes count toward a meeting" {
   expect session.all.filter(text => text.contains("restless"))
     == ["The Chancellor is growing restless."]
 }
+
+test "the doubting Admiral is reassured by any plain denial of the mockery" {
+  var session = admiral_doubting()
+  session.say(
+    each(
+      "By no means ridiculous",
+      "In no way ridiculous",
+      "There's no reason to feel silly",
+      "You mustn't feel ridiculous",
+      "You needn't feel foolish",
+      "None of it is ridiculous",
+      "It's neither silly nor ridiculous",
+    )
+  )
+  expect session.last.contains("She searches your face for mockery")
+  expect session.last.ends_with("[7:05 | Admiral | held 5 of 10, 4 to spare]")
+}
+
+test "a denial of their pride leaves a doubt standing" {
+  var admiral = admiral_doubting(), praised = admiral_doubting(), chancellor = chancellor_doubting()
+  admiral.say(each("You are by no means brave", "No one would call you brave"))
+  expect admiral.game.guests[0].owner.is_doubting
+  expect admiral.last.ends_with("[7:05 | Admiral | held 5 of 10, 3 to spare]")
+
+  praised.say("Certainly not, madam, you were brave")
+  expect praised.last.contains("It did take some nerve")
+
+  chancellor.say("You are in no way honest")
+  expect chancellor.game.guests[2].owner.is_doubting
+  expect chancellor.last.ends_with(
+    "[7:23 | Chancellor | held 5 of 10, 3 to spare | also here: shadow]"
+  )
+}
+
+test "a shadow isn't hurt by an insult that's denied" {
+  session = after_goodbyes(2, ["No one thinks you are useless"])
+  expect session.game.guests[0].shadow.regard == :indifferent
+}
