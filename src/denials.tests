@@ -1,0 +1,67 @@
+// The other ways of saying "not", in every mood.
+import ./cast { Dignitary }
+import ./moods { every_mood, telling }
+import ./owner_hearing
+import ./remark { Remark }
+import ./script
+import ./shadow { Shadow }
+import ./shadow_hearing
+
+const denials: List<Text> = [
+  "by no means", "no way", "no reason", "no one", "none", "neither", "mustn't", "needn't",
+]
+
+// Returns lines with a _ in each kind of place where a "not" matters.
+fn frames(who: Dignitary) -> List<Text> {
+  part = script.of(who)
+  var lines: List<Text> = [
+    "_",
+    "_?",
+    "_ at all",
+    "_ really",
+    "Certainly _, you were wonderful",
+    "_, it's ridiculous",
+    "Wonderful? _ in the least",
+    "_ silly but wonderful",
+    "_ wonderful but silly",
+    "I _ like you",
+    "You did _ break your word",
+    "What must I _ say?",
+    "What does she _ like?",
+    "Silly or _",
+  ]
+  words: List<Text> = [
+    "ridiculous", "useless", "boring", "wonderful", "sorry", "goodbye", "go away", "a good job",
+  ]
+  for word in words + [part.pride.point, part.temper.sore_spot] {
+    lines.append(["_ {word}", "You are _ {word}", "It's _ at all {word}!", "{word} or _"])
+
+    // These fall on either side of its reach.
+    for gap in 4..=6 { lines.push("I _ {"very ".repeat(gap)}{word}") }
+  }
+
+  lines
+}
+
+test "an owner hears each denial as they would hear 'not'" {
+  who = each(Dignitary.all)
+  denial = each(denials)
+  for owner in every_mood(who) + [telling(who, 0).after(:personal_question, 0)] {
+    for frame in frames(who) {
+      line = frame.replace("_", denial)
+      expect (line, owner_hearing.interpret(Remark(line), owner))
+        == (line, owner_hearing.interpret(Remark(frame.replace("_", "not")), owner))
+    }
+  }
+}
+
+test "so does a shadow" {
+  who = each(Dignitary.all)
+  denial = each(denials)
+  shadow = Shadow().after([each(:listening, :kindness, :insult)], 0)
+  for frame in frames(who) {
+    line = frame.replace("_", denial)
+    expect (line, shadow_hearing.interpret(Remark(line), shadow, who))
+      == (line, shadow_hearing.interpret(Remark(frame.replace("_", "not")), shadow, who))
+  }
+}
