@@ -23,6 +23,8 @@ None.
 14. The Chancellor never meets his shadow unless I've given him the candle.
 15. Nobody waits for me more than once a visit, or for more than three minutes.
 16. Asking someone to wait never offends them.
+17. "By no means", "no way", "no reason", "no one", "none", "neither", "mustn't" and "needn't" each
+    deny just as "not" would, to an owner or a shadow.
 
 ## Other rules that a player would notice
 - `help`, `notes` and an empty line each take their minute. To keep that fair, the pocket-book opens
@@ -85,6 +87,8 @@ None.
   said to an owner or a shadow. So "Aren't you brave!" is the right praise, "Isn't your tower fine!"
   stings, "Aren't you a fool!" offends and "Isn't your dome ugly?" is mixed. One with no subject, as
   in "Wasn't very brave", is still a denial, and "Why aren't you brave?" is no praise.
+- "Mustn't" and "needn't" can open such a question too, so "Mustn't that have taken courage!" is
+  praise. To a shadow, a question such as "Which word mustn't be used?" asks for the sore spot.
 - A bare "Nonsense!" is mixed while they doubt, since it may mean "no". At other times it's an
   insult.
 - To a dignitary, "Good job", "Nice work", "Well done" and the like are just "Splendid", even within

@@ -53,6 +53,11 @@ that happens to have both sorts of word gets asked about. When it matters, say i
 Reassurance has a limit too. When someone fears that they look a fool, any "no" or "not" reassures
 them, unless it's the Chancellor. So "I don't know" passes for comfort.
 
+These rules go by keywords as well, and each has its limit:
+- **Denials.** "By no means", "no way", "no reason", "no one", "none", "neither", "mustn't" and
+  "needn't" deny just as "not" does: the next six words, up to a comma or other stop. The game
+  doesn't follow the sense, so "No one doubts your courage" is no praise.
+
 ## What's proved, and what's tested
 The proofs are about the clock, the timetable, and what each kind of remark does. They stop at the
 words. Whom a typed line calls, and whether it counts as praise, an insult, an apology, a request to
@@ -126,6 +131,7 @@ Only tested:
   then suggest will do, that a name doesn't change a remark, and that following a hint never
   offends. So are apologies and refusals, how far a "not" reaches, and what a question excuses. For
   each shadow, in each mood: what it takes each kind of line to mean.
+- For each owner and shadow, in each mood: each denial above is heard as "not" is.
 - For each dignitary, in each mood: a leading question praises as a plain one does, and "Good job"
   and its like are heard as "Splendid" is. For each tease, at each point of the tale: which replies
   take it up.

@@ -1,6 +1,6 @@
 // The other ways of saying "not", in every mood.
 import ./cast { Dignitary }
-import ./moods { every_mood, telling }
+import ./moods { doubting, every_mood, telling }
 import ./owner_hearing
 import ./remark { Remark }
 import ./script
@@ -8,7 +8,8 @@ import ./shadow { Shadow }
 import ./shadow_hearing
 
 const denials: List<Text> = [
-  "by no means", "no way", "no reason", "no one", "none", "neither", "mustn't", "needn't",
+  "by no means", "in no way", "no way", "no reason", "no one", "none", "neither", "mustn't",
+  "needn't",
 ]
 
 // Returns lines with a _ in each kind of place where a "not" matters.
@@ -63,5 +64,14 @@ test "so does a shadow" {
     line = frame.replace("_", denial)
     expect (line, shadow_hearing.interpret(Remark(line), shadow, who))
       == (line, shadow_hearing.interpret(Remark(frame.replace("_", "not")), shadow, who))
+  }
+}
+
+test "a 'mustn't' that asks denies nothing" {
+  leading = Remark("Mustn't that have taken courage{each("?", "!")}")
+  expect owner_hearing.interpret(leading, doubting(:admiral)) == :praise
+  for line in ["What mustn't I say?", "and what mustn't I do", "Which word mustn't be used?"] {
+    expect (line, shadow_hearing.interpret(Remark(line), Shadow(), :admiral))
+      == (line, [:question(:sore_spot)])
   }
 }

@@ -17,7 +17,15 @@ pub type Vocabulary {
 
 // The phrases are separated by commas. A plural in s needn't be listed.
 pub fn Vocabulary.new(phrases: Str) -> Vocabulary {
-  vocabulary_of(clauses_of(phrases).map(clause => clause.words))
+  vocabulary_of(clauses_of(phrases).flat_map(clause => spellings(clause.words)))
+}
+
+// "Mustn't" and "needn't" do for the "not" of any phrase. Unlike `other_nots`, they keep their own
+// spelling in a remark, since they can also ask, as in "Mustn't that have taken courage?"
+fn spellings(phrase: Words) -> List<Words> {
+  if not phrase.has("not") { return [phrase] }
+  nots: Words = ["not", "mustnt", "neednt"]
+  nots.map(spelling => phrase.map(word => if word == "not" { spelling } else { word }))
 }
 
 pub fn Vocabulary.plus(self, other: Vocabulary) -> Vocabulary {
@@ -49,6 +57,9 @@ const negations = plain_negations.plus(Vocabulary(`
   werent, havent, hasnt, hadnt, couldnt, shouldnt, cannot, far from, anything but, no need
   `))
 
+// A remark has "not" in place of each of these, so a vocabulary never lists them.
+const other_nots = Vocabulary("by no means, in no way, no way, no reason, no one, none, neither")
+
 // These only strengthen a negation.
 pub const emphases = Vocabulary(`
   at all, in the least, in the slightest, in any way, the least bit, a bit, one bit, for a moment,
@@ -78,7 +89,9 @@ const inversions = leading_questions.plus(other_contractions).followed_by(Vocabu
   you, your, it, that, this, the, these, those, they, he, she, we, people, anyone, everyone
   `))
 
-const other_contractions = Vocabulary("dont, wont, wouldnt, cant, couldnt, shouldnt")
+const other_contractions =
+  Vocabulary("dont, wont, wouldnt, cant, couldnt, shouldnt, mustnt, neednt")
+
 const lead_ins = Vocabulary("oh, ah, well, but, and, so, now, my")
 
 // Without a question mark, these are orders, or statements that have dropped their subject.
@@ -120,7 +133,14 @@ const fillers = emphases.plus(Vocabulary("that"))
 
 const dashes: List<Text> = [" - ", "--", "–", "—", "…"]
 
-pub fn Remark.new(line: Str) -> Remark { remark_of(clauses_of(line)) }
+pub fn Remark.new(line: Str) -> Remark {
+  var clauses = clauses_of(line)
+  for edit clause in clauses {
+    if clause.mentions(other_nots) { clause = clause.replacing(other_nots, "not") }
+  }
+
+  remark_of(clauses)
+}
 
 fn remark_of(take clauses: List<Clause>) -> Remark {
   is_question = clauses.any(clause => clause.has_question_mark)

@@ -13,8 +13,11 @@ const on_boredom =
 
 const on_sore_spot = Vocabulary(`
   offend, offense, offence, upset, angry, annoy, avoid, sore spot, sore point, touchy, sensitive,
-  insult, never say, not say, not to say, shouldnt, mustnt, not mention
+  insult, never say, not say, not to say, shouldnt, mustnt i, what i mustnt, not mention
   `)
+
+// Outside a question this is only a "not", as in "You mustn't feel useless".
+const prohibitions = Vocabulary("mustnt")
 
 const on_subject = Vocabulary(`
   like, love, enjoy, interest, interested, subject, hobby, hobbies, talk about, favorite, favourite,
@@ -114,7 +117,9 @@ fn meaning(remark: Remark, shadow: Shadow, who: Dignitary) -> Move {
   }
 
   if remark.mentions(on_boredom) { return :question(:boredom) }
-  if remark.mentions(on_sore_spot) or remark.mentions(part.temper.sore_words) {
+  if remark.mentions(on_sore_spot)
+      or remark.mentions(part.temper.sore_words)
+      or remark.clauses.any(clause => asks_what_is_forbidden(clause)) {
     return :question(:sore_spot)
   }
 
@@ -127,6 +132,10 @@ fn meaning(remark: Remark, shadow: Shadow, who: Dignitary) -> Move {
   if phrases.is_encouraging(remark) or remark.mentions(phrases.greetings) { return :listening }
   if remark.is_only(Vocabulary("shadow")) { return :listening }
   :unclear
+}
+
+fn asks_what_is_forbidden(clause: Clause) -> Bool {
+  clause.is_question() and clause.mentions(prohibitions) and not clause.is_only(prohibitions)
 }
 
 // A shadow invites you to ask what its owner finds boring, so that word alone doesn't hurt it.
