@@ -1267,3 +1267,35 @@ test "a shadow isn't hurt by an insult that's denied" {
   session = after_goodbyes(2, ["No one thinks you are useless"])
   expect session.game.guests[0].shadow.regard == :indifferent
 }
+
+test "an offer of a seat earns the eggshell, whatever else the line seems to ask" {
+  offer = each(
+    "You must be tired of all those steps. Have a seat",
+    "I hate to see you limp. Have a seat",
+    "You shouldn't be standing. Have a seat",
+    "Would you not like a seat?",
+    "Have a seat. What is she proud of?",
+  )
+  var session = after_goodbyes(2, [offer])
+  expect session.last.contains("You give it the stool")
+  expect session.last.contains("Her courage") == offer.contains("proud")
+  session.say("May I have the eggshell?")
+  expect session.game.carried() == [:admiral]
+  expect session.last.ends_with("[7:12 | Admiral's shadow | 5 to spare]")
+}
+
+test "thanks beside a question still don't earn it" {
+  session = after_goodbyes(2, ["Thanks. What must I never say?", "May I have the eggshell?"])
+  expect session.last.contains("A bit of kindness first")
+}
+
+test "a shadow remembers the thanks that came with a goodbye" {
+  var session = after_goodbyes(2, ["Thank you, good night"])
+  expect session.last.contains("7:11. The Admiral's shadow limps indoors")
+  expect session.last.ends_with("[7:18 | Chancellor | held 0 of 10, 3 to spare]")
+  for _ in 0..7 { session.say("goodbye") }
+  expect session.last.contains("has been waving ever since")
+  expect session.last.ends_with("[7:19 | Admiral's shadow | 6 to spare]")
+  session.say("May I have the eggshell?")
+  expect session.game.carried() == [:admiral]
+}
