@@ -25,6 +25,7 @@ None.
 16. Asking someone to wait never offends them.
 17. "By no means", "no way", "no reason", "no one", "none", "neither", "mustn't" and "needn't" each
     deny just as "not" would, to an owner or a shadow.
+18. An unoffended shadow that I offer a seat, with no insult, is fond of me afterward.
 
 ## Other rules that a player would notice
 - `help`, `notes` and an empty line each take their minute. To keep that fair, the pocket-book opens
@@ -119,8 +120,10 @@ None.
   One that has parted with it says who has it. Asking doesn't change how long it rests.
 - In a line that asks for a keepsake, an apology that's owed or else a kindness counts first, and a
   goodbye or a question about the owner counts afterward. A line that insults asks for nothing.
-- A kind word doesn't count in a line that asks a shadow only about its owner. So "Thanks. What must
-  I never say?" is just a question, and makes nobody fond.
+- Except for an offer of a seat, a kind word doesn't count in a line that asks a shadow only about
+  its owner. So "Thanks. What must I never say?" is just a question, and makes nobody fond.
+- Beside an offer of a seat, sympathy asks nothing, so "You must be tired of all those steps" draws
+  no secret. A line that mends an offense only mends it, even with a seat or a goodbye in it.
 - You can carry several keepsakes, and keep them overnight. None is ever taken back.
 - Once their doubt is settled in this visit, any line that names their keepsake gives it back, if
   you have it, even "You can't have the candle". That comes before any other meaning, unless the

@@ -57,6 +57,11 @@ These rules go by keywords as well, and each has its limit:
 - **Denials.** "By no means", "no way", "no reason", "no one", "none", "neither", "mustn't" and
   "needn't" deny just as "not" does: the next six words, up to a comma or other stop. The game
   doesn't follow the sense, so "No one doubts your courage" is no praise.
+- **Kindness to a shadow.** An offer of a seat counts in any line that doesn't insult, and a question
+  about the owner is answered afterward. Any kindness counts before a goodbye in the same line. An
+  offended shadow wants its apology first. An offer is "sit", "seat", "stool", "chair" or "be
+  seated", except in a question about the owner, such as "Is she too proud to sit?". So "I won't let
+  you sit" passes for one, and "Take a pew" doesn't.
 
 ## What's proved, and what's tested
 The proofs are about the clock, the timetable, and what each kind of remark does. They stop at the
@@ -132,6 +137,8 @@ Only tested:
   offends. So are apologies and refusals, how far a "not" reaches, and what a question excuses. For
   each shadow, in each mood: what it takes each kind of line to mean.
 - For each owner and shadow, in each mood: each denial above is heard as "not" is.
+- For each shadow: an offer of a seat makes it fond beside any of its own words, any kind of question
+  or generated text, and a kindness counts before a goodbye.
 - For each dignitary, in each mood: a leading question praises as a plain one does, and "Good job"
   and its like are heard as "Splendid" is. For each tease, at each point of the tale: which replies
   take it up.

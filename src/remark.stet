@@ -177,6 +177,10 @@ pub fn Remark.reworded(self, reword: fn(Clause) -> Clause) -> Remark {
   remark_of(@clauses.map(reword))
 }
 
+pub fn Remark.without_clauses(self, is_left_out: fn(Clause) -> Bool) -> Remark {
+  remark_of(@clauses.filter(clause => not is_left_out(clause)))
+}
+
 // Puts this word in place of each of the phrases.
 pub fn Clause.replacing(self, vocabulary: Vocabulary, word: Str) -> Clause {
   var words = Words(), at: Size = 0

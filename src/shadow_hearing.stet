@@ -3,8 +3,8 @@ import ./caller { Caller }
 import ./cast { Dignitary }
 import ./phrases
 import ./remark { Clause, Remark, Vocabulary }
-import ./script
-import ./shadow { Move, Shadow }
+import ./script { Script }
+import ./shadow { Move, Secret, Shadow }
 
 const on_pride = Vocabulary("proud, pride, vain, vanity, flatter, praise, compliment, reassure")
 
@@ -29,10 +29,20 @@ const on_itself = Vocabulary(`
   do you mind, do you feel, lonely, late
   `)
 
-const kindnesses = Vocabulary(`
-  sit, seat, stool, chair, rest, tea, water, drink, feet, foot, footsore, blister, tired, weary,
-  exhausted, thank, poor, how are you, are you all right, are you alright, are you ok, are you well
-  `)
+const seats = Vocabulary("sit, seat, stool, chair, be seated")
+
+const kindnesses = seats.plus(Vocabulary(`
+  rest, tea, water, drink, feet, foot, footsore, blister, tired, weary, exhausted, thank, poor,
+  how are you, are you all right, are you alright, are you ok, are you well
+  `))
+
+// With one of these, even a question about the owner offers its seat to the shadow.
+const invitations = Vocabulary("you, have a, take a, take the, take my, sit down, be seated")
+
+const third_person = Vocabulary("he, hes, him, his, she, shes, her")
+const second_person = Vocabulary("you, youre, your")
+const asking = Vocabulary("what, tell me")
+const offering = Vocabulary("would you like, would you not like")
 
 // These turn "boring" into a complaint, unless it comes in one of the inquiries.
 const complaints = Vocabulary(`
@@ -74,21 +84,61 @@ pub fn interpret(remark: Remark, shadow: Shadow, who: Dignitary) -> List<Move> {
   moves_in(remark, shadow, who)
 }
 
-// A remark makes one move, unless it asks for the keepsake. Then whatever would soften the shadow
-// counts first.
+// A remark makes one move, unless it asks for the keepsake, offers a seat or says goodbye. Then
+// whatever would soften the shadow counts first.
 fn moves_in(remark: Remark, shadow: Shadow, who: Dignitary) -> List<Move> {
   move = meaning(remark, shadow, who)
-  if move == :insult or not is_request(remark, shadow, who) { return [move] }
+  if move == :insult { return [move] }
+  has_request = is_request(remark, shadow, who)
+  has_offer = shadow.regard != :offended and offers_seat(remark, script.of(who))
+  if not has_request and not has_offer and move != :farewell { return [move] }
   var moves = List<Move>()
   if move == :apology {
     moves.push(:apology)
-  } else if shadow.regard != :offended and is_kind(remark) {
+  } else if has_offer or (shadow.regard != :offended and is_kind(remark)) {
     moves.push(:kindness)
   }
 
-  moves.push(:request)
-  if move is :question(_) | :farewell { moves.push(move) }
+  if has_request { moves.push(:request) }
+  if has_offer and move != :farewell {
+    if question_beside_offer(remark, script.of(who)) is some(question) { moves.push(question) }
+  } else if move is :question(_) | :farewell {
+    moves.push(move)
+  }
+
   moves
+}
+
+// "Is she too proud to sit?" offers nothing.
+fn offers_seat(remark: Remark, part: Script) -> Bool {
+  remark.clauses.any(clause => {
+    clause.mentions(seats)
+      and (clause.mentions(invitations) or not (clause.is_question() and names_owner(clause, part)))
+  })
+}
+
+// The "like" of "Would you like a seat?" and the "tired of" of "You must be tired of walking" ask
+// nothing about the owner.
+fn question_beside_offer(remark: Remark, part: Script) -> Move? {
+  rest = remark
+    .without_clauses(clause => is_about_shadow(clause) and not inquires(clause, part))
+    .reworded(clause => clause.without(offering))
+  if secret_in(rest, part) is some(secret) { return :question(secret) }
+  questions = rest.without_clauses(clause => not (clause.is_question() or inquires(clause, part)))
+  topic = try topic_in(questions, part)
+  if topic == :question_on_itself { none } else { topic }
+}
+
+fn is_about_shadow(clause: Clause) -> Bool {
+  clause.mentions(kindnesses) or (clause.mentions(second_person) and not clause.is_question())
+}
+
+fn inquires(clause: Clause, part: Script) -> Bool {
+  clause.mentions(asking) or names_owner(clause, part)
+}
+
+fn names_owner(clause: Clause, part: Script) -> Bool {
+  clause.mentions(third_person) or clause.mentions(part.manner.names)
 }
 
 fn is_request(remark: Remark, shadow: Shadow, who: Dignitary) -> Bool {
@@ -112,26 +162,33 @@ fn meaning(remark: Remark, shadow: Shadow, who: Dignitary) -> Move {
   if shadow.regard == :offended and phrases.is_apology(remark) { return :apology }
   if is_hurtful(remark) { return :insult }
   if phrases.is_farewell(remark) { return :farewell }
-  if remark.mentions(on_pride) or remark.mentions(part.pride.praise_words) {
-    return :question(:pride)
-  }
-
-  if remark.mentions(on_boredom) { return :question(:boredom) }
-  if remark.mentions(on_sore_spot)
-      or remark.mentions(part.temper.sore_words)
-      or remark.clauses.any(clause => asks_what_is_forbidden(clause)) {
-    return :question(:sore_spot)
-  }
-
+  if secret_in(remark, part) is some(secret) { return :question(secret) }
   if remark.mentions(kindnesses) { return :kindness }
-  if remark.mentions(part.tale.subject_words) { return :question_on_subject }
-  if remark.mentions(part.manner.work_words) { return :question(:boredom) }
-  if remark.mentions(on_itself) { return :question_on_itself }
-  if remark.mentions(on_subject) { return :question_on_subject }
+  if topic_in(remark, part) is some(topic) { return topic }
   if remark.suggests(phrases.compliments) or phrases.is_apology(remark) { return :kindness }
   if phrases.is_encouraging(remark) or remark.mentions(phrases.greetings) { return :listening }
   if remark.is_only(Vocabulary("shadow")) { return :listening }
   :unclear
+}
+
+fn secret_in(remark: Remark, part: Script) -> Secret? {
+  if remark.mentions(on_pride) or remark.mentions(part.pride.praise_words) { return :pride }
+  if remark.mentions(on_boredom) { return :boredom }
+  if remark.mentions(on_sore_spot)
+      or remark.mentions(part.temper.sore_words)
+      or remark.clauses.any(clause => asks_what_is_forbidden(clause)) {
+    return :sore_spot
+  }
+
+  none
+}
+
+fn topic_in(remark: Remark, part: Script) -> Move? {
+  if remark.mentions(part.tale.subject_words) { return :question_on_subject }
+  if remark.mentions(part.manner.work_words) { return :question(:boredom) }
+  if remark.mentions(on_itself) { return :question_on_itself }
+  if remark.mentions(on_subject) { return :question_on_subject }
+  none
 }
 
 fn asks_what_is_forbidden(clause: Clause) -> Bool {
