@@ -1299,3 +1299,10 @@ test "a shadow remembers the thanks that came with a goodbye" {
   session.say("May I have the eggshell?")
   expect session.game.carried() == [:admiral]
 }
+
+test "a shadow doesn't tell a secret twice over, or invite a question as it leaves" {
+  asked = after_goodbyes(2, ["Have a seat", "Have a seat. What is she proud of?"])
+  expect asked.last.count("Her courage") == 1
+  thanked = after_goodbyes(2, ["Thank you, good night"])
+  expect thanked.last.contains("That's seamanlike") and not thanked.last.contains("It leans closer")
+}

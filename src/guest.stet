@@ -208,5 +208,5 @@ pub fn Guest.tell_shadow(edit self, remark: Remark, minute: Size) -> Text {
   moves = shadow_hearing.interpret(remark, @shadow, @who())
   replies = @shadow.respond_to_all(moves, minute - @arrives - shadow_delay)
   for reply in replies { @notes.note_shadow(reply, @who()) }
-  replies.map(reply => shadow_speech.answer(reply, @shadow, @owner)).join("\n\n")
+  shadow_speech.answer_all(replies, @shadow, @owner)
 }

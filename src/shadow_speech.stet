@@ -74,6 +74,20 @@ fn advice(owner: Owner) -> Text {
   }
 }
 
+// Puts its replies to one remark together. It invites no question on its way indoors.
+pub fn answer_all(take replies: List<Reply>, shadow: Shadow, owner: Owner) -> Text {
+  replies.dedup()  // A second kindness may draw the very secret that the remark goes on to ask for.
+  paragraphs = replies.map(reply => {
+    if reply == :is_comforted and replies.has(:takes_leave) {
+      script.of(owner.who).shadow.comforted
+    } else {
+      answer(reply, shadow, owner)
+    }
+  })
+
+  paragraphs.join("\n\n")
+}
+
 // `shadow` is as the remark left it.
 pub fn answer(reply: Reply, shadow: Shadow, owner: Owner) -> Text {
   who = owner.who
