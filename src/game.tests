@@ -1306,3 +1306,25 @@ test "a shadow doesn't tell a secret twice over, or invite a question as it leav
   thanked = after_goodbyes(2, ["Thank you, good night"])
   expect thanked.last.contains("That's seamanlike") and not thanked.last.contains("It leans closer")
 }
+
+test "talk about a goodbye sends nobody away" {
+  var session = after_goodbyes(1, ["sandcastles", "recipe", "client", "complaint", "Your dome"])
+  session.say_all(["rival", "moat", "flag", "So you said goodbye to the castle"])
+  expect session.last.ends_with(
+    "[7:18 | Royal Architect | held 9 of 10, 4 to spare | also here: chancellor]"
+  )
+  expect after_goodbyes(15, ["It's a good night for stars"]).last
+    == after_goodbyes(15, ["It's a night for stars"]).last
+}
+
+test "an exclamation keeps nobody from leaving" {
+  goodbye = each("What a lovely story! Good night", "well goodbye then", "Have a good night")
+  session = after(["ducks", goodbye])
+  expect session.last.contains("7:02. The Admiral sweeps on")
+  expect session.last.ends_with("[7:09 | Royal Architect | held 0 of 10, 3 to spare]")
+}
+
+test "nor does it keep a shadow" {
+  session = after_goodbyes(2, ["How kind. Good night"])
+  expect session.last.contains("7:11. The Admiral's shadow limps indoors")
+}
