@@ -81,7 +81,8 @@ None.
   refusal. A refusal alone, as in "I will never apologize", mends nothing.
 - It's fair to ask whether someone else is ugly or dull, but a question excuses nothing that's aimed
   at the listener. Other scoffing is mixed if it comes with a question or looks like one, as in "A
-  mutiny? How absurd!" or "How boring!". A goodbye that comes with a question sends nobody away.
+  mutiny? How absurd!" or "How boring!". A goodbye that comes with a question sends nobody away,
+  even if the question ends in "?!".
 - A "not" reaches six words ahead, not counting the likes of "at all". A comma or a dash stops it,
   even a comma that only sets off a name. So "I do not, madam, think it ridiculous" offends.
 - An opening "isn't", "didn't" or the like denies nothing, however the line ends, and whether it's

@@ -62,6 +62,11 @@ These rules go by keywords as well, and each has its limit:
   offended shadow wants its apology first. An offer is "sit", "seat", "stool", "chair" or "be
   seated", except in a question about the owner, such as "Is she too proud to sit?". So "I won't let
   you sit" passes for one, and "Take a pew" doesn't.
+- **Goodbyes.** The words aren't a goodbye straight after "said" or "saying", or in "a good night
+  for", and the line means what the rest of it means. So "I said goodbye!" sends nobody away, while
+  "You waved goodbye" and "You said, goodbye" still do. A question keeps someone from leaving, but
+  not a sentence that ends in "!" or ".". So "How kind. Good night" is a goodbye, and "How kind, good
+  night" isn't.
 
 ## What's proved, and what's tested
 The proofs are about the clock, the timetable, and what each kind of remark does. They stop at the
@@ -136,7 +141,8 @@ Only tested:
   then suggest will do, that a name doesn't change a remark, and that following a hint never
   offends. So are apologies and refusals, how far a "not" reaches, and what a question excuses. For
   each shadow, in each mood: what it takes each kind of line to mean.
-- For each owner and shadow, in each mood: each denial above is heard as "not" is.
+- For each owner and shadow, in each mood: each denial above is heard as "not" is, talk about a
+  goodbye means what the rest of it means, and only a real question keeps them from leaving.
 - For each shadow: an offer of a seat makes it fond beside any of its own words, any kind of question
   or generated text, and a kindness counts before a goodbye.
 - For each dignitary, in each mood: a leading question praises as a plain one does, and "Good job"

@@ -65,8 +65,9 @@ fn meaning(remark: Remark, owner: Owner, has_company: Bool) -> Move {
   }
 
   // A tease only rescues a remark that would have puzzled them.
-  move = usual_meaning(phrases.with_plain_cheers(remark) else remark, owner)
-  if move == :unclear and takes_up_tease(remark, owner) { :subject } else { move }
+  plain = phrases.without_false_alarms(remark) else remark
+  move = usual_meaning(phrases.with_plain_cheers(plain) else plain, owner)
+  if move == :unclear and takes_up_tease(plain, owner) { :subject } else { move }
 }
 
 // However the keywords fall, a tease changes no remark that they'd have followed without it. If it

@@ -9,7 +9,13 @@ pub const greetings = Vocabulary(`
   `)
 
 const farewells =
-  Vocabulary("goodbye, good bye, bye, farewell, goodnight, good night, see you later")
+  Vocabulary("goodbye, good bye, bye bye, bye, farewell, goodnight, good night, see you later")
+
+// These only talk about a goodbye, or about the night.
+const reporting = Vocabulary("said, saying")
+const fit_nights = Vocabulary("a good night for, a goodnight for")
+
+const false_alarms = reporting.followed_by(farewells).plus(fit_nights)
 
 pub const weather = Vocabulary(`
   weather, rain, raining, rainy, wind, windy, cold, chilly, warm, snow, fog, foggy, cloud, cloudy,
@@ -130,7 +136,21 @@ pub const dullness = Vocabulary("boring, dull")
 pub const mockery = ridicule.plus(dullness)
 pub const abuse = insults.plus(mockery).plus(dismissals)
 
-pub fn is_farewell(remark: Remark) -> Bool { remark.affirms(farewells) and not remark.is_question }
+// A question keeps them from leaving, but "What a lovely story!" only opens like one.
+pub fn is_farewell(remark: Remark) -> Bool {
+  if not remark.affirms(farewells) { return false }
+  not (remark.is_question
+    and remark.without_clauses(clause => clause.is_in_closed_sentence).is_question)
+}
+
+// Returns the remark without the words that only look like a goodbye, or none if it has no such
+// words.
+pub fn without_false_alarms(remark: Remark) -> Remark? {
+  if not remark.mentions(false_alarms) { return none }
+  remark.reworded(clause => {
+    clause.replacing(farewells, "", after: reporting).replacing(fit_nights, "a night for")
+  })
+}
 
 pub fn is_request_to_wait(remark: Remark) -> Bool {
   remark.is_just(requests_to_wait, apart_from: "please")

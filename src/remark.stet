@@ -5,7 +5,11 @@ import unicode
 type Words = List<Text>
 
 // The words between two stops. Only a question mark by itself makes a clause with no words.
-pub type Clause { words: Words, pub readonly has_question_mark: Bool }
+pub type Clause {
+  words: Words,
+  pub readonly has_question_mark: Bool,
+  pub readonly is_in_closed_sentence: Bool,  // Its sentence ends in "." or "!".
+}
 
 pub type Remark { pub readonly clauses: List<Clause>, pub readonly is_question: Bool }
 
@@ -157,6 +161,7 @@ pub fn Remark.without_names(self, names: Vocabulary) -> Remark {
       clauses.push(rest)
     } else if clause.has_question_mark and edit clauses.last() is some(previous) {
       previous.has_question_mark = true  // "Ducks, Admiral?" is still a question.
+      previous.is_in_closed_sentence = false
     }
   }
 
@@ -167,7 +172,7 @@ pub fn Remark.without_names(self, names: Vocabulary) -> Remark {
 pub fn Remark.after_name(self, names: Vocabulary) -> Remark? {
   first = try @clauses.first()
   name = try names.phrase_at(first.words, 0)
-  rest = Clause { words: first.words[name.size..], has_question_mark: first.has_question_mark }
+  rest = first.with_words(first.words[name.size..])
   var clauses = copy @clauses
   if rest.words.is_empty() { _ = clauses.remove(0) } else { clauses[0] = rest }
   remark_of(clauses)
@@ -181,12 +186,27 @@ pub fn Remark.without_clauses(self, is_left_out: fn(Clause) -> Bool) -> Remark {
   remark_of(@clauses.filter(clause => not is_left_out(clause)))
 }
 
-// Puts this word in place of each of the phrases.
-pub fn Clause.replacing(self, vocabulary: Vocabulary, word: Str) -> Clause {
+fn Clause.with_words(self, take words: Words) -> Clause {
+  Clause {
+    words,
+    has_question_mark: @has_question_mark,
+    is_in_closed_sentence: @is_in_closed_sentence,
+  }
+}
+
+// Puts these words in place of each of the phrases, or just of those that come straight `after`
+// one of some others.
+pub fn Clause.replacing(
+  self,
+  vocabulary: Vocabulary,
+  replacement: Str,
+  after: read Vocabulary? = none,
+) -> Clause {
   var words = Words(), at: Size = 0
   while at < @words.size {
-    if vocabulary.phrase_at(@words, at) is some(phrase) {
-      words.push(word)
+    if vocabulary.phrase_at(@words, at) is some(phrase)
+        and (after is none or after?.phrase_ending(@words[..at]) is not none) {
+      for word in replacement.words() { words.push(word) }
       at += phrase.size
     } else {
       words.push(@words[at])
@@ -194,7 +214,7 @@ pub fn Clause.replacing(self, vocabulary: Vocabulary, word: Str) -> Clause {
     }
   }
 
-  Clause { words, has_question_mark: @has_question_mark }
+  @with_words(words)
 }
 
 // Leaves out these phrases, with any honorifics before them.
@@ -210,7 +230,7 @@ pub fn Clause.without(self, vocabulary: Vocabulary) -> Clause {
     }
   }
 
-  Clause { words: kept, has_question_mark: @has_question_mark }
+  @with_words(kept)
 }
 
 pub fn Remark.is_silence(self) -> Bool { @clauses.is_empty() }
@@ -279,7 +299,7 @@ pub fn Clause.suggests(self, vocabulary: Vocabulary) -> Bool {
 // Like `suggests`, but "Why isn't it silly?" raises "silly" too.
 pub fn Clause.raises(self, vocabulary: Vocabulary) -> Bool {
   if not @has_question_mark or @words.first() != "why" { return @suggests(vocabulary) }
-  Clause { words: @words[1..], has_question_mark: true }.suggests(vocabulary)
+  @with_words(@words[1..]).suggests(vocabulary)
 }
 
 // Returns the words after the negation that opens a leading question, or else all of them.
@@ -423,12 +443,17 @@ fn clauses_of(text: Str) -> List<Clause> {
   var clauses = List<Clause>()
   stretches = plain.split('?').list()
   for place, stretch in stretches {
-    parts = unicode.split_where(stretch, c => c is ',' | '.' | ';' | ':' | '!')
-    for at, part in parts {
-      words = words_of(part)
-      has_question_mark = at == parts.size - 1 and place < stretches.size - 1
-      if has_question_mark or not words.is_empty() {
-        clauses.push(Clause { words, has_question_mark })
+    sentences = unicode.split_where(stretch, c => c is '.' | '!')
+    for number, sentence in sentences {
+      is_in_closed_sentence = number < sentences.size - 1
+      is_asked = not is_in_closed_sentence and place < stretches.size - 1
+      parts = unicode.split_where(sentence, c => c is ',' | ';' | ':')
+      for at, part in parts {
+        words = words_of(part)
+        has_question_mark = is_asked and at == parts.size - 1
+        if has_question_mark or not words.is_empty() {
+          clauses.push(Clause { words, has_question_mark, is_in_closed_sentence })
+        }
       }
     }
   }

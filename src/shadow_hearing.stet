@@ -86,7 +86,8 @@ pub fn interpret(remark: Remark, shadow: Shadow, who: Dignitary) -> List<Move> {
 
 // A remark makes one move, unless it asks for the keepsake, offers a seat or says goodbye. Then
 // whatever would soften the shadow counts first.
-fn moves_in(remark: Remark, shadow: Shadow, who: Dignitary) -> List<Move> {
+fn moves_in(spoken: Remark, shadow: Shadow, who: Dignitary) -> List<Move> {
+  remark = phrases.without_false_alarms(spoken) else spoken
   move = meaning(remark, shadow, who)
   if move == :insult { return [move] }
   has_request = is_request(remark, shadow, who)
