@@ -1328,3 +1328,25 @@ test "nor does it keep a shadow" {
   session = after_goodbyes(2, ["How kind. Good night"])
   expect session.last.contains("7:11. The Admiral's shadow limps indoors")
 }
+
+test "a request to wait reaches the Architect with no comma by his name" {
+  request =
+    each("One moment please Architect", "Just a minute Architect", "Please Architect, one moment")
+  session = after(["goodbye", "hello", "Shadow, have a seat", request])
+  expect session.last.contains("Every good design has a gap")
+  expect session.last.ends_with(
+    "[7:12 | Royal Architect | held 3 of 10, 1 to spare | also here: shadow]"
+  )
+}
+
+test "so does a goodbye, thanks or a seat reach the shadow, but not talk about it" {
+  dismissed = after(["goodbye", "hello", "good night shadow"])
+  expect dismissed.last.contains("7:11. The Admiral's shadow limps indoors")
+  expect dismissed.last.ends_with("[7:11 | Royal Architect | held 2 of 10, 1 to spare]")
+
+  comforted = after(["goodbye", "hello", each("Thank you shadow", "Have a seat shadow")])
+  expect comforted.last.ends_with("[7:11 | Admiral's shadow | 6 to spare | also here: architect]")
+
+  asked = after(["goodbye", "hello", "Have you met your shadow"])
+  expect asked.last.contains("I put shadows in all my drawings")
+}
