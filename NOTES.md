@@ -26,6 +26,8 @@ None.
 17. "By no means", "no way", "no reason", "no one", "none", "neither", "mustn't" and "needn't" each
     deny just as "not" would, to an owner or a shadow.
 18. An unoffended shadow that I offer a seat, with no insult, is fond of me afterward.
+19. A line that's only a request to wait, a goodbye, thanks or an offer of a seat, apart from "please"
+    and the name of someone at the door, means the same with or without its commas.
 
 ## Other rules that a player would notice
 - `help`, `notes` and an empty line each take their minute. To keep that fair, the pocket-book opens

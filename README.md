@@ -67,6 +67,10 @@ These rules go by keywords as well, and each has its limit:
   "You waved goodbye" and "You said, goodbye" still do. A question keeps someone from leaving, but
   not a sentence that ends in "!" or ".". So "How kind. Good night" is a goodbye, and "How kind, good
   night" isn't.
+- **Short lines.** A line that's only a request to wait, a goodbye, thanks or an offer of a seat,
+  apart from "please" and a name, goes to the one named, wherever the name comes and with or without
+  commas. It has to be just one of those, in a usual wording. In any other line, put the name first
+  or set it off with a comma: "Thank you and good night shadow" goes to whoever is listening.
 
 ## What's proved, and what's tested
 The proofs are about the clock, the timetable, and what each kind of remark does. They stop at the
@@ -143,6 +147,8 @@ Only tested:
   each shadow, in each mood: what it takes each kind of line to mean.
 - For each owner and shadow, in each mood: each denial above is heard as "not" is, talk about a
   goodbye means what the rest of it means, and only a real question keeps them from leaving.
+- For each owner and shadow: a short line calls whoever it names, and means the same wherever the
+  name and the commas come.
 - For each shadow: an offer of a seat makes it fond beside any of its own words, any kind of question
   or generated text, and a kindness counts before a goodbye.
 - For each dignitary, in each mood: a leading question praises as a plain one does, and "Good job"

@@ -1,5 +1,6 @@
 // Someone who is at the door now, and how the player turns to them.
 import ./cast { Dignitary }
+import ./phrases
 import ./remark { Remark, Vocabulary }
 import ./script
 
@@ -34,5 +35,7 @@ pub fn Caller.names(self) -> Vocabulary {
 }
 
 pub fn Caller.is_called_by(self, remark: Remark) -> Bool {
-  remark.calls(@names()) and (@form == :owner or not remark.mentions(shadow_games))
+  names = @names()
+  if remark.calls(names) { return @form == :owner or not remark.mentions(shadow_games) }
+  remark.mentions(names) and phrases.as_short_line(remark, names) is not none
 }

@@ -54,6 +54,7 @@ fn empty_handed(remark: Remark, owner: Owner, has_company: Bool) -> Move {
   claim result is not :keepsake(_)
 
   names = script.of(owner.who).manner.names.plus(phrases.courtesy_titles)
+  if phrases.as_short_line(remark, names) is some(line) { return meaning(line, owner, has_company) }
   if not remark.mentions(names) { return meaning(remark, owner, has_company) }
   rest = remark.without_names(names)
   if rest.is_silence() { :greeting } else { meaning(rest, owner, has_company) }

@@ -40,6 +40,35 @@ pub const delays =
 const requests_to_wait =
   Vocabulary("one moment, just a moment, just a minute, excuse me, bear with me")
 
+const thanks = Vocabulary(`
+  thanks, thank you, many thanks, thanks a lot, thanks very much, thanks so much,
+  thank you very much, thank you so much, thank you kindly
+  `)
+
+pub const seats = Vocabulary("seat, stool, chair")
+const some_seat = seats.plus(Vocabulary("a, the, my, this").followed_by(seats))
+
+const sitting = Vocabulary("sit, sit down, sit here, be seated")
+  .plus(Vocabulary("have, take").followed_by(some_seat))
+
+const urging_to = Vocabulary(`
+  do, come, come and, you can, you may, will you, wont you, why not, why dont you,
+  would you like to, would you care to
+  `)
+
+const tempting_with =
+  Vocabulary("would you like, would you not like, would you care for, do you want, here is, heres")
+
+const offers_of_seat =
+  sitting.plus(urging_to.followed_by(sitting)).plus(tempting_with.followed_by(some_seat))
+
+// A line that's just one of these can only have a name in it to say whom it's for.
+const short_lines = requests_to_wait
+  .plus(farewells)
+  .plus(Vocabulary("have a good night"))
+  .plus(thanks)
+  .plus(offers_of_seat)
+
 const encouragements = Vocabulary(`
   go on, carry on, continue, more, tell me, and then, then what, next, really, yes, indeed, i see,
   listening, oh, ah, wow, gosh, goodness, heavens, haha, ha, sorry, poor, interesting, funny, ok,
@@ -154,6 +183,13 @@ pub fn without_false_alarms(remark: Remark) -> Remark? {
 
 pub fn is_request_to_wait(remark: Remark) -> Bool {
   remark.is_just(requests_to_wait, apart_from: "please")
+}
+
+// If the remark is one of the short lines, apart from "please" and these names, returns it without
+// the names or any commas.
+pub fn as_short_line(remark: Remark, names: Vocabulary) -> Remark? {
+  rest = remark.without_names(names.plus(courtesy_titles))
+  if rest.is_just(short_lines, apart_from: "please") { rest.run_together() } else { none }
 }
 
 // Returns the remark with "splendid" for each cheer, or none if it has no such words.

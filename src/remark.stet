@@ -168,6 +168,19 @@ pub fn Remark.without_names(self, names: Vocabulary) -> Remark {
   remark_of(clauses)
 }
 
+// Returns the remark as it would be with no stops between its words.
+pub fn Remark.run_together(self) -> Remark {
+  last = @clauses.last() else return self
+  has_question_mark = @clauses.any(clause => clause.has_question_mark)
+  remark_of([
+    Clause {
+      words: @clauses.flat_map(clause => clause.words),
+      has_question_mark,
+      is_in_closed_sentence: last.is_in_closed_sentence and not has_question_mark,
+    },
+  ])
+}
+
 // Returns the rest of the remark, if it begins with one of these names.
 pub fn Remark.after_name(self, names: Vocabulary) -> Remark? {
   first = try @clauses.first()

@@ -29,7 +29,7 @@ const on_itself = Vocabulary(`
   do you mind, do you feel, lonely, late
   `)
 
-const seats = Vocabulary("sit, seat, stool, chair, be seated")
+const seats = phrases.seats.plus(Vocabulary("sit, be seated"))
 
 const kindnesses = seats.plus(Vocabulary(`
   rest, tea, water, drink, feet, foot, footsore, blister, tired, weary, exhausted, thank, poor,
@@ -72,11 +72,16 @@ const pointing = Vocabulary("what is that, whats that")
 // In "I'd love the candle" and "Is he proud of the candle?", these are no compliment.
 const lukewarm = Vocabulary("id love, would love, he love, she love, he proud, she proud")
 
-// Its name in front only says whom the remark is for. Elsewhere, as in "boring shadow", it counts.
+// Its name only says whom the remark is for, if it's in front or in a short line. Elsewhere, as in
+// "boring shadow", it counts.
 pub fn interpret(remark: Remark, shadow: Shadow, who: Dignitary) -> List<Move> {
   claim not (result.has(:insult) and result.has(:request))
 
   caller = Caller { who, form: :shadow }
+  if phrases.as_short_line(remark, caller.names()) is some(line) {
+    return moves_in(line, shadow, who)
+  }
+
   if caller.is_called_by(remark) and remark.after_name(caller.names()) is some(rest) {
     return moves_in(rest, shadow, who)
   }
