@@ -1350,3 +1350,25 @@ test "so does a goodbye, thanks or a seat reach the shadow, but not talk about i
   asked = after(["goodbye", "hello", "Have you met your shadow"])
   expect asked.last.contains("I put shadows in all my drawings")
 }
+
+test "the Astronomer Royal isn't offended by her shadow's own words" {
+  session = after_goodbyes(15, ["I hear you don't care for stars. Tell me about breakfast"])
+  expect session.last.ends_with(
+    "[7:10 | Astronomer Royal | held 1 of 10, 4 to spare | also here: shadow]"
+  )
+}
+
+test "nor the Admiral by talk of being shut up, or by the dot in 'Mrs.'" {
+  shed = after(["ducks", "Pomfret", "mutiny", "You were shut up in the shed for two days!"])
+  expect shed.game.guests[0].owner.is_doubting
+  expect shed.last.ends_with("[7:04 | Admiral | held 4 of 10, 4 to spare]")
+
+  dotted = after(["ducks", "I don't think Mrs. Pomfret is silly"])
+  expect dotted.last.contains("Mrs Pomfret is white, stout")
+  expect dotted.last.ends_with("[7:02 | Admiral | held 2 of 10, 4 to spare]")
+}
+
+test "a real dismissal still offends her" {
+  session = after(["ducks", each("Shut up", "I don't care")])
+  expect session.game.guests[0].owner.regard == :offended
+}
