@@ -71,6 +71,10 @@ These rules go by keywords as well, and each has its limit:
   apart from "please" and a name, goes to the one named, wherever the name comes and with or without
   commas. It has to be just one of those, in a usual wording. In any other line, put the name first
   or set it off with a comma: "Thank you and good night shadow" goes to whoever is listening.
+- **Friendly words.** "Don't care" is no insult straight after "you", nor "shut up" straight after
+  "was", "were" or "been". A word or a comma between them undoes that, so "You really don't care" and
+  "You were all shut up" offend. The dot in "Mr." or "Mrs." changes nothing, but any other, as in
+  "Dr.", ends a sentence.
 
 ## What's proved, and what's tested
 The proofs are about the clock, the timetable, and what each kind of remark does. They stop at the
@@ -149,6 +153,8 @@ Only tested:
   goodbye means what the rest of it means, and only a real question keeps them from leaving.
 - For each owner and shadow: a short line calls whoever it names, and means the same wherever the
   name and the commas come.
+- For each owner and shadow, in each mood: "you don't care" and "was shut up" are heard as other
+  words for them are. In generated text, the dot of "Mr." or "Mrs." changes nothing.
 - For each shadow: an offer of a seat makes it fond beside any of its own words, any kind of question
   or generated text, and a kindness counts before a goodbye.
 - For each dignitary, in each mood: a leading question praises as a plain one does, and "Good job"

@@ -45,7 +45,7 @@ test "anywhere else, the same words offend" {
     "Don't care",
     "I don't care",
     "Thank you, don't care",
-    "You don't care and I don't care",
+    "You don't care but I don't care",
     "You shut up",
     "Whoever it was, shut up",
     "You were shut up. Now shut up",

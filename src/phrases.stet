@@ -15,8 +15,6 @@ const farewells =
 const reporting = Vocabulary("said, saying")
 const fit_nights = Vocabulary("a good night for, a goodnight for")
 
-const false_alarms = reporting.followed_by(farewells).plus(fit_nights)
-
 pub const weather = Vocabulary(`
   weather, rain, raining, rainy, wind, windy, cold, chilly, warm, snow, fog, foggy, cloud, cloudy,
   storm, sunny, forecast
@@ -144,6 +142,17 @@ const insults = Vocabulary(`
 const dismissals = Vocabulary("shut up, go away, get lost, piss off, dont care")
 const second_person = Vocabulary("you, youre")
 
+// "You don't care" and "She was shut up" dismiss nobody.
+const you = Vocabulary("you")
+const not_caring = Vocabulary("dont care")
+const passives = Vocabulary("was, were, been")
+const shutting_up = Vocabulary("shut up")
+
+const false_alarms = reporting.followed_by(farewells)
+  .plus(fit_nights)
+  .plus(you.followed_by(not_caring))
+  .plus(passives.followed_by(shutting_up))
+
 // The "you" in these doesn't aim an insult, as in "Do you think the crab was ugly?"
 const polite_frames = Vocabulary(`
   thank you, you think, you suppose, you tell, you say, you said, you mean, you feel, you find,
@@ -172,12 +181,16 @@ pub fn is_farewell(remark: Remark) -> Bool {
     and remark.without_clauses(clause => clause.is_in_closed_sentence).is_question)
 }
 
-// Returns the remark without the words that only look like a goodbye, or none if it has no such
-// words.
+// Rewords what only looks like a goodbye or a dismissal, or returns none if the remark has no such
+// words. The words that it adds mean nothing to anybody, and leave the reach of a "not" as it was.
 pub fn without_false_alarms(remark: Remark) -> Remark? {
   if not remark.mentions(false_alarms) { return none }
   remark.reworded(clause => {
-    clause.replacing(farewells, "", after: reporting).replacing(fit_nights, "a night for")
+    clause
+      .replacing(farewells, "", after: reporting)
+      .replacing(fit_nights, "a night for")
+      .replacing(not_caring, "dont ever care", after: you)
+      .replacing(shutting_up, "shut in", after: passives)
   })
 }
 

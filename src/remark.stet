@@ -137,6 +137,9 @@ const fillers = emphases.plus(Vocabulary("that"))
 
 const dashes: List<Text> = [" - ", "--", "–", "—", "…"]
 
+// A dot after one of these is no stop.
+const abbreviations: List<Text> = ["mr", "mrs"]
+
 pub fn Remark.new(line: Str) -> Remark {
   var clauses = clauses_of(line)
   for edit clause in clauses {
@@ -453,6 +456,7 @@ fn Vocabulary.phrase_at(self, words: [Text], at: Size) -> read Words? {
 fn clauses_of(text: Str) -> List<Clause> {
   var plain = unicode.lower(text).replace("'", "").replace("’", "")
   for dash in dashes { plain = plain.replace(dash, ",") }
+  for title in abbreviations { plain = plain.replace("{title}.", "{title} ") }
   var clauses = List<Clause>()
   stretches = plain.split('?').list()
   for place, stretch in stretches {
