@@ -37,6 +37,22 @@ grep -q '^\[7:11 | Royal Architect | held 2 of 10, 2 to spare' out
 grep -q '^\[7:12 | Royal Architect | held 3 of 10, 1 to spare' out
 test "$(grep -c 'Two is a ruin' out)" = 0
 
+# So does one that's full of denials, or of words that only look rude or like a goodbye.
+{ yes "by no means silly, Mrs. you don't care, was shut up, said goodbye," | head -n 60000 |
+    tr '\n' ' '; echo ducks
+  yes 'What a story!' | head -n 300000 | tr '\n' ' '; echo 'Good night'
+} | "$PROGRAM" > out
+grep -q '^\[7:01 | Admiral | held 1 of 10, 4 to spare\]$' out
+grep -q '^7:02. The Admiral sweeps on' out
+
+# So does one that offers a seat, or that has the name at its very end.
+{ printf 'goodbye\nhello\n'
+  yes 'please' | head -n 600000 | tr '\n' ' '; echo 'thank you shadow'
+  yes 'would you not like a seat?' | head -n 150000 | tr '\n' ' '; echo 'What does she like?'
+} | "$PROGRAM" > out
+grep -q "^\[7:11 | Admiral's shadow | 6 to spare" out
+grep -q "^\[7:12 | Admiral's shadow | 5 to spare" out
+
 # This wins the game. The last line is never read.
 "$PROGRAM" > out <<'MOVES'
 Good evening, Admiral. I hear you keep ducks.
