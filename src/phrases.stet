@@ -201,7 +201,8 @@ pub fn is_request_to_wait(remark: Remark) -> Bool {
 // If the remark is one of the short lines, apart from "please" and these names, returns it without
 // the names or any commas.
 pub fn as_short_line(remark: Remark, names: Vocabulary) -> Remark? {
-  rest = remark.without_names(names.plus(courtesy_titles))
+  is_named = remark.mentions(names) or remark.mentions(courtesy_titles)
+  rest = if is_named { remark.without_names(names.plus(courtesy_titles)) } else { remark }
   if rest.is_just(short_lines, apart_from: "please") { rest.run_together() } else { none }
 }
 
