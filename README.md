@@ -136,6 +136,10 @@ the game passes each remark on to these rules, even when there's just one, is on
 - A shadow hands you its keepsake if you ask while it's fond of you, and never otherwise. Asking
   doesn't change how long it rests.
 
+Proved, of a whole line to a shadow: if it's heard to hold a kindness and no insult, an unoffended
+shadow is fond afterward, whatever else it holds. An offended one stays so unless it holds an
+apology. That an offer of a seat is heard as a kindness is only tested.
+
 It's also proved that the game's own code can't crash, whatever you type, unless memory runs out or
 a counter overflows. That doesn't cover the libraries that it calls. That it finishes hearing every
 line is only tested.

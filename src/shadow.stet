@@ -150,6 +150,14 @@ pub fn Shadow.respond_to_all(edit self, moves: [Move], elapsed: Size) -> List<Re
     old @has_keepsake and moves.has(:request) and (@regard == :fond or moves.has(:insult))
   }
 
+  // Whatever comes with a kindness, short of an insult, an unoffended shadow is fond afterward.
+  claim if old @regard != :offended and moves.has(:kindness) and not moves.has(:insult) {
+    @regard == :fond
+  }
+
+  // Whatever else it hears, an offended shadow wants its apology first.
+  claim if old @regard == :offended and not moves.has(:apology) { @regard == :offended }
+
   // An apology, and then a kind request, always get it.
   claim if moves == [:apology] { @regard != :offended }
   claim if moves == [:kindness, :request] and old @regard != :offended { not @has_keepsake }
