@@ -26,8 +26,8 @@ None.
 17. "By no means", "no way", "no reason", "no one", "none", "neither", "mustn't" and "needn't" each
     deny just as "not" would, to an owner or a shadow.
 18. An unoffended shadow that I offer a seat, with no insult, is fond of me afterward.
-19. A line that's only a request to wait, a goodbye, thanks or an offer of a seat, apart from "please"
-    and the name of someone at the door, means the same with or without its commas.
+19. A line that's only a request to wait, a goodbye, thanks or an offer of a seat, apart from
+    "please" and the name of someone at the door, means the same with or without its commas.
 
 ## Other rules that a player would notice
 - `help`, `notes` and an empty line each take their minute. To keep that fair, the pocket-book opens
@@ -126,7 +126,7 @@ None.
 - Except for an offer of a seat, a kind word doesn't count in a line that asks a shadow only about
   its owner. So "Thanks. What must I never say?" is just a question, and makes nobody fond.
 - Beside an offer of a seat, sympathy asks nothing, so "You must be tired of all those steps" draws
-  no secret. A line that mends an offense only mends it, even with a seat or a goodbye in it.
+  no secret. A seat or a goodbye doesn't count in the same line as an apology that's owed.
 - You can carry several keepsakes, and keep them overnight. None is ever taken back.
 - Once their doubt is settled in this visit, any line that names their keepsake gives it back, if
   you have it, even "You can't have the candle". That comes before any other meaning, unless the

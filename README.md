@@ -57,24 +57,24 @@ These rules go by keywords as well, and each has its limit:
 - **Denials.** "By no means", "no way", "no reason", "no one", "none", "neither", "mustn't" and
   "needn't" deny just as "not" does: the next six words, up to a comma or other stop. The game
   doesn't follow the sense, so "No one doubts your courage" is no praise.
-- **Kindness to a shadow.** An offer of a seat counts in any line that doesn't insult, and a question
-  about the owner is answered afterward. Any kindness counts before a goodbye in the same line. An
-  offended shadow wants its apology first. An offer is "sit", "seat", "stool", "chair" or "be
-  seated", except in a question about the owner, such as "Is she too proud to sit?". So "I won't let
-  you sit" passes for one, and "Take a pew" doesn't.
+- **Kindness to a shadow.** An offer of a seat counts in any line that doesn't insult, and a
+  question about the owner is answered afterward. Any kindness counts before a goodbye in the same
+  line. An offended shadow wants its apology first. An offer is "sit", "seat", "stool", "chair" or
+  "be seated", except in a question about the owner, such as "Is she too proud to sit?". So "I won't
+  let you sit" passes for one, and "Take a pew" doesn't.
 - **Goodbyes.** The words aren't a goodbye straight after "said" or "saying", or in "a good night
   for", and the line means what the rest of it means. So "I said goodbye!" sends nobody away, while
   "You waved goodbye" and "You said, goodbye" still do. A question keeps someone from leaving, but
-  not a sentence that ends in "!" or ".". So "How kind. Good night" is a goodbye, and "How kind, good
-  night" isn't.
+  not a sentence that ends in "!" or ".". So "How kind. Good night" is a goodbye, and "How kind,
+  good night" isn't.
 - **Short lines.** A line that's only a request to wait, a goodbye, thanks or an offer of a seat,
   apart from "please" and a name, goes to the one named, wherever the name comes and with or without
   commas. It has to be just one of those, in a usual wording. In any other line, put the name first
   or set it off with a comma: "Thank you and good night shadow" goes to whoever is listening.
 - **Friendly words.** "Don't care" is no insult straight after "you", nor "shut up" straight after
-  "was", "were" or "been". A word or a comma between them undoes that, so "You really don't care" and
-  "You were all shut up" offend. The dot in "Mr." or "Mrs." changes nothing, but any other, as in
-  "Dr.", ends a sentence.
+  "was", "were" or "been". A word or a comma between them undoes that, so "You really don't care"
+  and "You were all shut up" offend. The dot in "Mr." or "Mrs." changes nothing, but any other, as
+  in "Dr.", ends a sentence.
 
 ## What's proved, and what's tested
 The proofs are about the clock, the timetable, and what each kind of remark does. They stop at the
@@ -154,13 +154,14 @@ Only tested:
   offends. So are apologies and refusals, how far a "not" reaches, and what a question excuses. For
   each shadow, in each mood: what it takes each kind of line to mean.
 - For each owner and shadow, in each mood: each denial above is heard as "not" is, talk about a
-  goodbye means what the rest of it means, and only a real question keeps them from leaving.
+  goodbye means what the rest of it means, and a sentence that ends in "!" or "." keeps nobody from
+  leaving.
 - For each owner and shadow: a short line calls whoever it names, and means the same wherever the
   name and the commas come.
 - For each owner and shadow, in each mood: "you don't care" and "was shut up" are heard as other
   words for them are. In generated text, the dot of "Mr." or "Mrs." changes nothing.
-- For each shadow: an offer of a seat makes it fond beside any of its own words, any kind of question
-  or generated text, and a kindness counts before a goodbye.
+- For each shadow: an offer of a seat makes it fond beside its own words, each kind of question or
+  generated text, unless they insult, and a kindness counts before a goodbye.
 - For each dignitary, in each mood: a leading question praises as a plain one does, and "Good job"
   and its like are heard as "Splendid" is. For each tease, at each point of the tale: which replies
   take it up.
