@@ -28,6 +28,8 @@ None.
 18. An unoffended shadow that I offer a seat, with no insult, is fond of me afterward.
 19. A line that's only a request to wait, a goodbye, thanks or an offer of a seat, apart from
     "please" and the name of someone at the door, means the same with or without its commas.
+20. A shadow that I've just sent indoors never says that it's staying, or invites another question
+    or a goodbye.
 
 ## Other rules that a player would notice
 - `help`, `notes` and an empty line each take their minute. To keep that fair, the pocket-book opens
@@ -127,6 +129,9 @@ None.
   its owner. So "Thanks. What must I never say?" is just a question, and makes nobody fond.
 - Beside an offer of a seat, sympathy asks nothing, so "You must be tired of all those steps" draws
   no secret. A seat or a goodbye doesn't count in the same line as an apology that's owed.
+- A kindness with a goodbye gets an unoffended shadow's own words of pleasure at parting, even if it
+  isn't the visit's first. A later kindness still draws a secret, if one is left. The secret and any
+  keepsake that you ask for come after those words, and before its good night.
 - You can carry several keepsakes, and keep them overnight. None is ever taken back.
 - Once their doubt is settled in this visit, any line that names their keepsake gives it back, if
   you have it, even "You can't have the candle". That comes before any other meaning, unless the

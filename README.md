@@ -162,6 +162,9 @@ Only tested:
   words for them are. In generated text, the dot of "Mr." or "Mrs." changes nothing.
 - For each shadow: an offer of a seat makes it fond beside its own words, each kind of question or
   generated text, unless they insult, and a kindness counts before a goodbye.
+- For each shadow, in each mood: as it's sent indoors, it uses none of the words with which shadows
+  settle down or invite another line. Unless it's offended, a kind goodbye gets its own words of
+  pleasure, and the same secret, keepsake and fondness as if the parts were said one by one.
 - For each dignitary, in each mood: a leading question praises as a plain one does, and "Good job"
   and its like are heard as "Splendid" is. For each tease, at each point of the tale: which replies
   take it up.

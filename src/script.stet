@@ -85,7 +85,8 @@ pub data ShadowVoice {
   on_sore_spot: Text,
   on_boredom: Text,
   on_itself: Text,
-  comforted: Text,
+  comforted: Text,        // It settles down, at the first kindness of a visit.
+  leaving_pleased: Text,  // A kindness came with a goodbye. A secret or the keepsake may follow.
   hurt: Text,
   puzzled: Text,
 }

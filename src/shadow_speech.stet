@@ -74,18 +74,27 @@ fn advice(owner: Owner) -> Text {
   }
 }
 
-// Puts its replies to one remark together. It invites no question on its way indoors.
+// Puts its replies to one remark together.
 pub fn answer_all(take replies: List<Reply>, shadow: Shadow, owner: Owner) -> Text {
   replies.dedup()  // A second kindness may draw the very secret that the remark goes on to ask for.
+  is_leaving = replies.has(:takes_leave)
   paragraphs = replies.map(reply => {
-    if reply == :is_comforted and replies.has(:takes_leave) {
-      script.of(owner.who).shadow.comforted
-    } else {
-      answer(reply, shadow, owner)
-    }
+    if is_leaving { answer_on_leaving(reply, shadow, owner) } else { answer(reply, shadow, owner) }
   })
 
   paragraphs.join("\n\n")
+}
+
+// On its way indoors, it neither settles down nor invites another line.
+fn answer_on_leaving(reply: Reply, shadow: Shadow, owner: Owner) -> Text {
+  pleased = script.of(owner.who).shadow.leaving_pleased
+  match reply {
+    :is_comforted | :has_told_all => pleased
+
+    // A goodbye is never heard with a question, so it was a kindness that drew this secret.
+    :confides(_) => "{pleased}\n\n{answer(reply, shadow, owner)}"
+    else => answer(reply, shadow, owner)
+  }
 }
 
 // `shadow` is as the remark left it.

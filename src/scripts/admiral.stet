@@ -217,6 +217,9 @@ const shadow = ShadowVoice {
     You give it the stool. It takes off the shadow of a boot, and pours out the shadow of some
     gravel. "That's seamanlike of you. I'll lie at anchor a bit."
     `,
+  leaving_pleased: `
+    It swells like a topsail. "That's seamanlike of you. I shall go in with a following wind."
+    `,
   hurt: `
     "I've been walked on by experts," it says, "but that was deliberate." It turns edgeways, so that
     you can't see it.

@@ -215,6 +215,10 @@ const shadow = ShadowVoice {
     You fuss over it a little. It stretches out along the top step, and the pleats come out one by
     one. "Oh, that's level. That's lovely. I might stop a while."
     `,
+  leaving_pleased: `
+    It straightens with pleasure, until it is very nearly plumb. "Oh, that was well made. That will
+    bear my weight all the way indoors."
+    `,
   hurt: `
     "I may be flat," it says, "but I have feelings all the way to the edges." It goes and faces the
     wall.

@@ -217,6 +217,10 @@ const shadow = ShadowVoice {
     You turn up the lamp for it, and it grows quite dark with pleasure. "Oh, I've got knees! How
     kind. I'll stay and enjoy them."
     `,
+  leaving_pleased: `
+    It grows quite dark with pleasure, right out to the edges. "How kind. I shall set now, but you
+    may notice an afterglow."
+    `,
   hurt: `"Oh," it says, and fades until you can hardly tell it from the step.`,
   puzzled: `"That went straight through me. Most things do."`,
 }

@@ -225,6 +225,10 @@ const shadow = ShadowVoice {
     It has to ask you to repeat that. Then it sits down, in installments. "Fifty-eight years in
     public life, and you are the first. I'll take a recess."
     `,
+  leaving_pleased: `
+    It bows, in installments, and the rabbit's ears go up. "Most gratifying. That shall go in the
+    record. The House rises, on a vote of thanks."
+    `,
   hurt: `
     "I get what's left of the insults meant for him," it says. "I've not had one of my own before."
     The rabbit's ears go down.
