@@ -53,6 +53,14 @@ grep -q '^7:02. The Admiral sweeps on' out
 grep -q "^\[7:11 | Admiral's shadow | 6 to spare" out
 grep -q "^\[7:12 | Admiral's shadow | 5 to spare" out
 
+# So does one that thanks a shadow, asks for its keepsake and sends it indoors.
+{ yes goodbye | head -n 2
+  yes 'Thank you.' | head -n 400000 | tr '\n' ' '; echo 'Hand it over, and good night'
+} | "$PROGRAM" > out
+grep -q '^It swells like a topsail' out
+grep -q '^It lowers the eggshell' out
+grep -q "^7:11. The Admiral's shadow limps indoors" out
+
 # This wins the game. The last line is never read.
 "$PROGRAM" > out <<'MOVES'
 Good evening, Admiral. I hear you keep ducks.
