@@ -1,4 +1,5 @@
-// Rules 7 and 9. These tests read each hint from the answer that gives it, and do what it says.
+// Every hint leads forward, and none offends. These tests read each hint from the answer that gives
+// it, and do what it says.
 import ./cast { Dignitary, Topic }
 import ./game { Game }
 import ./moods { doubting, every_mood, offended, telling }

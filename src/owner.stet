@@ -356,7 +356,7 @@ pub fn Owner.wait_a_minute(edit self, elapsed: Size) {
   if @stay < @longest_stay(elapsed) { @stay += 1 }
 }
 
-// How long they mean to stay once this minute has been counted toward any wait, as NOTES.md gives
+// How long they mean to stay once this minute has been counted toward any wait, as README.md gives
 // it.
 pub spec fn Owner.stay_after_minute(self) -> Int {
   if @wait_left == 0 { return @stay }

@@ -49,7 +49,7 @@ test "a request asks them to wait if someone else is there, unless they're offen
 
       expect (line, heard(line, owner, has_company: true)) == (line, expected)
 
-      // Rule 16 holds even where the line is only a remark.
+      // Asking never offends, even where the line is only a remark.
       expect (line, usual is :request_to_wait | :insult | :sore_spot) == (line, false)
     }
   }

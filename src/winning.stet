@@ -1,5 +1,5 @@
-// Rule 6: whatever you've said, you can still win. This is a player who proves it, by winning from
-// any point of any game. The game never calls it.
+// Whatever you've said, you can still win. This is a player who proves it, by winning from any
+// point of any game. The game never calls it.
 part of game
 
 import ./caller { Form }
