@@ -158,9 +158,9 @@ These add to SPEC.md and README.md. An *owner* is a dignitary.
   in "Mr." or "Mrs." is no stop, but any other is, as in "Dr.".
 - An opening "isn't", "didn't", "mustn't" or the like denies nothing, to an owner or a shadow,
   however the line ends. So "Aren't you brave!" is the right praise, "Isn't your tower fine!" stings,
-  "Aren't you a fool!" offends and "Isn't your dome ugly?" is mixed. One with no subject, as in
-  "Wasn't very brave", is still a denial, and "Why aren't you brave?" is no praise. To a shadow, a
-  question such as "Which word mustn't be used?" asks for the sore spot.
+  "Aren't you a fool!" offends and "Isn't your dome ugly?" is mixed, though "Aren't you pathetic!"
+  only puzzles. One with no subject, as in "Wasn't very brave", is still a denial, and "Why aren't
+  you brave?" is no praise. To a shadow, "Which word mustn't be used?" asks for the sore spot.
 - The words of a goodbye don't count straight after "said" or "saying", or in "a good night for", and
   the line means what the rest of it means. "You waved goodbye" and "You said, goodbye" do count.
 - A goodbye that comes with a question sends nobody away, even if the question ends in "?!". A

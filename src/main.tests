@@ -1,6 +1,8 @@
 // These tests run the real main on a simulated machine.
 import server/scenarios { becomes_true, run_command, start_command }
 
+const readme: Str = embed "../README.md"
+
 test "each line is answered before the next is typed" with scenarios {
   scenarios.run(main, autostart: false, () => {
     process = start_command("")
@@ -25,5 +27,15 @@ test "quit ends the game, but only as a whole line" with scenarios {
     outcome = run_command("", input: "never quit\r\n Quit! \r\nducks\r\n")
     expect outcome.exit_code == 0 and outcome.stdout.ends_with("still climbing.\n")
     expect outcome.stdout.contains("[7:01") and not outcome.stdout.contains("[7:02")
+  })
+}
+
+test "the example of play in README.md runs as shown" with scenarios {
+  example = (readme.cut_text("```text\n").1 else panic("there's no example")).cut_text("```").0
+  typed = example.lines().filter_map(line => line.strip_prefix("> "))
+  shown = example.lines().filter(line => not line.starts_with("> "))
+  scenarios.run(main, autostart: false, () => {
+    outcome = run_command("", input: typed.join("\n"))
+    expect typed.size == 2 and outcome.stdout.contains(shown.join("\n"))
   })
 }
