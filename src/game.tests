@@ -1,29 +1,44 @@
 import ./cast { Holder }
-import ./moods { every_mood, offended }
+import ./prose { printed }
 import ./script
 
 // A game, with all that it has printed, and what it printed last.
-type Session { game: Game, all: List<Text>, last: Text }
+pub type Session { pub readonly game: Game, pub readonly all: List<Text>, pub readonly last: Text }
 
-fn Session.new() -> Session {
+pub fn Session.new() -> Session {
   var page = Page()
   game = Game.new(edit page)
   Session { game, all: page.paragraphs, last: page.paragraphs.join("\n") }
 }
 
-fn Session.say(edit self, line: Str) {
+// Begins a new game with these lines.
+pub fn after(lines: [Str]) -> Session { after_goodbyes(0, lines) }
+
+// Begins a new game by sending this many callers away, and then says these lines.
+pub fn after_goodbyes(goodbyes: Size, lines: [Str]) -> Session {
+  var session = Session.new()
+  for _ in 0..goodbyes { session.say("goodbye") }
+  session.say_all(lines)
+  session
+}
+
+pub fn Session.say(edit self, line: Str) {
   var page = Page()
   @game.play(line, edit page)
   @last = page.paragraphs.join("\n")
   @all.append(page.paragraphs)
 }
 
-fn Session.wait(edit self, minutes: Int) {
+pub fn Session.say_all(edit self, lines: [Str]) {
+  for line in lines { @say(line) }
+}
+
+pub fn Session.wait(edit self, minutes: Int) {
   for _ in 0..minutes { @say("") }
 }
 
 // Keeps silent until the game prints this.
-fn Session.wait_for(edit self, text: Str) {
+pub fn Session.wait_for(edit self, text: Str) {
   for _ in 0..100 {
     if @last.contains(text) { return }
     @say("")
@@ -32,10 +47,48 @@ fn Session.wait_for(edit self, text: Str) {
   panic("the game never printed that")
 }
 
+// What a player would say who had learned everything.
+pub fn Session.best_line(self) -> Text {
+  listener = @listener()
+  Guest { owner, shadow, .. } = @guest(listener.who)
+  lacks_candle = listener.who == :chancellor and shadow.has_keepsake
+  if listener.form == :shadow and lacks_candle { return line_for_candle(shadow) }
+  if listener.form == :shadow or lacks_candle { return "Good night" }
+  part = script.of(listener.who)
+  if owner.regard == :offended { return "I am sorry" }
+  if owner.told == 0 { return "Tell me about {part.tale.subject}" }
+  if owner.is_doubting { return "I admire {part.pride.point}" }
+  if listener.who == :chancellor and owner.would_take_keepsake() { return "Here is your candle" }
+  "What about {part.tale.passages[owner.told - 1].hook}?"
+}
+
+pub fn Session.play_well(edit self, minutes: Int) {
+  for _ in 0..minutes {
+    if not @game.is_won() { @say(@best_line()) }
+  }
+}
+
 // Returns the first sentence of each paragraph that begins with the time.
-fn Session.news(self) -> List<Text> {
+pub fn Session.news(self) -> List<Text> {
   @all.filter(text => text.starts_with("7:")).map(text => "7:{text[2..6]}{text[6..].cut('.').0}")
 }
+
+// Returns who has each keepsake.
+pub fn Session.holders(self) -> List<Holder> {
+  Dignitary.all.map(who => match @game.guests.first_where(guest => guest.who() == who) {
+    some(guest) => guest.holder(@game.minute)
+    none => if @game.united.has(who) { Holder.owner } else { Holder.shadow }
+  })
+}
+
+pub fn Session.guests(self) -> [Guest] { @game.guests }
+pub fn Session.evening(self) -> Size { @game.evening }
+pub fn Session.is_won(self) -> Bool { @game.is_won() }
+pub fn Session.carried(self) -> List<Dignitary> { @game.carried() }
+pub fn Session.given_back(self) -> List<Dignitary> { @game.given_back() }
+
+pub fn Session.listener(self) -> Caller { @game.listener else panic("nobody is listening") }
+pub fn Session.guest(self, who: Dignitary) -> Guest { @game.guests[@game.place_of(who)] }
 
 test "the first evening's comings and goings" {
   var session = Session.new()
@@ -69,7 +122,7 @@ test "the clock runs by itself only while the step is empty" {
 test "the Astronomer Royal joins on the second evening, and the Chancellor stays last" {
   var session = Session.new()
   session.wait_for("TUESDAY")
-  expect session.game.guests.map(guest => guest.who())
+  expect session.guests().map(guest => guest.who())
     == [:architect, :admiral, :astronomer, :chancellor]
 }
 
@@ -205,27 +258,6 @@ test "a name turns you to someone else, and the other's minutes run on" {
   expect session.last.ends_with("held 3 of 10, 2 to spare | also here: shadow]")
 }
 
-// What a player would say who had learned everything.
-fn Session.best_line(self) -> Text {
-  listener = @game.listener else panic("nobody is listening")
-  Guest { owner, shadow, .. } = @game.guests[@game.place_of(listener.who)]
-  lacks_candle = listener.who == :chancellor and shadow.has_keepsake
-  if listener.form == :shadow and lacks_candle { return line_for_candle(shadow) }
-  if listener.form == :shadow or lacks_candle { return "Good night" }
-  part = script.of(listener.who)
-  if owner.regard == :offended { return "I am sorry" }
-  if owner.told == 0 { return "Tell me about {part.tale.subject}" }
-  if owner.is_doubting { return "I admire {part.pride.point}" }
-  if listener.who == :chancellor and owner.would_take_keepsake() { return "Here is your candle" }
-  "What about {part.tale.passages[owner.told - 1].hook}?"
-}
-
-fn Session.play_well(edit self, minutes: Int) {
-  for _ in 0..minutes {
-    if not @game.is_won() { @say(@best_line()) }
-  }
-}
-
 test "a perfect game unites all four in two evenings, and ends" {
   var session = Session.new()
   session.play_well(100)
@@ -289,204 +321,6 @@ test "the pocket-book holds just what you've learned, and opens when its owner c
   )
 }
 
-table Line       | text: Str {
-  silence        | ""
-  nonsense       | "xyzzy"
-  help           | "help"
-  insult         | "You old fool"
-  sore_spots     | "pond, tower, comet, puppet"
-  mixed          | "You wonderful fool"
-  apology        | "sorry"
-  subjects       | "ducks, sandcastles, breakfast, rabbits"
-  urging         | "go on"
-  denial         | "no"
-  praise         | "courage, dome, arithmetic, promise"
-  work           | "How is work?"
-  weather        | "Is it raining?"
-  court          | "How is the King?"
-  about_them     | "Tell me about yourself"
-  bare_question  | "What?"
-  cheer          | "Good job"
-  farewell       | "goodbye"
-  to_shadow      | "Shadow, do sit down"
-  rude_to_shadow | "Shadow, go away"
-  request        | "Shadow, what are you carrying?"
-  kind_request   | "Shadow, have a seat. May I have it?"
-  keepsakes      | "eggshell, starfish, slipper, candle"
-  one_moment     | "One moment, please"
-  to_admiral     | "Admiral"
-  to_chancellor  | "Chancellor"
-}
-
-type Run = Int where 1 <= it <= 10
-type Step = repeat(Line, Run) | say(Line) | play_well(Run) | type_anything(Text)
-
-// Checks that the prompt is true to the announcements: an owner has been held since they arrived.
-fn Session.check_prompt(self) {
-  [time, title, status, ..] = @all[@all.size - 1][1..].split_text(" | ").list() else return
-  if not status.starts_with("held ") { return }
-  arrival = @news().last_where(item => item.ends_with("The {title} arrives"))
-    else panic("the listener was never announced")
-  held = minute_of(time) - minute_of(arrival)
-  expect [1, 2, 3, 4].any(spare => status.starts_with("held {held} of 10, {spare} to spare"))
-}
-
-fn minute_of(text: Str) -> Int { text[2..4].to_int() else panic("not a time") }
-
-// Returns who has each keepsake.
-fn Session.holders(self) -> List<Holder> {
-  Dignitary.all.map(who => match @game.guests.first_where(guest => guest.who() == who) {
-    some(guest) => guest.holder(@game.minute)
-    none => if @game.united.has(who) { Holder.owner } else { Holder.shadow }
-  })
-}
-
-// Checks that each keepsake has moved just as the last page says, and only toward its owner.
-fn Session.check_keepsakes(self, before: [Holder]) {
-  for who in Dignitary.all {
-    keepsake = script.of(who).keepsake
-    is_entrusted = @last.contains(keepsake.entrusted.words().list().join(" "))
-    is_given = @last.contains(keepsake.cherished.words().list().join(" "))
-    is_meeting = @last.contains("The {who.title}'s shadow slides into place")
-    if is_entrusted { expect before[Int(who)] == :shadow }
-    if is_given { expect before[Int(who)] == :you }
-    if is_meeting and who == :chancellor { expect before[Int(who)] == :owner }
-    expect @holders()[Int(who)]
-      == if is_given or is_meeting {
-        :owner
-      } else if is_entrusted {
-        :you
-      } else {
-        before[Int(who)]
-      }
-  }
-}
-
-// Says the line, and checks from the printed page alone that it took one minute.
-fn Session.say_timed(edit self, line: Str) {
-  if @game.is_won() { return }
-  before = minute_of(@all[@all.size - 1][1..])
-  holders = @holders()
-  @say(line)
-  @check_prompt()
-  @check_keepsakes(holders)
-  if @last.contains("EVENING ~") or @last.ends_with("THE END") { return }
-  idle = match @last.cut_text("The step is empty for ").1 {
-    some(rest) => rest.cut(' ').0.to_int() else panic("not a number")
-    none => 0
-  }
-
-  expect minute_of(@all[@all.size - 1][1..]) == before + 1 + idle
-}
-
-// Checks one evening's news against the spec: each arrival is followed by just one shadow, ten
-// minutes later, which slides into place unless its owner has left.
-fn check_shadows(news: [Text]) {
-  arrivals = news.filter(item => item.ends_with(" arrives"))
-  expect news.count(item => item.ends_with("trudges up") or item.ends_with("into place"))
-    == arrivals.size
-  for arrival in arrivals {
-    owner = arrival[6..].trim_suffix(" arrives")
-    due = minute_of(arrival) + 10
-    departure = news.first_where(item => item.ends_with("{owner} sweeps on"))
-    if departure is some(left) { expect minute_of(left) < due }
-    manner = if departure is none { "slides into place" } else { "trudges up" }
-    expect news.has("7:{due}. {owner}'s shadow {manner}")
-  }
-}
-
-// Checks from the printed text that they agree to wait at most once a visit, and grow restless only
-// on the third line of a wait.
-fn check_waits(paragraphs: [Text], who: Dignitary) {
-  agreement = script.of(who).manner.will_wait.words().list().join(" ")
-  var lines_since: Int? = none
-  for text in paragraphs {
-    if text.contains("The {who.title} arrives") { lines_since = none }
-    if text.starts_with("[") { lines_since = lines_since.map(lines => lines + 1) }
-    if text == "The {who.title} is growing restless." { expect lines_since == 2 }
-    if text == agreement {
-      expect lines_since is none
-      lines_since = 0
-    }
-  }
-}
-
-test "whatever you say, lines take a minute, shadows take ten, and you can still win" (
-  steps: List<Step>,
-) {
-  set_time_limit(120s)
-  var session = Session.new()
-  for step in steps {
-    match step {
-      :repeat(line, times) => for _ in 0..times { session.say_timed(line.text) }
-      :say(line) => session.say_timed(line.text)
-      :play_well(minutes) => for _ in 0..minutes {
-        if not session.game.is_won() { session.say_timed(session.best_line()) }
-      }
-      :type_anything(text) => if command.parse(text) != :quit { session.say_timed(text) }
-    }
-  }
-
-  if not session.game.is_won() { expect play_to_win(session.game) == :won }
-  session.play_well(200)
-  expect session.game.is_won()
-  expect session.game.given_back() == Dignitary.all.filter(who => {
-    cherished = script.of(who).keepsake.cherished.words().list().join(" ")
-    session.all.any(text => text.starts_with(cherished))
-  })
-
-  for who in Dignitary.all { check_waits(session.all, who) }
-  var evening = List<Text>()
-  for item in session.news() {
-    if item.starts_with("7:00") { check_shadows(replace(edit evening, [])) }
-    evening.push(item)
-  }
-
-  check_shadows(evening)
-}
-
-test "after a week of offending and boring everybody, you can still win" {
-  var session = Session.new()
-  while session.game.evening <= 7 {
-    for line in ["How is work?", "You old fool", "Shadow, go away"] { session.say_timed(line) }
-  }
-
-  expect session.game.guests.all(
-    guest => guest.owner.regard == :offended and guest.shadow.regard == :offended
-  )
-  expect play_to_win(session.game) == :won
-  session.play_well(200)
-  expect session.game.is_won()
-}
-
-// The proof in winning.stet rests on this.
-test "each line of the winning player is heard as it's meant, in every mood" {
-  who = each(Dignitary.all)
-  has_company = each(false, true)
-  for mood in every_mood(who).filter(owner => owner.told < 9) {
-    forgiven = offended(mood).after(:apology, 0)
-    for owner in [
-      mood,
-      offended(mood),
-      forgiven,
-      mood.after(:praise, 0),
-      mood.after(:keepsake(who), 0),
-    ] {
-      if owner.told >= 9 { continue }  // The ninth passage takes the last minute.
-      line = best_line(owner)
-      needed: List<Dignitary> = if owner.needs_keepsake() { [who] } else { [] }
-      for carried in [needed, Dignitary.all.reversed()] {
-        expect (line, is_understood(line, owner, carried, has_company)) == (line, true)
-      }
-    }
-  }
-}
-
-test "so is each line that it says to the Chancellor's shadow" {
-  shadow = Shadow().after([each(:listening, :kindness, :insult)], 0)
-  expect is_understood_by_shadow(line_for_candle(shadow), shadow)
-}
-
 test "a puzzled shadow varies its answer, and always suggests a question" {
   var session = Session.new()
   session.wait_for("The Royal Architect sweeps on")
@@ -512,16 +346,9 @@ test "every tale is heard to its end, once, even if some minutes were wasted" {
     passages = script.of(who).tale.passages
     expect passages.size == 9
     for passage in passages {
-      expect session.all.count(text => text == passage.text.words().list().join(" ")) == 1
+      expect session.all.count(text => text == printed(passage.text)) == 1
     }
   }
-}
-
-// Begins a new game with these lines.
-fn after(lines: [Str]) -> Session {
-  var session = Session.new()
-  for line in lines { session.say(line) }
-  session
 }
 
 fn chancellor_begun() -> Session { after(["goodbye", "goodbye", "goodbye", "rabbit"]) }
@@ -688,13 +515,6 @@ test "naming a shadow doesn't turn a question into an insult" {
   expect after(["goodbye", "", "Shadow, why does she feel a fool"]).last.contains("Her courage")
 }
 
-fn after_goodbyes(goodbyes: Size, lines: [Str]) -> Session {
-  var session = Session.new()
-  for _ in 0..goodbyes { session.say("goodbye") }
-  for line in lines { session.say(line) }
-  session
-}
-
 test "the Chancellor tells you what, if you ask him what" {
   session = after_goodbyes(3, ["Where is your shadow?", each("What?", "What for?", "What was it?")])
   expect session.last.contains("\"The rabbit,\" says the Chancellor")
@@ -801,7 +621,7 @@ test "a shadow mentions its keepsake on arriving, unless it's offended or has pa
   who = each(Dignitary.all)
   (line, mentions_it) = each(("hello", true), ("You idiot", false), ("Sit. Hand it over", false))
   arrival = "The {who.title}'s shadow trudges up"
-  glimpse = script.of(who).keepsake.carried.words().list().join(" ")
+  glimpse = printed(script.of(who).keepsake.carried)
   var session = Session.new()
   session.wait_for(arrival)
   expect session.last.contains(glimpse)
@@ -815,10 +635,6 @@ fn with_eggshell() -> Session {
   var session = after_goodbyes(2, ["Have a seat", "May I have the eggshell?"])
   for _ in 0..5 { session.say("goodbye") }
   session
-}
-
-fn Session.say_all(edit self, lines: [Str]) {
-  for line in lines { @say(line) }
 }
 
 test "the Admiral takes her eggshell for two minutes, and her tale waits" {
@@ -863,7 +679,7 @@ test "the Chancellor disowns the candle at first, and hears it as a word of his 
   expect session.last.ends_with(
     "[7:30 | Chancellor | held 3 of 10, 3 to spare | also here: shadow]"
   )
-  expect session.game.carried() == [:chancellor]
+  expect session.carried() == [:chancellor]
 }
 
 test "you can carry several keepsakes overnight, and are told whose each is" {
@@ -880,7 +696,7 @@ test "you can carry several keepsakes overnight, and are told whose each is" {
   }
 
   expect session.last.contains("7:03. The Royal Architect sweeps on")
-  expect session.game.carried() == [:admiral, :chancellor]
+  expect session.carried() == [:admiral, :chancellor]
 }
 
 test "the ceremony honors you for a keepsake that you gave back, or else it's handed over there" {
@@ -896,19 +712,19 @@ test "the ceremony honors you for a keepsake that you gave back, or else it's ha
   expect session.all.count(text => text.contains("over the eggshell") or text.contains("Rear Duck"))
     == 1
   expect session.last.contains(presentation)
-  expect session.game.given_back().has(:admiral) == presentation.contains("Rear Duck")
+  expect session.given_back().has(:admiral) == presentation.contains("Rear Duck")
 
   // Either way, it's no longer yours to show.
   session.say("Is this your eggshell?")
-  expect session.game.carried() == [] and not session.last.contains("Try the Admiral")
+  expect session.carried() == [] and not session.last.contains("Try the Admiral")
 }
 
 // Plays well, but holds none of these until it has their keepsake, which it then gives back.
 fn Session.win_giving_back(edit self, chosen: [Dignitary]) {
   for _ in 0..200 {
-    if @game.is_won() { return }
-    listener = @game.listener else panic("nobody is listening")
-    guest = @game.guests[@game.place_of(listener.who)]
+    if @is_won() { return }
+    listener = @listener()
+    guest = @guest(listener.who)
     is_chosen = chosen.has(listener.who)
     @say(
       if is_chosen and guest.shadow.has_keepsake {
@@ -938,7 +754,7 @@ test "the ending counts the keepsakes that you gave back, and all four earn a sc
   for who in Dignitary.all {
     keepsake = script.of(who).keepsake
     for prose in [keepsake.entrusted, keepsake.cherished, keepsake.honor] {
-      times = session.all.count(text => text.starts_with(prose.words().list().join(" ")))
+      times = session.all.count(text => text.starts_with(printed(prose)))
       expect times == if chosen.has(who) { 1 } else { 0 }
     }
   }
@@ -1000,7 +816,7 @@ test "an offended Chancellor takes the candle only after an apology" {
   session.say("Here is your candle")
   expect session.last.starts_with("\"Relations are suspended")
   expect session.last.ends_with("[7:34 | Chancellor | held 7 of 10, 1 to spare]")
-  expect session.game.carried() == [:chancellor]
+  expect session.carried() == [:chancellor]
 
   mended.say_all(["sorry", "Here is your candle"])
   expect mended.last.contains("Let them ring")
@@ -1070,7 +886,7 @@ test "the Architect waits while you get the eggshell" {
     "[7:11 | Royal Architect | held 2 of 10, 2 to spare | also here: shadow]"
   )
   session.say_all(["Shadow, have a seat", "May I have the eggshell?", "Architect, sandcastles"])
-  expect session.game.carried() == [:admiral]
+  expect session.carried() == [:admiral]
   expect session.last.ends_with(
     "[7:14 | Royal Architect | held 5 of 10, 3 to spare | also here: shadow]"
   )
@@ -1145,7 +961,7 @@ test "the Chancellor waits while you get the slipper, and can still be held" {
   var session = with_candle()
   session.say_all(["rabbit", "Bear with me", "Shadow, have a seat", "May I have the slipper?"])
   session.say("Chancellor, Tilly")
-  expect session.game.carried().has(:astronomer) and session.last.contains("had measles")
+  expect session.carried().has(:astronomer) and session.last.contains("had measles")
   expect session.last.ends_with(
     "[7:32 | Chancellor | held 5 of 10, 4 to spare | also here: shadow]"
   )
@@ -1156,7 +972,7 @@ test "the Chancellor waits while you get the slipper, and can still be held" {
 test "a shadow isn't asked to wait" {
   session = after(["goodbye", "hello", "Shadow, one moment"])
   expect session.last.ends_with("[7:11 | Admiral's shadow | 4 to spare | also here: architect]")
-  expect session.game.guests.all(guest => not guest.owner.has_agreed_to_wait)
+  expect session.guests().all(guest => not guest.owner.has_agreed_to_wait)
 }
 
 test "an empty line to the shadow doesn't end the wait" {
@@ -1250,14 +1066,14 @@ test "the doubting Admiral is reassured by any plain denial of the mockery" {
 test "a denial of their pride leaves a doubt standing" {
   var admiral = admiral_doubting(), praised = admiral_doubting(), chancellor = chancellor_doubting()
   admiral.say(each("You are by no means brave", "No one would call you brave"))
-  expect admiral.game.guests[0].owner.is_doubting
+  expect admiral.guest(:admiral).owner.is_doubting
   expect admiral.last.ends_with("[7:05 | Admiral | held 5 of 10, 3 to spare]")
 
   praised.say("Certainly not, madam, you were brave")
   expect praised.last.contains("It did take some nerve")
 
   chancellor.say("You are in no way honest")
-  expect chancellor.game.guests[2].owner.is_doubting
+  expect chancellor.guest(:chancellor).owner.is_doubting
   expect chancellor.last.ends_with(
     "[7:23 | Chancellor | held 5 of 10, 3 to spare | also here: shadow]"
   )
@@ -1265,7 +1081,7 @@ test "a denial of their pride leaves a doubt standing" {
 
 test "a shadow isn't hurt by an insult that's denied" {
   session = after_goodbyes(2, ["No one thinks you are useless"])
-  expect session.game.guests[0].shadow.regard == :indifferent
+  expect session.guest(:admiral).shadow.regard == :indifferent
 }
 
 test "an offer of a seat earns the eggshell, whatever else the line seems to ask" {
@@ -1280,7 +1096,7 @@ test "an offer of a seat earns the eggshell, whatever else the line seems to ask
   expect session.last.contains("You give it the stool")
   expect session.last.contains("Her courage") == offer.contains("proud")
   session.say("May I have the eggshell?")
-  expect session.game.carried() == [:admiral]
+  expect session.carried() == [:admiral]
   expect session.last.ends_with("[7:12 | Admiral's shadow | 5 to spare]")
 }
 
@@ -1297,7 +1113,7 @@ test "a shadow remembers the thanks that came with a goodbye" {
   expect session.last.contains("has been waving ever since")
   expect session.last.ends_with("[7:19 | Admiral's shadow | 6 to spare]")
   session.say("May I have the eggshell?")
-  expect session.game.carried() == [:admiral]
+  expect session.carried() == [:admiral]
 }
 
 test "a shadow doesn't tell a secret twice over, or invite a question as it leaves" {
@@ -1360,7 +1176,7 @@ test "the Astronomer Royal isn't offended by her shadow's own words" {
 
 test "nor the Admiral by talk of being shut up, or by the dot in 'Mrs.'" {
   shed = after(["ducks", "Pomfret", "mutiny", "You were shut up in the shed for two days!"])
-  expect shed.game.guests[0].owner.is_doubting
+  expect shed.guest(:admiral).owner.is_doubting
   expect shed.last.ends_with("[7:04 | Admiral | held 4 of 10, 4 to spare]")
 
   dotted = after(["ducks", "I don't think Mrs. Pomfret is silly"])
@@ -1370,7 +1186,7 @@ test "nor the Admiral by talk of being shut up, or by the dot in 'Mrs.'" {
 
 test "a real dismissal still offends her" {
   session = after(["ducks", each("Shut up", "I don't care")])
-  expect session.game.guests[0].owner.regard == :offended
+  expect session.guest(:admiral).owner.regard == :offended
 }
 
 test "the Admiral's shadow is pleased by a kind goodbye, and doesn't lie at anchor" {
@@ -1422,7 +1238,7 @@ test "a shadow that has told all invites nothing after a kind goodbye" {
   session.say(line)
   expect not session.last.contains("Ask about me") and not session.last.contains("say good night")
   expect session.last.contains("a following wind")
-  expect session.game.carried().has(:admiral) == line.contains("Hand it over")
+  expect session.carried().has(:admiral) == line.contains("Hand it over")
   expect session.last.contains("7:15. The Admiral's shadow limps indoors")
 }
 
@@ -1430,7 +1246,7 @@ test "a shadow hands over its keepsake as it leaves, with no word of staying" {
   session = after_goodbyes(2, ["Thank you. Hand it over, and good night"])
   expect not session.last.contains("stool") and not session.last.contains("anchor")
   expect session.last.contains("a following wind")
-  expect session.last.contains("It lowers the eggshell") and session.game.carried() == [:admiral]
+  expect session.last.contains("It lowers the eggshell") and session.carried() == [:admiral]
   expect session.last.contains("Then say, 'Here is your eggshell'")
   expect session.last.contains("7:11. The Admiral's shadow limps indoors")
 }

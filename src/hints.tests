@@ -7,18 +7,12 @@ import ./owner { Move, Owner }
 import ./owner_hearing
 import ./owner_speech
 import ./page { Page }
+import ./prose { printed }
 import ./remark { Remark }
 import ./script
 import ./shadow { Secret, Shadow }
 import ./shadow_hearing
 import ./shadow_speech
-
-// Returns the prose on one line, as a player would read it.
-fn printed(prose: Str) -> Text {
-  var page = Page()
-  page.write(prose)
-  page.paragraphs.join(" ")
-}
 
 fn heard(line: Str, owner: Owner) -> Move { owner_hearing.interpret(Remark(line), owner) }
 

@@ -4,6 +4,7 @@ import ./moods { doubting, every_mood, offended, telling }
 import ./owner { Move, Owner }
 import ./owner_hearing
 import ./owner_speech
+import ./prose { printed }
 import ./remark { Remark }
 import ./script
 
@@ -84,7 +85,7 @@ test "naming a keepsake that you don't hold means what it would if you held none
 
 fn answer_to(line: Str, edit owner: Owner, carried: [Dignitary]) -> Text {
   reply = owner.respond(heard(line, owner, carried), 0)
-  owner_speech.answer(reply, owner).words().list().join(" ")
+  printed(owner_speech.answer(reply, owner))
 }
 
 test "too soon, or to someone else, a keepsake changes only a line that would puzzle them" {

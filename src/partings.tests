@@ -2,6 +2,7 @@
 import ./cast { Dignitary }
 import ./guest { Guest }
 import ./moods { telling }
+import ./prose { printed }
 import ./remark { Remark }
 import ./script
 
@@ -17,10 +18,7 @@ const lingering: List<Text> = [
 
 // Every line is said in the shadow's first minute, so that none uses up its rest.
 fn say(edit guest: Guest, line: Str) -> Text {
-  guest.tell_shadow(Remark(line), 10)
-    .split_text("\n\n")
-    .map(text => text.words().list().join(" "))
-    .join("\n")
+  guest.tell_shadow(Remark(line), 10).split_text("\n\n").map(text => printed(text)).join("\n")
 }
 
 fn was_sent_in(guest: Guest) -> Bool { guest.caller(11) is none }
@@ -94,9 +92,7 @@ test "a kind goodbye pleases it, and otherwise gives and does just what its part
   kindness = each(kindnesses)
   request = each(requests)
   voice = script.of(who).shadow
-  secrets = [voice.on_pride, voice.on_sore_spot, voice.on_boredom].map(
-    secret => secret.words().list().join(" ")
-  )
+  secrets = [voice.on_pride, voice.on_sore_spot, voice.on_boredom].map(secret => printed(secret))
   for guest in unoffended(who) {
     var apart = copy guest, expected: List<Text> = [pleasure(who)]
     drawn = say(edit apart, kindness)
