@@ -1,4 +1,8 @@
 import ./cast { Holder }
+import ./played/openings {
+  admiral_doubting, chancellor_begun, chancellor_doubting, chancellors_tale, with_candle,
+  with_eggshell,
+}
 import ./prose { printed }
 import ./script
 
@@ -90,42 +94,6 @@ pub fn Session.given_back(self) -> List<Dignitary> { @game.given_back() }
 pub fn Session.listener(self) -> Caller { @game.listener else panic("nobody is listening") }
 pub fn Session.guest(self, who: Dignitary) -> Guest { @game.guests[@game.place_of(who)] }
 
-test "the first evening's comings and goings" {
-  var session = Session.new()
-  session.wait_for("TUESDAY")
-  expect session.news() == [
-    "7:00. The Admiral arrives",
-    "7:03. The Admiral sweeps on",
-    "7:09. The Royal Architect arrives",
-    "7:10. The Admiral's shadow trudges up",
-    "7:12. The Royal Architect sweeps on",
-    "7:15. The Admiral's shadow limps indoors",
-    "7:18. The Chancellor arrives",
-    "7:19. The Royal Architect's shadow trudges up",
-    "7:21. The Chancellor sweeps on",
-    "7:24. The Royal Architect's shadow limps indoors",
-    "7:28. The Chancellor's shadow trudges up",
-    "7:33. The Chancellor's shadow limps indoors",
-    "7:00. The Royal Architect arrives",
-  ]
-}
-
-test "the clock runs by itself only while the step is empty" {
-  var session = Session.new()
-  session.wait(2)
-  expect session.last.contains("[7:02")
-  session.wait(1)
-  expect session.last.contains("The step is empty for 6 minutes.")
-  expect session.last.contains("[7:09")
-}
-
-test "the Astronomer Royal joins on the second evening, and the Chancellor stays last" {
-  var session = Session.new()
-  session.wait_for("TUESDAY")
-  expect session.guests().map(guest => guest.who())
-    == [:architect, :admiral, :astronomer, :chancellor]
-}
-
 test "a dull topic costs a minute, and is remembered the next evening" {
   var session = Session.new()
   session.say("How is the navy?")
@@ -146,12 +114,6 @@ test "nonsense gets a different hint each time" {
     session.say("xyzzy")
     expect session.last.contains(hint)
   }
-}
-
-test "a goodbye takes its minute, and ends the talk" {
-  var session = Session.new()
-  session.say("Good night, ma'am")
-  expect session.last.contains("7:01. The Admiral sweeps on")
 }
 
 test "following the tale holds the Admiral until her shadow comes" {
@@ -258,69 +220,6 @@ test "a name turns you to someone else, and the other's minutes run on" {
   expect session.last.ends_with("held 3 of 10, 2 to spare | also here: shadow]")
 }
 
-test "a perfect game unites all four in two evenings, and ends" {
-  var session = Session.new()
-  session.play_well(100)
-  expect session.news().filter(news => news.ends_with("slides into place")) == [
-    "7:10. The Admiral's shadow slides into place",
-    "7:19. The Royal Architect's shadow slides into place",
-    "7:10. The Astronomer Royal's shadow slides into place",
-    "7:19. The Chancellor's shadow slides into place",
-  ]
-  expect session.all.count(text => text.contains("in line astern")) == 1
-  expect session.last.contains("It has taken you 2 evenings.")
-  expect session.last.ends_with("THE END")
-}
-
-test "a minute short isn't enough" {
-  var session = Session.new()
-  session.play_well(8)
-  session.say("Goodbye")
-  session.say("")
-  expect session.news().has("7:09. The Admiral sweeps on")
-  expect session.last.contains("7:10. The Admiral's shadow trudges up")
-}
-
-test "the ceremony recalls how you treated the shadow" {
-  (line, recalled) = each(("Do sit down", "kind to the tired"), ("Go away", "certain remarks"))
-  var session = Session.new()
-  session.wait_for("The Royal Architect sweeps on")
-  session.say(line)
-  session.wait_for("TUESDAY")
-  session.wait_for("The Admiral arrives")
-  session.play_well(10)
-  expect session.last.contains("The Admiral's shadow slides into place")
-  expect session.last.contains(recalled)
-}
-
-test "help and the pocket-book each take their minute" {
-  var session = Session.new()
-  session.say("notes")
-  expect session.last.contains("which is blank")
-  session.say("HELP")
-  expect session.last.contains("Standing Orders") and session.last.contains("keepsakes")
-  expect session.last.contains("One moment, please")
-  expect session.last.ends_with("[7:02 | Admiral | held 2 of 10, 1 to spare]")
-}
-
-test "the pocket-book holds just what you've learned, and opens when its owner comes back" {
-  var session = Session.new()
-  session.say("Terrible weather")
-  session.say("notes")
-  expect session.last.starts_with("(Your pocket-book, on the Admiral: Bored by the weather.)")
-  session.wait_for("The Royal Architect arrives")
-  session.say("Good night")
-  session.say("What is she proud of?")
-  session.say("What offends her?")
-  session.say("Good night")
-  session.wait_for("TUESDAY")
-  session.wait_for("The Admiral arrives")
-  expect session.last.contains(
-    `Loves ducks. Proud of her courage. Never say "pond". Bored by the weather. `
-      + "The shadow has her eggshell.)"
-  )
-}
-
 test "a puzzled shadow varies its answer, and always suggests a question" {
   var session = Session.new()
   session.wait_for("The Royal Architect sweeps on")
@@ -351,8 +250,6 @@ test "every tale is heard to its end, once, even if some minutes were wasted" {
   }
 }
 
-fn chancellor_begun() -> Session { after(["goodbye", "goodbye", "goodbye", "rabbit"]) }
-
 test "calling the Chancellor by name doesn't pass for listening" {
   (line, answer, to_spare) = each(
     ("What about taxes?", "He looks at his watch", 2),
@@ -373,14 +270,6 @@ test "a shadow tells what its owner finds boring, and is hurt only if you call i
   }
 
   expect after(["goodbye", "goodbye", "You are boring"]).last.contains("walked on by experts")
-}
-
-fn admiral_doubting() -> Session { after(["ducks", "Pomfret", "mutiny", "terms"]) }
-
-fn chancellor_doubting() -> Session {
-  var session = chancellor_begun()
-  for line in ["Tilly", "rash", "bell"] { session.say(line) }
-  session
 }
 
 // Says the line, which has to get an answer that asks again.
@@ -630,13 +519,6 @@ test "a shadow mentions its keepsake on arriving, unless it's offended or has pa
   expect session.last.contains(glimpse) == mentions_it
 }
 
-// Begins a game, and gets as far as the Admiral's arrival on Tuesday with her eggshell.
-fn with_eggshell() -> Session {
-  var session = after_goodbyes(2, ["Have a seat", "May I have the eggshell?"])
-  for _ in 0..5 { session.say("goodbye") }
-  session
-}
-
 test "the Admiral takes her eggshell for two minutes, and her tale waits" {
   var session = with_eggshell()
   session.say_all(["ducks", "Pomfret", "mutiny", "terms", "You are brave", "", ""])
@@ -656,14 +538,6 @@ test "a keepsake is theirs for good, even if they then get away" {
   session.wait_for("The Admiral arrives")
   session.say_all(["Admiral, ducks", "Pomfret", "mutiny", "terms", "No", "eggshell"])
   expect session.last.contains("You've lost me")
-}
-
-// Begins a game, and gets as far as the Chancellor's arrival on Tuesday with his candle.
-fn with_candle() -> Session {
-  var session = after_goodbyes(5, ["Have a seat", "May I have the candle?"])
-  for _ in 0..6 { session.say("goodbye") }
-  expect session.last.ends_with("[7:27 | Chancellor | held 0 of 10, 3 to spare]")
-  session
 }
 
 test "the Chancellor disowns the candle at first, and hears it as a word of his tale" {
@@ -699,82 +573,6 @@ test "you can carry several keepsakes overnight, and are told whose each is" {
   expect session.carried() == [:admiral, :chancellor]
 }
 
-test "the ceremony honors you for a keepsake that you gave back, or else it's handed over there" {
-  (start, sixth_line, presentation) = each(
-    (Session.new(), "eggshell", "The shadow hands over the eggshell itself"),
-    (with_eggshell(), "", "You hand over the eggshell"),
-    (with_eggshell(), "eggshell", "an honorary Rear Duck"),
-  )
-  var session = copy start
-  session.say_all(["ducks", "Pomfret", "mutiny", "terms", "You are brave", sixth_line])
-  session.say_all(["egg", "review", "Lieutenant", "lessons"])
-  expect session.last.contains("The Admiral's shadow slides into place")
-  expect session.all.count(text => text.contains("over the eggshell") or text.contains("Rear Duck"))
-    == 1
-  expect session.last.contains(presentation)
-  expect session.given_back().has(:admiral) == presentation.contains("Rear Duck")
-
-  // Either way, it's no longer yours to show.
-  session.say("Is this your eggshell?")
-  expect session.carried() == [] and not session.last.contains("Try the Admiral")
-}
-
-// Plays well, but holds none of these until it has their keepsake, which it then gives back.
-fn Session.win_giving_back(edit self, chosen: [Dignitary]) {
-  for _ in 0..200 {
-    if @is_won() { return }
-    listener = @listener()
-    guest = @guest(listener.who)
-    is_chosen = chosen.has(listener.who)
-    @say(
-      if is_chosen and guest.shadow.has_keepsake {
-        if listener.form == :owner { "goodbye" } else { "Have a seat. What are you carrying?" }
-      } else if is_chosen and listener.form == :owner and guest.owner.would_take_keepsake() {
-        "Here is your {script.of(listener.who).keepsake.name}"
-      } else {
-        @best_line()
-      }
-    )
-  }
-}
-
-test "the ending counts the keepsakes that you gave back, and all four earn a scene" {
-  others = [Dignitary.admiral, Dignitary.architect, Dignitary.astronomer]
-  var chosen: List<Dignitary> = [:chancellor], session = Session.new()
-  for who in others {
-    if each(false, true) { chosen.push(who) }
-  }
-
-  session.win_giving_back(chosen)
-  expect session.last.ends_with("THE END")
-  count = ["one of four", "two of four", "three of four", "all four"][chosen.size - 1]
-  expect session.last.contains("You gave back {count} keepsakes")
-  expect session.last.contains("There is more to find") == (chosen.size < 4)
-  expect session.last.contains("By that one small light") == (chosen.size == 4)
-  for who in Dignitary.all {
-    keepsake = script.of(who).keepsake
-    for prose in [keepsake.entrusted, keepsake.cherished, keepsake.honor] {
-      times = session.all.count(text => text.starts_with(printed(prose)))
-      expect times == if chosen.has(who) { 1 } else { 0 }
-    }
-  }
-}
-
-test "the pocket-book says who has a keepsake, but not before you've heard of it" {
-  var session = after(["ducks", "Pomfret", "mutiny", "terms", "You are brave", "notes"])
-  expect session.last.starts_with("(Your pocket-book") and not session.last.contains("eggshell")
-  session.say_all(["egg", "review", "Lieutenant", "lessons", "notes"])
-  expect session.last.contains("The Admiral has her eggshell back.)")
-
-  var giving = with_eggshell()
-  expect giving.last.contains("You have her eggshell.)")
-  giving.say_all(["ducks", "Pomfret", "mutiny", "terms", "You are brave", "eggshell", "notes"])
-  expect giving.last.contains("The Admiral has her eggshell back.)")
-  expect giving.last.contains("The shadow has his candle.)") and not giving.last.contains("slipper")
-}
-
-const chancellors_tale: [Str] = ["rabbit", "Tilly", "rash", "bell", "You kept your word"]
-
 test "without his candle, the Chancellor says why he can't stay, and leaves at the bell" {
   var session = after_goodbyes(3, chancellors_tale)
   expect session.last.contains("I can't wait out the bell without my candle")
@@ -786,13 +584,6 @@ test "without his candle, the Chancellor says why he can't stay, and leaves at t
   session.wait_for("7:28. The Chancellor's shadow trudges up")
   expect session.last.contains("until he has his candle back")
   expect not session.last.contains("never get away")
-}
-
-test "his warning puts the candle in the pocket-book, and his tale alone doesn't" {
-  expect not after_goodbyes(3, ["rabbit", "notes"]).last.contains("his candle")
-  var session = after_goodbyes(3, chancellors_tale)
-  session.say("notes")
-  expect session.last.contains("The shadow has his candle.")
 }
 
 test "with his candle, the Chancellor stays, and the ceremony honors you" {
@@ -863,15 +654,6 @@ test "once he has had his candle, the bell never troubles him again" {
   expect session.last.contains("held 5 of 10, 4 to spare") and not session.last.contains("notice")
   session.say_all(["shriek", "argument", "practice", "Ulm", "letter"])
   expect session.last.contains("Keeper of the Tenth Minute")
-}
-
-test "the others can be held without their keepsakes, and then the ending says one of four" {
-  var session = after(["ducks", "Pomfret", "mutiny", "terms", "You are brave"])
-  session.say_all(["egg", "review", "Lieutenant", "lessons", "shore"])
-  expect session.last.contains("7:10. The Admiral's shadow slides into place")
-  expect session.last.contains("The shadow hands over the eggshell itself")
-  session.play_well(100)
-  expect session.last.contains("You gave back one of four keepsakes")
 }
 
 // Asks the Architect to wait at 7:10 on Monday, and spends the next minute on the Admiral's shadow.
