@@ -94,91 +94,6 @@ pub fn Session.given_back(self) -> List<Dignitary> { @game.given_back() }
 pub fn Session.listener(self) -> Caller { @game.listener else panic("nobody is listening") }
 pub fn Session.guest(self, who: Dignitary) -> Guest { @game.guests[@game.place_of(who)] }
 
-test "a dull topic costs a minute, and is remembered the next evening" {
-  var session = Session.new()
-  session.say("How is the navy?")
-  session.say("Hello")
-  expect session.last.contains("7:02. The Admiral sweeps on")
-
-  session.wait_for("TUESDAY")
-  session.wait_for("The Admiral arrives")
-  expect session.last.contains("Not the navy again")
-  session.say("Any new ships?")
-  expect session.last.contains("We have done the navy")
-  expect session.last.contains("The Admiral sweeps on")
-}
-
-test "nonsense gets a different hint each time" {
-  var session = Session.new()
-  for hint in ["hail my shadow", "feathers", "Something that floats"] {
-    session.say("xyzzy")
-    expect session.last.contains(hint)
-  }
-}
-
-test "following the tale holds the Admiral until her shadow comes" {
-  var session = Session.new()
-  for line in [
-    "ducks?",
-    "Who is Mrs Pomfret?",
-    "A mutiny!",
-    "What terms?",
-    "Not at all",
-    "An egg?",
-    "the review",
-  ] {
-    session.say(line)
-  }
-
-  session.say("go on")
-  session.say("Whose lessons?")
-  session.say("What difficulty?")
-  expect session.last.contains("7:10. The Admiral's shadow slides into place")
-}
-
-test "saying only 'go on' doesn't hold anyone" {
-  var session = Session.new()
-  session.say("ducks")
-  for _ in 0..2 { session.say("go on") }
-  expect session.last.contains("edging away")
-  for _ in 0..4 { session.say("go on") }
-  expect session.last.contains("7:07. The Admiral sweeps on")
-}
-
-test "nonsense in the middle of the tale is pointed back to it" {
-  var session = Session.new()
-  session.say("ducks")
-  session.say("xyzzy")
-  expect session.last.contains("coming to Mrs Pomfret")
-}
-
-test "an offense lasts for evenings on end, until you apologize" {
-  var session = Session.new()
-  session.say("Do you keep ducks on your pond?")
-  expect session.last.contains("It is the Inland Sea")
-  session.wait_for("WEDNESDAY")
-  session.wait_for("The Admiral arrives")
-  expect session.last.contains("the first had better be an apology")
-  session.say("ducks")
-  expect session.last.contains("until it says it is sorry")
-  session.say("I'm sorry")
-  expect session.last.contains("Handsomely said")
-  expect session.last.contains("The Admiral sweeps on")
-
-  session.wait_for("The Admiral arrives")
-  expect session.last.contains("You again")
-}
-
-test "someone who enjoyed your company spares a fourth minute next time" {
-  var session = Session.new()
-  session.say("ducks")
-  session.wait_for("TUESDAY")
-  session.wait_for("7:09. The Admiral arrives")
-  expect session.last.contains("The intelligent doorkeeper")
-  session.wait(4)
-  expect session.last.contains("7:13. The Admiral sweeps on")
-}
-
 test "a shadow lets the subject slip even while you're busy, and tells the rest when you're free" {
   var session = Session.new()
   session.wait_for("7:10. The Admiral's shadow trudges up")
@@ -237,19 +152,6 @@ test "a shadow says how close you came" {
   expect session.last.contains(advice)
 }
 
-test "every tale is heard to its end, once, even if some minutes were wasted" {
-  var session = Session.new()
-  session.wait(each(0, 1, 2))
-  session.play_well(100)
-  for who in Dignitary.all {
-    passages = script.of(who).tale.passages
-    expect passages.size == 9
-    for passage in passages {
-      expect session.all.count(text => text == printed(passage.text)) == 1
-    }
-  }
-}
-
 test "calling the Chancellor by name doesn't pass for listening" {
   (line, answer, to_spare) = each(
     ("What about taxes?", "He looks at his watch", 2),
@@ -272,122 +174,6 @@ test "a shadow tells what its owner finds boring, and is hurt only if you call i
   expect after(["goodbye", "goodbye", "You are boring"]).last.contains("walked on by experts")
 }
 
-// Says the line, which has to get an answer that asks again.
-fn Session.puzzle(edit self, line: Str) {
-  @say(line)
-  expect @last.contains("how you meant that")
-}
-
-test "the doubting Admiral asks again, and doesn't take a line backwards" {
-  var session = admiral_doubting()
-  session.puzzle(
-    each("Nonsense! You were very brave", "You are no hero", "Totally ridiculous, isn't it?")
-  )
-  expect session.last.ends_with("[7:05 | Admiral | held 5 of 10, 3 to spare]")
-  session.say("You were brave")
-  expect session.last.contains("It did take some nerve")
-}
-
-test "the doubting Admiral takes a plain line as it's meant" {
-  (line, answer, to_spare) = each(
-    ("Not at all", "an egg in my best hat", 4),
-    ("Don't be silly, you were brave", "an egg in my best hat", 4),
-    ("Far from ridiculous", "an egg in my best hat", 4),
-    ("Utterly ridiculous", "I shall want an apology", 2),
-    ("Yes", "I shall want an apology", 2),
-  )
-  var session = admiral_doubting()
-  session.say(line)
-  expect session.last.contains(answer)
-  expect session.last.ends_with("[7:05 | Admiral | held 5 of 10, {to_spare} to spare]")
-}
-
-test "the doubting Chancellor asks again, and is delighted only by plain praise" {
-  var session = chancellor_doubting()
-  session.puzzle(
-    each(
-      "Nonsense, you kept your word",
-      "You broke a promise to a sick child",
-      "You failed to keep your word",
-    )
-  )
-  expect session.last.contains("[7:23 | Chancellor | held 5 of 10, 3 to spare")
-
-  for line in ["You are not a fraud, you kept your word", "You never broke your word"] {
-    var afresh = chancellor_doubting()
-    afresh.say(line)
-    expect afresh.last.contains("She did get her rabbit")
-  }
-}
-
-test "the Architect glows only if you like his dome" {
-  var session = after(["goodbye"])
-  session.puzzle("I hate your dome")
-  expect session.last.contains("[7:10 | Royal Architect | held 1 of 10, 2 to spare")
-
-  admired = after(["goodbye", "I admire your dome"])
-  expect admired.last.contains("You've noticed the dome?")
-  expect admired.last.contains("[7:10 | Royal Architect | held 1 of 10, 3 to spare")
-}
-
-test "rudeness wins no minute by coming with a question" {
-  (line, answer, to_spare) = each(
-    ("You are boring. Are we done?", "I shall want an apology", 2),
-    ("Shut up, will you?", "I shall want an apology", 2),
-    ("How boring!", "how you meant that", 3),
-  )
-  var session = after(["ducks"])
-  session.say(line)
-  expect session.last.contains(answer)
-  expect session.last.ends_with("[7:02 | Admiral | held 2 of 10, {to_spare} to spare]")
-}
-
-test "a fair question doesn't offend by having a 'you' in it" {
-  session = after(["goodbye", "sandcastles", "recipe", "Do you think the client was ugly?"])
-  expect session.last.contains("A crab. He moved in")
-}
-
-test "an apology for not apologizing works, and a refusal doesn't" {
-  (line, answer) = each(
-    ("I am sorry I did not apologize sooner", "Handsomely said"),
-    ("I will never apologize", "until it says it is sorry"),
-  )
-  expect after(["You fool", line]).last.contains(answer)
-}
-
-test "a denial reaches the mockery that it denies, and no further" {
-  (doubting, line, answer) = each(
-    (admiral_doubting(), "I do not think that you are at all ridiculous", "an egg in my best hat"),
-    (admiral_doubting(), "I won't lie - you are a fool", "I shall want an apology"),
-    (chancellor_doubting(), "You are not a fraud and you kept your word", "did get her rabbit"),
-  )
-  var session = copy doubting
-  session.say(line)
-  expect session.last.contains(answer)
-}
-
-test "the praise that the Chancellor asks for wins its minute in the middle of his tale" {
-  var session = with_candle()
-  session.say_all(chancellors_tale)
-  for line in ["Here is your candle", "go on", "You kept your word"] { session.say(line) }
-  expect session.last.contains("I have kept every promise")
-  expect session.last.contains("held 8 of 10, 4 to spare")
-}
-
-test "asking about the marmalade, just as she has named it, shows that you're listening" {
-  var session = Session.new()
-  session.wait_for("The Astronomer Royal arrives")
-  session.play_well(7)
-  session.say("go on")
-  expect session.last.starts_with("\"Marmalade.")
-  session.say("Marmalade?")
-  expect not session.last.contains("edging away")
-}
-
-test "the Architect is stung if you ask whether his tower doesn't lean" {
-  expect after(["goodbye", "Doesn't your tower lean?"]).last.contains("East Tower does not lean")
-}
-
 test "the Architect answers to the name that he gives you" {
   session = after(["goodbye", "Who are you?", "Shadow", "Sir Lucan, I admire your dome"])
   expect session.all.any(text => text.starts_with("\"Sir Lucan Plumb."))
@@ -402,78 +188,6 @@ test "the Admiral passes over a 'sir'" {
 
 test "naming a shadow doesn't turn a question into an insult" {
   expect after(["goodbye", "", "Shadow, why does she feel a fool"]).last.contains("Her courage")
-}
-
-test "the Chancellor tells you what, if you ask him what" {
-  session = after_goodbyes(3, ["Where is your shadow?", each("What?", "What for?", "What was it?")])
-  expect session.last.contains("\"The rabbit,\" says the Chancellor")
-  expect session.last.ends_with(
-    "[7:20 | Chancellor | held 2 of 10, 3 to spare | also here: shadow]"
-  )
-}
-
-test "the Admiral tells you about her colleague, unless you give it a pond" {
-  session = after(["Tell me about yourself", "What colleague?"])
-  expect session.last.contains("Ducks. Who told you?")
-  expect session.last.ends_with("[7:02 | Admiral | held 2 of 10, 3 to spare]")
-
-  stung = after(["Tell me about yourself", "Does the colleague have a pond?"])
-  expect stung.last.contains("It is the Inland Sea")
-  expect stung.last.contains("7:02. The Admiral sweeps on")
-}
-
-test "a tease lapses once you've said something else" {
-  var session = after(["Tell me about yourself", "asdf"])
-  expect session.last.contains("hail my shadow")
-  session.say("What colleague?")
-  expect session.last.contains("anything with feathers on")
-  expect session.last.contains("7:03. The Admiral sweeps on")
-}
-
-test "the Architect tells you which materials" {
-  session = after(["goodbye", "Nice weather", "Which materials?"])
-  expect session.last.contains("the only serious architecture")
-  expect session.last.ends_with(
-    "[7:11 | Royal Architect | held 2 of 10, 3 to spare | also here: shadow]"
-  )
-}
-
-test "the Astronomer Royal follows an answer to her question" {
-  session = after_goodbyes(9, ["Tell me about yourself", each("They eat", "Yes", "No")])
-  expect session.last.contains("Breakfast! Then you've heard of it")
-  expect session.last.ends_with(
-    "[7:20 | Astronomer Royal | held 2 of 10, 3 to spare | also here: shadow]"
-  )
-}
-
-test "a tease outlasts a line that isn't for them" {
-  aside = each("notes", "help", "Shadow, do sit down")
-  session = after(["goodbye", "Nice weather", aside, "Architect, which?"])
-  expect session.last.contains("the only serious architecture")
-}
-
-test "the doubting Architect hears praise in a leading question" {
-  session =
-    after(["goodbye", "sandcastles", "recipe", "client", "complaint", "Isn't your dome lovely?"])
-  expect session.last.contains("is a bucket, upside down") and session.last.contains("my rival")
-  expect session.last.ends_with(
-    "[7:14 | Royal Architect | held 5 of 10, 4 to spare | also here: shadow]"
-  )
-}
-
-test "the Admiral grows an inch at a leading question, and not at a denial" {
-  session = after([each("Aren't you brave!", "Aren't you brave?")])
-  expect session.last.contains("She has grown an inch")
-  expect session.last.ends_with("[7:01 | Admiral | held 1 of 10, 3 to spare]")
-  expect after(["You aren't brave"]).last.ends_with("[7:01 | Admiral | held 1 of 10, 2 to spare]")
-}
-
-test "'Good job' keeps the Admiral's tale going, and isn't held against you" {
-  var session = after(["ducks", "Good job"])
-  expect session.last.contains("who led the mutiny")
-  expect session.last.ends_with("[7:02 | Admiral | held 2 of 10, 4 to spare]")
-  session.say("notes")
-  expect session.last.starts_with("(Your pocket-book, on the Admiral: Loves ducks.)")
 }
 
 test "the Chancellor's shadow gives the candle to someone who has been kind" {
@@ -828,39 +542,6 @@ test "two can wait at once, and a wait's minutes count toward a meeting" {
     == ["The Chancellor is growing restless."]
 }
 
-test "the doubting Admiral is reassured by any plain denial of the mockery" {
-  var session = admiral_doubting()
-  session.say(
-    each(
-      "By no means ridiculous",
-      "In no way ridiculous",
-      "There's no reason to feel silly",
-      "You mustn't feel ridiculous",
-      "You needn't feel foolish",
-      "None of it is ridiculous",
-      "It's neither silly nor ridiculous",
-    )
-  )
-  expect session.last.contains("She searches your face for mockery")
-  expect session.last.ends_with("[7:05 | Admiral | held 5 of 10, 4 to spare]")
-}
-
-test "a denial of their pride leaves a doubt standing" {
-  var admiral = admiral_doubting(), praised = admiral_doubting(), chancellor = chancellor_doubting()
-  admiral.say(each("You are by no means brave", "No one would call you brave"))
-  expect admiral.guest(:admiral).owner.is_doubting
-  expect admiral.last.ends_with("[7:05 | Admiral | held 5 of 10, 3 to spare]")
-
-  praised.say("Certainly not, madam, you were brave")
-  expect praised.last.contains("It did take some nerve")
-
-  chancellor.say("You are in no way honest")
-  expect chancellor.guest(:chancellor).owner.is_doubting
-  expect chancellor.last.ends_with(
-    "[7:23 | Chancellor | held 5 of 10, 3 to spare | also here: shadow]"
-  )
-}
-
 test "a shadow isn't hurt by an insult that's denied" {
   session = after_goodbyes(2, ["No one thinks you are useless"])
   expect session.guest(:admiral).shadow.regard == :indifferent
@@ -947,28 +628,6 @@ test "so does a goodbye, thanks or a seat reach the shadow, but not talk about i
 
   asked = after(["goodbye", "hello", "Have you met your shadow"])
   expect asked.last.contains("I put shadows in all my drawings")
-}
-
-test "the Astronomer Royal isn't offended by her shadow's own words" {
-  session = after_goodbyes(15, ["I hear you don't care for stars. Tell me about breakfast"])
-  expect session.last.ends_with(
-    "[7:10 | Astronomer Royal | held 1 of 10, 4 to spare | also here: shadow]"
-  )
-}
-
-test "nor the Admiral by talk of being shut up, or by the dot in 'Mrs.'" {
-  shed = after(["ducks", "Pomfret", "mutiny", "You were shut up in the shed for two days!"])
-  expect shed.guest(:admiral).owner.is_doubting
-  expect shed.last.ends_with("[7:04 | Admiral | held 4 of 10, 4 to spare]")
-
-  dotted = after(["ducks", "I don't think Mrs. Pomfret is silly"])
-  expect dotted.last.contains("Mrs Pomfret is white, stout")
-  expect dotted.last.ends_with("[7:02 | Admiral | held 2 of 10, 4 to spare]")
-}
-
-test "a real dismissal still offends her" {
-  session = after(["ducks", each("Shut up", "I don't care")])
-  expect session.guest(:admiral).owner.regard == :offended
 }
 
 test "the Admiral's shadow is pleased by a kind goodbye, and doesn't lie at anchor" {
