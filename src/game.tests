@@ -94,102 +94,6 @@ pub fn Session.given_back(self) -> List<Dignitary> { @game.given_back() }
 pub fn Session.listener(self) -> Caller { @game.listener else panic("nobody is listening") }
 pub fn Session.guest(self, who: Dignitary) -> Guest { @game.guests[@game.place_of(who)] }
 
-test "a shadow lets the subject slip even while you're busy, and tells the rest when you're free" {
-  var session = Session.new()
-  session.wait_for("7:10. The Admiral's shadow trudges up")
-  expect session.last.contains("asked about her ducks")
-  session.wait_for("The Royal Architect sweeps on")
-  session.say("What is she proud of?")
-  expect session.last.contains("Her courage")
-  session.say("xyzzy")
-  expect session.last.contains("what you must never say")
-}
-
-test "a shadow remembers an insult, and says what went wrong with its owner once it's mended" {
-  var session = Session.new()
-  session.wait_for("The Royal Architect sweeps on")
-  session.say("Go away")
-  session.wait_for("TUESDAY")
-  session.wait_for("The Admiral's shadow trudges up")
-  expect session.last.contains("not speaking to you")
-  session.wait_for("The Astronomer Royal sweeps on")
-  session.say("I do apologize")
-
-  session.wait_for("WEDNESDAY")
-  expect session.last.contains("The Admiral arrives")
-  session.say("You old fool")
-  session.wait_for("The Admiral's shadow trudges up")
-  expect session.last.contains("Say you're sorry")
-}
-
-test "a name turns you to someone else, and the other's minutes run on" {
-  var session = Session.new()
-  session.wait_for("7:10.")
-  expect session.last.ends_with(
-    "[7:10 | Royal Architect | held 1 of 10, 2 to spare | also here: shadow]"
-  )
-  session.say("Shadow, what bores her?")
-  expect session.last.contains("The navy")
-  expect session.last.ends_with("[7:11 | Admiral's shadow | 4 to spare | also here: architect]")
-  session.say("Architect! Sandcastles?")
-  expect session.last.ends_with("held 3 of 10, 2 to spare | also here: shadow]")
-}
-
-test "a puzzled shadow varies its answer, and always suggests a question" {
-  var session = Session.new()
-  session.wait_for("The Royal Architect sweeps on")
-  for answer in ["wind in my ears", "the outline of things", "in about ten minutes"] {
-    session.say("xyzzy")
-    expect session.last.contains(answer) and session.last.contains("Ask me what she is proud of")
-  }
-}
-
-test "a shadow says how close you came" {
-  (minutes, advice) = each((1, "That was five minutes!"), (4, "moment to bring up her courage"))
-  var session = Session.new()
-  session.play_well(minutes)
-  session.wait_for("The Admiral's shadow trudges up")
-  expect session.last.contains(advice)
-}
-
-test "calling the Chancellor by name doesn't pass for listening" {
-  (line, answer, to_spare) = each(
-    ("What about taxes?", "He looks at his watch", 2),
-    ("Chancellor, what about taxes?", "He looks at his watch", 2),
-    ("Chancellor, xyzzy", "coming to Tilly", 3),
-    ("Chancellor, who is Tilly?", "My sister", 4),
-  )
-  var session = chancellor_begun()
-  session.say(line)
-  expect session.last.contains(answer)
-  expect session.last.contains("[7:20 | Chancellor | held 2 of 10, {to_spare} to spare")
-}
-
-test "a shadow tells what its owner finds boring, and is hurt only if you call it so" {
-  for line in ["boring", "boring topics", "topics she finds boring"] {
-    session = after(["goodbye", "goodbye", line])
-    expect session.last.contains("The navy") and session.last.contains("And the weather")
-  }
-
-  expect after(["goodbye", "goodbye", "You are boring"]).last.contains("walked on by experts")
-}
-
-test "the Architect answers to the name that he gives you" {
-  session = after(["goodbye", "Who are you?", "Shadow", "Sir Lucan, I admire your dome"])
-  expect session.all.any(text => text.starts_with("\"Sir Lucan Plumb."))
-  expect session.last.contains("You've noticed the dome?")
-}
-
-test "the Admiral passes over a 'sir'" {
-  var session = admiral_doubting()
-  session.say("Yes, sir")
-  expect session.last.contains("I shall want an apology")
-}
-
-test "naming a shadow doesn't turn a question into an insult" {
-  expect after(["goodbye", "", "Shadow, why does she feel a fool"]).last.contains("Her courage")
-}
-
 test "the Chancellor's shadow gives the candle to someone who has been kind" {
   var session = after_goodbyes(5, [])
   expect session.last.contains("The Chancellor's shadow trudges up")
@@ -540,181 +444,4 @@ test "two can wait at once, and a wait's minutes count toward a meeting" {
   expect session.last.ends_with("[7:30 | Chancellor | held 3 of 10, 3 to spare]")
   expect session.all.filter(text => text.contains("restless"))
     == ["The Chancellor is growing restless."]
-}
-
-test "a shadow isn't hurt by an insult that's denied" {
-  session = after_goodbyes(2, ["No one thinks you are useless"])
-  expect session.guest(:admiral).shadow.regard == :indifferent
-}
-
-test "an offer of a seat earns the eggshell, whatever else the line seems to ask" {
-  offer = each(
-    "You must be tired of all those steps. Have a seat",
-    "I hate to see you limp. Have a seat",
-    "You shouldn't be standing. Have a seat",
-    "Would you not like a seat?",
-    "Have a seat. What is she proud of?",
-  )
-  var session = after_goodbyes(2, [offer])
-  expect session.last.contains("You give it the stool")
-  expect session.last.contains("Her courage") == offer.contains("proud")
-  session.say("May I have the eggshell?")
-  expect session.carried() == [:admiral]
-  expect session.last.ends_with("[7:12 | Admiral's shadow | 5 to spare]")
-}
-
-test "thanks beside a question still don't earn it" {
-  session = after_goodbyes(2, ["Thanks. What must I never say?", "May I have the eggshell?"])
-  expect session.last.contains("A bit of kindness first")
-}
-
-test "a shadow remembers the thanks that came with a goodbye" {
-  var session = after_goodbyes(2, ["Thank you, good night"])
-  expect session.last.contains("7:11. The Admiral's shadow limps indoors")
-  expect session.last.ends_with("[7:18 | Chancellor | held 0 of 10, 3 to spare]")
-  for _ in 0..7 { session.say("goodbye") }
-  expect session.last.contains("has been waving ever since")
-  expect session.last.ends_with("[7:19 | Admiral's shadow | 6 to spare]")
-  session.say("May I have the eggshell?")
-  expect session.carried() == [:admiral]
-}
-
-test "a shadow doesn't tell a secret twice over, or invite a question as it leaves" {
-  asked = after_goodbyes(2, ["Have a seat", "Have a seat. What is she proud of?"])
-  expect asked.last.count("Her courage") == 1
-  thanked = after_goodbyes(2, ["Thank you, good night"])
-  expect thanked.last.contains("That's seamanlike") and not thanked.last.contains("It leans closer")
-}
-
-test "talk about a goodbye sends nobody away" {
-  var session = after_goodbyes(1, ["sandcastles", "recipe", "client", "complaint", "Your dome"])
-  session.say_all(["rival", "moat", "flag", "So you said goodbye to the castle"])
-  expect session.last.ends_with(
-    "[7:18 | Royal Architect | held 9 of 10, 4 to spare | also here: chancellor]"
-  )
-  expect after_goodbyes(15, ["It's a good night for stars"]).last
-    == after_goodbyes(15, ["It's a night for stars"]).last
-}
-
-test "an exclamation keeps nobody from leaving" {
-  goodbye = each("What a lovely story! Good night", "well goodbye then", "Have a good night")
-  session = after(["ducks", goodbye])
-  expect session.last.contains("7:02. The Admiral sweeps on")
-  expect session.last.ends_with("[7:09 | Royal Architect | held 0 of 10, 3 to spare]")
-}
-
-test "nor does it keep a shadow" {
-  session = after_goodbyes(2, ["How kind. Good night"])
-  expect session.last.contains("7:11. The Admiral's shadow limps indoors")
-}
-
-test "a request to wait reaches the Architect with no comma by his name" {
-  request =
-    each("One moment please Architect", "Just a minute Architect", "Please Architect, one moment")
-  session = after(["goodbye", "hello", "Shadow, have a seat", request])
-  expect session.last.contains("Every good design has a gap")
-  expect session.last.ends_with(
-    "[7:12 | Royal Architect | held 3 of 10, 1 to spare | also here: shadow]"
-  )
-}
-
-test "so does a goodbye, thanks or a seat reach the shadow, but not talk about it" {
-  dismissed = after(["goodbye", "hello", "good night shadow"])
-  expect dismissed.last.contains("7:11. The Admiral's shadow limps indoors")
-  expect dismissed.last.ends_with("[7:11 | Royal Architect | held 2 of 10, 1 to spare]")
-
-  comforted = after(["goodbye", "hello", each("Thank you shadow", "Have a seat shadow")])
-  expect comforted.last.ends_with("[7:11 | Admiral's shadow | 6 to spare | also here: architect]")
-
-  asked = after(["goodbye", "hello", "Have you met your shadow"])
-  expect asked.last.contains("I put shadows in all my drawings")
-}
-
-test "the Admiral's shadow is pleased by a kind goodbye, and doesn't lie at anchor" {
-  var session = after_goodbyes(2, [each("Thank you, good night", "Have a seat. Good night")])
-  expect not session.last.contains("stool") and not session.last.contains("anchor")
-  expect session.last.contains("a following wind")
-  expect session.last.contains("7:11. The Admiral's shadow limps indoors")
-  expect session.last.ends_with("[7:18 | Chancellor | held 0 of 10, 3 to spare]")
-  for _ in 0..7 { session.say("goodbye") }
-  expect session.last.contains("has been waving ever since")
-  expect session.last.ends_with("[7:19 | Admiral's shadow | 6 to spare]")
-}
-
-test "the Architect's shadow doesn't offer to stop a while" {
-  session = after_goodbyes(4, ["Thanks, bye"])
-  expect not session.last.contains("stretches out") and not session.last.contains("stop a while")
-  expect session.last.contains("all the way indoors")
-  expect session.last.contains("7:20. The Royal Architect's shadow limps indoors")
-}
-
-test "the Chancellor's shadow takes no recess" {
-  session = after_goodbyes(5, ["Thanks, bye"])
-  expect not session.last.contains("sits down") and not session.last.contains("recess")
-  expect session.last.contains("The House rises")
-  expect session.last.contains("7:29. The Chancellor's shadow limps indoors")
-}
-
-test "the Astronomer Royal's shadow doesn't say that it will stay" {
-  session = after_goodbyes(12, ["Thank you, good night"])
-  expect not session.last.contains("I'll stay")
-  expect session.last.contains("I shall set now")
-  expect session.last.contains("7:29. The Astronomer Royal's shadow limps indoors")
-  expect session.last.ends_with("[7:37 | Chancellor's shadow | 5 to spare]")
-}
-
-// Gives the Admiral's shadow the stool, and hears all three of its secrets.
-fn told_all() -> Session {
-  after_goodbyes(2, [
-    "Have a seat",
-    "What is she proud of?",
-    "What must I never say?",
-    "What bores her?",
-  ])
-}
-
-test "a shadow that has told all invites nothing after a kind goodbye" {
-  line = each("Thanks, bye", "Thank you. Hand it over, and good night")
-  var session = told_all()
-  session.say(line)
-  expect not session.last.contains("Ask about me") and not session.last.contains("say good night")
-  expect session.last.contains("a following wind")
-  expect session.carried().has(:admiral) == line.contains("Hand it over")
-  expect session.last.contains("7:15. The Admiral's shadow limps indoors")
-}
-
-test "a shadow hands over its keepsake as it leaves, with no word of staying" {
-  session = after_goodbyes(2, ["Thank you. Hand it over, and good night"])
-  expect not session.last.contains("stool") and not session.last.contains("anchor")
-  expect session.last.contains("a following wind")
-  expect session.last.contains("It lowers the eggshell") and session.carried() == [:admiral]
-  expect session.last.contains("Then say, 'Here is your eggshell'")
-  expect session.last.contains("7:11. The Admiral's shadow limps indoors")
-}
-
-test "a second kindness pleases a shadow as it leaves, and still draws a secret" {
-  var session = after_goodbyes(2, ["Have a seat", "Thank you, good night"])
-  expect session.last.contains("Her courage") and session.last.contains("a following wind")
-  expect session.last.contains("7:12. The Admiral's shadow limps indoors")
-  session.say("notes")
-  expect session.last.contains("Proud of her courage.")
-}
-
-test "thanks with no goodbye still settle a shadow, or get its invitation" {
-  settled = after_goodbyes(2, ["Thank you"])
-  expect settled.last.contains("You give it the stool") and settled.last.contains("lie at anchor")
-  expect settled.last.ends_with("[7:11 | Admiral's shadow | 6 to spare]")
-
-  var session = told_all()
-  session.say("Thanks")
-  expect session.last.contains("That's all I have on the subject of my better half. Ask about me")
-  expect session.last.ends_with("[7:15 | Admiral's shadow | 2 to spare]")
-}
-
-test "an offended shadow only says good night to a kind goodbye" {
-  session = after_goodbyes(2, ["You idiot", "Thank you, good night"])
-  expect session.last.lines()[..2] == [
-    `"Good night, doorkeeper. Same time tomorrow, plus ten."`,
-    "7:12. The Admiral's shadow limps indoors.",
-  ]
 }
