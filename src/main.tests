@@ -30,6 +30,14 @@ test "quit ends the game, but only as a whole line" with scenarios {
   })
 }
 
+test "nothing that's typed after 'exit' gets an answer" with scenarios {
+  scenarios.run(main, autostart: false, () => {
+    outcome = run_command("", input: "hint\nInstructions.\nnotebook\npocket-book\nexit\nducks\n")
+    expect outcome.exit_code == 0 and outcome.stdout.ends_with("still climbing.\n")
+    expect outcome.stdout.contains("2 to spare | also here: shadow]\n\nYou hang up the keys")
+  })
+}
+
 test "the example of play in README.md runs as shown" with scenarios {
   example = (readme.cut_text("```text\n").1 else panic("there's no example")).cut_text("```").0
   typed = example.lines().filter_map(line => line.strip_prefix("> "))

@@ -49,3 +49,22 @@ test "the Chancellor's warning puts the candle in the pocket-book, and his tale 
   session.say("notes")
   expect session.last.contains("The shadow has his candle.")
 }
+
+test "the commands answer to their other names" {
+  var session = Session.new()
+  for (line, answer) in [
+    ("hint", "Standing Orders"),
+    ("Instructions.", "Standing Orders"),
+    ("notebook", "your pocket-book, which is blank"),
+    ("pocket-book", "your pocket-book, which is blank"),
+  ] {
+    session.say(line)
+    expect session.last.contains(answer)
+  }
+
+  expect session.last.ends_with(
+    "[7:10 | Royal Architect | held 1 of 10, 2 to spare | also here: shadow]"
+  )
+  session.say("exit")
+  expect session.last.starts_with("You hang up the keys") and session.game.is_over()
+}

@@ -3,7 +3,7 @@ import ../cast { Dignitary }
 import ../game { Session, after }
 import ../prose { printed }
 import ../script
-import ./openings { with_eggshell }
+import ./openings { nine_lines, with_eggshell }
 
 // Plays well, but holds none of these until it has their keepsake, which it then gives back.
 fn Session.win_giving_back(edit self, chosen: [Dignitary]) {
@@ -22,6 +22,25 @@ fn Session.win_giving_back(edit self, chosen: [Dignitary]) {
       }
     )
   }
+}
+
+test "a goodbye in the tenth minute ends in the rest of the tale, and a meeting" {
+  var session = after(nine_lines)
+  session.say("goodbye")
+  expect session.last.starts_with("You hold the door wide.")
+  expect session.last.contains(
+    "Best passage I ever made.\"\n7:10. The Admiral's shadow slides into"
+  )
+  expect session.last.contains(
+    "thanks the doorkeeper, without whom both parties would have been on time"
+  )
+}
+
+test "an insult in the tenth minute ends the tale, but not the meeting" {
+  var session = after(nine_lines)
+  session.say("You idiot")
+  expect session.last.contains("I shall want an apology.\"\n7:10. The Admiral's shadow slides into")
+  expect session.last.contains("pardons the doorkeeper for certain remarks")
 }
 
 test "the ceremony recalls how you treated the shadow" {
@@ -71,8 +90,8 @@ test "a perfect game unites all four in two evenings, and ends" {
 }
 
 test "all but the Chancellor can be held without keepsakes, and the ending says one of four" {
-  var session = after(["ducks", "Pomfret", "mutiny", "terms", "You are brave"])
-  session.say_all(["egg", "review", "Lieutenant", "lessons", "shore"])
+  var session = after(nine_lines)
+  session.say("shore")
   expect session.last.contains("7:10. The Admiral's shadow slides into place")
   expect session.last.contains("The shadow hands over the eggshell itself")
   session.play_well(100)

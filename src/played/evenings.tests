@@ -1,5 +1,6 @@
 // The clock, and who comes and goes.
-import ../game { Session }
+import ../game { Session, after, after_goodbyes }
+import ./openings { nine_lines }
 
 test "the first evening's comings and goings" {
   var session = Session.new()
@@ -50,4 +51,22 @@ test "an owner who leaves a minute short misses her shadow" {
   session.say("")
   expect session.news().has("7:09. The Admiral sweeps on")
   expect session.last.contains("7:10. The Admiral's shadow trudges up")
+}
+
+test "a pair who have met are glimpsed as the next evening opens, and only then" {
+  var session = after(nine_lines)
+  session.say("shore")
+  for _ in 0..4 { session.say("goodbye") }
+  expect session.last.contains("~ ~ ~ TUESDAY EVENING ~ ~ ~\nDown the avenue, at a waddle")
+  expect session.last.contains("in line astern.\n7:00. The Royal Architect arrives")
+  for _ in 0..6 { session.say("goodbye") }
+  expect session.last.contains("~ ~ ~ WEDNESDAY EVENING ~ ~ ~\n7:00. The Astronomer Royal arrives")
+}
+
+test "Monday comes round again after Sunday" {
+  session = after_goodbyes(54, [])
+  expect session.all.filter(text => text.starts_with("~")).last_items(2)
+    == ["~ ~ ~ SUNDAY EVENING ~ ~ ~", "~ ~ ~ MONDAY EVENING ~ ~ ~"]
+  expect session.last.contains("7:38. The Chancellor's shadow limps indoors.\nThat is everyone")
+  expect session.last.ends_with("[7:00 | Royal Architect | held 0 of 10, 3 to spare]")
 }

@@ -129,3 +129,14 @@ test "an offended shadow only says good night to a kind goodbye" {
     "7:12. The Admiral's shadow limps indoors.",
   ]
 }
+
+test "an offended shadow keeps its keepsake from a request with a goodbye, and goes in" {
+  session = after_goodbyes(2, ["You idiot", "Hand it over, good night"])
+  paragraphs = session.last.lines()
+  expect paragraphs[0].starts_with("It puts the eggshell behind its back")
+  expect paragraphs[0].contains("I should want an apology")
+  expect paragraphs[1..3] == [
+    `"Good night, doorkeeper. Same time tomorrow, plus ten."`,
+    "7:12. The Admiral's shadow limps indoors.",
+  ]
+}

@@ -27,3 +27,8 @@ pub fn with_candle() -> Session {
 }
 
 pub const chancellors_tale: [Str] = ["rabbit", "Tilly", "rash", "bell", "You kept your word"]
+
+// These hold the Admiral from the start of a game, until her shadow is one minute away.
+pub const nine_lines: [Str] = [
+  "ducks", "Pomfret", "mutiny", "terms", "You are brave", "egg", "review", "Lieutenant", "lessons",
+]

@@ -80,3 +80,11 @@ test "thanks beside a question about a secret don't earn the eggshell" {
   session = after_goodbyes(2, ["Thanks. What must I never say?", "May I have the eggshell?"])
   expect session.last.contains("A bit of kindness first")
 }
+
+test "a shadow that you ignored says so next time, and rests as long as ever" {
+  var session = after_goodbyes(2, [])
+  for _ in 0..5 { session.say("help") }
+  for _ in 0..7 { session.say("goodbye") }
+  expect session.evening() == 2 and session.last.contains("You hadn't a word for me last time")
+  expect session.last.ends_with("[7:19 | Admiral's shadow | 5 to spare]")
+}

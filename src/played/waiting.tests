@@ -1,6 +1,6 @@
 // Asking an owner to wait.
 import ../game { Session, after, after_goodbyes }
-import ./openings { chancellors_tale, with_candle }
+import ./openings { chancellors_tale, nine_lines, with_candle }
 
 // Asks the Architect to wait at 7:10 on Monday, and spends the next minute on the Admiral's shadow.
 fn aside() -> Session {
@@ -42,8 +42,8 @@ test "the Chancellor waits while you get the slipper, and can still be held" {
 }
 
 test "the Architect waits while the Admiral meets her shadow, and goes on waiting alone" {
-  var session = after(["ducks", "Pomfret", "mutiny", "terms", "You are brave"])
-  session.say_all(["egg", "review", "Lieutenant", "lessons", "Architect, just a minute"])
+  var session = after(nine_lines)
+  session.say("Architect, just a minute")
   expect session.last.contains("Every good design has a gap")
   expect session.last.contains("7:10. The Admiral's shadow slides into place")
   expect session.last.ends_with("[7:10 | Royal Architect | held 1 of 10, 3 to spare]")
@@ -135,6 +135,19 @@ test "a longer line that only begins like a request to wait is an ordinary remar
   expect session.last.contains("Eight parts sand")
   expect session.last.ends_with(
     "[7:11 | Royal Architect | held 2 of 10, 4 to spare | also here: shadow]"
+  )
+}
+
+test "two requests to wait in one line only puzzle, and don't use up the request" {
+  var session = after(["goodbye", "hello", "Excuse me, one moment"])
+  expect session.last.contains("no load-bearing part")
+  expect session.last.ends_with(
+    "[7:11 | Royal Architect | held 2 of 10, 1 to spare | also here: shadow]"
+  )
+  session.say("One moment")
+  expect session.last.contains("By all means")
+  expect session.last.ends_with(
+    "[7:12 | Royal Architect | held 3 of 10, 1 to spare | also here: shadow]"
   )
 }
 
