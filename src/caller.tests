@@ -1,4 +1,4 @@
-import ./names { courtesy_titles, own_names }
+import ./testing/names { courtesy_titles, own_names }
 
 const architect = Caller { who: :architect, form: :owner }
 const admirals_shadow = Caller { who: :admiral, form: :shadow }

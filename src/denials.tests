@@ -1,11 +1,9 @@
 // The other ways of saying "not", in every mood.
 import ./cast { Dignitary }
-import ./moods { doubting, every_mood, telling }
-import ./owner_hearing
-import ./remark { Remark }
 import ./script
 import ./shadow { Shadow }
-import ./shadow_hearing
+import ./testing/listeners { heard_by_shadow, heard }
+import ./testing/moods { doubting, every_mood, telling }
 
 const denials: List<Text> = [
   "by no means", "in no way", "no way", "no reason", "no one", "none", "neither", "mustn't",
@@ -50,8 +48,7 @@ test "an owner hears each denial as they would hear 'not'" {
   for owner in every_mood(who) + [telling(who, 0).after(:personal_question, 0)] {
     for frame in frames(who) {
       line = frame.replace("_", denial)
-      expect (line, owner_hearing.interpret(Remark(line), owner))
-        == (line, owner_hearing.interpret(Remark(frame.replace("_", "not")), owner))
+      expect (line, heard(line, owner)) == (line, heard(frame.replace("_", "not"), owner))
     }
   }
 }
@@ -62,16 +59,15 @@ test "so does a shadow" {
   shadow = Shadow().after([each(:listening, :kindness, :insult)], 0)
   for frame in frames(who) {
     line = frame.replace("_", denial)
-    expect (line, shadow_hearing.interpret(Remark(line), shadow, who))
-      == (line, shadow_hearing.interpret(Remark(frame.replace("_", "not")), shadow, who))
+    expect (line, heard_by_shadow(line, who, shadow))
+      == (line, heard_by_shadow(frame.replace("_", "not"), who, shadow))
   }
 }
 
 test "a 'mustn't' that asks denies nothing" {
-  leading = Remark("Mustn't that have taken courage{each("?", "!")}")
-  expect owner_hearing.interpret(leading, doubting(:admiral)) == :praise
+  leading = "Mustn't that have taken courage{each("?", "!")}"
+  expect heard(leading, doubting(:admiral)) == :praise
   for line in ["What mustn't I say?", "and what mustn't I do", "Which word mustn't be used?"] {
-    expect (line, shadow_hearing.interpret(Remark(line), Shadow(), :admiral))
-      == (line, [:question(:sore_spot)])
+    expect (line, heard_by_shadow(line, :admiral)) == (line, [:question(:sore_spot)])
   }
 }

@@ -1,6 +1,6 @@
 // Lines that only look rude, in every mood.
 import ./cast { Dignitary }
-import ./listeners { hearings }
+import ./testing/listeners { hearings }
 import ./remark { Remark }
 import ./script
 

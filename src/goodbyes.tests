@@ -1,6 +1,6 @@
 // Which lines send a listener away, in every mood.
 import ./cast { Dignitary }
-import ./listeners { hearings }
+import ./testing/listeners { hearings }
 import ./script
 
 const goodbyes: List<Text> = [

@@ -2,19 +2,15 @@
 // it, and do what it says.
 import ./cast { Dignitary, Topic }
 import ./game { Game }
-import ./moods { doubting, every_mood, offended, telling }
 import ./owner { Move, Owner }
-import ./owner_hearing
 import ./owner_speech
 import ./page { Page }
-import ./prose { printed }
-import ./remark { Remark }
 import ./script
 import ./shadow { Secret, Shadow }
-import ./shadow_hearing
 import ./shadow_speech
-
-fn heard(line: Str, owner: Owner) -> Move { owner_hearing.interpret(Remark(line), owner) }
+import ./testing/listeners { heard, heard_by_shadow }
+import ./testing/moods { doubting, every_mood, offended, telling }
+import ./testing/prose { printed }
 
 fn say(edit owner: Owner, line: Str) -> Text {
   printed(owner_speech.answer(owner.respond(heard(line, owner), 0), owner))
@@ -156,7 +152,7 @@ fn shadow_on_visit(visits: Int) -> Shadow {
 }
 
 fn tell(edit shadow: Shadow, who: Dignitary, line: Str) -> Text {
-  replies = shadow.respond_to_all(shadow_hearing.interpret(Remark(line), shadow, who), 0)
+  replies = shadow.respond_to_all(heard_by_shadow(line, who, shadow), 0)
   printed(replies.map(reply => shadow_speech.answer(reply, shadow, Owner(who))).join(" "))
 }
 
@@ -357,7 +353,7 @@ test "a shadow's hints get its keepsake, in any mood, and then give it back" {
   expect not shadow.has_keepsake
   var owner = doubting(who)
   _ = say(edit owner, quoted(answer, ", and you have ", "."))
-  gift = owner_hearing.interpret(Remark(quoted(answer, "Then say, '", "'")), owner, [who])
+  gift = heard(quoted(answer, "Then say, '", "'"), owner, [who])
   expect owner.respond(gift, 0) == :takes_keepsake
 }
 
@@ -376,8 +372,7 @@ test "no hint about a keepsake offends anyone, in whole or in part" {
   ]
   for hint in hints {
     for line in printed(hint).split('.').list() + hint.words().list() {
-      expect (line, shadow_hearing.interpret(Remark(line), shadow, who).has(:insult))
-        == (line, false)
+      expect (line, heard_by_shadow(line, who, shadow).has(:insult)) == (line, false)
       for owner in [telling(who, 0), doubting(who), telling(who, 4)] {
         expect (line, heard(line, owner) is :insult | :sore_spot) == (line, false)
       }

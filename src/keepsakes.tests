@@ -1,16 +1,11 @@
 // What a dignitary makes of a line that names a keepsake, in every mood.
 import ./cast { Dignitary }
-import ./moods { doubting, every_mood, offended, telling }
 import ./owner { Move, Owner }
-import ./owner_hearing
 import ./owner_speech
-import ./prose { printed }
-import ./remark { Remark }
 import ./script
-
-fn heard(line: Str, owner: Owner, carried: [Dignitary]) -> Move {
-  owner_hearing.interpret(Remark(line), owner, carried)
-}
+import ./testing/listeners { heard }
+import ./testing/moods { doubting, every_mood, offended, telling }
+import ./testing/prose { printed }
 
 // These name the keepsake, and neither offend nor are mixed.
 fn civil_lines(whose: Dignitary, listener: Dignitary) -> List<Text> {

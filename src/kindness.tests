@@ -1,10 +1,9 @@
 // A kindness to a shadow, beside whatever else a line can hold.
-import ./cast { Dignitary }
-import ./guest { Guest }
-import ./remark { Remark }
+import ./cast { Dignitary, Regard }
 import ./script
 import ./shadow { Move, Shadow }
-import ./shadow_hearing
+import ./testing/listeners { heard_by_shadow }
+import ./testing/moods { new_pair, with_shadow_told }
 
 const offers: List<Text> = [
   "Have a seat",
@@ -17,16 +16,9 @@ const offers: List<Text> = [
   "Would you not like a seat?",
 ]
 
-fn heard(line: Str, who: Dignitary) -> List<Move> {
-  shadow_hearing.interpret(Remark(line), Shadow(), who)
-}
-
-// Returns the pair once their shadow has come, and has heard these lines.
-fn after(who: Dignitary, lines: [Str]) -> Guest {
-  var guest = Guest(who)
-  guest.expect_at(0)
-  for line in lines { _ = guest.tell_shadow(Remark(line), 10) }
-  guest
+// Returns what their shadow thinks of you once it has heard these lines.
+fn regard_for(lines: [Str], who: Dignitary) -> Regard {
+  with_shadow_told(new_pair(who), lines).shadow.regard
 }
 
 // Returns every word that the shadow might put into a player's head.
@@ -55,16 +47,16 @@ test "an offer of a seat makes a shadow fond beside any word, unless that hurts 
   who = each(Dignitary.all)
   offer = each(offers)
   for word in words_of_shadow(who) {
-    if heard(word, who) == [:insult] { continue }
+    if heard_by_shadow(word, who) == [:insult] { continue }
     for line in ["{offer} {word}", "{word}. {offer}", "Shadow, {offer}, is {who.he} {word}?"] {
-      expect (line, after(who, [line]).shadow.regard) == (line, :fond)
+      expect (line, regard_for([line], who)) == (line, :fond)
     }
   }
 }
 
 test "or beside any other text" (who: Dignitary, before: Text, rest: Text) {
   line = "{before}. Have a seat. {rest}"
-  expect after(who, [line]).shadow.regard == :fond or heard(line, who) == [:insult]
+  expect regard_for([line], who) == :fond or heard_by_shadow(line, who) == [:insult]
 }
 
 test "a question about the owner is answered after the offer" {
@@ -72,7 +64,7 @@ test "a question about the owner is answered after the offer" {
   offer = each(offers)
   for (question, move) in questions(who) {
     for line in ["{offer}. {question}", "{question} {offer}", "Have a seat and {question}"] {
-      expect (line, heard(line, who)) == (line, [:kindness, move])
+      expect (line, heard_by_shadow(line, who)) == (line, [:kindness, move])
     }
   }
 }
@@ -90,14 +82,14 @@ test "sympathy that comes with the offer asks nothing" {
     "So many steps!",
   ] {
     line = "{sympathy} {offer}"
-    expect (line, heard(line, who)) == (line, [:kindness])
+    expect (line, heard_by_shadow(line, who)) == (line, [:kindness])
   }
 }
 
 test "a question about the owner's own seat offers none" {
   who = each(Dignitary.all)
   line = each("Is {who.he} proud of {who.his} seat?", "Is the {who.title} too proud to sit?")
-  expect heard(line, who) == [:question(:pride)]
+  expect heard_by_shadow(line, who) == [:question(:pride)]
 }
 
 test "whatever is a kindness by itself counts before a goodbye" {
@@ -107,17 +99,17 @@ test "whatever is a kindness by itself counts before a goodbye" {
   ]
   for kindness in others + offers.filter(offer => not offer.ends_with("?")) {
     for line in ["{kindness}, good night", "Goodbye. {kindness}", "{kindness} and farewell"] {
-      expect (line, heard(line, who)) == (line, [:kindness, :farewell])
+      expect (line, heard_by_shadow(line, who)) == (line, [:kindness, :farewell])
     }
   }
 
-  expect heard("You aren't lovely. Good night", who) == [:farewell]
+  expect heard_by_shadow("You aren't lovely. Good night", who) == [:farewell]
 }
 
 test "an insult undoes the offer, and a hurt shadow wants its apology first" {
   who = each(Dignitary.all)
   kindness = each(offers + ["Have a seat. What must I never say?", "Thank you, good night"])
-  expect after(who, ["{kindness}, you idiot"]).shadow.regard == :offended
-  expect after(who, ["You idiot", kindness]).shadow.regard == :offended
-  expect after(who, ["You idiot", "Sorry. {kindness}"]).shadow.regard == :indifferent
+  expect regard_for(["{kindness}, you idiot"], who) == :offended
+  expect regard_for(["You idiot", kindness], who) == :offended
+  expect regard_for(["You idiot", "Sorry. {kindness}"], who) == :indifferent
 }

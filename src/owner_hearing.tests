@@ -1,9 +1,8 @@
 import ./cast { Dignitary }
-import ./moods { doubting, every_mood, offended, telling }
-import ./names { courtesy_titles, own_names }
 import ./owner_speech
-
-fn heard(line: Str, owner: Owner) -> Move { interpret(Remark(line), owner) }
+import ./testing/listeners { heard }
+import ./testing/moods { doubting, every_mood, offended, telling }
+import ./testing/names { courtesy_titles, own_names }
 
 test "each subject works as it's named, and only for its own dignitary" {
   speaker = each(Dignitary.all)

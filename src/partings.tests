@@ -1,10 +1,10 @@
 // What a shadow says as it's sent indoors, whatever has gone before.
 import ./cast { Dignitary }
 import ./guest { Guest }
-import ./moods { telling }
-import ./prose { printed }
 import ./remark { Remark }
 import ./script
+import ./testing/moods { new_pair, telling, with_shadow_told }
+import ./testing/prose { printed }
 
 const good_night = `"Good night, doorkeeper. Same time tomorrow, plus ten."`
 const kindnesses: List<Text> = ["Thank you", "Have a seat", "You look splendid", "Sorry"]
@@ -23,16 +23,10 @@ fn say(edit guest: Guest, line: Str) -> Text {
 
 fn was_sent_in(guest: Guest) -> Bool { guest.caller(11) is none }
 
-fn after(take guest: Guest, lines: [Str]) -> Guest {
-  for line in lines { _ = say(edit guest, line) }
-  guest
-}
-
 // Returns the pair with the keepsake in each of its three places.
 fn with_keepsake_anywhere(who: Dignitary) -> List<Guest> {
-  var guest = Guest(who)
-  guest.expect_at(0)
-  var entrusted = after(guest, ["Have a seat. Hand it over"])
+  guest = new_pair(who)
+  var entrusted = with_shadow_told(guest, ["Have a seat. Hand it over"])
   entrusted.expect_at(0)
   var owner = telling(who, 4)
   expect owner.respond(:keepsake(who), 0) == :takes_keepsake
@@ -48,7 +42,7 @@ fn unoffended(who: Dignitary) -> List<Guest> {
     for secrets in 0..=3 {
       for treatment in treatments {
         lines = List.filled(secrets, "go on") + treatment
-        guests.push(after(guest, lines.map(line => line[..])))
+        guests.push(with_shadow_told(guest, lines.map(line => line[..])))
       }
     }
   }
@@ -57,7 +51,7 @@ fn unoffended(who: Dignitary) -> List<Guest> {
 }
 
 fn in_every_mood(who: Dignitary) -> List<Guest> {
-  unoffended(who).flat_map(guest => [guest, after(guest, ["You idiot"])])
+  unoffended(who).flat_map(guest => [guest, with_shadow_told(guest, ["You idiot"])])
 }
 
 fn lingers(answer: Str) -> Bool { lingering.any(words => answer.lower_ascii().contains(words)) }

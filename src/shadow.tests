@@ -1,11 +1,7 @@
-fn arrived() -> Shadow {
-  var shadow = Shadow()
-  shadow.begin_visit()
-  shadow
-}
+import ./testing/moods { arrived_shadow }
 
 test "left to talk, it tells each secret that it hasn't told yet" {
-  var shadow = arrived()
+  var shadow = arrived_shadow()
   expect shadow.respond(:question(:sore_spot), 0) == :confides(:sore_spot)
   expect shadow.respond(:listening, 1) == :confides(:pride)
   shadow.begin_visit()
@@ -14,7 +10,7 @@ test "left to talk, it tells each secret that it hasn't told yet" {
 }
 
 test "kindness keeps it two minutes longer, once, and a minute longer next time" {
-  var shadow = arrived()
+  var shadow = arrived_shadow()
   expect shadow.respond(:kindness, 0) == :is_comforted
   expect shadow.respond(:kindness, 1) == :confides(:pride)
   expect shadow.stay == 7
@@ -23,7 +19,7 @@ test "kindness keeps it two minutes longer, once, and a minute longer next time"
 }
 
 test "it remembers an insult until you apologize" {
-  var shadow = arrived()
+  var shadow = arrived_shadow()
   expect shadow.respond(:insult, 0) == :is_hurt
   shadow.begin_visit()
   expect shadow.respond(each(Move.kindness, Move.listening), 0) == :sulks
@@ -32,7 +28,7 @@ test "it remembers an insult until you apologize" {
 }
 
 test "it remembers whether you spoke to it" {
-  var shadow = arrived()
+  var shadow = arrived_shadow()
   expect not shadow.was_ignored_last_time
   shadow.begin_visit()
   expect shadow.was_ignored_last_time
@@ -42,7 +38,7 @@ test "it remembers whether you spoke to it" {
 }
 
 test "a second kindness wins back its fondness, but no more minutes" {
-  var shadow = arrived()
+  var shadow = arrived_shadow()
   for elapsed, move in [Move.kindness, Move.insult, Move.kindness, Move.apology] {
     _ = shadow.respond(move, elapsed)
   }
@@ -53,7 +49,7 @@ test "a second kindness wins back its fondness, but no more minutes" {
 }
 
 test "it hands over its keepsake only while fond, and only once, and asking costs it no rest" {
-  var shadow = arrived()
+  var shadow = arrived_shadow()
   expect shadow.respond_to_all([:request, :insult, :request, :apology, :request], 0)
     == [:declines, :is_hurt, :declines, :forgives, :declines]
   expect shadow.has_keepsake and shadow.stay == 5

@@ -1,20 +1,12 @@
 import ./owner { Owner }
 import ./shadow_speech
+import ./testing/listeners { heard_by_shadow }
+import ./testing/moods { arrived_shadow }
 
-// Returns a shadow that has just arrived, and then heard these.
-fn after(moves: [Move]) -> Shadow {
-  var shadow = Shadow()
-  shadow.begin_visit()
-  for elapsed, move in moves { _ = shadow.respond(move, elapsed) }
-  shadow
-}
-
-fn only_move(line: Str, shadow: Shadow, who: Dignitary) -> Move {
-  [move] = interpret(Remark(line), shadow, who) else panic("the line made several moves")
+fn only_move(line: Str, who: Dignitary, shadow: Shadow = arrived_shadow()) -> Move {
+  [move] = heard_by_shadow(line, who, shadow) else panic("the line made several moves")
   move
 }
-
-fn heard(line: Str, who: Dignitary) -> Move { only_move(line, after([]), who) }
 
 // Returns things that a player might say to their shadow, each with what it means.
 fn sample_lines(who: Dignitary) -> List<(Text, Move)> {
@@ -49,15 +41,15 @@ fn sample_lines(who: Dignitary) -> List<(Text, Move)> {
 
 test "each shadow hears each kind of remark, in any mood, and however it's addressed" {
   who = each(Dignitary.all)
-  shadow = each(after([]), after([:kindness]), after([:insult]))
+  shadow = each(arrived_shadow(), arrived_shadow([:kindness]), arrived_shadow([:insult]))
   for (line, meaning) in sample_lines(who) {
     for named in ["{line}", "Shadow, {line}", "{line}, shadow"] {
-      expect (named, only_move(named, shadow, who)) == (named, meaning)
+      expect (named, only_move(named, who, shadow)) == (named, meaning)
     }
 
     if line.is_empty() { continue }
     named = "{who.title}'s shadow, {line}"
-    expect (named, only_move(named, shadow, who)) == (named, meaning)
+    expect (named, only_move(named, who, shadow)) == (named, meaning)
   }
 }
 
@@ -66,20 +58,20 @@ test "a shadow knows only its own owner's subject, pride and sore spot" {
   other = each(Dignitary.all.filter(other => other != who))
   part = script.of(other)
   for words in [part.tale.subject, part.pride.point, part.temper.sore_spot] {
-    expect (words, heard(words, who)) == (words, Move.unclear)
+    expect (words, only_move(words, who)) == (words, Move.unclear)
   }
 }
 
 test "an apology mends things with each shadow, whatever comes with it, but a refusal doesn't" {
   who = each(Dignitary.all)
-  hurt = after([:insult])
-  expect only_move("I am not sorry", hurt, who) != :apology
+  hurt = arrived_shadow([:insult])
+  expect only_move("I am not sorry", who, hurt) != :apology
   for (line, _) in sample_lines(who) {
-    expect (line, only_move("Sorry. {line}", hurt, who)) == (line, Move.apology)
+    expect (line, only_move("Sorry. {line}", who, hurt)) == (line, Move.apology)
   }
 
   // One that isn't owed is only a kindness.
-  expect heard("I am sorry", who) == :kindness
+  expect only_move("I am sorry", who) == :kindness
 }
 
 test "nothing that a shadow has told you hurts it, if you ask about it" {
@@ -88,7 +80,7 @@ test "nothing that a shadow has told you hurts it, if you ask about it" {
   told = [voice.slip, voice.on_subject, voice.on_pride, voice.on_sore_spot, voice.on_boredom]
   for word in told.flat_map(prose => prose.words().list()) {
     for line in ["What about {word}?", "Shadow, {word}?"] {
-      expect (line, heard(line, who) is :insult | :farewell) == (line, false)
+      expect (line, only_move(line, who) is :insult | :farewell) == (line, false)
     }
   }
 }
@@ -102,14 +94,14 @@ fn abridgements(sentence: Str) -> List<Text> {
 
 test "no words of a shadow's hint hurt it, and the whole of it gets the secret" {
   who = each(Dignitary.all)
-  var shadow = after([])
+  var shadow = arrived_shadow()
   while shadow.next_secret() is some(secret) {
     answer = shadow_speech.answer(:is_puzzled(0), shadow, Owner(who))
     hint = (answer.cut_text("It leans closer.").1 else panic("no hint")).trim()
-    expect only_move(hint, shadow, who) == :question(secret)
+    expect only_move(hint, who, shadow) == :question(secret)
     for words in abridgements(hint) {
       for line in ["{words}", "Shadow, {words}", "shadow {words} please", "Thank you. {words}"] {
-        expect (line, only_move(line, shadow, who)) != (line, Move.insult)
+        expect (line, only_move(line, who, shadow)) != (line, Move.insult)
       }
     }
 
@@ -129,7 +121,7 @@ test "a word for dullness hurts only when it's said of someone or something" {
     "I'd like you to say what she finds {word}",
     "I want to know what is {word} to her",
   ] {
-    expect (line, heard(line, who)) == (line, Move.question(:boredom))
+    expect (line, only_move(line, who)) == (line, Move.question(:boredom))
   }
 
   for line in [
@@ -143,7 +135,7 @@ test "a word for dullness hurts only when it's said of someone or something" {
     "{word}, go away",
     "{word} and pathetic",
   ] {
-    expect (line, heard(line, who)) == (line, Move.insult)
+    expect (line, only_move(line, who)) == (line, Move.insult)
   }
 }
 
@@ -152,12 +144,12 @@ test "a question doesn't excuse being rude to a shadow, and a fair one doesn't h
   for (question, meaning) in sample_lines(who).filter(((line, _)) => line.ends_with("?")) {
     for rude in ["You are boring", "You are pathetic", "Go away", "You old fool"] {
       for line in ["{rude}. {question}", "{question} {rude}"] {
-        expect (line, heard(line, who)) == (line, Move.insult)
+        expect (line, only_move(line, who)) == (line, Move.insult)
       }
     }
 
     line = "{question} Can you tell me why {who.he} felt a fool?"
-    expect (line, heard(line, who)) == (line, meaning)
+    expect (line, only_move(line, who)) == (line, meaning)
   }
 }
 
@@ -167,24 +159,24 @@ test "a line means the same to a shadow with its name in front" {
   for line in samples + ["is she stupid", "was it silly", "what next", "is it good night"] {
     for name in ["Shadow", "{who.name}'s shadow", "{who.title}'s shadow"] {
       for named in ["{name}, {line}", "{name} {line}", "{name}? {line}"] {
-        expect (named, heard(named, who)) == (named, heard(line, who))
+        expect (named, only_move(named, who)) == (named, only_move(line, who))
       }
     }
   }
 
   // This only begins like its name.
-  expect heard("Shadow play?", :chancellor) == :question_on_subject
+  expect only_move("Shadow play?", :chancellor) == :question_on_subject
 }
 
 test "a shadow doesn't ask again about a mixed line" {
-  expect heard("You lovely fool", each(Dignitary.all)) == :insult
+  expect only_move("You lovely fool", each(Dignitary.all)) == :insult
 }
 
 test "a leading question denies nothing to a shadow either" {
   who = each(Dignitary.all)
   ending = each("?", "!")
-  expect heard("Aren't you lovely{ending}", who) == :kindness
-  expect heard("Aren't you a fool{ending}", who) == :insult
+  expect only_move("Aren't you lovely{ending}", who) == :kindness
+  expect only_move("Aren't you a fool{ending}", who) == :insult
 }
 
 // Returns ways to ask for their keepsake, with nothing kind in them.
@@ -209,18 +201,23 @@ fn plain_requests(who: Dignitary) -> List<Text> {
 
 test "each shadow hears a request, in any mood, and however it's addressed" {
   who = each(Dignitary.all)
-  shadow = each(after([]), after([:kindness]), after([:insult]), after([:kindness, :request]))
+  shadow = each(
+    arrived_shadow(),
+    arrived_shadow([:kindness]),
+    arrived_shadow([:insult]),
+    arrived_shadow([:kindness, :request]),
+  )
   for line in plain_requests(who) {
     for named in ["{line}", "Shadow, {line}", "{line}, shadow", "{who.title}'s shadow {line}"] {
-      expect (named, only_move(named, shadow, who)) == (named, Move.request)
+      expect (named, only_move(named, who, shadow)) == (named, Move.request)
     }
   }
 }
 
 test "'What's that?' is a request only while it has something to point at" {
   who = each(Dignitary.all)
-  expect heard("What's that?", who) == :request
-  expect only_move("What's that?", after([:kindness, :request]), who) == :listening
+  expect only_move("What's that?", who) == :request
+  expect only_move("What's that?", who, arrived_shadow([:kindness, :request])) == :listening
 }
 
 test "a line that only looks like a request, or names another's keepsake, asks for nothing" {
@@ -234,31 +231,35 @@ test "a line that only looks like a request, or names another's keepsake, asks f
     "I take it back",
     "egg",
   ] {
-    expect (line, heard(line, who) == :request) == (line, false)
+    expect (line, only_move(line, who) == :request) == (line, false)
   }
 }
 
 test "whatever else is said with a request counts too, and a kindness or an apology counts first" {
   who = each(Dignitary.all)
   cases: List<(Shadow, Text, List<Move>)> = [
-    (after([]), "Have a seat", [:kindness, :request]),
-    (after([]), "Aren't you lovely", [:kindness, :request]),
-    (after([]), "Sorry to ask", [:kindness, :request]),
-    (after([]), "You aren't lovely", [:request]),
-    (after([]), "What is {who.he} proud of?", [:request, :question(:pride)]),
-    (after([]), "Thanks. What must I never say?", [:kindness, :request, :question(:sore_spot)]),
-    (after([]), "Have a seat, you idiot", [:insult]),
-    (after([:insult]), "Have a seat", [:request]),
-    (after([:insult]), "Sorry. Have a seat", [:apology, :request]),
+    (arrived_shadow(), "Have a seat", [:kindness, :request]),
+    (arrived_shadow(), "Aren't you lovely", [:kindness, :request]),
+    (arrived_shadow(), "Sorry to ask", [:kindness, :request]),
+    (arrived_shadow(), "You aren't lovely", [:request]),
+    (arrived_shadow(), "What is {who.he} proud of?", [:request, :question(:pride)]),
+    (
+      arrived_shadow(),
+      "Thanks. What must I never say?",
+      [:kindness, :request, :question(:sore_spot)],
+    ),
+    (arrived_shadow(), "Have a seat, you idiot", [:insult]),
+    (arrived_shadow([:insult]), "Have a seat", [:request]),
+    (arrived_shadow([:insult]), "Sorry. Have a seat", [:apology, :request]),
   ]
   for (shadow, other, moves) in cases {
     for request in plain_requests(who) {
       for line in ["{other}. {request}", "{request}. {other}", "Shadow {other}, {request}"] {
-        expect (line, interpret(Remark(line), shadow, who)) == (line, moves)
+        expect (line, heard_by_shadow(line, who, shadow)) == (line, moves)
       }
     }
   }
 
-  expect interpret(Remark("Thank you. Hand it over, and good night"), after([]), who)
+  expect heard_by_shadow("Thank you. Hand it over, and good night", who)
     == [:kindness, :request, :farewell]
 }

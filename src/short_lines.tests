@@ -1,8 +1,8 @@
 // A request to wait, a goodbye, thanks or an offer of a seat, with a name anywhere in it.
 import ./caller { Caller, Form }
 import ./cast { Dignitary }
-import ./listeners { hearings }
-import ./names { own_names }
+import ./testing/listeners { hearings }
+import ./testing/names { own_names }
 import ./remark { Remark }
 
 const short_lines: List<Text> = [

@@ -1,10 +1,9 @@
 // A tease invites a reply. These tests try each of the six, before the tale and all through it.
 import ./cast { Dignitary, Topic }
-import ./moods { telling }
 import ./owner { Move, Owner }
-import ./owner_hearing
 import ./owner_speech
-import ./remark { Remark }
+import ./testing/listeners { heard }
+import ./testing/moods { telling }
 
 // Each dignitary who teases, with the move that draws it out of them.
 const teases: List<(Dignitary, Move)> = [
@@ -63,8 +62,6 @@ const other_lines: List<Text> = [
   "What a lovely colleague, beard, stomach or pen",
   "Who? You wonderful fool",
 ]
-
-fn heard(line: Str, owner: Owner) -> Move { owner_hearing.interpret(Remark(line), owner) }
 
 // Returns their answer, and the state that it leaves them in.
 fn outcome(move: Move, take owner: Owner) -> (Text, Owner) {

@@ -1,13 +1,10 @@
 // Which lines ask a dignitary to wait, in every mood.
 import ./cast { Dignitary }
-import ./moods { doubting, every_mood, offended, telling }
-import ./names { courtesy_titles, own_names }
 import ./owner { Move, Owner }
-import ./owner_hearing
 import ./owner_speech
-import ./remark { Remark }
-import ./shadow { Shadow }
-import ./shadow_hearing
+import ./testing/listeners { heard, heard_by_shadow }
+import ./testing/moods { doubting, every_mood, offended, telling }
+import ./testing/names { courtesy_titles, own_names }
 
 const requests: List<Text> = [
   "One moment", "Just a moment", "Just a minute", "Excuse me", "Bear with me",
@@ -28,10 +25,6 @@ fn wordings(request: Str, who: Dignitary) -> List<Text> {
   plain + names.map(name => "{name}, {request}") + names.map(name => "{request} {name}, please")
 }
 
-fn heard(line: Str, owner: Owner, has_company: Bool) -> Move {
-  owner_hearing.interpret(Remark(line), owner, Dignitary.all, has_company)
-}
-
 fn moods_of(who: Dignitary) -> List<Owner> {
   every_mood(who) + [offended(doubting(who)), telling(who, 0).after(:personal_question, 0)]
 }
@@ -40,14 +33,14 @@ test "a request asks them to wait if someone else is there, unless they're offen
   who = each(Dignitary.all)
   for line in wordings(each(requests), who) {
     for owner in moods_of(who) {
-      usual = heard(line, owner, has_company: false)
+      usual = heard(line, owner, Dignitary.all, has_company: false)
       expected = if owner.regard == :offended or owner.is_doubting {
         usual
       } else {
         Move.request_to_wait
       }
 
-      expect (line, heard(line, owner, has_company: true)) == (line, expected)
+      expect (line, heard(line, owner, Dignitary.all, has_company: true)) == (line, expected)
 
       // Asking never offends, even where the line is only a remark.
       expect (line, usual is :request_to_wait | :insult | :sore_spot) == (line, false)
@@ -58,7 +51,7 @@ test "a request asks them to wait if someone else is there, unless they're offen
 test "a request never hurts a shadow" {
   who = each(Dignitary.all)
   for line in wordings(each(requests), who) + ["Shadow, one moment"] {
-    moves = shadow_hearing.interpret(Remark(line), Shadow(), who)
+    moves = heard_by_shadow(line, who)
     expect (line, moves.has(:insult)) == (line, false)
   }
 }
@@ -81,8 +74,8 @@ test "a longer line, or a shorter one, means what it would with nobody else ther
   for line in longer
       + ["", "?", "please", "{who.title}, please", "moment", "Just a", "One minute"] {
     for owner in moods_of(who) {
-      expect (line, heard(line, owner, has_company: true))
-        == (line, heard(line, owner, has_company: false))
+      expect (line, heard(line, owner, Dignitary.all, has_company: true))
+        == (line, heard(line, owner, Dignitary.all, has_company: false))
     }
   }
 }

@@ -1,5 +1,5 @@
 // The proof in winning.stet rests on these.
-import ./moods { every_mood, offended }
+import ./testing/moods { every_mood, offended }
 
 test "each line of the winning player is heard as it's meant, in every mood" {
   who = each(Dignitary.all)

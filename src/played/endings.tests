@@ -1,7 +1,7 @@
 // The ceremonies, and the end of the game.
 import ../cast { Dignitary }
 import ../game { Session, after }
-import ../prose { printed }
+import ../testing/prose { printed }
 import ../script
 import ./openings { nine_lines, with_eggshell }
 

@@ -2,7 +2,7 @@
 import ../cast { Dignitary, Holder }
 import ../command
 import ../game { Session, play_to_win }
-import ../prose { printed }
+import ../testing/prose { printed }
 import ../script
 
 table Line       | text: Str {

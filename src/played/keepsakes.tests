@@ -1,7 +1,7 @@
 // Getting a keepsake from its shadow, and giving it back.
 import ../cast { Dignitary }
 import ../game { Session, after_goodbyes }
-import ../prose { printed }
+import ../testing/prose { printed }
 import ../script
 import ./openings { with_eggshell }
 

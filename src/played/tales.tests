@@ -1,7 +1,7 @@
 // What keeps an owner talking, and what loses them.
 import ../cast { Dignitary }
 import ../game { Session, after }
-import ../prose { printed }
+import ../testing/prose { printed }
 import ../script
 import ./openings { chancellors_tale, with_candle }
 

@@ -1,11 +1,26 @@
-// How everyone would hear a line, for the tests of other modules.
-import ./cast { Dignitary }
+// How an owner or a shadow hears a line, for the tests of other modules.
+import ../cast { Dignitary }
 import ./moods { every_mood, telling }
-import ./owner
-import ./owner_hearing
-import ./remark { Remark }
-import ./shadow { Shadow }
-import ./shadow_hearing
+import ../owner { Owner }
+import ../owner_hearing
+import ../remark { Remark }
+import ../shadow { Shadow }
+import ../shadow_hearing
+
+// Returns what the owner takes the line to mean.
+pub fn heard(
+  line: Str,
+  owner: Owner,
+  carried: [Dignitary] = [],
+  has_company: Bool = false,
+) -> owner.Move {
+  owner_hearing.interpret(Remark(line), owner, carried, has_company)
+}
+
+// Returns what this dignitary's shadow takes the line to mean.
+pub fn heard_by_shadow(line: Str, who: Dignitary, shadow: Shadow = Shadow()) -> List<shadow.Move> {
+  shadow_hearing.interpret(Remark(line), shadow, who)
+}
 
 pub data Hearings { by_owner: List<owner.Move>, by_shadow: List<List<shadow.Move>> }
 

@@ -1,5 +1,5 @@
 // What a player might call each dignitary, for the tests of other modules.
-import ./cast { Dignitary }
+import ../cast { Dignitary }
 
 // Returns the names that the game gives them, as a player might dress them up.
 pub fn own_names(who: Dignitary) -> List<Text> {
