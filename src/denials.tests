@@ -1,9 +1,8 @@
 // The other ways of saying "not", in every mood.
 import ./cast { Dignitary }
 import ./script
-import ./shadow { Shadow }
 import ./testing/listeners { heard_by_shadow, heard }
-import ./testing/moods { doubting, every_mood, telling }
+import ./testing/moods { doubting, every_mood, every_shadow_mood }
 
 const denials: List<Text> = [
   "by no means", "in no way", "no way", "no reason", "no one", "none", "neither", "mustn't",
@@ -45,7 +44,7 @@ fn frames(who: Dignitary) -> List<Text> {
 test "an owner hears each denial as they would hear 'not'" {
   who = each(Dignitary.all)
   denial = each(denials)
-  for owner in every_mood(who) + [telling(who, 0).after(:personal_question, 0)] {
+  for owner in every_mood(who) {
     for frame in frames(who) {
       line = frame.replace("_", denial)
       expect (line, heard(line, owner)) == (line, heard(frame.replace("_", "not"), owner))
@@ -56,7 +55,7 @@ test "an owner hears each denial as they would hear 'not'" {
 test "so does a shadow" {
   who = each(Dignitary.all)
   denial = each(denials)
-  shadow = Shadow().after([each(:listening, :kindness, :insult)], 0)
+  shadow = each(every_shadow_mood())
   for frame in frames(who) {
     line = frame.replace("_", denial)
     expect (line, heard_by_shadow(line, who, shadow))

@@ -9,7 +9,7 @@ import ./script
 import ./shadow { Secret, Shadow }
 import ./shadow_speech
 import ./testing/listeners { heard, heard_by_shadow }
-import ./testing/moods { doubting, every_mood, offended, telling }
+import ./testing/moods { doubting, every_history, telling }
 import ./testing/prose { printed }
 
 fn say(edit owner: Owner, line: Str) -> Text {
@@ -72,14 +72,9 @@ fn check_hint(answer: Str, owner: Owner) {
   expect dead_end == none
 }
 
-// Nobody tells a ninth passage before the ten minutes are up, so there's no remark after it.
-fn listening_moods(who: Dignitary) -> List<Owner> {
-  every_mood(who).filter(owner => owner.told < 9)
-}
-
 test "in every mood, nonsense gets a hint whose own words lead forward" {
   who = each(Dignitary.all)
-  for mood in listening_moods(who) + listening_moods(who).map(owner => offended(owner)) {
+  for mood in every_history(who) {
     var owner = copy mood
     for times_before in 0..7 {
       expect heard("xyzzy", owner) == :unclear
@@ -96,7 +91,7 @@ test "in every mood, nonsense gets a hint whose own words lead forward" {
 test "a rebuke says what would mend it, and forgiveness says where the tale had got to" {
   who = each(Dignitary.all)
   offense = each("You old fool", "pond, tower, comet, puppet")
-  for mood in listening_moods(who) {
+  for mood in every_history(who) {
     var owner = copy mood
     check_hint(say(edit owner, offense), owner)
     answer = say(edit owner, "sorry")
@@ -133,7 +128,7 @@ test "an owner who is edging away is won back by any name that they have just us
   _ = say(edit owner, "go on")
   expect say(edit owner, "go on").contains("pick up a name or a word")
 
-  for mood in listening_moods(who).filter(mood => mood.told > 0 and mood.regard == :fond) {
+  for mood in every_history(who).filter(mood => mood.told > 0 and mood.regard == :fond) {
     if mood.is_doubting { continue }
     words = owner_speech.answer(:goes_on, mood).words().list()
     for at in 1..words.size {
@@ -226,9 +221,9 @@ test "what a shadow confides is true of its owner" {
 test "an arriving shadow's advice would have got you further" {
   who = each(Dignitary.all)
   shadow = shadow_on_visit(each(1, 2))
-  for owner in listening_moods(who) + [offended(telling(who, 0))] {
+  for owner in every_history(who) {
     advice = printed(shadow_speech.arrival(shadow, owner))
-    if owner.is_doubting {
+    if owner.is_doubting and owner.regard != :offended {
       expect leads_forward(quoted(advice, "the moment to bring up ", "."), owner)
     } else {
       subject = script.of(who).tale.subject

@@ -1,6 +1,6 @@
 // What a dignitary makes of a line that names a keepsake, in every mood.
 import ./cast { Dignitary }
-import ./owner { Move, Owner }
+import ./owner { Move, Owner, without_tease }
 import ./owner_speech
 import ./script
 import ./testing/listeners { heard }
@@ -94,7 +94,7 @@ test "too soon, or to someone else, a keepsake changes only a line that would pu
       usual_answer = answer_to(line, edit usual, [])
       is_listening = owner.regard != :offended and not owner.is_doubting
       if is_listening and heard(line, owner, []) == :unclear {
-        expect (line, answer.contains(hint), holding) == (line, true, owner)
+        expect (line, answer.contains(hint), holding) == (line, true, without_tease(owner))
       } else {
         expect (line, answer, holding) == (line, usual_answer, usual)
       }

@@ -1,3 +1,6 @@
+// Any remark at all ends a tease, so this is the least that one can change.
+pub fn without_tease(owner: Owner) -> Owner { Owner { ..owner, tease: none } }
+
 // Makes each move in turn for as long as the owner stays, and returns the replies.
 fn Owner.hear_all(edit self, moves: [Move]) -> List<Reply> {
   var replies = List<Reply>()

@@ -1,4 +1,5 @@
 import ./cast { Dignitary }
+import ./owner { without_tease }
 import ./owner_speech
 import ./testing/listeners { heard }
 import ./testing/moods { doubting, every_mood, offended, telling }
@@ -200,7 +201,7 @@ fn slighting_lines(who: Dignitary) -> List<Text> {
 fn changes_nothing(line: Str, owner: Owner) -> Bool {
   var afterward = owner
   _ = afterward.respond(heard(line, owner), 0)
-  afterward == owner
+  afterward == without_tease(owner)
 }
 
 test "a line that's both kind and unkind changes nothing" {
@@ -607,11 +608,8 @@ fn cheers() -> List<Text> {
 
 test "a cheer does just what 'Splendid' does, at every moment" {
   who = each(Dignitary.all)
-  teasing = [Move.personal_question, Move.mention_of_shadow, Move.small_talk(:weather)].map(
-    move => telling(who, 0).after(move, 0)
-  )
   hook = script.of(who).tale.passages[0].hook
-  for owner in every_mood(who) + teasing {
+  for owner in every_mood(who) {
     for (opening, ending) in [
       ("", ""),
       ("", "?"),

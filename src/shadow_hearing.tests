@@ -1,7 +1,7 @@
 import ./owner { Owner }
 import ./shadow_speech
 import ./testing/listeners { heard_by_shadow }
-import ./testing/moods { arrived_shadow }
+import ./testing/moods { arrived_shadow, every_shadow_mood }
 
 fn only_move(line: Str, who: Dignitary, shadow: Shadow = arrived_shadow()) -> Move {
   [move] = heard_by_shadow(line, who, shadow) else panic("the line made several moves")
@@ -41,7 +41,7 @@ fn sample_lines(who: Dignitary) -> List<(Text, Move)> {
 
 test "each shadow hears each kind of remark, in any mood, and however it's addressed" {
   who = each(Dignitary.all)
-  shadow = each(arrived_shadow(), arrived_shadow([:kindness]), arrived_shadow([:insult]))
+  shadow = each(every_shadow_mood())
   for (line, meaning) in sample_lines(who) {
     for named in ["{line}", "Shadow, {line}", "{line}, shadow"] {
       expect (named, only_move(named, who, shadow)) == (named, meaning)
@@ -201,12 +201,7 @@ fn plain_requests(who: Dignitary) -> List<Text> {
 
 test "each shadow hears a request, in any mood, and however it's addressed" {
   who = each(Dignitary.all)
-  shadow = each(
-    arrived_shadow(),
-    arrived_shadow([:kindness]),
-    arrived_shadow([:insult]),
-    arrived_shadow([:kindness, :request]),
-  )
+  shadow = each(every_shadow_mood())
   for line in plain_requests(who) {
     for named in ["{line}", "Shadow, {line}", "{line}, shadow", "{who.title}'s shadow {line}"] {
       expect (named, only_move(named, who, shadow)) == (named, Move.request)

@@ -25,14 +25,10 @@ fn wordings(request: Str, who: Dignitary) -> List<Text> {
   plain + names.map(name => "{name}, {request}") + names.map(name => "{request} {name}, please")
 }
 
-fn moods_of(who: Dignitary) -> List<Owner> {
-  every_mood(who) + [offended(doubting(who)), telling(who, 0).after(:personal_question, 0)]
-}
-
 test "a request asks them to wait if someone else is there, unless they're offended or in doubt" {
   who = each(Dignitary.all)
   for line in wordings(each(requests), who) {
-    for owner in moods_of(who) {
+    for owner in every_mood(who) {
       usual = heard(line, owner, Dignitary.all, has_company: false)
       expected = if owner.regard == :offended or owner.is_doubting {
         usual
@@ -73,7 +69,7 @@ test "a longer line, or a shorter one, means what it would with nobody else ther
   )
   for line in longer
       + ["", "?", "please", "{who.title}, please", "moment", "Just a", "One minute"] {
-    for owner in moods_of(who) {
+    for owner in every_mood(who) {
       expect (line, heard(line, owner, Dignitary.all, has_company: true))
         == (line, heard(line, owner, Dignitary.all, has_company: false))
     }

@@ -35,9 +35,31 @@ pub fn offended(take owner: Owner) -> Owner {
   owner
 }
 
-// Returns the owner at each point of their tale, in doubt, and offended.
+// Returns the owner at each point of their tale, in doubt, offended, and just after each remark
+// that draws a tease from anybody. A mood that one test needs belongs here, for them all to try.
 pub fn every_mood(who: Dignitary) -> List<Owner> {
-  List.filled_by(10, told => telling(who, told)) + [doubting(who), offended(telling(who, 1))]
+  var moods = List.filled_by(10, told => telling(who, told)) + [doubting(who)]
+  for mood in [telling(who, 0), telling(who, 1), doubting(who)] { moods.push(offended(mood)) }
+  for move in [Move.personal_question, Move.mention_of_shadow, Move.small_talk(:weather)] {
+    moods.push_unique(telling(who, 0).after(move, 0))
+  }
+
+  moods
+}
+
+// Returns each mood in which a remark can reach them, as it is and after each thing that they'd
+// remember. The ninth passage takes the last minute, so there's no remark after it.
+pub fn every_history(who: Dignitary) -> List<Owner> {
+  var histories = List<Owner>()
+  for mood in every_mood(who).filter(mood => mood.told < 9) {
+    forgiven = offended(mood).after(:apology, 0)
+    praised = mood.after(:praise, 0)
+    for owner in [mood, offended(mood), forgiven, praised, mood.after(:keepsake(who), 0)] {
+      if owner.told < 9 { histories.push_unique(owner) }
+    }
+  }
+
+  histories
 }
 
 // Returns a shadow that has just arrived, and then heard these.
@@ -45,6 +67,17 @@ pub fn arrived_shadow(moves: [shadow.Move] = []) -> Shadow {
   var shadow = Shadow()
   shadow.begin_visit()
   shadow.after(moves, 0)
+}
+
+// Returns a shadow as it arrives, with a secret told, fond, hurt, and without its keepsake.
+pub fn every_shadow_mood() -> List<Shadow> {
+  [
+    arrived_shadow(),
+    arrived_shadow([:listening]),
+    arrived_shadow([:kindness]),
+    arrived_shadow([:insult]),
+    arrived_shadow([:kindness, :request]),
+  ]
 }
 
 // Returns a pair on their first evening. The owner is due at minute 0, and the shadow at minute 10.
