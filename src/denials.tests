@@ -52,7 +52,7 @@ test "an owner hears each denial as they would hear 'not'" {
   }
 }
 
-test "so does a shadow" {
+test "a shadow hears each denial as it would hear 'not'" {
   who = each(Dignitary.all)
   denial = each(denials)
   shadow = each(every_shadow_mood())

@@ -22,7 +22,7 @@ fn endings(who: Dignitary) -> List<Text> {
   ]
 }
 
-test "saying that they don't care, or were shut up, is heard as other words for it are" {
+test "'you don't care' and 'was shut up' are heard as other words for them are" {
   who = each(Dignitary.all)
   (words, paraphrase) = each(
     ("You don't care", "You don't greatly care"),
@@ -40,7 +40,7 @@ test "saying that they don't care, or were shut up, is heard as other words for 
   expect not heard.by_owner.has(:insult) and not heard.by_shadow.has([:insult])
 }
 
-test "anywhere else, the same words offend" {
+test "'don't care' offends unless it follows 'you', and 'shut up' unless it follows 'was'" {
   line = each(
     "Don't care",
     "I don't care",
@@ -55,7 +55,7 @@ test "anywhere else, the same words offend" {
   expect heard.by_shadow.all(moves => moves == [:insult])
 }
 
-test "the dot of a title changes nothing" (before: Text, rest: Text) {
+test "the dot of 'Mr.' or 'Mrs.' changes nothing" (before: Text, rest: Text) {
   for title in ["Mr", "Mrs", "MRS", "mr"] {
     plain = Remark("{before} {title} {rest}")
     expect Remark("{before} {title}. {rest}") == plain

@@ -65,7 +65,7 @@ test "a real goodbye still counts beside one that's talked about" {
   }
 }
 
-test "a sentence keeps them from leaving only if it asks, and doesn't end in '!' or '.'" {
+test "a sentence undoes a goodbye only if it asks, and doesn't end in '!' or '.'" {
   who = each(Dignitary.all)
   opening = each("What a story", "How kind", "What a story, sir", "Tell me tomorrow", "Is that so")
   for line in ["{opening}! Good night", "{opening}. Bye", "{opening}... bye", "{opening}, bye!"] {

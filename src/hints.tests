@@ -103,7 +103,7 @@ test "a rebuke says what would mend it, and forgiveness says where the tale had 
   }
 }
 
-test "a question about themselves gets a hint at their subject" {
+test "a personal question gets a hint at an owner's subject" {
   var owner = telling(each(Dignitary.all), 0)
   check_hint(say(edit owner, "Do you have any hobbies?"), owner)
 }
@@ -312,7 +312,7 @@ const idle_words: List<Text> = [
   "things", "should", "where",
 ]
 
-test "any long word that they have just used shows that you're listening" {
+test "any long word that an owner has just used shows that you're listening" {
   who = each(Dignitary.all)
   for at, passage in script.of(who).tale.passages {
     for printed_word in passage.text.words() {

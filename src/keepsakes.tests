@@ -36,7 +36,7 @@ fn uncivil_lines(whose: Dignitary, listener: Dignitary) -> List<Text> {
   ]
 }
 
-test "once their doubt is settled, any civil line that names their keepsake gives it back" {
+test "once an owner's doubt is settled, any civil line that names their keepsake gives it back" {
   who = each(Dignitary.all)
   carried = each([who].reversed(), Dignitary.all.reversed())
   for told in 4..9 {
@@ -46,7 +46,7 @@ test "once their doubt is settled, any civil line that names their keepsake give
   }
 }
 
-test "a line that offends or is mixed gives nothing" {
+test "a line that offends or is mixed gives no keepsake back" {
   who = each(Dignitary.all)
   for owner in every_mood(who) {
     for line in uncivil_lines(who, who) {
@@ -56,7 +56,7 @@ test "a line that offends or is mixed gives nothing" {
   }
 }
 
-test "an offended owner takes nothing, even with the apology" {
+test "an offended owner takes no keepsake, even with the apology" {
   who = each(Dignitary.all)
   owner = offended(telling(who, 5))
   for line in civil_lines(who, who) {
@@ -102,7 +102,7 @@ test "too soon, or to someone else, a keepsake changes only a line that would pu
   }
 }
 
-test "of several keepsakes in one line, they look at their own" {
+test "of several keepsakes in one line, an owner looks at their own" {
   who = each(Dignitary.all)
   line = "An eggshell, a starfish, a slipper and a candle"
   expect heard(line, telling(who, each(0, 4)), Dignitary.all) == :keepsake(who)

@@ -54,12 +54,16 @@ test "an offer of a seat makes a shadow fond beside any word, unless that hurts 
   }
 }
 
-test "or beside any other text" (who: Dignitary, before: Text, rest: Text) {
+test "an offer of a seat makes a shadow fond beside any text that doesn't hurt it" (
+  who: Dignitary,
+  before: Text,
+  rest: Text,
+) {
   line = "{before}. Have a seat. {rest}"
   expect regard_for([line], who) == :fond or heard_by_shadow(line, who) == [:insult]
 }
 
-test "a question about the owner is answered after the offer" {
+test "a question about the owner is answered after an offer of a seat" {
   who = each(Dignitary.all)
   offer = each(offers)
   for (question, move) in questions(who) {
@@ -69,7 +73,7 @@ test "a question about the owner is answered after the offer" {
   }
 }
 
-test "sympathy that comes with the offer asks nothing" {
+test "sympathy that comes with an offer of a seat asks nothing" {
   who = each(Dignitary.all)
   offer = each(offers)
   for sympathy in [
@@ -86,13 +90,13 @@ test "sympathy that comes with the offer asks nothing" {
   }
 }
 
-test "a question about the owner's own seat offers none" {
+test "asking whether the owner is too proud to sit offers the shadow no seat" {
   who = each(Dignitary.all)
   line = each("Is {who.he} proud of {who.his} seat?", "Is the {who.title} too proud to sit?")
   expect heard_by_shadow(line, who) == [:question(:pride)]
 }
 
-test "whatever is a kindness by itself counts before a goodbye" {
+test "whatever is a kindness to a shadow by itself counts before a goodbye" {
   who = each(Dignitary.all)
   others: List<Text> = [
     "Thank you", "You poor thing", "You look splendid", "Sorry", "Have some tea",
@@ -106,7 +110,7 @@ test "whatever is a kindness by itself counts before a goodbye" {
   expect heard_by_shadow("You aren't lovely. Good night", who) == [:farewell]
 }
 
-test "an insult undoes the offer, and a hurt shadow wants its apology first" {
+test "an insult undoes an offer of a seat, and a hurt shadow wants its apology first" {
   who = each(Dignitary.all)
   kindness = each(offers + ["Have a seat. What must I never say?", "Thank you, good night"])
   expect regard_for(["{kindness}, you idiot"], who) == :offended

@@ -43,7 +43,7 @@ test "a 'go on' after the doubt isn't the second in a row" {
   expect replies[5..] == [:goes_on, :goes_on_unheard]
 }
 
-test "their keepsake wins two minutes, once, and the tale waits where it was" {
+test "an owner's keepsake wins two minutes, once, and the tale waits where it was" {
   var owner = Owner(:admiral)
   settling: List<Move> = [:subject, :follow_up, :follow_up, :follow_up, :compliment, :urging]
   gift = Move.keepsake(:admiral)
@@ -61,7 +61,7 @@ test "a keepsake wins no more than the four minutes in hand" {
   expect owner.has_keepsake and owner.stay == 6 + 4
 }
 
-test "they agree to wait once a visit, and asking again ends the wait and wins nothing" {
+test "an owner agrees to wait once a visit, and asking again ends the wait and wins nothing" {
   var owner = Owner(each(Dignitary.all))
   for _ in 0..2 {
     expect owner.hear_all([:request_to_wait, :request_to_wait, :greeting, :request_to_wait])

@@ -19,7 +19,7 @@ test "asking about a passage's hook follows the tale" {
   }
 }
 
-test "a dull word is safe once they have brought it up themselves" {
+test "a dull word is safe once an owner has brought it up" {
   expect heard("All those ships!", telling(:admiral, 5)) == :small_talk(:work)
   expect heard("All those ships!", telling(:admiral, 6)) == :follow_up
   expect heard("All those ships!", telling(:admiral, 7)) == :urging
@@ -61,7 +61,7 @@ test "each point of pride works as it's named" {
   expect heard("I admire {script.of(who).pride.point}", owner) == :praise
 }
 
-test "the answers to 'you think it ridiculous'" {
+test "a doubting owner is reassured by a no, insulted by a yes, and puzzled by a change of topic" {
   owner = doubting(:admiral)
   kind = each("No", "Not at all!", "It isn't ridiculous", "Why ridiculous?", "Yes, but I love it")
   expect heard(kind, owner) == :compliment
@@ -69,7 +69,7 @@ test "the answers to 'you think it ridiculous'" {
   expect heard(each("What terms?", "You are not brave"), owner) == :unclear
 }
 
-test "remarks that a player tried, which were once misheard" {
+test "everyday comfort, praise, reproach and greetings are heard as they're meant" {
   line = each("Not in the least, ma'am", "I think it's rather sweet", "I don't", "not")
   expect heard(line, doubting(:admiral)) == :compliment
   expect heard("You never broke your word", doubting(:chancellor)) == :praise
@@ -287,7 +287,7 @@ test "a harsh word that's questioned, denied or said in sympathy isn't unkind" {
   expect heard("Your dome is not bad", telling(:architect, 0)) == :praise
 }
 
-test "lines that could be meant either way" {
+test "a line that could be meant either way is found mixed" {
   line = each(
     "Nonsense!",
     "How ridiculous!",
@@ -327,7 +327,7 @@ fn fair_questions(who: Dignitary) -> List<Text> {
   ["Are we done?", "What next?", "Why?", "{tale.subject}?", "What about {tale.passages[0].hook}?"]
 }
 
-test "a line that's rude to them offends, whatever it asks as well" {
+test "a line that's rude to an owner offends, whatever it asks as well" {
   who = each(Dignitary.all)
   for owner in every_mood(who) {
     for rude in ["you are ridiculous", "you're so boring", "you old fool", "go away", "shut up"] {
@@ -561,7 +561,7 @@ test "a leading question denies no kind word, sore spot or insult" {
   expect heard("Isn't it ridiculous!", doubting(who)) == :mixed
 }
 
-test "a denial of their pride is no praise, even if a clause opens with it" {
+test "a denial of an owner's pride is no praise, even if a clause opens with it" {
   (who, denial) = each(
     (Dignitary.admiral, "You aren't brave"),
     (Dignitary.admiral, "You, Admiral, aren't very brave"),
@@ -631,7 +631,7 @@ test "a cheer does just what 'Splendid' does, at every moment" {
   }
 }
 
-test "talk of their job still bores, even with a kind word in it" {
+test "talk of an owner's job bores them, even with a kind word in it" {
   line = each("How is work?", "Is yours a good job?", "Do you have nice work?", "Not a good job")
   expect heard(line, telling(each(Dignitary.all), each(0, 1))) == :small_talk(:work)
 }

@@ -74,14 +74,19 @@ test "a shadow that's sent indoors never talks of staying, or invites another li
   }
 }
 
-test "nor whatever else its line holds" (who: Dignitary, mood: Size, before: Text, rest: Text) {
+test "a shadow that's sent indoors never talks of staying, whatever else the line holds" (
+  who: Dignitary,
+  mood: Size,
+  before: Text,
+  rest: Text,
+) {
   guests = in_every_mood(who)
   var guest = copy guests[mood % guests.size]
   answer = say(edit guest, "{before}. Thank you, good night. {rest}")
   expect not (was_sent_in(guest) and lingers(answer))
 }
 
-test "a kind goodbye pleases it, and otherwise gives and does just what its parts would" {
+test "a kind goodbye pleases a shadow, and otherwise gives and does just what its parts would" {
   who = each(Dignitary.all)
   kindness = each(kindnesses)
   request = each(requests)
@@ -100,11 +105,11 @@ test "a kind goodbye pleases it, and otherwise gives and does just what its part
   }
 }
 
-test "each shadow has its own words for that pleasure" {
+test "each shadow has its own words of pleasure at a kind goodbye" {
   expect Set.of(Dignitary.all.map(who => pleasure(who))).size == Dignitary.all.size
 }
 
-test "it doesn't use them for a kindness alone, for a goodbye alone, or while offended" {
+test "a shadow shows no parting pleasure at a kindness alone, a goodbye alone, or while offended" {
   who = each(Dignitary.all)
   line = "{each("Thank you", "Good night", "Thank you. Good night")}. {each(requests)}"
   var guests = in_every_mood(who)

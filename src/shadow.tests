@@ -1,6 +1,6 @@
 import ./testing/moods { arrived_shadow }
 
-test "left to talk, it tells each secret that it hasn't told yet" {
+test "left to talk, a shadow tells each secret that it hasn't told yet" {
   var shadow = arrived_shadow()
   expect shadow.respond(:question(:sore_spot), 0) == :confides(:sore_spot)
   expect shadow.respond(:listening, 1) == :confides(:pride)
@@ -9,7 +9,7 @@ test "left to talk, it tells each secret that it hasn't told yet" {
   expect shadow.respond(:listening, 1) == :has_told_all
 }
 
-test "kindness keeps it two minutes longer, once, and a minute longer next time" {
+test "kindness keeps a shadow two minutes longer, once, and a minute longer next time" {
   var shadow = arrived_shadow()
   expect shadow.respond(:kindness, 0) == :is_comforted
   expect shadow.respond(:kindness, 1) == :confides(:pride)
@@ -18,7 +18,7 @@ test "kindness keeps it two minutes longer, once, and a minute longer next time"
   expect shadow.stay == 6
 }
 
-test "it remembers an insult until you apologize" {
+test "a shadow remembers an insult until you apologize" {
   var shadow = arrived_shadow()
   expect shadow.respond(:insult, 0) == :is_hurt
   shadow.begin_visit()
@@ -27,7 +27,7 @@ test "it remembers an insult until you apologize" {
   expect shadow.respond(:question(:pride), 2) == :confides(:pride)
 }
 
-test "it remembers whether you spoke to it" {
+test "a shadow remembers whether you spoke to it" {
   var shadow = arrived_shadow()
   expect not shadow.was_ignored_last_time
   shadow.begin_visit()
@@ -37,7 +37,7 @@ test "it remembers whether you spoke to it" {
   expect not shadow.was_ignored_last_time
 }
 
-test "a second kindness wins back its fondness, but no more minutes" {
+test "a second kindness wins back a shadow's fondness, but no more minutes" {
   var shadow = arrived_shadow()
   for elapsed, move in [Move.kindness, Move.insult, Move.kindness, Move.apology] {
     _ = shadow.respond(move, elapsed)
@@ -48,7 +48,7 @@ test "a second kindness wins back its fondness, but no more minutes" {
   expect shadow.regard == :fond and shadow.stay == 7
 }
 
-test "it hands over its keepsake only while fond, and only once, and asking costs it no rest" {
+test "a shadow hands over its keepsake only while fond, and only once, and asking costs no rest" {
   var shadow = arrived_shadow()
   expect shadow.respond_to_all([:request, :insult, :request, :apology, :request], 0)
     == [:declines, :is_hurt, :declines, :forgives, :declines]

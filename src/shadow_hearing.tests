@@ -109,7 +109,7 @@ test "no words of a shadow's hint hurt it, and the whole of it gets the secret" 
   }
 }
 
-test "a word for dullness hurts only when it's said of someone or something" {
+test "a word for dullness hurts a shadow only when it's said of someone or something" {
   who = each(Dignitary.all)
   word = each("boring", "dull")
   for line in [
@@ -172,7 +172,7 @@ test "a shadow doesn't ask again about a mixed line" {
   expect only_move("You lovely fool", each(Dignitary.all)) == :insult
 }
 
-test "a leading question denies nothing to a shadow either" {
+test "a leading question denies nothing to a shadow" {
   who = each(Dignitary.all)
   ending = each("?", "!")
   expect only_move("Aren't you lovely{ending}", who) == :kindness
@@ -209,7 +209,7 @@ test "each shadow hears a request, in any mood, and however it's addressed" {
   }
 }
 
-test "'What's that?' is a request only while it has something to point at" {
+test "'What's that?' is a request only while a shadow has something to point at" {
   who = each(Dignitary.all)
   expect only_move("What's that?", who) == :request
   expect only_move("What's that?", who, arrived_shadow([:kindness, :request])) == :listening

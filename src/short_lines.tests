@@ -61,7 +61,7 @@ test "a short line calls whoever it names, and nobody from another pair" {
   }
 }
 
-test "it means what it would with no name and no commas" {
+test "a short line means what it would with no name and no commas" {
   who = each(Dignitary.all)
   for plain in with_please(each(short_lines)) {
     meaning = hearings(plain.replace(",", ""), who)
@@ -75,7 +75,7 @@ test "it means what it would with no name and no commas" {
   }
 }
 
-test "a longer line that only mentions someone doesn't call them" {
+test "a line that only mentions someone beside a short line doesn't call them" {
   caller = Caller { who: each(Dignitary.all), form: each(Form.all) }
   name = caller.name()
   for short in short_lines {

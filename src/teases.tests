@@ -113,7 +113,7 @@ test "a tease never changes a line that they'd have followed" (line: Text, told:
 
 fn is_teasing(owner: Owner) -> Bool { heard("What?", owner) == :subject }
 
-test "only those six remarks tease, and only until the next thing that you say" (
+test "only six remarks tease, and only until the next thing that you say" (
   who: Dignitary,
   moves: List<Move>,
 ) {

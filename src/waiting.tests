@@ -25,7 +25,7 @@ fn wordings(request: Str, who: Dignitary) -> List<Text> {
   plain + names.map(name => "{name}, {request}") + names.map(name => "{request} {name}, please")
 }
 
-test "a request asks them to wait if someone else is there, unless they're offended or in doubt" {
+test "a request to wait counts if someone else is there, unless the owner is offended or in doubt" {
   who = each(Dignitary.all)
   for line in wordings(each(requests), who) {
     for owner in every_mood(who) {
@@ -44,7 +44,7 @@ test "a request asks them to wait if someone else is there, unless they're offen
   }
 }
 
-test "a request never hurts a shadow" {
+test "a request to wait never hurts a shadow" {
   who = each(Dignitary.all)
   for line in wordings(each(requests), who) + ["Shadow, one moment"] {
     moves = heard_by_shadow(line, who)
@@ -52,7 +52,7 @@ test "a request never hurts a shadow" {
   }
 }
 
-test "a longer line, or a shorter one, means what it would with nobody else there" {
+test "more or less than a request to wait means what it would with nobody else there" {
   who = each(Dignitary.all)
   stranger = if who == :admiral { "Chancellor" } else { "Admiral" }
   longer = requests.flat_map(
@@ -76,7 +76,7 @@ test "a longer line, or a shorter one, means what it would with nobody else ther
   }
 }
 
-test "each agrees and declines in words of their own" {
+test "each owner agrees and declines to wait in words of their own" {
   var answers = Set<Text>()
   for who in Dignitary.all {
     for reply in [owner.Reply.agrees_to_wait, owner.Reply.declines_to_wait] {

@@ -31,7 +31,7 @@ test "a request to wait reaches the Architect with no comma by his name" {
   )
 }
 
-test "a goodbye, thanks or a seat reaches a shadow with no comma by its name, but talk of it doesn't" {
+test "a short line reaches a shadow with no comma by its name, but talk about the shadow doesn't" {
   dismissed = after(["goodbye", "hello", "good night shadow"])
   expect dismissed.last.contains("7:11. The Admiral's shadow limps indoors")
   expect dismissed.last.ends_with("[7:11 | Royal Architect | held 2 of 10, 1 to spare]")

@@ -90,7 +90,7 @@ test "an empty line to a shadow doesn't end the Architect's wait" {
   expect session.last.contains("growing restless")
 }
 
-test "a request to wait with nobody there isn't used up, and silence ends a wait but no command does" {
+test "asking with nobody there uses up no wait, and an empty line ends one but a command doesn't" {
   var session = after(["goodbye", "Excuse me"])
   expect session.last.contains("no load-bearing part")
   expect session.last.ends_with(
