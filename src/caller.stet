@@ -1,8 +1,9 @@
 // Someone who is at the door now, and how the player turns to them.
 import ./cast { Dignitary }
 import ./phrases
-import ./remark { Remark, Vocabulary }
+import ./remark { Remark }
 import ./script
+import ./vocabulary { Vocabulary }
 
 pub type Form = owner | shadow
 pub data Caller { who: Dignitary, form: Form }

@@ -1,5 +1,6 @@
 // Words that mean the same to everybody.
-import ./remark { Clause, Remark, Vocabulary, emphases }
+import ./remark { Clause, Remark, emphases }
+import ./vocabulary { Vocabulary }
 
 pub const courtesy_titles = Vocabulary("sir, lord, maam, madam")
 

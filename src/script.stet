@@ -1,11 +1,11 @@
 // The shape of a dignitary's part: all the prose and vocabulary that is theirs alone.
 import ./cast { Dignitary, Topic }
 import ./owner { passages_in_tale }
-import ./remark { Vocabulary }
 import ./scripts/admiral
 import ./scripts/architect
 import ./scripts/astronomer
 import ./scripts/chancellor
+import ./vocabulary { Vocabulary }
 
 pub data Script {
   manner: Manner,

@@ -2,9 +2,10 @@
 import ./caller { Caller }
 import ./cast { Dignitary }
 import ./phrases
-import ./remark { Clause, Remark, Vocabulary }
+import ./remark { Clause, Remark }
 import ./script { Script }
 import ./shadow { Move, Secret, Shadow }
+import ./vocabulary { Vocabulary }
 
 pub fn interpret(spoken: Remark, shadow: Shadow, who: Dignitary) -> List<Move> {
   claim not (result.has(:insult) and result.has(:request))

@@ -2,7 +2,8 @@
 // than praise or an insult. By itself it does nothing, but it casts doubt on a sign of the other
 // sort.
 import ./phrases
-import ./remark { Clause, Remark, Vocabulary }
+import ./remark { Clause, Remark }
+import ./vocabulary { Vocabulary }
 
 // These are kind even in the same breath as an insult, unlike "dome" in "your dome is ugly".
 const kind_words = phrases.admiration.plus(Vocabulary(`

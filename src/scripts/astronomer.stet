@@ -1,6 +1,6 @@
 // The Astronomer Royal, who once had breakfast.
-import ../remark { Vocabulary }
 import ../script { Keepsake, Manner, Meeting, Passage, Pride, Script, ShadowVoice, Tale, Temper }
+import ../vocabulary { Vocabulary }
 
 pub const part = Script { manner, tale, temper, pride, shadow, keepsake, meeting }
 

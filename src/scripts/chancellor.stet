@@ -1,8 +1,8 @@
 // The Chancellor, who owes his sister a rabbit.
-import ../remark { Vocabulary }
 import ../script {
   Bell, Keepsake, Manner, Meeting, Passage, Pride, Script, ShadowVoice, Tale, Temper,
 }
+import ../vocabulary { Vocabulary }
 
 pub const part = Script { manner, tale, temper, pride, shadow, keepsake, meeting }
 

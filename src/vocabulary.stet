@@ -1,0 +1,67 @@
+// Lists of phrases, and how to find them among some words.
+import ./words { Words, plain, words_of }
+
+// Phrases that all mean the same thing.
+pub type Vocabulary {
+  phrases: List<Words>,
+  first_words: Set<Text>,  // Most words begin no phrase, and this says so quickly.
+}
+
+// The phrases are separated by commas. A plural in s needn't be listed.
+pub fn Vocabulary.new(phrases: Str) -> Vocabulary {
+  vocabulary_of(plain(phrases).split(',').list().flat_map(phrase => spellings(words_of(phrase))))
+}
+
+// "Mustn't" and "needn't" do for the "not" of any phrase. Unlike `other_nots`, they keep their own
+// spelling in a remark, since they can also ask, as in "Mustn't that have taken courage?"
+fn spellings(phrase: Words) -> List<Words> {
+  if not phrase.has("not") { return [phrase] }
+  nots: Words = ["not", "mustnt", "neednt"]
+  nots.map(spelling => phrase.map(word => if word == "not" { spelling } else { word }))
+}
+
+pub fn Vocabulary.plus(self, other: Vocabulary) -> Vocabulary {
+  vocabulary_of(@phrases + other.phrases)
+}
+
+// Returns each of these phrases, followed by each of the others.
+pub fn Vocabulary.followed_by(self, other: Vocabulary) -> Vocabulary {
+  vocabulary_of(@phrases.flat_map(first => other.phrases.map(second => first + second)))
+}
+
+fn vocabulary_of(take phrases: List<Words>) -> Vocabulary {
+  phrases.retain(phrase => not phrase.is_empty())
+  first_words = Set.of(phrases.map(phrase => phrase[0]))
+  Vocabulary { phrases, first_words }
+}
+
+pub fn Vocabulary.has(self, phrase: Words) -> Bool { @phrases.has(phrase) }
+
+pub fn Vocabulary.has_phrase_starting(self, words: [Text]) -> Bool {
+  @phrases.any(phrase => phrase.first_items(words.size) == words)
+}
+
+pub fn Vocabulary.is_in(self, words: [Text]) -> Bool {
+  for at in 0..words.size {
+    if @is_at(words, at) { return true }
+  }
+
+  false
+}
+
+pub fn Vocabulary.is_at(self, words: [Text], at: Size) -> Bool { @phrase_at(words, at) is not none }
+
+// Returns the first phrase that begins at this place.
+pub fn Vocabulary.phrase_at(self, words: [Text], at: Size) -> read Words? {
+  if not @first_words.has(try words.get(at)) { return none }
+  @phrases.first_where(phrase => words[at..].first_items(phrase.size) == phrase)
+}
+
+// Returns the first phrase that the words end with.
+pub fn Vocabulary.phrase_ending(self, words: [Text]) -> read Words? {
+  claim if result is some(phrase) { phrase.size <= words.size }
+
+  @phrases.first_where(
+    phrase => phrase.size <= words.size and words.last_items(phrase.size) == phrase
+  )
+}
