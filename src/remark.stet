@@ -2,7 +2,7 @@
 part remark/splitting, remark/negation, remark/names, remark/echoes
 
 import ./vocabulary { Vocabulary }
-import ./words { Words, plain, words_of }
+import ./words { Words, plain, ways_to_say_not, words_of }
 
 // The words between two stops. Only a question mark by itself makes a clause with no words.
 pub type Clause {
@@ -13,14 +13,7 @@ pub type Clause {
 
 pub type Remark { pub readonly clauses: List<Clause>, pub readonly is_question: Bool }
 
-pub fn Remark.new(line: Str) -> Remark {
-  var clauses = clauses_of(line)
-  for edit clause in clauses {
-    if clause.mentions(other_nots) { clause = clause.replacing(other_nots, "not") }
-  }
-
-  remark_of(clauses)
-}
+pub fn Remark.new(line: Str) -> Remark { remark_of(clauses_of(line)) }
 
 const question_openers = Vocabulary(`
   what, whats, who, whos, why, how, when, where, which, is, are, was, were, did, do you, does, can,

@@ -39,3 +39,7 @@ test "an echo is a telling word of the prose, in any of its forms" {
   expect Remark(each("What crab?", "CRABS", "does it pinch", "pinching!")).echoes(prose, birds)
   expect not Remark(each("and then?", "my duck", "I see", "lobster")).echoes(prose, birds)
 }
+
+test "a way of saying 'not' is no echo, even of itself" {
+  expect not Remark(each("none", "not", "no one")).echoes("No one did, none, not one", birds)
+}

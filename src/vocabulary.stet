@@ -1,5 +1,5 @@
 // Lists of phrases, and how to find them among some words.
-import ./words { Words, plain, words_of }
+import ./words { Words, plain, ways_to_say_not, words_of }
 
 // Phrases that all mean the same thing.
 pub type Vocabulary {
@@ -12,12 +12,11 @@ pub fn Vocabulary.new(phrases: Str) -> Vocabulary {
   vocabulary_of(plain(phrases).split(',').list().flat_map(phrase => spellings(words_of(phrase))))
 }
 
-// "Mustn't" and "needn't" do for the "not" of any phrase. Unlike `other_nots`, they keep their own
-// spelling in a remark, since they can also ask, as in "Mustn't that have taken courage?"
+// A phrase with a "not" is listed once for each way of saying that. A remark keeps its own way,
+// since "mustn't" can also ask, as in "Mustn't that have taken courage?"
 fn spellings(phrase: Words) -> List<Words> {
   if not phrase.has("not") { return [phrase] }
-  nots: Words = ["not", "mustnt", "neednt"]
-  nots.map(spelling => phrase.map(word => if word == "not" { spelling } else { word }))
+  ways_to_say_not.map(way => phrase.map(word => if word == "not" { way } else { word }))
 }
 
 pub fn Vocabulary.plus(self, other: Vocabulary) -> Vocabulary {

@@ -1,19 +1,16 @@
 // Works out which words of a clause are denied.
 part of remark
 
-// Each of these can be an answer by itself, as in "I don't".
-const plain_negations = Vocabulary(`
-  not, never, nothing, nobody, hardly, isnt, arent, wasnt, dont, doesnt, didnt, wont, wouldnt, cant
-  `)
+import ../nots
 
-const negations = plain_negations.plus(Vocabulary(`
-  werent, havent, hasnt, hadnt, couldnt, shouldnt, cannot, far from, anything but, no need
-  `))
+const negations = vocabulary_of_nots(_ => true)
+const negative_answers = vocabulary_of_nots(group => group.is_answer)
 
-// A remark has "not" in place of each of these, so a vocabulary never lists them.
-const other_nots = Vocabulary("by no means, in no way, no way, no reason, no one, none, neither")
+fn vocabulary_of_nots(is_wanted: fn(nots.Group) -> Bool) -> Vocabulary {
+  Vocabulary(nots.chosen(is_wanted).join(", "))
+}
 
-pub fn Remark.has_negation(self) -> Bool { @mentions(plain_negations) }
+pub fn Remark.has_negation(self) -> Bool { @mentions(negative_answers) }
 
 pub fn Remark.affirms(self, vocabulary: Vocabulary) -> Bool {
   @clauses.any(clause => clause.affirms(vocabulary))
@@ -126,15 +123,10 @@ fn start_of_reach(words: [Text], at: Size) -> Size {
 }
 
 // A question that opens with one of these denies nothing, as in "Aren't you a fool?"
-const leading_questions = Vocabulary(`
-  isnt, arent, wasnt, werent, doesnt, didnt, hasnt, havent, hadnt
-  `)
-
-const other_contractions =
-  Vocabulary("dont, wont, wouldnt, cant, couldnt, shouldnt, mustnt, neednt")
+const leading_questions = vocabulary_of_nots(group => group.asks == :by_itself)
 
 // With a subject after it, any of these negations asks, even after one of the lead-ins.
-const inversions = leading_questions.plus(other_contractions).followed_by(Vocabulary(`
+const inversions = vocabulary_of_nots(group => group.asks != :at_no_time).followed_by(Vocabulary(`
   you, your, it, that, this, the, these, those, they, he, she, we, people, anyone, everyone
   `))
 
