@@ -1,6 +1,6 @@
 // Someone who is at the door now, and how the player turns to them.
 import ./cast { Dignitary }
-import ./phrases
+import ./intent
 import ./remark { Remark }
 import ./script
 import ./vocabulary { Vocabulary }
@@ -38,5 +38,5 @@ pub fn Caller.names(self) -> Vocabulary {
 pub fn Caller.is_called_by(self, remark: Remark) -> Bool {
   names = @names()
   if remark.calls(names) { return @form == :owner or not remark.mentions(shadow_games) }
-  remark.mentions(names) and phrases.as_short_line(remark, names) is not none
+  remark.mentions(names) and intent.as_short_line(remark, names) is not none
 }

@@ -1,8 +1,10 @@
 // Decides what a dignitary takes a remark to mean.
 import ./cast { Dignitary, Topic }
+import ./intent
 import ./owner { Move, Owner }
 import ./phrases
 import ./remark { Remark }
+import ./rewording
 import ./script { Manner, Passage, Script }
 import ./tone
 
@@ -54,20 +56,20 @@ fn empty_handed(remark: Remark, owner: Owner, has_company: Bool) -> Move {
   claim result is not :keepsake(_)
 
   names = script.of(owner.who).manner.names.plus(phrases.courtesy_titles)
-  if phrases.as_short_line(remark, names) is some(line) { return meaning(line, owner, has_company) }
+  if intent.as_short_line(remark, names) is some(line) { return meaning(line, owner, has_company) }
   if not remark.mentions(names) { return meaning(remark, owner, has_company) }
   rest = remark.without_names(names)
   if rest.is_silence() { :greeting } else { meaning(rest, owner, has_company) }
 }
 
 fn meaning(remark: Remark, owner: Owner, has_company: Bool) -> Move {
-  if has_company and owner.is_listening() and phrases.is_request_to_wait(remark) {
+  if has_company and owner.is_listening() and intent.is_request_to_wait(remark) {
     return :request_to_wait
   }
 
   // A tease only rescues a remark that would have puzzled them.
-  plain = phrases.without_false_alarms(remark) else remark
-  move = usual_meaning(phrases.with_plain_cheers(plain) else plain, owner)
+  plain = rewording.without_false_alarms(remark) else remark
+  move = usual_meaning(rewording.with_plain_cheers(plain) else plain, owner)
   if move == :unclear and takes_up_tease(plain, owner) { :subject } else { move }
 }
 
@@ -106,7 +108,7 @@ fn takes_up_tease(remark: Remark, owner: Owner) -> Bool {
   }
 
   remark.echoes(prose, part.tale.subject_itself)
-    or phrases.is_bare_question(remark)
+    or intent.is_bare_question(remark)
     or (owner.who == :astronomer and answers_about_mornings(remark))
 }
 
@@ -122,7 +124,7 @@ fn usual_meaning(remark: Remark, owner: Owner) -> Move {
   if move == :apology and owner.regard == :offended { return move }
 
   // A question shows interest, so "A mutiny? How absurd!" could be meant either way.
-  if move is not :insult | :sore_spot and phrases.scoffs(remark) { return :mixed }
+  if move is not :insult | :sore_spot and tone.scoffs(remark) { return :mixed }
   praise_words = script.of(owner.who).pride.praise_words
   if move != :insult and not tone.shows_unkindness(remark, praise_words) { return move }
   is_also_kind = move == :compliment
@@ -135,10 +137,10 @@ fn usual_meaning(remark: Remark, owner: Owner) -> Move {
 fn first_impression(remark: Remark, owner: Owner) -> Move {
   part = script.of(owner.who)
   if remark.is_silence() { return :silence }
-  if owner.regard == :offended and phrases.is_apology(remark) { return :apology }
-  if phrases.is_rude(remark) { return :insult }
+  if owner.regard == :offended and intent.is_apology(remark) { return :apology }
+  if tone.is_rude(remark) { return :insult }
   if remark.raises(part.temper.sore_words) { return :sore_spot }
-  if phrases.is_farewell(remark) { return :farewell }
+  if intent.is_farewell(remark) { return :farewell }
   if owner.is_doubting { return answer_to_doubt(remark, owner) }
   if interest(remark, part, part.tale.passages[..owner.told]) is some(move) { return move }
   topic = small_talk(remark, part.manner)
@@ -148,7 +150,7 @@ fn first_impression(remark: Remark, owner: Owner) -> Move {
   if remark.mentions(phrases.personal_questions) { return :personal_question }
   if remark.mentions(phrases.greetings) { return :greeting }
   if remark.suggests(phrases.compliments) { return :compliment }
-  if phrases.is_apology(remark) { return :apology }
+  if intent.is_apology(remark) { return :apology }
   :unclear
 }
 
@@ -161,7 +163,7 @@ fn small_talk(remark: Remark, manner: Manner) -> Topic? {
 
 // "Was the water cold?" is about the tale, and not a change of subject to the weather.
 fn is_about_tale(remark: Remark, topic: Topic?) -> Bool {
-  remark.mentions(phrases.references_back) or (topic is none and phrases.is_encouraging(remark))
+  remark.mentions(phrases.references_back) or (topic is none and intent.is_encouraging(remark))
 }
 
 // They have just asked whether you think them ridiculous, so a bare "yes" is an insult.
@@ -172,7 +174,7 @@ fn answer_to_doubt(remark: Remark, owner: Owner) -> Move {
   if remark.mentions(phrases.denials) or remark.suggests(phrases.compliments) { return :compliment }
 
   // Mockery that's stated has already been taken as an insult, so this denies or questions it.
-  if remark.mentions(phrases.mockery) { return :compliment }
+  if remark.mentions(tone.mockery) { return :compliment }
   if remark.has_negation() and not remark.mentions(praise_words) { :compliment } else { :unclear }
 }
 

@@ -1,17 +1,20 @@
 // Decides what a shadow takes a remark to mean.
 import ./caller { Caller }
 import ./cast { Dignitary }
+import ./intent
 import ./phrases
 import ./remark { Clause, Remark }
+import ./rewording
 import ./script { Script }
 import ./shadow { Move, Secret, Shadow }
+import ./tone
 import ./vocabulary { Vocabulary }
 
 pub fn interpret(spoken: Remark, shadow: Shadow, who: Dignitary) -> List<Move> {
   claim not (result.has(:insult) and result.has(:request))
 
   unnamed = without_its_name(spoken, who) else spoken
-  moves_in(phrases.without_false_alarms(unnamed) else unnamed, shadow, script.of(who))
+  moves_in(rewording.without_false_alarms(unnamed) else unnamed, shadow, script.of(who))
 }
 
 // Its name only says whom the remark is for, if it's in front or in a short line. Elsewhere, as in
@@ -19,7 +22,7 @@ pub fn interpret(spoken: Remark, shadow: Shadow, who: Dignitary) -> List<Move> {
 fn without_its_name(remark: Remark, who: Dignitary) -> Remark? {
   caller = Caller { who, form: :shadow }
   names = caller.names()
-  if phrases.as_short_line(remark, names) is some(line) { return line }
+  if intent.as_short_line(remark, names) is some(line) { return line }
   if caller.is_called_by(remark) { remark.after_name(names) } else { none }
 }
 
@@ -27,7 +30,7 @@ fn without_its_name(remark: Remark, who: Dignitary) -> Remark? {
 fn moves_in(remark: Remark, shadow: Shadow, part: Script) -> List<Move> {
   // An apology that's owed works whatever comes with it. Short of that, an insult undoes the rest.
   is_offended = shadow.regard == :offended
-  if is_offended and phrases.is_apology(remark) {
+  if is_offended and intent.is_apology(remark) {
     return if is_request(remark, shadow, part) { [:apology, :request] } else { [:apology] }
   }
 
@@ -36,7 +39,7 @@ fn moves_in(remark: Remark, shadow: Shadow, part: Script) -> List<Move> {
   // Only a line that has one of these three can do several things.
   has_offer = not is_offended and offers_seat(remark, part)
   has_request = is_request(remark, shadow, part)
-  has_goodbye = phrases.is_farewell(remark)
+  has_goodbye = intent.is_farewell(remark)
   if not (has_offer or has_request or has_goodbye) { return [single_move(remark, part)] }
 
   var moves = List<Move>()
@@ -59,7 +62,7 @@ fn single_move(remark: Remark, part: Script) -> Move {
   if question_in(remark, part) is some(question) { return question }
   if is_kind(remark) { return :kindness }
   is_listening = remark.is_silence()
-    or phrases.is_encouraging(remark)
+    or intent.is_encouraging(remark)
     or remark.mentions(phrases.greetings)
     or remark.is_only(bare_name)
   if is_listening { :listening } else { :unclear }
@@ -76,13 +79,11 @@ const inquiries = Vocabulary("what, finds boring, finds dull, that are, boring t
 // A shadow invites you to ask what its owner finds boring, so that word alone doesn't hurt it.
 fn is_hurtful(remark: Remark) -> Bool {
   is_complaint = remark.clauses.any(clause => complains_of_dullness(clause))
-  phrases.is_rude(remark, if is_complaint { phrases.mockery } else { phrases.ridicule })
+  tone.is_rude(remark, if is_complaint { tone.mockery } else { tone.ridicule })
 }
 
 fn complains_of_dullness(clause: Clause) -> Bool {
-  clause.affirms(phrases.dullness)
-    and clause.mentions(complaints)
-    and not clause.mentions(inquiries)
+  clause.affirms(tone.dullness) and clause.mentions(complaints) and not clause.mentions(inquiries)
 }
 
 const talk_of_sitting = phrases.seats.plus(Vocabulary("sit, be seated"))
@@ -98,7 +99,7 @@ const lukewarm = Vocabulary("id love, would love, he love, she love, he proud, s
 // This alone decides what's a kindness. Every offer of a seat is one, by its word of comfort.
 fn is_kind(remark: Remark) -> Bool {
   remark.mentions(comforts)
-    or phrases.is_apology(remark)
+    or intent.is_apology(remark)
     or remark.clauses.any(clause => clause.without(lukewarm).suggests(phrases.compliments))
 }
 

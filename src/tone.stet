@@ -1,9 +1,70 @@
-// Looks for signs of kindness and of unkindness in what's said to a dignitary. A sign is weaker
-// than praise or an insult. By itself it does nothing, but it casts doubt on a sign of the other
-// sort.
+// Judges how rude or how kind a remark is.
 import ./phrases
 import ./remark { Clause, Remark }
 import ./vocabulary { Vocabulary }
+
+const insults = Vocabulary(`
+  idiot, stupid, fool, moron, ugly, pompous, windbag, coward, liar, useless, stink, hate you, fuck,
+  broke your word, broke your promise
+  `)
+
+const dismissals = Vocabulary("shut up, go away, get lost, piss off, dont care")
+
+pub const ridicule = Vocabulary(`
+  silly, ridiculous, absurd, childish, foolish, pathetic, nonsense, undignified, fraud,
+  waste of time
+  `)
+
+pub const dullness = Vocabulary("boring, dull")
+pub const mockery = ridicule.plus(dullness)
+const abuse = insults.plus(mockery).plus(dismissals)
+
+// It's fair to ask whether something is dull, or whether the crab was ugly, but not to say so.
+pub fn is_rude(remark: Remark, mocking_words: Vocabulary = mockery) -> Bool {
+  if remark.clauses.any(clause => clause.raises(insults) and is_aimed(clause)) { return true }
+  if not remark.is_question {
+    return remark.affirms(insults) or remark.affirms(mocking_words) or remark.affirms(dismissals)
+  }
+
+  // Beside a question, it has to be aimed at the listener, as in "Is that all you have, idiot?"
+  has_you = remark.clauses.any(clause => is_aimed(clause))
+  remark.clauses.any(clause => {
+    (has_you and clause.opens_with(insults))
+      or (clause.affirms(dismissals) and is_statement(clause))
+      or (clause.affirms(mocking_words) and is_statement(clause) and is_aimed(clause))
+  })
+}
+
+// Whether it says something rude of anyone or anything, and doesn't just ask.
+pub fn scoffs(remark: Remark) -> Bool {
+  remark.clauses.any(clause => clause.affirms(abuse) and is_statement(clause))
+}
+
+// The "you" in these doesn't aim an insult, as in "Do you think the crab was ugly?"
+const polite_frames = Vocabulary(`
+  thank you, you think, you suppose, you tell, you say, you said, you mean, you feel, you find,
+  you must, you mentioned, you call him, you call her, who could call you, who would call you
+  `)
+
+const second_person = Vocabulary("you, youre")
+
+fn is_aimed(clause: Clause) -> Bool { clause.without(polite_frames).mentions(second_person) }
+
+// These only look like questions, as in "How very dull!" and "Why are you so dull?"
+const exclaiming = Vocabulary("how, what")
+const exclaiming_at_length = Vocabulary("what a, what an")
+const taunting = Vocabulary("why are you so, are you always so, must you be so")
+const padding = exclaiming.plus(taunting).plus(Vocabulary("very, utter, utterly, you are, of you"))
+
+pub fn is_statement(clause: Clause) -> Bool {
+  if not clause.is_question() or clause.opens_with(exclaiming_at_length) { return true }
+  is_rhetorical =
+    clause.opens_with(taunting) or (clause.opens_with(exclaiming) and not clause.has_question_mark)
+  is_rhetorical and clause.without(padding).is_only(abuse)
+}
+
+// The rest of this file is only for owners. It looks for signs of kindness and of unkindness, which
+// are weaker than praise or an insult. A sign does nothing but cast doubt on one of the other sort.
 
 // These are kind even in the same breath as an insult, unlike "dome" in "your dome is ugly".
 const kind_words = phrases.admiration.plus(Vocabulary(`
@@ -12,7 +73,7 @@ const kind_words = phrases.admiration.plus(Vocabulary(`
   kept it, accurate, precise, exact, perfect, masterpiece, well done, i like
   `))
 
-const harsh_words = phrases.abuse.plus(Vocabulary(`
+const harsh_words = abuse.plus(Vocabulary(`
   hate, hated, loathe, detest, despise, dislike, dont like, not like, awful, terrible, dreadful,
   horrible, horrid, hideous, ghastly, bad, worst, wrong, worthless, rubbish, garbage, trash, crap,
   shit, suck, mess, eyesore, disgrace, disgraceful, shameful, ashamed, shame on, cruel,
@@ -61,7 +122,7 @@ pub fn shows_kindness(remark: Remark, praise_words: Vocabulary, answers_doubt: B
 
 // Whether it brings up their pride, or denies an insult. "Isn't it silly?" denies nothing.
 fn is_approving(clause: Clause, praise_words: Vocabulary) -> Bool {
-  clause.suggests(praise_words) or (clause.mentions(phrases.abuse) and not clause.has_question_mark)
+  clause.suggests(praise_words) or (clause.mentions(abuse) and not clause.has_question_mark)
 }
 
 pub fn shows_unkindness(remark: Remark, praise_words: Vocabulary) -> Bool {
@@ -88,7 +149,7 @@ fn is_unkind(clause: Clause, next: read Clause?, praise_words: Vocabulary) -> Bo
 
 fn is_echo(clause: Clause) -> Bool {
   (clause.has_question_mark or clause.opens_with(why))
-    and clause.without(echo_padding).is_only(phrases.abuse)
+    and clause.without(echo_padding).is_only(abuse)
 }
 
 // A negation in a question, as in "Isn't it silly?", doesn't take a harsh word back.
