@@ -1,7 +1,9 @@
 # Notes
 
 ## Open questions about the spec
-None.
+- May this oddity go? Straight before "the least", "the slightest", "any way" or "your hand", the "up"
+  of "was shut up" is heard as "in". So "It was shut up your hand" asks a shadow for its keepsake.
+  Nobody meant that, but it stays until you say so, since removing it would change those answers.
 
 ## Rules that must always hold
 1. Each thing I type takes one minute.

@@ -62,3 +62,12 @@ test "the dot of 'Mr.' or 'Mrs.' changes nothing" (before: Text, rest: Text) {
     expect Remark("{before} {title}.{rest}") == Remark("{before} {title}\"{rest}")
   }
 }
+
+// NOTES.md asks whether this should stay.
+test "the 'up' of 'was shut up' does for the 'in' of a phrase that follows it" {
+  who = each(Dignitary.all)
+  for rest in ["your hand", "the least you fool", "any way you fool", "the slightest you fool"] {
+    line = "I don't think it was shut up {rest}"
+    expect (line, hearings(line, who)) == (line, hearings(line.replace("shut up", "shut in"), who))
+  }
+}

@@ -86,19 +86,12 @@ pub fn Remark.without_clauses(self, is_left_out: fn(Clause) -> Bool) -> Remark {
   remark_of(@clauses.filter(clause => not is_left_out(clause)))
 }
 
-// Puts these words in place of each of the phrases, or just of those that come straight `after`
-// one of some others.
-pub fn Clause.replacing(
-  self,
-  vocabulary: Vocabulary,
-  replacement: Str,
-  after: read Vocabulary? = none,
-) -> Clause {
+// Puts other words in place of each of these phrases.
+pub fn Clause.replacing(self, vocabulary: Vocabulary, reword: fn(Words) -> Words) -> Clause {
   var words = Words(), at: Size = 0
   while at < @words.size {
-    if vocabulary.phrase_at(@words, at) is some(phrase)
-        and (after is none or after?.phrase_ending(@words[..at]) is not none) {
-      for word in replacement.words() { words.push(word) }
+    if vocabulary.phrase_at(@words, at) is some(phrase) {
+      words.append(reword(phrase))
       at += phrase.size
     } else {
       words.push(@words[at])

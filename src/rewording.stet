@@ -3,33 +3,37 @@ import ./phrases
 import ./remark { Clause, Remark }
 import ./tone
 import ./vocabulary { Vocabulary }
+import ./words { struck_out }
 
 // These only talk about a goodbye, or about the night.
-const reporting = Vocabulary("said, saying")
+const reported_goodbyes = Vocabulary("said, saying").followed_by(phrases.farewells)
 const fit_nights = Vocabulary("a good night for, a goodnight for")
 
 // "You don't care" and "She was shut up" dismiss nobody.
-const you = Vocabulary("you")
-const not_caring = Vocabulary("dont care")
-const passives = Vocabulary("was, were, been")
-const shutting_up = Vocabulary("shut up")
+const being_shut_up = Vocabulary("was shut up, were shut up, been shut up")
+const harmless_dismissals = being_shut_up.plus(Vocabulary("you dont care"))
 
-const false_alarms = reporting.followed_by(phrases.farewells)
-  .plus(fit_nights)
-  .plus(you.followed_by(not_caring))
-  .plus(passives.followed_by(shutting_up))
+const false_alarms = reported_goodbyes.plus(fit_nights).plus(harmless_dismissals)
 
-// Rewords what only looks like a goodbye or a dismissal, or returns none if the remark has no such
-// words. The words that it adds mean nothing to anybody, and leave the reach of a "not" as it was.
+// Returns the remark without the words that only look like a goodbye or a dismissal, or none if it
+// has no such words. A goodbye is dropped, but a dismissal still uses up the reach of a "not".
 pub fn without_false_alarms(remark: Remark) -> Remark? {
   if not remark.mentions(false_alarms) { return none }
   remark.reworded(clause => {
-    clause
-      .replacing(phrases.farewells, "", after: reporting)
-      .replacing(fit_nights, "a night for")
-      .replacing(not_caring, "dont ever care", after: you)
-      .replacing(shutting_up, "shut in", after: passives)
+    with_run_ons_finished(clause)
+      .replacing(reported_goodbyes, phrase => phrase[..1])
+      .replacing(fit_nights, _ => ["a", "night", "for"])
+      .replacing(harmless_dismissals, phrase => phrase[..phrase.size - 1] + [struck_out])
   })
+}
+
+// The "up" of these is heard as the "in" of "in any way" and so on. It's an accident that players
+// can see, so NOTES.md asks whether it may go.
+const run_ons =
+  being_shut_up.followed_by(Vocabulary("the least, the slightest, any way, your hand"))
+
+fn with_run_ons_finished(clause: Clause) -> Clause {
+  clause.replacing(run_ons, phrase => phrase.map(word => if word == "up" { "in" } else { word }))
 }
 
 const approvals = Vocabulary(`
@@ -44,7 +48,7 @@ const cheers = approvals.followed_by(Vocabulary("job, work")).plus(Vocabulary("w
 pub fn with_plain_cheers(remark: Remark) -> Remark? {
   if not remark.mentions(cheers) { return none }
   remark.reworded(clause => {
-    if is_cheering(clause) { clause.replacing(cheers, "splendid") } else { clause }
+    if is_cheering(clause) { clause.replacing(cheers, _ => ["splendid"]) } else { clause }
   })
 }
 

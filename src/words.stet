@@ -6,6 +6,9 @@ import ./nots
 // word even if it has spaces, as "by no means" does.
 pub type Words = List<Text>
 
+// This holds the place of a word that isn't to be heard. No line or phrase has it.
+pub const struck_out: Text = "_"
+
 // Each of these words does for "not".
 pub const ways_to_say_not: Words = spaced_nots.map(parts => parts.join(" "))
 
