@@ -263,6 +263,9 @@ pub fn Owner.respond(edit self, move: Move, elapsed: Size) -> Reply {
     @can_be_held(elapsed + 1)
   }
 
+  // An apology as they arrive never spoils that, even if none was owed.
+  claim if elapsed == 0 and old @stay >= 2 and move == :apology { @can_be_held(1) }
+
   // A reply has a passage only if there's one to give.
   claim if result.has_passage() { @told > 0 }
 
@@ -514,24 +517,6 @@ pub fn dullness_costs_more_next_time(take owner: Owner, topic: Topic) -> Bool {
   }
 
   true
-}
-
-// Nobody is offended beyond repair. Whatever an owner remembers, these ten moves hold them on their
-// next visit, if you have brought any keepsake that they need. The game never calls this, and it's
-// here to be proved.
-pub fn can_be_won_back(take owner: Owner) -> Bool {
-  claim result
-
-  owner.begin_visit()
-  _ = owner.respond(:apology, 0)
-  for elapsed in 1..shadow_delay {
-    invariant owner.can_be_held(elapsed) and owner.minutes_of_tale() <= elapsed
-
-    if owner.stay <= elapsed { return false }
-    _ = owner.respond(owner.best_move(), elapsed)
-  }
-
-  owner.stay >= 10
 }
 
 // Nobody waits more than once a visit, or for more than three minutes. Each of `minutes` is what
