@@ -27,6 +27,11 @@ pub fn Caller.name(self) -> Text {
   }
 }
 
+// Says which of this dignitary's pair they are, or none if they're from another.
+pub fn Caller.form_of(self, who: Dignitary) -> Form? {
+  if @who == who { @form } else { none }
+}
+
 // All that they answer to.
 pub fn Caller.names(self) -> Vocabulary {
   match @form {

@@ -1,14 +1,16 @@
 // The evenings at the door. This takes the player's lines and writes pages, and uses no ports.
 part game_terms, winning
 
-import ./caller { Caller }
+import ./caller { Caller, Form }
 import ./cast { Dignitary }
 import ./command
 import ./guest { Guest }
 import ./guest_list { is_listed }
 import ./narrator
+import ./owner { Owner }
 import ./page { News, Page }
 import ./remark { Remark }
+import ./shadow { Shadow }
 
 pub type Game {
   evening: Size = 0,
@@ -43,161 +45,34 @@ pub fn Game.new(edit page: Page) -> Game {
   game
 }
 
+// game_terms.stet spells out what these claims say.
 pub fn Game.play(edit self, line: Str, edit page: Page) {
   require not @is_over()
   proved require @is_ready()
 
   claim @is_over() or @is_ready()
-
-  // A line takes one minute. The clock only runs on from there while nobody is at the door.
-  claim if not @has_quit and @evening == old @evening {
-    @has_list_of(old self)
-      and @minute > old @minute
-      and every skipped in old @minute + 1..@minute { @is_step_empty(skipped) }
-  }
-
-  // An evening only ends once every shadow has come, and the next starts at its beginning.
-  claim if @evening != old @evening {
-    @evening == old @evening + 1 and @minute == 0 and every guest in old @guests {
-      old @minute + 1 >= guest.arrives + if @has_met(guest.who()) { 10 } else { 11 }
-    }
-  }
-
-  // Everything that happens in those minutes is announced, and nothing else, whoever is listening.
-  claim if @evening == old @evening { @is_announced(old page, page, old @minute + 1, @minute) }
-
-  // So are the first arrival of a new evening, and a meeting that ends the one before it.
-  claim if @evening != old @evening {
-    every news: News {
-      if news.event != :shadow_leaves {
-        page.news.has(news)
-          == ((old page).news.has(news)
-            or @happens(news, 0, 0)
-            or (news.event == :they_meet
-              and news.minute == old @minute + 1
-              and @has_met(news.who)
-              and not (old self).has_met(news.who)))
-      }
-    }
-  }
-
-  // What you say to an owner reaches them, and if it keeps them to the tenth minute, they meet.
-  claim every place, before in old @guests {
-    if command.parse(line) is none
-        and (old self).addressee(Remark(line)) == Caller { who: before.who(), form: :owner } {
-      owner = before.owner_after(
-        Remark(line),
-        (old self).carried(),
-        (old self).has_others_than(before.who()),
-        old @minute,
-      )
-      if @evening == old @evening {
-        @guests[place].owner.is_minute_on_from(owner)
-      } else {
-        @has_met(before.who()) == (owner.stay_after_minute() >= 10)
-      }
-    }
-  }
-
-  // Any other owner at the door spends the minute on their wait, if they have one running.
-  claim every place, before in old @guests {
-    if not @has_quit
-        and @evening == old @evening
-        and (command.parse(line) is not none
-          or (old self).addressee(Remark(line)).who != before.who()) {
-      @guests[place].has_counted_wait(before, old @minute)
-    }
-  }
-
-  // What you say to a shadow reaches it and not its owner, and is remembered if the evening ends.
-  claim every before in old @guests {
-    if command.parse(line) is none
-        and (old self).addressee(Remark(line)) == Caller { who: before.who(), form: :shadow } {
-      @carries_on(Guest { ..before, shadow: before.shadow_after(Remark(line), old @minute) })
-    }
-  }
-
-  // The evening goes on for as long as that shadow means to stay.
-  claim every place, before in old @guests {
-    if command.parse(line) is none
-        and (old self).addressee(Remark(line)) == Caller { who: before.who(), form: :shadow } {
-      shadow = before.shadow_after(Remark(line), old @minute)
-      if @evening == old @evening {
-        @guests[place].shadow == shadow and @guests[place].owner == before.owner
-      } else {
-        old @minute + 1 >= before.arrives + 10 + shadow.stay
-      }
-    }
-  }
-
-  // Only what you say to them changes what a pair think of you, even when the evening ends.
-  claim every before in old @guests {
-    if command.parse(line) is not none or (old self).addressee(Remark(line)).who != before.who() {
-      @carries_on(before)
-    }
-  }
-
-  // No meeting is ever undone.
-  claim every who: Dignitary {
-    if (old self).has_met(who) { @has_met(who) }
-  }
-
-  // A keepsake only moves toward its owner. It comes to you only from a shadow that's fond of you,
-  // and only one that you held counts as given back.
-  claim every who: Dignitary {
-    if @has_left_shadow(who) != (old self).has_left_shadow(who) {
-      @has_met(who) or @was_entrusted(who)
-    }
-  }
-
-  claim every who: Dignitary {
-    if @was_given_back(who) != (old self).was_given_back(who) {
-      @was_given_back(who) and (old self).carried().has(who)
-    }
-  }
-
   claim @has_quit == (command.parse(line) == :quit)
+  claim @is_one_line_later_than(old self)
+  claim @has_announced_all_since(old self, old page, page)
+  claim @keeps_meetings_of(old self) and @has_moved_keepsakes_fairly(old self)
+
+  // The line reaches whoever it's for, and nobody else.
+  claim every place, before in old @guests {
+    match (old self).hearer_in(before, line) {
+      some(:owner) =>
+        @goes_on_with_owner(old self, place, (old self).owner_after(before, Remark(line)))
+      some(:shadow) =>
+        @goes_on_with_shadow(old self, place, before.shadow_after(Remark(line), old @minute))
+      none => @goes_on_unaddressed(old self, place)
+    }
+  }
 
   @act_on(line, edit page)
   if @has_quit { return }
 
   spec spoken = self
   @pass_minute(edit page)
-
-  // The minute's passing undoes nothing that the remark did.
-  prove every place, guest in spoken.guests { @guests[place].remembers(guest) }
-  prove @has_list_of(old self) and @minute == old @minute + 1
-  prove every place, before in old @guests {
-    if command.parse(line) is none and (old self).addressee(Remark(line)).who == before.who() {
-      if (old self).addressee(Remark(line)).form == :owner {
-        before.is_owner_here(old @minute)
-          and @guests[place].owner.is_minute_on_from(
-            before.owner_after(
-              Remark(line),
-              (old self).carried(),
-              (old self).has_others_than(before.who()),
-              old @minute,
-            )
-          )
-      } else {
-        before.is_shadow_here(old @minute)
-          and @guests[place].shadow == before.shadow_after(Remark(line), old @minute)
-          and @guests[place].owner == before.owner
-      }
-    }
-  }
-
-  // In an evening's last minute, nothing can happen but a meeting or a shadow's going in.
-  prove every news: News {
-    if news.event != :shadow_leaves and every guest in @guests { guest.is_done(@minute) } {
-      @happens(news, @minute, @minute)
-        == (news.event == :they_meet
-          and news.minute == @minute
-          and @has_met(news.who)
-          and not (old self).has_met(news.who))
-    }
-  }
-
+  proof facts_after_minute(old self, spoken, self)
   if @is_won() {
     page.write(narrator.ending(@evening, @given_back().size))
     return
@@ -214,47 +89,21 @@ fn Game.act_on(edit self, line: Str, edit page: Page) {
   claim @has_quit == (command.parse(line) == :quit)
   claim @has_list_of(old self) and @minute == old @minute and page.news == (old page).news
   claim if @has_quit { @guests == old @guests } else { @are_in_step(@minute + 1) }
-  claim every who: Dignitary { @has_met(who) == (old self).has_met(who) }
+  claim @has_meetings_of(old self) and @has_passed_on_keepsakes(old self)
 
   // A remark reaches whoever it's for, and then any owner who is waiting is given the minute.
   claim every place, before in old @guests {
-    if command.parse(line) is none
-        and (old self).addressee(Remark(line)) == Caller { who: before.who(), form: :owner } {
-      owner = before.owner_after(
-        Remark(line),
-        (old self).carried(),
-        (old self).has_others_than(before.who()),
-        @minute,
-      )
-      before.is_owner_here(@minute)
-        and @guests[place].owner.is_minute_on_from(owner)
-        and @guests[place].owner.stay == owner.stay_after_minute()
-    }
-  }
-
-  claim every place, before in old @guests {
-    if command.parse(line) is none
-        and (old self).addressee(Remark(line)) == Caller { who: before.who(), form: :shadow } {
-      before.is_shadow_here(@minute)
-        and @guests[place].shadow == before.shadow_after(Remark(line), @minute)
-        and @guests[place].owner == before.owner
-    }
-  }
-
-  claim every place, before in old @guests {
-    if command.parse(line) is not none or (old self).addressee(Remark(line)).who != before.who() {
-      @guests[place].remembers(before)
-        and (@has_quit or @guests[place].has_counted_wait(before, @minute))
-    }
-  }
-
-  claim every who: Dignitary {
-    if @has_left_shadow(who) != (old self).has_left_shadow(who) { @was_entrusted(who) }
-  }
-
-  claim every who: Dignitary {
-    if @was_given_back(who) != (old self).was_given_back(who) {
-      @was_given_back(who) and (old self).carried().has(who)
+    now = @guests[place]
+    match (old self).hearer_in(before, line) {
+      some(:owner) => {
+        owner = (old self).owner_after(before, Remark(line))
+        before.is_owner_here(@minute)
+          and now.owner.is_minute_on_from(owner)
+          and now.owner.stay == owner.stay_after_minute()
+      }
+      some(:shadow) => before.is_shadow_here(@minute)
+        and now.is_pair(before.owner, before.shadow_after(Remark(line), @minute))
+      none => now.remembers(before) and (@has_quit or now.has_counted_wait(before, @minute))
     }
   }
 
@@ -336,35 +185,18 @@ fn Game.speak(edit self, remark: Remark, edit page: Page) {
   claim @has_list_of(old self) and @minute == old @minute and @has_quit == old @has_quit
   claim @can_count_waits() and page.news == (old page).news
 
+  // A remark neither makes nor undoes a meeting, until its minute is up.
+  claim @has_meetings_of(old self) and @has_passed_on_keepsakes(old self)
+
   // The remark reaches whoever it's for, and changes nobody else.
   claim every place, before in old @guests {
-    addressee = (old self).addressee(remark)
-    carried = (old self).carried()
-    is_for_owner = addressee == Caller { who: before.who(), form: :owner }
-    is_for_shadow = addressee == Caller { who: before.who(), form: :shadow }
-    @guests[place].owner
-        == (if is_for_owner {
-          before.owner_after(remark, carried, (old self).has_others_than(before.who()), @minute)
-        } else {
-          before.owner
-        })
-      and @guests[place].shadow
-        == (if is_for_shadow { before.shadow_after(remark, @minute) } else { before.shadow })
-  }
-
-  // A keepsake moves at most one step, from a fond shadow to you, or from you to its owner.
-  claim every who: Dignitary {
-    if @has_left_shadow(who) != (old self).has_left_shadow(who) { @was_entrusted(who) }
-  }
-
-  claim every who: Dignitary {
-    if @was_given_back(who) != (old self).was_given_back(who) {
-      @was_given_back(who) and (old self).carried().has(who)
+    now = @guests[place]
+    match (old self).addressee(remark).form_of(before.who()) {
+      some(:owner) => now.is_pair((old self).owner_after(before, remark), before.shadow)
+      some(:shadow) => now.is_pair(before.owner, before.shadow_after(remark, @minute))
+      none => now.is_pair(before.owner, before.shadow)
     }
   }
-
-  // A remark neither makes nor undoes a meeting, until its minute is up.
-  claim every who: Dignitary { @has_met(who) == (old self).has_met(who) }
 
   listener = @addressee(remark)
   if listener != @listener { @turn_to(listener, edit page) }
@@ -393,7 +225,7 @@ fn Game.turn_to(edit self, caller: Caller, edit page: Page) {
 fn Game.open_evening(edit self, edit page: Page) {
   claim @evening == old @evening + 1 and @minute == 0 and @are_in_step(0)
   claim @is_announced(old page, page, 0, 0)
-  claim every who: Dignitary { @has_met(who) == (old self).has_met(who) }
+  claim @has_meetings_of(old self)
 
   claim every before in old @guests { @carries_on(before) }
   claim @has_keepsakes_of(old self)
@@ -474,7 +306,7 @@ fn Game.wait_for_company(edit self, edit page: Page) {
   }
 
   claim @are_in_step(@minute) and not @is_step_empty(@minute)
-  claim every who: Dignitary { @has_met(who) == (old self).has_met(who) }
+  claim @has_meetings_of(old self)
   claim if every guest in old @guests { guest.is_done(old @minute) } {
     @evening == old @evening + 1 and @minute == 0 and @is_announced(old page, page, 0, 0)
   } else {

@@ -37,6 +37,10 @@ pub spec fn Guest.remembers(self, before: Guest) -> Bool {
     and @shadow.has_keepsake == before.shadow.has_keepsake
 }
 
+pub spec fn Guest.is_pair(self, owner: Owner, shadow: Shadow) -> Bool {
+  @owner == owner and @shadow == shadow
+}
+
 // Whether the owner could be in this state at this minute of the evening. They arrive with time
 // for an apology, never have more than four minutes in hand, and can't be ahead of the clock in
 // their tale. The shadow, too, arrives with time for an apology.

@@ -2,11 +2,8 @@
 // point of any game. The game never calls it.
 part of game
 
-import ./caller { Form }
-import ./owner { Owner }
 import ./owner_hearing
 import ./script
-import ./shadow { Shadow }
 import ./shadow_hearing
 
 // The player gives up if one of its own lines isn't heard as it was meant. Hearing goes by keywords
@@ -39,9 +36,7 @@ spec fn Game.is_playable(self) -> Bool { not @has_quit and (@is_won() or @is_rea
 
 spec fn Game.keeps_gains_of(self, before: Game) -> Bool {
   (@has_left_shadow(:chancellor) or not before.has_left_shadow(:chancellor))
-    and every who: Dignitary {
-      if before.has_met(who) { @has_met(who) }
-    }
+    and @keeps_meetings_of(before)
 }
 
 // No evening goes on forever.
