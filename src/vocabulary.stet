@@ -4,7 +4,7 @@ import ./words { Words, plain, ways_to_say_not, words_of }
 // Phrases that all mean the same thing.
 pub type Vocabulary {
   phrases: List<Words>,
-  first_words: Set<Text>,  // Most words begin no phrase, and this says so quickly.
+  by_first_word: Map<Text, List<Words>>,  // This has the same phrases, in the same order.
 }
 
 // The phrases are separated by commas. A plural in s needn't be listed.
@@ -30,14 +30,13 @@ pub fn Vocabulary.followed_by(self, other: Vocabulary) -> Vocabulary {
 
 fn vocabulary_of(take phrases: List<Words>) -> Vocabulary {
   phrases.retain(phrase => not phrase.is_empty())
-  first_words = Set.of(phrases.map(phrase => phrase[0]))
-  Vocabulary { phrases, first_words }
+  Vocabulary { by_first_word: phrases.group_by(phrase => phrase[0]), phrases }
 }
 
-pub fn Vocabulary.has(self, phrase: Words) -> Bool { @phrases.has(phrase) }
+pub fn Vocabulary.has(self, phrase: Words) -> Bool { @candidates(phrase, 0).has(phrase) }
 
 pub fn Vocabulary.has_phrase_starting(self, words: [Text]) -> Bool {
-  @phrases.any(phrase => phrase.first_items(words.size) == words)
+  @candidates(words, 0).any(phrase => phrase.first_items(words.size) == words)
 }
 
 pub fn Vocabulary.is_in(self, words: [Text]) -> Bool {
@@ -52,8 +51,14 @@ pub fn Vocabulary.is_at(self, words: [Text], at: Size) -> Bool { @phrase_at(word
 
 // Returns the first phrase that begins at this place.
 pub fn Vocabulary.phrase_at(self, words: [Text], at: Size) -> read Words? {
-  if not @first_words.has(try words.get(at)) { return none }
-  @phrases.first_where(phrase => words[at..].first_items(phrase.size) == phrase)
+  if at >= words.size { return none }
+  @candidates(words, at).first_where(phrase => words[at..].first_items(phrase.size) == phrase)
+}
+
+// Returns the phrases that begin with the word at this place. For most words there are none.
+fn Vocabulary.candidates(self, words: [Text], at: Size) -> [Words] {
+  word = words.get(at) else return []
+  @by_first_word.get(word) else return []
 }
 
 // Returns the first phrase that the words end with.
