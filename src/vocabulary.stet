@@ -5,6 +5,7 @@ import ./words { Words, plain, ways_to_say_not, words_of }
 pub type Vocabulary {
   phrases: List<Words>,
   by_first_word: Map<Text, List<Words>>,  // This has the same phrases, in the same order.
+  is_initial: [Bool; 256],                // whether any phrase begins with that byte
 }
 
 // The phrases are separated by commas. A plural in s needn't be listed.
@@ -30,13 +31,22 @@ pub fn Vocabulary.followed_by(self, other: Vocabulary) -> Vocabulary {
 
 fn vocabulary_of(take phrases: List<Words>) -> Vocabulary {
   phrases.retain(phrase => not phrase.is_empty())
-  Vocabulary { by_first_word: phrases.group_by(phrase => phrase[0]), phrases }
+  var is_initial = [false; 256]
+  for phrase in phrases {
+    if phrase[0].bytes.first() is some(byte) { is_initial[byte] = true }
+  }
+
+  Vocabulary { by_first_word: phrases.group_by(phrase => phrase[0]), is_initial, phrases }
 }
 
-pub fn Vocabulary.has(self, phrase: Words) -> Bool { @candidates(phrase, 0).has(phrase) }
+pub fn Vocabulary.has(self, phrase: Words) -> Bool {
+  candidates = @candidates_for(phrase.first() else return false) else return false
+  candidates.has(phrase)
+}
 
 pub fn Vocabulary.has_phrase_starting(self, words: [Text]) -> Bool {
-  @candidates(words, 0).any(phrase => phrase.first_items(words.size) == words)
+  candidates = @candidates_for(words.first() else return false) else return false
+  candidates.any(phrase => phrase.first_items(words.size) == words)
 }
 
 pub fn Vocabulary.is_in(self, words: [Text]) -> Bool {
@@ -51,14 +61,15 @@ pub fn Vocabulary.is_at(self, words: [Text], at: Size) -> Bool { @phrase_at(word
 
 // Returns the first phrase that begins at this place.
 pub fn Vocabulary.phrase_at(self, words: [Text], at: Size) -> read Words? {
-  if at >= words.size { return none }
-  @candidates(words, at).first_where(phrase => words[at..].first_items(phrase.size) == phrase)
+  candidates = try @candidates_for(try words.get(at))
+  candidates.first_where(phrase => words[at..].first_items(phrase.size) == phrase)
 }
 
-// Returns the phrases that begin with the word at this place. For most words there are none.
-fn Vocabulary.candidates(self, words: [Text], at: Size) -> [Words] {
-  word = words.get(at) else return []
-  @by_first_word.get(word) else return []
+// Returns the phrases that begin with this word. Most words begin none, and the first letter often
+// shows that without a search.
+inline fn Vocabulary.candidates_for(self, word: Str) -> read List<Words>? {
+  if not @is_initial[try word.bytes.first()] { return none }
+  @by_first_word.get(word)
 }
 
 // Returns the first phrase that the words end with.
