@@ -175,8 +175,14 @@ only tested.
 
 ## The code
 All of it is in src/. The prose in scripts/ gives the game away.
-- visit is the timetable, and owner and shadow are the rules of conversation.
-- remark, phrases, tone and the two `_hearing` modules turn a line into a move. The two `_speech`
-  modules, narrator and scripts/ turn what happens into prose.
-- guest, guest_list and game put those together, and main reads and prints.
-- winning is a player that exists only to prove that the game can always be won.
+- **The rules.** visit is the timetable, and owner and shadow say what each kind of remark does.
+- **Reading a line.** words and remark split it up, vocabulary finds phrases in it, and nots lists
+  the words that deny them.
+- **Hearing it.** owner_hearing and shadow_hearing decide what it means. They share the words in
+  phrases, the kinds of line in intent, the judging of rudeness in tone, and rewording.
+- **Answering.** The two `_speech` modules, narrator and scripts/ turn what happens into prose.
+- **The game.** guest, guest_list and game put those together, and main reads and prints.
+- **The proofs.** Claims stand beside the code, and game_terms spells out those of game. winning is a
+  player that exists only to prove that the game can always be won.
+- **The tests.** A .tests file covers the module of its name, or else one rule in many wordings. The
+  tests in played/ play games, topic by topic, and testing/ has the helpers that tests share.
