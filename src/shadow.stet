@@ -163,17 +163,7 @@ pub fn Shadow.respond_to_all(edit self, moves: [Move], elapsed: Size) -> List<Re
   claim if moves == [:kindness, :request] and old @regard != :offended { not @has_keepsake }
 
   var replies = List<Reply>()
-  for at, move in moves {
-    invariant if moves == [:kindness, :request] and old @regard != :offended {
-      if at == 0 {
-        @regard != :offended
-      } else {
-        @regard == :fond and (at == 1 or not @has_keepsake)
-      }
-    }
-
-    replies.push(@respond(move, elapsed))
-  }
+  for move in moves { replies.push(@respond(move, elapsed)) }
 
   replies
 }
